@@ -1,0 +1,72 @@
+test "every kind of line" {
+  text = """
+    # A comment
+    part body brass
+      add block 10,0,5 -10,0.001,0  # The corners can come in any order.
+      subtract cylinder 0,0,0 1,2,3 diameter 6.35
+
+    wedge z through 1,0,0 from -22.5 to 90
+    part ball steel
+      add sphere 0,0,-10000 diameter 4
+    """
+  body: List<Step> = [
+    Step { operation: :add, shape: :block([-10_000, 0, 0], [10_000, 1, 5000]) },
+    Step { operation: :subtract, shape: :cylinder([0, 0, 0], [1000, 2000, 3000], 6350) },
+  ]
+  ball: List<Step> = [Step { operation: :add, shape: :sphere([0, 0, -10_000_000], 4000) }]
+  expect parse(text) == Scene {
+    parts: [
+      Part { name: "body", material: :brass, steps: body },
+      Part { name: "ball", material: :steel, steps: ball },
+    ],
+    wedge: Wedge { axis: :z, through: [1000, 0, 0], start: -22_500, opening: 112_500 },
+  }
+}
+
+test "a file from Windows" {
+  expect parse("\u{feff}part a brass\r\n\tadd sphere 0,0,0 diameter 1\r\n").parts.size == 1
+}
+
+fn problem_on_line_3(line: Str) -> Problem? {
+  _ = parse("part a brass\nadd sphere 0,0,0 diameter 1\n{line}\n") catch mistake {
+    return if mistake.line_number == 3 { mistake.problem } else { none }
+  }
+
+  none
+}
+
+test problem_on_line_3 {
+  "drill"                                   => :unknown_line
+  "part b"                                  => :bad_part
+  "part b\u{1b} brass"                      => :bad_name
+  "part b gold"                             => :bad_material
+  "part a steel"                            => :repeated_name
+  "part b steel"                            => :empty_part
+  "add"                                     => :unknown_shape
+  "add block 0,0,0"                         => :bad_block
+  "add cylinder 0,0,0 0,0,1 radius 1"       => :bad_cylinder
+  "add sphere 0,0,0 1"                      => :bad_sphere
+  "add sphere 0,0 diameter 1"               => :bad_point
+  "add sphere 0,0,0 diameter 1.0001"        => :bad_number
+  "add sphere 0,nan,0 diameter 1"           => :bad_number
+  "add sphere 0,0,10000.001 diameter 1"     => :bad_coordinate
+  "add sphere 0,0,0 diameter 0"             => :bad_diameter
+  "add block 0,0,0 1,0,1"                   => :flat_block
+  "add cylinder 1,1,1 1,1,1 diameter 1"     => :flat_cylinder
+  "wedge z"                                 => :bad_wedge
+  "wedge w through 0,0,0 from 0 to 90"      => :bad_axis
+  "wedge z through 0,0,0 from 350 to 361"   => :bad_angle
+  "wedge z through 0,0,0 from 90 to 90"     => :bad_opening
+  "wedge z through 0,0,0 from 0 to 180.001" => :bad_opening
+}
+
+test "lines that are out of place" {
+  cut = "wedge z through 0,0,0 from 0 to 90\n"
+  expect parse("") fails Mistake { line_number: 1, problem: :no_parts }
+  expect parse(cut + cut) fails Mistake { line_number: 2, problem: :second_wedge }
+  expect parse("add block 0,0,0 1,1,1") fails Mistake { line_number: 1, problem: :outside_part }
+  expect parse("part a brass\nsubtract block 0,0,0 1,1,1") fails Mistake {
+    line_number: 2,
+    problem: :subtract_first,
+  }
+}
