@@ -1,6 +1,7 @@
 // What's to be drawn: parts that are made of shapes, and a wedge to cut away.
 //
 // Lengths are whole micrometres, so whether two faces coincide is an exact question.
+import vectors { vec3 }
 
 pub const micrometres_per_mm = 1000
 
@@ -11,12 +12,45 @@ pub type Coordinate = Int where -max_length <= it <= max_length
 pub type Diameter = Int where 1 <= it <= max_length
 
 // x, y and z. In the picture, z is up.
-pub type Point = [Coordinate; 3]
+pub type Triple = [Int; 3]
+pub type Point = Triple where every length in it { -max_length <= length <= max_length }
+
+pub type Vector = vectors.Vec3<F64>
+
+pub fn vector(v: Triple) -> Vector { vec3(F64(v[0]), F64(v[1]), F64(v[2])) }
+
+pub fn offset(from: Point, to: Point) -> Triple {
+  [to[0] - from[0], to[1] - from[1], to[2] - from[2]]
+}
 
 pub type Shape =
   | block(low: Point, high: Point)
   | cylinder(start: Point, end: Point, diameter: Diameter)
   | sphere(center: Point, diameter: Diameter)
+
+// The least and the greatest that a shape's points reach in some direction.
+pub data Extent { low: F64, high: F64 }
+
+// `direction` must have a length of 1.
+pub fn Shape.extent(self, direction: Vector) -> Extent {
+  match self {
+    :block(low, high) => {
+      (a, b) = (vector(low).times(direction), vector(high).times(direction))
+      ones = vector([1, 1, 1])
+      Extent { low: a.min(b).dot(ones), high: a.max(b).dot(ones) }
+    }
+    :cylinder(start, end, diameter) => {
+      (a, b) = (vector(start).dot(direction), vector(end).dot(direction))
+      axis = vector(offset(start, end))
+      rim = F64(diameter) / 2.0 * axis.cross(direction).length() / axis.length()
+      Extent { low: min(a, b) - rim, high: max(a, b) + rim }
+    }
+    :sphere(center, diameter) => {
+      middle = vector(center).dot(direction)
+      Extent { low: middle - F64(diameter) / 2.0, high: middle + F64(diameter) / 2.0 }
+    }
+  }
+}
 
 pub type Operation = add | subtract
 
@@ -38,5 +72,16 @@ pub const half_turn = 180_000
 
 pub type Angle = Int where -2 * half_turn <= it <= 2 * half_turn
 pub type Opening = Int where 0 < it <= half_turn
+
+// Returns the direction that's square to the wedge's edge, at an angle around it.
+pub fn Wedge.spoke(self, angle: Int) -> Vector {
+  radians = (F64(angle) / 1000.0).to_radians()
+  (cos, sin) = (radians.cos(), radians.sin())
+  match @axis {
+    :x => vec3(0.0, cos, sin)
+    :y => vec3(sin, 0.0, cos)
+    :z => vec3(cos, sin, 0.0)
+  }
+}
 
 pub data Scene { parts: List<Part>, wedge: Wedge? }
