@@ -1,0 +1,134 @@
+// Works out the span of a shape or the wedge on each of a row of lines of sight.
+//
+// They're all convex, so a line is inside from its last entry through any of their surfaces to its
+// first exit.
+import ./camera { Camera }
+import ./scene { Point, Shape, Triple, Vector, Wedge, half_turn, offset, vector }
+import ./spans { Depth, Face, Span }
+import ./surfaces { Ramp, Round, Surface, Surfaces }
+
+// How many pixels are worked out side by side.
+pub const lanes = 16
+
+// No shape comes near this depth. It stands for the wedge's open side, and for faces seen edge-on.
+const horizon = 1_000_000_000
+
+data Wall { depth: Ramp, face: Face }
+data Curve { round: Round, face: Face }
+
+pub type Solid { curve: Curve? = none, entries: List<Wall> = [], exits: List<Wall> = [] }
+
+pub fn Solid.of_shape(shape: Shape, camera: Camera, edit table: Surfaces) -> Solid {
+  var solid = Solid {}
+  match shape {
+    :block(low, high) => for (up, down) in [
+      ([1, 0, 0], [-1, 0, 0]),
+      ([0, 1, 0], [0, -1, 0]),
+      ([0, 0, 1], [0, 0, -1]),
+    ] {
+      solid.add_wall(low, up, camera, edit table)
+      solid.add_wall(high, down, camera, edit table)
+    }
+    :cylinder(start, end, diameter) => {
+      solid.set_curve(surfaces.tube(start, offset(start, end), diameter), camera, edit table)
+      solid.add_wall(start, offset(start, end), camera, edit table)
+      solid.add_wall(end, offset(end, start), camera, edit table)
+    }
+    :sphere(center, diameter) => solid.set_curve(:ball(center, diameter), camera, edit table)
+  }
+
+  solid
+}
+
+pub fn Solid.of_wedge(wedge: Wedge, camera: Camera, edit table: Surfaces) -> Solid {
+  var solid = Solid {}
+  for angle in [wedge.start + half_turn / 2, wedge.start + wedge.opening - half_turn / 2] {
+    // In whole numbers, a cut at a right angle is exactly the plane of a face that lies there.
+    inward = wedge.spoke(angle).scale(1e9)
+    solid.add_wall(
+      wedge.through,
+      [whole(inward.x), whole(inward.y), whole(inward.z)],
+      camera,
+      edit table,
+    )
+  }
+
+  solid
+}
+
+fn whole(number: F64) -> Int { number.round().to_int() else panic("a direction is finite") }
+
+fn Solid.add_wall(edit self, through: Point, inward: Triple, camera: Camera, edit table: Surfaces) {
+  face = table.add(surfaces.plane(through, inward), camera)
+  :flat(flat) = table.of(face) else panic("a plane is flat")
+  wall = Wall { depth: flat.depth, face }
+  faces_viewer = camera.to_view(vector(inward)).dot(flat.normal) < 0.0
+  if faces_viewer { @entries.push(wall) } else { @exits.push(wall) }
+}
+
+fn Solid.set_curve(edit self, surface: Surface, camera: Camera, edit table: Surfaces) {
+  face = table.add(surface, camera)
+  :round(round) = table.of(face) else panic("a tube or a ball is round")
+  @curve = Curve { round, face }
+}
+
+// Where each line enters and leaves a solid. A line that misses it has `near >= far`.
+pub data Crossings {
+  near: [Depth; lanes],
+  far: [Depth; lanes],
+  near_face: [Face; lanes],
+  far_face: [Face; lanes],
+}
+
+pub inline fn Crossings.as_metal(self, lane: Int) -> Span {
+  Span { near: @near[lane], far: @far[lane], face: @near_face[lane] }
+}
+
+pub inline fn Crossings.as_hole(self, lane: Int) -> Span {
+  Span { near: @near[lane], far: @far[lane], face: @far_face[lane] }
+}
+
+// This is the last place where depths are floats.
+pub simd fn Solid.cross(self, xs: [F64; lanes], y: F64) -> Crossings {
+  var near = [F64(-horizon); lanes], far = [F64(horizon); lanes]
+  var near_face = [Face(0); lanes], far_face = [Face(0); lanes]
+  if @curve is some(Curve { round, face }) {
+    back_face = face + 1
+    for k in 0..lanes {
+      (across, along) = (round.across.at(xs[k], y), round.along.at(xs[k], y))
+      inside = round.radius * round.radius - across * across - along * along
+      half = round.stretch * (if inside > 0.0 { inside } else { 0.0 }).sqrt()
+      middle = round.middle.at(xs[k], y)
+      (near[k], far[k]) = (middle - half, middle + half)
+      (near_face[k], far_face[k]) = (face, back_face)
+    }
+  }
+
+  for wall in @entries {
+    for k in 0..lanes {
+      depth = wall.depth.at(xs[k], y)
+      near_face[k] = if depth > near[k] { wall.face } else { near_face[k] }
+      near[k] = if depth > near[k] { depth } else { near[k] }
+    }
+  }
+
+  for wall in @exits {
+    for k in 0..lanes {
+      depth = wall.depth.at(xs[k], y)
+      far_face[k] = if depth < far[k] { wall.face } else { far_face[k] }
+      far[k] = if depth < far[k] { depth } else { far[k] }
+    }
+  }
+
+  var near_tick = [Depth(0); lanes], far_tick = [Depth(0); lanes]
+  for k in 0..lanes {
+    (near_tick[k], far_tick[k]) = (to_tick(near[k]), to_tick(far[k]))
+  }
+
+  Crossings { near: near_tick, far: far_tick, near_face, far_face }
+}
+
+// Rounding never puts two depths in the opposite order, so it can't make an overlap.
+inline fn to_tick(depth: F64) -> Depth {
+  Depth(depth.round_half_even().to_int_clamped(-horizon, horizon))
+}
