@@ -1,0 +1,59 @@
+// Random scenes for tests. Everything is on a coarse grid, so that faces often coincide, parts
+// often touch, and the wedge and the view often run exactly along a face.
+import random { Rng }
+import ./camera { Viewpoint }
+import ./scene { Axis, Material, Part, Point, Scene, Shape, Step, Wedge }
+
+fn point(edit rng: Rng) -> Point {
+  [1000 * (rng.below(7) - 3), 1000 * (rng.below(7) - 3), 1000 * (rng.below(7) - 3)]
+}
+
+pub fn shape(edit rng: Rng) -> Shape {
+  start = point(edit rng)
+  diameter = 2000 * (1 + rng.below(3))
+  var end = start
+  match rng.below(4) {
+    0 => return :sphere(start, diameter)
+    1 => {
+      for axis in 0..3 { end[axis] += 1000 * (1 + rng.below(5)) }
+      return :block(start, end)
+    }
+    2 => end[rng.below(3)] -= 1000 * (1 + rng.below(6))
+    else => while end == start { end = point(edit rng) }
+  }
+
+  :cylinder(start, end, diameter)
+}
+
+fn part(edit rng: Rng, number: Int) -> Part {
+  var steps: List<Step> = [Step { operation: :add, shape: shape(edit rng) }]
+  for _ in 0..rng.below(5) {
+    steps.push(Step {
+      operation: if rng.chance(0.4) { :add } else { :subtract },
+      shape: shape(edit rng),
+    })
+  }
+
+  Part { name: "p{number}", material: Material.all[number % Material.all.size], steps }
+}
+
+pub fn scene(edit rng: Rng) -> Scene {
+  parts = List.filled_by(1 + rng.below(4), number => part(edit rng, number))
+  step = if rng.chance(0.7) { 90_000 } else { 15_000 }
+  wedge = Wedge {
+    axis: Axis.all[rng.below(3)],
+    through: point(edit rng),
+    start: step * rng.below(360_000 / step) - 180_000,
+    opening: step * (1 + rng.below(180_000 / step)),
+  }
+
+  Scene { parts, wedge: if rng.chance(0.9) { wedge } else { none } }
+}
+
+pub fn viewpoint(edit rng: Rng) -> Viewpoint {
+  if rng.chance(0.5) {
+    Viewpoint { azimuth: F64(45 * rng.below(8)), elevation: F64(45 * (rng.below(5) - 2)) }
+  } else {
+    Viewpoint { azimuth: 360.0 * rng.float(), elevation: 180.0 * rng.float() - 90.0 }
+  }
+}

@@ -1,0 +1,30 @@
+import arrays
+import random
+import ./camera { Viewpoint }
+import ./samples
+import ./scene_file
+import ./solids { Solid }
+import ./surfaces { Surfaces }
+
+test "a shape is in the tile of every pixel that it covers" (seed: u64) {
+  var rng = random.new(seed), table = Surfaces()
+  camera = Camera(samples.scene(edit rng), samples.viewpoint(edit rng), 96, 70)
+  shape = samples.shape(edit rng)
+  solid = Solid.of_shape(shape, camera, edit table)
+  footprint = Footprint(shape, camera)
+  for row in 0..70 {
+    for tile, shapes in sort_band([footprint], row - row % tile_size, 96) {
+      xs: [F64; tile_size] = arrays.filled_by(k => camera.view_x(tile * tile_size + k))
+      crossings = solid.cross(xs, camera.view_y(row))
+      is_covered = any k in 0..tile_size { crossings.near[k] < crossings.far[k] }
+      expect not is_covered or (shapes == [0] and footprint.rows.start <= row < footprint.rows.end)
+    }
+  }
+}
+
+test "a slanted rod is only in the tiles along it" {
+  rod = scene_file.parse("part a brass\nadd cylinder 0,0,0 100,0,100 diameter 1")
+  camera = Camera(rod, Viewpoint { azimuth: -90.0, elevation: 0.0 }, 320, 320)
+  tiles = sort_band([Footprint(rod.parts[0].steps[0].shape, camera)], 160, 320)
+  expect tiles.count(shapes => not shapes.is_empty()) == 3
+}
