@@ -80,6 +80,13 @@ pub data Crossings {
   far_face: [Face; lanes],
 }
 
+pub const missed = Crossings {
+  near: [0; lanes],
+  far: [0; lanes],
+  near_face: [0; lanes],
+  far_face: [0; lanes],
+}
+
 pub inline fn Crossings.as_metal(self, lane: Int) -> Span {
   Span { near: @near[lane], far: @far[lane], face: @near_face[lane] }
 }
