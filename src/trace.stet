@@ -1,7 +1,9 @@
 // Follows every pixel's line of sight through the scene, one tile at a time, on all cores.
 import arrays
 import masks
+import parallel
 import ./camera { Camera }
+import ./overlaps { Overlaps, Place }
 import ./scene { Operation, Scene }
 import ./sight { Clash, Layer, PartIndex, Sight }
 import ./solids { Solid }
@@ -24,7 +26,7 @@ pub data Pixel {
 }
 
 // The pixels are in rows, from the top.
-pub data View { camera: Camera, surfaces: Surfaces, pixels: List<Pixel> }
+pub data View { camera: Camera, surfaces: Surfaces, pixels: List<Pixel>, overlaps: Overlaps }
 
 data Item { part: PartIndex, operation: Operation, solid: Solid }
 
@@ -35,11 +37,17 @@ pub fn trace(scene: Scene, camera: Camera) -> View {
   var surfaces = Surfaces()
   stage = Stage(scene, camera, edit surfaces)
   var pixels = List.filled(camera.width * camera.height, Pixel {})
-  pixels.parallel_chunks(tile_size * camera.width, (start, edit band) => {
-    stage.trace_band(start / camera.width, edit band)
+  bounds = List.filled_by(camera.height.ceil_div(tile_size) + 1, band => {
+    min(band * tile_size, camera.height) * camera.width
   })
 
-  View { camera, surfaces, pixels }
+  by_band = parallel.map_parts(edit pixels, bounds, (number, edit band) => {
+    stage.trace_band(number * tile_size, edit band)
+  })
+
+  var overlaps = Overlaps()
+  for found in by_band { overlaps.merge(found) }
+  View { camera, surfaces, pixels, overlaps }
 }
 
 fn Stage.new(scene: Scene, camera: Camera, edit surfaces: Surfaces) -> Stage {
@@ -72,8 +80,8 @@ type Tile {
   clashes: List<Clash> = [],
 }
 
-fn Stage.trace_band(self, top: Int, edit band: [Pixel]) {
-  var tile = Tile { top, height: band.size / @camera.width }
+fn Stage.trace_band(self, top: Int, edit band: [Pixel]) -> Overlaps {
+  var tile = Tile { top, height: band.size / @camera.width }, overlaps = Overlaps()
   for number, indexes in tiles.sort_band(@footprints, top, @camera.width) {
     if indexes.is_empty() { continue }
     tile.left = number * tile_size
@@ -83,8 +91,10 @@ fn Stage.trace_band(self, top: Int, edit band: [Pixel]) {
       tile.finish_part(@items[steps[0]].part)
     }
 
-    tile.resolve(@wedge, @camera, edit band)
+    tile.resolve(@wedge, @camera, edit band, edit overlaps)
   }
+
+  overlaps
 }
 
 fn Tile.apply(edit self, item: Item, rows: tiles.Run, camera: Camera) {
@@ -123,7 +133,13 @@ inline fn each_lane(lanes: u16, visit: fn(Int)) {
 }
 
 // Turns the tile's lines of sight into pixels, and leaves them empty for the next tile.
-fn Tile.resolve(edit self, wedge: Solid?, camera: Camera, edit band: [Pixel]) {
+fn Tile.resolve(
+  edit self,
+  wedge: Solid?,
+  camera: Camera,
+  edit band: [Pixel],
+  edit overlaps: Overlaps,
+) {
   for row in 0..@height {
     cuts = if wedge is some(solid) {
       solid.cross(@xs, camera.view_y(@top + row))
@@ -136,6 +152,7 @@ fn Tile.resolve(edit self, wedge: Solid?, camera: Camera, edit band: [Pixel]) {
       if sight.layers.is_empty() { continue }
       if @left + lane < camera.width {
         sight.find_clashes(edit @clashes)
+        overlaps.add_pixel(Place { row: @top + row, column: @left + lane }, @clashes)
         band[row * camera.width + @left + lane] = pixel(sight, cuts.as_hole(lane), @clashes)
       }
 

@@ -77,3 +77,82 @@ test "a line of sight can have any number of spans" {
 
   expect view_of(comb, front, 3, 3).center().depth == 2_990_000
 }
+
+fn pairs_in(pieces: [Piece]) -> Set<overlaps.Pair> {
+  var pairs = Set<overlaps.Pair>()
+  for piece in pieces {
+    for i, first in piece.parts {
+      for second in piece.parts[i + 1..] { pairs.add((u32(first), u32(second))) }
+    }
+  }
+
+  pairs
+}
+
+test "the overlaps and their pixels agree with the plain model" (seed: u64) {
+  set_time_limit(120s)
+  var rng = random.new(seed)
+  scene = samples.scene(edit rng)
+  camera = Camera(scene, samples.viewpoint(edit rng), 21, 35)
+
+  // A piece that's shorter than a tick may be missed, so each count has a least and a most.
+  var least = Map<overlaps.Pair, Int>(), most = Map<overlaps.Pair, Int>()
+  for at in 0..21 * 35 {
+    pieces = plain.pieces(scene, camera.point_at(at % 21, at / 21, 0.0), camera.forward)
+    for pair in pairs_in(pieces) { most.increment(pair) }
+    for pair in pairs_in(pieces.filter(piece => piece.far - piece.near > 0.11)) {
+      least.increment(pair)
+    }
+  }
+
+  found = trace(scene, camera).overlaps.by_pair
+  expect least.all((pair, _) => found.has(pair))
+  for pair, finding in found {
+    expect (least.get(pair) else 0) <= finding.pixel_count <= (most.get(pair) else 0)
+  }
+}
+
+// The holes and what fills them are written from different points, so that only their surfaces are
+// the same. The last part touches its bore along a circle.
+fn assembly(stem_diameter: Str) -> Text {
+  """
+    part body brass
+    add block 9000,-10,-10 9020,10,10
+    subtract cylinder 8998,-9,-12 9022,9,12 diameter 6.35
+    subtract sphere 9003,5,10 diameter 5.001
+    subtract cylinder 9016,-5,0 9016,-5,11 diameter 3
+    part stem steel
+    add cylinder 9014,3,4 9002,-6,-8 diameter {stem_diameter}
+    part ball steel
+    add sphere 9003,5,10 diameter 5.001
+    part lid brass
+    add block 9020,-10,-10 9023,0,10
+    part roller steel
+    add sphere 9016,-5,8 diameter 3
+    """
+}
+
+test "an exact fit is never an overlap, and a micrometre more always is" (seed: u64) {
+  var rng = random.new(seed)
+  viewpoint = samples.viewpoint(edit rng)
+  expect view_of(assembly("6.35"), viewpoint, 100, 100).overlaps.by_pair.is_empty()
+  expect view_of(assembly("6.351"), viewpoint, 100, 100).overlaps.by_pair.keys() == [(0, 1)]
+}
+
+test "an overlap is found inside a third part, and inside the wedge" {
+  buried = """
+    part a brass
+    add block -5,-5,-5 5,5,5
+    subtract block -3,-3,-3 3,3,3
+    part b steel
+    add block -2,-2,-2 2,-1,2
+    part c steel
+    add block -2,-1.001,-2 2,0,2
+
+    """
+  for text in [buried, buried + "wedge z through 0,1,0 from 180 to 360"] {
+    view = view_of(text, front)
+    expect view.overlaps.by_pair.keys() == [(1, 2)]
+    expect view.center().overlap == :hidden
+  }
+}
