@@ -1,4 +1,4 @@
-// cutaway SCENE
+// cutaway SCENE -o PICTURE.png
 //
 // Exits with 0 if no parts overlap, 1 if some do, 2 if the scene or an option is wrong, and 3 if
 // output was lost.
@@ -6,6 +6,8 @@ import cli
 import io
 import system
 import ./camera { Camera, Side, Viewpoint }
+import ./paint
+import ./png
 import ./scene { Scene }
 import ./scene_file
 import ./trace
@@ -13,29 +15,44 @@ import ./trace
 // Draws a cutaway view of a scene's parts, and reports where they overlap.
 data Options {
   scene: cli.File,
+  out: cli.File,          // the PNG file to write
   width: Side = 1600,     // in pixels
   height: Side = 1200,    // in pixels
   azimuth: Azimuth?,      // where to look from, in degrees around z from the x axis
   elevation: Elevation?,  // where to look from, in degrees above the horizon
 }
 
-Options is cli.Cli { scene as "SCENE" }
+Options is cli.Cli { scene as "SCENE", out as "-o --out FILE" }
 
 type Azimuth = F64 where -360.0 <= it <= 360.0, "must be from -360 to 360"
 type Elevation = F64 where -90.0 <= it <= 90.0, "must be from -90 to 90"
 
 data Failure { exit_code: u8, message: Text }
 
-fn read_scene(file: cli.File) -> Scene {
-  text = io.read_text(file.path()) catch e { fail Failure { exit_code: 2, message: "{e}" } }
+fn read_scene(path: Path, name: Str) -> Scene {
+  text = io.read_text(path) catch e { fail Failure { exit_code: 2, message: "{e}" } }
   scene_file.parse(text) catch mistake {
-    message = "{file.text()}:{mistake.line_number}: {mistake.problem.message}"
+    message = "{name}:{mistake.line_number}: {mistake.problem.message}"
     fail Failure { exit_code: 2, message }
   }
 }
 
+fn save_picture(path: Path, bytes: [u8]) {
+  io.save_or_print(path, add => add(bytes)) catch e {
+    fail Failure { exit_code: 3, message: "the picture wasn't saved: {e}" }
+  }
+}
+
 fn run(options: Options) -> u8 {
-  scene = read_scene(options.scene)
+  scene = read_scene(options.scene.path(), options.scene.text())
+  is_scene = io.is_same_file(options.scene.path(), options.out.path()) catch e {
+    fail Failure { exit_code: 2, message: "{e}" }
+  }
+
+  if is_scene {
+    fail Failure { exit_code: 2, message: "the picture would replace the scene" }
+  }
+
   usual = camera.default_viewpoint(scene.wedge)
   viewpoint = Viewpoint {
     azimuth: options.azimuth else usual.azimuth,
@@ -43,7 +60,7 @@ fn run(options: Options) -> u8 {
   }
 
   view = trace.trace(scene, Camera(scene, viewpoint, options.width, options.height))
-
+  save_picture(options.out.path(), png.encode(paint.paint(view, scene.parts)))
   io.write_stdout(view.overlaps.report(scene.parts, view.camera)) catch e {
     fail Failure { exit_code: 3, message: "the report is incomplete: {e}" }
   }

@@ -1,5 +1,5 @@
 // These tests run the real main on a simulated machine.
-import server/scenarios { CommandResult, run_command }
+import server/scenarios { CommandResult, read_file, read_file_bytes, run_command }
 
 const valve: [u8] = embed "../examples/valve.scene"
 
@@ -23,7 +23,7 @@ fn with_tool(scene: fn()) {
 
 test "the example valve has no overlaps" with scenarios {
   with_tool(() => {
-    expect run_command("valve --width 64 --height 48")
+    expect run_command("valve -o a.png --width 64 --height 48")
       == CommandResult { stdout: "no overlaps on any line of sight\n" }
   })
 }
@@ -32,22 +32,32 @@ test "a hidden overlap is reported" with scenarios {
   line = "overlap: plate and pin, behind 4 pixels; "
     + "longest 0.2500 mm, at pixel 4,4, around -0.497,1.875,0.503\n"
   with_tool(() => {
-    expect run_command("pinned --width 10 --height 10 --azimuth -90 --elevation 0")
+    expect run_command("pinned -o a.png --width 10 --height 10 --azimuth -90 --elevation 0")
       == CommandResult { exit_code: 1, stdout: line }
+    expect read_file_bytes("a.png") is some(file) and file[1..4] == "PNG".bytes
   })
 }
 
 test "a wrong scene or option" with scenarios {
   with_tool(() => {
-    expect run_command("wrong") == CommandResult {
+    expect run_command("wrong -o a.png") == CommandResult {
       exit_code: 2,
       stderr: "cutaway: wrong:2: expected block, cylinder or sphere\n",
     }
 
-    expect run_command("x")
+    expect run_command("x -o a.png")
       == CommandResult { exit_code: 2, stderr: "cutaway: \"x\": no such file or folder\n" }
     for option in ["--width 0", "--height 8193", "--elevation 91", "--azimuth nan"] {
-      expect run_command("pinned {option}").exit_code == 2
+      expect run_command("pinned -o a.png {option}").exit_code == 2
     }
+  })
+}
+
+test "the picture never replaces the scene, and one that isn't saved is an error" with scenarios {
+  with_tool(() => {
+    expect run_command("pinned -o ./pinned")
+      == CommandResult { exit_code: 2, stderr: "cutaway: the picture would replace the scene\n" }
+    expect read_file("pinned") == pinned
+    expect run_command("pinned -o nowhere/a.png --width 4 --height 4").exit_code == 3
   })
 }

@@ -28,6 +28,10 @@ pub data Pixel {
 // The pixels are in rows, from the top.
 pub data View { camera: Camera, surfaces: Surfaces, pixels: List<Pixel>, overlaps: Overlaps }
 
+pub fn View.row(self, row: Int) -> [Pixel] {
+  @pixels[row * @camera.width..(row + 1) * @camera.width]
+}
+
 data Item { part: PartIndex, operation: Operation, solid: Solid }
 
 // A scene in view space. There's an item and a footprint for each step of each part, in order.

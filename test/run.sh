@@ -19,15 +19,15 @@ expect_text() {
 }
 
 cp "$(dirname "$0")/../examples/valve.scene" .
-expect_exit 0 "$PROGRAM" valve.scene
+expect_exit 0 "$PROGRAM" valve.scene -o picture.png
 expect_text out 'no overlaps'
 
 # A stem that's a micrometre too thick.
 sed 's/0,0,23.5 0,0,61 diameter 5/&.001/' valve.scene > tight.scene
-expect_exit 1 "$PROGRAM" tight.scene
+expect_exit 1 "$PROGRAM" tight.scene -o picture.png
 expect_text out 'overlap: stem and packing'
 
-expect_exit 2 "$PROGRAM" missing
+expect_exit 2 "$PROGRAM" missing -o picture.png
 expect_text err 'no such file or folder'
 
 expect_exit 0 "$PROGRAM" --help

@@ -1,0 +1,101 @@
+// Colors a traced view: lit metal, flat cut faces, outlines, and red where parts overlap.
+import shading { Rgb, rgb }
+import vectors { vec3 }
+import ./camera { ticks_per_micrometre }
+import ./png { Picture }
+import ./scene { Material, Part, Vector }
+import ./trace { Pixel, View }
+
+const paper = rgb(0.98, 0.975, 0.96)
+const ink = rgb(0.13, 0.1, 0.08)
+const alarm = rgb(0.93, 0.05, 0.2)
+
+// The main light is above the viewer's left shoulder, and a weak one on the right lifts the
+// shadows. A face whose normal is near `glint` shines.
+const light: Vector = vec3(-0.45, -0.6, -0.66).normalize_or_zero()
+const fill_light: Vector = vec3(0.8, 0.3, -0.5).normalize_or_zero()
+const glint: Vector = vec3(-0.3, -0.4, -0.87).normalize_or_zero()
+
+data Finish { color: Rgb, gloss: F32 }
+
+fn finish(material: Material) -> Finish {
+  match material {
+    :brass => Finish { color: rgb(0.86, 0.66, 0.24), gloss: 0.55 }
+    :bronze => Finish { color: rgb(0.64, 0.46, 0.27), gloss: 0.45 }
+    :copper => Finish { color: rgb(0.85, 0.47, 0.3), gloss: 0.55 }
+    :steel => Finish { color: rgb(0.66, 0.7, 0.76), gloss: 0.75 }
+    :rubber => Finish { color: rgb(0.33, 0.34, 0.37), gloss: 0.12 }
+    :ptfe => Finish { color: rgb(0.9, 0.92, 0.9), gloss: 0.1 }
+  }
+}
+
+pub fn paint(view: View, parts: [Part]) -> Picture {
+  (width, height) = (view.camera.width, view.camera.height)
+  finishes = parts.map(part => finish(part.material))
+  var bytes = List.filled(3 * width * height, u8(0))
+  bytes.parallel_chunks(3 * width, (start, edit line) => {
+    paint_row(view, finishes, start / (3 * width), edit line)
+  })
+
+  Picture { width, height, rgb: bytes }
+}
+
+fn paint_row(view: View, finishes: [Finish], row: Int, edit line: [u8]) {
+  width = view.camera.width
+  above = view.row(max(row - 1, 0))
+  here = view.row(row)
+  below = view.row(min(row + 1, view.camera.height - 1))
+  for column, pixel in here {
+    var color = paper
+    if pixel.kind is not :background {
+      point = vec3(
+        view.camera.view_x(column),
+        view.camera.view_y(row),
+        F64(pixel.depth) / ticks_per_micrometre,
+      )
+      normal = view.surfaces.normal(pixel.face, point)
+      color = if pixel.kind is :cut_face {
+        section(finishes[pixel.part], normal)
+      } else {
+        lit(finishes[pixel.part], normal)
+      }
+    }
+
+    (left, right) = (max(column - 1, 0), min(column + 1, width - 1))
+    sides = count_unlike(pixel, [above[column], below[column], here[left], here[right]])
+    corners = count_unlike(pixel, [above[left], above[right], below[left], below[right]])
+    color = color.mix(ink, outline(sides, corners))
+    color = color.mix(alarm, warning(pixel.overlap))
+    for channel, level in [color.r, color.g, color.b] {
+      line[3 * column + channel] = u8((level * 255.0 + 0.5).to_int_clamped(0, 255))
+    }
+  }
+}
+
+fn lit(finish: Finish, normal: Vector) -> Rgb {
+  diffuse = 0.3 + 0.72 * max(normal.dot(light), 0.0) + 0.3 * max(normal.dot(fill_light), 0.0)
+  shine = max(normal.dot(glint), 0.0).powi(24)
+  (finish.color * F32(diffuse)).mix(shading.white, finish.gloss * F32(shine))
+}
+
+// A cut face is pale and dull, so that it stands out from the passages that it opens.
+fn section(finish: Finish, normal: Vector) -> Rgb {
+  finish.color.mix(shading.white, 0.5) * (0.88 + 0.14 * F32(normal.dot(light)))
+}
+
+// Shapes that share a surface share its faces, so no line is drawn at a seam between them.
+inline fn count_unlike(pixel: Pixel, neighbors: [Pixel; 4]) -> Int {
+  neighbors.count(
+    other => other.face != pixel.face or other.part != pixel.part or other.kind != pixel.kind
+  )
+}
+
+// How much ink a pixel gets, from how many of its neighbors are on other faces. Grading it softens
+// the steps in a slanted edge.
+fn outline(sides: Int, corners: Int) -> F32 { min(F32(2 * sides + corners) * 0.15, 0.9) }
+
+table warning(overlap: trace.Overlap) -> F32 {
+  :clear   => 0.0
+  :hidden  => 0.45
+  :exposed => 0.85
+}

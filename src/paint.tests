@@ -1,0 +1,42 @@
+import ./camera { Camera, Viewpoint }
+import ./scene_file
+
+// From the front, each scene here is 9 mm square, so that a pixel is a tenth of a millimetre.
+fn picture_of(text: Str) -> Picture {
+  scene = scene_file.parse(text)
+  camera = Camera(scene, Viewpoint { azimuth: -90.0, elevation: 0.0 }, 100, 100)
+  paint(trace.trace(scene, camera), scene.parts)
+}
+
+fn color_at(picture: Picture, column: Int, row: Int) -> List<Int> {
+  picture.rgb[3 * (100 * row + column)..][..3].map(level => Int(level))
+}
+
+fn brightness(picture: Picture, column: Int, row: Int) -> Int {
+  color_at(picture, column, row).sum()
+}
+
+test "a ball is lit from the upper left, on pale paper" {
+  ball = picture_of("part a brass\nadd sphere 0,0,0 diameter 9")
+  expect color_at(ball, 0, 0) == [250, 249, 245]
+  expect brightness(ball, 35, 35) > brightness(ball, 70, 70) + 100
+}
+
+test "a line is drawn between two parts, and not between two shapes of one" {
+  (left, right) = ("part a brass\nadd block 0,0,0 4.5,1,9\n", "add block 4.5,0,0 9,2,9")
+  one = picture_of(left + right)
+  two = picture_of(left + "part b brass\n" + right)
+  expect brightness(one, 50, 50) == brightness(one, 30, 50)
+  expect brightness(two, 50, 50) < brightness(two, 30, 50) - 100
+}
+
+test "an overlap is red where it's cut open, and tinted where it's hidden" {
+  buried = "part a steel\nadd block 0,0,0 9,9,9\npart b steel\nadd block 3,3,3 6,6,6\n"
+  redness = [buried + "wedge z through 0,4,0 from 180 to 360", buried].map(text => {
+    color = color_at(picture_of(text), 50, 50)
+    color[0] - color[1]
+  })
+
+  expect redness[0] > 160 and 60 < redness[1] < 120
+  expect color_at(picture_of(buried), 20, 20).is_sorted()
+}
