@@ -18,7 +18,7 @@ part body brass
   # The outlet
   subtract cylinder 0,0,24 0,-29,24 diameter 6
   subtract cylinder 0,-20,24 0,-29,24 diameter 9
-  # A slanted bleed hole
+  # A slanted tapping for a pressure gauge
   subtract cylinder 5,0,21 17,0,30 diameter 2
 
 part seat ptfe

@@ -1,7 +1,8 @@
-// Colors a traced view: lit metal, flat cut faces, outlines, and red where parts overlap.
+// Colors a traced view: lit metal, hatched cut faces, outlines, and red where parts overlap.
 import shading { Rgb, rgb }
 import vectors { vec3 }
 import ./camera { ticks_per_micrometre }
+import ./hatching { Hatch }
 import ./png { Picture }
 import ./scene { Material, Part, Vector }
 import ./trace { Pixel, View }
@@ -15,6 +16,9 @@ const alarm = rgb(0.93, 0.05, 0.2)
 const light: Vector = vec3(-0.45, -0.6, -0.66).normalize_or_zero()
 const fill_light: Vector = vec3(0.8, 0.3, -0.5).normalize_or_zero()
 const glint: Vector = vec3(-0.3, -0.4, -0.87).normalize_or_zero()
+
+// Hatching grows with the picture, so that it survives being printed or scaled down.
+const pixels_per_pen = 800
 
 data Finish { color: Rgb, gloss: F32 }
 
@@ -32,16 +36,18 @@ fn finish(material: Material) -> Finish {
 pub fn paint(view: View, parts: [Part]) -> Picture {
   (width, height) = (view.camera.width, view.camera.height)
   finishes = parts.map(part => finish(part.material))
+  hatches = hatching.choose(parts)
   var bytes = List.filled(3 * width * height, u8(0))
   bytes.parallel_chunks(3 * width, (start, edit line) => {
-    paint_row(view, finishes, start / (3 * width), edit line)
+    paint_row(view, finishes, hatches, start / (3 * width), edit line)
   })
 
   Picture { width, height, rgb: bytes }
 }
 
-fn paint_row(view: View, finishes: [Finish], row: Int, edit line: [u8]) {
+fn paint_row(view: View, finishes: [Finish], hatches: [Hatch], row: Int, edit line: [u8]) {
   width = view.camera.width
+  pen = min(width, view.camera.height).ceil_div(pixels_per_pen)
   above = view.row(max(row - 1, 0))
   here = view.row(row)
   below = view.row(min(row + 1, view.camera.height - 1))
@@ -55,7 +61,12 @@ fn paint_row(view: View, finishes: [Finish], row: Int, edit line: [u8]) {
       )
       normal = view.surfaces.normal(pixel.face, point)
       color = if pixel.kind is :cut_face {
-        section(finishes[pixel.part], normal)
+        plain = section(finishes[pixel.part], normal)
+        if hatching.has_ink(hatches[pixel.part], column, row, pen) {
+          plain.mix(ink, 0.6)
+        } else {
+          plain
+        }
       } else {
         lit(finishes[pixel.part], normal)
       }

@@ -40,3 +40,28 @@ test "an overlap is red where it's cut open, and tinted where it's hidden" {
   expect redness[0] > 160 and 60 < redness[1] < 120
   expect color_at(picture_of(buried), 20, 20).is_sorted()
 }
+
+// Which pixels of a small square are darker than its lightest.
+fn ink_in(picture: Picture, left: Int, top: Int) -> List<Bool> {
+  levels = List.filled_by(20 * 20, at => brightness(picture, left + at % 20, top + at / 20))
+  lightest = levels.max() else panic("the square has pixels")
+  levels.map(level => level < lightest)
+}
+
+test "cut faces are hatched, differently for touching parts, and a pocket's floor isn't" {
+  picture = picture_of("""
+    wedge z through 0,2,0 from 180 to 360
+    part a brass
+    add block 0,0,0 4.5,4,9
+    subtract block 0,1,0 4.5,3,4.5
+    part b brass
+    add block 4.5,0,0 9,4,9
+    subtract block 4.5,0,0 9,2,4.5
+    """)
+  expect ink_in(picture, 20, 20).has(true) and ink_in(picture, 60, 20).has(true)
+  expect ink_in(picture, 20, 20) != ink_in(picture, 60, 20)
+  expect not ink_in(picture, 20, 60).has(true)
+
+  // This face is on the wedge's plane, but it was there before the cut.
+  expect not ink_in(picture, 60, 60).has(true)
+}

@@ -1,0 +1,131 @@
+// Chooses each part's hatching, so that parts which touch never look like one piece.
+import arrays
+import ./scene { Part, Shape, Triple }
+
+// Any two numbers give different patterns, so there are enough for any number of neighbors.
+pub type Hatch = Size
+
+type Weave = rising | falling | crossed | dotted | grid | paired
+
+const weave_count = Weave.all.size
+
+// Whether a hatching puts ink on a pixel. Its lines are `pen` pixels wide along a row.
+pub fn has_ink(hatch: Hatch, column: Size, row: Size, pen: Int) -> Bool {
+  require pen > 0
+
+  // Once the weaves run out, they're used again with wider gaps.
+  gap = pen * (6 + 2 * (hatch / weave_count))
+  (up, down) = ((column + row) % (2 * gap), (column - row).floor_mod(2 * gap))
+  match Weave.all[hatch % weave_count] {
+    :rising => up % gap < pen
+    :falling => down % gap < pen
+    :crossed => up < pen or down < pen
+    :dotted => column % gap < pen and (row + column / gap * (gap / 2)) % gap < pen
+    :grid => column % gap < pen.ceil_div(2) or row % gap < pen.ceil_div(2)
+    :paired => up < pen or 2 * pen <= up < 3 * pen
+  }
+}
+
+// A box that's square to the axes, and includes its faces.
+data Bounds { low: Triple, high: Triple }
+
+spec fn Bounds.has(self, x: Int, y: Int, z: Int) -> Bool {
+  @low[0] <= x <= @high[0] and @low[1] <= y <= @high[1] and @low[2] <= z <= @high[2]
+}
+
+spec fn share_a_point(a: Bounds, b: Bounds) -> Bool {
+  any x: Int {
+    any y: Int {
+      any z: Int { a.has(x, y, z) and b.has(x, y, z) }
+    }
+  }
+}
+
+fn Bounds.meets(self, other: Bounds) -> Bool {
+  claim if share_a_point(self, other) { result }
+
+  every axis in 0..3 {
+    @low[axis] <= other.high[axis] and other.low[axis] <= @high[axis]
+  }
+}
+
+fn shape_bounds(shape: Shape) -> Bounds {
+  match shape {
+    :block(low, high) => Bounds { low, high }
+    :cylinder(start, end, diameter) => around(start, end, diameter.ceil_div(2))
+    :sphere(center, diameter) => around(center, center, diameter.ceil_div(2))
+  }
+}
+
+// Holds everything that's within `radius` of the line from `a` to `b`.
+fn around(a: Triple, b: Triple, radius: Int) -> Bounds {
+  Bounds {
+    low: arrays.filled_by(axis => min(a[axis], b[axis]) - radius),
+    high: arrays.filled_by(axis => max(a[axis], b[axis]) + radius),
+  }
+}
+
+// Holes can only make a part smaller, so they're left out.
+fn part_bounds(part: Part) -> Bounds {
+  var all = Bounds { low: [Int.max_value(); 3], high: [Int.min_value(); 3] }
+  for step in part.steps {
+    if step.operation is :subtract { continue }
+    Bounds { low, high } = shape_bounds(step.shape)
+    for axis in 0..3 {
+      all.low[axis] = min(all.low[axis], low[axis])
+      all.high[axis] = max(all.high[axis], high[axis])
+    }
+  }
+
+  all
+}
+
+// Parts that touch have bounds that meet, wherever they touch and whatever the view. Some parts
+// that don't touch are told apart too, which does no harm.
+pub fn choose(parts: [Part]) -> List<Hatch> { tell_apart(parts.map(part_bounds)) }
+
+fn tell_apart(bounds: [Bounds]) -> List<Hatch> {
+  claim result.size == bounds.size
+  claim every later in 0..bounds.size {
+    every earlier in 0..later {
+      if share_a_point(bounds[later], bounds[earlier]) { result[later] != result[earlier] }
+    }
+  }
+
+  var hatches = List<Hatch>()
+  for index, own in bounds {
+    invariant hatches.size == index
+    invariant every later in 0..index {
+      every earlier in 0..later {
+        if bounds[later].meets(bounds[earlier]) { hatches[later] != hatches[earlier] }
+      }
+    }
+
+    var taken = Set<Hatch>()
+    for earlier in 0..index {
+      invariant every other in 0..earlier {
+        if own.meets(bounds[other]) { taken.has(hatches[other]) }
+      }
+
+      if own.meets(bounds[earlier]) { taken.add(hatches[earlier]) }
+    }
+
+    hatches.push(free_hatch(taken, index))
+  }
+
+  hatches
+}
+
+// Parts take the weaves in turn, so that even those which are only near each other seldom match.
+fn free_hatch(taken: Set<Hatch>, turn: Size) -> Hatch {
+  claim not taken.has(result)
+
+  for step in 0..weave_count {
+    hatch = (turn + step) % weave_count
+    if not taken.has(hatch) { return hatch }
+  }
+
+  var wider: Hatch = weave_count
+  while taken.has(wider) { wider += 1 }
+  wider
+}
