@@ -1,4 +1,5 @@
 // Colors a traced view: lit metal, hatched cut faces, outlines, and red where parts overlap.
+import arrays
 import shading { Rgb, rgb }
 import vectors { vec3 }
 import ./camera { ticks_per_micrometre }
@@ -33,54 +34,66 @@ fn finish(material: Material) -> Finish {
   }
 }
 
+data Painter { view: read View, finishes: List<Finish>, hatches: List<Hatch>, pen: Int }
+
 pub fn paint(view: View, parts: [Part]) -> Picture {
   (width, height) = (view.camera.width, view.camera.height)
-  finishes = parts.map(part => finish(part.material))
-  hatches = hatching.choose(parts)
-  var bytes = List.filled(3 * width * height, u8(0))
-  bytes.parallel_chunks(3 * width, (start, edit line) => {
-    paint_row(view, finishes, hatches, start / (3 * width), edit line)
-  })
+  painter = Painter {
+    view,
+    finishes: parts.map(part => finish(part.material)),
+    hatches: hatching.choose(parts),
+    pen: min(width, height).ceil_div(pixels_per_pen),
+  }
 
+  var bytes = List.filled(3 * width * height, u8(0))
+  bytes.parallel_chunks(
+    3 * width,
+    (start, edit line) => painter.paint_row(start / (3 * width), edit line),
+  )
   Picture { width, height, rgb: bytes }
 }
 
-fn paint_row(view: View, finishes: [Finish], hatches: [Hatch], row: Int, edit line: [u8]) {
-  width = view.camera.width
-  pen = min(width, view.camera.height).ceil_div(pixels_per_pen)
-  above = view.row(max(row - 1, 0))
-  here = view.row(row)
-  below = view.row(min(row + 1, view.camera.height - 1))
+fn Painter.paint_row(self, row: Int, edit line: [u8]) {
+  above = @view.row(max(row - 1, 0))
+  here = @view.row(row)
+  below = @view.row(min(row + 1, @view.camera.height - 1))
   for column, pixel in here {
-    var color = paper
-    if pixel.kind is not :background {
-      point = vec3(
-        view.camera.view_x(column),
-        view.camera.view_y(row),
-        F64(pixel.depth) / ticks_per_micrometre,
-      )
-      normal = view.surfaces.normal(pixel.face, point)
-      color = if pixel.kind is :cut_face {
-        plain = section(finishes[pixel.part], normal)
-        if hatching.has_ink(hatches[pixel.part], column, row, pen) {
-          plain.mix(ink, 0.6)
-        } else {
-          plain
-        }
-      } else {
-        lit(finishes[pixel.part], normal)
-      }
-    }
-
-    (left, right) = (max(column - 1, 0), min(column + 1, width - 1))
+    (left, right) = (max(column - 1, 0), min(column + 1, here.size - 1))
     sides = count_unlike(pixel, [above[column], below[column], here[left], here[right]])
     corners = count_unlike(pixel, [above[left], above[right], below[left], below[right]])
-    color = color.mix(ink, outline(sides, corners))
-    color = color.mix(alarm, warning(pixel.overlap))
-    for channel, level in [color.r, color.g, color.b] {
-      line[3 * column + channel] = u8((level * 255.0 + 0.5).to_int_clamped(0, 255))
+
+    // Most pixels need no marks, and many are just paper.
+    bytes = if sides + corners > 0 or pixel.overlap is not :clear {
+      outlined = @color(pixel, column, row).mix(ink, outline(sides, corners))
+      to_bytes(outlined.mix(alarm, warning(pixel.overlap)))
+    } else if pixel.kind is :background {
+      paper_bytes
+    } else {
+      to_bytes(@color(pixel, column, row))
     }
+
+    line[3 * column..3 * column + 3].copy_from(bytes)
   }
+}
+
+inline fn Painter.color(self, pixel: Pixel, column: Int, row: Int) -> Rgb {
+  if pixel.kind is :background { return paper }
+  depth = F64(pixel.depth) / ticks_per_micrometre
+  point = vec3(@view.camera.view_x(column), @view.camera.view_y(row), depth)
+  normal = @view.surfaces.normal(pixel.face, point)
+  if pixel.kind is :own_face { return lit(@finishes[pixel.part], normal) }
+  plain = section(@finishes[pixel.part], normal)
+  if hatching.has_ink(@hatches[pixel.part], column, row, @pen) {
+    plain.mix(ink, 0.6)
+  } else {
+    plain
+  }
+}
+
+const paper_bytes: [u8; 3] = to_bytes(paper)
+
+inline fn to_bytes(color: Rgb) -> [u8; 3] {
+  arrays.map([color.r, color.g, color.b], level => u8((level * 255.0 + 0.5).to_int_clamped(0, 255)))
 }
 
 fn lit(finish: Finish, normal: Vector) -> Rgb {

@@ -31,7 +31,7 @@ pub fn Sight.insert(edit self, layer: Layer) {
 
   var at = @layers.size
   while at > 0 and @layers[at - 1].span.near > layer.span.near { at -= 1 }
-  @layers.insert(at, layer)
+  if at == @layers.size { @layers.push(layer) } else { @layers.insert(at, layer) }
 }
 
 // `cut` is the depths inside the wedge, and its face is the one at its far end. It's empty if the

@@ -39,7 +39,11 @@ pub fn Spans.add(edit self, span: Span) {
   }
 
   // The items in first..end meet the new span, and are merged with it.
-  first = @items.find_where(item => item.far >= span.near) else @items.size
+  first = @items.find_where(item => item.far >= span.near) else {
+    @items.push(span)
+    return
+  }
+
   var end = first
   while end < @items.size and @items[end].near <= span.far { end += 1 }
   if first == end {
@@ -67,7 +71,21 @@ pub fn Spans.subtract(edit self, hole: Span) {
 
   front = Span { ..@items[first], far: hole.near }
   back = Span { near: hole.far, far: @items[end - 1].far, face: hole.face }
-  @items.remove_range(first, end)
-  if back.near < back.far { @items.insert(first, back) }
-  if front.near < front.far { @items.insert(first, front) }
+  var kept = first
+  if front.near < front.far {
+    @items[kept] = front
+    kept += 1
+  }
+
+  if back.near < back.far {
+    if kept == end {
+      @items.insert(kept, back)
+      return
+    }
+
+    @items[kept] = back
+    kept += 1
+  }
+
+  if kept < end { @items.remove_range(kept, end) }
 }
