@@ -51,6 +51,25 @@ test "every pixel agrees with the plain model" (seed: u64) {
   expect too_fine < view.pixels.size / 10
 }
 
+test "what's seen lies on its face, and that face is turned to the viewer" (seed: u64) {
+  var rng = random.new(seed)
+  scene = samples.scene(edit rng)
+  camera = Camera(scene, samples.viewpoint(edit rng), 30, 30)
+  view = trace(scene, camera)
+  for at, pixel in view.pixels {
+    if pixel.kind is :background { continue }
+    point = camera.to_view(camera.point_at(at % 30, at / 30, F64(pixel.depth)))
+    normal = view.surfaces.normal(pixel.face, point)
+    expect normal.z < 1e-4
+
+    // A round face's normal only has this length at the right distance from its center.
+    expect normal.length().is_near(1.0, 1e-4)
+    if view.surfaces.of(pixel.face) is :flat(flat) {
+      expect flat.depth.at(point.x, point.y).is_near(F64(pixel.depth), 0.51)
+    }
+  }
+}
+
 test "a hole goes through its own part and no other" {
   drilled =
     "part drilled brass\nadd block -5,0,-5 5,2,5\nsubtract cylinder 0,-9,0 0,9,0 diameter 4\n"
