@@ -13,3 +13,15 @@
 5. Every overlap on a pixel's line of sight is reported, even if it's hidden or cut away.
 6. Parts that fit exactly aren't reported as overlapping.
 7. Sorting shapes into tiles changes nothing that I see.
+
+## Other rules
+- A face that a part already had isn't hatched, even if it lies exactly on the wedge's plane. Where
+  two shapes of one part meet on that plane, the metal is solid, so the cut is hatched.
+- A scene needn't have a wedge, and can't have two. Without one, the whole assembly is drawn.
+- The picture is framed on all the added shapes, including what the wedge or a hole removes.
+- Where overlapping parts are both seen at one depth, the pixel shows the one whose metal began
+  nearer the viewer, or else the one that's earlier in the file.
+- There are six weaves of hatching. A part whose neighbors have them all gets one with wider gaps.
+- A part needs a name of its own, and must begin with an `add`.
+- A fourth decimal place is refused and never rounded, since that could make or hide an overlap.
+- The picture is saved even if there are overlaps. It may replace any file but the scene.
