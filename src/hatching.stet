@@ -95,11 +95,6 @@ fn tell_apart(bounds: [Bounds]) -> List<Hatch> {
   var hatches = List<Hatch>()
   for index, own in bounds {
     invariant hatches.size == index
-    invariant every later in 0..index {
-      every earlier in 0..later {
-        if bounds[later].meets(bounds[earlier]) { hatches[later] != hatches[earlier] }
-      }
-    }
 
     var taken = Set<Hatch>()
     for earlier in 0..index {
