@@ -1,5 +1,4 @@
 // Chooses each part's hatching, so that parts which touch never look like one piece.
-import arrays
 import ./scene { Part, Shape, Triple }
 
 // Any two numbers give different patterns, so there are enough for any number of neighbors.
@@ -59,10 +58,13 @@ fn shape_bounds(shape: Shape) -> Bounds {
 
 // Holds everything that's within `radius` of the line from `a` to `b`.
 fn around(a: Triple, b: Triple, radius: Int) -> Bounds {
-  Bounds {
-    low: arrays.filled_by(axis => min(a[axis], b[axis]) - radius),
-    high: arrays.filled_by(axis => max(a[axis], b[axis]) + radius),
+  var bounds = Bounds { low: a, high: b }
+  for axis in 0..3 {
+    bounds.low[axis] = min(a[axis], b[axis]) - radius
+    bounds.high[axis] = max(a[axis], b[axis]) + radius
   }
+
+  bounds
 }
 
 // Holes can only make a part smaller, so they're left out.

@@ -1,5 +1,4 @@
 // Colors a traced view: lit metal, hatched cut faces, outlines, and red where parts overlap.
-import arrays
 import shading { Rgb, rgb }
 import vectors { vec3 }
 import ./camera { ticks_per_micrometre }
@@ -92,9 +91,9 @@ inline fn Painter.color(self, pixel: Pixel, column: Int, row: Int) -> Rgb {
 
 const paper_bytes: [u8; 3] = to_bytes(paper)
 
-inline fn to_bytes(color: Rgb) -> [u8; 3] {
-  arrays.map([color.r, color.g, color.b], level => u8((level * 255.0 + 0.5).to_int_clamped(0, 255)))
-}
+inline fn to_bytes(color: Rgb) -> [u8; 3] { [to_byte(color.r), to_byte(color.g), to_byte(color.b)] }
+
+inline fn to_byte(level: F32) -> u8 { u8((level * 255.0 + 0.5).to_int_clamped(0, 255)) }
 
 fn lit(finish: Finish, normal: Vector) -> Rgb {
   diffuse = 0.3 + 0.72 * max(normal.dot(light), 0.0) + 0.3 * max(normal.dot(fill_light), 0.0)

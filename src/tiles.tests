@@ -1,4 +1,3 @@
-import arrays
 import random
 import ./camera { Viewpoint }
 import ./samples
@@ -14,7 +13,8 @@ test "a shape is in the tile of every pixel that it covers" (seed: u64) {
   footprint = Footprint(shape, camera)
   for row in 0..70 {
     for tile, shapes in sort_band([footprint], row - row % tile_size, 96) {
-      xs: [F64; tile_size] = arrays.filled_by(k => camera.view_x(tile * tile_size + k))
+      var xs = [0.0; tile_size]
+      for k in 0..tile_size { xs[k] = camera.view_x(tile * tile_size + k) }
       crossings = solid.cross(xs, camera.view_y(row))
       is_covered = any k in 0..tile_size { crossings.near[k] < crossings.far[k] }
       expect not is_covered or (shapes == [0] and footprint.rows.start <= row < footprint.rows.end)

@@ -1,5 +1,4 @@
 // Follows every pixel's line of sight through the scene, one tile at a time, on all cores.
-import arrays
 import masks
 import parallel
 import ./camera { Camera }
@@ -89,7 +88,7 @@ fn Stage.trace_band(self, top: Int, edit band: [Pixel]) -> Overlaps {
   for number, indexes in tiles.sort_band(@footprints, top, @camera.width) {
     if indexes.is_empty() { continue }
     tile.left = number * tile_size
-    tile.xs = arrays.filled_by(lane => @camera.view_x(tile.left + lane))
+    for lane in 0..tile_size { tile.xs[lane] = @camera.view_x(tile.left + lane) }
     for steps in indexes.chunks_by(index => @items[index].part) {
       for index in steps { tile.apply(@items[index], @footprints[index].rows, @camera) }
       tile.finish_part(@items[steps[0]].part)
