@@ -39,9 +39,11 @@ Lengths are in millimetres, to three decimal places, and up to 10,000. `#` begin
     overlap: plate and pin, behind 24,573 pixels; longest 0.6093 mm, at pixel 769,729, around -2.544,0.982,2.875
 
 Each pair of parts gets a line, with the longest stretch that they share on any line of sight, and
-the point in the middle of it. In the picture, an overlap is red where it's exposed, and tinted
-where it's hidden or cut away. Parts that fit exactly don't overlap. Each pixel has one line of
-sight, measured in steps of 0.0001 mm, so an overlap that falls between lines or steps is missed.
+the point in the middle of it. That's over 0.25 mm here because the view is slanted. In the picture,
+an overlap is red where it's exposed, and tinted where it's hidden or cut away.
+
+Parts that fit exactly don't overlap. Each pixel has one line of sight, measured in steps of
+0.0001 mm, so an overlap that falls between lines or steps is missed.
 
 The exit code is 0 if there are no overlaps, 1 if there are, 2 for a wrong scene or option, and 3 if
 the picture or the report couldn't be written.

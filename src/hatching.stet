@@ -84,7 +84,18 @@ fn part_bounds(part: Part) -> Bounds {
 
 // Parts that touch have bounds that meet, wherever they touch and whatever the view. Some parts
 // that don't touch are told apart too, which does no harm.
-pub fn choose(parts: [Part]) -> List<Hatch> { tell_apart(parts.map(part_bounds)) }
+pub fn choose(parts: [Part]) -> List<Hatch> {
+  claim result.size == parts.size
+  claim every later in 0..parts.size {
+    every earlier in 0..later {
+      if share_a_point(part_bounds(parts[later]), part_bounds(parts[earlier])) {
+        result[later] != result[earlier]
+      }
+    }
+  }
+
+  tell_apart(parts.map(part => part_bounds(part)))
+}
 
 fn tell_apart(bounds: [Bounds]) -> List<Hatch> {
   claim result.size == bounds.size
