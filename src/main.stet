@@ -37,8 +37,8 @@ fn read_scene(path: Path, name: Str) -> Scene {
   }
 }
 
-fn save_picture(path: Path, bytes: [u8]) {
-  io.save_or_print(path, add => add(bytes)) catch e {
+fn save_picture(path: Path, camera: Camera, pieces: [png.Piece]) {
+  io.save_or_print(path, add => png.write(camera.width, camera.height, pieces, add)) catch e {
     fail Failure { exit_code: 3, message: "the picture wasn't saved: {e}" }
   }
 }
@@ -60,7 +60,7 @@ fn run(options: Options) -> u8 {
   }
 
   view = trace.trace(scene, Camera(scene, viewpoint, options.width, options.height))
-  save_picture(options.out.path(), png.encode(paint.paint(view, scene.parts)))
+  save_picture(options.out.path(), view.camera, paint.paint(view, scene.parts).compress())
   io.write_stdout(view.overlaps.report(scene.parts, view.camera)) catch e {
     fail Failure { exit_code: 3, message: "the report is incomplete: {e}" }
   }

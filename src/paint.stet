@@ -1,9 +1,10 @@
 // Colors a traced view: lit metal, hatched cut faces, outlines, and red where parts overlap.
+import parallel
 import shading { Rgb, rgb }
 import vectors { vec3 }
-import ./camera { ticks_per_micrometre }
+import ./camera { Side, ticks_per_micrometre }
 import ./hatching { Hatch }
-import ./png { Picture }
+import ./png { Change, Encoder, Piece }
 import ./scene { Material, Part, Vector }
 import ./trace { Pixel, View }
 
@@ -31,6 +32,33 @@ fn finish(material: Material) -> Finish {
     :rubber => Finish { color: rgb(0.33, 0.34, 0.37), gloss: 0.12 }
     :ptfe => Finish { color: rgb(0.9, 0.92, 0.9), gloss: 0.1 }
   }
+}
+
+// Three bytes for each pixel, red first, in rows from the top.
+pub data Picture { width: Side, height: Side, rgb: List<u8> } where rgb.size == 3 * width * height
+
+const piece_rows = 60
+
+pub fn Picture.compress(self) -> List<Piece> {
+  parallel.filled_by(@height.ceil_div(piece_rows), number => {
+    var encoder = Encoder(@width), changes = List<Change>()
+    for row in number * piece_rows..min((number + 1) * piece_rows, @height) {
+      changes.clear()
+      for column in 0..@width {
+        above = if row == 0 { 0 } else { @color(column, row - 1) }
+        difference = png.difference(@color(column, row), above)
+        if difference != 0 { changes.push(Change { difference, column: u32(column) }) }
+      }
+
+      encoder.add_row(changes)
+    }
+
+    encoder.finish()
+  })
+}
+
+fn Picture.color(self, column: Int, row: Int) -> png.Color {
+  u32(@rgb[3 * (row * @width + column)..][..3].load_le64_padded())
 }
 
 data Painter { view: read View, finishes: List<Finish>, hatches: List<Hatch>, pen: Int }
