@@ -1,38 +1,55 @@
 // Collects the pixels' clashes into one finding for each pair of parts, and words the report.
+import masks
 import ./camera { Camera, ticks_per_micrometre }
 import ./scene { Part, micrometres_per_mm }
-import ./sight { Clash, PartIndex }
+import ./sight { Clashes, PartIndex }
+import ./spans { Depth, lanes }
 
 pub type Pair = (PartIndex, PartIndex)
 
 pub data Place { row: Int, column: Int }
 
-// A clash, and the pixel that it's behind.
-pub data Sample { place: Place, clash: Clash }
+// A stretch that two parts share, and the pixel that it's behind.
+pub data Sample { place: Place, near: Depth, far: Depth }
 
-// Two parts may clash several times behind one pixel. `latest` is there to count it only once.
-pub data Finding { pixel_count: Int, latest: Place, longest: Sample }
+// Two parts may clash several times behind one pixel. To count it only once, `counted` has the
+// lines that were counted in the `latest` row.
+pub data Finding { pixel_count: Int, latest: Place, counted: u16, longest: Sample }
 
 pub type Overlaps { pub readonly by_pair: Map<Pair, Finding> = Map() }
 
 pub fn Overlaps.new() -> Overlaps { Overlaps {} }
 
-// Takes all the clashes behind one pixel.
-pub fn Overlaps.add_pixel(edit self, place: Place, clashes: [Clash]) {
+// `start` is the pixel of the first lane. All of one row's clashes have to come together.
+pub simd fn Overlaps.add(edit self, start: Place, clashes: Clashes) {
+  require clashes.lines != 0
+
   // No pair is lost, and none is made up.
   claim every pair: Pair {
-    @by_pair.has(pair)
-      == ((old @by_pair).has(pair) or any clash in clashes { pair == (clash.first, clash.second) })
+    @by_pair.has(pair) == ((old @by_pair).has(pair) or pair == (clashes.first, clashes.second))
   }
 
-  for clash in clashes {
-    sample = Sample { place, clash }
-    first_time = Finding { pixel_count: 1, latest: place, longest: sample }
-    edit finding = @by_pair.get_or_insert((clash.first, clash.second), first_time)
-    if finding.latest != place { finding.pixel_count += 1 }
-    finding.latest = place
-    finding.longest = longer(finding.longest, sample)
+  lane = longest_lane(clashes)
+  place = Place { ..start, column: start.column + lane }
+  sample = Sample { place, near: clashes.near[lane], far: clashes.far[lane] }
+  first_time = Finding { pixel_count: 0, latest: start, counted: 0, longest: sample }
+  edit finding = @by_pair.get_or_insert((clashes.first, clashes.second), first_time)
+  counted = if finding.latest == start { finding.counted } else { 0 }
+  finding.pixel_count += (clashes.lines & ~counted).count_ones()
+  finding.counted = counted | clashes.lines
+  finding.latest = start
+  finding.longest = longer(finding.longest, sample)
+}
+
+inline fn longest_lane(clashes: Clashes) -> Int {
+  var ticks = [Depth(0); lanes], most: Depth = 0
+  for k in 0..lanes {
+    length = clashes.far[k] - clashes.near[k]
+    ticks[k] = if (u32(clashes.lines) >> k) & 1 == 1 { length } else { 0 }
   }
+
+  for k in 0..lanes { most = max(most, ticks[k]) }
+  masks.bitmask_x16(k => ticks[k] == most).trailing_zeros()
 }
 
 // `other` is from different pixels.
@@ -48,15 +65,14 @@ pub fn Overlaps.merge(edit self, other: Overlaps) {
   }
 }
 
-fn Sample.ticks(self) -> Int { Int(@clash.far) - Int(@clash.near) }
+fn Sample.ticks(self) -> Int { Int(@far) - Int(@near) }
 
-// A tie goes to the first in reading order, so that the report doesn't depend on the tiles.
+// A tie goes to the first in reading order, and then the nearest, so that the report doesn't depend
+// on the tiles.
+fn Sample.rank(self) -> (Int, Int, Int, Depth) { (-@ticks(), @place.row, @place.column, @near) }
+
 fn longer(a: Sample, b: Sample) -> Sample {
-  if (-b.ticks(), b.place.row, b.place.column) < (-a.ticks(), a.place.row, a.place.column) {
-    b
-  } else {
-    a
-  }
+  if b.rank() < a.rank() { b } else { a }
 }
 
 // Has a line for each pair, in the order of the scene's parts.
@@ -67,7 +83,7 @@ pub fn Overlaps.report(self, parts: [Part], camera: Camera) -> Text {
     Finding { pixel_count, longest, .. } = @by_pair[(first, second)]
     Place { row, column } = longest.place
     length = millimetres(F64(longest.ticks()) / ticks_per_micrometre, 4)
-    middle = camera.point_at(column, row, F64(longest.clash.near) + F64(longest.ticks()) / 2.0)
+    middle = camera.point_at(column, row, F64(longest.near) + F64(longest.ticks()) / 2.0)
     point = [middle.x, middle.y, middle.z].map(each => millimetres(each, 3)).join(",")
     text.add("overlap: {parts[first].name} and {parts[second].name}, ")
     text.add("behind {pixel_count.with_noun("pixel", "pixels")}; ")

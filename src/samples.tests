@@ -2,6 +2,8 @@
 // often touch, and the wedge and the view often run exactly along a face.
 import random { Rng }
 import ./camera { Viewpoint }
+import ./reference/spans as reference
+import ./spans { Face, SpanRow }
 import ./scene { Axis, Material, Part, Point, Scene, Shape, Step, Wedge }
 
 fn point(edit rng: Rng) -> Point {
@@ -56,4 +58,20 @@ pub fn viewpoint(edit rng: Rng) -> Viewpoint {
   } else {
     Viewpoint { azimuth: 360.0 * rng.float(), elevation: 180.0 * rng.float() - 90.0 }
   }
+}
+
+// There are few depths, so that spans often touch or tie.
+pub fn span_row(edit rng: Rng, face: Face) -> SpanRow {
+  var row = SpanRow { ..spans.empty, face: [face; spans.lanes] }
+  for lane in 0..spans.lanes {
+    if rng.chance(0.2) { continue }
+    row.near[lane] = i32(rng.below(16) - 8)
+    row.far[lane] = row.near[lane] + i32(1 + rng.below(1 + lane))
+  }
+
+  row
+}
+
+pub fn in_lane(row: SpanRow, lane: Int) -> reference.Span {
+  reference.Span { near: row.near[lane], far: row.far[lane], face: row.face[lane] }
 }

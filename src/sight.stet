@@ -1,125 +1,77 @@
-// All the metal on one pixel's line of sight: what's seen first, and where parts overlap.
-import ./spans { Depth, Face, Span }
+// All the metal on each of a row of lines of sight: what's seen first, and where parts overlap.
+// reference/sight.stet does the same for a single line.
+import masks
+import ./spans { Depths, Faces, SpanRow, horizon, lanes }
 
 // A part's position in the scene's list of parts.
 pub type PartIndex = u32
 
-pub data Layer { part: PartIndex, span: Span }
+// Which part a pixel shows, and whether the cutaway made that face, in one number.
+pub type Owner = u32
 
-// The nearest metal that the cutaway leaves. `is_cut` says that the cutaway made its face.
-pub data Seen { part: PartIndex, depth: Depth, face: Face, is_cut: Bool }
+pub const nobody: Owner = 0
 
-pub type Sight { pub readonly layers: List<Layer> = [] }
-  claim every layer in @layers { layer.span.near < layer.span.far }
-  claim every i in 0..@layers.size {
-    every j in i + 1..@layers.size { @layers[i].span.near <= @layers[j].span.near }
+pub inline fn owner(part: PartIndex, is_cut: Bool) -> Owner { 2 * part + 2 + u32(Int(is_cut)) }
+
+pub inline fn part_of(owner: Owner) -> PartIndex { owner / 2 - 1 }
+
+pub inline fn is_cut(owner: Owner) -> Bool { owner % 2 == 1 }
+
+// In each lane, the nearest metal that the cutaway leaves.
+pub data Seen { owner: [Owner; lanes], depth: Depths, face: Faces }
+
+pub const nothing = Seen { owner: [nobody; lanes], depth: [horizon; lanes], face: [0; lanes] }
+
+// Takes in a span of a part's metal. `cut` is the depths inside the wedge. Until `cut_open` is
+// called, each lane has the near end of the first span that the wedge doesn't take whole.
+pub inline fn Seen.insert(edit self, part: PartIndex, span: SpanRow, cut: SpanRow) {
+  own = owner(part, false)
+  var owners = @owner, depth = @depth, face = @face
+  for k in 0..lanes {
+    is_left = (span.near[k] < cut.near[k]) | (span.far[k] > cut.far[k])
+    is_first = is_left & (span.near[k] < depth[k])
+    owners[k] = if is_first { own } else { owners[k] }
+    face[k] = if is_first { span.face[k] } else { face[k] }
+    depth[k] = if is_first { span.near[k] } else { depth[k] }
   }
 
-pub fn Sight.new() -> Sight { Sight {} }
-
-pub fn Sight.clear(edit self) {
-  claim @layers.is_empty()
-
-  @layers.clear()
+  self = Seen { owner: owners, depth, face }
 }
 
-pub fn Sight.insert(edit self, layer: Layer) {
-  require layer.span.near < layer.span.far
-
-  // Another part's metal is left as it was.
-  claim is_permutation(@layers, old @layers + [layer])
-
-  var at = @layers.size
-  while at > 0 and @layers[at - 1].span.near > layer.span.near { at -= 1 }
-  if at == @layers.size { @layers.push(layer) } else { @layers.insert(at, layer) }
-}
-
-// `cut` is the depths inside the wedge, and its face is the one at its far end. It's empty if the
-// line misses the wedge.
-pub fn Sight.first_seen(self, cut: Span) -> Seen? {
-  // What's seen is that part's metal, outside the wedge, and no such metal is in front of it.
-  claim if result is some(seen) {
-    not cut.has(seen.depth)
-      and any layer in @layers { layer.part == seen.part and layer.span.has(seen.depth) }
+// A span that begins inside the wedge is seen at the wedge's far end, which is `cut.face`.
+pub inline fn Seen.cut_open(edit self, cut: SpanRow) {
+  var owners = @owner, depth = @depth, face = @face
+  for k in 0..lanes {
+    is_inside = (cut.near[k] <= depth[k]) & (depth[k] < cut.far[k])
+    owners[k] = if is_inside { owners[k] | 1 } else { owners[k] }
+    face[k] = if is_inside { cut.face[k] } else { face[k] }
+    depth[k] = if is_inside { cut.far[k] } else { depth[k] }
   }
 
-  claim every layer in @layers {
-    every depth: Int {
-      if layer.span.has(depth) and not cut.has(depth) {
-        result is some(seen) and seen.depth <= depth
+  self = Seen { owner: owners, depth, face }
+}
+
+pub data Layer { part: PartIndex, near: Depths, far: Depths }
+
+// Two parts both have metal from `near` up to `far`, in each lane whose bit is set in `lines`.
+// `first` is the one that's earlier in the scene.
+pub data Clashes { first: PartIndex, second: PartIndex, near: Depths, far: Depths, lines: u16 }
+
+// The layers are in the scene's order. The cutaway plays no part, so it can't hide a clash.
+pub inline fn find_clashes(layers: [Layer], found: fn(Clashes)) {
+  for i, later in layers {
+    for earlier in layers[..i] {
+      if earlier.part == later.part { break }
+      var near = later.near, far = later.far
+      for k in 0..lanes {
+        near[k] = max(near[k], earlier.near[k])
+        far[k] = min(far[k], earlier.far[k])
       }
-    }
-  }
 
-  // On a cut face, the wedge took this part's metal from just in front. Any other face would be
-  // there without the wedge.
-  claim if result is some(seen) {
-    any layer in @layers {
-      layer.part == seen.part
-        and layer.span.has(seen.depth)
-        and seen.is_cut == layer.span.has(Int(seen.depth) - 1)
-    }
-  }
-
-  claim if result is some(seen) and seen.is_cut { cut.has(Int(seen.depth) - 1) }
-
-  for Layer { part, span } in @layers {
-    if span.near < cut.near or span.near >= cut.far {
-      return Seen { part, depth: span.near, face: span.face, is_cut: false }
-    }
-
-    if span.far > cut.far {
-      return Seen { part, depth: cut.far, face: cut.face, is_cut: true }
-    }
-  }
-
-  none
-}
-
-// Two parts both have metal from `near` up to `far`. `first` is the one that's earlier in the
-// scene.
-pub data Clash { first: PartIndex, second: PartIndex, near: Depth, far: Depth }
-
-spec fn Clash.is_between(self, a: Layer, b: Layer) -> Bool {
-  @first == min(a.part, b.part)
-    and @second == max(a.part, b.part)
-    and @near == max(a.span.near, b.span.near)
-    and @far == min(a.span.far, b.span.far)
-}
-
-// Replaces `clashes` with this line's. The cutaway plays no part, so it can't hide one.
-pub fn Sight.find_clashes(self, edit clashes: List<Clash>) {
-  // Any two layers that share a depth are found.
-  claim every i in 0..@layers.size {
-    every j in i + 1..@layers.size {
-      every depth: Int {
-        if @layers[i].span.has(depth) and @layers[j].span.has(depth) {
-          any clash in clashes { clash.is_between(@layers[i], @layers[j]) }
-        }
+      lines = masks.bitmask_x16(k => near[k] < far[k])
+      if lines != 0 {
+        found(Clashes { first: earlier.part, second: later.part, near, far, lines })
       }
-    }
-  }
-
-  // Layers that only touch aren't.
-  claim every clash in clashes {
-    clash.near < clash.far and any i in 0..@layers.size {
-      any j in i + 1..@layers.size { clash.is_between(@layers[i], @layers[j]) }
-    }
-  }
-
-  clashes.clear()
-  for i, front in @layers {
-    var j = i + 1
-    while j < @layers.size and @layers[j].span.near < front.span.far {
-      back = @layers[j]
-      clashes.push(Clash {
-        first: min(front.part, back.part),
-        second: max(front.part, back.part),
-        near: back.span.near,
-        far: min(front.span.far, back.span.far),
-      })
-
-      j += 1
     }
   }
 }

@@ -4,14 +4,8 @@
 // first exit.
 import ./camera { Camera }
 import ./scene { Point, Shape, Triple, Vector, Wedge, half_turn, offset, vector }
-import ./spans { Depth, Face, Span }
+import ./spans { Depth, Face, SpanRow, horizon, lanes }
 import ./surfaces { Ramp, Round, Surface, Surfaces }
-
-// How many pixels are worked out side by side.
-pub const lanes = 16
-
-// No shape comes near this depth. It stands for the wedge's open side, and for faces seen edge-on.
-const horizon = 1_000_000_000
 
 data Wall { depth: Ramp, face: Face }
 data Curve { round: Round, face: Face }
@@ -72,49 +66,22 @@ fn Solid.set_curve(edit self, surface: Surface, camera: Camera, edit table: Surf
   @curve = Curve { round, face }
 }
 
-// Where each line enters and leaves a solid. A line that misses it has `near >= far`.
-pub data Crossings {
-  near: [Depth; lanes],
-  far: [Depth; lanes],
-  near_face: [Face; lanes],
-  far_face: [Face; lanes],
-}
-
-pub const missed = Crossings {
-  near: [0; lanes],
-  far: [0; lanes],
-  near_face: [0; lanes],
-  far_face: [0; lanes],
-}
-
-pub inline fn Crossings.as_metal(self, lane: Int) -> Span {
-  Span { near: @near[lane], far: @far[lane], face: @near_face[lane] }
-}
-
-pub inline fn Crossings.as_hole(self, lane: Int) -> Span {
-  Span { near: @near[lane], far: @far[lane], face: @far_face[lane] }
-}
-
-// This is the last place where depths are floats.
-pub simd fn Solid.cross(self, xs: [F64; lanes], y: F64) -> Crossings {
-  var near = [F64(-horizon); lanes], far = [F64(horizon); lanes]
-  var near_face = [Face(0); lanes], far_face = [Face(0); lanes]
+// Where each line enters and leaves the solid. A hole has the face at its far end, and metal the
+// one at its near end. This is the last place where depths are floats.
+pub inline fn Solid.cross(self, xs: [F64; lanes], y: F64, is_hole: Bool) -> SpanRow {
+  var near = [F64(-horizon); lanes], far = [F64(horizon); lanes], faces = [Face(0); lanes]
   if @curve is some(Curve { round, face }) {
-    back_face = face + 1
+    faces = [face + u32(Int(is_hole)); lanes]
     for k in 0..lanes {
-      (across, along) = (round.across.at(xs[k], y), round.along.at(xs[k], y))
-      inside = round.radius * round.radius - across * across - along * along
-      half = round.stretch * (if inside > 0.0 { inside } else { 0.0 }).sqrt()
-      middle = round.middle.at(xs[k], y)
+      (middle, half) = (round.middle.at(xs[k], y), round.half_chord(xs[k], y))
       (near[k], far[k]) = (middle - half, middle + half)
-      (near_face[k], far_face[k]) = (face, back_face)
     }
   }
 
   for wall in @entries {
     for k in 0..lanes {
       depth = wall.depth.at(xs[k], y)
-      near_face[k] = if depth > near[k] { wall.face } else { near_face[k] }
+      faces[k] = if (not is_hole) & (depth > near[k]) { wall.face } else { faces[k] }
       near[k] = if depth > near[k] { depth } else { near[k] }
     }
   }
@@ -122,20 +89,22 @@ pub simd fn Solid.cross(self, xs: [F64; lanes], y: F64) -> Crossings {
   for wall in @exits {
     for k in 0..lanes {
       depth = wall.depth.at(xs[k], y)
-      far_face[k] = if depth < far[k] { wall.face } else { far_face[k] }
+      faces[k] = if is_hole & (depth < far[k]) { wall.face } else { faces[k] }
       far[k] = if depth < far[k] { depth } else { far[k] }
     }
   }
 
   var near_tick = [Depth(0); lanes], far_tick = [Depth(0); lanes]
   for k in 0..lanes {
-    (near_tick[k], far_tick[k]) = (to_tick(near[k]), to_tick(far[k]))
+    (entry, exit) = (to_tick(near[k]), to_tick(far[k]))
+    near_tick[k] = if entry < exit { entry } else { horizon }
+    far_tick[k] = if entry < exit { exit } else { -horizon }
   }
 
-  Crossings { near: near_tick, far: far_tick, near_face, far_face }
+  SpanRow { near: near_tick, far: far_tick, face: faces }
 }
 
 // Rounding never puts two depths in the opposite order, so it can't make an overlap.
-inline fn to_tick(depth: F64) -> Depth {
+pub inline fn to_tick(depth: F64) -> Depth {
   Depth(depth.round_half_even().to_int_clamped(-horizon, horizon))
 }

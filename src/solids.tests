@@ -1,4 +1,5 @@
 import ./camera { Viewpoint }
+import ./samples
 import ./scene_file
 
 // From the front, view space is (x, -z, y).
@@ -8,7 +9,7 @@ fn front() -> Camera {
 }
 
 fn depths(solid: Solid, x: F64, z: F64) -> (Depth, Depth)? {
-  span = solid.cross([x; lanes], -z).as_metal(lanes - 1)
+  span = samples.in_lane(solid.cross([x; lanes], -z, false), lanes - 1)
   if span.near < span.far { (span.near, span.far) } else { none }
 }
 

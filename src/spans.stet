@@ -1,4 +1,11 @@
-// The depths that one part's metal occupies along one line of sight.
+// The depths that one part's metal occupies along each of a row of lines of sight.
+//
+// Every line has its own list of spans, and the lists are kept side by side, one in each lane of a
+// vector. reference/spans.stet does the same for a single line.
+import masks
+
+// How many pixels are worked out side by side.
+pub const lanes = 16
 
 // A distance along a line of sight, in ticks. Greater depths are further from the viewer.
 pub type Depth = i32
@@ -6,86 +13,104 @@ pub type Depth = i32
 // Identifies a surface, so that it can be shaded once it turns out to be visible.
 pub type Face = u32
 
-// The depths from `near` up to but not including `far`. The viewer can only ever see its near end,
-// which lies on `face`.
-pub data Span { near: Depth, far: Depth, face: Face }
+pub type Depths = [Depth; lanes]
+pub type Faces = [Face; lanes]
 
-pub spec fn Span.has(self, depth: Int) -> Bool { @near <= depth < @far }
+// No shape comes near this depth. It stands for the wedge's open side, and for faces seen edge-on.
+pub const horizon = 1_000_000_000
 
-pub spec fn covers(spans: [Span], depth: Int) -> Bool {
-  any span in spans { span.has(depth) }
-}
+// In each lane, the depths from `near` up to but not including `far`. The viewer can only ever see
+// the near end, which lies on `face`. An empty lane runs backward from one horizon to the other, so
+// that it meets nothing.
+pub data SpanRow { near: Depths, far: Depths, face: Faces }
 
-// The spans are in order, with air between them. So each end of a span is a real face of the part,
-// and never a seam between two of its shapes.
-pub type Spans { pub readonly items: List<Span> = [] }
-  claim every span in @items { span.near < span.far }
-  claim every i in 0..@items.size {
-    every j in i + 1..@items.size { @items[i].far < @items[j].near }
-  }
+pub const empty = SpanRow { near: [horizon; lanes], far: [-horizon; lanes], face: [0; lanes] }
+
+pub inline fn SpanRow.is_empty(self) -> Bool { masks.bitmask_x16(k => @near[k] < @far[k]) == 0 }
+
+pub spec fn SpanRow.has(self, lane: Int, depth: Int) -> Bool { @near[lane] <= depth < @far[lane] }
+
+// A lane's spans are in no order, but have air between them. So each end of a span is a real face
+// of the part, and never a seam between two of its shapes.
+pub type Spans { pub readonly items: List<SpanRow> = [] }
 
 pub fn Spans.new() -> Spans { Spans {} }
 
-pub fn Spans.clear(edit self) {
+pub inline fn Spans.clear(edit self) {
   claim @items.is_empty()
 
   @items.clear()
 }
 
-pub fn Spans.add(edit self, span: Span) {
-  require span.near < span.far
-  claim every depth: Int {
-    covers(@items, depth) == (covers(old @items, depth) or span.has(depth))
+pub inline fn Spans.add(edit self, span: SpanRow) {
+  // The new span takes in each one that it meets.
+  var near = span.near, far = span.far, face = span.face
+  for edit item in @items {
+    var item_near = item.near, item_far = item.far
+    item_face = item.face
+    for k in 0..lanes {
+      meets = (item_far[k] >= near[k]) & (item_near[k] <= far[k])
+      is_front = meets & (item_near[k] <= near[k])
+      face[k] = if is_front { item_face[k] } else { face[k] }
+      near[k] = if is_front { item_near[k] } else { near[k] }
+      far[k] = if meets { max(far[k], item_far[k]) } else { far[k] }
+      item_near[k] = if meets { horizon } else { item_near[k] }
+      item_far[k] = if meets { -horizon } else { item_far[k] }
+    }
+
+    (item.near, item.far) = (item_near, item_far)
   }
 
-  // The items in first..end meet the new span, and are merged with it.
-  first = @items.find_where(item => item.far >= span.near) else {
-    @items.push(span)
-    return
-  }
-
-  var end = first
-  while end < @items.size and @items[end].near <= span.far { end += 1 }
-  if first == end {
-    @items.insert(first, span)
-    return
-  }
-
-  front = if @items[first].near <= span.near { @items[first] } else { span }
-  @items[first] = Span { ..front, far: max(span.far, @items[end - 1].far) }
-  @items.remove_range(first + 1, end)
+  @store(SpanRow { near, far, face })
 }
 
 // Here `hole.face` is the surface at the hole's far end, since that's the wall which it exposes.
-pub fn Spans.subtract(edit self, hole: Span) {
-  require hole.near < hole.far
-  claim every depth: Int {
-    covers(@items, depth) == (covers(old @items, depth) and not hole.has(depth))
-  }
-
-  // The items in first..end lose metal. Only the first and the last of them can keep any.
-  first = @items.find_where(item => item.far > hole.near) else return
-  var end = first
-  while end < @items.size and @items[end].near < hole.far { end += 1 }
-  if first == end { return }
-
-  front = Span { ..@items[first], far: hole.near }
-  back = Span { near: hole.far, far: @items[end - 1].far, face: hole.face }
-  var kept = first
-  if front.near < front.far {
-    @items[kept] = front
-    kept += 1
-  }
-
-  if back.near < back.far {
-    if kept == end {
-      @items.insert(kept, back)
-      return
+pub inline fn Spans.subtract(edit self, hole: SpanRow) {
+  // A hole can split at most one span of a lane in two. This is where the back half ends.
+  var split_far = empty.far
+  for edit item in @items {
+    var near = item.near, far = item.far, face = item.face
+    for k in 0..lanes {
+      is_hit = (far[k] > hole.near[k]) & (near[k] < hole.far[k])
+      (has_front, has_back) = (near[k] < hole.near[k], far[k] > hole.far[k])
+      split_far[k] = if is_hit & has_front & has_back { far[k] } else { split_far[k] }
+      back_near = if has_back { hole.far[k] } else { horizon }
+      back_far = if has_back { far[k] } else { -horizon }
+      kept_far = if has_front { hole.near[k] } else { back_far }
+      far[k] = if is_hit { kept_far } else { far[k] }
+      near[k] = if is_hit & (not has_front) { back_near } else { near[k] }
+      face[k] = if is_hit & (not has_front) { hole.face[k] } else { face[k] }
     }
 
-    @items[kept] = back
-    kept += 1
+    item = SpanRow { near, far, face }
   }
 
-  if kept < end { @items.remove_range(kept, end) }
+  var split_near = empty.near
+  for k in 0..lanes {
+    split_near[k] = if split_far[k] > -horizon { hole.far[k] } else { horizon }
+  }
+
+  @store(SpanRow { near: split_near, far: split_far, face: hole.face })
+}
+
+// Puts each lane's span in the first place that's free in that lane.
+inline fn Spans.store(edit self, span: SpanRow) {
+  var near = span.near, far = span.far
+  for edit item in @items {
+    if masks.bitmask_x16(k => near[k] < far[k]) == 0 { return }
+    var item_near = item.near, item_far = item.far, item_face = item.face
+    for k in 0..lanes {
+      is_free = item_near[k] >= item_far[k]
+      item_face[k] = if is_free { span.face[k] } else { item_face[k] }
+      item_near[k] = if is_free { near[k] } else { item_near[k] }
+      item_far[k] = if is_free { far[k] } else { item_far[k] }
+      near[k] = if is_free { horizon } else { near[k] }
+      far[k] = if is_free { -horizon } else { far[k] }
+    }
+
+    item = SpanRow { near: item_near, far: item_far, face: item_face }
+  }
+
+  rest = SpanRow { near, far, face: span.face }
+  if not rest.is_empty() { @items.push(rest) }
 }

@@ -57,6 +57,17 @@ pub data Round {
   stretch: F64,
 }
 
+// This is negative if the line misses.
+pub inline fn Round.clearance(self, x: F64, y: F64) -> F64 {
+  (across, along) = (@across.at(x, y), @along.at(x, y))
+  @radius * @radius - across * across - along * along
+}
+
+pub inline fn Round.half_chord(self, x: F64, y: F64) -> F64 {
+  inside = @clearance(x, y)
+  @stretch * (if inside > 0.0 { inside } else { 0.0 }).sqrt()
+}
+
 pub type Placed = flat(Flat) | round(Round)
 
 // A surface that's seen exactly edge-on is leaned by this many radians, which moves it by far less

@@ -1,9 +1,9 @@
 // Sorts shapes into square tiles of the picture, so that a pixel only meets the shapes near it.
 import ./camera { Camera }
 import ./scene { Extent, Shape, Triple, offset, vector }
-import ./solids
+import ./spans
 
-pub const tile_size = solids.lanes
+pub const tile_size = spans.lanes
 
 // The pixels from `start` up to but not including `end`, across or down the picture.
 pub data Run { start: Int, end: Int }

@@ -15,7 +15,7 @@ test "a shape is in the tile of every pixel that it covers" (seed: u64) {
     for tile, shapes in sort_band([footprint], row - row % tile_size, 96) {
       var xs = [0.0; tile_size]
       for k in 0..tile_size { xs[k] = camera.view_x(tile * tile_size + k) }
-      crossings = solid.cross(xs, camera.view_y(row))
+      crossings = solid.cross(xs, camera.view_y(row), false)
       is_covered = any k in 0..tile_size { crossings.near[k] < crossings.far[k] }
       expect not is_covered or (shapes == [0] and footprint.rows.start <= row < footprint.rows.end)
     }

@@ -1,12 +1,11 @@
 // Follows every pixel's line of sight through the scene, one tile at a time, on all cores.
-import masks
 import parallel
 import ./camera { Camera }
 import ./overlaps { Overlaps, Place }
 import ./scene { Operation, Scene }
-import ./sight { Clash, Layer, PartIndex, Sight }
+import ./sight { Clashes, Layer, PartIndex, Seen }
 import ./solids { Solid }
-import ./spans { Depth, Face, Span, Spans }
+import ./spans { Depth, Face, SpanRow, Spans, lanes }
 import ./surfaces { Surfaces }
 import ./tiles { Footprint, tile_size }
 
@@ -74,108 +73,92 @@ type Tile {
   top: Int,
   height: Int,
   xs: [F64; tile_size] = [0.0; tile_size],
-  // For each pixel, the spans of the part that's being built. Holes can reach nothing else.
-  building: List<Spans> = List.filled(tile_size * tile_size, Spans()),
-  // For each row, a bit for each pixel at which that part has had metal.
-  started: [u16; tile_size] = [0; tile_size],
-  // For each pixel, the parts that are finished.
-  sights: List<Sight> = List.filled(tile_size * tile_size, Sight()),
-  clashes: List<Clash> = [],
+  // For each row, the spans of the part that's being built. Holes can reach nothing else.
+  building: List<Spans> = List.filled(tile_size, Spans()),
+  // For each row, the parts that are finished.
+  layers: List<List<Layer>> = List.filled(tile_size, List<Layer>()),
+  cuts: [SpanRow; tile_size] = [spans.empty; tile_size],
+  seen: [Seen; tile_size] = [sight.nothing; tile_size],
 }
 
-fn Stage.trace_band(self, top: Int, edit band: [Pixel]) -> Overlaps {
+simd fn Stage.trace_band(self, top: Int, edit band: [Pixel]) -> Overlaps {
   var tile = Tile { top, height: band.size / @camera.width }, overlaps = Overlaps()
   for number, indexes in tiles.sort_band(@footprints, top, @camera.width) {
     if indexes.is_empty() { continue }
     tile.left = number * tile_size
     for lane in 0..tile_size { tile.xs[lane] = @camera.view_x(tile.left + lane) }
+    if @wedge is some(wedge) {
+      for row in 0..tile.height {
+        tile.cuts[row] = wedge.cross(tile.xs, @camera.view_y(top + row), true)
+      }
+    }
+
     for steps in indexes.chunks_by(index => @items[index].part) {
       for index in steps { tile.apply(@items[index], @footprints[index].rows, @camera) }
       tile.finish_part(@items[steps[0]].part)
     }
 
-    tile.resolve(@wedge, @camera, edit band, edit overlaps)
+    tile.resolve(@camera, edit band, edit overlaps)
   }
 
   overlaps
 }
 
-fn Tile.apply(edit self, item: Item, rows: tiles.Run, camera: Camera) {
+simd fn Tile.apply(edit self, item: Item, rows: tiles.Run, camera: Camera) {
   for row in max(rows.start - @top, 0)..min(rows.end - @top, @height) {
-    if item.operation is :subtract and @started[row] == 0 { continue }
-    crossings = item.solid.cross(@xs, camera.view_y(@top + row))
-    crossed = masks.bitmask_x16(lane => crossings.near[lane] < crossings.far[lane])
-    edit lists = @building[row * tile_size..(row + 1) * tile_size]
+    y = camera.view_y(@top + row)
     match item.operation {
-      :add => {
-        @started[row] |= crossed
-        each_lane(crossed, lane => lists[lane].add(crossings.as_metal(lane)))
-      }
-      :subtract =>
-        each_lane(crossed & @started[row], lane => lists[lane].subtract(crossings.as_hole(lane)))
+      :add => @building[row].add(item.solid.cross(@xs, y, false))
+      :subtract => @building[row].subtract(item.solid.cross(@xs, y, true))
     }
   }
 }
 
-fn Tile.finish_part(edit self, part: PartIndex) {
+simd fn Tile.finish_part(edit self, part: PartIndex) {
   for row in 0..@height {
-    each_lane(replace(edit @started[row], 0), lane => {
-      at = row * tile_size + lane
-      for span in @building[at].items { @sights[at].insert(Layer { part, span }) }
-      @building[at].clear()
-    })
-  }
-}
+    for span in @building[row].items {
+      @seen[row].insert(part, span, @cuts[row])
+      @layers[row].push(Layer { part, near: span.near, far: span.far })
+    }
 
-inline fn each_lane(lanes: u16, visit: fn(Int)) {
-  var remaining = lanes
-  while remaining != 0 {
-    visit(remaining.trailing_zeros())
-    remaining &= remaining - 1
+    @building[row].clear()
   }
 }
 
 // Turns the tile's lines of sight into pixels, and leaves them empty for the next tile.
-fn Tile.resolve(
-  edit self,
-  wedge: Solid?,
-  camera: Camera,
-  edit band: [Pixel],
-  edit overlaps: Overlaps,
-) {
+simd fn Tile.resolve(edit self, camera: Camera, edit band: [Pixel], edit overlaps: Overlaps) {
+  width = min(lanes, camera.width - @left)
   for row in 0..@height {
-    cuts = if wedge is some(solid) {
-      solid.cross(@xs, camera.view_y(@top + row))
-    } else {
-      solids.missed
-    }
-
-    for lane in 0..tile_size {
-      edit sight = @sights[row * tile_size + lane]
-      if sight.layers.is_empty() { continue }
-      if @left + lane < camera.width {
-        sight.find_clashes(edit @clashes)
-        overlaps.add_pixel(Place { row: @top + row, column: @left + lane }, @clashes)
-        band[row * camera.width + @left + lane] = pixel(sight, cuts.as_hole(lane), @clashes)
+    @seen[row].cut_open(@cuts[row])
+    seen = replace(edit @seen[row], sight.nothing)
+    edit pixels = band[row * camera.width + @left..][..width]
+    for k in 0..width { pixels[k] = pixel(seen, k) }
+    sight.find_clashes(@layers[row], clashes => {
+      lines = clashes.lines & u16((1 << width) - 1)
+      if lines != 0 {
+        overlaps.add(Place { row: @top + row, column: @left }, Clashes { ..clashes, lines })
       }
 
-      sight.clear()
-    }
+      for k in 0..width {
+        if clashes.near[k] <= seen.depth[k] < clashes.far[k] {
+          pixels[k].overlap = :exposed
+        } else if clashes.near[k] < clashes.far[k] and pixels[k].overlap is :clear {
+          pixels[k].overlap = :hidden
+        }
+      }
+    })
+
+    @layers[row].clear()
   }
 }
 
-fn pixel(sight: Sight, cut: Span, clashes: [Clash]) -> Pixel {
-  overlap: Overlap = if clashes.is_empty() { :clear } else { :hidden }
-  seen = sight.first_seen(cut) else return Pixel { overlap }
+fn pixel(seen: Seen, lane: Int) -> Pixel {
+  owner = seen.owner[lane]
+  if owner == sight.nobody { return Pixel {} }
   Pixel {
-    kind: if seen.is_cut { :cut_face } else { :own_face },
-    overlap: if clashes.any(clash => clash.near <= seen.depth < clash.far) {
-      :exposed
-    } else {
-      overlap
-    },
-    part: seen.part,
-    face: seen.face,
-    depth: seen.depth,
+    kind: if sight.is_cut(owner) { :cut_face } else { :own_face },
+    part: sight.part_of(owner),
+    face: seen.face[lane],
+    depth: seen.depth[lane],
   }
 }
