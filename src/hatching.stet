@@ -1,28 +1,58 @@
 // Chooses each part's hatching, so that parts which touch never look like one piece.
+import ./camera { Side }
 import ./scene { Part, Shape, Triple }
 
 // Any two numbers give different patterns, so there are enough for any number of neighbors.
 pub type Hatch = Size
 
+// Hatching grows with the picture, so that it survives being printed or scaled down.
+pub type Pen = Int where 1 <= it <= 11
+
+pub fn pen(width: Side, height: Side) -> Pen { min(width, height).ceil_div(800) }
+
 type Weave = rising | falling | crossed | dotted | grid | paired
 
 const weave_count = Weave.all.size
 
-// Whether a hatching puts ink on a pixel. Its lines are `pen` pixels wide along a row.
-pub fn has_ink(hatch: Hatch, column: Size, row: Size, pen: Int) -> Bool {
-  require pen > 0
+// Has a bit for each of `count` pixels from `column`, which is set if a hatching puts ink there.
+// Its lines are `pen` pixels wide along a row.
+pub inline fn ink_bits(hatch: Hatch, column: Int, row: Int, pen: Pen, count: Int) -> u64 {
+  require 1 <= count <= 64
 
   // Once the weaves run out, they're used again with wider gaps.
   gap = pen * (6 + 2 * (hatch / weave_count))
-  (up, down) = ((column + row) % (2 * gap), (column - row).floor_mod(2 * gap))
-  match Weave.all[hatch % weave_count] {
-    :rising => up % gap < pen
-    :falling => down % gap < pen
-    :crossed => up < pen or down < pen
-    :dotted => column % gap < pen and (row + column / gap * (gap / 2)) % gap < pen
-    :grid => column % gap < pen.ceil_div(2) or row % gap < pen.ceil_div(2)
-    :paired => up < pen or 2 * pen <= up < 3 * pen
+  (up, down, thin) = (column + row, column - row, pen.ceil_div(2))
+  bits = match Weave.all[hatch % weave_count] {
+    :rising => stripes(up, gap, pen, count)
+    :falling => stripes(down, gap, pen, count)
+    :crossed => stripes(up, 2 * gap, pen, count) | stripes(down, 2 * gap, pen, count)
+    :dotted => {
+      // Every other column of dots is half a gap lower.
+      phase = row.floor_mod(gap)
+      (shift, height) = if phase < gap / 2 { (0, phase) } else { (gap, phase - gap / 2) }
+      if height < pen { stripes(column + shift, 2 * gap, pen, count) } else { 0 }
+    }
+    :grid => if row.floor_mod(gap) < thin {
+      u64.max_value()
+    } else {
+      stripes(column, gap, thin, count)
+    }
+    :paired => stripes(up, 2 * gap, pen, count) | stripes(up - 2 * pen, 2 * gap, pen, count)
   }
+
+  bits & (u64.max_value() >> (64 - count))
+}
+
+// Of the first `count` bits, bit k is set if `start + k` is among the first `width` of its period.
+inline fn stripes(start: Int, period: Int, width: Int, count: Int) -> u64 {
+  (stripe, phase) = ((u64(1) << width) - 1, start.floor_mod(period))
+  var bits = stripe >> min(phase, width), next = period - phase
+  while next < count {
+    bits |= stripe <<% next
+    next += period
+  }
+
+  bits
 }
 
 // A box that's square to the axes, and includes its faces.

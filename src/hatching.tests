@@ -1,5 +1,6 @@
 import random
 import ./plain
+import ./reference/picture
 import ./samples
 import ./scene_file
 
@@ -34,9 +35,24 @@ test "the first sixty hatchings all look different, and none is blank or solid" 
   for pen in 1..=2 {
     swatches = List.filled_by(
       60,
-      hatch => List.filled_by(50 * 50, at => has_ink(hatch, at % 50, at / 50, pen)),
+      hatch => List.filled_by(50 * 50, at => ink_bits(hatch, at % 50, at / 50, pen, 1) == 1),
     )
     expect Set.of(swatches).size == 60
     expect swatches.all(swatch => 0 < swatch.count(is_ink => is_ink) < swatch.size / 2)
+  }
+}
+
+test "a row's bits are the reference's pixels" (
+  hatch: u8,
+  column: u16,
+  row: u16,
+  pen: Pen,
+  size: u8,
+) {
+  count = 1 + Int(size) % 64
+  bits = ink_bits(hatch, column, row, pen, count)
+  for k in 0..64 {
+    expect ((bits >> k) & 1 == 1)
+      == (k < count and picture.has_ink(hatch, Int(column) + k, row, pen))
   }
 }

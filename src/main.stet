@@ -6,11 +6,10 @@ import cli
 import io
 import system
 import ./camera { Camera, Side, Viewpoint }
-import ./paint
+import ./draw
 import ./png
 import ./scene { Scene }
 import ./scene_file
-import ./trace
 
 // Draws a cutaway view of a scene's parts, and reports where they overlap.
 data Options {
@@ -59,13 +58,14 @@ fn run(options: Options) -> u8 {
     elevation: options.elevation else usual.elevation,
   }
 
-  view = trace.trace(scene, Camera(scene, viewpoint, options.width, options.height))
-  save_picture(options.out.path(), view.camera, paint.paint(view, scene.parts).compress())
-  io.write_stdout(view.overlaps.report(scene.parts, view.camera)) catch e {
+  view = Camera(scene, viewpoint, options.width, options.height)
+  drawing = draw.draw(scene, view)
+  save_picture(options.out.path(), view, drawing.pieces)
+  io.write_stdout(drawing.overlaps.report(scene.parts, view)) catch e {
     fail Failure { exit_code: 3, message: "the report is incomplete: {e}" }
   }
 
-  if view.overlaps.by_pair.is_empty() { 0 } else { 1 }
+  if drawing.overlaps.by_pair.is_empty() { 0 } else { 1 }
 }
 
 fn main() -> u8 {

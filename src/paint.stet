@@ -1,152 +1,232 @@
-// Colors a traced view: lit metal, hatched cut faces, outlines, and red where parts overlap.
-import parallel
+// Colors a strip of tiles: lit metal, hatched cut faces, outlines, and red where parts overlap.
+import masks
 import shading { Rgb, rgb }
 import vectors { vec3 }
-import ./camera { Side, ticks_per_micrometre }
-import ./hatching { Hatch }
-import ./png { Change, Encoder, Piece }
-import ./scene { Material, Part, Vector }
-import ./trace { Pixel, View }
+import ./camera { Camera, ticks_per_micrometre }
+import ./colors { Finish }
+import ./hatching { Hatch, Pen }
+import ./overlaps { Place }
+import ./png { Change, Color, Encoder }
+import ./scene { Part }
+import ./sight { Owner }
+import ./spans { Depth, Face, lanes }
+import ./surfaces { Round, Surfaces }
+import ./tiles { columns_beside, tile_height, tile_width }
+import ./trace { Tile }
 
-const paper = rgb(0.98, 0.975, 0.96)
-const ink = rgb(0.13, 0.1, 0.08)
-const alarm = rgb(0.93, 0.05, 0.2)
+pub data Palette { camera: Camera, finishes: List<Finish>, hatches: List<Hatch>, pen: Pen }
 
-// The main light is above the viewer's left shoulder, and a weak one on the right lifts the
-// shadows. A face whose normal is near `glint` shines.
-const light: Vector = vec3(-0.45, -0.6, -0.66).normalize_or_zero()
-const fill_light: Vector = vec3(0.8, 0.3, -0.5).normalize_or_zero()
-const glint: Vector = vec3(-0.3, -0.4, -0.87).normalize_or_zero()
-
-// Hatching grows with the picture, so that it survives being printed or scaled down.
-const pixels_per_pen = 800
-
-data Finish { color: Rgb, gloss: F32 }
-
-fn finish(material: Material) -> Finish {
-  match material {
-    :brass => Finish { color: rgb(0.86, 0.66, 0.24), gloss: 0.55 }
-    :bronze => Finish { color: rgb(0.64, 0.46, 0.27), gloss: 0.45 }
-    :copper => Finish { color: rgb(0.85, 0.47, 0.3), gloss: 0.55 }
-    :steel => Finish { color: rgb(0.66, 0.7, 0.76), gloss: 0.75 }
-    :rubber => Finish { color: rgb(0.33, 0.34, 0.37), gloss: 0.12 }
-    :ptfe => Finish { color: rgb(0.9, 0.92, 0.9), gloss: 0.1 }
-  }
-}
-
-// Three bytes for each pixel, red first, in rows from the top.
-pub data Picture { width: Side, height: Side, rgb: List<u8> } where rgb.size == 3 * width * height
-
-const piece_rows = 60
-
-pub fn Picture.compress(self) -> List<Piece> {
-  parallel.filled_by(@height.ceil_div(piece_rows), number => {
-    var encoder = Encoder(@width), changes = List<Change>()
-    for row in number * piece_rows..min((number + 1) * piece_rows, @height) {
-      changes.clear()
-      for column in 0..@width {
-        above = if row == 0 { 0 } else { @color(column, row - 1) }
-        difference = png.difference(@color(column, row), above)
-        if difference != 0 { changes.push(Change { difference, column: u32(column) }) }
-      }
-
-      encoder.add_row(changes)
-    }
-
-    encoder.finish()
-  })
-}
-
-fn Picture.color(self, column: Int, row: Int) -> png.Color {
-  u32(@rgb[3 * (row * @width + column)..][..3].load_le64_padded())
-}
-
-data Painter { view: read View, finishes: List<Finish>, hatches: List<Hatch>, pen: Int }
-
-pub fn paint(view: View, parts: [Part]) -> Picture {
-  (width, height) = (view.camera.width, view.camera.height)
-  painter = Painter {
-    view,
-    finishes: parts.map(part => finish(part.material)),
+pub fn Palette.new(parts: [Part], camera: Camera) -> Palette {
+  Palette {
+    camera,
+    finishes: parts.map(part => colors.finish(part.material)),
     hatches: hatching.choose(parts),
-    pen: min(width, height).ceil_div(pixels_per_pen),
+    pen: hatching.pen(camera.width, camera.height),
   }
-
-  var bytes = List.filled(3 * width * height, u8(0))
-  bytes.parallel_chunks(
-    3 * width,
-    (start, edit line) => painter.paint_row(start / (3 * width), edit line),
-  )
-  Picture { width, height, rgb: bytes }
 }
 
-fn Painter.paint_row(self, row: Int, edit line: [u8]) {
-  above = @view.row(max(row - 1, 0))
-  here = @view.row(row)
-  below = @view.row(min(row + 1, @view.camera.height - 1))
-  for column, pixel in here {
-    (left, right) = (max(column - 1, 0), min(column + 1, here.size - 1))
-    sides = count_unlike(pixel, [above[column], below[column], here[left], here[right]])
-    corners = count_unlike(pixel, [above[left], above[right], below[left], below[right]])
+// How one face of one part is colored.
+type Brush = even(Rgb) | hatched(Hatched) | curved(Curved)
 
-    // Most pixels need no marks, and many are just paper.
-    bytes = if sides + corners > 0 or pixel.overlap is not :clear {
-      outlined = @color(pixel, column, row).mix(ink, outline(sides, corners))
-      to_bytes(outlined.mix(alarm, warning(pixel.overlap)))
-    } else if pixel.kind is :background {
-      paper_bytes
-    } else {
-      to_bytes(@color(pixel, column, row))
+data Hatched { plain: Rgb, inked: Rgb, hatch: Hatch }
+data Curved { finish: Finish, round: Round, curvature: F64 }
+
+inline fn Palette.brush(self, surfaces: Surfaces, owner: Owner, face: Face) -> Brush {
+  if owner == sight.nobody { return :even(colors.paper) }
+  part = sight.part_of(owner)
+  finish = @finishes[part]
+  match surfaces.of(face) {
+    :round(round) => :curved(Curved { finish, round, curvature: round.curvature(face) })
+    :flat(flat) if sight.is_cut(owner) => {
+      plain = colors.section(finish, flat.normal)
+      :hatched(Hatched { plain, inked: colors.hatched(plain), hatch: @hatches[part] })
+    }
+    :flat(flat) => :even(colors.lit(finish, flat.normal))
+  }
+}
+
+inline fn Curved.color(self, x: F64, y: F64, depth: Depth) -> Rgb {
+  point = vec3(x, y, F64(depth) / ticks_per_micrometre)
+  colors.lit(@finish, @round.outward(point).scale(@curvature))
+}
+
+// The row above a tile is painted too, to see which pixels differ from it. It's the second that's
+// traced.
+const painted_rows = tile_height + 1
+
+data RgbRow { r: [F32; lanes], g: [F32; lanes], b: [F32; lanes] }
+
+const black = RgbRow { r: [0.0; lanes], g: [0.0; lanes], b: [0.0; lanes] }
+
+inline fn has_lane(bits: u16, lane: Int) -> Bool { u32(bits) & (u32(1) << lane) != 0 }
+
+inline fn RgbRow.set(edit self, bits: u16, color: fn(Int) -> Rgb) {
+  var r = @r, g = @g, b = @b
+  for k in 0..lanes {
+    new = color(k)
+    r[k] = if has_lane(bits, k) { new.r } else { r[k] }
+    g[k] = if has_lane(bits, k) { new.g } else { g[k] }
+    b[k] = if has_lane(bits, k) { new.b } else { b[k] }
+  }
+
+  self = RgbRow { r, g, b }
+}
+
+// A strip of the picture that's one tile high. It's painted from the left, and starts as paper.
+pub type Canvas {
+  rows: List<List<Change>> = List.filled(tile_height, List<Change>()),
+  // A tile's colors before they're outlined and marked.
+  undercoat: [RgbRow; painted_rows] = [black; painted_rows],
+  // The colors of the columns that are being painted, and their differences from those above.
+  colors: [[Color; lanes]; painted_rows] = [[0; lanes]; painted_rows],
+  differences: [[Color; lanes]; painted_rows] = [[0; lanes]; painted_rows],
+}
+
+pub fn Canvas.new() -> Canvas { Canvas {} }
+
+pub simd fn Canvas.paint_tile(
+  edit self,
+  palette: Palette,
+  surfaces: Surfaces,
+  tile: Tile,
+  corner: Place,
+) {
+  @paint_faces(palette, surfaces, tile, corner)
+  for row in 0..painted_rows { @finish_row(tile, row) }
+  if corner.row == 0 { @colors[0] = [paper; lanes] }
+  own_columns = (1 << min(tile_width, palette.camera.width - corner.column)) - 1
+  @record(corner.column - columns_beside, u16(own_columns << columns_beside))
+}
+
+// Takes the first pixel that's still bare, and paints all that show the same face.
+inline fn Canvas.paint_faces(
+  edit self,
+  palette: Palette,
+  surfaces: Surfaces,
+  tile: Tile,
+  corner: Place,
+) {
+  var bare = [u16.max_value(); painted_rows], shown = [u16(0); painted_rows]
+  var bare_rows = u16.max_value()
+  while bare_rows != 0 {
+    first = bare_rows.trailing_zeros()
+    lane = bare[first].trailing_zeros()
+    (owner, face) = (tile.seen[first + 1].owner[lane], tile.seen[first + 1].face[lane])
+    for row in 0..painted_rows {
+      seen = tile.seen[row + 1]
+      shown[row] = masks.bitmask_x16(k => (seen.owner[k] == owner) & (seen.face[k] == face))
     }
 
-    line[3 * column..3 * column + 3].copy_from(bytes)
+    for row in 0..painted_rows { bare[row] &= ~shown[row] }
+    bare_rows = masks.bitmask_x16(row => bare[row] != 0)
+    rows = masks.bitmask_x16(row => shown[row] != 0)
+    match palette.brush(surfaces, owner, face) {
+      :even(color) => for row in 0..painted_rows { @undercoat[row].set(shown[row], _ => color) }
+      :hatched(Hatched { plain, inked, hatch }) => each_bit(rows, row => {
+        left = corner.column - columns_beside
+        ink = u16(hatching.ink_bits(hatch, left, corner.row - 1 + row, palette.pen, lanes))
+        @undercoat[row].set(shown[row], _ => plain)
+        @undercoat[row].set(shown[row] & ink, _ => inked)
+      })
+      :curved(curved) => each_bit(rows, row => {
+        (xs, y, depths) = (tile.xs, tile.ys[row + 1], tile.seen[row + 1].depth)
+        @undercoat[row].set(shown[row], k => curved.color(xs[k], y, depths[k]))
+      })
+    }
   }
 }
 
-inline fn Painter.color(self, pixel: Pixel, column: Int, row: Int) -> Rgb {
-  if pixel.kind is :background { return paper }
-  depth = F64(pixel.depth) / ticks_per_micrometre
-  point = vec3(@view.camera.view_x(column), @view.camera.view_y(row), depth)
-  normal = @view.surfaces.normal(pixel.face, point)
-  if pixel.kind is :own_face { return lit(@finishes[pixel.part], normal) }
-  plain = section(@finishes[pixel.part], normal)
-  if hatching.has_ink(@hatches[pixel.part], column, row, @pen) {
-    plain.mix(ink, 0.6)
+inline fn each_bit(bits: u64, visit: fn(Int)) {
+  var remaining = bits
+  while remaining != 0 {
+    visit(masks.first_set_bit(remaining))
+    remaining = masks.clear_first_set_bit(remaining)
+  }
+}
+
+inline fn Canvas.finish_row(edit self, tile: Tile, row: Int) {
+  (coat, weights) = (@undercoat[row], outline_weights(tile, row + 1))
+  (overlapped, exposed) = (tile.overlapped[row + 1], tile.exposed[row + 1])
+  var packed = [Color(0); lanes]
+  if overlapped == 0 {
+    for k in 0..lanes {
+      packed[k] = colors.packed(colors.outlined(rgb(coat.r[k], coat.g[k], coat.b[k]), weights[k]))
+    }
   } else {
-    plain
+    for k in 0..lanes {
+      color = colors.outlined(rgb(coat.r[k], coat.g[k], coat.b[k]), weights[k])
+      packed[k] = colors.packed(colors.marked(color, has_lane(overlapped, k), has_lane(exposed, k)))
+    }
+  }
+
+  @colors[row] = packed
+}
+
+// Shapes that share a surface share its faces, so no line is drawn at a seam between them. The
+// first and last lanes aren't the tile's own, and their weights mean nothing.
+inline fn outline_weights(tile: Tile, row: Int) -> [i32; lanes] {
+  var weights = [i32(0); lanes]
+  weigh(edit weights, tile.seen[row], tile.seen[row - 1], 1, 2)
+  weigh(edit weights, tile.seen[row], tile.seen[row], 2, 0)
+  weigh(edit weights, tile.seen[row], tile.seen[row + 1], 1, 2)
+  weights
+}
+
+inline fn weigh(
+  edit weights: [i32; lanes],
+  here: sight.Seen,
+  other: sight.Seen,
+  beside: i32,
+  in_line: i32,
+) {
+  (owner, face, other_owner, other_face) = (here.owner, here.face, other.owner, other.face)
+  for k in 0..lanes {
+    (left, right) = ((k + lanes - 1) % lanes, (k + 1) % lanes)
+    weights[k] = weights[k]
+      + (if (other_owner[left] == owner[k]) & (other_face[left] == face[k]) { 0 } else { beside })
+      + (if (other_owner[right] == owner[k]) & (other_face[right] == face[k]) { 0 } else { beside })
+      + (if (other_owner[k] == owner[k]) & (other_face[k] == face[k]) { 0 } else { in_line })
   }
 }
 
-const paper_bytes: [u8; 3] = to_bytes(paper)
+// Notes which of `colors` differ from those above, in the lanes whose bits are set.
+inline fn Canvas.record(edit self, left: Int, own_lanes: u16) {
+  // Four rows share a mask, as the end of each loop over its bits is hard to predict.
+  var changed = [u64(0); 4]
+  for row in 0..tile_height {
+    var differences = [Color(0); lanes]
+    for k in 0..lanes {
+      differences[k] = png.difference(@colors[row + 1][k], @colors[row][k])
+    }
 
-inline fn to_bytes(color: Rgb) -> [u8; 3] { [to_byte(color.r), to_byte(color.g), to_byte(color.b)] }
+    @differences[row] = differences
+    bits = masks.bitmask_x16(k => differences[k] != 0) & own_lanes
+    changed[row / 4] |= u64(bits) << (row % 4 * lanes)
+  }
 
-inline fn to_byte(level: F32) -> u8 { u8((level * 255.0 + 0.5).to_int_clamped(0, 255)) }
-
-fn lit(finish: Finish, normal: Vector) -> Rgb {
-  diffuse = 0.3 + 0.72 * max(normal.dot(light), 0.0) + 0.3 * max(normal.dot(fill_light), 0.0)
-  shine = max(normal.dot(glint), 0.0).powi(24)
-  (finish.color * F32(diffuse)).mix(shading.white, finish.gloss * F32(shine))
+  for group, bits in changed {
+    each_bit(bits, bit => {
+      (row, lane) = (4 * group + bit / lanes, bit % lanes)
+      @rows[row].push(Change { difference: @differences[row][lane], column: u32(left + lane) })
+    })
+  }
 }
 
-// A cut face is pale and dull, so that it stands out from the passages that it opens.
-fn section(finish: Finish, normal: Vector) -> Rgb {
-  finish.color.mix(shading.white, 0.5) * (0.88 + 0.14 * F32(normal.dot(light)))
+// Compresses the strip that starts at row `top`, and leaves the canvas blank.
+pub fn Canvas.flush(edit self, camera: Camera, top: Int, edit encoder: Encoder) {
+  if top == 0 { @rows[0] = first_row(@rows[0], camera.width) }
+  for row in @rows.first_items(camera.height - top) { encoder.add_row(row) }
+  for edit row in @rows { row.clear() }
 }
 
-// Shapes that share a surface share its faces, so no line is drawn at a seam between them.
-inline fn count_unlike(pixel: Pixel, neighbors: [Pixel; 4]) -> Int {
-  neighbors.count(
-    other => other.face != pixel.face or other.part != pixel.part or other.kind != pixel.kind
-  )
+// A canvas has paper above the picture's first row, where a PNG has black.
+fn first_row(changes: [Change], width: Int) -> List<Change> {
+  var row = List.filled_by(width, column => Change { difference: paper, column: u32(column) })
+  for Change { difference, column } in changes {
+    row[column].difference = png.difference(difference, png.difference(0, paper))
+  }
+
+  row
 }
 
-// How much ink a pixel gets, from how many of its neighbors are on other faces. Grading it softens
-// the steps in a slanted edge.
-fn outline(sides: Int, corners: Int) -> F32 { min(F32(2 * sides + corners) * 0.15, 0.9) }
-
-table warning(overlap: trace.Overlap) -> F32 {
-  :clear   => 0.0
-  :hidden  => 0.45
-  :exposed => 0.85
-}
+const paper: Color = colors.packed(colors.paper)

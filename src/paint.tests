@@ -1,11 +1,13 @@
-import ./camera { Camera, Viewpoint }
+import ./camera { Viewpoint }
+import ./drawn
+import ./reference/picture { Picture }
 import ./scene_file
 
 // From the front, each scene here is 9 mm square, so that a pixel is a tenth of a millimetre.
 fn picture_of(text: Str) -> Picture {
   scene = scene_file.parse(text)
   camera = Camera(scene, Viewpoint { azimuth: -90.0, elevation: 0.0 }, 100, 100)
-  paint(trace.trace(scene, camera), scene.parts)
+  drawn.picture(scene, camera)
 }
 
 fn color_at(picture: Picture, column: Int, row: Int) -> List<Int> {

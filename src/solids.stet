@@ -7,10 +7,10 @@ import ./scene { Point, Shape, Triple, Vector, Wedge, half_turn, offset, vector 
 import ./spans { Depth, Face, SpanRow, horizon, lanes }
 import ./surfaces { Ramp, Round, Surface, Surfaces }
 
-data Wall { depth: Ramp, face: Face }
-data Curve { round: Round, face: Face }
+pub data Wall { depth: Ramp, face: Face }
+pub data Curve { round: Round, face: Face }
 
-pub type Solid { curve: Curve? = none, entries: List<Wall> = [], exits: List<Wall> = [] }
+pub data Solid { curve: Curve? = none, entries: List<Wall> = [], exits: List<Wall> = [] }
 
 pub fn Solid.of_shape(shape: Shape, camera: Camera, edit table: Surfaces) -> Solid {
   var solid = Solid {}

@@ -68,6 +68,17 @@ pub inline fn Round.half_chord(self, x: F64, y: F64) -> F64 {
   @stretch * (if inside > 0.0 { inside } else { 0.0 }).sqrt()
 }
 
+// From the center or the axis, straight out to a point in view space.
+pub inline fn Round.outward(self, point: Vector) -> Vector {
+  spoke = point - @center
+  spoke - @axis.scale(spoke.dot(@axis))
+}
+
+// On one of its faces, this times `outward` is the normal that points toward the viewer.
+pub fn Round.curvature(self, face: Face) -> F64 {
+  (if face % 2 == 0 { 1.0 } else { -1.0 }) / @radius
+}
+
 pub type Placed = flat(Flat) | round(Round)
 
 // A surface that's seen exactly edge-on is leaned by this many radians, which moves it by far less
@@ -145,16 +156,3 @@ pub fn Surfaces.add(edit self, surface: Surface, camera: Camera) -> Face {
 }
 
 pub fn Surfaces.of(self, face: Face) -> read Placed { @placed[face / 2] }
-
-// Returns the normal that points toward the viewer, at a point in view space that's on the face.
-pub fn Surfaces.normal(self, face: Face, point: Vector) -> Vector {
-  match @of(face) {
-    :flat(flat) => flat.normal
-    :round(round) => {
-      spoke = point - round.center
-      outward = spoke - round.axis.scale(spoke.dot(round.axis))
-      side = if face % 2 == 0 { 1.0 } else { -1.0 }
-      outward.scale(side / round.radius)
-    }
-  }
-}

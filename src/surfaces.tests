@@ -1,5 +1,6 @@
 import vectors { vec3 }
 import ./camera { Viewpoint }
+import ./reference/picture
 import ./scene_file
 
 type Small = Int where -50 <= it <= 50
@@ -36,9 +37,9 @@ test "a surface keeps its face, and its normals point toward the viewer" {
   expect surfaces.add(plane([5, 3, 5], [0, -2, 0]), front) == wall
 
   for (normal, expected) in [
-    (surfaces.normal(wall, vec3(0.0, 0.0, 3.0)), vec3(0.0, 0.0, -1.0)),
-    (surfaces.normal(bore, vec3(3.0, 9.0, -4.0)), vec3(0.6, 0.0, -0.8)),
-    (surfaces.normal(bore + 1, vec3(3.0, 9.0, 4.0)), vec3(-0.6, 0.0, -0.8)),
+    (picture.normal(surfaces, wall, vec3(0.0, 0.0, 3.0)), vec3(0.0, 0.0, -1.0)),
+    (picture.normal(surfaces, bore, vec3(3.0, 9.0, -4.0)), vec3(0.6, 0.0, -0.8)),
+    (picture.normal(surfaces, bore + 1, vec3(3.0, 9.0, 4.0)), vec3(-0.6, 0.0, -0.8)),
   ] {
     expect (normal - expected).length() < 1e-9
   }

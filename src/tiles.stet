@@ -1,9 +1,49 @@
 // Sorts shapes into square tiles of the picture, so that a pixel only meets the shapes near it.
 import ./camera { Camera }
-import ./scene { Extent, Shape, Triple, offset, vector }
+import ./scene { Extent, Operation, Scene, Shape, Triple, offset, vector }
+import ./sight { PartIndex }
+import ./solids { Solid }
+import ./surfaces { Surfaces }
 import ./spans
 
-pub const tile_size = spans.lanes
+// A pixel's outline depends on its neighbors, and it's stored as its difference from the one above.
+// So these pixels around a tile are traced with it, and no tile needs another's results.
+pub const columns_beside = 1
+pub const rows_above = 2
+const rows_below = 1
+
+pub const tile_width = spans.lanes - 2 * columns_beside
+pub const tile_height = 15
+pub const traced_rows = rows_above + tile_height + rows_below
+pub const band_height = 4 * tile_height
+
+pub data Item { part: PartIndex, operation: Operation, solid: Solid }
+
+// A scene in view space. There's an item and a footprint for each step of each part, in order.
+pub data Stage {
+  camera: Camera,
+  surfaces: Surfaces,
+  items: List<Item>,
+  footprints: List<Footprint>,
+  wedge: Solid?,
+}
+
+pub fn Stage.new(scene: Scene, camera: Camera) -> Stage {
+  var stage = Stage { camera, surfaces: Surfaces(), items: [], footprints: [], wedge: none }
+  for index, part in scene.parts {
+    for step in part.steps {
+      solid = Solid.of_shape(step.shape, camera, edit stage.surfaces)
+      stage.items.push(Item { part: PartIndex(index), operation: step.operation, solid })
+      stage.footprints.push(Footprint(step.shape, camera))
+    }
+  }
+
+  if scene.wedge is some(wedge) {
+    stage.wedge = Solid.of_wedge(wedge, camera, edit stage.surfaces)
+  }
+
+  stage
+}
 
 // The pixels from `start` up to but not including `end`, across or down the picture.
 pub data Run { start: Int, end: Int }
@@ -56,20 +96,26 @@ fn Strip.run(self, size: camera.Side) -> Run {
 }
 
 fn Strip.meets_tile(self, left: Int, top: Int) -> Bool {
-  half = F64(tile_size - 1) / 2.0
-  center = @per_column * (F64(left) + half) + @per_row * (F64(top) + half)
-  reach = half * (@per_column.abs() + @per_row.abs())
+  (across, down) = (F64(spans.lanes - 1) / 2.0, F64(traced_rows - 1) / 2.0)
+  center =
+    @per_column * (F64(left - columns_beside) + across) + @per_row * (F64(top - rows_above) + down)
+  reach = across * @per_column.abs() + down * @per_row.abs()
   @extent.low - reach <= center <= @extent.high + reach
 }
 
 // For each tile of the band that starts at row `top`, lists the footprints that may reach it. They
 // stay in order, since a part's steps depend on that.
 pub fn sort_band(footprints: [Footprint], top: Int, width: camera.Side) -> List<List<u32>> {
-  var tiles = List.filled_by(width.ceil_div(tile_size), _ => List<u32>())
+  var tiles = List.filled_by(width.ceil_div(tile_width), _ => List<u32>())
   for index, footprint in footprints {
-    if footprint.rows.end <= top or footprint.rows.start >= top + tile_size { continue }
-    for tile in footprint.columns.start / tile_size..footprint.columns.end.ceil_div(tile_size) {
-      if footprint.strips.all(each => each.meets_tile(tile * tile_size, top)) {
+    if footprint.rows.end <= top - rows_above
+        or footprint.rows.start >= top + tile_height + rows_below {
+      continue
+    }
+
+    for tile in (footprint.columns.start - 1) / tile_width
+        ..min(footprint.columns.end + 1, width).ceil_div(tile_width) {
+      if footprint.strips.all(each => each.meets_tile(tile * tile_width, top)) {
         tiles[tile].push(u32(index))
       }
     }

@@ -1,10 +1,54 @@
 import random
 import ./camera { Viewpoint }
 import ./plain { Piece }
+import ./reference/picture { Pixel }
 import ./samples
+import ./scene { Scene }
+import ./surfaces { Surfaces }
 import ./scene_file
 
 const front = Viewpoint { azimuth: -90.0, elevation: 0.0 }
+
+// The pixels are in rows, from the top.
+data View { camera: Camera, surfaces: Surfaces, pixels: List<Pixel>, overlaps: Overlaps }
+
+fn trace(scene: Scene, camera: Camera) -> View {
+  stage = Stage(scene, camera)
+  var pixels = List.filled(camera.width * camera.height, Pixel {})
+  var tile = Tile(), overlaps = Overlaps()
+  for top in 0..camera.height by tile_height {
+    for number, indexes in tiles.sort_band(stage.footprints, top, camera.width) {
+      left = number * tile_width
+      tile.trace(stage, Place { row: top, column: left }, indexes, edit overlaps)
+      for row in top..min(top + tile_height, camera.height) {
+        for column in left..min(left + tile_width, camera.width) {
+          pixels[row * camera.width + column] =
+            tile.pixel(row - top + rows_above, column - left + columns_beside)
+        }
+      }
+    }
+  }
+
+  View { camera, surfaces: stage.surfaces, pixels, overlaps }
+}
+
+fn Tile.pixel(self, row: Int, lane: Int) -> Pixel {
+  var overlap = picture.Overlap.clear
+  if (@overlapped[row] >> lane) & 1 == 1 { overlap = :hidden }
+  if (@exposed[row] >> lane) & 1 == 1 { overlap = :exposed }
+  seen = @seen[row]
+  Pixel { ..pixel_of(seen.owner[lane], seen.face[lane], seen.depth[lane]), overlap }
+}
+
+fn pixel_of(owner: sight.Owner, face: spans.Face, depth: spans.Depth) -> Pixel {
+  if owner == sight.nobody { return Pixel {} }
+  Pixel {
+    kind: if sight.is_cut(owner) { :cut_face } else { :own_face },
+    part: sight.part_of(owner),
+    face,
+    depth,
+  }
+}
 
 fn view_of(text: Str, viewpoint: Viewpoint, width: Int = 40, height: Int = 36) -> View {
   scene = scene_file.parse(text)
@@ -59,7 +103,7 @@ test "what's seen lies on its face, and that face is turned to the viewer" (seed
   for at, pixel in view.pixels {
     if pixel.kind is :background { continue }
     point = camera.to_view(camera.point_at(at % 30, at / 30, F64(pixel.depth)))
-    normal = view.surfaces.normal(pixel.face, point)
+    normal = picture.normal(view.surfaces, pixel.face, point)
     expect normal.z < 1e-4
 
     // A round face's normal only has this length at the right distance from its center.

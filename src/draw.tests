@@ -1,0 +1,52 @@
+import random
+import ./camera { Viewpoint }
+import ./drawn
+import ./reference/picture
+import ./samples
+import ./scene_file
+
+const valve: [u8] = embed "../examples/valve.scene"
+
+fn check(scene: Scene, camera: Camera) {
+  (found, expected) = (drawn.picture(scene, camera), picture.draw(scene, camera))
+  expect found.overlaps == expected.overlaps
+  expect found.rgb.size == expected.rgb.size
+  expect found.rgb.common_prefix(expected.rgb).size == expected.rgb.size
+}
+
+// A small piece of a large picture, where tiles are as small beside the shapes as they are in
+// print.
+fn close_up(scene: Scene, edit rng: random.Rng) -> Camera {
+  side = [200, 600, 5000][rng.below(3)]
+  whole = Camera(scene, samples.viewpoint(edit rng), side, side)
+  (column, row) = (side / 4 + rng.below(side / 2) - 35, side / 4 + rng.below(side / 2) - 35)
+  Camera { ..whole, width: 75, height: 70, left: whole.view_x(column), top: whole.view_y(row) }
+}
+
+test "random scenes match the reference, byte for byte, at any small size" (seed: u64) {
+  set_time_limit(120s)
+  var rng = random.new(seed)
+  scene = samples.scene(edit rng)
+  most = if rng.chance(0.3) { 4 } else { 70 }
+  check(scene, Camera(scene, samples.viewpoint(edit rng), 1 + rng.below(most), 1 + rng.below(most)))
+}
+
+test "random scenes match the reference in close-up" (seed: u64) {
+  set_time_limit(120s)
+  var rng = random.new(seed)
+  scene = samples.scene(edit rng)
+  check(scene, close_up(scene, edit rng))
+}
+
+test "the valve matches the reference in close-up" (seed: u64) {
+  set_time_limit(120s)
+  var rng = random.new(seed)
+  scene = scene_file.parse(valve.utf8_lossy())
+  check(scene, close_up(scene, edit rng))
+}
+
+test "the whole valve matches the reference" {
+  set_time_limit(120s)
+  scene = scene_file.parse(valve.utf8_lossy())
+  check(scene, Camera(scene, Viewpoint { azimuth: -36.0, elevation: 24.0 }, 400, 300))
+}
