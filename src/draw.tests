@@ -26,7 +26,7 @@ fn close_up(scene: Scene, edit rng: random.Rng) -> Camera {
 test "random scenes match the reference, byte for byte, at any small size" (seed: u64) {
   set_time_limit(120s)
   var rng = random.new(seed)
-  scene = samples.scene(edit rng)
+  scene = if rng.chance(0.5) { samples.scene(edit rng) } else { samples.assembly(edit rng) }
   most = if rng.chance(0.3) { 4 } else { 70 }
   check(scene, Camera(scene, samples.viewpoint(edit rng), 1 + rng.below(most), 1 + rng.below(most)))
 }
@@ -34,7 +34,7 @@ test "random scenes match the reference, byte for byte, at any small size" (seed
 test "random scenes match the reference in close-up" (seed: u64) {
   set_time_limit(120s)
   var rng = random.new(seed)
-  scene = samples.scene(edit rng)
+  scene = if rng.chance(0.5) { samples.scene(edit rng) } else { samples.assembly(edit rng) }
   check(scene, close_up(scene, edit rng))
 }
 

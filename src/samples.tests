@@ -52,6 +52,38 @@ pub fn scene(edit rng: Rng) -> Scene {
   Scene { parts, wedge: if rng.chance(0.9) { wedge } else { none } }
 }
 
+// Most added shapes are drilled out of the parts before them, so they fit, or miss by a micrometre.
+pub fn assembly(edit rng: Rng) -> Scene {
+  var built = scene(edit rng)
+  for later in 1..built.parts.size {
+    for step in built.parts[later].steps.filter(step => step.operation is :add) {
+      for edit earlier in built.parts[..later] {
+        if rng.chance(0.1) { continue }
+        hole = if rng.chance(0.2) { nudged(step.shape, edit rng) } else { step.shape }
+        earlier.steps.push(Step { operation: :subtract, shape: hole })
+      }
+    }
+  }
+
+  if rng.chance(0.5) { built.parts.reverse() }
+  built
+}
+
+fn nudged(original: Shape, edit rng: Rng) -> Shape {
+  match original {
+    :block(low, high) => :block(beside(low, edit rng), high)
+    :cylinder(start, end, diameter) =>
+      :cylinder(beside(start, edit rng), end, diameter - rng.below(2))
+    :sphere(center, diameter) => :sphere(beside(center, edit rng), diameter - rng.below(2))
+  }
+}
+
+fn beside(original: Point, edit rng: Rng) -> Point {
+  var moved = original
+  moved[rng.below(3)] += rng.below(3) - 1
+  moved
+}
+
 pub fn viewpoint(edit rng: Rng) -> Viewpoint {
   if rng.chance(0.5) {
     Viewpoint { azimuth: F64(45 * rng.below(8)), elevation: F64(45 * (rng.below(5) - 2)) }

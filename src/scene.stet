@@ -31,7 +31,7 @@ pub type Shape =
 // The least and the greatest that a shape's points reach in some direction.
 pub data Extent { low: F64, high: F64 }
 
-// `direction` must have a length of 1.
+// For a sphere, `direction` must have a length of 1. Other shapes' extents grow with its length.
 pub fn Shape.extent(self, direction: Vector) -> Extent {
   match self {
     :block(low, high) => {

@@ -25,7 +25,7 @@ pub fn tube(p: Point, direction: Triple, diameter: Diameter) -> Surface {
   :tube(a, moment, diameter)
 }
 
-fn lowest_terms(v: Triple) -> Triple {
+pub fn lowest_terms(v: Triple) -> Triple {
   leading = v.first_where(n => n != 0) else panic("a direction can't be zero")
   divisor = v[0].gcd(v[1]).gcd(v[2]) * leading.sign()
   [v[0] / divisor, v[1] / divisor, v[2] / divisor]

@@ -1,5 +1,6 @@
 // Sorts shapes into square tiles of the picture, so that a pixel only meets the shapes near it.
 import ./camera { Camera }
+import ./fits
 import ./scene { Extent, Operation, Scene, Shape, Triple, offset, vector }
 import ./sight { PartIndex }
 import ./solids { Solid }
@@ -17,7 +18,7 @@ pub const tile_height = 15
 pub const traced_rows = rows_above + tile_height + rows_below
 pub const band_height = 4 * tile_height
 
-pub data Item { part: PartIndex, operation: Operation, solid: Solid }
+pub data Item { part: PartIndex, operation: Operation, solid: Solid, is_suspect: Bool = false }
 
 // A scene in view space. There's an item and a footprint for each step of each part, in order.
 pub data Stage {
@@ -36,6 +37,15 @@ pub fn Stage.new(scene: Scene, camera: Camera) -> Stage {
       stage.items.push(Item { part: PartIndex(index), operation: step.operation, solid })
       stage.footprints.push(Footprint(step.shape, camera))
     }
+  }
+
+  if fits.suspects(scene.parts) is some(suspects) {
+    for suspect in suspects {
+      stage.items[suspect.first].is_suspect = true
+      stage.items[suspect.second].is_suspect = true
+    }
+  } else {
+    for edit item in stage.items { item.is_suspect = true }
   }
 
   if scene.wedge is some(wedge) {

@@ -50,7 +50,7 @@ pub simd fn Tile.trace(
       }
     }
 
-    @finish_part(stage.items[steps[0]].part)
+    @finish_part(stage.items[steps[0]].part, steps.any(index => stage.items[index].is_suspect))
   }
 
   for row in 0..traced_rows { @seen[row].cut_open(@cuts[row]) }
@@ -92,11 +92,13 @@ inline fn Tile.subtract(edit self, solid: Solid, rows: Run) {
   }
 }
 
-inline fn Tile.finish_part(edit self, part: PartIndex) {
+inline fn Tile.finish_part(edit self, part: PartIndex, is_suspect: Bool) {
   for row in 0..traced_rows {
     for span in @building[row].items {
       @seen[row].insert(part, span, @cuts[row])
-      @layers[row].push(Layer { part, near: span.near, far: span.far })
+      if is_suspect and not span.is_empty() {
+        @layers[row].push(Layer { part, near: span.near, far: span.far })
+      }
     }
 
     @building[row].clear()

@@ -1,0 +1,43 @@
+import random
+import ./camera { Camera }
+import ./reference/picture
+import ./samples
+import ./scene_file
+
+const valve: [u8] = embed "../examples/valve.scene"
+
+test "all the valve's fits are cleared" {
+  expect suspects(scene_file.parse(valve.utf8_lossy()).parts) == List<Suspect>()
+}
+
+fn is_pin_suspected(holes: Str) -> Bool {
+  pin = "part pin steel\nadd cylinder 0,0,2 0,0,12 diameter 4\n"
+  scene = scene_file.parse("{pin}part plate brass\nadd block -5,-5,0 5,5,8\nsubtract {holes}")
+  suspects(scene.parts) != List<Suspect>()
+}
+
+test is_pin_suspected {
+  "cylinder 0,0,8 0,0,2 diameter 4"         => false
+  "cylinder 0,0,8 0,0,2.001 diameter 4"     => true
+  "cylinder 0,0,8 0,0,2 diameter 3.999"     => true
+  "cylinder 0.001,0,8 0.001,0,2 diameter 4" => true
+  "cylinder 0,0,5 0,0,9 diameter 6\nsubtract cylinder 0,0,5 0,0,2 diameter 4" => false
+  "cylinder 0,0,5 0,0,9 diameter 6\nsubtract cylinder 0,0,4 0,0,2 diameter 4" => true
+  "cylinder 0,0,8 0,0,2 diameter 4\nadd sphere 0,0,5 diameter 1" => true
+  "block -2,-2,2 2,2,8"                     => false
+  "block -2,-2,2 2,1.999,8"                 => true
+  "sphere 0,0,7 diameter 14"                => false
+  "sphere 0,0,7 diameter 10"                => true
+}
+
+test "parts that overlap are always suspected" (seed: u64) {
+  set_time_limit(120s)
+  var rng = random.new(seed)
+  scene = samples.assembly(edit rng)
+  found = suspects(scene.parts) else return
+  var owners = List<u32>()
+  for index, part in scene.parts { owners.grow_by(part.steps.size, u32(index)) }
+  for pair, _ in picture.draw(scene, Camera(scene, samples.viewpoint(edit rng), 30, 30)).overlaps {
+    expect found.any(suspect => (owners[suspect.first], owners[suspect.second]) == pair)
+  }
+}
