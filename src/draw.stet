@@ -6,7 +6,8 @@ import ./overlaps { Overlaps, Place }
 import ./paint { Canvas, Palette }
 import ./png { Encoder, Piece }
 import ./scene { Scene }
-import ./tiles { Stage, band_height, tile_height, tile_width }
+import ./stage { Stage }
+import ./tiles { Band, band_height, tile_height }
 import ./trace { Tile }
 
 pub data Drawing { pieces: List<Piece>, overlaps: Overlaps }
@@ -29,12 +30,12 @@ pub fn draw(scene: Scene, camera: Camera) -> Drawing {
 fn draw_band(stage: Stage, palette: Palette, band_top: Int) -> (Piece, Overlaps) {
   camera = stage.camera
   var tile = Tile(), canvas = Canvas(), encoder = Encoder(camera.width), overlaps = Overlaps()
-  for top in band_top..min(band_top + band_height, camera.height) by tile_height {
-    for number, indexes in tiles.sort_band(stage.footprints, top, camera.width) {
-      if indexes.is_empty() { continue }
-      corner = Place { row: top, column: number * tile_width }
-      tile.trace(stage, corner, indexes, edit overlaps)
-      canvas.paint_tile(palette, stage.surfaces, tile, corner)
+  band = Band(stage, band_top)
+  for number, cells in band.strips {
+    top = band_top + number * tile_height
+    for cell in cells {
+      tile.trace(stage, band, top, cell, edit overlaps)
+      canvas.paint_tile(palette, band.surfaces, tile, Place { row: top, column: cell.left })
     }
 
     canvas.flush(camera, top, edit encoder)

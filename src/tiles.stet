@@ -1,11 +1,11 @@
-// Sorts shapes into square tiles of the picture, so that a pixel only meets the shapes near it.
+// Sorts shapes into the tiles of one band of the picture, so that a pixel only meets the shapes
+// that matter to it. The band is halved again and again, and each half keeps fewer of them.
+import ./bounds { Patch }
 import ./camera { Camera }
-import ./fits
-import ./scene { Extent, Operation, Scene, Shape, Triple, offset, vector }
-import ./sight { PartIndex }
 import ./solids { Solid }
-import ./surfaces { Surfaces }
 import ./spans
+import ./stage { Run, Stage }
+import ./surfaces { Surfaces }
 
 // A pixel's outline depends on its neighbors, and it's stored as its difference from the one above.
 // So these pixels around a tile are traced with it, and no tile needs another's results.
@@ -16,120 +16,134 @@ const rows_below = 1
 pub const tile_width = spans.lanes - 2 * columns_beside
 pub const tile_height = 15
 pub const traced_rows = rows_above + tile_height + rows_below
-pub const band_height = 4 * tile_height
 
-pub data Item { part: PartIndex, operation: Operation, solid: Solid, is_suspect: Bool = false }
+// A strip is one tile high.
+const strips_per_band = 4
+pub const band_height = strips_per_band * tile_height
 
-// A scene in view space. There's an item and a footprint for each step of each part, in order.
-pub data Stage {
-  camera: Camera,
-  surfaces: Surfaces,
-  items: List<Item>,
-  footprints: List<Footprint>,
-  wedge: Solid?,
+// A shape in a tile. Its part is watched if it may overlap another there.
+pub data Entry { item: u32, is_watched: Bool }
+
+// A tile that has some shapes, which are the band's entries in `start..end`.
+pub data Cell { left: Int, start: Size, end: Size }
+
+pub type Band {
+  top: Int,
+  // Shapes are only placed once they're needed, so each band numbers its own faces.
+  pub readonly surfaces: Surfaces = Surfaces(),
+  pub readonly wedge: Solid? = none,
+  solids: List<Solid> = [],
+  // For each of the stage's items, 0 or else one more than its place in `solids`.
+  solid_numbers: List<u32> = [],
+  // Each strip's cells, from the left.
+  pub readonly strips: List<List<Cell>>,
+  pub readonly entries: List<Entry> = [],
+  // The shapes of each region that's being divided, from the largest.
+  stack: List<Entry> = [],
 }
 
-pub fn Stage.new(scene: Scene, camera: Camera) -> Stage {
-  var stage = Stage { camera, surfaces: Surfaces(), items: [], footprints: [], wedge: none }
-  for index, part in scene.parts {
-    for step in part.steps {
-      solid = Solid.of_shape(step.shape, camera, edit stage.surfaces)
-      stage.items.push(Item { part: PartIndex(index), operation: step.operation, solid })
-      stage.footprints.push(Footprint(step.shape, camera))
+// Some of a band's tiles, which are counted from its first.
+data Region { left: Int, right: Int, top: Int, bottom: Int }
+
+pub fn Band.new(stage: Stage, top: Int) -> Band {
+  count = min(stage.camera.height - top, band_height).ceil_div(tile_height)
+  var band = Band { top, strips: List.filled(count, List<Cell>()) }
+  whole = Region { left: 0, right: stage.camera.width.ceil_div(tile_width), top: 0, bottom: count }
+  (_, rows) = band.traced_pixels(whole, stage.camera)
+  for index, item in stage.items {
+    if item.rows.meets(rows) {
+      is_watched =
+        stage.suspects.map(all => all.any(it => it.first == index or it.second == index)) else true
+      band.stack.push(Entry { item: u32(index), is_watched })
     }
   }
 
-  if fits.suspects(scene.parts) is some(suspects) {
-    for suspect in suspects {
-      stage.items[suspect.first].is_suspect = true
-      stage.items[suspect.second].is_suspect = true
-    }
+  if band.stack.is_empty() { return band }
+  band.solid_numbers = List.filled(stage.items.size, u32(0))
+  if stage.scene.wedge is some(wedge) {
+    band.wedge = Solid.of_wedge(wedge, stage.camera, edit band.surfaces)
+  }
+
+  band.sort(stage, whole, 0)
+  band
+}
+
+// The solid of an item that's in one of the band's tiles.
+pub inline fn Band.solid(self, item: u32) -> read Solid { @solids[@solid_numbers[item] - 1] }
+
+fn Band.place(edit self, stage: Stage, item: u32) {
+  if @solid_numbers[item] != 0 { return }
+  @solids.push(Solid.of_shape(stage.shape(stage.items[item]), stage.camera, edit @surfaces))
+  @solid_numbers[item] = u32(@solids.size)
+}
+
+// The columns and the rows that are traced for a region.
+inline fn Band.traced_pixels(self, region: Region, camera: Camera) -> (Run, Run) {
+  columns = Run {
+    start: i16(max(region.left * tile_width - columns_beside, 0)),
+    end: i16(min(region.right * tile_width + columns_beside, camera.width)),
+  }
+
+  rows = Run {
+    start: i16(max(@top + region.top * tile_height - rows_above, 0)),
+    end: i16(min(@top + region.bottom * tile_height + rows_below, camera.height)),
+  }
+
+  (columns, rows)
+}
+
+inline fn patch_of(columns: Run, rows: Run, camera: Camera) -> Patch {
+  (left, right) = (camera.view_x(columns.start), camera.view_x(columns.end - 1))
+  (top, bottom) = (camera.view_y(rows.start), camera.view_y(rows.end - 1))
+  Patch { xs: [left, right, left, right], ys: [top, top, bottom, bottom] }
+}
+
+// The shapes that may matter to the region are on the stack from `first`.
+simd fn Band.sort(edit self, stage: Stage, region: Region, first: Size) {
+  (columns, rows) = @traced_pixels(region, stage.camera)
+  patch = patch_of(columns, rows, stage.camera)
+  own = @stack.size
+  for at in first..own {
+    entry = @stack[at]
+    item = stage.items[entry.item]
+    if not (item.columns.meets(columns) & item.rows.meets(rows)) { continue }
+    @place(stage, entry.item)
+    if bounds.of_solid(@solid(entry.item), patch) is not none { @stack.push(entry) }
+  }
+
+  if @stack.size == own { return }
+  if region.is_one_tile() {
+    start = @entries.size
+    @entries.extend(@stack[own..])
+    @strips[region.top].push(Cell { left: region.left * tile_width, start, end: @entries.size })
   } else {
-    for edit item in stage.items { item.is_suspect = true }
+    region.divide(piece => @sort(stage, piece, own))
   }
 
-  if scene.wedge is some(wedge) {
-    stage.wedge = Solid.of_wedge(wedge, camera, edit stage.surfaces)
-  }
-
-  stage
+  @stack.truncate(own)
 }
 
-// The pixels from `start` up to but not including `end`, across or down the picture.
-pub data Run { start: Int, end: Int }
+inline fn Region.is_one_tile(self) -> Bool { @right - @left == 1 and @bottom - @top == 1 }
 
-// The pixels for which `per_column * column + per_row * row` is within `extent`.
-data Strip { per_column: F64, per_row: F64, extent: Extent }
+// Visits the halves of a wide region, or else the quarters, those on the left first.
+inline fn Region.divide(self, visit: fn(Region)) {
+  (width, height) = (@right - @left, @bottom - @top)
+  across = (width + 1) / 2
+  down = if width >= 2 * height { height } else { (height + 1) / 2 }
+  var left = @left
+  while left < @right {
+    var top = @top
+    while top < @bottom {
+      visit(Region {
+        left,
+        right: min(left + across, @right),
+        top,
+        bottom: min(top + down, @bottom),
+      })
 
-// Includes every pixel whose line of sight meets a shape. The strips follow the shape's straight
-// edges, since a slanted drilling would otherwise land in every tile of a large rectangle.
-pub type Footprint { columns: Run, pub readonly rows: Run, strips: List<Strip> }
-
-// Footprints are this many pixels too large all round, which is far more than any rounding.
-const margin = 1.0
-
-pub fn Footprint.new(shape: Shape, camera: Camera) -> Footprint {
-  edges: List<Triple> = match shape {
-    :block(_, _) => [[1, 0, 0], [0, 1, 0], [0, 0, 1]]
-    :cylinder(start, end, _) => [offset(start, end)]
-    :sphere(_, _) => []
-  }
-
-  Footprint {
-    columns: strip(shape, camera, 1.0, 0.0).run(camera.width),
-    rows: strip(shape, camera, 0.0, 1.0).run(camera.height),
-    strips: edges.filter_map(edge => {
-      // An edge that points at the viewer has no direction in the picture.
-      along = try camera.to_view(vector(edge)).xy().normalize()
-      strip(shape, camera, -along.y, along.x)
-    }),
-  }
-}
-
-fn strip(shape: Shape, camera: Camera, per_column: F64, per_row: F64) -> Strip {
-  Extent { low, high } = shape.extent(camera.right.scale(per_column) + camera.down.scale(per_row))
-  origin = per_column * camera.left + per_row * camera.top
-  extent = Extent {
-    low: (low - origin) / camera.pitch - margin,
-    high: (high - origin) / camera.pitch + margin,
-  }
-
-  Strip { per_column, per_row, extent }
-}
-
-// A hole may reach outside the picture, and that part of it is left out.
-fn Strip.run(self, size: camera.Side) -> Run {
-  Run {
-    start: @extent.low.ceil().to_int_clamped(0, size),
-    end: @extent.high.ceil().to_int_clamped(0, size),
-  }
-}
-
-fn Strip.meets_tile(self, left: Int, top: Int) -> Bool {
-  (across, down) = (F64(spans.lanes - 1) / 2.0, F64(traced_rows - 1) / 2.0)
-  center =
-    @per_column * (F64(left - columns_beside) + across) + @per_row * (F64(top - rows_above) + down)
-  reach = across * @per_column.abs() + down * @per_row.abs()
-  @extent.low - reach <= center <= @extent.high + reach
-}
-
-// For each tile of the band that starts at row `top`, lists the footprints that may reach it. They
-// stay in order, since a part's steps depend on that.
-pub fn sort_band(footprints: [Footprint], top: Int, width: camera.Side) -> List<List<u32>> {
-  var tiles = List.filled_by(width.ceil_div(tile_width), _ => List<u32>())
-  for index, footprint in footprints {
-    if footprint.rows.end <= top - rows_above
-        or footprint.rows.start >= top + tile_height + rows_below {
-      continue
+      top += down
     }
 
-    for tile in (footprint.columns.start - 1) / tile_width
-        ..min(footprint.columns.end + 1, width).ceil_div(tile_width) {
-      if footprint.strips.all(each => each.meets_tile(tile * tile_width, top)) {
-        tiles[tile].push(u32(index))
-      }
-    }
+    left += across
   }
-
-  tiles
 }

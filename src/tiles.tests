@@ -1,6 +1,7 @@
 import random
 import ./camera { Viewpoint }
 import ./samples
+import ./scene { Part, Scene, Step }
 import ./scene_file
 
 test "a shape is in the tile of every pixel that it covers" (seed: u64) {
@@ -8,17 +9,18 @@ test "a shape is in the tile of every pixel that it covers" (seed: u64) {
   camera = Camera(samples.scene(edit rng), samples.viewpoint(edit rng), 96, 70)
   shape = samples.shape(edit rng)
   solid = Solid.of_shape(shape, camera, edit table)
-  footprint = Footprint(shape, camera)
+  part = Part { name: "a", material: :brass, steps: [Step { operation: :add, shape }] }
+  alone = Scene { parts: [part], wedge: none }
+  bands = [0, band_height].map(top => Band(Stage(alone, camera), top))
   for row in 0..70 {
-    for tile, shapes in sort_band([footprint], row - row % tile_height, 96) {
+    cells = bands[row / band_height].strips[row % band_height / tile_height]
+    for left in 0..96 by tile_width {
       var xs = [0.0; spans.lanes]
-      for k in 0..spans.lanes {
-        xs[k] = camera.view_x((tile * tile_width + k - 1).clamp(0, 95))
-      }
-
-      crossings = solid.cross(xs, camera.view_y(row), false)
-      is_covered = any k in 0..spans.lanes { crossings.near[k] < crossings.far[k] }
-      expect not is_covered or (shapes == [0] and footprint.rows.start <= row < footprint.rows.end)
+      for k in 0..spans.lanes { xs[k] = camera.view_x((left + k - 1).clamp(0, 95)) }
+      is_covered = not solid.cross(xs, camera.view_y(row), false).is_empty()
+      expect not is_covered or cells.any(cell => cell.left == left)
+      rows = Stage(alone, camera).items[0].rows
+      expect not is_covered or rows.start <= row < rows.end
     }
   }
 }
@@ -26,6 +28,5 @@ test "a shape is in the tile of every pixel that it covers" (seed: u64) {
 test "a slanted rod is only in the tiles along it" {
   rod = scene_file.parse("part a brass\nadd cylinder 0,0,0 100,0,100 diameter 1")
   camera = Camera(rod, Viewpoint { azimuth: -90.0, elevation: 0.0 }, 320, 320)
-  tiles = sort_band([Footprint(rod.parts[0].steps[0].shape, camera)], 160, 320)
-  expect tiles.count(shapes => not shapes.is_empty()) == 2
+  expect Band(Stage(rod, camera), 160).strips[0].size == 2
 }

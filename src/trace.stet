@@ -5,7 +5,8 @@ import ./overlaps { Overlaps, Place }
 import ./sight { Clashes, Layer, PartIndex, Seen }
 import ./solids { Solid }
 import ./spans { SpanRow, Spans, lanes }
-import ./tiles { Run, Stage, columns_beside, rows_above, tile_height, tile_width, traced_rows }
+import ./stage { Run, Stage }
+import ./tiles { Band, Cell, columns_beside, rows_above, tile_height, tile_width, traced_rows }
 
 // The working space for one tile. Its lists keep their room from tile to tile, so that they seldom
 // allocate, and yet have no limit.
@@ -26,31 +27,36 @@ pub type Tile {
 
 pub fn Tile.new() -> Tile { Tile {} }
 
-// `corner` is the tile's own first pixel.
+// `top` is the first row of the cell's strip.
 pub simd fn Tile.trace(
   edit self,
   stage: Stage,
-  corner: Place,
-  indexes: [u32],
+  band: Band,
+  top: Int,
+  cell: Cell,
   edit overlaps: Overlaps,
 ) {
+  corner = Place { row: top, column: cell.left }
   @aim(stage.camera, corner)
-  if stage.wedge is some(wedge) {
+  if band.wedge is some(wedge) {
     for row in 0..traced_rows { @cuts[row] = wedge.cross(@xs, @ys[row], true) }
   }
 
   for row in 0..traced_rows { @seen[row] = sight.nothing }
-  for steps in indexes.chunks_by(index => stage.items[index].part) {
-    for index in steps {
-      item = stage.items[index]
-      rows = traced(stage.footprints[index].rows, corner.row, stage.camera.height)
-      match item.operation {
-        :add => @add(item.solid, rows)
-        :subtract => @subtract(item.solid, rows)
-      }
+  entries = band.entries[cell.start..cell.end]
+  var is_watched = false
+  for index, entry in entries {
+    item = stage.items[entry.item]
+    rows = traced(item.rows, top, stage.camera.height)
+    if item.is_hole {
+      @subtract(band.solid(entry.item), rows)
+    } else {
+      @add(band.solid(entry.item), rows)
     }
 
-    @finish_part(stage.items[steps[0]].part, steps.any(index => stage.items[index].is_suspect))
+    if entry.is_watched { is_watched = true }
+    is_last = index + 1 == entries.size or stage.items[entries[index + 1].item].part != item.part
+    if is_last { @finish_part(item.part, replace(edit is_watched, false)) }
   }
 
   for row in 0..traced_rows { @seen[row].cut_open(@cuts[row]) }
@@ -72,11 +78,11 @@ inline fn Tile.aim(edit self, camera: Camera, corner: Place) {
 // Which of a tile's traced rows are among the picture's `rows`, or repeat one that is.
 inline fn traced(rows: Run, top: Int, height: Int) -> Run {
   Run {
-    start: if rows.start == 0 { 0 } else { max(rows.start - top + rows_above, 0) },
+    start: if rows.start == 0 { 0 } else { i16(max(rows.start - top + rows_above, 0)) },
     end: if rows.end == height {
       traced_rows
     } else {
-      min(rows.end - top + rows_above, traced_rows)
+      i16(min(rows.end - top + rows_above, traced_rows))
     },
   }
 }
@@ -92,11 +98,11 @@ inline fn Tile.subtract(edit self, solid: Solid, rows: Run) {
   }
 }
 
-inline fn Tile.finish_part(edit self, part: PartIndex, is_suspect: Bool) {
+inline fn Tile.finish_part(edit self, part: PartIndex, is_watched: Bool) {
   for row in 0..traced_rows {
     for span in @building[row].items {
       @seen[row].insert(part, span, @cuts[row])
-      if is_suspect and not span.is_empty() {
+      if is_watched and not span.is_empty() {
         @layers[row].push(Layer { part, near: span.near, far: span.far })
       }
     }

@@ -9,27 +9,34 @@ import ./scene_file
 
 const front = Viewpoint { azimuth: -90.0, elevation: 0.0 }
 
-// The pixels are in rows, from the top.
-data View { camera: Camera, surfaces: Surfaces, pixels: List<Pixel>, overlaps: Overlaps }
+// The pixels are in rows, from the top. Each band has its own surfaces.
+data View { camera: Camera, surfaces: List<Surfaces>, pixels: List<Pixel>, overlaps: Overlaps }
 
 fn trace(scene: Scene, camera: Camera) -> View {
   stage = Stage(scene, camera)
-  var pixels = List.filled(camera.width * camera.height, Pixel {})
-  var tile = Tile(), overlaps = Overlaps()
-  for top in 0..camera.height by tile_height {
-    for number, indexes in tiles.sort_band(stage.footprints, top, camera.width) {
-      left = number * tile_width
-      tile.trace(stage, Place { row: top, column: left }, indexes, edit overlaps)
-      for row in top..min(top + tile_height, camera.height) {
-        for column in left..min(left + tile_width, camera.width) {
-          pixels[row * camera.width + column] =
-            tile.pixel(row - top + rows_above, column - left + columns_beside)
-        }
+  pixels = List.filled(camera.width * camera.height, Pixel {})
+  var view = View { camera, surfaces: [], pixels, overlaps: Overlaps() }, tile = Tile()
+  for top in 0..camera.height by tiles.band_height {
+    band = Band(stage, top)
+    view.surfaces.push(band.surfaces)
+    for number, cells in band.strips {
+      for cell in cells {
+        view.fill(stage, band, top + number * tile_height, cell, edit tile)
       }
     }
   }
 
-  View { camera, surfaces: stage.surfaces, pixels, overlaps }
+  view
+}
+
+fn View.fill(edit self, stage: Stage, band: Band, top: Int, cell: Cell, edit tile: Tile) {
+  tile.trace(stage, band, top, cell, edit @overlaps)
+  for row in top..min(top + tile_height, @camera.height) {
+    for column in cell.left..min(cell.left + tile_width, @camera.width) {
+      @pixels[row * @camera.width + column] =
+        tile.pixel(row - top + rows_above, column - cell.left + columns_beside)
+    }
+  }
 }
 
 fn Tile.pixel(self, row: Int, lane: Int) -> Pixel {
@@ -103,12 +110,13 @@ test "what's seen lies on its face, and that face is turned to the viewer" (seed
   for at, pixel in view.pixels {
     if pixel.kind is :background { continue }
     point = camera.to_view(camera.point_at(at % 30, at / 30, F64(pixel.depth)))
-    normal = picture.normal(view.surfaces, pixel.face, point)
+    table = view.surfaces[at / 30 / tiles.band_height]
+    normal = picture.normal(table, pixel.face, point)
     expect normal.z < 1e-4
 
     // A round face's normal only has this length at the right distance from its center.
     expect normal.length().is_near(1.0, 1e-4)
-    if view.surfaces.of(pixel.face) is :flat(flat) {
+    if table.of(pixel.face) is :flat(flat) {
       expect flat.depth.at(point.x, point.y).is_near(F64(pixel.depth), 0.51)
     }
   }
