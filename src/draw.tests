@@ -38,6 +38,21 @@ test "random scenes match the reference in close-up" (seed: u64) {
   check(scene, close_up(scene, edit rng))
 }
 
+test "crowded scenes match the reference" (seed: u64) {
+  set_time_limit(120s)
+  var rng = random.new(seed)
+  scene = samples.crowd(edit rng)
+  whole = Camera(scene, samples.viewpoint(edit rng), 30, 30)
+  check(
+    scene,
+    if rng.chance(0.5) {
+      whole
+    } else {
+      Camera { ..close_up(scene, edit rng), width: 30, height: 30 }
+    },
+  )
+}
+
 test "the valve matches the reference in close-up" (seed: u64) {
   set_time_limit(120s)
   var rng = random.new(seed)

@@ -69,6 +69,27 @@ pub fn assembly(edit rng: Rng) -> Scene {
   built
 }
 
+// So many shapes that the limits on how many are compared come into play.
+pub fn crowd(edit rng: Rng) -> Scene {
+  var built = scene(edit rng)
+  if rng.chance(0.3) {
+    for number in 4..24 { built.parts.push(part(edit rng, number)) }
+    return built
+  }
+
+  add_chance = [0.0, 0.1, 0.7][rng.below(3)]
+  for _ in 0..[40, 300][rng.below(2)] {
+    var center = point(edit rng)
+    center[rng.below(3)] += 250 * rng.below(4)
+    built.parts[0].steps.push(Step {
+      operation: if rng.chance(add_chance) { :add } else { :subtract },
+      shape: :sphere(center, 500 * (1 + rng.below(4))),
+    })
+  }
+
+  built
+}
+
 fn nudged(original: Shape, edit rng: Rng) -> Shape {
   match original {
     :block(low, high) => :block(beside(low, edit rng), high)

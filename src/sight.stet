@@ -1,7 +1,7 @@
 // All the metal on each of a row of lines of sight: what's seen first, and where parts overlap.
 // reference/sight.stet does the same for a single line.
 import masks
-import ./spans { Depths, Faces, SpanRow, horizon, lanes }
+import ./spans { Depth, Depths, Faces, SpanRow, horizon, lanes }
 
 // A part's position in the scene's list of parts.
 pub type PartIndex = u32
@@ -52,6 +52,12 @@ pub inline fn Seen.cut_open(edit self, cut: SpanRow) {
 }
 
 pub data Layer { part: PartIndex, near: Depths, far: Depths }
+
+pub inline fn Layer.clip(edit self, near: Depth, far: Depth) {
+  for k in 0..lanes {
+    (@near[k], @far[k]) = (max(@near[k], near), min(@far[k], far))
+  }
+}
 
 // Two parts both have metal from `near` up to `far`, in each lane whose bit is set in `lines`.
 // `first` is the one that's earlier in the scene.

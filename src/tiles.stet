@@ -2,6 +2,8 @@
 // that matter to it. The band is halved again and again, and each half keeps fewer of them.
 import ./bounds { Patch }
 import ./camera { Camera }
+import ./culling { Candidate, Culler, Window }
+import ./fits { Suspect }
 import ./solids { Solid }
 import ./spans
 import ./stage { Run, Stage }
@@ -25,7 +27,7 @@ pub const band_height = strips_per_band * tile_height
 pub data Entry { item: u32, is_watched: Bool }
 
 // A tile that has some shapes, which are the band's entries in `start..end`.
-pub data Cell { left: Int, start: Size, end: Size }
+pub data Cell { left: Int, start: Size, end: Size, has_wedge: Bool, window: Window }
 
 pub type Band {
   top: Int,
@@ -38,9 +40,17 @@ pub type Band {
   // Each strip's cells, from the left.
   pub readonly strips: List<List<Cell>>,
   pub readonly entries: List<Entry> = [],
-  // The shapes of each region that's being divided, from the largest.
+  // The shapes and the suspects of each region that's being divided, from the largest.
   stack: List<Entry> = [],
+  suspects: List<Suspect> = [],
+  culler: Culler = Culler(),
 }
+
+// What matters to a region. Its shapes and its suspects are the tops of their stacks.
+data Share { first: Size, first_suspect: Size, has_wedge: Bool, window: Window }
+
+// Over more tiles than this, bounds are too loose to be worth working out.
+const widest_culled = 16
 
 // Some of a band's tiles, which are counted from its first.
 data Region { left: Int, right: Int, top: Int, bottom: Int }
@@ -52,9 +62,7 @@ pub fn Band.new(stage: Stage, top: Int) -> Band {
   (_, rows) = band.traced_pixels(whole, stage.camera)
   for index, item in stage.items {
     if item.rows.meets(rows) {
-      is_watched =
-        stage.suspects.map(all => all.any(it => it.first == index or it.second == index)) else true
-      band.stack.push(Entry { item: u32(index), is_watched })
+      band.stack.push(Entry { item: u32(index), is_watched: false })
     }
   }
 
@@ -64,14 +72,26 @@ pub fn Band.new(stage: Stage, top: Int) -> Band {
     band.wedge = Solid.of_wedge(wedge, stage.camera, edit band.surfaces)
   }
 
-  band.sort(stage, whole, 0)
+  if stage.suspects is some(all) {
+    band.suspects = all.filter(
+      it => stage.items[it.first].rows.meets(rows) and stage.items[it.second].rows.meets(rows)
+    )
+  }
+
+  band.sort(stage, whole, Share {
+    first: 0,
+    first_suspect: 0,
+    has_wedge: true,
+    window: culling.every_depth,
+  })
+
   band
 }
 
 // The solid of an item that's in one of the band's tiles.
 pub inline fn Band.solid(self, item: u32) -> read Solid { @solids[@solid_numbers[item] - 1] }
 
-fn Band.place(edit self, stage: Stage, item: u32) {
+inline fn Band.place(edit self, stage: Stage, item: u32) {
   if @solid_numbers[item] != 0 { return }
   @solids.push(Solid.of_shape(stage.shape(stage.items[item]), stage.camera, edit @surfaces))
   @solid_numbers[item] = u32(@solids.size)
@@ -98,29 +118,79 @@ inline fn patch_of(columns: Run, rows: Run, camera: Camera) -> Patch {
   Patch { xs: [left, right, left, right], ys: [top, top, bottom, bottom] }
 }
 
-// The shapes that may matter to the region are on the stack from `first`.
-simd fn Band.sort(edit self, stage: Stage, region: Region, first: Size) {
+simd fn Band.sort(edit self, stage: Stage, region: Region, outer: Share) {
   (columns, rows) = @traced_pixels(region, stage.camera)
-  patch = patch_of(columns, rows, stage.camera)
-  own = @stack.size
-  for at in first..own {
-    entry = @stack[at]
-    item = stage.items[entry.item]
-    if not (item.columns.meets(columns) & item.rows.meets(rows)) { continue }
-    @place(stage, entry.item)
-    if bounds.of_solid(@solid(entry.item), patch) is not none { @stack.push(entry) }
-  }
-
-  if @stack.size == own { return }
-  if region.is_one_tile() {
-    start = @entries.size
-    @entries.extend(@stack[own..])
-    @strips[region.top].push(Cell { left: region.left * tile_width, start, end: @entries.size })
+  var own = Share { ..outer, first: @stack.size }
+  suspect_count = @suspects.size
+  if region.right - region.left > widest_culled {
+    for at in outer.first..own.first {
+      if stage.items[@stack[at].item].columns.meets(columns) { @stack.push(@stack[at]) }
+    }
   } else {
-    region.divide(piece => @sort(stage, piece, own))
+    @cull(stage, columns, rows, outer)
+    own = Share {
+      ..own,
+      first_suspect: suspect_count,
+      has_wedge: @culler.needs_wedge,
+      window: @culler.window,
+    }
   }
 
-  @stack.truncate(own)
+  if @stack.size > own.first {
+    if region.is_one_tile() {
+      start = @entries.size
+      for at in own.first..@stack.size {
+        @place(stage, @stack[at].item)
+        @entries.push(@stack[at])
+      }
+
+      Share { has_wedge, window, .. } = own
+      @strips[region.top].push(Cell {
+        left: region.left * tile_width,
+        start,
+        end: @entries.size,
+        has_wedge,
+        window,
+      })
+    } else {
+      region.divide(piece => @sort(stage, piece, own))
+    }
+  }
+
+  @stack.truncate(own.first)
+  @suspects.truncate(suspect_count)
+}
+
+// Pushes those of the outer region's shapes and suspects that matter to these pixels.
+inline fn Band.cull(edit self, stage: Stage, columns: Run, rows: Run, outer: Share) {
+  patch = patch_of(columns, rows, stage.camera)
+  @culler.begin(
+    if outer.has_wedge and @wedge is some(wedge) { bounds.of_solid(wedge, patch) } else { none }
+  )
+  for at in outer.first..@stack.size {
+    number = @stack[at].item
+    item = stage.items[number]
+    if not (item.columns.meets(columns) & item.rows.meets(rows)) { continue }
+
+    // A small shape's box will do, so a fine hole that's hidden is never placed at all.
+    is_small = (item.columns.length() < columns.length()) & (item.rows.length() < rows.length())
+    found = if is_small {
+      bounds.between(item.near, item.far)
+    } else {
+      @place(stage, number)
+      bounds.of_solid(@solid(number), patch) else continue
+    }
+
+    @culler.offer(item.part, Candidate { bounds: found, item: number, is_hole: item.is_hole })
+  }
+
+  if stage.suspects is none { @culler.watch_everything() }
+  for at in outer.first_suspect..@suspects.size {
+    if @culler.watch(@suspects[at], outer.window) { @suspects.push(@suspects[at]) }
+  }
+
+  edit stack = @stack
+  @culler.cull((item, is_watched) => stack.push(Entry { item, is_watched }))
 }
 
 inline fn Region.is_one_tile(self) -> Bool { @right - @left == 1 and @bottom - @top == 1 }

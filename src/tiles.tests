@@ -30,3 +30,18 @@ test "a slanted rod is only in the tiles along it" {
   camera = Camera(rod, Viewpoint { azimuth: -90.0, elevation: 0.0 }, 320, 320)
   expect Band(Stage(rod, camera), 160).strips[0].size == 2
 }
+
+// The steps that are kept for a tile in the middle of a view from the front.
+fn kept_in_middle(text: Str) -> List<u32> {
+  built = scene_file.parse("part a brass\nadd block -5,0,-5 5,9,5\n" + text)
+  band = Band(Stage(built, Camera(built, Viewpoint { azimuth: -90.0, elevation: 0.0 }, 98, 98)), 0)
+  cell = band.strips[3].first_where(it => it.left == 42) else panic("the block is there")
+  band.entries[cell.start..cell.end].map(entry => entry.item)
+}
+
+test "a tile does without hidden shapes, unless they may overlap" {
+  dimple = "subtract sphere 0,0,0 diameter 1\n"
+  cavity = dimple + "subtract sphere 0,5,0 diameter 4\npart b steel\n"
+  expect kept_in_middle(cavity + "add sphere 0,5,0 diameter 4") == [0, 1]
+  expect kept_in_middle(cavity + "add sphere 0,5,0 diameter 4.001") == [0, 1, 2, 3]
+}

@@ -1,6 +1,7 @@
 // Follows the lines of sight of one tile's pixels, and of the pixels around it.
 import masks
 import ./camera { Camera }
+import ./culling { Window }
 import ./overlaps { Overlaps, Place }
 import ./sight { Clashes, Layer, PartIndex, Seen }
 import ./solids { Solid }
@@ -38,13 +39,14 @@ pub simd fn Tile.trace(
 ) {
   corner = Place { row: top, column: cell.left }
   @aim(stage.camera, corner)
-  if band.wedge is some(wedge) {
+  if cell.has_wedge and band.wedge is some(wedge) {
     for row in 0..traced_rows { @cuts[row] = wedge.cross(@xs, @ys[row], true) }
+  } else {
+    for row in 0..traced_rows { @cuts[row] = spans.empty }
   }
 
   for row in 0..traced_rows { @seen[row] = sight.nothing }
   entries = band.entries[cell.start..cell.end]
-  var is_watched = false
   for index, entry in entries {
     item = stage.items[entry.item]
     rows = traced(item.rows, top, stage.camera.height)
@@ -54,13 +56,15 @@ pub simd fn Tile.trace(
       @add(band.solid(entry.item), rows)
     }
 
-    if entry.is_watched { is_watched = true }
     is_last = index + 1 == entries.size or stage.items[entries[index + 1].item].part != item.part
-    if is_last { @finish_part(item.part, replace(edit is_watched, false)) }
+    if is_last { @finish_part(item.part, entry.is_watched) }
   }
 
   for row in 0..traced_rows { @seen[row].cut_open(@cuts[row]) }
-  @find_overlaps(stage.camera, corner, edit overlaps)
+  (@overlapped, @exposed) = ([0; traced_rows], [0; traced_rows])
+  if not cell.window.is_empty() {
+    @find_overlaps(stage.camera, corner, cell.window, edit overlaps)
+  }
 }
 
 // A line that would be outside the picture repeats the nearest one inside, so no outline is drawn
@@ -112,7 +116,13 @@ inline fn Tile.finish_part(edit self, part: PartIndex, is_watched: Bool) {
 }
 
 // The pixels around the tile are marked, but it's for their own tiles to report them.
-inline fn Tile.find_overlaps(edit self, camera: Camera, corner: Place, edit overlaps: Overlaps) {
+inline fn Tile.find_overlaps(
+  edit self,
+  camera: Camera,
+  corner: Place,
+  window: Window,
+  edit overlaps: Overlaps,
+) {
   own_columns = u16(((1 << min(tile_width, camera.width - corner.column)) - 1) << columns_beside)
   bottom = min(corner.row + tile_height, camera.height)
   for row in 0..traced_rows {
@@ -120,6 +130,7 @@ inline fn Tile.find_overlaps(edit self, camera: Camera, corner: Place, edit over
     own_lines = if corner.row <= start.row < bottom { own_columns } else { 0 }
     depth = @seen[row].depth
     var overlapped: u16 = 0, exposed: u16 = 0
+    for edit layer in @layers[row] { layer.clip(window.near, window.far) }
     sight.find_clashes(@layers[row], clashes => {
       overlapped |= clashes.lines
       exposed |= masks.bitmask_x16(k => (clashes.near[k] <= depth[k]) & (depth[k] < clashes.far[k]))
