@@ -4,7 +4,7 @@
 // overlaps. Whatever the bounds leave in doubt is kept, for the pixels' own lists to decide.
 import ./bounds { Bounds, End, Sheet, furthest, is_before, is_mostly_before, nearest }
 import ./fits { Suspect }
-import ./sight { PartIndex }
+import ./sight { Label, PartIndex }
 import ./solids
 import ./spans { Depth, horizon }
 
@@ -31,8 +31,14 @@ const max_passes = 4
 data Front {
   end: End,
   candidate: Size,
-  // It has no metal left on any line.
+  // On every line, it has no metal left, or is hidden.
   is_gone: Bool = false,
+  // It has metal on every line.
+  is_everywhere: Bool = false,
+  // Any metal begins exactly on `end.face`, if that's one face.
+  is_exact: Bool = true,
+  // The wedge was the last to move it.
+  is_cut: Bool = false,
   // What took metal from in front, or may have: the wedge, and the holes in a range of `erasers`.
   needs_wedge: Bool = false,
   first_eraser: Size,
@@ -160,14 +166,18 @@ inline fn Culler.find_front(edit self, at: Size, end: Size) {
   far = @candidates[at].bounds.far
   var front = Front { end: @candidates[at].bounds.near, candidate: at, first_eraser: @erasers.size }
   for _ in 0..max_passes {
-    if @wedge is some(wedge) and front.pass(wedge) { front.needs_wedge = true }
+    if @wedge is some(wedge) and front.pass(wedge) {
+      (front.needs_wedge, front.is_cut) = (true, true)
+    }
+
     if far.is_by(front.end) or not @pass_holes(edit front, at + 1, end) { break }
   }
 
-  front.is_gone = far.is_by(front.end)
-  if not front.is_gone and not @is_hidden(front.end) {
+  front.is_gone = far.is_by(front.end) | @is_hidden(front.end)
+  if not front.is_gone {
     @allow_for_holes(edit front, far, end)
-    if is_before(front.end.high, far.low) {
+    front.is_everywhere = is_before(front.end.high, far.low)
+    if front.is_everywhere {
       if is_mostly_before(front.end.high, @limit) { @limit = front.end.high }
     } else if is_mostly_before(far.high, front.end.high) {
       front.end.high = far.high
@@ -181,6 +191,7 @@ inline fn Culler.find_front(edit self, at: Size, end: Size) {
 // Moves the front through a hole, if that's sure to have begun by there.
 inline fn Front.pass(edit self, hole: Bounds) -> Bool {
   if not (hole.near.is_by(@end) & is_mostly_before(@end.low, hole.far.low)) { return false }
+  (@is_exact, @is_cut) = (is_before(@end.high, hole.far.low), false)
   @end = End { ..hole.far, high: furthest(@end.high, hole.far.high) }
   true
 }
@@ -220,6 +231,7 @@ inline fn Front.allow_for(edit self, hole: Bounds, far: End) -> Bool {
     return false
   }
 
+  @is_exact = false
   @end.high = furthest(@end.high, hole.far.high)
   true
 }
@@ -275,4 +287,28 @@ inline fn Culler.mark_window(edit self, group: Group) {
       candidate.is_kept = true
     }
   }
+}
+
+// After `cull`, returns what every pixel shows, if one face is in front of all else and no parts
+// overlap. Each pixel's list would then begin with that face, so there's nothing to combine.
+pub inline fn Culler.only_face(self) -> Label? {
+  if not @window.is_empty() or @groups.any(group => group.add_count > max_adds) { return none }
+  first = try @fronts.first_where(front => front.is_everywhere and not @is_hidden(front.end))
+  (face, group) = (first.end.face, @groups[@group_of(first.candidate)])
+  if face == bounds.several { return none }
+  for front in @fronts {
+    if front.is_gone or @is_hidden(front.end) { continue }
+    if not front.is_exact or front.end.face != face { return none }
+    if not (group.start <= front.candidate < group.end) { return none }
+  }
+
+  // Where a part has a face on the wedge's plane, it takes the lists to say what was cut.
+  if @wedge is some(wedge) and wedge.far.face == face {
+    steps = @candidates[group.start..group.end]
+    if not first.is_cut or steps.any(it => it.is_hole and it.bounds.far.face == face) {
+      return none
+    }
+  }
+
+  Label { owner: sight.owner(group.part, first.is_cut), face }
 }

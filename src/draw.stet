@@ -34,8 +34,13 @@ fn draw_band(stage: Stage, palette: Palette, band_top: Int) -> (Piece, Overlaps)
   for number, cells in band.strips {
     top = band_top + number * tile_height
     for cell in cells {
-      tile.trace(stage, band, top, cell, edit overlaps)
-      canvas.paint_tile(palette, band.surfaces, tile, Place { row: top, column: cell.left })
+      match cell {
+        :single(single) => canvas.paint_single(palette, band.surfaces, single, top)
+        :mixed(mixed) => {
+          tile.trace(stage, band, top, mixed, edit overlaps)
+          canvas.paint_tile(palette, band.surfaces, tile, Place { row: top, column: mixed.left })
+        }
+      }
     }
 
     canvas.flush(camera, top, edit encoder)

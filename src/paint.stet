@@ -11,7 +11,7 @@ import ./scene { Part }
 import ./sight { Owner }
 import ./spans { Depth, Face, lanes }
 import ./surfaces { Round, Surfaces }
-import ./tiles { columns_beside, tile_height, tile_width }
+import ./tiles { Single, columns_beside, tile_height, tile_width }
 import ./trace { Tile }
 
 pub data Palette { camera: Camera, finishes: List<Finish>, hatches: List<Hatch>, pen: Pen }
@@ -45,8 +45,8 @@ inline fn Palette.brush(self, surfaces: Surfaces, owner: Owner, face: Face) -> B
   }
 }
 
-inline fn Curved.color(self, x: F64, y: F64, depth: Depth) -> Rgb {
-  point = vec3(x, y, F64(depth) / ticks_per_micrometre)
+inline fn Curved.color(self, x: F64, y: F64, ticks: F64) -> Rgb {
+  point = vec3(x, y, ticks / ticks_per_micrometre)
   colors.lit(@finish, @round.outward(point).scale(@curvature))
 }
 
@@ -130,7 +130,7 @@ inline fn Canvas.paint_faces(
       })
       :curved(curved) => each_bit(rows, row => {
         (xs, y, depths) = (tile.xs, tile.ys[row + 1], tile.seen[row + 1].depth)
-        @undercoat[row].set(shown[row], k => curved.color(xs[k], y, depths[k]))
+        @undercoat[row].set(shown[row], k => curved.color(xs[k], y, F64(depths[k])))
       })
     }
   }
@@ -186,6 +186,62 @@ inline fn weigh(
       + (if (other_owner[left] == owner[k]) & (other_face[left] == face[k]) { 0 } else { beside })
       + (if (other_owner[right] == owner[k]) & (other_face[right] == face[k]) { 0 } else { beside })
       + (if (other_owner[k] == owner[k]) & (other_face[k] == face[k]) { 0 } else { in_line })
+  }
+}
+
+// `top` is the strip's first row.
+pub fn Canvas.paint_single(
+  edit self,
+  palette: Palette,
+  surfaces: Surfaces,
+  cell: Single,
+  top: Int,
+) {
+  match palette.brush(surfaces, cell.label.owner, cell.label.face) {
+    :even(_) => {}  // Every pixel is like the one above it.
+    :hatched(hatched) => @paint_hatched(hatched, palette.pen, cell, top)
+    :curved(curved) => @paint_curved(curved, palette.camera, cell, top)
+  }
+}
+
+simd fn Canvas.paint_hatched(edit self, brush: Hatched, pen: Pen, cell: Single, top: Int) {
+  (plain, inked) = (colors.packed(brush.plain), colors.packed(brush.inked))
+  differences = [png.difference(plain, inked), png.difference(inked, plain)]
+  for left in cell.left..cell.right by 64 {
+    count = min(cell.right - left, 64)
+    var above = hatching.ink_bits(brush.hatch, left, top - 1, pen, count)
+    for row in 0..tile_height {
+      ink = hatching.ink_bits(brush.hatch, left, top + row, pen, count)
+      edit changes = @rows[row]
+      each_bit(ink ^ above, bit => {
+        changes.push(Change {
+          difference: differences[Int((ink >> bit) & 1)],
+          column: u32(left + bit),
+        })
+      })
+
+      above = ink
+    }
+  }
+}
+
+simd fn Canvas.paint_curved(edit self, brush: Curved, camera: Camera, cell: Single, top: Int) {
+  side = -brush.curvature.sign()
+  for left in cell.left..cell.right by lanes {
+    var xs = [0.0; lanes]
+    for k in 0..lanes { xs[k] = camera.view_x(left + k) }
+    for row in 0..painted_rows {
+      y = camera.view_y(top - 1 + row)
+      var packed = [Color(0); lanes]
+      for k in 0..lanes {
+        depth = brush.round.middle.at(xs[k], y) + side * brush.round.half_chord(xs[k], y)
+        packed[k] = colors.packed(brush.color(xs[k], y, depth.round_half_even()))
+      }
+
+      @colors[row] = packed
+    }
+
+    @record(left, u16((1 << min(cell.right - left, lanes)) - 1))
   }
 }
 

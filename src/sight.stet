@@ -1,7 +1,7 @@
 // All the metal on each of a row of lines of sight: what's seen first, and where parts overlap.
 // reference/sight.stet does the same for a single line.
 import masks
-import ./spans { Depth, Depths, Faces, SpanRow, horizon, lanes }
+import ./spans { Depth, Depths, Face, Faces, SpanRow, horizon, lanes }
 
 // A part's position in the scene's list of parts.
 pub type PartIndex = u32
@@ -16,6 +16,9 @@ pub inline fn owner(part: PartIndex, is_cut: Bool) -> Owner { 2 * part + 2 + u32
 pub inline fn part_of(owner: Owner) -> PartIndex { owner / 2 - 1 }
 
 pub inline fn is_cut(owner: Owner) -> Bool { owner % 2 == 1 }
+
+// One face of one part.
+pub data Label { owner: Owner, face: Face }
 
 // In each lane, the nearest metal that the cutaway leaves.
 pub data Seen { owner: [Owner; lanes], depth: Depths, face: Faces }

@@ -4,6 +4,7 @@ import ./bounds { Patch }
 import ./camera { Camera }
 import ./culling { Candidate, Culler, Window }
 import ./fits { Suspect }
+import ./sight { Label }
 import ./solids { Solid }
 import ./spans
 import ./stage { Run, Stage }
@@ -26,8 +27,14 @@ pub const band_height = strips_per_band * tile_height
 // A shape in a tile. Its part is watched if it may overlap another there.
 pub data Entry { item: u32, is_watched: Bool }
 
-// A tile that has some shapes, which are the band's entries in `start..end`.
-pub data Cell { left: Int, start: Size, end: Size, has_wedge: Bool, window: Window }
+// A stretch of a strip that isn't just paper.
+pub type Cell = mixed(Mixed) | single(Single)
+
+// A tile whose pixels have to be traced. Its shapes are the band's entries in `start..end`.
+pub data Mixed { left: Int, start: Size, end: Size, has_wedge: Bool, window: Window }
+
+// Columns whose pixels all show the same face, as do the pixels around them.
+pub data Single { left: Int, right: Int, label: Label }
 
 pub type Band {
   top: Int,
@@ -122,7 +129,8 @@ simd fn Band.sort(edit self, stage: Stage, region: Region, outer: Share) {
   (columns, rows) = @traced_pixels(region, stage.camera)
   var own = Share { ..outer, first: @stack.size }
   suspect_count = @suspects.size
-  if region.right - region.left > widest_culled {
+  is_culled = region.right - region.left <= widest_culled
+  if not is_culled {
     for at in outer.first..own.first {
       if stage.items[@stack[at].item].columns.meets(columns) { @stack.push(@stack[at]) }
     }
@@ -137,21 +145,11 @@ simd fn Band.sort(edit self, stage: Stage, region: Region, outer: Share) {
   }
 
   if @stack.size > own.first {
-    if region.is_one_tile() {
-      start = @entries.size
-      for at in own.first..@stack.size {
-        @place(stage, @stack[at].item)
-        @entries.push(@stack[at])
-      }
-
-      Share { has_wedge, window, .. } = own
-      @strips[region.top].push(Cell {
-        left: region.left * tile_width,
-        start,
-        end: @entries.size,
-        has_wedge,
-        window,
-      })
+    // The picture's first row has no pixels above it, so its tiles are always traced.
+    if is_culled and @top + region.top > 0 and @culler.only_face() is some(label) {
+      @push_single(region, label, stage.camera)
+    } else if region.is_one_tile() {
+      @push_mixed(stage, region, own)
     } else {
       region.divide(piece => @sort(stage, piece, own))
     }
@@ -159,6 +157,29 @@ simd fn Band.sort(edit self, stage: Stage, region: Region, outer: Share) {
 
   @stack.truncate(own.first)
   @suspects.truncate(suspect_count)
+}
+
+inline fn Band.push_single(edit self, region: Region, label: Label, camera: Camera) {
+  (left, right) = (region.left * tile_width, min(region.right * tile_width, camera.width))
+  for edit cells in @strips[region.top..region.bottom] {
+    if edit cells.last() is some(:single(last)) and last.right == left and last.label == label {
+      last.right = right
+    } else {
+      cells.push(:single(Single { left, right, label }))
+    }
+  }
+}
+
+inline fn Band.push_mixed(edit self, stage: Stage, region: Region, share: Share) {
+  start = @entries.size
+  for at in share.first..@stack.size {
+    @place(stage, @stack[at].item)
+    @entries.push(@stack[at])
+  }
+
+  Share { has_wedge, window, .. } = share
+  left = region.left * tile_width
+  @strips[region.top].push(:mixed(Mixed { left, start, end: @entries.size, has_wedge, window }))
 }
 
 // Pushes those of the outer region's shapes and suspects that matter to these pixels.

@@ -4,6 +4,13 @@ import ./samples
 import ./scene { Part, Scene, Step }
 import ./scene_file
 
+fn Cell.has(self, column: Int) -> Bool {
+  match self {
+    :mixed(mixed) => mixed.left <= column < mixed.left + tile_width
+    :single(single) => single.left <= column < single.right
+  }
+}
+
 test "a shape is in the tile of every pixel that it covers" (seed: u64) {
   var rng = random.new(seed), table = Surfaces()
   camera = Camera(samples.scene(edit rng), samples.viewpoint(edit rng), 96, 70)
@@ -18,7 +25,7 @@ test "a shape is in the tile of every pixel that it covers" (seed: u64) {
       var xs = [0.0; spans.lanes]
       for k in 0..spans.lanes { xs[k] = camera.view_x((left + k - 1).clamp(0, 95)) }
       is_covered = not solid.cross(xs, camera.view_y(row), false).is_empty()
-      expect not is_covered or cells.any(cell => cell.left == left)
+      expect not is_covered or cells.any(cell => cell.has(left))
       rows = Stage(alone, camera).items[0].rows
       expect not is_covered or rows.start <= row < rows.end
     }
@@ -35,7 +42,8 @@ test "a slanted rod is only in the tiles along it" {
 fn kept_in_middle(text: Str) -> List<u32> {
   built = scene_file.parse("part a brass\nadd block -5,0,-5 5,9,5\n" + text)
   band = Band(Stage(built, Camera(built, Viewpoint { azimuth: -90.0, elevation: 0.0 }, 98, 98)), 0)
-  cell = band.strips[3].first_where(it => it.left == 42) else panic("the block is there")
+  some(:mixed(cell)) =
+    band.strips[3].first_where(it => it.has(42)) else panic("the dimple is there")
   band.entries[cell.start..cell.end].map(entry => entry.item)
 }
 

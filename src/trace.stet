@@ -7,7 +7,7 @@ import ./sight { Clashes, Layer, PartIndex, Seen }
 import ./solids { Solid }
 import ./spans { SpanRow, Spans, lanes }
 import ./stage { Run, Stage }
-import ./tiles { Band, Cell, columns_beside, rows_above, tile_height, tile_width, traced_rows }
+import ./tiles { Band, Mixed, columns_beside, rows_above, tile_height, tile_width, traced_rows }
 
 // The working space for one tile. Its lists keep their room from tile to tile, so that they seldom
 // allocate, and yet have no limit.
@@ -34,7 +34,7 @@ pub simd fn Tile.trace(
   stage: Stage,
   band: Band,
   top: Int,
-  cell: Cell,
+  cell: Mixed,
   edit overlaps: Overlaps,
 ) {
   corner = Place { row: top, column: cell.left }

@@ -29,14 +29,34 @@ fn trace(scene: Scene, camera: Camera) -> View {
   view
 }
 
-fn View.fill(edit self, stage: Stage, band: Band, top: Int, cell: Cell, edit tile: Tile) {
-  tile.trace(stage, band, top, cell, edit @overlaps)
-  for row in top..min(top + tile_height, @camera.height) {
-    for column in cell.left..min(cell.left + tile_width, @camera.width) {
-      @pixels[row * @camera.width + column] =
-        tile.pixel(row - top + rows_above, column - cell.left + columns_beside)
+fn View.fill(edit self, stage: Stage, band: Band, top: Int, cell: tiles.Cell, edit tile: Tile) {
+  (left, right) = match cell {
+    :single(single) => (single.left, single.right)
+    :mixed(mixed) => {
+      tile.trace(stage, band, top, mixed, edit @overlaps)
+      (mixed.left, min(mixed.left + tile_width, @camera.width))
     }
   }
+
+  for row in top..min(top + tile_height, @camera.height) {
+    for column in left..right {
+      @pixels[row * @camera.width + column] = match cell {
+        :mixed(_) => tile.pixel(row - top + rows_above, column - left + columns_beside)
+        :single(single) =>
+          pixel_on(band.surfaces, single.label, @camera.view_x(column), @camera.view_y(row))
+      }
+    }
+  }
+}
+
+fn pixel_on(table: Surfaces, label: sight.Label, x: F64, y: F64) -> Pixel {
+  depth = match table.of(label.face) {
+    :flat(flat) => flat.depth.at(x, y)
+    :round(round) =>
+      round.middle.at(x, y) - round.curvature(label.face).sign() * round.half_chord(x, y)
+  }
+
+  pixel_of(label.owner, label.face, solids.to_tick(depth))
 }
 
 fn Tile.pixel(self, row: Int, lane: Int) -> Pixel {
