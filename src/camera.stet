@@ -4,6 +4,7 @@
 // the scene's origin.
 import vectors { vec3 }
 import ./scene { Extent, Scene, Vector, Wedge }
+import ./spans { lanes }
 
 // A depth is a whole number of ticks, each a tenth of the scene's smallest length.
 pub const ticks_per_micrometre = 10.0
@@ -76,6 +77,17 @@ pub fn default_viewpoint(wedge: Wedge?) -> Viewpoint {
 pub fn Camera.view_x(self, column: Int) -> F64 { @left + F64(column) * @pitch }
 
 pub fn Camera.view_y(self, row: Int) -> F64 { @top + F64(row) * @pitch }
+
+// The same for a column or a row in each lane, from `first` on.
+pub inline fn Camera.view_xs(self, first: Int) -> [F64; lanes] { @steps(@left, i16(first)) }
+
+pub inline fn Camera.view_ys(self, first: Int) -> [F64; lanes] { @steps(@top, i16(first)) }
+
+inline fn Camera.steps(self, origin: F64, first: i16) -> [F64; lanes] {
+  var all = [0.0; lanes]
+  for k in 0..lanes { all[k] = origin + F64(i32(first) + i32(k)) * @pitch }
+  all
+}
 
 pub fn Camera.to_view(self, v: Vector) -> Vector {
   vec3(v.dot(@right), v.dot(@down), v.dot(@forward))

@@ -33,6 +33,16 @@ pub inline fn lit(finish: Finish, normal: Vector) -> Rgb {
   (finish.color * F32(diffuse)).mix(shading.white, finish.gloss * F32(shine))
 }
 
+// Whether `lit` gives the same bytes for every normal that's within `wobble` of this one.
+pub inline fn is_steady(finish: Finish, normal: Vector, wobble: F32) -> Bool {
+  steepness = 1.03 + 24.1 * finish.gloss * (F32(facing(normal, glint)) + wobble).powi(23)
+  room = 0.4998 - 255.0 * steepness * wobble
+  color = lit(finish, normal)
+  (off_whole(color.r) < room) & (off_whole(color.g) < room) & (off_whole(color.b) < room)
+}
+
+inline fn off_whole(level: F32) -> F32 { (level * 255.0 - (level * 255.0).round_half_even()).abs() }
+
 inline fn facing(normal: Vector, direction: Vector) -> F64 {
   cosine = normal.dot(direction)
   if cosine > 0.0 { cosine } else { 0.0 }

@@ -7,7 +7,7 @@ import ./colors { Finish }
 import ./hatching { Hatch, Pen }
 import ./overlaps { Place }
 import ./png { Change, Color, Encoder }
-import ./scene { Part }
+import ./scene { Part, Vector }
 import ./sight { Owner }
 import ./spans { Depth, Face, lanes }
 import ./surfaces { Round, Surfaces }
@@ -29,14 +29,19 @@ pub fn Palette.new(parts: [Part], camera: Camera) -> Palette {
 type Brush = even(Rgb) | hatched(Hatched) | curved(Curved)
 
 data Hatched { plain: Rgb, inked: Rgb, hatch: Hatch }
-data Curved { finish: Finish, round: Round, curvature: F64 }
+
+// `side` is -1 for the half that's nearer the viewer, and 1 for the other.
+data Curved { finish: Finish, round: Round, curvature: F64, side: F64 }
 
 inline fn Palette.brush(self, surfaces: Surfaces, owner: Owner, face: Face) -> Brush {
   if owner == sight.nobody { return :even(colors.paper) }
   part = sight.part_of(owner)
   finish = @finishes[part]
   match surfaces.of(face) {
-    :round(round) => :curved(Curved { finish, round, curvature: round.curvature(face) })
+    :round(round) => {
+      curvature = round.curvature(face)
+      :curved(Curved { finish, round, curvature, side: -curvature.sign() })
+    }
     :flat(flat) if sight.is_cut(owner) => {
       plain = colors.section(finish, flat.normal)
       :hatched(Hatched { plain, inked: colors.hatched(plain), hatch: @hatches[part] })
@@ -45,9 +50,21 @@ inline fn Palette.brush(self, surfaces: Surfaces, owner: Owner, face: Face) -> B
   }
 }
 
+// This is in ticks, but not yet a whole number of them.
+inline fn Curved.depth(self, x: F64, y: F64) -> F64 {
+  @round.middle.at(x, y) + @side * @round.half_chord(x, y)
+}
+
+inline fn Curved.normal(self, x: F64, y: F64, ticks: F64) -> Vector {
+  @round.outward(vec3(x, y, ticks / ticks_per_micrometre)).scale(@curvature)
+}
+
 inline fn Curved.color(self, x: F64, y: F64, ticks: F64) -> Rgb {
-  point = vec3(x, y, ticks / ticks_per_micrometre)
-  colors.lit(@finish, @round.outward(point).scale(@curvature))
+  colors.lit(@finish, @normal(x, y, ticks))
+}
+
+inline fn Curved.pixel(self, x: F64, y: F64) -> Color {
+  colors.packed(@color(x, y, @depth(x, y).round_half_even()))
 }
 
 // The row above a tile is painted too, to see which pixels differ from it. It's the second that's
@@ -94,8 +111,8 @@ pub simd fn Canvas.paint_tile(
   @paint_faces(palette, surfaces, tile, corner)
   for row in 0..painted_rows { @finish_row(tile, row) }
   if corner.row == 0 { @colors[0] = [paper; lanes] }
-  own_columns = (1 << min(tile_width, palette.camera.width - corner.column)) - 1
-  @record(corner.column - columns_beside, u16(own_columns << columns_beside))
+  own_columns = first_lanes(min(tile_width, palette.camera.width - corner.column))
+  @record(corner.column - columns_beside, own_columns << columns_beside)
 }
 
 // Takes the first pixel that's still bare, and paints all that show the same face.
@@ -200,6 +217,8 @@ pub fn Canvas.paint_single(
   match palette.brush(surfaces, cell.label.owner, cell.label.face) {
     :even(_) => {}  // Every pixel is like the one above it.
     :hatched(hatched) => @paint_hatched(hatched, palette.pen, cell, top)
+    :curved(curved) if curved.round.is_upright() =>
+      @paint_upright(curved, palette.camera, cell, top)
     :curved(curved) => @paint_curved(curved, palette.camera, cell, top)
   }
 }
@@ -226,24 +245,51 @@ simd fn Canvas.paint_hatched(edit self, brush: Hatched, pen: Pen, cell: Single, 
 }
 
 simd fn Canvas.paint_curved(edit self, brush: Curved, camera: Camera, cell: Single, top: Int) {
-  side = -brush.curvature.sign()
   for left in cell.left..cell.right by lanes {
-    var xs = [0.0; lanes]
-    for k in 0..lanes { xs[k] = camera.view_x(left + k) }
+    xs = camera.view_xs(left)
     for row in 0..painted_rows {
       y = camera.view_y(top - 1 + row)
       var packed = [Color(0); lanes]
-      for k in 0..lanes {
-        depth = brush.round.middle.at(xs[k], y) + side * brush.round.half_chord(xs[k], y)
-        packed[k] = colors.packed(brush.color(xs[k], y, depth.round_half_even()))
-      }
-
+      for k in 0..lanes { packed[k] = brush.pixel(xs[k], y) }
       @colors[row] = packed
     }
 
-    @record(left, u16((1 << min(cell.right - left, lanes)) - 1))
+    @record(left, first_lanes(cell.right - left))
   }
 }
+
+// Down a column of an upright tube, only the rounding of depths to ticks can change the color. So
+// just the few columns whose color is near a step are painted.
+simd fn Canvas.paint_upright(edit self, brush: Curved, camera: Camera, cell: Single, top: Int) {
+  wobble = F32(0.51 / ticks_per_micrometre / brush.round.radius)
+  y = camera.view_y(top)
+  for left in cell.left..cell.right by lanes {
+    xs = camera.view_xs(left)
+    steady = masks.bitmask_x16(k => {
+      colors.is_steady(brush.finish, brush.normal(xs[k], y, brush.depth(xs[k], y)), wobble)
+    })
+
+    each_bit(
+      ~steady & first_lanes(cell.right - left),
+      lane => @paint_column(brush, camera, left + lane, top),
+    )
+  }
+}
+
+// Here each lane has a row.
+inline fn Canvas.paint_column(edit self, brush: Curved, camera: Camera, column: Int, top: Int) {
+  (x, ys) = (camera.view_x(column), camera.view_ys(top - 1))
+  var packed = [Color(0); painted_rows]
+  for k in 0..painted_rows { packed[k] = brush.pixel(x, ys[k]) }
+  each_bit(masks.bitmask_x16(k => packed[k] != packed[min(k + 1, tile_height)]), row => {
+    @rows[row].push(Change {
+      difference: png.difference(packed[row + 1], packed[row]),
+      column: u32(column),
+    })
+  })
+}
+
+inline fn first_lanes(count: Int) -> u16 { u16((1 << min(count, lanes)) - 1) }
 
 // Notes which of `colors` differ from those above, in the lanes whose bits are set.
 inline fn Canvas.record(edit self, left: Int, own_lanes: u16) {

@@ -4,7 +4,7 @@
 // first exit.
 import ./camera { Camera }
 import ./scene { Point, Shape, Triple, Vector, Wedge, half_turn, offset, vector }
-import ./spans { Depth, Face, SpanRow, horizon, lanes }
+import ./spans { Depth, Face, Faces, SpanRow, horizon, lanes }
 import ./surfaces { Ramp, Round, Surface, Surfaces }
 
 pub data Wall { depth: Ramp, face: Face }
@@ -94,6 +94,56 @@ pub inline fn Solid.cross(self, xs: [F64; lanes], y: F64, is_hole: Bool) -> Span
     }
   }
 
+  to_spans(near, far, faces)
+}
+
+// Passes `visit` the number of each row, and what `cross` gives for it.
+pub inline fn Solid.cross_rows(
+  self,
+  xs: [F64; lanes],
+  ys: [F64],
+  is_hole: Bool,
+  visit: fn(Int, SpanRow),
+) {
+  if @curve is some(curve)
+      and curve.round.is_upright()
+      and @entries is [entry]
+      and @exits is [exit] {
+    cross_upright(curve, entry, exit, xs, ys, is_hole, visit)
+  } else {
+    for row, y in ys { visit(row, @cross(xs, y, is_hole)) }
+  }
+}
+
+// The rows of an upright cylinder share their square roots.
+inline fn cross_upright(
+  curve: Curve,
+  entry: Wall,
+  exit: Wall,
+  xs: [F64; lanes],
+  ys: [F64],
+  is_hole: Bool,
+  visit: fn(Int, SpanRow),
+) {
+  (side, end) = if is_hole { (curve.face + 1, exit.face) } else { (curve.face, entry.face) }
+  var halves = [0.0; lanes]
+  for k in 0..lanes { halves[k] = curve.round.half_chord(xs[k], 0.0) }
+  for row, y in ys {
+    var near = [0.0; lanes], far = [0.0; lanes], faces = [side; lanes]
+    for k in 0..lanes {
+      middle = curve.round.middle.at(xs[k], y)
+      (front, back) = (middle - halves[k], middle + halves[k])
+      (first, last) = (entry.depth.at(xs[k], y), exit.depth.at(xs[k], y))
+      near[k] = if first > front { first } else { front }
+      far[k] = if last < back { last } else { back }
+      faces[k] = if (if is_hole { last < back } else { first > front }) { end } else { side }
+    }
+
+    visit(row, to_spans(near, far, faces))
+  }
+}
+
+inline fn to_spans(near: [F64; lanes], far: [F64; lanes], faces: Faces) -> SpanRow {
   var near_tick = [Depth(0); lanes], far_tick = [Depth(0); lanes]
   for k in 0..lanes {
     (entry, exit) = (to_tick(near[k]), to_tick(far[k]))

@@ -57,16 +57,15 @@ pub data Round {
   stretch: F64,
 }
 
-// This is negative if the line misses.
-pub inline fn Round.clearance(self, x: F64, y: F64) -> F64 {
-  (across, along) = (@across.at(x, y), @along.at(x, y))
-  @radius * @radius - across * across - along * along
-}
-
 pub inline fn Round.half_chord(self, x: F64, y: F64) -> F64 {
-  inside = @clearance(x, y)
+  (across, along) = (@across.at(x, y), @along.at(x, y))
+  inside = @radius * @radius - across * across - along * along
   @stretch * (if inside > 0.0 { inside } else { 0.0 }).sqrt()
 }
+
+// Whether it's a tube that runs straight up the picture, as one along z does from every viewpoint.
+// Its chords and its normals are then the same all the way down a column.
+pub inline fn Round.is_upright(self) -> Bool { @across.per_y == 0.0 and @along.per_y == 0.0 }
 
 // From the center or the axis, straight out to a point in view space.
 pub inline fn Round.outward(self, point: Vector) -> Vector {

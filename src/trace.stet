@@ -92,14 +92,13 @@ inline fn traced(rows: Run, top: Int, height: Int) -> Run {
 }
 
 inline fn Tile.add(edit self, solid: Solid, rows: Run) {
-  for row in rows.start..rows.end { @building[row].add(solid.cross(@xs, @ys[row], false)) }
+  edit lists = @building[rows.start..rows.end]
+  solid.cross_rows(@xs, @ys[rows.start..rows.end], false, (row, metal) => lists[row].add(metal))
 }
 
 inline fn Tile.subtract(edit self, solid: Solid, rows: Run) {
-  for row in rows.start..rows.end {
-    if @building[row].items.is_empty() { continue }
-    @building[row].subtract(solid.cross(@xs, @ys[row], true))
-  }
+  edit lists = @building[rows.start..rows.end]
+  solid.cross_rows(@xs, @ys[rows.start..rows.end], true, (row, hole) => lists[row].subtract(hole))
 }
 
 inline fn Tile.finish_part(edit self, part: PartIndex, is_watched: Bool) {
