@@ -23,19 +23,23 @@ const end_of_block = 256
 // About how often each symbol comes up. They're the bytes, the end of a block, and then the lengths
 // of matches.
 table symbol_weight(symbol: Int) -> Int {
-  0        => 600
-  1 or 255 => 300
-  2 or 254 => 10
-  3..=256  => 2
-  285      => 400
-  else     => 20
+  0                       => 880
+  1 or 255                => 330
+  2 or 254                => 24
+  3..=4 or 252..=253      => 12
+  5..=256                 => 2
+  257..=258 or 261 or 264 => 2
+  259..=270               => 20
+  285                     => 880
+  else                    => 8
 }
 
 // The first distance is 1, which repeats a zero.
 table distance_weight(symbol: Int) -> Int {
-  0    => 100
-  28   => 8
-  else => 1
+  0            => 400
+  28           => 100
+  2 or 10..=22 => 8
+  else         => 1
 }
 
 const symbol_sizes: List<Int> = huffman_sizes(List.filled_by(286, symbol_weight))

@@ -22,31 +22,31 @@ pub inline fn difference(color: Color, above: Color) -> Color {
 }
 
 // A pixel whose color isn't that of the pixel above it. The row above the first is black.
-pub data Change { difference: Color, column: u32 }
+pub data Change { difference: Color, column: Column }
+
+pub type Column = u32 where it < 8192
 
 // Some rows of the picture, compressed. The rest is for Adler's checksum of the bytes before they
 // were compressed: their number, their sum, and the sum of each times its distance from the end.
 pub data Piece { bytes: List<u8>, size: Int, sum: Int, weighted_sum: Int }
 
-// A change as the encoder keeps it. From the lowest, it has 24 bits for its difference, 16 for the
-// number of unchanged pixels before it, and 24 for its place among the piece's bytes.
+// A change as the encoder keeps it. From the lowest, it has 24 bits for its difference, 13 for the
+// number of unchanged pixels before it, 11 for its place in `shortcuts`, and 16 for its column.
 type Token = u64
 
 inline fn difference_of(token: Token) -> u64 { token & 0xff_ffff }
 
-inline fn gap_of(token: Token) -> Int { Int((token >> 24) & 0xffff) }
+inline fn gap_of(token: Token) -> Int { Int((token >> 24) & 0x1fff) }
 
-inline fn place_of(token: Token) -> Int { Int(token >> 40) }
+inline fn shortcut_of(token: Token) -> Int { Int((token >> 37) & 0x7ff) }
+
+inline fn column_of(token: Token) -> Int { Int(token >> 48) }
 
 // Tokens that have the same pattern stand for the same bytes.
-inline fn pattern_of(token: Token) -> u64 { token & 0xff_ffff_ffff }
+inline fn pattern_of(token: Token) -> u64 { token <<% 16 }
 
-// So many rows of the widest picture have places that fit in a token.
-pub const max_piece_rows = 682
-
-// Each row's tokens are followed by a few of these, whose gap is wider than any picture.
-const row_end: Token = 0xff_ff00_0000
-const lookahead = 3
+// Each row's tokens are followed by this, whose pattern no change has.
+const row_end: Token = 0xffff_ff00_0000
 
 const hash_bits = 10
 
@@ -69,70 +69,130 @@ pub fn Encoder.new(width: Side) -> Encoder { Encoder { width } }
 
 // The changes are in order from the left.
 pub fn Encoder.add_row(edit self, changes: [Change]) {
-  require @rows < max_piece_rows
-
-  start = @rows * (3 * @width + 1)
-  kept = @tokens.size
-  @tokens.grow_by(changes.size + lookahead, row_end)
-  (sum, moment) = tokenize(changes, u32(start + 1), edit @tokens[kept..kept + changes.size])
+  (start, kept) = (@rows * (3 * @width + 1), @tokens.size)
+  (sum, moment) = tokenize(changes, edit @tokens)
   @sum += filter_up + sum
-  @moment += filter_up * start + moment
+  @moment = (@moment + filter_up * start + sum * (start + 1) + moment) % adler_modulus
 
   // A change and the gap before it take under 12 bytes, apart from the longest matches of zeros.
   @out.grow_to(@cursor.at + 12 * (changes.size + 1) + @width / 64 + deflate.slack, 0)
-  unchanged = @width - (if changes.last() is some(last) { Int(last.column) + 1 } else { 0 })
-  @cursor = put_row(@tokens, kept, unchanged, @first_token, edit @latest, edit @out, @cursor)
+  @cursor = put_row(@tokens, kept, @width, @first_token, edit @latest, edit @out, @cursor)
   @tokens.remove_range(0, kept)
   @first_token += kept
   @rows += 1
 }
 
-// Also returns the sum of the changes' bytes, and of each byte times its place.
-simd fn tokenize(changes: [Change], start: u32, edit tokens: [Token]) -> (Int, Int) {
-  require tokens.size == changes.size
+const batch = 16
 
-  var sum: u64 = 0, moment: u64 = 0, next_column: u32 = 0
-  for i in 0..changes.size {
-    Change { difference, column } = changes[i]
-    place = u64(start + 3 * column)
-    tokens[i] = u64(difference) | (u64(column - next_column) << 24) | (place << 40)
-    next_column = column + 1
-    (red, green, blue) = (difference & 255, (difference >> 8) & 255, difference >> 16)
-    sum += u64(red + green + blue)
-    moment += u64(red + green + blue) * place + u64(green + 2 * blue)
+// Adds a row's tokens. Returns the sum of its bytes, and of each byte times its place in the row.
+simd fn tokenize(changes: [Change], edit tokens: List<Token>) -> (Int, Int) {
+  end = tokens.size + changes.size
+
+  // A lane gets at most 512 changes, so its sums fit.
+  var sums = [u32(0); batch], by_column = [u32(0); batch], by_channel = [u32(0); batch]
+  var next_column: u32 = 0, group = [Change { difference: 0, column: 0 }; batch]
+  for at in 0..changes.size by batch {
+    count = min(changes.size - at, batch)
+    if count < batch { group[..count].copy_from(changes[at..]) }
+    source = if count < batch { group[..] } else { changes[at..at + batch] }
+    var differences = [Color(0); batch], columns = [u32(0); batch], gaps = [u32(0); batch]
+    for k in 0..batch {
+      (differences[k], columns[k]) = (source[k].difference, source[k].column)
+    }
+
+    // The gap wraps in a lane past the row's end, whose token is dropped.
+    for k in 0..batch { gaps[k] = columns[(k + batch - 1) % batch] + 1 }
+    for k in 0..batch {
+      gaps[k] = columns[k] -% (if k == 0 { next_column } else { gaps[k] })
+    }
+
+    next_column = source[batch - 1].column + 1
+
+    var lows = [u32(0); batch], highs = [u32(0); batch], made = [Token(0); batch]
+    for k in 0..batch {
+      (difference, gap) = (differences[k], gaps[k])
+      lows[k] = difference | (gap <<% 24)
+      highs[k] = (gap >> 8) | (shortcut(gap, difference) << 5) | (columns[k] << 16)
+      (red, green, blue) = (difference & 255, (difference >> 8) & 255, (difference >> 16) & 255)
+      sums[k] += red + green + blue
+      by_column[k] += (red + green + blue) * columns[k]
+      by_channel[k] += green + 2 * blue
+    }
+
+    for k in 0..batch { made[k] = u64(lows[k]) | (u64(highs[k]) << 32) }
+    tokens.extend(made)
   }
 
-  (Int(sum), Int(moment))
+  tokens.truncate(end)
+  tokens.push(row_end)
+  var sum = 0, moment = 0
+  for k in 0..batch {
+    sum += Int(sums[k])
+    moment += 3 * Int(by_column[k]) + Int(by_channel[k])
+  }
+
+  (sum, moment)
 }
 
-// Writes the tokens from `first` on, and then `unchanged` more pixels.
+// Smooth shading moves some of a pixel's bytes up by 1, or else down. Such a change and a short gap
+// have one code, and this is its place in `shortcuts`. For any other change, it's 0.
+inline fn shortcut(gap: u32, difference: Color) -> u32 {
+  odd = difference & 0x01_0101
+  channels = (odd | (odd >> 7) | (odd >> 14)) & 7
+  is_down = difference == (odd << 8) - odd
+  place = ((gap & 127) << 4) | channels | (if is_down { 8 } else { 0 })
+  if (gap < short_gap_count) & (is_down | (difference == odd)) { place } else { 0 }
+}
+
+const shortcuts: List<Code> = List.filled_by(1 << 11, place => {
+  step = if place & 8 == 0 { literal(1) } else { literal(255) }
+  var code = short_gaps.get(place >> 4) else 0
+  for channel in 0..3 {
+    code = join(code, if (place >> channel) & 1 == 1 { step } else { literal(0) })
+  }
+
+  code
+})
+
+// Writes the row whose tokens start at `first`.
 simd fn put_row(
   tokens: [Token],
   first: Size,
-  unchanged: Int,
+  width: Side,
   first_token: Size,
   edit latest: [u32; 1 << hash_bits],
   edit out: [u8],
   start: Cursor,
 ) -> Cursor {
   var cursor = start, at = first
+  last = tokens.size - 1
   cursor.put(edit out, literal(filter_up))
-  while at + lookahead < tokens.size {
-    (token, next) = (tokens[at], pattern_of(tokens[at + 1]))
-    difference = difference_of(token)
-    put_gap(edit cursor, edit out, gap_of(token))
+  while at < last {
+    token = tokens[at]
 
-    // Smooth shading is already cheap to write, and is only worth matching in a long run.
-    is_run =
-      pattern_of((next ^ difference) | (tokens[at + 2] ^ next) | (tokens[at + 3] ^ next)) == 0
-    if is_run | (not is_slight(difference)) {
-      hash = Int(((difference | (next << 24)) *% 0x9e37_79b9_7f4a_7c15) >> (64 - hash_bits))
-      earlier = Int(replace(edit latest[hash], u32(first_token + at))) - first_token
-      count = if 0 <= earlier < at { count_repeated(tokens, earlier, at) } else { 0 }
-      if count > 0 {
-        length = place_of(tokens[at + count - 1]) + 3 - place_of(token)
-        cursor.put_repeat(edit out, length, place_of(token) - place_of(tokens[earlier]))
-        at += count
+    // Shading is already cheap to write, and is only worth matching in a long run.
+    if shortcut_of(token) != 0 and not starts_run(tokens, at) {
+      cursor.put(edit out, shortcuts[shortcut_of(token)])
+      at += 1
+      continue
+    }
+
+    put_gap(edit cursor, edit out, gap_of(token))
+    difference = difference_of(token)
+    key = difference | (difference_of(tokens[at + 1]) << 24)
+    hash = Int((key *% 0x9e37_79b9_7f4a_7c15) >> (64 - hash_bits))
+    earlier = Int(replace(edit latest[hash], u32(first_token + at))) - first_token
+    if 0 <= earlier < at and difference_of(tokens[earlier]) == difference and earlier != first - 1 {
+      rows_back = if earlier < first { 3 * width + 1 } else { 0 }
+      distance = rows_back + 3 * (column_of(token) - column_of(tokens[earlier]))
+      if distance <= deflate.max_distance {
+        end = end_of_repeat(tokens, at + 1, at - earlier)
+        cursor.put_repeat(
+          edit out,
+          3 * (column_of(tokens[end - 1]) - column_of(token) + 1),
+          distance,
+        )
+        at = end
         continue
       }
     }
@@ -142,35 +202,34 @@ simd fn put_row(
     at += 1
   }
 
-  put_gap(edit cursor, edit out, unchanged)
+  put_gap(
+    edit cursor,
+    edit out,
+    if first == last { width } else { width - 1 - column_of(tokens[last - 1]) },
+  )
   cursor
 }
 
-// Whether the three bytes are all 0 or 1, or all 0 or -1.
-inline fn is_slight(difference: u64) -> Bool {
-  odd = difference & 0x01_0101
-  (difference == odd) | (difference == odd * 255)
+const shortest_run = 8
+
+// This is a guess, from two of the pixels that follow.
+inline fn starts_run(tokens: [Token], at: Size) -> Bool {
+  at + shortest_run < tokens.size
+    and tokens[at + shortest_run] -% tokens[at] == shortest_run << 48
+    and tokens[at + 1] -% tokens[at] == 1 << 48
 }
 
-// Counts the tokens from `at` that can be copied from those at `earlier`, without the first's gap.
-inline fn count_repeated(tokens: [Token], earlier: Int, at: Int) -> Int {
-  if difference_of(tokens[earlier]) != difference_of(tokens[at])
-      or pattern_of(tokens[earlier]) == row_end
-      or place_of(tokens[at]) - place_of(tokens[earlier]) > deflate.max_distance {
-    return 0
-  }
-
-  var count = 1
-  while at + count + lookahead < tokens.size
-      and pattern_of(tokens[at + count] ^ tokens[earlier + count]) == 0 {
-    count += 1
-  }
-
-  count
+// Finds the first token from `start` on that's unlike the one `back` before it.
+inline fn end_of_repeat(tokens: [Token], start: Size, back: Size) -> Size {
+  var end = start
+  while pattern_of(tokens[end] ^ tokens[end - back]) == 0 and tokens[end] != row_end { end += 1 }
+  end
 }
+
+const short_gap_count = deflate.max_match / 3 + 1
 
 // The shortest code for each small number of unchanged pixels.
-const short_gaps: List<Code> = List.filled_by(deflate.max_match / 3 + 1, pixels => {
+const short_gaps: List<Code> = List.filled_by(short_gap_count, pixels => {
   if pixels < 2 {
     times(3 * pixels, literal(0))
   } else {
@@ -187,7 +246,7 @@ fn times(count: Int, code: Code) -> Code {
 }
 
 inline fn put_gap(edit cursor: Cursor, edit out: [u8], pixels: Int) {
-  if pixels < short_gaps.size {
+  if pixels < short_gap_count {
     cursor.put(edit out, short_gaps[pixels])
     return
   }
@@ -208,7 +267,7 @@ pub fn Encoder.finish(take self) -> Piece {
     bytes: copy @out[..],
     size,
     sum: @sum % adler_modulus,
-    weighted_sum: (@sum * size - @moment) % adler_modulus,
+    weighted_sum: (@sum % adler_modulus * size - @moment).floor_mod(adler_modulus),
   }
 }
 
