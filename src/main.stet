@@ -29,11 +29,17 @@ type Elevation = F64 where -90.0 <= it <= 90.0, "must be from -90 to 90"
 data Failure { exit_code: u8, message: Text }
 
 fn read_scene(path: Path, name: Str) -> Scene {
-  text = io.read_text(path) catch e { fail Failure { exit_code: 2, message: "{e}" } }
-  scene_file.parse(text) catch mistake {
+  var reader = scene_file.Reader()
+  read_lines(path, edit reader) catch e { fail Failure { exit_code: 2, message: "{e}" } }
+  reader.finish() catch mistake {
     message = "{name}:{mistake.line_number}: {mistake.problem.message}"
     fail Failure { exit_code: 2, message }
   }
+}
+
+fn read_lines(path: Path, edit reader: scene_file.Reader) {
+  io.reader(path)
+    .each_line(line => reader.add_line(line.utf8() else fail io.error(path, :not_utf8)))
 }
 
 fn save_picture(path: Path, camera: Camera, pieces: [png.Piece]) {

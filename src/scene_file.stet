@@ -2,6 +2,7 @@
 import ./scene {
   Angle, Axis, Coordinate, Diameter, Material, Opening, Part, Point, Scene, Shape, Step, Wedge,
 }
+import ./usual_lines
 
 pub table Problem | message: Str {
   unknown_line    | "expected part, add, subtract or wedge"
@@ -32,34 +33,51 @@ pub table Problem | message: Str {
 
 pub data Mistake { line_number: Int, problem: Problem }
 
-type Reader {
+// Takes a file a line at a time, so that its text needn't be kept.
+pub type Reader {
   scene: Scene = Scene { parts: [], wedge: none },
   // The line on which each part was named.
   part_lines: Map<Text, Int> = Map(),
+  line_count: Size = 0,
+  first_mistake: Mistake? = none,
 }
+
+pub fn Reader.new() -> Reader { Reader {} }
 
 pub fn parse(text: Str) -> Scene {
-  var reader = Reader {}
-  lines = text.trim_prefix("\u{feff}").lines()
-  for index, line in lines {
-    (code, _) = line.cut('#')
-    reader.read_line(code.words().list(), index + 1) catch problem {
-      fail Mistake { line_number: index + 1, problem }
-    }
-  }
-
-  if reader.scene.parts.is_empty() {
-    fail Mistake { line_number: max(lines.size, 1), problem: :no_parts }
-  }
-
-  if reader.scene.parts.first_where(part => part.steps.is_empty()) is some(part) {
-    fail Mistake { line_number: reader.part_lines[part.name], problem: :empty_part }
-  }
-
-  reader.scene
+  var reader = Reader()
+  for line in text.lines() { reader.add_line(line) }
+  reader.finish()
 }
 
-fn Reader.read_line(edit self, words: [Str], line_number: Int) {
+pub fn Reader.add_line(edit self, line: Str) {
+  @line_count += 1
+  if @first_mistake is not none { return }
+  @read_line(line) catch problem {
+    @first_mistake = Mistake { line_number: @line_count, problem }
+  }
+}
+
+pub fn Reader.finish(take self) -> Scene {
+  if @first_mistake is some(mistake) { fail mistake }
+  if @scene.parts.is_empty() {
+    fail Mistake { line_number: max(@line_count, 1), problem: :no_parts }
+  }
+
+  if @scene.parts.first_where(part => part.steps.is_empty()) is some(part) {
+    fail Mistake { line_number: @part_lines[part.name], problem: :empty_part }
+  }
+
+  @scene
+}
+
+fn Reader.read_line(edit self, line: Str) {
+  if usual_lines.step(line) is some(step) { return @push_step(step) }
+  (code, _) = (if @line_count == 1 { line.trim_prefix("\u{feff}") } else { line }).cut('#')
+  @read_words(code.words().list(), @line_count)
+}
+
+fn Reader.read_words(edit self, words: [Str], line_number: Int) {
   match words {
     [] => {}
     ["part", name, material] => @begin_part(name, material, line_number)

@@ -1,3 +1,5 @@
+import random
+
 test "every kind of line" {
   text = """
     # A comment
@@ -68,5 +70,33 @@ test "lines that are out of place" {
   expect parse("part a brass\nsubtract block 0,0,0 1,1,1") fails Mistake {
     line_number: 2,
     problem: :subtract_first,
+  }
+}
+
+test "a line that's read in one pass means what its words do" (seed: u64) {
+  var rng = random.new(seed)
+  for usual in [
+    "  subtract cylinder -1.5,20,0.125 -1.5,20,0.12 diameter 0.4",
+    "add sphere 10000,-9999.999,0 diameter 1",
+  ] {
+    expect usual_lines.step(usual) is not none
+    for _ in 0..50 {
+      var line = copy usual.bytes
+      for _ in 0..rng.below(3) {
+        at = rng.below(line.size)
+        if rng.chance(0.5) {
+          line.remove(at)
+        } else {
+          line.insert(at + 1, "0019.-+, e#\t"[rng.below(12)])
+        }
+      }
+
+      step = usual_lines.step(line) else continue
+      var reader = Reader()
+      for each in ["part a brass", "add block 0,0,0 1,1,1"] { reader.add_line(each) }
+      text = line.utf8_lossy()
+      reader.read_words(text.words().list(), 3)
+      expect reader.scene.parts[0].steps[1] == step
+    }
   }
 }
