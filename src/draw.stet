@@ -1,5 +1,6 @@
 // Draws the picture in bands, on all cores. A band is sorted, traced, painted and compressed before
 // its core starts another, so the whole picture is never in memory.
+import cores
 import parallel
 import ./camera { Camera }
 import ./overlaps { Overlaps, Place }
@@ -12,39 +13,67 @@ import ./trace { Tile }
 
 pub data Drawing { pieces: List<Piece>, overlaps: Overlaps }
 
-pub fn draw(scene: Scene, camera: Camera) -> Drawing {
-  (stage, palette) = (Stage(scene, camera), Palette(scene.parts, camera))
-  bands = parallel.filled_by(camera.height.ceil_div(band_height), number => {
-    draw_band(stage, palette, number * band_height)
-  })
-
-  var drawing = Drawing { pieces: [], overlaps: Overlaps() }
-  for (piece, overlaps) in take bands {
-    drawing.pieces.push(piece)
-    drawing.overlaps.merge(overlaps)
-  }
-
-  drawing
+// All that a core needs to draw a band. It's used again for later ones, so it seldom allocates.
+type Workspace {
+  band: Band = Band(),
+  tile: Tile = Tile(),
+  canvas: Canvas,
+  encoder: Encoder,
+  // These are from every band that it has drawn.
+  overlaps: Overlaps = Overlaps(),
 }
 
-fn draw_band(stage: Stage, palette: Palette, band_top: Int) -> (Piece, Overlaps) {
-  camera = stage.camera
-  var tile = Tile(), canvas = Canvas(), encoder = Encoder(camera.width), overlaps = Overlaps()
-  band = Band(stage, band_top)
-  for number, cells in band.strips {
+data Agenda { next: Int = 0, idle: List<Box<Workspace>> = [], pieces: List<Piece> }
+
+pub fn draw(scene: Scene, camera: Camera) -> Drawing {
+  (stage, palette) = (Stage(scene, camera), Palette(scene.parts, camera))
+  count = camera.height.ceil_div(band_height)
+  done = parallel.work_through(
+    Agenda { pieces: List.filled(count, Piece {}) },
+    at_once: cores.count(),
+    next: (edit agenda) => agenda.next_job(camera),
+    run: (take job) => {
+      piece = job.workspace.draw_band(stage, palette, job.number * band_height)
+      (job, piece)
+    },
+    finish: (edit agenda, take result) => {
+      (job, piece) = take result
+      agenda.pieces[job.number] = piece
+      agenda.idle.push(job.workspace)
+    },
+  )
+
+  var overlaps = Overlaps()
+  for workspace in done.idle { overlaps.merge(workspace.overlaps) }
+  Drawing { pieces: done.pieces, overlaps }
+}
+
+data Job { number: Int, workspace: Box<Workspace> }
+
+fn Agenda.next_job(edit self, camera: Camera) -> Job? {
+  if @next == @pieces.size { return none }
+  @next += 1
+  workspace = @idle.pop()
+    else Box.of(Workspace { canvas: Canvas(camera.width), encoder: Encoder(camera.width) })
+  Job { number: @next - 1, workspace }
+}
+
+fn Workspace.draw_band(edit self, stage: Stage, palette: Palette, band_top: Int) -> Piece {
+  @band.fill(stage, band_top)
+  for number, cells in @band.strips {
     top = band_top + number * tile_height
     for cell in cells {
       match cell {
-        :single(single) => canvas.paint_single(palette, band.surfaces, single, top)
+        :single(single) => @canvas.paint_single(palette, @band.surfaces, single, top)
         :mixed(mixed) => {
-          tile.trace(stage, band, top, mixed, edit overlaps)
-          canvas.paint_tile(palette, band.surfaces, tile, Place { row: top, column: mixed.left })
+          @tile.trace(stage, @band, top, mixed, edit @overlaps)
+          @canvas.paint_tile(palette, @band.surfaces, @tile, Place { row: top, column: mixed.left })
         }
       }
     }
 
-    canvas.flush(camera, top, edit encoder)
+    @canvas.flush(stage.camera, top, edit @encoder)
   }
 
-  (encoder.finish(), overlaps)
+  @encoder.take_piece()
 }

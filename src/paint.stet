@@ -7,6 +7,7 @@ import ./colors { Finish }
 import ./hatching { Hatch, Pen }
 import ./overlaps { Place }
 import ./png { Change, Color, Encoder }
+import ./room
 import ./scene { Part, Vector }
 import ./sight { Owner }
 import ./spans { Depth, Face, lanes }
@@ -91,7 +92,7 @@ inline fn RgbRow.set(edit self, bits: u16, color: fn(Int) -> Rgb) {
 
 // A strip of the picture that's one tile high. It's painted from the left, and starts as paper.
 pub type Canvas {
-  rows: List<List<Change>> = List.filled(tile_height, List<Change>()),
+  rows: List<List<Change>>,
   // A tile's colors before they're outlined and marked.
   undercoat: [RgbRow; painted_rows] = [black; painted_rows],
   // The colors of the columns that are being painted, and their differences from those above.
@@ -99,7 +100,9 @@ pub type Canvas {
   differences: [[Color; lanes]; painted_rows] = [[0; lanes]; painted_rows],
 }
 
-pub fn Canvas.new() -> Canvas { Canvas {} }
+pub fn Canvas.new(width: Int) -> Canvas {
+  Canvas { rows: List.filled_by(tile_height, _ => room.list_for<Change>(width)) }
+}
 
 pub simd fn Canvas.paint_tile(
   edit self,

@@ -5,6 +5,7 @@
 import crc
 import ./camera { Side }
 import ./deflate { Code, Cursor, join, literal }
+import ./room
 
 // Red is in the low byte, and then green and blue.
 pub type Color = u32
@@ -28,7 +29,7 @@ pub type Column = u32 where it < 8192
 
 // Some rows of the picture, compressed. The rest is for Adler's checksum of the bytes before they
 // were compressed: their number, their sum, and the sum of each times its distance from the end.
-pub data Piece { bytes: List<u8>, size: Int, sum: Int, weighted_sum: Int }
+pub data Piece { bytes: List<u8> = [], size: Int = 0, sum: Int = 0, weighted_sum: Int = 0 }
 
 // A change as the encoder keeps it. From the lowest, it has 24 bits for its difference, 13 for the
 // number of unchanged pixels before it, 11 for its place in `shortcuts`, and 16 for its column.
@@ -53,10 +54,11 @@ const hash_bits = 10
 pub type Encoder {
   width: Side,
   rows: Size = 0,
-  out: List<u8> = deflate.block_start.0,
+  // This always begins with the start of a block.
+  out: List<u8>,
   cursor: Cursor = deflate.block_start.1,
   // The last row's tokens and then this one's. `first_token` were before those.
-  tokens: List<Token> = [],
+  tokens: List<Token>,
   first_token: Size = 0,
   // The number of the latest token that had each hash.
   latest: [u32; 1 << hash_bits] = [0; 1 << hash_bits],
@@ -65,7 +67,11 @@ pub type Encoder {
   moment: Int = 0,
 }
 
-pub fn Encoder.new(width: Side) -> Encoder { Encoder { width } }
+pub fn Encoder.new(width: Side) -> Encoder {
+  var out = room.list_for<u8>(32 * width)
+  out.extend(deflate.block_start.0)
+  Encoder { width, out, tokens: room.list_for<Token>(2 * (width + batch)) }
+}
 
 // The changes are in order from the left.
 pub fn Encoder.add_row(edit self, changes: [Change]) {
@@ -260,15 +266,20 @@ inline fn put_gap(edit cursor: Cursor, edit out: [u8], pixels: Int) {
   }
 }
 
-pub fn Encoder.finish(take self) -> Piece {
+// Returns the rows that were added, and starts afresh. A piece never refers to another.
+pub fn Encoder.take_piece(edit self) -> Piece {
   deflate.end_block(edit @out, @cursor)
   size = @rows * (3 * @width + 1)
-  Piece {
+  piece = Piece {
     bytes: copy @out[..],
     size,
     sum: @sum % adler_modulus,
     weighted_sum: (@sum % adler_modulus * size - @moment).floor_mod(adler_modulus),
   }
+
+  @tokens.clear()
+  self = Encoder { width: @width, out: @out.take(), tokens: @tokens.take() }
+  piece
 }
 
 // Passes the file to `add`. The pieces have all the picture's rows, from the top.

@@ -2,10 +2,10 @@ import gzip
 import random
 
 fn file_of(width: Side, rows: [List<Change>], piece_rows: Int) -> List<u8> {
+  var encoder = Encoder(width)
   pieces = rows.chunks(piece_rows).map(some_rows => {
-    var encoder = Encoder(width)
     for row in some_rows { encoder.add_row(row) }
-    encoder.finish()
+    encoder.take_piece()
   })
 
   var file = List<u8>()

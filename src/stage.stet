@@ -25,7 +25,16 @@ pub data Item {
 }
 
 // There's an item for each step of each part, in order. Without `suspects`, any parts may overlap.
-pub data Stage { scene: read Scene, camera: Camera, items: List<Item>, suspects: List<Suspect>? }
+pub data Stage {
+  scene: read Scene,
+  camera: Camera,
+  items: List<Item>,
+  // The rows that each bundle of items reaches.
+  bundles: List<Run>,
+  suspects: List<Suspect>?,
+}
+
+const bundle_size = 32
 
 pub fn Stage.new(scene: Scene, camera: Camera) -> Stage {
   var items = List<Item>()
@@ -38,7 +47,27 @@ pub fn Stage.new(scene: Scene, camera: Camera) -> Stage {
     for edit item in chunk { item.locate(scene, camera) }
   })
 
-  Stage { scene, camera, items, suspects: fits.suspects(scene.parts) }
+  bundles = items.chunks(bundle_size).map(bundle => rows_of(bundle))
+  Stage { scene, camera, items, bundles, suspects: fits.suspects(scene.parts) }
+}
+
+fn rows_of(items: [Item]) -> Run {
+  var all = items[0].rows
+  for item in items {
+    all = Run { start: min(all.start, item.rows.start), end: max(all.end, item.rows.end) }
+  }
+
+  all
+}
+
+// Visits the items that reach some rows, in order.
+pub inline fn Stage.each_item_in(self, rows: Run, visit: fn(u32)) {
+  for number, bundle in @bundles {
+    if not bundle.meets(rows) { continue }
+    for index, item in @items.chunk_up_to(number, bundle_size) {
+      if item.rows.meets(rows) { visit(u32(number * bundle_size + index)) }
+    }
+  }
 }
 
 pub fn Stage.shape(self, item: Item) -> read Shape {

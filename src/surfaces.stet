@@ -145,6 +145,11 @@ pub type Surfaces { faces: Map<Surface, Face> = Map(), placed: List<Placed> = []
 
 pub fn Surfaces.new() -> Surfaces { Surfaces {} }
 
+pub fn Surfaces.clear(edit self) {
+  @faces.clear()
+  @placed.clear()
+}
+
 // Returns the surface's first face, which is the same however often it's added.
 pub fn Surfaces.add(edit self, surface: Surface, camera: Camera) -> Face {
   if @faces.get(surface) is some(face) { return face }

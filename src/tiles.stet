@@ -37,7 +37,7 @@ pub data Mixed { left: Int, start: Size, end: Size, has_wedge: Bool, window: Win
 pub data Single { left: Int, right: Int, label: Label }
 
 pub type Band {
-  top: Int,
+  top: Int = 0,
   // Shapes are only placed once they're needed, so each band numbers its own faces.
   pub readonly surfaces: Surfaces = Surfaces(),
   pub readonly wedge: Solid? = none,
@@ -45,7 +45,7 @@ pub type Band {
   // For each of the stage's items, 0 or else one more than its place in `solids`.
   solid_numbers: List<u32> = [],
   // Each strip's cells, from the left.
-  pub readonly strips: List<List<Cell>>,
+  pub readonly strips: List<List<Cell>> = [],
   pub readonly entries: List<Entry> = [],
   // The shapes and the suspects of each region that's being divided, from the largest.
   stack: List<Entry> = [],
@@ -62,37 +62,42 @@ const widest_culled = 16
 // Some of a band's tiles, which are counted from its first.
 data Region { left: Int, right: Int, top: Int, bottom: Int }
 
-pub fn Band.new(stage: Stage, top: Int) -> Band {
+pub fn Band.new() -> Band { Band {} }
+
+// Makes this the band that starts at row `top`.
+pub fn Band.fill(edit self, stage: Stage, top: Int) {
   count = min(stage.camera.height - top, band_height).ceil_div(tile_height)
-  var band = Band { top, strips: List.filled(count, List<Cell>()) }
+  @clear(top, count)
   whole = Region { left: 0, right: stage.camera.width.ceil_div(tile_width), top: 0, bottom: count }
-  (_, rows) = band.traced_pixels(whole, stage.camera)
-  for index, item in stage.items {
-    if item.rows.meets(rows) {
-      band.stack.push(Entry { item: u32(index), is_watched: false })
+  (_, rows) = @traced_pixels(whole, stage.camera)
+  stage.each_item_in(rows, item => @stack.push(Entry { item, is_watched: false }))
+  if @stack.is_empty() { return }
+
+  @solid_numbers.grow_to(stage.items.size, 0)
+  @wedge = stage.scene.wedge.map(wedge => Solid.of_wedge(wedge, stage.camera, edit @surfaces))
+  if stage.suspects is some(all) {
+    for pair in all {
+      if stage.items[pair.first].rows.meets(rows) and stage.items[pair.second].rows.meets(rows) {
+        @suspects.push(pair)
+      }
     }
   }
 
-  if band.stack.is_empty() { return band }
-  band.solid_numbers = List.filled(stage.items.size, u32(0))
-  if stage.scene.wedge is some(wedge) {
-    band.wedge = Solid.of_wedge(wedge, stage.camera, edit band.surfaces)
-  }
+  share = Share { first: 0, first_suspect: 0, has_wedge: true, window: culling.every_depth }
+  @sort(stage, whole, share)
+}
 
-  if stage.suspects is some(all) {
-    band.suspects = all.filter(
-      it => stage.items[it.first].rows.meets(rows) and stage.items[it.second].rows.meets(rows)
-    )
-  }
-
-  band.sort(stage, whole, Share {
-    first: 0,
-    first_suspect: 0,
-    has_wedge: true,
-    window: culling.every_depth,
-  })
-
-  band
+fn Band.clear(edit self, top: Int, strip_count: Int) {
+  @top = top
+  @strips.truncate(strip_count)
+  @strips.grow_to(strip_count, [])
+  for edit cells in @strips { cells.clear() }
+  @surfaces.clear()
+  @solids.clear()
+  @solid_numbers.clear()
+  @entries.clear()
+  @stack.clear()
+  @suspects.clear()
 }
 
 // The solid of an item that's in one of the band's tiles.

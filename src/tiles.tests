@@ -4,6 +4,12 @@ import ./samples
 import ./scene { Part, Scene, Step }
 import ./scene_file
 
+fn band_of(stage: Stage, top: Int) -> Band {
+  var band = Band()
+  band.fill(stage, top)
+  band
+}
+
 fn Cell.has(self, column: Int) -> Bool {
   match self {
     :mixed(mixed) => mixed.left <= column < mixed.left + tile_width
@@ -18,7 +24,7 @@ test "a shape is in the tile of every pixel that it covers" (seed: u64) {
   solid = Solid.of_shape(shape, camera, edit table)
   part = Part { name: "a", material: :brass, steps: [Step { operation: :add, shape }] }
   alone = Scene { parts: [part], wedge: none }
-  bands = [0, band_height].map(top => Band(Stage(alone, camera), top))
+  bands = [0, band_height].map(top => band_of(Stage(alone, camera), top))
   for row in 0..70 {
     cells = bands[row / band_height].strips[row % band_height / tile_height]
     for left in 0..96 by tile_width {
@@ -35,13 +41,14 @@ test "a shape is in the tile of every pixel that it covers" (seed: u64) {
 test "a slanted rod is only in the tiles along it" {
   rod = scene_file.parse("part a brass\nadd cylinder 0,0,0 100,0,100 diameter 1")
   camera = Camera(rod, Viewpoint { azimuth: -90.0, elevation: 0.0 }, 320, 320)
-  expect Band(Stage(rod, camera), 160).strips[0].size == 2
+  expect band_of(Stage(rod, camera), 160).strips[0].size == 2
 }
 
 // The steps that are kept for a tile in the middle of a view from the front.
 fn kept_in_middle(text: Str) -> List<u32> {
   built = scene_file.parse("part a brass\nadd block -5,0,-5 5,9,5\n" + text)
-  band = Band(Stage(built, Camera(built, Viewpoint { azimuth: -90.0, elevation: 0.0 }, 98, 98)), 0)
+  band =
+    band_of(Stage(built, Camera(built, Viewpoint { azimuth: -90.0, elevation: 0.0 }, 98, 98)), 0)
   some(:mixed(cell)) =
     band.strips[3].first_where(it => it.has(42)) else panic("the dimple is there")
   band.entries[cell.start..cell.end].map(entry => entry.item)

@@ -16,8 +16,9 @@ fn trace(scene: Scene, camera: Camera) -> View {
   stage = Stage(scene, camera)
   pixels = List.filled(camera.width * camera.height, Pixel {})
   var view = View { camera, surfaces: [], pixels, overlaps: Overlaps() }, tile = Tile()
+  var band = Band()
   for top in 0..camera.height by tiles.band_height {
-    band = Band(stage, top)
+    band.fill(stage, top)
     view.surfaces.push(band.surfaces)
     for number, cells in band.strips {
       for cell in cells {
