@@ -23,13 +23,14 @@ type Workspace {
   overlaps: Overlaps = Overlaps(),
 }
 
-data Agenda { next: Int = 0, idle: List<Box<Workspace>> = [], pieces: List<Piece> }
+// The last of the bands that are `waiting` is drawn next.
+data Agenda { waiting: List<Int>, idle: List<Box<Workspace>> = [], pieces: List<Piece> }
 
 pub fn draw(scene: Scene, camera: Camera) -> Drawing {
   (stage, palette) = (Stage(scene, camera), Palette(scene.parts, camera))
   count = camera.height.ceil_div(band_height)
   done = parallel.work_through(
-    Agenda { pieces: List.filled(count, Piece {}) },
+    Agenda { waiting: bands_by_work(stage, count), pieces: List.filled(count, Piece {}) },
     at_once: cores.count(),
     next: (edit agenda) => agenda.next_job(camera),
     run: (take job) => {
@@ -48,14 +49,25 @@ pub fn draw(scene: Scene, camera: Camera) -> Drawing {
   Drawing { pieces: done.pieces, overlaps }
 }
 
+// A band that's full of fine holes has to be started early, or the other cores would wait for it.
+fn bands_by_work(stage: Stage, count: Int) -> List<Int> {
+  var shapes = List.filled(count, 0)
+  for item in stage.items {
+    for band in Int(item.rows.start) / band_height..Int(item.rows.end).ceil_div(band_height) {
+      shapes[band] += 1
+    }
+  }
+
+  List.filled_by(count, band => band).sorted_by(band => shapes[band])
+}
+
 data Job { number: Int, workspace: Box<Workspace> }
 
 fn Agenda.next_job(edit self, camera: Camera) -> Job? {
-  if @next == @pieces.size { return none }
-  @next += 1
+  number = try @waiting.pop()
   workspace = @idle.pop()
     else Box.of(Workspace { canvas: Canvas(camera.width), encoder: Encoder(camera.width) })
-  Job { number: @next - 1, workspace }
+  Job { number, workspace }
 }
 
 fn Workspace.draw_band(edit self, stage: Stage, palette: Palette, band_top: Int) -> Piece {

@@ -146,9 +146,10 @@ inline fn cross_upright(
 inline fn to_spans(near: [F64; lanes], far: [F64; lanes], faces: Faces) -> SpanRow {
   var near_tick = [Depth(0); lanes], far_tick = [Depth(0); lanes]
   for k in 0..lanes {
-    (entry, exit) = (to_tick(near[k]), to_tick(far[k]))
-    near_tick[k] = if entry < exit { entry } else { horizon }
-    far_tick[k] = if entry < exit { exit } else { -horizon }
+    (entry, exit) = (inner_tick(near[k]), inner_tick(far[k]))
+    is_hit = (near[k] < far[k]) & (entry < exit)
+    near_tick[k] = if is_hit { entry } else { horizon }
+    far_tick[k] = if is_hit { exit } else { -horizon }
   }
 
   SpanRow { near: near_tick, far: far_tick, face: faces }
@@ -158,3 +159,7 @@ inline fn to_spans(near: [F64; lanes], far: [F64; lanes], faces: Faces) -> SpanR
 pub inline fn to_tick(depth: F64) -> Depth {
   Depth(depth.round_half_even().to_int_clamped(-horizon, horizon))
 }
+
+// This is `to_tick` for a depth within the horizon, as both ends of a span are. Adding 1.5 * 2^52
+// rounds a float to a whole number, which is then in its lowest bits.
+inline fn inner_tick(depth: F64) -> Depth { i32.wrap((depth + F64(3 << 51)).bits()) }

@@ -45,3 +45,8 @@ test wedge_depths {
   0, 180, 2.0   => (10, 1_000_000_000)
   -45, 45, 2.0  => (-10, 30)
 }
+
+test "both ways of rounding agree within the horizon" (quarters: i32) {
+  expect inner_tick(F64(quarters) / 4.0) == to_tick(F64(quarters) / 4.0)
+  expect (inner_tick(-1e9), inner_tick(1e9)) == (-horizon, horizon)
+}
