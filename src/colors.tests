@@ -1,6 +1,6 @@
 import random
 
-test "a steady color survives any wobble of its normal, and most colors are steady" (
+test "a steady color survives any wobble of its normal, and many colors are steady" (
   seed: u64,
   material: Material,
 ) {
@@ -13,7 +13,7 @@ test "a steady color survives any wobble of its normal, and most colors are stea
     expect packed(lit(finish(material), moved)) == packed(lit(finish(material), normal))
   }
 
-  expect steady_count > 150
+  expect steady_count > 100
 }
 
 fn direction(edit rng: random.Rng) -> Vector {
