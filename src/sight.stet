@@ -28,6 +28,19 @@ pub const nothing = Seen { owner: [nobody; lanes], depth: [horizon; lanes], face
 // Takes in a span of a part's metal. `cut` is the depths inside the wedge. Until `cut_open` is
 // called, each lane has the near end of the first span that the wedge doesn't take whole.
 pub inline fn Seen.insert(edit self, part: PartIndex, span: SpanRow, cut: SpanRow) {
+  // A lane takes the span exactly if it begins nearer and reaches outside the wedge.
+  claim every k in 0..lanes {
+    if span.near[k] < (old @depth)[k]
+        and not (cut.near[k] <= span.near[k] and span.far[k] <= cut.far[k]) {
+      @depth[k] == span.near[k]
+        and @face[k] == span.face[k]
+        and part_of(@owner[k]) == part
+        and not is_cut(@owner[k])
+    } else {
+      @depth[k] == (old @depth)[k] and @face[k] == (old @face)[k] and @owner[k] == (old @owner)[k]
+    }
+  }
+
   own = owner(part, false)
   var owners = @owner, depth = @depth, face = @face
   for k in 0..lanes {
@@ -43,6 +56,18 @@ pub inline fn Seen.insert(edit self, part: PartIndex, span: SpanRow, cut: SpanRo
 
 // A span that begins inside the wedge is seen at the wedge's far end, which is `cut.face`.
 pub inline fn Seen.cut_open(edit self, cut: SpanRow) {
+  // Nothing is seen inside the wedge.
+  claim every k in 0..lanes { not cut.has(k, @depth[k]) }
+
+  // Only a face that was inside it is moved, or marked as cut.
+  claim every k in 0..lanes {
+    if cut.has(k, (old @depth)[k]) {
+      @depth[k] == cut.far[k] and is_cut(@owner[k])
+    } else {
+      @depth[k] == (old @depth)[k] and @owner[k] == (old @owner)[k]
+    }
+  }
+
   var owners = @owner, depth = @depth, face = @face
   for k in 0..lanes {
     is_inside = (cut.near[k] <= depth[k]) & (depth[k] < cut.far[k])
