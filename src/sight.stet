@@ -91,21 +91,39 @@ pub inline fn Layer.clip(edit self, near: Depth, far: Depth) {
 // `first` is the one that's earlier in the scene.
 pub data Clashes { first: PartIndex, second: PartIndex, near: Depths, far: Depths, lines: u16 }
 
-// The layers are in the scene's order. The cutaway plays no part, so it can't hide a clash.
-pub inline fn find_clashes(layers: [Layer], found: fn(Clashes)) {
-  for i, later in layers {
-    for earlier in layers[..i] {
-      if earlier.part == later.part { break }
-      var near = later.near, far = later.far
+const few_layers = 24
+
+// The cutaway plays no part, so it can't hide a clash. Many layers are sorted first, so that each
+// is only compared with those near it.
+pub inline fn find_clashes(edit layers: [Layer], found: fn(Clashes)) {
+  is_sorted = layers.size > few_layers
+  if is_sorted { layers.sort_by_int(layer => layer.start()) }
+  for i, a in layers {
+    end = if is_sorted { a.end() } else { horizon }
+    for b in layers[i + 1..] {
+      if is_sorted and b.start() >= end { break }
+      var near = a.near, far = a.far
       for k in 0..lanes {
-        near[k] = max(near[k], earlier.near[k])
-        far[k] = min(far[k], earlier.far[k])
+        near[k] = max(near[k], b.near[k])
+        far[k] = min(far[k], b.far[k])
       }
 
       lines = masks.bitmask_x16(k => near[k] < far[k])
       if lines != 0 {
-        found(Clashes { first: earlier.part, second: later.part, near, far, lines })
+        found(Clashes { first: min(a.part, b.part), second: max(a.part, b.part), near, far, lines })
       }
     }
   }
+}
+
+inline fn Layer.start(self) -> Depth {
+  var least = @near[0]
+  for k in 0..lanes { least = min(least, @near[k]) }
+  least
+}
+
+inline fn Layer.end(self) -> Depth {
+  var most = @far[0]
+  for k in 0..lanes { most = max(most, @far[k]) }
+  most
 }

@@ -5,14 +5,15 @@ import ./samples
 test "each lane sees what the reference sees, and has the same clashes" (seed: u64) {
   var rng = random.new(seed), seen = nothing, layers = List<Layer>(), all = List<Clashes>()
   cut = samples.span_row(edit rng, 99)
-  rows = List.filled_by(rng.below(6), part => samples.span_row(edit rng, u32(part)))
+  rows =
+    List.filled_by(rng.below([6, 60][rng.below(2)]), part => samples.span_row(edit rng, u32(part)))
   for part, row in rows {
     seen.insert(u32(part), row, cut)
     layers.push(Layer { part: u32(part), near: row.near, far: row.far })
   }
 
   seen.cut_open(cut)
-  find_clashes(layers, clashes => all.push(clashes))
+  find_clashes(edit layers, clashes => all.push(clashes))
   for k in 0..lanes {
     var sight = reference.Sight(), expected = List<reference.Clash>()
     for part, row in rows {

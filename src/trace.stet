@@ -130,7 +130,7 @@ inline fn Tile.find_overlaps(
     depth = @seen[row].depth
     var overlapped: u16 = 0, exposed: u16 = 0
     for edit layer in @layers[row] { layer.clip(window.near, window.far) }
-    sight.find_clashes(@layers[row], clashes => {
+    sight.find_clashes(edit @layers[row], clashes => {
       overlapped |= clashes.lines
       exposed |= masks.bitmask_x16(k => (clashes.near[k] <= depth[k]) & (depth[k] < clashes.far[k]))
       lines = clashes.lines & own_lines
