@@ -65,3 +65,11 @@ test "the whole valve matches the reference" {
   scene = scene_file.parse(valve.utf8_lossy())
   check(scene, Camera(scene, Viewpoint { azimuth: -36.0, elevation: 24.0 }, 400, 300))
 }
+
+test "a chain of holes that's written from the back, and a flush plug, match the reference" {
+  var text = "part a brass\nadd block -9,0,-9 9,20,9\n"
+  for y in reverse 0..12 { text.add("subtract block -7,{y - 1},-7 -1,{y}.5,7\n") }
+  plug = "cylinder 5,0,0 5,20,0 diameter 6\n"
+  scene = scene_file.parse("{text}subtract {plug}part b steel\nadd {plug}")
+  check(scene, Camera(scene, Viewpoint { azimuth: each(-90.0, -88.0), elevation: 0.0 }, 100, 100))
+}

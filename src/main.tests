@@ -1,5 +1,5 @@
 // These tests run the real main on a simulated machine.
-import server/scenarios { CommandResult, read_file, read_file_bytes, run_command }
+import server/scenarios { CommandResult, read_file, read_file_bytes, run_command, write_file }
 
 const valve: [u8] = embed "../examples/valve.scene"
 
@@ -59,5 +59,19 @@ test "the picture never replaces the scene, and one that isn't saved is an error
       == CommandResult { exit_code: 2, stderr: "cutaway: the picture would replace the scene\n" }
     expect read_file("pinned") == pinned
     expect run_command("pinned -o nowhere/a.png --width 4 --height 4").exit_code == 3
+  })
+}
+
+test "the first mistake is reported, unless the file isn't text" with scenarios {
+  with_tool(() => {
+    write_file("twice", "drill\npart a\n")
+    write_file("binary", concat(["drill\n", [0xff]]))
+    expect run_command("twice -o a.png") == CommandResult {
+      exit_code: 2,
+      stderr: "cutaway: twice:1: expected part, add, subtract or wedge\n",
+    }
+
+    expect run_command("binary -o a.png")
+      == CommandResult { exit_code: 2, stderr: "cutaway: \"binary\": it isn't UTF-8 text\n" }
   })
 }
