@@ -4,6 +4,8 @@
 - SPEC.md gives no file format, so README.md defines one. Its blocks are square to the axes, while
   a cylinder can point any way. Do blocks need to be turned too?
 - Is a press fit an overlap? Here it is: there's no allowance, and 0.001 mm too much is reported.
+- SPEC.md has each pixel keep lists of depths. Must it where they can only have one outcome? Here a
+  tile skips them if sorting leaves one face in front of all its pixels, and no possible overlap.
 
 ## Rules that must always hold
 1. A part is the metal that I added, less what I subtracted, in the order that I wrote.

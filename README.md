@@ -49,29 +49,57 @@ The exit code is 0 if there are no overlaps, 1 if there are, 2 for a wrong scene
 the picture or the report couldn't be written.
 
 ## How it works
-Shapes are sorted into tiles of 16 by 16 pixels (src/tiles.stet), and crossed by 16 lines of sight
-at a time (src/solids.stet). From there on depths are integers: each pixel builds a short list of
-spans for each part (src/spans.stet), and then finds what's seen and what overlaps (src/sight.stet).
-Surfaces that coincide get identical depths (src/surfaces.stet), so there's no tolerance to tune.
+The picture is drawn in bands of 60 rows, on all cores, and is never in memory uncompressed
+(src/draw.stet).
 
-On four cores, the valve takes 0.03 s, and a plate with 10,000 holes 0.15 s. The largest picture
-takes about a second and 1.3 GB. Choosing the hatching compares every pair of parts, which takes
-8 s for 100,000 of them.
+1. Pairs of shapes that are apart, or where one sits in a hole that was drilled for it, are cleared.
+   The rest are suspected of overlapping (src/fits.stet).
+2. Shapes are sorted into tiles of 14 by 15 pixels (src/tiles.stet). A tile leaves out those that
+   are sure to be hidden, unless they're near a suspected overlap (src/bounds.stet,
+   src/culling.stet). If that leaves a single face, the tile is painted with it.
+3. In the other tiles, shapes are crossed by 16 lines of sight at a time (src/solids.stet). From
+   there on depths are integers: each pixel builds a short list of spans for each part
+   (src/spans.stet), and then finds what's seen and what overlaps (src/sight.stet). Surfaces that
+   coincide get identical depths (src/surfaces.stet), so there's no tolerance to tune.
+4. Only the pixels that differ from those above them go on to be compressed (src/paint.stet,
+   src/png.stet).
+
+## Speed
+These are for one picture, on four cores with AVX-512. With only AVX2 it takes a quarter longer.
+
+| Scene | Size | Time | Memory |
+|-|-|-|-|
+| The valve | 1600 by 1200 | 5 ms | 5 MB |
+| The valve | 7016 by 4961 | 11 ms | 6 MB |
+| Three brew groups, of 93 parts and 10,000 shapes | 7016 by 4961 | 15 ms | 9 MB |
+
+`python3 bench/manual.py tmp/main` times the last two from eight viewpoints, and compares builds if
+you name several. The compression is chosen for speed, and those files are about 1.2 MB each.
+Choosing the hatching compares every pair of parts, which takes 8 s for 100,000 of them.
 
 ## What's proved
-These are about one line of sight, once its depths are integers:
+- On each line of sight, a span replaces what's been seen so far exactly when it begins nearer and
+  reaches outside the wedge. What's seen in the end is never inside the wedge, and only a span that
+  began inside it is marked as cut.
+- Collecting the clashes that were found loses no pair of parts, and makes none up.
+- Two parts whose bounding boxes meet get different hatching numbers.
+
+src/reference has a plain version for one line of sight, which only the tests run. Of that version,
+more is proved:
 - Adding or subtracting a shape changes exactly that shape's depths in a part's list, and leaves no
   seam inside the metal.
 - What's seen is the nearest metal outside the wedge. It counts as a cut face exactly when the wedge
   took the same span's metal from just in front of it.
-- Any two spans that share a depth are found, and spans that only touch aren't. Collecting those
-  loses no pair of parts, and makes none up.
-
-And for a whole scene, two parts whose bounding boxes meet get different hatching numbers.
+- Any two spans that share a depth are found, and spans that only touch aren't.
 
 ## What's only tested
-- The geometry, the tiles and the loop that joins the proved steps, including that a hole stays in
-  its own part. Every pixel of random scenes is compared with a slow model (src/plain.tests).
+- That the command's own span lists, what it sees and the clashes that it finds are the plain
+  version's. They're compared lane by lane.
+- That clearing fits, leaving shapes out of tiles and the shortcuts in painting change nothing. The
+  pixels and overlaps of random scenes are compared with those of a plain program that has none of
+  them (src/reference/picture.tests).
+- The geometry, and that a hole stays in its own part. Every pixel of random scenes is compared with
+  a slow model (src/plain.tests).
 - That exact fits aren't reported from any side, and that 0.001 mm more is.
 - That a bounding box holds its part, that different hatching numbers look different, and that the
   hatching is painted on cut faces alone.

@@ -9,7 +9,7 @@ import ./spans { lanes }
 // A depth is a whole number of ticks, each a tenth of the scene's smallest length.
 pub const ticks_per_micrometre = 10.0
 
-// A picture's width or height. The largest picture takes over a gigabyte to draw.
+// A picture's width or height.
 pub type Side = Int where 1 <= it <= 8192
 
 // Where the viewer is, in degrees: around z from the x axis, and above the horizon.
