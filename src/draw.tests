@@ -18,7 +18,11 @@ fn check(scene: Scene, camera: Camera) {
 // print.
 fn close_up(scene: Scene, edit rng: random.Rng) -> Camera {
   side = [200, 600, 5000][rng.below(3)]
-  whole = Camera(scene, samples.viewpoint(edit rng), side, side)
+  piece_of(Camera(scene, samples.viewpoint(edit rng), side, side), edit rng)
+}
+
+fn piece_of(whole: Camera, edit rng: random.Rng) -> Camera {
+  side = whole.width
   (column, row) = (side / 4 + rng.below(side / 2) - 35, side / 4 + rng.below(side / 2) - 35)
   Camera { ..whole, width: 75, height: 70, left: whole.view_x(column), top: whole.view_y(row) }
 }
@@ -36,6 +40,15 @@ test "random scenes match the reference in close-up" (seed: u64) {
   var rng = random.new(seed)
   scene = if rng.chance(0.5) { samples.scene(edit rng) } else { samples.assembly(edit rng) }
   check(scene, close_up(scene, edit rng))
+}
+
+test "tiny, vast and distant scenes match the reference, whole and in close-up" (seed: u64) {
+  set_time_limit(120s)
+  var rng = random.new(seed)
+  scene = samples.far_flung(edit rng)
+  side = [50, 50, 200, 600, 8192][rng.below(5)]
+  whole = Camera(scene, samples.grazing_viewpoint(edit rng), side, side)
+  check(scene, if side == 50 { whole } else { piece_of(whole, edit rng) })
 }
 
 test "crowded scenes match the reference" (seed: u64) {

@@ -1,10 +1,11 @@
 // Random scenes for tests. Everything is on a coarse grid, so that faces often coincide, parts
 // often touch, and the wedge and the view often run exactly along a face.
+import arrays
 import random { Rng }
 import ./camera { Viewpoint }
 import ./reference/spans as reference
 import ./spans { Face, SpanRow }
-import ./scene { Axis, Material, Part, Point, Scene, Shape, Step, Wedge }
+import ./scene { Axis, Material, Part, Point, Scene, Shape, Step, Triple, Wedge, max_length }
 
 fn point(edit rng: Rng) -> Point {
   [1000 * (rng.below(7) - 3), 1000 * (rng.below(7) - 3), 1000 * (rng.below(7) - 3)]
@@ -53,8 +54,9 @@ pub fn scene(edit rng: Rng) -> Scene {
 }
 
 // Most added shapes are drilled out of the parts before them, so they fit, or miss by a micrometre.
-pub fn assembly(edit rng: Rng) -> Scene {
-  var built = scene(edit rng)
+pub fn assembly(edit rng: Rng) -> Scene { fitted(scene(edit rng), edit rng) }
+
+fn fitted(take built: Scene, edit rng: Rng) -> Scene {
   for later in 1..built.parts.size {
     for step in built.parts[later].steps.filter(step => step.operation is :add) {
       for edit earlier in built.parts[..later] {
@@ -90,6 +92,56 @@ pub fn crowd(edit rng: Rng) -> Scene {
   built
 }
 
+// A scene or an assembly that's from micrometres to metres across, anywhere that a file could put
+// it. A fit still misses by just a micrometre.
+pub fn far_flung(edit rng: Rng) -> Scene {
+  var built = scene(edit rng)
+  pitch = [2, 3, 37, 1000, 31_623, 1_111_111][rng.below(6)]
+  room = max_length - 9 * pitch
+  origin = arrays.map([0; 3], _ => [-room, room, rng.below(2 * room + 1) - room][rng.below(3)])
+  grid = Grid { origin, pitch, play: if rng.chance(0.7) { 1 } else { min(pitch - 1, 5) } }
+  for edit each in built.parts {
+    for edit step in each.steps { step.shape = grid.shape(step.shape, edit rng) }
+    if rng.chance(0.3) {
+      hole = vast_shape(grid.point(point(edit rng), edit rng), 2 * pitch, edit rng)
+      each.steps.push(Step { operation: :subtract, shape: hole })
+    }
+  }
+
+  if edit built.wedge is some(wedge) { wedge.through = grid.point(wedge.through, edit rng) }
+  if rng.chance(0.3) { built } else { fitted(built, edit rng) }
+}
+
+// Where the millimetre grid is moved to. Each point strays from it by less than `play`, which
+// leaves axes that are all but parallel, and faces that all but coincide.
+data Grid { origin: Triple, pitch: Int, play: Int }
+
+fn Grid.point(self, original: Point, edit rng: Rng) -> Point {
+  arrays.map([0, 1, 2], axis => @origin[axis] + original[axis] / 1000 * @pitch + rng.below(@play))
+}
+
+fn Grid.shape(self, original: Shape, edit rng: Rng) -> Shape {
+  match original {
+    :block(low, high) => :block(@point(low, edit rng), @point(high, edit rng))
+    :cylinder(start, end, diameter) =>
+      :cylinder(@point(start, edit rng), @point(end, edit rng), diameter / 1000 * @pitch)
+    :sphere(center, diameter) => :sphere(@point(center, edit rng), diameter / 1000 * @pitch)
+  }
+}
+
+// A shape that's metres long, and whose surface passes through `spot`.
+fn vast_shape(spot: Point, drill: Int, edit rng: Rng) -> Shape {
+  inward = arrays.map(spot, length => if length > 0 { -1_000_000 } else { 1_000_000 })
+  center: Point = [spot[0] + 3 * inward[0], spot[1] + 4 * inward[1], spot[2]]
+  beyond: Point = [center[0], center[1], center[2] + 9 * inward[2]]
+  match rng.below(4) {
+    0 => :sphere(center, max_length)
+    1 => :cylinder(center, beyond, max_length)
+    2 => :cylinder(beyond, spot, max_length)
+    else => :cylinder(beyond, spot, drill)
+  }
+}
+
 fn nudged(original: Shape, edit rng: Rng) -> Shape {
   match original {
     :block(low, high) => :block(beside(low, edit rng), high)
@@ -111,6 +163,13 @@ pub fn viewpoint(edit rng: Rng) -> Viewpoint {
   } else {
     Viewpoint { azimuth: 360.0 * rng.float(), elevation: 180.0 * rng.float() - 90.0 }
   }
+}
+
+// Often just off a square view, so that faces are seen all but edge-on.
+pub fn grazing_viewpoint(edit rng: Rng) -> Viewpoint {
+  Viewpoint { azimuth, elevation } = viewpoint(edit rng)
+  [turn, tilt] = arrays.map([0; 2], _ => [0.0, 0.0, 1e-11, 1e-10, 1e-7, 1e-3][rng.below(6)])
+  Viewpoint { azimuth: azimuth - turn, elevation: elevation - tilt.copysign(elevation) }
 }
 
 // There are few depths, so that spans often touch or tie.

@@ -184,8 +184,17 @@ fn pairs_in(pieces: [Piece]) -> Set<overlaps.Pair> {
 test "the overlaps and their pixels agree with the plain model" (seed: u64) {
   set_time_limit(120s)
   var rng = random.new(seed)
-  scene = samples.scene(edit rng)
-  camera = Camera(scene, samples.viewpoint(edit rng), 21, 35)
+  check_overlaps(samples.scene(edit rng), samples.viewpoint(edit rng))
+}
+
+test "the overlaps of tiny, vast and distant scenes agree with the plain model" (seed: u64) {
+  set_time_limit(120s)
+  var rng = random.new(seed)
+  check_overlaps(samples.far_flung(edit rng), samples.viewpoint(edit rng))
+}
+
+fn check_overlaps(scene: Scene, viewpoint: Viewpoint) {
+  camera = Camera(scene, viewpoint, 21, 35)
 
   // A piece that's shorter than a tick may be missed, so each count has a least and a most.
   var least = Map<overlaps.Pair, Int>(), most = Map<overlaps.Pair, Int>()
