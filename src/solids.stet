@@ -144,9 +144,11 @@ inline fn cross_upright(
 }
 
 inline fn to_spans(near: [F64; lanes], far: [F64; lanes], faces: Faces) -> SpanRow {
+  claim result.is_valid()
+
   var near_tick = [Depth(0); lanes], far_tick = [Depth(0); lanes]
   for k in 0..lanes {
-    (entry, exit) = (inner_tick(near[k]), inner_tick(far[k]))
+    (entry, exit) = (max(inner_tick(near[k]), -horizon), min(inner_tick(far[k]), horizon))
     is_hit = (near[k] < far[k]) & (entry < exit)
     near_tick[k] = if is_hit { entry } else { horizon }
     far_tick[k] = if is_hit { exit } else { -horizon }
