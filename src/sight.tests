@@ -13,7 +13,13 @@ test "each lane sees what the reference sees, and has the same clashes" (seed: u
   }
 
   seen.cut_open(cut)
-  find_clashes(edit layers, clashes => all.push(clashes))
+  arrange(edit layers)
+  var latest = List<Clashes>()
+  for at in 0..layers.size {
+    find_clashes(layers, at, edit latest)
+    all.extend(latest)
+  }
+
   for k in 0..lanes {
     var sight = reference.Sight(), expected = List<reference.Clash>()
     for part, row in rows {

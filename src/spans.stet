@@ -9,6 +9,8 @@ pub const lanes = 16
 
 pub type Lane = Int where 0 <= it < lanes
 
+pub spec fn has_lane(bits: u16, k: Lane) -> Bool { (u64(bits) >> k) & 1 == 1 }
+
 // A distance along a line of sight, in ticks. Greater depths are further from the viewer.
 pub type Depth = i32
 

@@ -24,6 +24,7 @@ pub type Tile {
   building: List<Spans> = List.filled(traced_rows, Spans()),
   // For each row, the parts that are finished.
   layers: List<List<Layer>> = List.filled(traced_rows, List<Layer>()),
+  found: List<Clashes> = [],
 }
 
 pub fn Tile.new() -> Tile { Tile {} }
@@ -130,12 +131,18 @@ inline fn Tile.find_overlaps(
     depth = @seen[row].depth
     var overlapped: u16 = 0, exposed: u16 = 0
     for edit layer in @layers[row] { layer.clip(window.near, window.far) }
-    sight.find_clashes(edit @layers[row], clashes => {
-      overlapped |= clashes.lines
-      exposed |= masks.bitmask_x16(k => (clashes.near[k] <= depth[k]) & (depth[k] < clashes.far[k]))
-      lines = clashes.lines & own_lines
-      if lines != 0 { overlaps.add(start, Clashes { ..clashes, lines }) }
-    })
+    sight.arrange(edit @layers[row])
+    for at in 0..@layers[row].size {
+      sight.find_clashes(@layers[row], at, edit @found)
+      for clashes in @found {
+        overlapped |= clashes.lines
+        exposed |= masks.bitmask_x16(
+          k => (clashes.near[k] <= depth[k]) & (depth[k] < clashes.far[k])
+        )
+        lines = clashes.lines & own_lines
+        if lines != 0 { overlaps.add(start, Clashes { ..clashes, lines }) }
+      }
+    }
 
     (@overlapped[row], @exposed[row]) = (overlapped, exposed)
     @layers[row].clear()
