@@ -2,6 +2,7 @@
 import masks
 import ./camera { Camera }
 import ./culling { Window }
+import ./lines { Lines }
 import ./overlaps { Overlaps, Place }
 import ./sight { Clashes, Layer, PartIndex, Seen }
 import ./solids { Solid }
@@ -19,11 +20,7 @@ pub type Tile {
   // For each row, a bit for each line that has an overlap, and for each that shows one.
   pub readonly overlapped: [u16; traced_rows] = [0; traced_rows],
   pub readonly exposed: [u16; traced_rows] = [0; traced_rows],
-  cuts: [SpanRow; traced_rows] = [spans.empty; traced_rows],
-  // For each row, the spans of the part that's being built. Holes can reach nothing else.
-  building: List<Spans> = List.filled(traced_rows, Spans()),
-  // For each row, the parts that are finished.
-  layers: List<List<Layer>> = List.filled(traced_rows, List<Layer>()),
+  rows: List<Lines> = List.filled(traced_rows, Lines()),
   found: List<Clashes> = [],
 }
 
@@ -41,27 +38,30 @@ pub simd fn Tile.trace(
   corner = Place { row: top, column: cell.left }
   @aim(stage.camera, corner)
   if cell.has_wedge and band.wedge is some(wedge) {
-    for row in 0..traced_rows { @cuts[row] = wedge.cross(@xs, @ys[row], true) }
+    for row in 0..traced_rows { @rows[row].begin(wedge.cross(@xs, @ys[row], true)) }
   } else {
-    for row in 0..traced_rows { @cuts[row] = spans.empty }
+    for row in 0..traced_rows { @rows[row].begin(spans.empty) }
   }
 
-  for row in 0..traced_rows { @seen[row] = sight.nothing }
   entries = band.entries[cell.start..cell.end]
   for index, entry in entries {
     item = stage.items[entry.item]
     rows = traced(item.rows, top, stage.camera.height)
+
+    // Each call is compiled for its own kind of step.
     if item.is_hole {
-      @subtract(band.solid(entry.item), rows)
+      @apply(band.solid(entry.item), rows, true)
     } else {
-      @add(band.solid(entry.item), rows)
+      @apply(band.solid(entry.item), rows, false)
     }
 
     is_last = index + 1 == entries.size or stage.items[entries[index + 1].item].part != item.part
-    if is_last { @finish_part(item.part, entry.is_watched) }
+    if is_last {
+      for edit row in @rows { row.finish_part(item.part, entry.is_watched) }
+    }
   }
 
-  for row in 0..traced_rows { @seen[row].cut_open(@cuts[row]) }
+  for row in 0..traced_rows { @seen[row] = @rows[row].seen() }
   (@overlapped, @exposed) = ([0; traced_rows], [0; traced_rows])
   if not cell.window.is_empty() {
     @find_overlaps(stage.camera, corner, cell.window, edit overlaps)
@@ -92,27 +92,14 @@ inline fn traced(rows: Run, top: Int, height: Int) -> Run {
   }
 }
 
-inline fn Tile.add(edit self, solid: Solid, rows: Run) {
-  edit lists = @building[rows.start..rows.end]
-  solid.cross_rows(@xs, @ys[rows.start..rows.end], false, (row, metal) => lists[row].add(metal))
-}
-
-inline fn Tile.subtract(edit self, solid: Solid, rows: Run) {
-  edit lists = @building[rows.start..rows.end]
-  solid.cross_rows(@xs, @ys[rows.start..rows.end], true, (row, hole) => lists[row].subtract(hole))
-}
-
-inline fn Tile.finish_part(edit self, part: PartIndex, is_watched: Bool) {
-  for row in 0..traced_rows {
-    for span in @building[row].items {
-      @seen[row].insert(part, span, @cuts[row])
-      if is_watched and not span.is_empty() {
-        @layers[row].push(Layer { part, near: span.near, far: span.far })
-      }
-    }
-
-    @building[row].clear()
-  }
+inline fn Tile.apply(edit self, solid: Solid, rows: Run, is_hole: Bool) {
+  edit lines = @rows[rows.start..rows.end]
+  solid.cross_rows(
+    @xs,
+    @ys[rows.start..rows.end],
+    is_hole,
+    (row, span) => lines[row].apply(is_hole, span),
+  )
 }
 
 // The pixels around the tile are marked, but it's for their own tiles to report them.
@@ -130,10 +117,10 @@ inline fn Tile.find_overlaps(
     own_lines = if corner.row <= start.row < bottom { own_columns } else { 0 }
     depth = @seen[row].depth
     var overlapped: u16 = 0, exposed: u16 = 0
-    for edit layer in @layers[row] { layer.clip(window.near, window.far) }
-    sight.arrange(edit @layers[row])
-    for at in 0..@layers[row].size {
-      sight.find_clashes(@layers[row], at, edit @found)
+    for edit layer in @rows[row].layers { layer.clip(window.near, window.far) }
+    sight.arrange(edit @rows[row].layers)
+    for at in 0..@rows[row].layers.size {
+      sight.find_clashes(@rows[row].layers, at, edit @found)
       for clashes in @found {
         overlapped |= clashes.lines
         exposed |= masks.bitmask_x16(
@@ -145,6 +132,6 @@ inline fn Tile.find_overlaps(
     }
 
     (@overlapped[row], @exposed[row]) = (overlapped, exposed)
-    @layers[row].clear()
+    @rows[row].layers.clear()
   }
 }
