@@ -52,6 +52,8 @@ pub data Window { near: Depth, far: Depth }
 pub const every_depth = Window { near: -horizon, far: horizon }
 const no_depth = Window { near: horizon, far: -horizon }
 
+pub spec fn Window.has(self, depth: Int) -> Bool { @near <= depth < @far }
+
 pub inline fn Window.is_empty(self) -> Bool { @near >= @far }
 
 pub type Culler {

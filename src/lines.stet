@@ -1,5 +1,10 @@
 // Joins the steps on a row of lines of sight: builds each part in turn, and then says what's seen
 // and which parts overlap.
+part layers
+
+import masks
+import ./culling { Window }
+import ./overlaps { Overlaps, Pair, Place }
 import ./sight { Clashes, Layer, PartIndex, Seen, is_cut, is_part, part_of }
 import ./spans { Depths, Face, Lane, SpanRow, Spans, covers, has_lane, horizon, lanes }
 
@@ -102,47 +107,61 @@ pub type Lines {
   // The parts that are finished.
   front: Seen = sight.nothing,
   pub readonly parts: ProofOnly<List<Built>> = proof_only([]),
-  pub layers: List<Layer> = [],
+  // Overlaps are looked for at these depths, among the layers of the parts that are watched.
+  pub readonly window: Window = culling.every_depth,
+  layers: List<Layer> = [],
+  found: List<Clashes> = [],
 }
   claim @cut.is_valid()
   claim are_spans_of(@building.items, @crossings)
   claim is_front_of(@front, @parts, @cut)
   claim every k in 0..lanes { @front.depth[k] <= horizon }
+  claim are_layers_of(@layers, @parts), has_all_layers(@layers, @parts, @window)
 
 pub fn Lines.new() -> Lines { Lines {} }
 
-pub inline fn Lines.begin(edit self, cut: SpanRow) {
+pub inline fn Lines.begin(edit self, cut: SpanRow, window: Window) {
   proved require cut.is_valid()
-  claim @cut == cut, @crossings.is_empty(), @parts.is_empty()
+  claim @cut == cut, @window == window, @crossings.is_empty(), @parts.is_empty()
 
   @building.clear()
   @layers.clear()
-  (@cut, @front) = (cut, sight.nothing)
+  (@cut, @front, @window) = (cut, sight.nothing, window)
   @crossings = proof_only([])
   @parts = proof_only([])
 }
 
+pub spec fn Lines.follows(self, before: Lines, is_hole: Bool, span: SpanRow) -> Bool {
+  @crossings == before.crossings + [Crossing { is_hole, span }]
+    and @parts == before.parts
+    and @cut == before.cut
+    and @window == before.window
+}
+
 pub inline fn Lines.apply(edit self, is_hole: Bool, span: SpanRow) {
   proved require span.is_valid()
-  claim @crossings == old @crossings + [Crossing { is_hole, span }]
-  claim @cut == old @cut, @parts == old @parts
+  claim @follows(old self, is_hole, span)
 
   if is_hole { @building.subtract(span) } else { @building.add(span) }
   @crossings = proof_only(@crossings + [Crossing { is_hole, span }])
 }
 
+pub spec fn Lines.finishes(self, before: Lines, part: PartIndex, is_watched: Bool) -> Bool {
+  @parts == before.parts + [Built { part, is_watched, crossings: before.crossings }]
+    and @crossings.is_empty()
+    and @cut == before.cut
+    and @window == before.window
+}
+
 pub inline fn Lines.finish_part(edit self, part: PartIndex, is_watched: Bool) {
-  claim @parts == old @parts + [Built { part, is_watched, crossings: old @crossings }]
-  claim @cut == old @cut, @crossings.is_empty()
+  proved require every i in 0..@parts.size { @parts[i].part != part }
+  claim @finishes(old self, part, is_watched)
 
   spec built = Built { part, is_watched, crossings: @crossings }
   show(edit @front, part, @building, @cut, proof_only(built))
-  if is_watched {
-    for span in @building.items {
-      if not span.is_empty() { @layers.push(Layer { part, near: span.near, far: span.far }) }
-    }
-  }
-
+  spec (layers, parts) = (@layers, @parts)
+  if is_watched { add_layers(edit @layers, part, @building, @window) }
+  proof layers_follow(layers, @layers, parts, built, @building.items, @window)
   @building.clear()
   @crossings = proof_only([])
   @parts = proof_only(@parts + [built])

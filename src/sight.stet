@@ -88,7 +88,14 @@ pub inline fn Seen.cut_open(edit self, cut: SpanRow) {
 
 pub data Layer { part: PartIndex, near: Depths, far: Depths }
 
+pub spec fn Layer.has(self, k: Lane, depth: Int) -> Bool { @near[k] <= depth < @far[k] }
+
 pub inline fn Layer.clip(edit self, near: Depth, far: Depth) {
+  claim @part == old @part
+  claim every k in 0..lanes {
+    @near[k] == max((old @near)[k], near) and @far[k] == min((old @far)[k], far)
+  }
+
   for k in 0..lanes {
     (@near[k], @far[k]) = (max(@near[k], near), min(@far[k], far))
   }

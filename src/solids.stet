@@ -8,7 +8,9 @@ import ./spans { Depth, Face, Faces, SpanRow, horizon, lanes }
 import ./surfaces { Ramp, Round, Surface, Surfaces }
 
 pub data Wall { depth: Ramp, face: Face }
-pub data Curve { round: Round, face: Face }
+
+// Its far half is the next face.
+pub data Curve { round: Round, face: Face } where face < u32.max_value()
 
 pub data Solid { curve: Curve? = none, entries: List<Wall> = [], exits: List<Wall> = [] }
 
@@ -69,6 +71,8 @@ fn Solid.set_curve(edit self, surface: Surface, camera: Camera, edit table: Surf
 // Where each line enters and leaves the solid. A hole has the face at its far end, and metal the
 // one at its near end. This is the last place where depths are floats.
 pub inline fn Solid.cross(self, xs: [F64; lanes], y: F64, is_hole: Bool) -> SpanRow {
+  claim result.is_valid()
+
   var near = [F64(-horizon); lanes], far = [F64(horizon); lanes], faces = [Face(0); lanes]
   if @curve is some(Curve { round, face }) {
     faces = [face + u32(Int(is_hole)); lanes]
@@ -97,6 +101,15 @@ pub inline fn Solid.cross(self, xs: [F64; lanes], y: F64, is_hole: Bool) -> Span
   to_spans(near, far, faces)
 }
 
+// What `cross_rows` finds for one row.
+pub spec fn Solid.crossing(self, xs: [F64; lanes], y: F64, is_hole: Bool) -> SpanRow {
+  if @upright() is some(upright) {
+    upright.cross(upright.half_chords(xs), xs, y, is_hole)
+  } else {
+    @cross(xs, y, is_hole)
+  }
+}
+
 // Passes `visit` the number of each row, and what `cross` gives for it.
 pub inline fn Solid.cross_rows(
   self,
@@ -105,42 +118,53 @@ pub inline fn Solid.cross_rows(
   is_hole: Bool,
   visit: fn(Int, SpanRow),
 ) {
-  if @curve is some(curve)
-      and curve.round.is_upright()
-      and @entries is [entry]
-      and @exits is [exit] {
-    cross_upright(curve, entry, exit, xs, ys, is_hole, visit)
+  if @upright() is some(upright) {
+    halves = upright.half_chords(xs)
+    for row, y in ys { visit(row, upright.cross(halves, xs, y, is_hole)) }
   } else {
     for row, y in ys { visit(row, @cross(xs, y, is_hole)) }
   }
 }
 
 // The rows of an upright cylinder share their square roots.
-inline fn cross_upright(
-  curve: Curve,
-  entry: Wall,
-  exit: Wall,
-  xs: [F64; lanes],
-  ys: [F64],
-  is_hole: Bool,
-  visit: fn(Int, SpanRow),
-) {
-  (side, end) = if is_hole { (curve.face + 1, exit.face) } else { (curve.face, entry.face) }
-  var halves = [0.0; lanes]
-  for k in 0..lanes { halves[k] = curve.round.half_chord(xs[k], 0.0) }
-  for row, y in ys {
-    var near = [0.0; lanes], far = [0.0; lanes], faces = [side; lanes]
-    for k in 0..lanes {
-      middle = curve.round.middle.at(xs[k], y)
-      (front, back) = (middle - halves[k], middle + halves[k])
-      (first, last) = (entry.depth.at(xs[k], y), exit.depth.at(xs[k], y))
-      near[k] = if first > front { first } else { front }
-      far[k] = if last < back { last } else { back }
-      faces[k] = if (if is_hole { last < back } else { first > front }) { end } else { side }
-    }
+data Upright { curve: Curve, entry: Wall, exit: Wall }
 
-    visit(row, to_spans(near, far, faces))
+inline fn Solid.upright(self) -> Upright? {
+  curve = try @curve
+  if curve.round.is_upright() and @entries is [entry] and @exits is [exit] {
+    Upright { curve, entry, exit }
+  } else {
+    none
   }
+}
+
+inline fn Upright.half_chords(self, xs: [F64; lanes]) -> [F64; lanes] {
+  var halves = [0.0; lanes]
+  for k in 0..lanes { halves[k] = @curve.round.half_chord(xs[k], 0.0) }
+  halves
+}
+
+inline fn Upright.cross(
+  self,
+  halves: [F64; lanes],
+  xs: [F64; lanes],
+  y: F64,
+  is_hole: Bool,
+) -> SpanRow {
+  claim result.is_valid()
+
+  (side, end) = if is_hole { (@curve.face + 1, @exit.face) } else { (@curve.face, @entry.face) }
+  var near = [0.0; lanes], far = [0.0; lanes], faces = [side; lanes]
+  for k in 0..lanes {
+    middle = @curve.round.middle.at(xs[k], y)
+    (front, back) = (middle - halves[k], middle + halves[k])
+    (first, last) = (@entry.depth.at(xs[k], y), @exit.depth.at(xs[k], y))
+    near[k] = if first > front { first } else { front }
+    far[k] = if last < back { last } else { back }
+    faces[k] = if (if is_hole { last < back } else { first > front }) { end } else { side }
+  }
+
+  to_spans(near, far, faces)
 }
 
 inline fn to_spans(near: [F64; lanes], far: [F64; lanes], faces: Faces) -> SpanRow {

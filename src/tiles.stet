@@ -103,6 +103,10 @@ fn Band.clear(edit self, top: Int, strip_count: Int) {
 // The solid of an item that's in one of the band's tiles.
 pub inline fn Band.solid(self, item: u32) -> read Solid { @solids[@solid_numbers[item] - 1] }
 
+pub spec fn Band.placed(self, item: u32) -> Solid {
+  @solids.get((@solid_numbers.get(item) else 0) - 1) else Solid {}
+}
+
 inline fn Band.place(edit self, stage: Stage, item: u32) {
   if @solid_numbers[item] != 0 { return }
   @solids.push(Solid.of_shape(stage.shape(stage.items[item]), stage.camera, edit @surfaces))
