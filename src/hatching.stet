@@ -1,6 +1,7 @@
 // Chooses each part's hatching, so that parts which touch never look like one piece.
 import ./camera { Side }
 import ./scene { Part, Shape, Triple }
+import ./space { Exact3, exact, is_in_part, is_inside, spot }
 
 // Any two numbers give different patterns, so there are enough for any number of neighbors.
 pub type Hatch = Size
@@ -78,7 +79,34 @@ fn Bounds.meets(self, other: Bounds) -> Bool {
   }
 }
 
+spec fn Bounds.holds(self, p: Exact3) -> Bool {
+  (low, high) = (spot(@low), spot(@high))
+  low.x < p.x < high.x and low.y < p.y < high.y and low.z < p.z < high.z
+}
+
+spec fn Bounds.holds_part(self, part: Part) -> Bool {
+  every p: Exact3 {
+    if is_in_part(p, part) { @holds(p) }
+  }
+}
+
 fn shape_bounds(shape: Shape) -> Bounds {
+  claim every p: Exact3 {
+    if is_inside(p, shape) { result.holds(p) }
+  } by {
+    if shape is :cylinder(start, end, diameter) {
+      space.stays_within_radius(
+        p.minus(spot(start)),
+        exact(end).minus(exact(start)),
+        space.radius(diameter),
+      )
+    }
+
+    if shape is :sphere(center, diameter) {
+      space.stays_within_radius(p.minus(spot(center)), exact([0, 0, 0]), space.radius(diameter))
+    }
+  }
+
   match shape {
     :block(low, high) => Bounds { low, high }
     :cylinder(start, end, diameter) => around(start, end, diameter.ceil_div(2))
@@ -88,6 +116,11 @@ fn shape_bounds(shape: Shape) -> Bounds {
 
 // Holds everything that's within `radius` of the line from `a` to `b`.
 fn around(a: Triple, b: Triple, radius: Int) -> Bounds {
+  claim every axis in 0..3 {
+    result.low[axis] == min(a[axis], b[axis]) - radius
+      and result.high[axis] == max(a[axis], b[axis]) + radius
+  }
+
   var bounds = Bounds { low: a, high: b }
   for axis in 0..3 {
     bounds.low[axis] = min(a[axis], b[axis]) - radius
@@ -99,8 +132,16 @@ fn around(a: Triple, b: Triple, radius: Int) -> Bounds {
 
 // Holes can only make a part smaller, so they're left out.
 fn part_bounds(part: Part) -> Bounds {
+  claim result.holds_part(part)
+
   var all = Bounds { low: [Int.max_value(); 3], high: [Int.min_value(); 3] }
-  for step in part.steps {
+  for at, step in part.steps {
+    invariant every i in 0..at {
+      every p: Exact3 {
+        if part.steps[i].operation is :add and is_inside(p, part.steps[i].shape) { all.holds(p) }
+      }
+    }
+
     if step.operation is :subtract { continue }
     Bounds { low, high } = shape_bounds(step.shape)
     for axis in 0..3 {
@@ -124,7 +165,33 @@ pub fn choose(parts: [Part]) -> List<Hatch> {
     }
   }
 
-  tell_apart(parts.map(part => part_bounds(part)))
+  claim every later in 0..parts.size {
+    every earlier in 0..later {
+      if space.do_touch(parts[later], parts[earlier]) { result[later] != result[earlier] }
+    }
+  }
+
+  bounds = parts.map(part => part_bounds(part))
+  prove every later in 0..parts.size {
+    every earlier in 0..later {
+      if space.do_touch(parts[later], parts[earlier]) {
+        share_a_point(bounds[later], bounds[earlier])
+      }
+    }
+  } by {
+    bounds_meet(parts[later], parts[earlier], bounds[later], bounds[earlier])
+  }
+
+  tell_apart(bounds)
+}
+
+proof fn bounds_meet(a: Part, b: Part, ours: Bounds, theirs: Bounds) {
+  require space.do_touch(a, b), ours.holds_part(a), theirs.holds_part(b)
+  claim share_a_point(ours, theirs)
+
+  (x, y) = (max(ours.low[0], theirs.low[0]), max(ours.low[1], theirs.low[1]))
+  z = max(ours.low[2], theirs.low[2])
+  prove ours.has(x, y, z) and theirs.has(x, y, z)
 }
 
 fn tell_apart(bounds: [Bounds]) -> List<Hatch> {
