@@ -3,13 +3,15 @@
 // Two added shapes can't overlap if they're apart, or if all that they share is drilled out of one
 // of them later. That clears the usual fits, so hidden metal is only traced around the rest. A pair
 // that's suspected wrongly only costs time.
-import ./scene { Extent, Part, Shape, Step, Triple, Vector, offset, vector }
+import ./measure { Core, Reach, reach }
+import ./scene { Diameter, Part, Point, Shape, Step, Triple, offset }
+import ./space { Exact3, exact, is_inside, is_outside, leaves }
 import ./surfaces { lowest_terms }
 
 // Added shapes of different parts, numbered through all the scene's steps. The first is the lower.
 pub data Suspect { first: u32, second: u32 }
 
-data Metal { number: u32, part: Int, step: Int, box: [Extent; 3] }
+data Metal { number: u32, part: Int, step: Int, box: [Reach; 3] }
 
 const axes: [Triple; 3] = [[1, 0, 0], [0, 1, 0], [0, 0, 1]]
 
@@ -18,31 +20,143 @@ const boxes_per_step = 256
 const holes_per_step = 64
 const suspects_per_step = 4
 
+// A step's number among all the scene's.
+spec fn number_of(parts: [Part], part: Int, step: Int) -> Int {
+  parts[..part.clamp(0, parts.size)].sum(earlier => earlier.steps.size) + step
+}
+
+spec fn has_pair(found: [Suspect], a: Int, b: Int) -> Bool {
+  any suspect in found { suspect.first == min(a, b) and suspect.second == max(a, b) }
+}
+
 // Returns none if the scene is so crowded that it's quicker to suspect everything.
 pub fn suspects(parts: [Part]) -> List<Suspect>? {
+  // If steps of two parts both leave metal at some point, they're suspected.
+  claim if result is some(found) {
+    every b in 0..parts.size {
+      every a in 0..b {
+        every i in 0..parts[a].steps.size {
+          every j in 0..parts[b].steps.size {
+            every p: Exact3 {
+              if leaves(parts[a].steps, i, p) and leaves(parts[b].steps, j, p) {
+                has_pair(found, number_of(parts, a, i), number_of(parts, b, j))
+              }
+            }
+          }
+        }
+      }
+    }
+  }
+
+  sweep(parts, sorted_metals(parts))
+}
+
+spec fn Metal.has(self, parts: [Part], p: Exact3) -> Bool {
+  0 <= @part < parts.size and leaves(parts[@part].steps, @step, p)
+}
+
+spec fn is_in_box(p: Exact3, box: [Reach; 3]) -> Bool {
+  box[0].has(p, [1, 0, 0]) and box[1].has(p, [0, 1, 0]) and box[2].has(p, [0, 0, 1])
+}
+
+spec fn Metal.is_right(self, parts: [Part]) -> Bool {
+  @number == number_of(parts, @part, @step) and every p: Exact3 {
+    if @has(parts, p) { is_in_box(p, @box) }
+  }
+}
+
+// Whether they include each added shape among some of a part's first steps.
+spec fn has_steps(metals: [Metal], part: Int, steps: [Step], count: Int) -> Bool {
+  every step in 0..min(count, steps.size) {
+    steps[step].operation is :subtract
+      or any metal in metals { metal.part == part and metal.step == step }
+  }
+}
+
+fn sorted_metals(parts: [Part]) -> List<Metal> {
+  claim every metal in result { metal.is_right(parts) }
+  claim every a in 0..parts.size { has_steps(result, a, parts[a].steps, parts[a].steps.size) }
+  claim is_sorted(result)
+
   var metals = List<Metal>(), count = 0
   for index, part in parts {
+    invariant count == number_of(parts, index, 0)
+    invariant every metal in metals { metal.is_right(parts) }
+    invariant every a in 0..index { has_steps(metals, a, parts[a].steps, parts[a].steps.size) }
+
     for step, Step { operation, shape } in part.steps {
+      invariant every metal in metals { metal.is_right(parts) }
+      invariant every a in 0..index { has_steps(metals, a, parts[a].steps, parts[a].steps.size) }
+      invariant has_steps(metals, index, part.steps, step)
+
       if operation is :subtract { continue }
-      metals.push(Metal { number: u32(count + step), part: index, step, box: box_of(shape) })
+      metal = Metal { number: u32(count + step), part: index, step, box: box_of(shape) }
+      prove metal.is_right(parts)
+      metals.push(metal)
     }
 
     count += part.steps.size
   }
 
-  metals.sort_by(metal => metal.box[0].low)
+  metals.sort_by_int(metal => metal.box[0].low)
+  metals
+}
+
+fn box_of(shape: Shape) -> [Reach; 3] {
+  claim every p: Exact3 {
+    if is_inside(p, shape) { is_in_box(p, result) }
+  }
+
+  [reach(shape, axes[0]), reach(shape, axes[1]), reach(shape, axes[2])]
+}
+
+spec fn is_sorted(metals: [Metal]) -> Bool {
+  every j in 0..metals.size {
+    every i in 0..j { metals[i].box[0].low <= metals[j].box[0].low }
+  }
+}
+
+spec fn is_settled(a: Metal, b: Metal, parts: [Part], found: [Suspect]) -> Bool {
+  a.part == b.part or has_pair(found, a.number, b.number) or are_apart(a, b, parts)
+}
+
+spec fn are_apart(a: Metal, b: Metal, parts: [Part]) -> Bool {
+  every p: Exact3 { not (a.has(parts, p) and b.has(parts, p)) }
+}
+
+fn sweep(parts: [Part], metals: [Metal]) -> List<Suspect>? {
+  proved require is_sorted(metals), every metal in metals { metal.is_right(parts) }
+  claim if result is some(found) {
+    every j in 0..metals.size {
+      every i in 0..j { is_settled(metals[i], metals[j], parts, found) }
+    }
+  }
+
+  count = parts.sum(part => part.steps.size)
   var found = List<Suspect>()
   var boxes_left = boxes_per_step * count
   var holes_left = holes_per_step * count
-  for i, a in metals {
-    for b in metals[i + 1..] {
-      if b.box[0].low >= a.box[0].high { break }
+  for at, a in metals {
+    invariant every i in 0..at {
+      every j in i + 1..metals.size { is_settled(metals[i], metals[j], parts, found) }
+    }
+
+    for next in at + 1..metals.size {
+      invariant every i in 0..at {
+        every j in i + 1..metals.size { is_settled(metals[i], metals[j], parts, found) }
+      }
+
+      invariant every j in at + 1..next { is_settled(a, metals[j], parts, found) }
+
+      b = metals[next]
+      if b.box[0].low >= a.box[0].high {
+        prove every j in next..metals.size { are_apart(a, metals[j], parts) }
+        break
+      }
+
       boxes_left -= 1
       if boxes_left < 0 or found.size > suspects_per_step * count { return none }
-      if a.part == b.part or any k in 1..3 { is_empty(common(a.box[k], b.box[k])) } { continue }
-
-      (ours, theirs) = (parts[a.part].steps[a.step..], parts[b.part].steps[b.step..])
-      if not is_clear(ours, theirs, edit holes_left) {
+      if a.part != b.part and not is_clear(a, b, parts, edit holes_left) {
         found.push(Suspect { first: min(a.number, b.number), second: max(a.number, b.number) })
       }
     }
@@ -51,114 +165,161 @@ pub fn suspects(parts: [Part]) -> List<Suspect>? {
   found
 }
 
-// Each list has an added shape, and then the later steps of its part.
-fn is_clear(ours: [Step], theirs: [Step], edit holes_left: Int) -> Bool {
-  pair = Pair { a: ours[0].shape, b: theirs[0].shape }
-  for shape in [pair.a, pair.b] {
-    if shape is :cylinder(start, end, _) and is_empty(pair.reach(offset(start, end))) {
-      return true
-    }
+inline fn is_clear(a: Metal, b: Metal, parts: [Part], edit holes_left: Int) -> Bool {
+  proved require a.is_right(parts), b.is_right(parts)
+  claim if result { are_apart(a, b, parts) }
+
+  if a.box[1].common(b.box[1]).is_empty() or a.box[2].common(b.box[2]).is_empty() { return true }
+  pair = Pair { ours: parts[a.part].steps[a.step..], theirs: parts[b.part].steps[b.step..] }
+  prove every p: Exact3 {
+    if a.has(parts, p) and b.has(parts, p) { pair.has(p) }
   }
 
+  pair.is_end_to_end(pair.ours[0].shape)
+    or pair.is_end_to_end(pair.theirs[0].shape)
+    or pair.is_drilled_out(edit holes_left)
+}
+
+// Stands for the metal that two shapes share. Each list has an added shape, and then the later
+// steps of its part.
+data Pair { ours: [Step], theirs: [Step] }
+
+spec fn Pair.has(self, p: Exact3) -> Bool { leaves(@ours, 0, p) and leaves(@theirs, 0, p) }
+
+spec fn Pair.is_empty(self) -> Bool {
+  every p: Exact3 { not @has(p) }
+}
+
+spec fn Pair.avoids(self, hole: Shape) -> Bool {
+  every p: Exact3 {
+    if @has(p) { is_outside(p, hole) }
+  }
+}
+
+// Whether one shape stops before the other starts, along a cylinder's axis.
+fn Pair.is_end_to_end(self, shape: Shape) -> Bool {
+  claim if result { @is_empty() }
+
+  :cylinder(start, end, _) = shape else return false
+  start != end and @reach(offset(start, end)).is_empty()
+}
+
+// A hole that's wide enough for a pair, though it may take several to be long enough.
+data Bore { axis: Triple, length: Reach }
+
+spec fn Pair.misses(self, bore: Bore) -> Bool {
+  every p: Exact3 {
+    if @has(p) { not bore.length.touches(p, bore.axis) }
+  }
+}
+
+fn Pair.is_drilled_out(self, edit holes_left: Int) -> Bool {
+  claim if result { @is_empty() }
+
   var bores = List<Bore>()
-  for steps in [ours[1..], theirs[1..]] {
-    for step in steps {
-      holes_left -= 1 + bores.size
-      if holes_left < 0 { return false }
-      if step.operation is :subtract and pair.is_drilled_out(step.shape, edit bores) { return true }
-    }
+  @is_drilled_by(@ours, edit bores, edit holes_left)
+    or @is_drilled_by(@theirs, edit bores, edit holes_left)
+}
+
+// `bores` has the earlier holes that may help, in order of where they begin.
+fn Pair.is_drilled_by(self, steps: [Step], edit bores: List<Bore>, edit holes_left: Int) -> Bool {
+  proved require every p: Exact3 {
+    if @has(p) { leaves(steps, 0, p) }
+  }
+
+  proved require every bore in bores { @misses(bore) }
+  claim every bore in bores { @misses(bore) }
+  claim if result { @is_empty() }
+
+  for at in 1..steps.size {
+    invariant every bore in bores { @misses(bore) }
+
+    holes_left -= 1 + bores.size
+    if holes_left < 0 { return false }
+    if steps[at].operation is :subtract and @is_in_hole(steps[at].shape, edit bores) { return true }
   }
 
   false
 }
 
-// Stands for the space that two shapes share.
-data Pair { a: Shape, b: Shape }
+fn Pair.is_in_hole(self, hole: Shape, edit bores: List<Bore>) -> Bool {
+  proved require @avoids(hole), every bore in bores { @misses(bore) }
+  claim every bore in bores { @misses(bore) }
+  claim if result { @is_empty() }
 
-// A hole that's wide enough for a pair, though it may take several to be long enough.
-data Bore { axis: Triple, extent: Extent }
-
-// `bores` has the earlier holes that may help, in order of where they begin.
-fn Pair.is_drilled_out(self, hole: Shape, edit bores: List<Bore>) -> Bool {
   match hole {
-    :block(_, _) => axes.all(axis => {
-      (inner, outer) = (@reach(axis), reach(hole, axis))
-      outer.low <= inner.low and inner.high <= outer.high
-    })
-    :sphere(center, diameter) => @is_within(diameter, point => (point - vector(center)).length())
+    :block(low, high) => @is_between(low, high, axes[0])
+      and @is_between(low, high, axes[1])
+      and @is_between(low, high, axes[2])
+    :sphere(center, diameter) => @is_within(Core { through: center, axis: none }, diameter)
     :cylinder(start, end, diameter) => {
-      along = vector(offset(start, end))
-      if not @is_within(
-        diameter,
-        point => (point - vector(start)).cross(along).length() / along.length(),
-      ) {
-        return false
-      }
-
-      axis = lowest_terms(offset(start, end))
-      extent = reach(hole, axis)
-      bores.insert(bores.partition_point(bore => bore.extent.low < extent.low), Bore {
-        axis,
-        extent,
-      })
-
-      var left = @reach(axis)
-      for bore in bores {
-        if bore.axis == axis and bore.extent.low <= left.low {
-          left.low = max(left.low, bore.extent.high)
-        }
-      }
-
-      is_empty(left)
+      bore = @bore(start, end, diameter) else return false
+      bores.insert(bores.partition_point(other => other.length.low < bore.length.low), bore)
+      @is_in_bores(bores, bore.axis)
     }
   }
 }
 
-fn Pair.reach(self, direction: Triple) -> Extent {
-  common(reach(@a, direction), reach(@b, direction))
-}
-
-fn Pair.is_within(self, diameter: Int, distance: fn(Vector) -> F64) -> Bool {
-  is_within(@a, diameter, distance) or is_within(@b, diameter, distance)
-}
-
-// Whether all of a shape is within half a diameter of the point or the line that `distance` is
-// from.
-fn is_within(shape: Shape, diameter: Int, distance: fn(Vector) -> F64) -> Bool {
-  match shape {
-    :block(low, high) => every corner in 0..8 {
-      2.0 * distance(corner_of(low, high, corner)) <= F64(diameter)
+fn Pair.is_between(self, low: Point, high: Point, axis: Triple) -> Bool {
+  spec n = exact(axis)
+  proved require n.square() > 0
+  claim every p: Exact3 {
+    if result and @has(p) {
+      space.spot(low).dot(n) <= p.dot(n) <= space.spot(high).dot(n)
     }
-    :cylinder(start, end, own) => own <= diameter
-      and 2.0 * max(distance(vector(start)), distance(vector(end))) <= F64(diameter - own)
-    :sphere(center, own) =>
-      own <= diameter and 2.0 * distance(vector(center)) <= F64(diameter - own)
-  }
-}
-
-fn corner_of(low: Triple, high: Triple, number: Int) -> Vector {
-  var corner = low
-  for axis in 0..3 {
-    if (number >> axis) & 1 == 1 { corner[axis] = high[axis] }
   }
 
-  vector(corner)
+  inner = @reach(axis)
+  2 * measure.dot(low, axis) <= inner.low and inner.high <= 2 * measure.dot(high, axis)
 }
 
-// The extent times the direction's length. It's exact for a face that's square to the direction.
-fn reach(shape: Shape, direction: Triple) -> Extent {
-  along = vector(direction)
-  :sphere(center, diameter) = shape else return shape.extent(along)
-  (middle, radius) = (vector(center).dot(along), F64(diameter) / 2.0 * along.length())
-  Extent { low: middle - radius, high: middle + radius }
+fn Pair.bore(self, start: Point, end: Point, diameter: Diameter) -> Bore? {
+  proved require @avoids(:cylinder(start, end, diameter))
+  claim if result is some(bore) { @misses(bore) and exact(bore.axis).square() > 0 }
+
+  if not @is_within(Core { through: start, axis: offset(start, end) }, diameter) { return none }
+  axis = lowest_terms(offset(start, end))
+  length = measure.between(start, end, axis)
+  prove every p: Exact3 {
+    if @has(p) { not length.touches(p, axis) }
+  } by {
+    measure.is_in_bore(p, start, end, diameter, axis, length)
+  }
+
+  Bore { axis, length }
 }
 
-fn box_of(shape: Shape) -> [Extent; 3] {
-  [reach(shape, axes[0]), reach(shape, axes[1]), reach(shape, axes[2])]
+fn Pair.is_in_bores(self, bores: [Bore], axis: Triple) -> Bool {
+  proved require exact(axis).square() > 0, every bore in bores { @misses(bore) }
+  claim if result { @is_empty() }
+
+  var left = @reach(axis)
+  for bore in bores {
+    invariant every p: Exact3 {
+      if @has(p) { left.has(p, axis) }
+    }
+
+    if bore.axis == axis and bore.length.low <= left.low {
+      left.low = max(left.low, bore.length.high)
+    }
+  }
+
+  left.is_empty()
 }
 
-fn common(a: Extent, b: Extent) -> Extent {
-  Extent { low: max(a.low, b.low), high: min(a.high, b.high) }
+fn Pair.reach(self, direction: Triple) -> Reach {
+  proved require exact(direction).square() > 0
+  claim every p: Exact3 {
+    if @has(p) { result.has(p, direction) }
+  }
+
+  reach(@ours[0].shape, direction).common(reach(@theirs[0].shape, direction))
 }
 
-fn is_empty(extent: Extent) -> Bool { extent.low >= extent.high }
+fn Pair.is_within(self, core: Core, diameter: Diameter) -> Bool {
+  claim every p: Exact3 {
+    if result and @has(p) { core.reaches(p, diameter) }
+  }
+
+  core.surrounds(@ours[0].shape, diameter) or core.surrounds(@theirs[0].shape, diameter)
+}

@@ -2,6 +2,7 @@ import random
 import ./camera { Camera }
 import ./reference/picture
 import ./samples
+import ./scene { Scene }
 import ./scene_file
 
 const valve: [u8] = embed "../examples/valve.scene"
@@ -33,7 +34,26 @@ test is_pin_suspected {
 test "parts that overlap are always suspected" (seed: u64) {
   set_time_limit(120s)
   var rng = random.new(seed)
-  scene = samples.assembly(edit rng)
+  check_suspects(samples.assembly(edit rng), edit rng)
+  check_suspects(samples.far_flung(edit rng), edit rng)
+}
+
+test "the largest slanted fit is cleared, unless it's a micrometre too thick or too long" {
+  axis = "-10000,-10000,-10000 10000,9999.999,9999.998"
+  sleeve = "part sleeve brass\nadd cylinder 10000,-10000,10000 -10000,10000,-9999 diameter 10000\n"
+  cap = "add sphere 9999,9999,9999 diameter 9\n"
+  drilled =
+    "{sleeve}{cap}subtract cylinder {axis} diameter 9999.999\npart core steel\nadd cylinder "
+  for (core, expected) in [
+    ("{axis} diameter 9999.999", false),
+    ("{axis} diameter 10000", true),
+    ("-10000,-10000,-10000 10000,10000,9999.998 diameter 1", true),
+  ] {
+    expect (suspects(scene_file.parse(drilled + core).parts) != List<Suspect>()) == expected
+  }
+}
+
+fn check_suspects(scene: Scene, edit rng: random.Rng) {
   found = suspects(scene.parts) else return
   var owners = List<u32>()
   for index, part in scene.parts { owners.grow_by(part.steps.size, u32(index)) }

@@ -5,6 +5,7 @@
 // depths, and telling a fit from an overlap needs no tolerance.
 import ./camera { Camera, ticks_per_micrometre }
 import ./scene { Diameter, Point, Triple, Vector, vector }
+import ./space { exact }
 import ./spans { Face }
 
 // A direction is in lowest terms, and its first number that isn't 0 is positive.
@@ -26,9 +27,25 @@ pub fn tube(p: Point, direction: Triple, diameter: Diameter) -> Surface {
 }
 
 pub fn lowest_terms(v: Triple) -> Triple {
+  claim exact(result).cross(exact(v)) == exact([0, 0, 0])
+  claim exact(result).square() > 0, exact(v).square() > 0
+
   leading = v.first_where(n => n != 0) else panic("a direction can't be zero")
   divisor = v[0].gcd(v[1]).gcd(v[2]) * leading.sign()
-  [v[0] / divisor, v[1] / divisor, v[2] / divisor]
+  proof {
+    divides_evenly(v[0], v[0].gcd(v[1]), divisor)
+    divides_evenly(v[1], v[0].gcd(v[1]), divisor)
+  }
+
+  least = [v[0] / divisor, v[1] / divisor, v[2] / divisor]
+  prove exact(v) == exact(least).times(divisor)
+  proof space.multiple_is_parallel(exact(least), divisor)
+  least
+}
+
+proof fn divides_evenly(n: Int, factor: Int, divisor: Int) {
+  require divisor != 0, factor % divisor == 0, n == 0 or (factor > 0 and n % factor == 0)
+  claim n == divisor * (n / divisor)
 }
 
 // A number that changes evenly across view space.

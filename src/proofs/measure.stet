@@ -1,0 +1,56 @@
+part of measure
+
+proof fn stays_between(low: Int, at: Int, high: Int, n: Int) {
+  require fineness * low < at < fineness * high
+  claim if n == 0 {
+    at * n == 0 and low * n == 0 and high * n == 0
+  } else {
+    fineness * min(low * n, high * n) < at * n < fineness * max(low * n, high * n)
+  }
+}
+
+proof fn rim_is_enough(
+  p: Exact3,
+  start: Point,
+  end: Point,
+  diameter: Diameter,
+  direction: Triple,
+  rim: Int,
+  found: Reach,
+) {
+  spec n = exact(direction)
+  spec axis = exact(end).minus(exact(start))
+
+  require is_inside(p, :cylinder(start, end, diameter)), n.square() > 0, rim >= 0
+  require diameter * diameter * n.cross(axis).square() <= rim * rim * axis.square()
+  require found.runs_between(start, end, direction, rim)
+
+  claim found.has(p, direction)
+
+  space.rod_reach(p.minus(spot(start)), axis, radius(diameter), n, radius(rim))
+  prove p.minus(spot(start)).dot(n) == p.dot(n) - fineness * exact(start).dot(n)
+  prove axis.dot(n) == exact(end).dot(n) - exact(start).dot(n)
+}
+
+// A point that's near a cylinder's axis and between its ends isn't outside it.
+pub proof fn is_in_bore(
+  p: Exact3,
+  start: Point,
+  end: Point,
+  diameter: Diameter,
+  direction: Triple,
+  length: Reach,
+) {
+  spec n = exact(direction)
+  spec axis = exact(end).minus(exact(start))
+
+  require n.cross(axis) == exact([0, 0, 0]), n.square() > 0, axis.square() > 0
+  require Gauge { axis }.is_near(p.minus(spot(start)), radius(diameter))
+  require length.runs_between(start, end, direction, 0), length.touches(p, direction)
+
+  claim not space.is_outside(p, :cylinder(start, end, diameter))
+
+  prove p.minus(spot(start)).dot(n) == p.dot(n) - fineness * exact(start).dot(n)
+  prove axis.dot(n) == exact(end).dot(n) - exact(start).dot(n)
+  space.between_ends(p.minus(spot(start)), axis, n)
+}
