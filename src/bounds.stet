@@ -3,7 +3,7 @@
 // A bound is given at the rectangle's corners, and runs evenly between them. So it follows a
 // slanted face closely, and tells the two sides of a thin wall apart.
 import ./solids { Curve, Solid, Wall }
-import ./spans { Depth, Face }
+import ./spans { Depth, Face, horizon }
 import ./surfaces { Ramp }
 
 // A number at each corner.
@@ -18,7 +18,13 @@ inline fn sheet(at: fn(Int) -> F64) -> Sheet {
   all
 }
 
+spec fn precedes(a: Sheet, b: Sheet) -> Bool {
+  a[0] < b[0] and a[1] < b[1] and a[2] < b[2] and a[3] < b[3]
+}
+
 pub inline fn is_before(a: Sheet, b: Sheet) -> Bool {
+  claim result == precedes(a, b)
+
   var bits: u64 = 0
   for k in 0..4 {
     bits |= if a[k] < b[k] { u64(1) << k } else { 0 }
@@ -41,9 +47,21 @@ pub inline fn nearest(a: Sheet, b: Sheet) -> Sheet { sheet(k => lesser(a[k], b[k
 
 pub inline fn furthest(a: Sheet, b: Sheet) -> Sheet { sheet(k => greater(a[k], b[k])) }
 
-pub inline fn least(a: Sheet) -> F64 { lesser(lesser(a[0], a[1]), lesser(a[2], a[3])) }
+inline fn least(a: Sheet) -> F64 {
+  claim if has_numbers(a) {
+    every k in 0..4 { result <= a[k] }
+  }
 
-pub inline fn most(a: Sheet) -> F64 { greater(greater(a[0], a[1]), greater(a[2], a[3])) }
+  lesser(lesser(a[0], a[1]), lesser(a[2], a[3]))
+}
+
+inline fn most(a: Sheet) -> F64 {
+  claim if has_numbers(a) {
+    every k in 0..4 { result >= a[k] }
+  }
+
+  greater(greater(a[0], a[1]), greater(a[2], a[3]))
+}
 
 // One end of a solid. On every line, its depth in whole ticks is between `low` and `high`. Unless
 // `face` is `several`, it's exactly that face's depth.
@@ -53,10 +71,78 @@ pub const several: Face = u32.max_value()
 
 // Whether it's sure to be at or before the other on every line.
 pub inline fn End.is_by(self, other: End) -> Bool {
+  claim every spot: Spot {
+    not (result and spot.is_short_of(self) and spot.is_past(other))
+  }
+
   is_before(@high, other.low) | ((@face == other.face) & (@face != several))
 }
 
 pub data Bounds { near: End, far: End }
+
+// For claims, a depth on any one line in the rectangle. It lists some sheets that the line has
+// crossed by that depth, some that are still a tick or more ahead, and all the faces that it has
+// crossed. Sheets run evenly between their corners, so every real point meets the condition.
+pub spec data Spot { depth: Depth, crossed: List<Sheet>, ahead: List<Sheet>, faces: List<Face> }
+  where -horizon <= depth < horizon
+
+pub spec fn Spot.is_possible(self) -> Bool {
+  (every a in @crossed { is_somewhere_by(a, @depth) })
+    and (every b in @ahead { is_somewhere_from(b, Depth(@depth + 1)) })
+    and every a in @crossed {
+      every b in @ahead { not precedes(b, a) }
+    }
+}
+
+spec fn has_numbers(a: Sheet) -> Bool {
+  every k in 0..4 { not a[k].is_nan() }
+}
+
+spec fn is_somewhere_by(a: Sheet, depth: Depth) -> Bool {
+  has_numbers(a) and any k in 0..4 { a[k] <= F64(depth) }
+}
+
+spec fn is_somewhere_from(a: Sheet, depth: Depth) -> Bool {
+  has_numbers(a) and any k in 0..4 { a[k] >= F64(depth) }
+}
+
+// Whether an end's bounds allow it to be at or in front of the spot.
+pub spec fn Spot.is_past(self, end: End) -> Bool {
+  @is_possible()
+    and (any a in @crossed { identical(a, end.low) })
+    and (end.face == several or @faces.has(end.face))
+}
+
+// Whether they allow it to be behind the spot.
+pub spec fn Spot.is_short_of(self, end: End) -> Bool {
+  @is_possible()
+    and (any b in @ahead { identical(b, end.high) })
+    and (end.face == several or not @faces.has(end.face))
+}
+
+pub spec fn Bounds.may_hold(self, spot: Spot) -> Bool {
+  spot.is_past(@near) and spot.is_short_of(@far)
+}
+
+pub spec fn Bounds.may_miss(self, spot: Spot) -> Bool {
+  spot.is_short_of(@near) or spot.is_past(@far)
+}
+
+pub inline fn End.first_tick(self) -> Depth {
+  claim every spot: Spot {
+    if spot.is_past(self) { result <= spot.depth }
+  }
+
+  Depth(least(@low).to_int_clamped(-horizon, horizon))
+}
+
+pub inline fn End.last_tick(self) -> Depth {
+  claim every spot: Spot {
+    if spot.is_short_of(self) { spot.depth < result }
+  }
+
+  Depth(most(@high).to_int_clamped(-horizon, horizon))
+}
 
 const beyond = 1e30
 

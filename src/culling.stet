@@ -2,13 +2,16 @@
 //
 // The shapes that are kept give every pixel the same face as all of them would, and the same
 // overlaps. Whatever the bounds leave in doubt is kept, for the pixels' own lists to decide.
-import ./bounds { Bounds, End, Sheet, furthest, is_before, is_mostly_before, nearest }
+import ./bounds { Bounds, End, Sheet, Spot, furthest, is_before, is_mostly_before, nearest }
 import ./fits { Suspect }
 import ./sight { Label, PartIndex }
 import ./solids
 import ./spans { Depth, horizon }
 
 pub data Candidate { bounds: Bounds, item: u32, is_hole: Bool, is_kept: Bool = false }
+
+// A shape that's kept. Its part is watched if it may overlap another in the region.
+pub data Entry { item: u32, is_watched: Bool }
 
 // One part's candidates. It's watched if it may overlap another part in the region.
 data Group {
@@ -67,6 +70,20 @@ pub type Culler {
   pub readonly window: Window = no_depth,
   pub readonly needs_wedge: Bool = false,
 }
+  claim are_in_order(@candidates), are_end_to_end(@groups, @candidates.size)
+
+spec fn are_in_order(candidates: [Candidate]) -> Bool {
+  every j in 0..candidates.size {
+    every i in 0..j { candidates[i].item < candidates[j].item }
+  }
+}
+
+spec fn are_end_to_end(groups: [Group], count: Int) -> Bool {
+  count == (groups.last()?.end else 0) and every j in 0..groups.size {
+    groups[j].start < groups[j].end <= count
+      and every i in 0..j { groups[i].end <= groups[j].start }
+  }
+}
 
 pub fn Culler.new() -> Culler { Culler {} }
 
@@ -78,8 +95,12 @@ pub inline fn Culler.begin(edit self, wedge: Bounds?) {
   (@wedge, @limit, @window, @needs_wedge) = (wedge, [F64.infinity(); 4], no_depth, false)
 }
 
-// Shapes come in the scene's order.
 pub inline fn Culler.offer(edit self, part: PartIndex, candidate: Candidate) {
+  // Shapes come in the scene's order.
+  require @candidates.is_empty() or @candidates[@candidates.size - 1].item < candidate.item
+  claim identical(@candidates, old @candidates + [candidate])
+  claim @groups.last() is some(group) and group.part == part and group.end == @candidates.size
+
   if @groups.is_empty() or @groups[@groups.size - 1].part != part {
     @groups.push(Group { part, start: @candidates.size, end: @candidates.size })
   }
@@ -90,53 +111,237 @@ pub inline fn Culler.offer(edit self, part: PartIndex, candidate: Candidate) {
   @candidates.push(candidate)
 }
 
+spec fn may_miss_holes(spot: Spot, candidates: [Candidate], start: Int, end: Int) -> Bool {
+  every at in max(start, 0)..min(end, candidates.size) {
+    not candidates[at].is_hole or candidates[at].bounds.may_miss(spot)
+  }
+}
+
+// Whether the bounds allow one of a group's shapes to have metal at a spot, after its later holes.
+spec fn Group.may_leave(self, candidates: [Candidate], item: u32, spot: Spot) -> Bool {
+  any at in @start..min(@end, candidates.size) {
+    candidates[at].item == item
+      and candidates[at].bounds.may_hold(spot)
+      and may_miss_holes(spot, candidates, at + 1, @end)
+  }
+}
+
 // Whether a pair of shapes may overlap in this region. If so, their parts are watched, and the
 // window grows to hold it. `outer` is the window of the region around this one.
 pub simd fn Culler.watch(edit self, suspect: Suspect, outer: Window) -> Bool {
-  a = @find(suspect.first) else return false
-  b = @find(suspect.second) else return false
-  (our_end, their_end) = (@candidates[a].bounds.far, @candidates[b].bounds.far)
-  (ours, theirs) = (@group_of(a), @group_of(b))
-  steps = @groups[ours].end - a + @groups[theirs].end - b
-  var near = outer.near
-  for start in [a, b] {
-    var front = Front { end: @candidates[start].bounds.near, candidate: start, first_eraser: 0 }
-    for _ in 0..max_passes {
-      if our_end.is_by(front.end) | their_end.is_by(front.end) { return false }
-      if steps > max_suspect_steps { break }
-      moved = @pass_holes(edit front, a + 1, @groups[ours].end)
-      if not @pass_holes(edit front, b + 1, @groups[theirs].end) and not moved { break }
+  // No spot where both may have metal is overlooked.
+  claim every g in 0..@groups.size {
+    every h in 0..@groups.size {
+      every spot: Spot {
+        if outer.has(spot.depth)
+            and @groups[g].may_leave(@candidates, suspect.first, spot)
+            and @groups[h].may_leave(@candidates, suspect.second, spot) {
+          result and @window.has(spot.depth) and @groups[g].is_watched and @groups[h].is_watched
+        }
+      }
     }
-
-    near = max(near, solids.to_tick(bounds.least(front.end.low)))
   }
 
-  far = min(outer.far, solids.to_tick(min(bounds.most(our_end.high), bounds.most(their_end.high))))
-  if near >= far { return false }
-  @window = Window { near: min(@window.near, near), far: max(@window.far, far) }
+  // Nor is one that an earlier pair may share.
+  claim @window.near <= old @window.near, @window.far >= old @window.far
+  claim identical(@candidates, old @candidates), @groups.size == old @groups.size
+  claim every g, group in old @groups {
+    @groups[g] == group or @groups[g] == Group { ..group, is_watched: true }
+  }
+
+  a = @find(suspect.first) else return false
+  b = @find(suspect.second) else return false
+  (ours, theirs) = (@group_of(a), @group_of(b))
+  pair = Pair { a, b, our_end: @groups[ours].end, their_end: @groups[theirs].end }
+  prove every g in 0..@groups.size {
+    every h in 0..@groups.size {
+      every spot: Spot {
+        if @groups[g].may_leave(@candidates, suspect.first, spot)
+            and @groups[h].may_leave(@candidates, suspect.second, spot) {
+          g == ours and h == theirs and pair.may_share(@candidates, spot)
+        }
+      }
+    }
+  }
+
+  shared = pair.window(@candidates, outer) else return false
+  @window = Window { near: min(@window.near, shared.near), far: max(@window.far, shared.far) }
   @groups[ours].is_watched = true
   @groups[theirs].is_watched = true
   true
 }
 
+// Where two added shapes are among the candidates, and where their parts end.
+data Pair { a: Size, b: Size, our_end: Size, their_end: Size }
+
+spec fn Pair.may_share(self, candidates: [Candidate], spot: Spot) -> Bool {
+  @a < candidates.size
+    and @b < candidates.size
+    and candidates[@a].bounds.may_hold(spot)
+    and may_miss_holes(spot, candidates, @a + 1, @our_end)
+    and candidates[@b].bounds.may_hold(spot)
+    and may_miss_holes(spot, candidates, @b + 1, @their_end)
+}
+
+inline fn Pair.window(self, candidates: [Candidate], outer: Window) -> Window? {
+  claim every spot: Spot {
+    if @may_share(candidates, spot) and outer.has(spot.depth) {
+      result is some(shared) and shared.has(spot.depth)
+    }
+  }
+
+  near = max(outer.near, max(try @first_tick(candidates, @a), try @first_tick(candidates, @b)))
+  far = min(
+    outer.far,
+    min(candidates[@a].bounds.far.last_tick(), candidates[@b].bounds.far.last_tick()),
+  )
+  if near < far { Window { near, far } } else { none }
+}
+
+// Follows both parts' holes from where one of the shapes begins. Returns none if they lead past
+// the end of either shape.
+inline fn Pair.first_tick(self, candidates: [Candidate], start: Size) -> Depth? {
+  proved require start == @a or start == @b
+  claim every spot: Spot {
+    if @may_share(candidates, spot) { result is some(near) and near <= spot.depth }
+  }
+
+  (our_far, their_far) = (candidates[@a].bounds.far, candidates[@b].bounds.far)
+  var front = Front { end: candidates[start].bounds.near, candidate: start, first_eraser: 0 }
+  for _ in 0..max_passes {
+    invariant every spot: Spot {
+      if @may_share(candidates, spot) { spot.is_past(front.end) }
+    }
+
+    if our_far.is_by(front.end) | their_far.is_by(front.end) { return none }
+    if @our_end - @a + @their_end - @b > max_suspect_steps { break }
+    moved = front.pass_all(candidates, @a + 1, @our_end)
+    if not front.pass_all(candidates, @b + 1, @their_end) and not moved { break }
+  }
+
+  front.end.first_tick()
+}
+
+inline fn Front.pass_all(edit self, candidates: [Candidate], start: Size, end: Size) -> Bool {
+  claim every spot: Spot {
+    if spot.is_past(old @end) and may_miss_holes(spot, candidates, start, end) {
+      spot.is_past(@end)
+    }
+  }
+
+  var moved = false
+  for at in start..end {
+    invariant every spot: Spot {
+      if spot.is_past(old @end) and may_miss_holes(spot, candidates, start, end) {
+        spot.is_past(@end)
+      }
+    }
+
+    if candidates[at].is_hole and @pass(candidates[at].bounds) { moved = true }
+  }
+
+  moved
+}
+
 pub fn Culler.watch_everything(edit self) {
+  claim every depth in -horizon..horizon { @window.has(depth) }
+  claim every group in @groups { group.is_watched }
+
   @window = every_depth
   for edit group in @groups { group.is_watched = true }
 }
 
 inline fn Culler.find(self, item: u32) -> Int? {
+  claim every i in 0..@candidates.size { (@candidates[i].item == item) == (result == i) }
+
   at = @candidates.partition_point(candidate => candidate.item < item)
   if at < @candidates.size and @candidates[at].item == item { at } else { none }
 }
 
 inline fn Culler.group_of(self, candidate: Int) -> Int {
+  claim every g in 0..@groups.size {
+    if @groups[g].start <= candidate < @groups[g].end { result == g }
+  }
+
   @groups.partition_point(group => group.end <= candidate)
 }
 
-// Call this once the shapes have been offered and the suspects watched. It passes on the items that
-// are kept, in order, and whether their parts are watched.
-pub inline fn Culler.cull(edit self, keep: fn(u32, Bool)) {
-  @erasers.clear()
+spec fn Window.may_reach(self, bounds: Bounds) -> Bool {
+  any spot: Spot { @has(spot.depth) and bounds.may_hold(spot) }
+}
+
+spec fn Culler.has_same_shapes(self, other: Culler) -> Bool {
+  @groups == other.groups
+    and @window == other.window
+    and are_same_shapes(@candidates, other.candidates)
+}
+
+spec fn are_same_shapes(a: [Candidate], b: [Candidate]) -> Bool {
+  a.size == b.size and every i in 0..a.size {
+    a[i].item == b[i].item and identical(a[i].bounds, b[i].bounds)
+  }
+}
+
+// Whether the first `count` groups, if they're watched, keep each shape that may reach the window.
+spec fn Culler.keeps_window(self, count: Int, kept: [Entry]) -> Bool {
+  every g in 0..min(count, @groups.size) {
+    every at in @groups[g].start..@groups[g].end {
+      if @groups[g].is_watched and @window.may_reach(@candidates[at].bounds) {
+        kept.has(Entry { item: @candidates[at].item, is_watched: true })
+      }
+    }
+  }
+}
+
+// Call this once the shapes have been offered and the suspects watched. It pushes the items that
+// are kept, in order.
+pub inline fn Culler.cull(edit self, edit kept: List<Entry>) {
+  // In the window, a watched part loses neither metal nor holes.
+  claim kept.size >= old kept.size
+    and (old self).keeps_window(old @groups.size, kept[old kept.size..])
+  claim @window == old @window
+
+  @find_fronts()
+  var first = 0
+  for number in 0..@groups.size {
+    invariant @has_same_shapes(old self)
+    invariant kept.size >= old kept.size and (old self).keeps_window(number, kept[old kept.size..])
+
+    group = @groups[number]
+    var end = first
+    while end < @fronts.size and @fronts[end].candidate < group.end { end += 1 }
+    @mark_visible(group, first, end)
+    if group.is_watched { @mark_window(group) }
+    @mark_erasers(first, end)
+    push_kept(@candidates, group, edit kept, proof_only(old kept.size))
+    first = end
+  }
+}
+
+inline fn push_kept(
+  candidates: [Candidate],
+  group: Group,
+  edit kept: List<Entry>,
+  from: ProofOnly<Size>,
+) {
+  proved require from <= kept.size, group.end <= candidates.size
+  claim from <= kept.size and every entry in (old kept)[from..] { kept[from..].has(entry) }
+  claim every at in group.start..group.end {
+    if candidates[at].is_kept {
+      kept[from..].has(Entry { item: candidates[at].item, is_watched: group.is_watched })
+    }
+  }
+
+  for at in group.start..group.end {
+    if candidates[at].is_kept {
+      kept.push(Entry { item: candidates[at].item, is_watched: group.is_watched })
+    }
+  }
+}
+
+inline fn Culler.find_fronts(edit self) {
+  claim @has_same_shapes(old self)
+
   for number in 0..@groups.size {
     Group { start, end, add_count, .. } = @groups[number]
     if add_count > max_adds { continue }
@@ -145,19 +350,6 @@ pub inline fn Culler.cull(edit self, keep: fn(u32, Bool)) {
         @find_front(at, end)
       }
     }
-  }
-
-  var first = 0
-  for number in 0..@groups.size {
-    group = @groups[number]
-    var end = first
-    while end < @fronts.size and @fronts[end].candidate < group.end { end += 1 }
-    @mark_group(group, first, end)
-    for candidate in @candidates[group.start..group.end] {
-      if candidate.is_kept { keep(candidate.item, group.is_watched) }
-    }
-
-    first = end
   }
 }
 
@@ -192,6 +384,10 @@ inline fn Culler.find_front(edit self, at: Size, end: Size) {
 
 // Moves the front through a hole, if that's sure to have begun by there.
 inline fn Front.pass(edit self, hole: Bounds) -> Bool {
+  claim every spot: Spot {
+    if spot.is_past(old @end) and hole.may_miss(spot) { spot.is_past(@end) }
+  }
+
   if not (hole.near.is_by(@end) & is_mostly_before(@end.low, hole.far.low)) { return false }
   (@is_exact, @is_cut) = (is_before(@end.high, hole.far.low), false)
   @end = End { ..hole.far, high: furthest(@end.high, hole.far.high) }
@@ -239,7 +435,9 @@ inline fn Front.allow_for(edit self, hole: Bounds, far: End) -> Bool {
 }
 
 // The group's fronts are those in `first..end`.
-inline fn Culler.mark_group(edit self, group: Group, first: Size, end: Size) {
+inline fn Culler.mark_visible(edit self, group: Group, first: Size, end: Size) {
+  claim @has_same_shapes(old self)
+
   var low = [F64.infinity(); 4], high = [-F64.infinity(); 4], may_be_seen = false
   for front in @fronts[first..end] {
     if front.is_gone or @is_hidden(front.end) { continue }
@@ -259,10 +457,15 @@ inline fn Culler.mark_group(edit self, group: Group, first: Size, end: Size) {
         not (is_before(far.high, low) | is_before(high, near.low) | @is_hidden(near))
     }
   }
+}
 
-  if group.is_watched { @mark_window(group) }
+// Metal that's kept needs whatever takes it out of sight.
+inline fn Culler.mark_erasers(edit self, first: Size, end: Size) {
+  claim @has_same_shapes(old self)
+  claim every at in 0..@candidates.size {
+    if (old @candidates)[at].is_kept { @candidates[at].is_kept }
+  }
 
-  // Metal that's kept needs whatever takes it out of sight.
   for front in @fronts[first..end] {
     if not @candidates[front.candidate].is_kept { continue }
     if front.needs_wedge { @needs_wedge = true }
@@ -273,6 +476,11 @@ inline fn Culler.mark_group(edit self, group: Group, first: Size, end: Size) {
 }
 
 inline fn Culler.mark_window(edit self, group: Group) {
+  claim @has_same_shapes(old self)
+  claim every at in group.start..group.end {
+    if @window.may_reach(@candidates[at].bounds) { @candidates[at].is_kept }
+  }
+
   var near = [F64(@window.near); 4]
   far = [F64(@window.far); 4]
 

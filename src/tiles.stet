@@ -2,7 +2,7 @@
 // that matter to it. The band is halved again and again, and each half keeps fewer of them.
 import ./bounds { Patch }
 import ./camera { Camera }
-import ./culling { Candidate, Culler, Window }
+import ./culling { Candidate, Culler, Entry, Window }
 import ./fits { Suspect }
 import ./sight { Label }
 import ./solids { Solid }
@@ -23,9 +23,6 @@ pub const traced_rows = rows_above + tile_height + rows_below
 // A strip is one tile high.
 const strips_per_band = 4
 pub const band_height = strips_per_band * tile_height
-
-// A shape in a tile. Its part is watched if it may overlap another there.
-pub data Entry { item: u32, is_watched: Bool }
 
 // A stretch of a strip that isn't just paper.
 pub type Cell = mixed(Mixed) | single(Single)
@@ -219,8 +216,7 @@ inline fn Band.cull(edit self, stage: Stage, columns: Run, rows: Run, outer: Sha
     if @culler.watch(@suspects[at], outer.window) { @suspects.push(@suspects[at]) }
   }
 
-  edit stack = @stack
-  @culler.cull((item, is_watched) => stack.push(Entry { item, is_watched }))
+  @culler.cull(edit @stack)
 }
 
 inline fn Region.is_one_tile(self) -> Bool { @right - @left == 1 and @bottom - @top == 1 }

@@ -1,14 +1,13 @@
 // Follows the lines of sight of one tile's pixels, and of the pixels around it.
 import ./camera { Camera }
+import ./culling { Entry }
 import ./lines { Built, Crossing, Lines, Pixels }
 import ./overlaps { Overlaps, Pair, Place }
 import ./sight { PartIndex, Seen }
 import ./solids { Solid }
 import ./spans { SpanRow, lanes }
 import ./stage { Item, Run, Stage }
-import ./tiles {
-  Band, Entry, Mixed, columns_beside, rows_above, tile_height, tile_width, traced_rows,
-}
+import ./tiles { Band, Mixed, columns_beside, rows_above, tile_height, tile_width, traced_rows }
 
 // The working space for one tile. Its lists keep their room from tile to tile, so that they seldom
 // allocate, and yet have no limit.
