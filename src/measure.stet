@@ -198,13 +198,14 @@ fn Core.has_side(self, low: Point, high: Point, z: Coordinate, diameter: Diamete
     and @has([high[0], high[1], z], diameter)
 }
 
-fn Core.has(self, point: Point, diameter: Int) -> Bool {
+inline fn Core.has(self, point: Point, diameter: Int) -> Bool {
   claim result == @reaches(spot(point), diameter)
 
   if diameter < 0 { return false }
-  (spoke, limit) = (offset(@through, point), i128(diameter * diameter))
-  axis = @axis else return 4 * square(spoke) <= limit
-  4 * square(cross(spoke, axis)) <= limit * square(axis)
+  [x, y, z] = offset(@through, point)
+  (doubled, limit) = ([2 * x, 2 * y, 2 * z], i128(diameter * diameter))
+  axis = @axis else return square(doubled) <= limit
+  square(cross(doubled, axis)) <= limit * dot(axis, axis)
 }
 
 pub fn dot(a: Triple, b: Triple) -> Int { a[0] * b[0] + a[1] * b[1] + a[2] * b[2] }
