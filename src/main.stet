@@ -7,6 +7,7 @@ import io
 import system
 import ./camera { Camera, Side, Viewpoint }
 import ./draw
+import ./overlaps { Overlaps }
 import ./png
 import ./scene { Scene }
 import ./scene_file
@@ -48,6 +49,19 @@ fn save_picture(path: Path, camera: Camera, pieces: [png.Piece]) {
   }
 }
 
+fn print_report(overlaps: Overlaps, scene: Scene, camera: Camera) -> u8 {
+  claim if succeeds { io.printed() == overlaps.report(scene.parts, camera).bytes }
+  claim if succeeds {
+    result == if overlaps.by_pair.is_empty() { 0 } else { 1 }
+  }
+
+  io.write_stdout(overlaps.report(scene.parts, camera)) catch e {
+    fail Failure { exit_code: 3, message: "the report is incomplete: {e}" }
+  }
+
+  if overlaps.by_pair.is_empty() { 0 } else { 1 }
+}
+
 fn run(options: Options) -> u8 {
   scene = read_scene(options.scene.path(), options.scene.text())
   is_scene = io.is_same_file(options.scene.path(), options.out.path()) catch e {
@@ -67,11 +81,7 @@ fn run(options: Options) -> u8 {
   view = Camera(scene, viewpoint, options.width, options.height)
   drawing = draw.draw(scene, view)
   save_picture(options.out.path(), view, drawing.pieces)
-  io.write_stdout(drawing.overlaps.report(scene.parts, view)) catch e {
-    fail Failure { exit_code: 3, message: "the report is incomplete: {e}" }
-  }
-
-  if drawing.overlaps.by_pair.is_empty() { 0 } else { 1 }
+  print_report(drawing.overlaps, scene, view)
 }
 
 fn main() -> u8 {

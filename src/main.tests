@@ -38,6 +38,20 @@ test "a hidden overlap is reported" with scenarios {
   })
 }
 
+test "each pair that overlaps has a line, in the order of the parts" with scenarios {
+  with_tool(() => {
+    balls = [("c", 9), ("b", 0), ("a", 6), ("d", 3)]
+    write_file(
+      "chain",
+      balls.map(((name, x)) => "part {name} brass\nadd sphere {x},0,0 diameter 5\n").join(""),
+    )
+    done = run_command("chain -o a.png --width 40 --height 40")
+    expect done.exit_code == 1
+    expect done.stdout.lines().map(line => line.cut(',').0)
+      == ["overlap: c and a", "overlap: b and d", "overlap: a and d"]
+  })
+}
+
 test "a wrong scene or option" with scenarios {
   with_tool(() => {
     expect run_command("wrong -o a.png") == CommandResult {

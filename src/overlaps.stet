@@ -75,22 +75,48 @@ fn longer(a: Sample, b: Sample) -> Sample {
   if b.rank() < a.rank() { b } else { a }
 }
 
+const all_clear = "no overlaps on any line of sight\n"
+
 // Has a line for each pair, in the order of the scene's parts.
 pub fn Overlaps.report(self, parts: [Part], camera: Camera) -> Text {
-  if @by_pair.is_empty() { return "no overlaps on any line of sight\n" }
-  var text = ""
-  for (first, second) in @by_pair.keys().sorted() {
-    Finding { pixel_count, longest, .. } = @by_pair[(first, second)]
-    Place { row, column } = longest.place
-    length = millimetres(F64(longest.ticks()) / ticks_per_micrometre, 4)
-    middle = camera.point_at(column, row, F64(longest.near) + F64(longest.ticks()) / 2.0)
-    point = [middle.x, middle.y, middle.z].map(each => millimetres(each, 3)).join(",")
-    text.add("overlap: {parts[first].name} and {parts[second].name}, ")
-    text.add("behind {pixel_count.with_noun("pixel", "pixels")}; ")
-    text.add("longest {length} mm, at pixel {column},{row}, around {point}\n")
+  claim if @by_pair.is_empty() {
+    result == all_clear
+  } else {
+    result == @lines(parts, camera).join("")
   }
 
-  text
+  if @by_pair.is_empty() { all_clear } else { @lines(parts, camera).join("") }
+}
+
+spec fn is_line_for(line: [u8], pair: Pair, parts: [Part]) -> Bool {
+  parts.get(pair.0) is some(a)
+    and parts.get(pair.1) is some(b)
+    and "overlap: {a.name} and {b.name}, ".bytes.is_prefix_of(line)
+    and line.last() == '\n'
+}
+
+fn Overlaps.lines(self, parts: [Part], camera: Camera) -> List<Text> {
+  claim result.size == @by_pair.size
+  claim every pair, _ in @by_pair {
+    any line in result { is_line_for(line, pair, parts) }
+  }
+
+  @by_pair.keys().sorted().map(pair => @line(pair, parts, camera))
+}
+
+fn Overlaps.line(self, pair: Pair, parts: [Part], camera: Camera) -> Text {
+  claim is_line_for(result, pair, parts)
+
+  "overlap: {parts[pair.0].name} and {parts[pair.1].name}, {@by_pair[pair].describe(camera)}\n"
+}
+
+fn Finding.describe(self, camera: Camera) -> Text {
+  Place { row, column } = @longest.place
+  length = millimetres(F64(@longest.ticks()) / ticks_per_micrometre, 4)
+  middle = camera.point_at(column, row, F64(@longest.near) + F64(@longest.ticks()) / 2.0)
+  point = [middle.x, middle.y, middle.z].map(each => millimetres(each, 3)).join(",")
+  pixels = @pixel_count.with_noun("pixel", "pixels")
+  "behind {pixels}; longest {length} mm, at pixel {column},{row}, around {point}"
 }
 
 fn millimetres(micrometres: F64, places: Int) -> Text {
