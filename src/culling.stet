@@ -502,6 +502,10 @@ inline fn Culler.mark_window(edit self, group: Group) {
 // After `cull`, returns what every pixel shows, if one face is in front of all else and no parts
 // overlap. Each pixel's list would then begin with that face, so there's nothing to combine.
 pub inline fn Culler.only_face(self) -> Label? {
+  claim every depth: Int {
+    if @window.has(depth) { result is none }
+  }
+
   if not @window.is_empty() or @groups.any(group => group.add_count > max_adds) { return none }
   first = try @fronts.first_where(front => front.is_everywhere and not @is_hidden(front.end))
   (face, group) = (first.end.face, @groups[@group_of(first.candidate)])

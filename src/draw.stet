@@ -3,7 +3,7 @@
 import cores
 import parallel
 import ./camera { Camera }
-import ./overlaps { Overlaps, Place }
+import ./overlaps { Overlaps, Pair, Place }
 import ./paint { Canvas, Palette }
 import ./png { Encoder, Piece }
 import ./scene { Scene }
@@ -44,9 +44,17 @@ pub fn draw(scene: Scene, camera: Camera) -> Drawing {
     },
   )
 
+  Drawing { pieces: done.pieces, overlaps: all_overlaps(done.idle) }
+}
+
+fn all_overlaps(workspaces: [Box<Workspace>]) -> Overlaps {
+  claim every pair: Pair {
+    result.by_pair.has(pair) == any workspace in workspaces { workspace.overlaps.by_pair.has(pair) }
+  }
+
   var overlaps = Overlaps()
-  for workspace in done.idle { overlaps.merge(workspace.overlaps) }
-  Drawing { pieces: done.pieces, overlaps }
+  for workspace in workspaces { overlaps.merge(workspace.overlaps) }
+  overlaps
 }
 
 // A band that's full of fine holes has to be started early, or the other cores would wait for it.
@@ -71,8 +79,20 @@ fn Agenda.next_job(edit self, camera: Camera) -> Job? {
 }
 
 fn Workspace.draw_band(edit self, stage: Stage, palette: Palette, band_top: Int) -> Piece {
+  require @encoder.rows == 0, @encoder.width == stage.camera.width
+
+  // The piece has each of the band's rows that's in the picture.
+  claim result.size
+    == min(stage.camera.height - band_top, band_height) * png.row_size(stage.camera.width)
+
+  // What earlier bands found is kept.
+  claim every pair, _ in old @overlaps.by_pair { @overlaps.by_pair.has(pair) }
+
   @band.fill(stage, band_top)
   for number, cells in @band.strips {
+    invariant @encoder.rows == min(stage.camera.height - band_top, number * tile_height)
+    invariant @encoder.width == stage.camera.width
+
     top = band_top + number * tile_height
     for cell in cells {
       match cell {

@@ -35,6 +35,10 @@ data Hatched { plain: Rgb, inked: Rgb, hatch: Hatch }
 data Curved { finish: Finish, round: Round, curvature: F64, side: F64 }
 
 inline fn Palette.brush(self, surfaces: Surfaces, owner: Owner, face: Face) -> Brush {
+  // Only a cut face is hatched, and with its own part's hatching. The wedge's faces are flat.
+  claim (result is :hatched(_)) == (sight.is_cut(owner) and surfaces.of(face) is :flat(_))
+  claim if result is :hatched(brush) { @hatches.get(sight.part_of(owner)) == brush.hatch }
+
   if owner == sight.nobody { return :even(colors.paper) }
   part = sight.part_of(owner)
   finish = @finishes[part]
@@ -99,6 +103,7 @@ pub type Canvas {
   colors: [[Color; lanes]; painted_rows] = [[0; lanes]; painted_rows],
   differences: [[Color; lanes]; painted_rows] = [[0; lanes]; painted_rows],
 }
+  claim @rows.size == tile_height
 
 pub fn Canvas.new(width: Int) -> Canvas {
   Canvas { rows: List.filled_by(tile_height, _ => room.list_for<Change>(width)) }
@@ -319,6 +324,10 @@ inline fn Canvas.record(edit self, left: Int, own_lanes: u16) {
 
 // Compresses the strip that starts at row `top`, and leaves the canvas blank.
 pub fn Canvas.flush(edit self, camera: Camera, top: Int, edit encoder: Encoder) {
+  require top < camera.height
+  claim encoder.rows == old encoder.rows + min(camera.height - top, tile_height)
+  claim encoder.width == old encoder.width
+
   if top == 0 { @rows[0] = first_row(@rows[0], camera.width) }
   for row in @rows.first_items(camera.height - top) { encoder.add_row(row) }
   for edit row in @rows { row.clear() }

@@ -31,6 +31,9 @@ pub type Column = u32 where it < 8192
 // were compressed: their number, their sum, and the sum of each times its distance from the end.
 pub data Piece { bytes: List<u8> = [], size: Int = 0, sum: Int = 0, weighted_sum: Int = 0 }
 
+// A row is its filter, and three bytes for each pixel.
+pub spec fn row_size(width: Int) -> Int { 3 * width + 1 }
+
 // A change as the encoder keeps it. From the lowest, it has 24 bits for its difference, 13 for the
 // number of unchanged pixels before it, 11 for its place in `shortcuts`, and 16 for its column.
 type Token = u64
@@ -52,8 +55,8 @@ const row_end: Token = 0xffff_ff00_0000
 const hash_bits = 10
 
 pub type Encoder {
-  width: Side,
-  rows: Size = 0,
+  pub readonly width: Side,
+  pub readonly rows: Size = 0,
   // This always begins with the start of a block.
   out: List<u8>,
   cursor: Cursor = deflate.block_start.1,
@@ -75,6 +78,8 @@ pub fn Encoder.new(width: Side) -> Encoder {
 
 // The changes are in order from the left.
 pub fn Encoder.add_row(edit self, changes: [Change]) {
+  claim @rows == old @rows + 1, @width == old @width
+
   (start, kept) = (@rows * (3 * @width + 1), @tokens.size)
   (sum, moment) = tokenize(changes, edit @tokens)
   @sum += filter_up + sum
@@ -268,6 +273,8 @@ inline fn put_gap(edit cursor: Cursor, edit out: [u8], pixels: Int) {
 
 // Returns the rows that were added, and starts afresh. A piece never refers to another.
 pub fn Encoder.take_piece(edit self) -> Piece {
+  claim result.size == old @rows * row_size(@width), @rows == 0, @width == old @width
+
   deflate.end_block(edit @out, @cursor)
   size = @rows * (3 * @width + 1)
   piece = Piece {
@@ -284,6 +291,8 @@ pub fn Encoder.take_piece(edit self) -> Piece {
 
 // Passes the file to `add`. The pieces have all the picture's rows, from the top.
 pub fn write<E>(width: Side, height: Side, pieces: [Piece], add: fn([u8]) fails E) {
+  require pieces.sum(piece => piece.size) == height * (3 * width + 1)
+
   var header = List<u8>()
   header.put_be32(u32(width))
   header.put_be32(u32(height))

@@ -63,6 +63,9 @@ pub fn Band.new() -> Band { Band {} }
 
 // Makes this the band that starts at row `top`.
 pub fn Band.fill(edit self, stage: Stage, top: Int) {
+  require 0 <= top < stage.camera.height
+  claim @strips.size == min(stage.camera.height - top, band_height).ceil_div(tile_height)
+
   count = min(stage.camera.height - top, band_height).ceil_div(tile_height)
   @clear(top, count)
   whole = Region { left: 0, right: stage.camera.width.ceil_div(tile_width), top: 0, bottom: count }
@@ -132,6 +135,8 @@ inline fn patch_of(columns: Run, rows: Run, camera: Camera) -> Patch {
 }
 
 simd fn Band.sort(edit self, stage: Stage, region: Region, outer: Share) {
+  claim @strips.size == old @strips.size
+
   (columns, rows) = @traced_pixels(region, stage.camera)
   var own = Share { ..outer, first: @stack.size }
   suspect_count = @suspects.size
