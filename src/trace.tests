@@ -257,3 +257,22 @@ test "an overlap is found inside a third part, and inside the wedge" {
     expect view.center().overlap == :hidden
   }
 }
+
+test "where the cut goes through an overlap, it shows the metal that began nearer, or else the first" {
+  both = """
+    wedge z through 0,6,0 from 180 to 360
+    part a brass
+    add block -5,2,-5 5,9,5
+    part b steel
+    add block -5,2,-5 5,9,5
+
+    """
+  for (more, part) in [
+    ("", 0),
+    ("add block -5,0,-5 5,2,5", 1),
+    ("add block -5,0,-5 5,1.999,5", 0),
+  ] {
+    center = view_of(both + more, front).center()
+    expect center.kind == :cut_face and center.overlap == :exposed and center.part == part
+  }
+}
