@@ -1,6 +1,6 @@
 // Joins the steps on a row of lines of sight: builds each part in turn, and then says what's seen
 // and which parts overlap.
-part layers
+part layers, proofs/lines
 
 import masks
 import ./culling { Window }
@@ -208,11 +208,6 @@ spec fn Built.has_span(self, span: SpanRow, k: Lane) -> Bool {
       and every depth: Int {
         if span.has(k, depth) { @has(k, depth) }
       })
-}
-
-proof fn is_a_span(metal: Spans, built: Built, at: Int, k: Lane) {
-  require 0 <= at < metal.items.size, are_spans_of(metal.items, built.crossings)
-  claim built.has_span(metal.items[at], k)
 }
 
 spec fn is_kept_or_taken(front: Seen, before: Seen, built: Built, cut: SpanRow, k: Lane) -> Bool {
