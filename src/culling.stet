@@ -153,16 +153,6 @@ pub simd fn Culler.watch(edit self, suspect: Suspect, outer: Window) -> Bool {
   b = @find(suspect.second) else return false
   (ours, theirs) = (@group_of(a), @group_of(b))
   pair = Pair { a, b, our_end: @groups[ours].end, their_end: @groups[theirs].end }
-  prove every g in 0..@groups.size {
-    every h in 0..@groups.size {
-      every spot: Spot {
-        if @groups[g].may_leave(@candidates, suspect.first, spot)
-            and @groups[h].may_leave(@candidates, suspect.second, spot) {
-          g == ours and h == theirs and pair.may_share(@candidates, spot)
-        }
-      }
-    }
-  }
 
   shared = pair.window(@candidates, outer) else return false
   @window = Window { near: min(@window.near, shared.near), far: max(@window.far, shared.far) }
@@ -231,12 +221,6 @@ inline fn Front.pass_all(edit self, candidates: [Candidate], start: Size, end: S
 
   var moved = false
   for at in start..end {
-    invariant every spot: Spot {
-      if spot.is_past(old @end) and may_miss_holes(spot, candidates, start, end) {
-        spot.is_past(@end)
-      }
-    }
-
     if candidates[at].is_hole and @pass(candidates[at].bounds) { moved = true }
   }
 

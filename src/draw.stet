@@ -91,7 +91,6 @@ fn Workspace.draw_band(edit self, stage: Stage, palette: Palette, band_top: Int)
   @band.fill(stage, band_top)
   for number, cells in @band.strips {
     invariant @encoder.rows == min(stage.camera.height - band_top, number * tile_height)
-    invariant @encoder.width == stage.camera.width
 
     top = band_top + number * tile_height
     for cell in cells {

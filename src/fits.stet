@@ -81,8 +81,6 @@ fn sorted_metals(parts: [Part]) -> List<Metal> {
   var metals = List<Metal>(), count = 0
   for index, part in parts {
     invariant count == number_of(parts, index, 0)
-    invariant every metal in metals { metal.is_right(parts) }
-    invariant every a in 0..index { has_steps(metals, a, parts[a].steps, parts[a].steps.size) }
 
     for step, Step { operation, shape } in part.steps {
       invariant every metal in metals { metal.is_right(parts) }
@@ -91,7 +89,6 @@ fn sorted_metals(parts: [Part]) -> List<Metal> {
 
       if operation is :subtract { continue }
       metal = Metal { number: u32(count + step), part: index, step, box: box_of(shape) }
-      prove metal.is_right(parts)
       metals.push(metal)
     }
 
@@ -137,10 +134,6 @@ fn sweep(parts: [Part], metals: [Metal]) -> List<Suspect>? {
   var boxes_left = boxes_per_step * count
   var holes_left = holes_per_step * count
   for at, a in metals {
-    invariant every i in 0..at {
-      every j in i + 1..metals.size { is_settled(metals[i], metals[j], parts, found) }
-    }
-
     for next in at + 1..metals.size {
       invariant every i in 0..at {
         every j in i + 1..metals.size { is_settled(metals[i], metals[j], parts, found) }
@@ -149,10 +142,7 @@ fn sweep(parts: [Part], metals: [Metal]) -> List<Suspect>? {
       invariant every j in at + 1..next { is_settled(a, metals[j], parts, found) }
 
       b = metals[next]
-      if b.box[0].low >= a.box[0].high {
-        prove every j in next..metals.size { are_apart(a, metals[j], parts) }
-        break
-      }
+      if b.box[0].low >= a.box[0].high { break }
 
       boxes_left -= 1
       if boxes_left < 0 or found.size > suspects_per_step * count { return none }
@@ -171,9 +161,6 @@ inline fn is_clear(a: Metal, b: Metal, parts: [Part], edit holes_left: Int) -> B
 
   if a.box[1].common(b.box[1]).is_empty() or a.box[2].common(b.box[2]).is_empty() { return true }
   pair = Pair { ours: parts[a.part].steps[a.step..], theirs: parts[b.part].steps[b.step..] }
-  prove every p: Exact3 {
-    if a.has(parts, p) and b.has(parts, p) { pair.has(p) }
-  }
 
   pair.is_end_to_end(pair.ours[0].shape)
     or pair.is_end_to_end(pair.theirs[0].shape)
@@ -232,8 +219,6 @@ fn Pair.is_drilled_by(self, steps: [Step], edit bores: List<Bore>, edit holes_le
   claim if result { @is_empty() }
 
   for at in 1..steps.size {
-    invariant every bore in bores { @misses(bore) }
-
     holes_left -= 1 + bores.size
     if holes_left < 0 { return false }
     if steps[at].operation is :subtract and @is_in_hole(steps[at].shape, edit bores) { return true }

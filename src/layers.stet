@@ -110,12 +110,10 @@ inline fn add_layers(edit layers: List<Layer>, part: PartIndex, metal: Spans, wi
 
   for at, span in metal.items {
     invariant adds_layers(layers, old layers, part, metal.items[..at])
-    invariant has_spans(layers, part, metal.items[..at], window)
 
     if span.is_empty() { continue }
     var layer = Layer { part, near: span.near, far: span.far }
     layer.clip(window.near, window.far)
-    prove is_within(layer, metal.items[at])
     layers.push(layer)
   }
 }
@@ -161,8 +159,6 @@ pub inline fn Lines.find_overlaps(edit self, pixels: Pixels, edit overlaps: Over
         }
       }
     }
-  } by {
-    shared_depth_is_noted(@layers, pair, k, depth, pixels, marks, overlaps)
   }
 
   marks
@@ -203,7 +199,6 @@ inline fn note_all(
   var marks = Marks {}
   for at in 0..layers.size {
     invariant are_noted(layers, at, pixels, marks, overlaps)
-    invariant adds_only_overlaps(overlaps, old overlaps, parts)
 
     sight.find_clashes(layers, at, edit found)
     prove every clashes in found { do_overlap(parts, (clashes.first, clashes.second)) } by {

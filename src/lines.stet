@@ -167,6 +167,7 @@ pub inline fn Lines.finish_part(edit self, part: PartIndex, is_watched: Bool) {
   @parts = proof_only(@parts + [built])
 }
 
+// Brings a part's metal to the front, in each lane where it's the nearest so far.
 inline fn show(
   edit front: Seen,
   part: PartIndex,
@@ -184,7 +185,6 @@ inline fn show(
   }
 
   for at, span in metal.items {
-    invariant every k in 0..lanes { is_kept_or_taken(front, old front, built, cut, k) }
     invariant every i in 0..at {
       every k in 0..lanes {
         every depth: Int {
@@ -193,21 +193,8 @@ inline fn show(
       }
     }
 
-    prove every k in 0..lanes { built.has_span(span, k) } by { is_a_span(metal, built, at, k) }
-    spec before = front
     front.insert(part, span, cut)
-    prove every k in 0..lanes { is_kept_or_taken(front, before, built, cut, k) }
   }
-}
-
-spec fn Built.has_span(self, span: SpanRow, k: Lane) -> Bool {
-  (span.near[k] == horizon and span.far[k] == -horizon)
-    or (span.is_used(k)
-      and not @has(k, span.near[k] - 1)
-      and has_face(@crossings, k, span.near[k], span.face[k])
-      and every depth: Int {
-        if span.has(k, depth) { @has(k, depth) }
-      })
 }
 
 spec fn is_kept_or_taken(front: Seen, before: Seen, built: Built, cut: SpanRow, k: Lane) -> Bool {

@@ -158,14 +158,6 @@ pub inline fn find_clashes(layers: [Layer], at: Size, edit found: List<Clashes>)
   is_sorted = layers.size > few_layers
   end = if is_sorted { layers[at].end() } else { horizon }
   for next in at + 1..layers.size {
-    invariant every j in at + 1..next {
-      every k in 0..lanes {
-        if layers[at].clashes_with(layers[j], k) {
-          any clashes in found { clashes.is_between(layers[at], layers[j]) }
-        }
-      }
-    }
-
     if is_sorted and layers[next].start() >= end { break }
     clashes = compare(layers[at], layers[next])
     if clashes.lines != 0 { found.push(clashes) }

@@ -172,6 +172,7 @@ inline fn to_spans(near: [F64; lanes], far: [F64; lanes], faces: Faces) -> SpanR
 
   var near_tick = [Depth(0); lanes], far_tick = [Depth(0); lanes]
   for k in 0..lanes {
+    // No depth is beyond the horizons, but proofs can't see that through a float's bits.
     (entry, exit) = (max(inner_tick(near[k]), -horizon), min(inner_tick(far[k]), horizon))
     is_hit = (near[k] < far[k]) & (entry < exit)
     near_tick[k] = if is_hit { entry } else { horizon }

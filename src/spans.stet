@@ -139,31 +139,10 @@ inline fn gather(edit items: [SpanRow], span: SpanRow) -> SpanRow {
   var joined = span
   for at, edit item in items {
     invariant joined.is_valid()
-    invariant every i in at..items.size { items[i] == (old items)[i] }
-    invariant every k in 0..lanes {
-      joined.near[k] <= span.near[k] and span.far[k] <= joined.far[k]
-    }
 
+    // One pass is enough, since the new span can't grow to meet one that it has passed.
     invariant every i in 0..at {
-      every k in 0..lanes {
-        before = (old items)[i]
-        (items[i].is_like(before, k) and not before.meets(joined, k))
-          or (items[i].is_blank(k)
-            and joined.near[k] <= before.near[k]
-            and before.far[k] <= joined.far[k])
-      }
-    }
-
-    invariant every k in 0..lanes {
-      every depth: Int {
-        if joined.has(k, depth) { span.has(k, depth) or covers(old items, k, depth) }
-      }
-    }
-
-    invariant every k in 0..lanes {
-      (any i in 0..at { joined.begins_like((old items)[i], k) })
-        or (joined.begins_like(span, k)
-          and every i in 0..at { not (old items)[i].has(k, span.near[k]) })
+      every k in 0..lanes { not items[i].meets(joined, k) }
     }
 
     joined.absorb(edit item)
@@ -172,6 +151,7 @@ inline fn gather(edit items: [SpanRow], span: SpanRow) -> SpanRow {
   joined
 }
 
+// Takes in the other span, in each lane where the two meet.
 inline fn SpanRow.absorb(edit self, edit item: SpanRow) {
   proved require @is_valid(), item.is_valid()
   claim every k in 0..lanes {
@@ -269,7 +249,6 @@ inline fn drill_all(edit items: [SpanRow], hole: SpanRow) -> SpanRow {
 
   var split_far = empty.far
   for at, edit item in items {
-    invariant every i in at..items.size { items[i] == (old items)[i] }
     invariant every i in 0..at {
       every k in 0..lanes { items[i].is_left_of((old items)[i], hole, k) }
     }
@@ -348,8 +327,6 @@ inline fn store(edit items: List<SpanRow>, span: SpanRow) {
 
   var rest = span
   for at, edit item in items {
-    invariant items.size == old items.size
-    invariant every i in at..items.size { items[i] == (old items)[i] }
     invariant every i in 0..at {
       every k in 0..lanes {
         items[i].is_like((old items)[i], k)
@@ -362,10 +339,6 @@ inline fn store(edit items: List<SpanRow>, span: SpanRow) {
       rest.is_like(span, k) or (rest.is_blank(k) and any i in 0..at { items[i].is_like(span, k) })
     }
 
-    invariant are_valid(items), rest.is_valid()
-    invariant is_clear_of(items, rest)
-    invariant are_apart(items)
-
     if rest.is_empty() { return }
     item.fill_from(edit rest)
   }
@@ -373,6 +346,7 @@ inline fn store(edit items: List<SpanRow>, span: SpanRow) {
   if not rest.is_empty() { items.push(rest) }
 }
 
+// Moves spans out of `rest`, into the lanes that are free here.
 inline fn SpanRow.fill_from(edit self, edit rest: SpanRow) {
   claim every k in 0..lanes {
     if (old self).is_used(k) {

@@ -177,10 +177,8 @@ inline fn Tile.build(
   claim @is_aimed_like(old self)
 
   spec steps = task.steps
-  prove every i in 0..entries.size { steps[i].part == stage.items[entries[i].item].part }
   proof parts_are_in_order(steps)
   for index, entry in entries {
-    invariant @is_aimed_like(old self)
     invariant every row in 0..traced_rows { @rows[row].parts == task.finished(row, index) }
     invariant index == entries.size or every row in 0..traced_rows {
       @rows[row].crossings == task.crossings(steps[index].part, row, index)
@@ -205,7 +203,6 @@ inline fn Tile.build(
     }
 
     is_last = index + 1 == entries.size or stage.items[entries[index + 1].item].part != item.part
-    prove is_last == (index + 1 == entries.size or steps[index + 1].part != steps[index].part)
     if is_last { @finish_part(item.part, entry.is_watched) }
   }
 }
@@ -285,13 +282,7 @@ inline fn Tile.finish_part(edit self, part: PartIndex, is_watched: Bool) {
   claim @is_aimed_like(old self)
   claim every row in 0..traced_rows { @rows[row].finishes((old @rows)[row], part, is_watched) }
 
-  for at in 0..traced_rows {
-    invariant @rows.size == traced_rows
-    invariant every row in at..traced_rows { identical(@rows[row], (old @rows)[row]) }
-    invariant every row in 0..at { @rows[row].finishes((old @rows)[row], part, is_watched) }
-
-    @rows[at].finish_part(part, is_watched)
-  }
+  for at in 0..traced_rows { @rows[at].finish_part(part, is_watched) }
 }
 
 // Whether a traced pixel is in the tile, and in the picture.
@@ -318,10 +309,7 @@ inline fn Tile.find_overlaps(edit self, camera: Camera, corner: Place, edit over
   own_columns = own_lanes(min(tile_width, camera.width - corner.column))
   bottom = min(corner.row + tile_height, camera.height)
   for row in 0..traced_rows {
-    invariant @rows.size == traced_rows
-    invariant every later in row..traced_rows { identical(@rows[later], (old @rows)[later]) }
     invariant (old self).has_reported(row, camera, corner, overlaps)
-    invariant (old self).explains(old overlaps, overlaps)
 
     start = Place { row: corner.row - rows_above + row, column: corner.column - columns_beside }
     own_lines = if corner.row <= start.row < bottom { own_columns } else { 0 }

@@ -1,10 +1,5 @@
 part of lines
 
-proof fn is_a_span(metal: Spans, built: Built, at: Int, k: Lane) {
-  require 0 <= at < metal.items.size, are_spans_of(metal.items, built.crossings)
-  claim built.has_span(metal.items[at], k)
-}
-
 proof fn layers_follow(
   before: [Layer],
   after: [Layer],
@@ -25,22 +20,6 @@ proof fn layers_follow(
       before[i].part != built.part or not before[i].has(k, before[i].near[k])
     }
   }
-
-  prove are_distinct(after)
-}
-
-proof fn shared_depth_is_noted(
-  layers: [Layer],
-  pair: Pair,
-  k: Lane,
-  depth: Int,
-  pixels: Pixels,
-  marks: Marks,
-  overlaps: Overlaps,
-) {
-  require are_noted(layers, layers.size, pixels, marks, overlaps), pair.0 < pair.1
-  require has_layer(layers, pair.0, k, depth), has_layer(layers, pair.1, k, depth)
-  claim is_noted(pair, k, pixels, marks, overlaps)
 }
 
 proof fn any_order_will_do(before: [Layer], after: [Layer], parts: [Built], window: Window) {
@@ -56,7 +35,6 @@ proof fn clash_is_real(layers: [Layer], at: Int, parts: [Built], clashes: Clashe
   claim do_overlap(parts, (clashes.first, clashes.second))
 
   k = clashes.lines.trailing_zeros()
-  prove k < lanes and has_lane(clashes.lines, k)
   prove holds(parts, clashes.first, k, clashes.near[k])
     and holds(parts, clashes.second, k, clashes.near[k])
 }

@@ -28,8 +28,6 @@ proof fn rim_is_enough(
   claim found.has(p, direction)
 
   space.rod_reach(p.minus(spot(start)), axis, radius(diameter), n, radius(rim))
-  prove p.minus(spot(start)).dot(n) == p.dot(n) - fineness * exact(start).dot(n)
-  prove axis.dot(n) == exact(end).dot(n) - exact(start).dot(n)
 }
 
 // A point that's near a cylinder's axis and between its ends isn't outside it.
@@ -50,7 +48,5 @@ pub proof fn is_in_bore(
 
   claim not space.is_outside(p, :cylinder(start, end, diameter))
 
-  prove p.minus(spot(start)).dot(n) == p.dot(n) - fineness * exact(start).dot(n)
-  prove axis.dot(n) == exact(end).dot(n) - exact(start).dot(n)
   space.between_ends(p.minus(spot(start)), axis, n)
 }

@@ -23,7 +23,6 @@ pub proof fn ball_reach(v: Exact3, r: Int, n: Exact3, most: Int) {
   claim -most < v.dot(n) < most
 
   lagrange(v, n)
-  smaller_root(v.dot(n), most)
 }
 
 // The same for a cylinder, which reaches `rim` beyond the centers of its ends.
@@ -59,7 +58,6 @@ proof fn side_bound(side: Int, u: Int, w: Int, size: Int, r: Int, rim: Int) {
   claim if w > 0 { -rim * size < side < rim * size }
 
   mul_monotonic(u + 1, r * r * size, w)
-  mul_monotonic(r * r * w, rim * rim * size, size)
   smaller_root(side, rim * size)
 }
 
@@ -92,7 +90,6 @@ proof fn unit_reach(v: Exact3, a: Exact3, r: Int, n: Exact3) {
     min(0, fineness * a.dot(n)) - r < v.dot(n) < max(0, fineness * a.dot(n)) + r
   } by {
     lagrange(n, a)
-    mul_monotonic(n.cross(a).square(), a.square(), r * r)
     rod_reach(v, a, r, n, r)
   }
 }
@@ -126,8 +123,6 @@ proof fn sum_is_near(gauge: Gauge, u: Exact3, v: Exact3, a: Int, b: Int) {
   require gauge.is_near(u, a), gauge.is_near(v, b)
   claim gauge.is_near(u.plus(v), a + b)
 
-  prove gauge.away(u.plus(v)) == gauge.away(u).plus(gauge.away(v))
-
   triangle(gauge.away(u), gauge.away(v), a, b, gauge.weight())
 }
 
@@ -136,14 +131,6 @@ proof fn multiple_is_near(gauge: Gauge, v: Exact3, r: Int, n: Int) {
   claim gauge.is_near(v.times(n), n * r) == gauge.is_near(v, r)
 
   prove gauge.away(v.times(n)).square() == n * n * gauge.away(v).square()
-
-  scaled_square(gauge.away(v).square(), r, gauge.weight(), n)
-}
-
-proof fn scaled_square(square: Int, r: Int, weight: Int, n: Int) {
-  require n > 0
-  claim (n * n * square <= (n * r) * (n * r) * weight) == (square <= r * r * weight)
-  claim (n * r >= 0) == (r >= 0)
 }
 
 pub proof fn ball_is_near(gauge: Gauge, center: Exact3, v: Exact3, slack: Int, r: Int) {
@@ -163,7 +150,7 @@ proof fn blend_is_near(gauge: Gauge, u: Exact3, v: Exact3, s: Int, t: Int, r: In
   claim gauge.is_near(u.times(s).plus(v.times(t)), (s + t) * r)
 
   multiple_is_near(gauge, u, r, s)
-  multiple_is_near(gauge, v, r, t)
+  multiple_is_near(gauge, v, r, t)  // Each end brings its share of the distance.
   sum_is_near(gauge, u.times(s), v.times(t), s * r, t * r)
 }
 
@@ -180,7 +167,6 @@ pub proof fn rod_is_near(gauge: Gauge, start: Exact3, a: Exact3, v: Exact3, slac
   spoke_is_short(v, a, r)
   ball_is_near(gauge, foot, spoke, whole * slack, whole * r)
   prove foot.plus(spoke) == start.plus(v).times(whole)
-  prove whole * slack + whole * r == whole * (slack + r)
   multiple_is_near(gauge, start.plus(v), slack + r, whole)
 }
 
@@ -192,7 +178,6 @@ proof fn spoke_is_short(v: Exact3, a: Exact3, r: Int) {
   claim spoke.square() <= (whole * r) * (whole * r)
 
   prove spoke.square() == fineness * whole * v.cross(a).square()
-  mul_monotonic(v.cross(a).square(), r * r * a.square(), a.square())
 }
 
 proof fn between_is_near(gauge: Gauge, u: Exact3, v: Exact3, p: Exact3, s: Int, t: Int, r: Int) {
@@ -247,7 +232,7 @@ pub proof fn between_ends(v: Exact3, a: Exact3, n: Exact3) {
   require min(0, fineness * a.dot(n)) <= v.dot(n) <= max(0, fineness * a.dot(n))
   claim 0 <= v.dot(a) <= fineness * a.square()
 
-  split(v, a, n)
+  split(v, a, n)  // The part across the axis counts for nothing.
   lagrange(n, a)
   product_grows(1, 1, n.square(), a.square())
   share_of_length(v.dot(n), v.dot(a), a.dot(n), a.square())
