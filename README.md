@@ -53,14 +53,15 @@ The picture is drawn in bands of 60 rows, on all cores, and is never in memory u
 (src/draw.stet).
 
 1. Pairs of shapes that are apart, or where one sits in a hole that was drilled for it, are cleared.
-   The rest are suspected of overlapping (src/fits.stet).
+   The rest are suspected of overlapping (src/fits.stet). This is all in whole numbers
+   (src/measure.stet).
 2. Shapes are sorted into tiles of 14 by 15 pixels (src/tiles.stet). A tile leaves out those that
    are sure to be hidden, unless they're near a suspected overlap (src/bounds.stet,
    src/culling.stet). If that leaves a single face, the tile is painted with it.
 3. In the other tiles, shapes are crossed by 16 lines of sight at a time (src/solids.stet). From
    there on depths are integers: each pixel builds a short list of spans for each part
-   (src/spans.stet), and then finds what's seen and what overlaps (src/sight.stet). Surfaces that
-   coincide get identical depths (src/surfaces.stet), so there's no tolerance to tune.
+   (src/spans.stet), and then finds what's seen and what overlaps (src/lines.stet, src/sight.stet).
+   Surfaces that coincide get identical depths (src/surfaces.stet), so there's no tolerance to tune.
 4. Only the pixels that differ from those above them go on to be compressed (src/paint.stet,
    src/png.stet).
 
@@ -78,29 +79,57 @@ you name several. The compression is chosen for speed, and those files are about
 Choosing the hatching compares every pair of parts, which takes 8 s for 100,000 of them.
 
 ## What's proved
-- On each line of sight, a span replaces what's been seen so far exactly when it begins nearer and
-  reaches outside the wedge. What's seen in the end is never inside the wedge, and only a span that
-  began inside it is marked as cut.
-- Collecting the clashes that were found loses no pair of parts, and makes none up.
-- Two parts whose bounding boxes meet get different hatching numbers.
+These are proved of the code that the command runs, for calls that return. The rules are NOTES.md's.
 
-src/reference has a plain version for one line of sight, which only the tests run. Of that version,
-more is proved:
-- Adding or subtracting a shape changes exactly that shape's depths in a part's list, and leaves no
-  seam inside the metal.
-- What's seen is the nearest metal outside the wedge. It counts as a cut face exactly when the wedge
-  took the same span's metal from just in front of it.
-- Any two spans that share a depth are found, and spans that only touch aren't.
+**In a tile that's traced** (src/trace.stet). These start from the shapes that the tile was given,
+and the depths and faces that were worked out for them and for the wedge.
+- A part's metal is what its own steps add and subtract, in order, with no seam inside it. No other
+  part's holes affect it (rules 1 and 2).
+- Each line of sight sees the nearest metal outside the wedge, as a part that has metal there. That's
+  a cut face, on the wedge's surface, exactly when the wedge took that part's metal from just in
+  front. Otherwise it's the face of one of the part's own shapes at that depth (rule 3).
+- If two parts that the tile watches share a depth behind one of its pixels, within the depths that
+  it watches, the pair is collected, even if it's hidden or cut away (rule 5). A pair is only
+  collected if its parts share a depth, and not if they just touch (rule 6).
+
+**In choosing what to watch** (rule 5, and rule 7 as far as overlaps go).
+- Clearing fits never clears two shapes of different parts that both have a point inside them which
+  their later holes don't reach (src/fits.stet). That's in exact geometry, at every size and
+  position, for the points of a picometre grid (src/space.stet).
+- If a region's bounds allow a suspected pair to share a depth that the region around it watches,
+  then it watches both parts and that depth. It keeps each of their shapes that may reach the depth,
+  and isn't found to be a single face (src/culling.stet). The bounds themselves are only tested.
+
+**In the output.**
+- Two parts that have metal within 0.001 mm of each other get different hatching numbers (rule 4).
+- A face gets a hatched brush exactly when it's flat and marked as cut, and the brush has its own
+  part's number (rule 3). Painting with it is only tested.
+- Merging the cores' overlaps loses no pair, and makes none up. What's printed has one line for each
+  pair, with both names, or says "no overlaps" if there's none. Once it's printed, the exit code
+  that's chosen is 1 or 0 to match.
+- Each band is compressed as the right number of rows, by an encoder of the picture's width. That
+  those bytes unpack to as many pixels is only tested.
+
+src/reference has a plain version for one line of sight, with proofs of its own. Only tests run it.
+
+## What's checked as it runs
+The command panics if one of these is false.
+- A region's shapes, and a tile's, come in the scene's order.
+- The bands add up to width times height pixels. This is checked before the PNG is written.
 
 ## What's only tested
-- That the command's own span lists, what it sees and the clashes that it finds are the plain
-  version's. They're compared lane by lane.
-- That clearing fits, leaving shapes out of tiles and the shortcuts in painting change nothing. The
-  pixels and overlaps of random scenes are compared with those of a plain program that has none of
-  them (src/reference/picture.tests).
-- The geometry, and that a hole stays in its own part. Every pixel of random scenes is compared with
-  a slow model (src/plain.tests).
-- That exact fits aren't reported from any side, and that 0.001 mm more is.
-- That a bounding box holds its part, that different hatching numbers look different, and that the
-  hatching is painted on cut faces alone.
-- Reading scenes, the shading, the report's wording and numbers, and the PNG file.
+The random scenes include some from micrometres to metres across, anywhere out to 10,000 mm, with
+fits that miss by 0.001 mm and faces that are seen all but edge-on.
+- That leaving out hidden shapes and the shortcuts in painting change no pixel (rule 7), and that
+  each stage hands the next its shapes, its suspects and its overlaps (src/stage.stet,
+  src/tiles.stet, src/draw.stet). So no one proof runs from the scene to the report. The pixels and
+  overlaps of random scenes are compared with those of a plain program that has no tiles
+  (src/reference/picture.tests).
+- Where a line of sight crosses a shape or the wedge, which is worked out in floats. Every pixel of
+  scenes near the origin, and the overlaps of all sizes of scene, are compared with a slow model
+  (src/plain.tests).
+- That a region's bounds hold those crossings.
+- That exact fits get equal depths, and so aren't reported from any side, and that 0.001 mm more is.
+- That the usual fits are cleared, which only matters for speed.
+- That different hatching numbers look different, and where the hatching and the red are painted.
+- Reading scenes, the shading, the report's order and numbers, and the PNG file.
