@@ -1,6 +1,5 @@
 // Random scenes for tests. Everything is on a coarse grid, so that faces often coincide, parts
 // often touch, and the wedge and the view often run exactly along a face.
-import arrays
 import random { Rng }
 import ./camera { Viewpoint }
 import ./reference/spans as reference
@@ -98,7 +97,7 @@ pub fn far_flung(edit rng: Rng) -> Scene {
   var built = scene(edit rng)
   pitch = [2, 3, 37, 1000, 31_623, 1_111_111][rng.below(6)]
   room = max_length - 9 * pitch
-  origin = arrays.map([0; 3], _ => [-room, room, rng.below(2 * room + 1) - room][rng.below(3)])
+  origin = triple(_ => [-room, room, rng.below(2 * room + 1) - room][rng.below(3)])
   grid = Grid { origin, pitch, play: if rng.chance(0.7) { 1 } else { min(pitch - 1, 5) } }
   for edit each in built.parts {
     for edit step in each.steps { step.shape = grid.shape(step.shape, edit rng) }
@@ -112,12 +111,14 @@ pub fn far_flung(edit rng: Rng) -> Scene {
   if rng.chance(0.3) { built } else { fitted(built, edit rng) }
 }
 
+fn triple(along: fn(Int) -> Int) -> Triple { [along(0), along(1), along(2)] }
+
 // Where the millimetre grid is moved to. Each point strays from it by less than `play`, which
 // leaves axes that are all but parallel, and faces that all but coincide.
 data Grid { origin: Triple, pitch: Int, play: Int }
 
 fn Grid.point(self, original: Point, edit rng: Rng) -> Point {
-  arrays.map([0, 1, 2], axis => @origin[axis] + original[axis] / 1000 * @pitch + rng.below(@play))
+  triple(axis => @origin[axis] + original[axis] / 1000 * @pitch + rng.below(@play))
 }
 
 fn Grid.shape(self, original: Shape, edit rng: Rng) -> Shape {
@@ -131,7 +132,7 @@ fn Grid.shape(self, original: Shape, edit rng: Rng) -> Shape {
 
 // A shape that's metres long, and whose surface passes through `spot`.
 fn vast_shape(spot: Point, drill: Int, edit rng: Rng) -> Shape {
-  inward = arrays.map(spot, length => if length > 0 { -1_000_000 } else { 1_000_000 })
+  inward = triple(axis => if spot[axis] > 0 { -1_000_000 } else { 1_000_000 })
   center: Point = [spot[0] + 3 * inward[0], spot[1] + 4 * inward[1], spot[2]]
   beyond: Point = [center[0], center[1], center[2] + 9 * inward[2]]
   match rng.below(4) {
@@ -168,7 +169,8 @@ pub fn viewpoint(edit rng: Rng) -> Viewpoint {
 // Often just off a square view, so that faces are seen all but edge-on.
 pub fn grazing_viewpoint(edit rng: Rng) -> Viewpoint {
   Viewpoint { azimuth, elevation } = viewpoint(edit rng)
-  [turn, tilt] = arrays.map([0; 2], _ => [0.0, 0.0, 1e-11, 1e-10, 1e-7, 1e-3][rng.below(6)])
+  angles = [0.0, 0.0, 1e-11, 1e-10, 1e-7, 1e-3]
+  (turn, tilt) = (angles[rng.below(6)], angles[rng.below(6)])
   Viewpoint { azimuth: azimuth - turn, elevation: elevation - tilt.copysign(elevation) }
 }
 
