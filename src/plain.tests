@@ -39,11 +39,13 @@ fn wedge_holds(wedge: Wedge, p: Vector) -> Bool {
   (v.atan2(u).to_degrees() * 1000.0 - F64(wedge.start)).floor_mod(360_000.0) < F64(wedge.opening)
 }
 
-// Where `from + t * step` has a length of half the diameter.
+// Where `from + t * step` has a length of half the diameter. It starts from the nearest point,
+// since the quadratic formula would lose a small radius beside the square of a long distance.
 fn at_radius(from: Vector, step: Vector, diameter: Int) -> List<F64> {
-  (a, b, c) = (step.dot(step), from.dot(step), from.dot(from) - F64(diameter * diameter) / 4.0)
-  root = (b * b - a * c).sqrt()
-  [(-b - root) / a, (-b + root) / a]
+  nearest = -from.dot(step) / step.dot(step)
+  miss = from + step.scale(nearest)
+  half = ((F64(diameter * diameter) / 4.0 - miss.dot(miss)) / step.dot(step)).sqrt()
+  [nearest - half, nearest + half]
 }
 
 // Some of these may be far away, infinite or not numbers at all.

@@ -193,6 +193,16 @@ test "the overlaps of tiny, vast and distant scenes agree with the plain model" 
   check_overlaps(samples.far_flung(edit rng), samples.viewpoint(edit rng))
 }
 
+test "the plain model finds where a line grazes a tiny ball, far from the origin" {
+  scene = scene_file.parse("""
+    part a brass
+    add sphere -7667.033,9247.643,9999.986 diameter 0.012
+    part b bronze
+    add block -7667.041,9247.641,9999.976 -7667.035,9247.649,9999.986
+    """)
+  check_overlaps(scene, Viewpoint { azimuth: 0.0, elevation: -45.0 })
+}
+
 fn check_overlaps(scene: Scene, viewpoint: Viewpoint) {
   camera = Camera(scene, viewpoint, 21, 35)
 
