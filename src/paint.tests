@@ -67,3 +67,27 @@ test "cut faces are hatched, differently for touching parts, and a pocket's floo
   // This face is on the wedge's plane, but it was there before the cut.
   expect not ink_in(picture, 60, 60).has(true)
 }
+
+test "each rod of a slanted bundle has ink on its cut face" {
+  var text = "wedge z through 0,0,0 from 180 to 360\n"
+  for n in 0..64 {
+    (x, z) = (4 * (n % 8), 4 * (n / 8))
+    text.add("part rod{n} copper\n")
+    text.add("add cylinder {x - 14},-60,{z - 14} {x + 14},60,{z + 14} diameter 3\n")
+  }
+
+  scene = scene_file.parse(text)
+  camera = Camera(scene, Viewpoint { azimuth: -90.0, elevation: 0.0 }, 400, 400)
+  picture = drawn.picture(scene, camera)
+  blank_count = List.filled_by(64, n => n).count(n => {
+    column = ((F64(4000 * (n % 8)) - camera.left) / camera.pitch).to_int_clamped(0, 399)
+    row = ((F64(-4000 * (n / 8)) - camera.top) / camera.pitch).to_int_clamped(0, 399)
+    reds = List.filled_by(10 * 10, at => {
+      picture.rgb[3 * (400 * (row - 4 + at / 10) + column - 4 + at % 10)]
+    })
+
+    reds.min() == reds.max()
+  })
+
+  expect blank_count == 0
+}
