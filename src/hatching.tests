@@ -16,6 +16,80 @@ test "a part that touches six others, each in its own weave, gets a seventh hatc
   expect choose(touching.parts) == [0, 1, 2, 3, 4, 5, 6]
 }
 
+// Ways to pack parts closely, so that each touches just the one before it and the one after.
+type Packing = washers | sleeves | rods | crossed_rods | fan | elbows | shells | frames | combs
+
+// Each has three directions that are square to each other, and 9 long.
+const leanings: [[Triple; 3]; 3] = [
+  [[9, 0, 0], [0, 9, 0], [0, 0, 9]],
+  [[1, 4, 8], [4, 7, -4], [8, -4, 1]],
+  [[3, 6, 6], [6, 3, -6], [6, -6, 3]],
+]
+
+data Layout { origin: Triple, directions: [Triple; 3], scale: Int }
+
+fn Layout.point(self, at: Triple) -> scene.Point {
+  var point = @origin
+  for k, direction in @directions {
+    for axis in 0..3 { point[axis] += at[k] * direction[axis] * @scale }
+  }
+
+  point
+}
+
+fn Layout.rod(self, start: Triple, end: Triple, diameter: Int) -> Shape {
+  :cylinder(@point(start), @point(end), 9 * @scale * diameter)
+}
+
+fn Layout.ball(self, center: Triple, diameter: Int) -> Shape {
+  :sphere(@point(center), 9 * @scale * diameter)
+}
+
+fn Layout.slab(self, half: Int) -> Shape {
+  square = Layout { ..self, directions: leanings[0] }
+  :block(square.point([-half, -half, 0]), square.point([half, half, 9]))
+}
+
+// The added shapes and the holes of part `n`, which counts from 1.
+fn Layout.shapes(self, packing: Packing, n: Int) -> (List<Shape>, List<Shape>) {
+  match packing {
+    :washers => ([@rod([0, 0, n], [0, 0, n + 1], 80)], [@rod([0, 0, 0], [0, 0, 99], 9)])
+    :sleeves => ([@rod([0, 0, 0], [0, 0, 9], n + 1)], [@rod([0, 0, 0], [0, 0, 9], n)])
+    :rods => ([@rod([n, 0, 0], [n, 0, 150 + n], 1)], [])
+    :crossed_rods => ([@rod([n, -n, -99], [n, n, 99], 1)], [])
+    :fan => ([@rod([2 * n, 0, 0], [3 * n, 0, 150], 1), @ball([2 * n, 0, 0], 2)], [])
+    :elbows => ([@rod([n, 0, 0], [n, n, 0], 1), @rod([n, n, 0], [0, n, 0], 1)], [])
+    :shells => ([@ball([0, 0, 0], n + 1)], [@ball([0, 0, 0], n)])
+    :frames => ([@slab(n + 1)], [@slab(n)])
+    :combs => ([@ball([n, 0, 0], 1), @ball([n + 99, 0, 0], 1)], [])
+  }
+}
+
+test "however closely parts are packed, those that touch few others keep close hatching" (
+  seed: u64,
+) {
+  var rng = random.new(seed)
+  var directions = leanings[rng.below(3)]
+  rng.shuffle(edit directions)
+  origin = [rng.below(5_000_000), -rng.below(5_000_000), rng.below(1000)]
+  layout = Layout { origin, directions, scale: 2 + rng.below(1000) }
+  var numbers = List.filled_by(7 + rng.below(40), n => n + 1)
+  if rng.chance(0.5) { rng.shuffle(edit numbers) }
+  for packing in Packing.all {
+    hatches = choose(numbers.map(n => {
+      (added, holes) = layout.shapes(packing, n)
+      steps = added.map(shape => scene.Step { operation: :add, shape })
+        + holes.map(shape => scene.Step { operation: :subtract, shape })
+      Part { name: "p{n}", material: :brass, steps }
+    }))
+
+    expect (packing, hatches.count(hatch => hatch >= 6)) == (packing, 0)
+    for i, a in numbers {
+      for j, b in numbers { expect b != a + 1 or hatches[i] != hatches[j] }
+    }
+  }
+}
+
 test "a part's bounds hold all of its added shapes" (seed: u64) {
   var rng = random.new(seed)
   for part in samples.scene(edit rng).parts {
