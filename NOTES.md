@@ -23,7 +23,8 @@
 - The picture is framed on all the added shapes, including what the wedge or a hole removes.
 - Where overlapping parts are both seen at one depth, the pixel shows the one whose metal began
   nearer the viewer, or else the one that's earlier in the file.
-- There are six weaves of hatching. A part whose neighbors have them all gets one with wider gaps.
+- There are six weaves of hatching. A part only gets one with wider gaps if the earlier parts that
+  may touch it have them all. Parts that are near each other, but plainly apart, can share a weave.
 - A part needs a name of its own, and must begin with an `add`.
 - A fourth decimal place is refused and never rounded, since that could make or hide an overlap.
 - The picture is saved even if there are overlaps. It may replace any file but the scene.

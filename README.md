@@ -102,6 +102,8 @@ and the depths and faces that were worked out for them and for the wedge.
 
 **In the output.**
 - Two parts that have metal within 0.001 mm of each other get different hatching numbers (rule 4).
+- A part only gets wider gaps if each closer hatching is on a part that may touch it. That parts
+  which don't touch are usually found not to (src/contact.stet) is only tested.
 - A face gets a hatched brush exactly when it's flat and marked as cut, and the brush has its own
   part's number (rule 3). Painting with it is only tested.
 - Merging the cores' overlaps loses no pair, and makes none up. What's printed has one line for each

@@ -3,9 +3,12 @@
 // Two added shapes can't overlap if they're apart, or if all that they share is drilled out of one
 // of them later. That clears the usual fits, so hidden metal is only traced around the rest. A pair
 // that's suspected wrongly only costs time.
+part contact
+
+import ./gaps
 import ./measure { Core, Reach, reach }
 import ./scene { Diameter, Part, Point, Shape, Step, Triple, offset }
-import ./space { Exact3, exact, is_inside, is_outside, leaves }
+import ./space { Exact3, are_close, exact, is_inside, is_outside, leaves }
 import ./surfaces { lowest_terms }
 
 // Added shapes of different parts, numbered through all the scene's steps. The first is the lower.
@@ -168,10 +171,17 @@ inline fn is_clear(a: Metal, b: Metal, parts: [Part], edit holes_left: Int) -> B
 }
 
 // Stands for the metal that two shapes share. Each list has an added shape, and then the later
-// steps of its part.
-data Pair { ours: [Step], theirs: [Step] }
+// steps of its part. A loose pair also has any of our metal that touches theirs.
+data Pair { ours: [Step], theirs: [Step], is_loose: Bool = false }
 
-spec fn Pair.has(self, p: Exact3) -> Bool { leaves(@ours, 0, p) and leaves(@theirs, 0, p) }
+spec fn Pair.has(self, p: Exact3) -> Bool {
+  leaves(@ours, 0, p)
+    and if @is_loose {
+      any q: Exact3 { leaves(@theirs, 0, q) and are_close(p, q) }
+    } else {
+      leaves(@theirs, 0, p)
+    }
+}
 
 spec fn Pair.is_empty(self) -> Bool {
   every p: Exact3 { not @has(p) }
@@ -201,6 +211,7 @@ spec fn Pair.misses(self, bore: Bore) -> Bool {
 }
 
 fn Pair.is_drilled_out(self, edit holes_left: Int) -> Bool {
+  proved require not @is_loose
   claim if result { @is_empty() }
 
   var bores = List<Bore>()
@@ -298,7 +309,9 @@ fn Pair.reach(self, direction: Triple) -> Reach {
     if @has(p) { result.has(p, direction) }
   }
 
-  reach(@ours[0].shape, direction).common(reach(@theirs[0].shape, direction))
+  theirs = reach(@theirs[0].shape, direction)
+  reach(@ours[0].shape, direction)
+    .common(if @is_loose { theirs.widened(direction) } else { theirs })
 }
 
 fn Pair.is_within(self, core: Core, diameter: Diameter) -> Bool {
@@ -306,5 +319,7 @@ fn Pair.is_within(self, core: Core, diameter: Diameter) -> Bool {
     if result and @has(p) { core.reaches(p, diameter) }
   }
 
-  core.surrounds(@ours[0].shape, diameter) or core.surrounds(@theirs[0].shape, diameter)
+  (ours, theirs) = (@ours[0].shape, @theirs[0].shape)
+  core.surrounds(ours, diameter)
+    or if @is_loose { core.clears(theirs, diameter) } else { core.surrounds(theirs, diameter) }
 }

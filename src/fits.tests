@@ -61,3 +61,37 @@ fn check_suspects(scene: Scene, edit rng: random.Rng) {
     expect found.any(suspect => (owners[suspect.first], owners[suspect.second]) == pair)
   }
 }
+
+fn may_touch_pin(steps: Str) -> Bool {
+  pin = "part pin steel\nadd cylinder 0,0,0 0,0,9 diameter 4\n"
+  parts = scene_file.parse("{pin}part other brass\nadd {steps}").parts
+  expect may_touch(parts[0], parts[1]) == may_touch(parts[1], parts[0])
+  may_touch(parts[0], parts[1])
+}
+
+test may_touch_pin {
+  "cylinder 0,0,9 0,0,10 diameter 30"                             => true
+  "cylinder 0,0,9.001 0,0,10 diameter 30"                         => false
+  "cylinder 3,4,0 3,4,9 diameter 6"                               => true
+  "cylinder 3,4,0 3,4,9 diameter 5.996"                           => false
+  "sphere 3,4,5 diameter 6"                                       => true
+  "sphere 3,4,5 diameter 5.996"                                   => false
+  "block 1.2,1.6,0 5,5,5"                                         => true
+  "block 1.202,1.602,0 5,5,5"                                     => false
+  "block -5,-5,0 5,5,9\nsubtract cylinder 0,0,0 0,0,9 diameter 4" => true
+  "block -5,-5,0 5,5,9\nsubtract cylinder 0,0,0 0,0,9 diameter 4.004" => false
+  "block -5,-5,-1 5,5,9\nsubtract cylinder 0,0,0 0,0,9 diameter 4.004" => true
+}
+
+test "parts of any size that are seen to overlap may touch, and distant ones can be compared" (
+  seed: u64,
+) {
+  set_time_limit(120s)
+  var rng = random.new(seed)
+  scene = samples.far_flung(edit rng)
+  seen = picture.draw(scene, Camera(scene, samples.viewpoint(edit rng), 20, 20)).overlaps
+  parts = scene.parts + samples.far_flung(edit rng).parts
+  for i, a in parts {
+    for j, b in parts { expect may_touch(a, b) or not seen.has((u32(i), u32(j))) }
+  }
+}

@@ -1,5 +1,6 @@
 // Chooses each part's hatching, so that parts which touch never look like one piece.
 import ./camera { Side }
+import ./fits
 import ./scene { Part, Shape, Triple }
 import ./space { Exact3, exact, is_in_part, is_inside, spot }
 
@@ -153,24 +154,20 @@ fn part_bounds(part: Part) -> Bounds {
   all
 }
 
-// Parts that touch have bounds that meet, wherever they touch and whatever the view. Some parts
-// that don't touch are told apart too, which does no harm.
 pub fn choose(parts: [Part]) -> List<Hatch> {
   claim result.size == parts.size
-  claim every later in 0..parts.size {
-    every earlier in 0..later {
-      if share_a_point(part_bounds(parts[later]), part_bounds(parts[earlier])) {
-        result[later] != result[earlier]
-      }
-    }
-  }
-
   claim every later in 0..parts.size {
     every earlier in 0..later {
       if space.do_touch(parts[later], parts[earlier]) { result[later] != result[earlier] }
     }
   }
 
+  // A part only gets wider gaps if each closer hatching is on a part that may touch it.
+  claim every later in 0..parts.size {
+    is_no_wider_than_needed(result[later], parts, result[..later])
+  }
+
+  // Parts that touch have bounds that meet, wherever they touch and whatever the view.
   bounds = parts.map(part => part_bounds(part))
   prove every later in 0..parts.size {
     every earlier in 0..later {
@@ -182,7 +179,18 @@ pub fn choose(parts: [Part]) -> List<Hatch> {
     bounds_meet(parts[later], parts[earlier], bounds[later], bounds[earlier])
   }
 
-  tell_apart(bounds)
+  tell_apart(parts, bounds)
+}
+
+// `hatch` is for the part after those that have `hatches`.
+spec fn is_no_wider_than_needed(hatch: Int, parts: [Part], hatches: [Hatch]) -> Bool {
+  hatch < weave_count or every closer in 0..hatch { is_ruled_out(closer, parts, hatches) }
+}
+
+spec fn is_ruled_out(hatch: Int, parts: [Part], hatches: [Hatch]) -> Bool {
+  hatches.size < parts.size and any earlier in 0..hatches.size {
+    hatches[earlier] == hatch and fits.may_touch(parts[hatches.size], parts[earlier])
+  }
 }
 
 proof fn bounds_meet(a: Part, b: Part, ours: Bounds, theirs: Bounds) {
@@ -194,43 +202,108 @@ proof fn bounds_meet(a: Part, b: Part, ours: Bounds, theirs: Bounds) {
   prove ours.has(x, y, z) and theirs.has(x, y, z)
 }
 
-fn tell_apart(bounds: [Bounds]) -> List<Hatch> {
-  claim result.size == bounds.size
-  claim every later in 0..bounds.size {
+spec fn are_told_apart(parts: [Part], bounds: [Bounds], hatches: [Hatch]) -> Bool {
+  hatches.size <= min(parts.size, bounds.size) and every later in 0..hatches.size {
     every earlier in 0..later {
-      if share_a_point(bounds[later], bounds[earlier]) { result[later] != result[earlier] }
+      if share_a_point(bounds[later], bounds[earlier])
+          and space.do_touch(parts[later], parts[earlier]) {
+        hatches[later] != hatches[earlier]
+      }
     }
+  }
+}
+
+fn tell_apart(parts: [Part], bounds: [Bounds]) -> List<Hatch> {
+  proved require parts.size == bounds.size
+  claim result.size == bounds.size, are_told_apart(parts, bounds, result)
+  claim every later in 0..parts.size {
+    is_no_wider_than_needed(result[later], parts, result[..later])
   }
 
   var hatches = List<Hatch>()
   for index, own in bounds {
-    invariant hatches.size == index
+    invariant hatches.size == index, are_told_apart(parts, bounds, hatches)
 
+    near = meeting(own, bounds[..index])
     var taken = Set<Hatch>()
-    for earlier in 0..index {
-      invariant every other in 0..earlier {
-        if own.meets(bounds[other]) { taken.has(hatches[other]) }
-      }
+    for earlier in near { taken.add(hatches[earlier]) }
+    prove every earlier in near { taken.has(hatches[earlier]) }
 
-      if own.meets(bounds[earlier]) { taken.add(hatches[earlier]) }
-    }
-
-    hatches.push(free_hatch(taken, index))
+    // Parts that are only near each other are told apart too, so long as the weaves last.
+    hatches.push(free_weave(taken, index) else closest_free_hatch(parts, near, hatches))
   }
 
   hatches
 }
 
+fn meeting(own: Bounds, bounds: [Bounds]) -> List<Size> {
+  claim every at in result { at < bounds.size }
+  claim every at in 0..bounds.size {
+    if share_a_point(own, bounds[at]) { result.has(at) }
+  }
+
+  var near = List<Size>()
+  for at, other in bounds {
+    if own.meets(other) { near.push(at) }
+  }
+
+  near
+}
+
 // Parts take the weaves in turn, so that even those which are only near each other seldom match.
-fn free_hatch(taken: Set<Hatch>, turn: Size) -> Hatch {
-  claim not taken.has(result)
+fn free_weave(taken: Set<Hatch>, turn: Size) -> Hatch? {
+  claim if result is some(hatch) { hatch < weave_count and not taken.has(hatch) }
 
   for step in 0..weave_count {
     hatch = (turn + step) % weave_count
     if not taken.has(hatch) { return hatch }
   }
 
-  var wider: Hatch = weave_count
-  while taken.has(wider) { wider += 1 }
-  wider
+  none
+}
+
+spec fn is_unlike_neighbors(hatch: Int, parts: [Part], near: [Size], hatches: [Hatch]) -> Bool {
+  hatches.size < parts.size and every earlier in 0..hatches.size {
+    if near.has(earlier) and space.do_touch(parts[hatches.size], parts[earlier]) {
+      hatch != hatches[earlier]
+    }
+  }
+}
+
+// Chooses for the part after those that have `hatches`. Wide gaps can leave a cut face blank, so
+// only a part that may touch it rules a hatching out.
+fn closest_free_hatch(parts: [Part], near: [Size], hatches: [Hatch]) -> Hatch {
+  proved require hatches.size < parts.size, every earlier in near { earlier < hatches.size }
+  claim is_unlike_neighbors(result, parts, near, hatches)
+  claim is_no_wider_than_needed(result, parts, hatches)
+
+  var step: Size = 0
+  loop {
+    invariant every closer in 0..max(step, weave_count) {
+      if (closer - hatches.size).floor_mod(weave_count) < step {
+        is_ruled_out(closer, parts, hatches)
+      }
+    }
+
+    hatch = if step < weave_count { (hatches.size + step) % weave_count } else { step }
+    if not is_on_neighbor(hatch, parts, near, hatches) { return hatch }
+    step += 1
+  }
+}
+
+fn is_on_neighbor(hatch: Hatch, parts: [Part], near: [Size], hatches: [Hatch]) -> Bool {
+  proved require hatches.size < parts.size, every earlier in near { earlier < hatches.size }
+  claim if result {
+    is_ruled_out(hatch, parts, hatches)
+  } else {
+    is_unlike_neighbors(hatch, parts, near, hatches)
+  }
+
+  for earlier in near {
+    if hatches[earlier] == hatch and fits.may_touch(parts[hatches.size], parts[earlier]) {
+      return true
+    }
+  }
+
+  false
 }

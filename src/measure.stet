@@ -2,7 +2,7 @@
 part proofs/measure
 
 import ./scene { Coordinate, Diameter, Point, Shape, Triple, offset }
-import ./space { Exact3, Gauge, exact, fineness, is_inside, radius, spot }
+import ./space { Exact3, Gauge, are_close, exact, fineness, is_inside, radius, spot }
 
 // Twice the least and the greatest of a direction's dot products with some points.
 pub data Reach { low: Int, high: Int }
@@ -17,6 +17,18 @@ pub spec fn Reach.touches(self, p: Exact3, direction: Triple) -> Bool {
 
 pub fn Reach.common(self, other: Reach) -> Reach {
   Reach { low: max(@low, other.low), high: min(@high, other.high) }
+}
+
+// Takes in the points that are close enough to touch.
+pub fn Reach.widened(self, direction: Triple) -> Reach {
+  claim every p: Exact3 {
+    every q: Exact3 {
+      if @has(q, direction) and are_close(p, q) { result.has(p, direction) }
+    }
+  }
+
+  slack = 2 * (direction[0].abs() + direction[1].abs() + direction[2].abs())
+  Reach { low: @low - slack, high: @high + slack }
 }
 
 pub fn Reach.is_empty(self) -> Bool { @low >= @high }
@@ -178,6 +190,19 @@ pub fn Core.surrounds(self, shape: Shape, diameter: Diameter) -> Bool {
     :cylinder(start, end, own) => @has(start, diameter - own) and @has(end, diameter - own)
     :sphere(center, own) => @has(center, diameter - own)
   }
+}
+
+// Whether all that touches a shape is too. Points that touch are under 2 micrometres apart.
+pub fn Core.clears(self, shape: Shape, diameter: Diameter) -> Bool {
+  claim every p: Exact3 {
+    every q: Exact3 {
+      if result and is_inside(q, shape) and are_close(p, q) { @reaches(p, diameter) }
+    }
+  } by {
+    touching_is_near(self, p, q, diameter)
+  }
+
+  diameter > 4 and @surrounds(shape, diameter - 4)
 }
 
 // Whether it reaches a block's four corners at the height `z`.
