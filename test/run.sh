@@ -27,6 +27,11 @@ sed 's/0,0,23.5 0,0,61 diameter 5/&.001/' valve.scene > tight.scene
 expect_exit 1 "$PROGRAM" tight.scene -o picture.png
 expect_text out 'overlap: stem and packing'
 
+# When the picture is on standard output, the report isn't.
+expect_exit 1 "$PROGRAM" tight.scene -o /dev/stdout
+cmp out picture.png
+expect_text err 'overlap: stem and packing'
+
 expect_exit 2 "$PROGRAM" missing -o picture.png
 expect_text err 'no such file or folder'
 
