@@ -27,10 +27,26 @@ sed 's/0,0,23.5 0,0,61 diameter 5/&.001/' valve.scene > tight.scene
 expect_exit 1 "$PROGRAM" tight.scene -o picture.png
 expect_text out 'overlap: stem and packing'
 
-# When the picture is on standard output, the report isn't.
-expect_exit 1 "$PROGRAM" tight.scene -o /dev/stdout
-cmp out picture.png
-expect_text err 'overlap: stem and packing'
+# However the picture gets to standard output, it and the report both arrive whole, and apart.
+mv out report
+ln -s /dev/stdout link
+for name in /dev/stdout /dev/fd/1 link out; do
+  expect_exit 1 "$PROGRAM" tight.scene -o $name
+  cmp out picture.png
+  cmp err report
+done
+
+for name in /dev/stdout /dev/fd/1 link; do
+  "$PROGRAM" tight.scene -o $name 2> err | cat > out
+  cmp out picture.png
+  cmp err report
+done
+
+expect_exit 3 sh -c '"$PROGRAM" tight.scene -o /dev/stdout 2> /dev/full'
+
+# Both can still be thrown away.
+expect_exit 1 sh -c '"$PROGRAM" tight.scene -o /dev/null > /dev/null'
+cmp err /dev/null
 
 expect_exit 2 "$PROGRAM" missing -o picture.png
 expect_text err 'no such file or folder'
