@@ -28,3 +28,4 @@
 - A part needs a name of its own, and must begin with an `add`.
 - A fourth decimal place is refused and never rounded, since that could make or hide an overlap.
 - The picture is saved even if there are overlaps. It may replace any file but the scene.
+- If the picture goes to standard output's file or pipe, the report goes to standard error.

@@ -5,6 +5,7 @@
 import cli
 import io
 import system
+import unix { Stderr }
 import ./camera { Camera, Side, Viewpoint }
 import ./draw
 import ./overlaps { Overlaps }
@@ -43,20 +44,47 @@ fn read_lines(path: Path, edit reader: scene_file.Reader) {
     .each_line(line => reader.add_line(line.utf8() else fail io.error(path, :not_utf8)))
 }
 
+fn unsaved(reason: io.Error) -> Failure {
+  Failure { exit_code: 3, message: "the picture wasn't saved: {reason}" }
+}
+
 fn save_picture(path: Path, camera: Camera, pieces: [png.Piece]) {
   io.save_or_print(path, add => png.write(camera.width, camera.height, pieces, add)) catch e {
-    fail Failure { exit_code: 3, message: "the picture wasn't saved: {e}" }
+    fail unsaved(e)
   }
 }
 
-fn print_report(overlaps: Overlaps, scene: Scene, camera: Camera) -> u8 {
-  claim if succeeds { io.printed() == overlaps.report(scene.parts, camera).bytes }
+type Stream = output | error
+
+// The report keeps out of the picture's file or pipe. They can share a device, such as /dev/null.
+fn report_stream(picture: Path) -> Stream {
+  is_shared = io.is_same_file(picture, "/dev/stdout") and io.stat(picture)?.kind != :char_device
+  if is_shared { :error } else { :output }
+}
+
+fn print_report(stream: Stream, overlaps: Overlaps, scene: Scene, camera: Camera) -> u8 {
+  claim if succeeds and stream is :output {
+    io.printed() == overlaps.report(scene.parts, camera).bytes
+  }
+
+  claim if succeeds and stream is :error {
+    io.printed() == "".bytes
+      and Stderr.write.calls.flat_map(call => call.args.bytes)
+        == overlaps.report(scene.parts, camera).bytes
+  }
+
   claim if succeeds {
     result == if overlaps.by_pair.is_empty() { 0 } else { 1 }
   }
 
-  io.write_stdout(overlaps.report(scene.parts, camera)) catch e {
-    fail Failure { exit_code: 3, message: "the report is incomplete: {e}" }
+  report = overlaps.report(scene.parts, camera)
+  match stream {
+    :output => io.write_stdout(report) catch e {
+      fail Failure { exit_code: 3, message: "the report is incomplete: {e}" }
+    }
+    :error => if Stderr.write(report) is not :done {
+      fail Failure { exit_code: 3, message: "the report is incomplete" }
+    }
   }
 
   if overlaps.by_pair.is_empty() { 0 } else { 1 }
@@ -72,6 +100,7 @@ fn run(options: Options) -> u8 {
     fail Failure { exit_code: 2, message: "the picture would replace the scene" }
   }
 
+  stream = report_stream(options.out.path()) catch e { fail unsaved(e) }
   usual = camera.default_viewpoint(scene.wedge)
   viewpoint = Viewpoint {
     azimuth: options.azimuth else usual.azimuth,
@@ -81,7 +110,7 @@ fn run(options: Options) -> u8 {
   view = Camera(scene, viewpoint, options.width, options.height)
   drawing = draw.draw(scene, view)
   save_picture(options.out.path(), view, drawing.pieces)
-  print_report(drawing.overlaps, scene, view)
+  print_report(stream, drawing.overlaps, scene, view)
 }
 
 fn main() -> u8 {
