@@ -48,6 +48,13 @@ expect_exit 3 sh -c '"$PROGRAM" tight.scene -o /dev/stdout 2> /dev/full'
 expect_exit 1 sh -c '"$PROGRAM" tight.scene -o /dev/null > /dev/null'
 cmp err /dev/null
 
+# Whatever stops the picture from being written, the exit code is the same.
+ln -s loop loop
+for name in loop "$(printf '%0300d' 0)" nowhere/a.png valve.scene/a.png . /dev/full; do
+  expect_exit 3 "$PROGRAM" valve.scene -o "$name"
+  expect_text err "the picture wasn't saved"
+done
+
 expect_exit 2 "$PROGRAM" missing -o picture.png
 expect_text err 'no such file or folder'
 
