@@ -92,9 +92,7 @@ fn print_report(stream: Stream, overlaps: Overlaps, scene: Scene, camera: Camera
 
 fn run(options: Options) -> u8 {
   scene = read_scene(options.scene.path(), options.scene.text())
-  is_scene = io.is_same_file(options.scene.path(), options.out.path()) catch e {
-    fail Failure { exit_code: 2, message: "{e}" }
-  }
+  is_scene = io.is_same_file(options.scene.path(), options.out.path()) catch e { fail unsaved(e) }
 
   if is_scene {
     fail Failure { exit_code: 2, message: "the picture would replace the scene" }
