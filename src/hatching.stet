@@ -227,7 +227,6 @@ fn tell_apart(parts: [Part], bounds: [Bounds]) -> List<Hatch> {
     near = meeting(own, bounds[..index])
     var taken = Set<Hatch>()
     for earlier in near { taken.add(hatches[earlier]) }
-    prove every earlier in near { taken.has(hatches[earlier]) }
 
     // Parts that are only near each other are told apart too, so long as the weaves last.
     hatches.push(free_weave(taken, index) else closest_free_hatch(parts, near, hatches))

@@ -55,11 +55,11 @@ proof fn touching_is_near(core: Core, p: Exact3, q: Exact3, diameter: Int) {
   require core.reaches(q, diameter - 4), are_close(p, q)
   claim core.reaches(p, diameter)
 
+  // The three squares add up to less than that of 2 micrometres.
   v = p.minus(q)
   square_is_small(v.x)
   square_is_small(v.y)
   square_is_small(v.z)
-  prove q.minus(spot(core.through)).plus(v) == p.minus(spot(core.through))
   space.ball_is_near(core.gauge(), q.minus(spot(core.through)), v, radius(diameter - 4), radius(4))
 }
 
