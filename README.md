@@ -43,7 +43,8 @@ the point in the middle of it. That's over 0.25 mm here because the view is slan
 an overlap is red where it's exposed, and tinted where it's hidden or cut away.
 
 Parts that fit exactly don't overlap. Each pixel has one line of sight, measured in steps of
-0.0001 mm, so an overlap that falls between lines or steps is missed.
+0.0001 mm, so an overlap that falls between lines or steps is missed. That's likeliest in a square
+view, which sees a thin overlap edge-on, so check fits from a slanted one, such as the default.
 
 The exit code is 0 if there are no overlaps, 1 if there are, 2 for a wrong scene or option, and 3 if
 the picture or the report couldn't be written.
@@ -77,12 +78,15 @@ These are for one picture, on four cores with AVX-512. With only AVX2 it takes a
 `python3 bench/manual.py tmp/main` times the last two from eight viewpoints, and compares builds if
 you name several. The compression is chosen for speed, and those files are about 1.2 MB each.
 Choosing the hatching compares every pair of parts, which takes 8 s for 100,000 of them.
+Where a tile has more than 48 added shapes of one part, none of them is left out. At 7016 by 4961, a
+part with 48 wide fins takes 0.03 s, one with 49 takes 0.9 s, and one with 100 takes 3.5 s.
 
 ## What's proved
 These are proved of the code that the command runs, for calls that return. The rules are NOTES.md's.
 
 **In a tile that's traced** (src/trace.stet). These start from the shapes that the tile was given,
-and the depths and faces that were worked out for them and for the wedge.
+the rows that each was found to reach, and the depths and faces that were worked out for them and for
+the wedge.
 - A part's metal is what its own steps add and subtract, in order, with no seam inside it. No other
   part's holes affect it (rules 1 and 2).
 - Each line of sight sees the nearest metal outside the wedge, as a part that has metal there. That's
@@ -103,7 +107,8 @@ and the depths and faces that were worked out for them and for the wedge.
 **In the output.**
 - Two parts that have metal within 0.001 mm of each other get different hatching numbers (rule 4).
 - A part only gets wider gaps if each closer hatching is on a part that may touch it. That parts
-  which don't touch are usually found not to (src/contact.stet) is only tested.
+  which don't touch are usually found not to (src/contact.stet) is only tested. Some aren't, such as
+  nested cups with round bottoms.
 - A face gets a hatched brush exactly when it's flat and marked as cut, and the brush has its own
   part's number (rule 3). Painting with it is only tested.
 - Merging the cores' overlaps loses no pair, and makes none up. What's printed has one line for each
@@ -131,7 +136,9 @@ fits that miss by 0.001 mm and faces that are seen all but edge-on.
   scenes near the origin, and the overlaps of all sizes of scene, are compared with a slow model
   (src/plain.tests).
 - That a region's bounds hold those crossings.
-- That exact fits get equal depths, and so aren't reported from any side, and that 0.001 mm more is.
+- That exact fits get equal depths, and so aren't reported from any side, and that 0.001 mm more is,
+  where a line of sight meets it.
 - That the usual fits are cleared, which only matters for speed.
 - That different hatching numbers look different, and where the hatching and the red are painted.
-- Reading scenes, the shading, the report's order and numbers, and the PNG file.
+- Reading scenes, the shading, the report's order and numbers, which stream it goes to, and the PNG
+  file.
