@@ -1,20 +1,12 @@
 # Notes
 
 ## Open questions
-- SPEC.md gives no file format, so README.md defines one. Its blocks are square to the axes, while
-  a cylinder can point any way. Do blocks need to be turned too?
-- Is a press fit an overlap? Here it is: there's no allowance, and 0.001 mm too much counts.
-- Should an overlap that no line of sight meets be reported? Here it isn't, and a square view can
-  miss one that's thinner than a pixel. With the example's pin 0.01 mm too long, the default view
-  reports it, but `--azimuth -90 --elevation 0` exits with 0. A second, slanted pass would find most.
 - Should the picture be framed on just the metal that's left? Here a dome that's trimmed from a 2 m
   sphere shrinks the assembly to a speck, and a square view can then miss a 0.25 mm overlap.
 - Should the dotted weave give way to lines? At the default size, an upright cut wall that's under
   12 pixels wide can fall between the dots, and is then only paler. A change would alter the manual's
   pictures.
 - Is one weave with two sizes of gap different enough for parts that touch? Here it is.
-- SPEC.md has each pixel keep lists of depths. Must it where they can only have one outcome? Here a
-  tile skips them if sorting leaves one face in front of all its pixels, and no possible overlap.
 
 ## Rules that must always hold
 1. A part is the metal that I added, less what I subtracted, in the order that I wrote.
@@ -26,6 +18,10 @@
 7. Sorting shapes into tiles changes nothing that I see.
 
 ## Other rules
+- Blocks are square to the axes, and needn't turn.
+- A press fit is an overlap. There's no allowance, and 0.001 mm too much counts.
+- An overlap that no line of sight meets needn't be reported, so long as README.md warns of it.
+- A tile may skip its pixels' lists of depths, so long as nothing that I see changes.
 - A face that a part already had isn't hatched, even if it lies exactly on the wedge's plane. Where
   two shapes of one part meet on that plane, the metal is solid, so the cut is hatched.
 - A scene needn't have a wedge, and can't have two. Without one, the whole assembly is drawn.
