@@ -1,4 +1,5 @@
 import ./camera { Viewpoint }
+import ./cases
 import ./drawn
 import ./reference/picture { Picture }
 import ./scene_file
@@ -90,4 +91,24 @@ test "each rod of a slanted bundle has ink on its cut face" {
   })
 
   expect blank_count == 0
+}
+
+// The red of the pixels in a column, from the front, at a height in millimetres and below it.
+fn reds_below(picture: Picture, camera: Camera, x: F64, z: F64, count: Int) -> List<u8> {
+  column = ((1000.0 * x - camera.left) / camera.pitch).round().to_int_clamped(0, camera.width)
+  row = ((-1000.0 * z - camera.top) / camera.pitch).round().to_int_clamped(0, camera.height)
+  List.filled_by(count, down => picture.rgb[3 * (camera.width * (row + down) + column)])
+}
+
+test "both thin walls of each of six tubes are hatched all the way down" {
+  set_time_limit(120s)
+  scene = scene_file.parse(cases.tubes())
+  camera = Camera(scene, Viewpoint { azimuth: -90.0, elevation: 0.0 }, 1600, 1200)
+  picture = drawn.picture(scene, camera)
+  for tube in 0..6 {
+    for side in [-3.6, 3.6] {
+      wall = reds_below(picture, camera, F64(30 * tube) + side, 149.0, 1040)
+      expect (tube, wall.chunks(40).all(reds => reds.min() != reds.max())) == (tube, true)
+    }
+  }
 }
