@@ -3,15 +3,13 @@
 ## Open questions
 - Should the picture be framed on just the metal that's left? Here a dome that's trimmed from a 2 m
   sphere shrinks the assembly to a speck, and a square view can then miss a 0.25 mm overlap.
-- Should the dotted weave give way to lines? At the default size, an upright cut wall that's under
-  12 pixels wide can fall between the dots, and is then only paler. A change would alter the manual's
-  pictures.
 - Is one weave with two sizes of gap different enough for parts that touch? Here it is.
 
 ## Rules that must always hold
 1. A part is the metal that I added, less what I subtracted, in the order that I wrote.
 2. A hole that I drill in one part never takes metal from another.
-3. Only a face that the cutaway made is hatched, and every such face is.
+3. Only a face that the cutaway made is hatched, and every such face is. An upright or level cut
+   wall shows hatching along its length, however thin, if there's a pixel between its outlines.
 4. Two parts that touch never have the same hatching.
 5. Every overlap on a pixel's line of sight is reported, even if it's hidden or cut away.
 6. Parts that fit exactly aren't reported as overlapping.
@@ -28,6 +26,8 @@
 - The picture is framed on all the added shapes, including what the wedge or a hole removes.
 - Where overlapping parts are both seen at one depth, the pixel shows the one whose metal began
   nearer the viewer, or else the one that's earlier in the file.
+- No hatching is upright or level. At the default size, each of the closest weaves inks an upright or
+  level wall at least once in every 40 pixels.
 - There are six weaves of hatching. A part only gets one with wider gaps if the earlier parts that
   may touch it have them all. Parts that are near each other, but plainly apart, can share a weave.
 - A part needs a name of its own, and must begin with an `add`.

@@ -12,12 +12,15 @@ pub type Pen = Int where 1 <= it <= 11
 
 pub fn pen(width: Side, height: Side) -> Pen { min(width, height).ceil_div(800) }
 
-type Weave = rising | falling | crossed | dotted | grid | paired
+// No lines are upright or level, since a thin wall could lie between two of them, or along one.
+type Weave = rising | falling | crossed | steep | tilted_grid | paired
 
 const weave_count = Weave.all.size
 
+// Steep lines go this many rows for each column, and shallow ones this many columns for each row.
+const slope = 3
+
 // Has a bit for each of `count` pixels from `column`, which is set if a hatching puts ink there.
-// Its lines are `pen` pixels wide along a row.
 pub inline fn ink_bits(hatch: Hatch, column: Int, row: Int, pen: Pen, count: Int) -> u64 {
   require 1 <= count <= 64
 
@@ -28,17 +31,9 @@ pub inline fn ink_bits(hatch: Hatch, column: Int, row: Int, pen: Pen, count: Int
     :rising => stripes(up, gap, pen, count)
     :falling => stripes(down, gap, pen, count)
     :crossed => stripes(up, 2 * gap, pen, count) | stripes(down, 2 * gap, pen, count)
-    :dotted => {
-      // Every other column of dots is half a gap lower.
-      phase = row.floor_mod(gap)
-      (shift, height) = if phase < gap / 2 { (0, phase) } else { (gap, phase - gap / 2) }
-      if height < pen { stripes(column + shift, 2 * gap, pen, count) } else { 0 }
-    }
-    :grid => if row.floor_mod(gap) < thin {
-      u64.max_value()
-    } else {
-      stripes(column, gap, thin, count)
-    }
+    :steep => stripes(column + row.floor_div(slope), gap, pen, count)
+    :tilted_grid => stripes(column - row.floor_div(slope), gap, thin, count)
+      | stripes(column + slope * row, slope * gap, slope * thin, count)
     :paired => stripes(up, 2 * gap, pen, count) | stripes(up - 2 * pen, 2 * gap, pen, count)
   }
 

@@ -155,7 +155,7 @@ fn lit(finish: Finish, normal: Vector) -> Rgb {
   (finish.color * F32(diffuse)).mix(shading.white, finish.gloss * F32(shine))
 }
 
-// Whether a hatching puts ink on a pixel. Its lines are `pen` pixels wide along a row.
+// Whether a hatching puts ink on a pixel.
 pub fn has_ink(hatch: Hatch, column: Size, row: Size, pen: Int) -> Bool {
   require pen > 0
 
@@ -166,8 +166,8 @@ pub fn has_ink(hatch: Hatch, column: Size, row: Size, pen: Int) -> Bool {
     0 => up % gap < pen
     1 => down % gap < pen
     2 => up < pen or down < pen
-    3 => column % gap < pen and (row + column / gap * (gap / 2)) % gap < pen
-    4 => column % gap < pen.ceil_div(2) or row % gap < pen.ceil_div(2)
+    3 => (3 * column + row) % (3 * gap) < 3 * pen
+    4 => min((column - row / 3).floor_mod(gap), (row + column / 3) % gap) < pen.ceil_div(2)
     else => up < pen or 2 * pen <= up < 3 * pen
   }
 }
