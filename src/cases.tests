@@ -11,3 +11,13 @@ pub fn tubes() -> Text {
 
   text
 }
+
+// The body comes after six plugs that touch only it.
+pub fn plugs() -> Text {
+  var text = "wedge z through 0,0,0 from -180 to 0\n"
+  for n in 0..6 {
+    text.add("part plug{n + 1} brass\nadd block {10 * n + 2},-5,12 {10 * n + 8},5,20\n")
+  }
+
+  text + "part body brass\nadd block 0,-10,0 62,10,12\n"
+}

@@ -3,6 +3,7 @@ import ./cases
 import ./drawn
 import ./reference/picture { Picture }
 import ./scene_file
+import ./swatches
 
 // From the front, each scene here is 9 mm square, so that a pixel is a tenth of a millimetre.
 fn picture_of(text: Str) -> Picture {
@@ -93,11 +94,11 @@ test "each rod of a slanted bundle has ink on its cut face" {
   expect blank_count == 0
 }
 
-// The red of the pixels in a column, from the front, at a height in millimetres and below it.
-fn reds_below(picture: Picture, camera: Camera, x: F64, z: F64, count: Int) -> List<u8> {
+// The red of a pixel that's across and down from a point in millimetres, seen from the front.
+fn red_near(picture: Picture, camera: Camera, x: F64, z: F64, across: Int, down: Int) -> u8 {
   column = ((1000.0 * x - camera.left) / camera.pitch).round().to_int_clamped(0, camera.width)
   row = ((-1000.0 * z - camera.top) / camera.pitch).round().to_int_clamped(0, camera.height)
-  List.filled_by(count, down => picture.rgb[3 * (camera.width * (row + down) + column)])
+  picture.rgb[3 * (camera.width * (row + down) + column + across)]
 }
 
 test "both thin walls of each of six tubes are hatched all the way down" {
@@ -107,8 +108,22 @@ test "both thin walls of each of six tubes are hatched all the way down" {
   picture = drawn.picture(scene, camera)
   for tube in 0..6 {
     for side in [-3.6, 3.6] {
-      wall = reds_below(picture, camera, F64(30 * tube) + side, 149.0, 1040)
+      x = F64(30 * tube) + side
+      wall = List.filled_by(1040, down => red_near(picture, camera, x, 149.0, 0, down))
       expect (tube, wall.chunks(40).all(reds => reds.min() != reds.max())) == (tube, true)
     }
+  }
+}
+
+test "a body's lines run other ways than those of six plugs that are listed before it" {
+  set_time_limit(120s)
+  scene = scene_file.parse(cases.plugs())
+  camera = Camera(scene, Viewpoint { azimuth: -90.0, elevation: 0.0 }, 1600, 1200)
+  picture = drawn.picture(scene, camera)
+  body = swatches.directions((x, y) => red_near(picture, camera, 1.0, 11.0, x, y) < 170)
+  for n in 0..6 {
+    left = F64(10 * n) + 2.5
+    plug = swatches.directions((x, y) => red_near(picture, camera, left, 19.0, x, y) < 170)
+    expect swatches.plainly_differ(body, plug)
   }
 }
