@@ -3,6 +3,7 @@ import ./plain
 import ./reference/picture
 import ./samples
 import ./scene_file
+import ./swatches
 
 test "a part that touches six others, each in its own weave, gets a seventh hatching" {
   var text = ""
@@ -163,4 +164,50 @@ test "at any size and with any gaps, lines keep crossing every row and column" (
 ) {
   length = pen * (20 + 8 * (Int(hatch) / weave_count))
   expect longest_unhatched(hatch, pen, wall, 3 * length) < length
+}
+
+fn directions(hatch: Hatch) -> List<F64> {
+  swatches.directions((column, row) => ink_bits(hatch, column, row, pen(1600, 1200), 1) == 1)
+}
+
+test "any two of the six weaves plainly differ in the directions of their lines" {
+  (a, b) = (each(0..6), each(0..6))
+  expect swatches.plainly_differ(directions(a), directions(b)) == (a != b)
+}
+
+// Parts that are numbered from 0, and touch in just these pairs. Each pair has two blocks of its
+// own.
+fn joined(count: Int, pairs: [(Int, Int)]) -> List<Part> {
+  var parts = List.filled_by(count, n => Part { name: "p{n}", material: :brass, steps: [] })
+  for at, (a, b) in pairs {
+    x = 20 * at
+    parts[a].steps.push(scene.Step { operation: :add, shape: :block([x, 0, 0], [x + 9, 9, 9]) })
+    parts[b].steps.push(scene.Step { operation: :add, shape: :block([x, 9, 0], [x + 9, 18, 9]) })
+  }
+
+  parts
+}
+
+test "in any order, parts that were each fitted to five or fewer others get other weaves" (
+  seed: u64,
+) {
+  var rng = random.new(seed), pairs = List<(Int, Int)>()
+  var order = List.filled_by(10 + rng.below(30), n => n)
+  rng.shuffle(edit order)
+
+  // The first few all touch each other, and may be too many for the weaves.
+  knot = 1 + rng.below(9)
+  for later in 1..knot {
+    for earlier in 0..later { pairs.push((order[earlier], order[later])) }
+  }
+
+  (first_fitted, most) = (if knot > 6 { pairs.size } else { 0 }, 1 + rng.below(5))
+  for later in knot..order.size {
+    reach = if rng.chance(0.5) { later } else { knot }
+    for _ in 0..most { pairs.push((order[rng.below(reach)], order[later])) }
+  }
+
+  hatches = choose(joined(order.size, pairs))
+  for (a, b) in pairs { expect hatches[a] != hatches[b] }
+  for (a, b) in pairs[first_fitted..] { expect hatches[a] % 6 != hatches[b] % 6 }
 }
