@@ -12,8 +12,9 @@ pub type Pen = Int where 1 <= it <= 11
 
 pub fn pen(width: Side, height: Side) -> Pen { min(width, height).ceil_div(800) }
 
-// No lines are upright or level, since a thin wall could lie between two of them, or along one.
-type Weave = rising | falling | crossed | steep | tilted_grid | paired
+// Any two differ in the directions of their lines. None are upright or level, since a thin wall
+// could lie between two such lines, or along one.
+type Weave = rising | falling | crossed | steep | tilted_grid | shallow
 
 const weave_count = Weave.all.size
 
@@ -34,7 +35,7 @@ pub inline fn ink_bits(hatch: Hatch, column: Int, row: Int, pen: Pen, count: Int
     :steep => stripes(column + row.floor_div(slope), gap, pen, count)
     :tilted_grid => stripes(column - row.floor_div(slope), gap, thin, count)
       | stripes(column + slope * row, slope * gap, slope * thin, count)
-    :paired => stripes(up, 2 * gap, pen, count) | stripes(up - 2 * pen, 2 * gap, pen, count)
+    :shallow => stripes(column - slope * row, slope * gap, slope * pen, count)
   }
 
   bits & (u64.max_value() >> (64 - count))

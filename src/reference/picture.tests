@@ -168,7 +168,7 @@ pub fn has_ink(hatch: Hatch, column: Size, row: Size, pen: Int) -> Bool {
     2 => up < pen or down < pen
     3 => (3 * column + row) % (3 * gap) < 3 * pen
     4 => min((column - row / 3).floor_mod(gap), (row + column / 3) % gap) < pen.ceil_div(2)
-    else => up < pen or 2 * pen <= up < 3 * pen
+    else => (column / 3 - row).floor_mod(gap) < pen
   }
 }
 
