@@ -3,14 +3,14 @@
 ## Open questions
 - Should the picture be framed on just the metal that's left? Here a dome that's trimmed from a 2 m
   sphere shrinks the assembly to a speck, and a square view can then miss a 0.25 mm overlap.
-- Is one weave with two sizes of gap different enough for parts that touch? Here it is.
 
 ## Rules that must always hold
 1. A part is the metal that I added, less what I subtracted, in the order that I wrote.
 2. A hole that I drill in one part never takes metal from another.
 3. Only a face that the cutaway made is hatched, and every such face is. An upright or level cut
    wall shows hatching along its length, however thin, if there's a pixel between its outlines.
-4. Two parts that touch never have the same hatching.
+4. Two parts that touch never have the same hatching. Within README.md's limit, they never have lines
+   that run just the same ways.
 5. Every overlap on a pixel's line of sight is reported, even if it's hidden or cut away.
 6. Parts that fit exactly aren't reported as overlapping.
 7. Sorting shapes into tiles changes nothing that I see.
@@ -28,8 +28,8 @@
   nearer the viewer, or else the one that's earlier in the file.
 - No hatching is upright or level. At the default size, each of the closest weaves inks an upright or
   level wall at least once in every 40 pixels.
-- There are six weaves of hatching. A part only gets one with wider gaps if the earlier parts that
-  may touch it have them all. Parts that are near each other, but plainly apart, can share a weave.
+- A part only gets wider gaps if parts that may touch it have all the closer hatchings. Parts that
+  are near each other, but plainly apart, can share a weave.
 - A part needs a name of its own, and must begin with an `add`.
 - A fourth decimal place is refused and never rounded, since that could make or hide an overlap.
 - The picture is saved even if there are overlaps. It may replace any file but the scene.

@@ -34,6 +34,14 @@ This is examples/long-pin.scene:
 A shape is `block CORNER CORNER`, `cylinder END END diameter D` or `sphere CENTER diameter D`.
 Lengths are in millimetres, to three decimal places, and up to 10,000. `#` begins a comment.
 
+## Hatching
+There are six weaves, whose lines run different ways: rising, falling, crossed, steep, shallow and a
+tilted grid. Parts that touch get different weaves, in whatever order they're listed.
+
+**The limit** is a crowd: a group of parts in which every one touches six or more of the others. If
+the weaves run out there, they're used again with wider gaps, so two parts of a crowd may differ only
+in their gaps. A body with any number of plugs that touch only it isn't a crowd.
+
 ## Overlaps
     $ tmp/main examples/long-pin.scene -o pin.png
     overlap: plate and pin, behind 24,573 pixels; longest 0.6093 mm, at pixel 769,729, around -2.544,0.982,2.875
@@ -105,7 +113,8 @@ the wedge.
   and isn't found to be a single face (src/culling.stet). The bounds themselves are only tested.
 
 **In the output.**
-- Two parts that have metal within 0.001 mm of each other get different hatching numbers (rule 4).
+- Two parts that have metal within 0.001 mm of each other get different hatching numbers. They
+  get different weaves too, unless they're in a group in which each may touch six others (rule 4).
 - A part only gets wider gaps if each closer hatching is on a part that may touch it. That parts
   which don't touch are usually found not to (src/contact.stet) is only tested. Some aren't, such as
   nested cups with round bottoms.
@@ -139,6 +148,7 @@ fits that miss by 0.001 mm and faces that are seen all but edge-on.
 - That exact fits get equal depths, and so aren't reported from any side, and that 0.001 mm more is,
   where a line of sight meets it.
 - That the usual fits are cleared, which only matters for speed.
-- That different hatching numbers look different, and where the hatching and the red are painted.
+- That the weaves' lines run different ways and cross every row and column, that different hatching
+  numbers look different, and where the hatching and the red are painted.
 - Reading scenes, the shading, the report's order and numbers, which stream it goes to, and the PNG
   file.

@@ -2,7 +2,7 @@
 part of fits
 
 pub fn may_touch(a: Part, b: Part) -> Bool {
-  claim if space.do_touch(a, b) { result }
+  claim if space.do_touch(a, b) or space.do_touch(b, a) { result }
 
   (ours, theirs) = (added_shapes(a.steps), added_shapes(b.steps))
   for at, own in ours {

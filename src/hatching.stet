@@ -1,4 +1,6 @@
 // Chooses each part's hatching, so that parts which touch never look like one piece.
+part turns
+
 import ./camera { Side }
 import ./fits
 import ./scene { Part, Shape, Triple }
@@ -18,6 +20,8 @@ type Weave = rising | falling | crossed | steep | tilted_grid | shallow
 
 const weave_count = Weave.all.size
 
+inline fn weave_of(hatch: Hatch) -> Weave { Weave.all[hatch % weave_count] }
+
 // Steep lines go this many rows for each column, and shallow ones this many columns for each row.
 const slope = 3
 
@@ -28,7 +32,7 @@ pub inline fn ink_bits(hatch: Hatch, column: Int, row: Int, pen: Pen, count: Int
   // Once the weaves run out, they're used again with wider gaps.
   gap = pen * (6 + 2 * (hatch / weave_count))
   (up, down, thin) = (column + row, column - row, pen.ceil_div(2))
-  bits = match Weave.all[hatch % weave_count] {
+  bits = match weave_of(hatch) {
     :rising => stripes(up, gap, pen, count)
     :falling => stripes(down, gap, pen, count)
     :crossed => stripes(up, 2 * gap, pen, count) | stripes(down, 2 * gap, pen, count)
@@ -158,35 +162,43 @@ pub fn choose(parts: [Part]) -> List<Hatch> {
     }
   }
 
-  // A part only gets wider gaps if each closer hatching is on a part that may touch it.
+  // Parts that touch only share a weave if they're both in a crowd.
   claim every later in 0..parts.size {
-    is_no_wider_than_needed(result[later], parts, result[..later])
+    every earlier in 0..later {
+      if space.do_touch(parts[later], parts[earlier])
+          and weave_of(result[later]) == weave_of(result[earlier]) {
+        any group: Set<Size> {
+          is_crowd(group, parts) and group.has(later) and group.has(earlier)
+        }
+      }
+    }
   }
+
+  // A part only gets wider gaps if each closer hatching is on a part that may touch it.
+  claim every at in 0..parts.size { is_no_wider_than_needed(at, parts, result) }
 
   // Parts that touch have bounds that meet, wherever they touch and whatever the view.
   bounds = parts.map(part => part_bounds(part))
-  prove every later in 0..parts.size {
-    every earlier in 0..later {
-      if space.do_touch(parts[later], parts[earlier]) {
-        share_a_point(bounds[later], bounds[earlier])
-      }
+  prove every a in 0..parts.size {
+    every b in 0..parts.size {
+      if space.do_touch(parts[a], parts[b]) { share_a_point(bounds[a], bounds[b]) }
     }
   } by {
-    bounds_meet(parts[later], parts[earlier], bounds[later], bounds[earlier])
+    bounds_meet(parts[a], parts[b], bounds[a], bounds[b])
   }
 
-  tell_apart(parts, bounds)
+  // The weaves usually last in the order that's listed, which takes far fewer comparisons.
+  as_listed(parts, bounds) else in_turns(parts, bounds)
 }
 
-// `hatch` is for the part after those that have `hatches`.
-spec fn is_no_wider_than_needed(hatch: Int, parts: [Part], hatches: [Hatch]) -> Bool {
-  hatch < weave_count or every closer in 0..hatch { is_ruled_out(closer, parts, hatches) }
-}
-
-spec fn is_ruled_out(hatch: Int, parts: [Part], hatches: [Hatch]) -> Bool {
-  hatches.size < parts.size and any earlier in 0..hatches.size {
-    hatches[earlier] == hatch and fits.may_touch(parts[hatches.size], parts[earlier])
-  }
+spec fn is_no_wider_than_needed(at: Size, parts: [Part], hatches: [Hatch]) -> Bool {
+  at < parts.size
+    and hatches.size == parts.size
+    and (hatches[at] < weave_count or every closer in 0..hatches[at] {
+      any other in 0..parts.size {
+        other != at and hatches[other] == closer and fits.may_touch(parts[at], parts[other])
+      }
+    })
 }
 
 proof fn bounds_meet(a: Part, b: Part, ours: Bounds, theirs: Bounds) {
@@ -209,11 +221,13 @@ spec fn are_told_apart(parts: [Part], bounds: [Bounds], hatches: [Hatch]) -> Boo
   }
 }
 
-fn tell_apart(parts: [Part], bounds: [Bounds]) -> List<Hatch> {
+// Returns none if the weaves run out.
+fn as_listed(parts: [Part], bounds: [Bounds]) -> List<Hatch>? {
   proved require parts.size == bounds.size
-  claim result.size == bounds.size, are_told_apart(parts, bounds, result)
-  claim every later in 0..parts.size {
-    is_no_wider_than_needed(result[later], parts, result[..later])
+  claim if result is some(hatches) {
+    hatches.size == bounds.size
+      and are_told_apart(parts, bounds, hatches)
+      and every hatch in hatches { hatch < weave_count }
   }
 
   var hatches = List<Hatch>()
@@ -221,11 +235,11 @@ fn tell_apart(parts: [Part], bounds: [Bounds]) -> List<Hatch> {
     invariant hatches.size == index, are_told_apart(parts, bounds, hatches)
 
     near = meeting(own, bounds[..index])
-    var taken = Set<Hatch>()
-    for earlier in near { taken.add(hatches[earlier]) }
 
     // Parts that are only near each other are told apart too, so long as the weaves last.
-    hatches.push(free_weave(taken, index) else closest_free_hatch(parts, near, hatches))
+    free = free_weave(index, hatch => near.any(earlier => hatches[earlier] == hatch))
+      else free_weave(index, hatch => is_on_neighbor(hatch, parts, near, hatches))
+    hatches.push(try free)
   }
 
   hatches
@@ -246,12 +260,10 @@ fn meeting(own: Bounds, bounds: [Bounds]) -> List<Size> {
 }
 
 // Parts take the weaves in turn, so that even those which are only near each other seldom match.
-fn free_weave(taken: Set<Hatch>, turn: Size) -> Hatch? {
-  claim if result is some(hatch) { hatch < weave_count and not taken.has(hatch) }
-
+fn free_weave(part: Size, is_taken: fn(Hatch) -> Bool) -> Hatch? {
   for step in 0..weave_count {
-    hatch = (turn + step) % weave_count
-    if not taken.has(hatch) { return hatch }
+    hatch = (part + step) % weave_count
+    if not is_taken(hatch) { return hatch }
   }
 
   none
@@ -265,34 +277,10 @@ spec fn is_unlike_neighbors(hatch: Int, parts: [Part], near: [Size], hatches: [H
   }
 }
 
-// Chooses for the part after those that have `hatches`. Wide gaps can leave a cut face blank, so
-// only a part that may touch it rules a hatching out.
-fn closest_free_hatch(parts: [Part], near: [Size], hatches: [Hatch]) -> Hatch {
-  proved require hatches.size < parts.size, every earlier in near { earlier < hatches.size }
-  claim is_unlike_neighbors(result, parts, near, hatches)
-  claim is_no_wider_than_needed(result, parts, hatches)
-
-  var step: Size = 0
-  loop {
-    invariant every closer in 0..max(step, weave_count) {
-      if (closer - hatches.size).floor_mod(weave_count) < step {
-        is_ruled_out(closer, parts, hatches)
-      }
-    }
-
-    hatch = if step < weave_count { (hatches.size + step) % weave_count } else { step }
-    if not is_on_neighbor(hatch, parts, near, hatches) { return hatch }
-    step += 1
-  }
-}
-
+// This is for the part after those that have `hatches`.
 fn is_on_neighbor(hatch: Hatch, parts: [Part], near: [Size], hatches: [Hatch]) -> Bool {
   proved require hatches.size < parts.size, every earlier in near { earlier < hatches.size }
-  claim if result {
-    is_ruled_out(hatch, parts, hatches)
-  } else {
-    is_unlike_neighbors(hatch, parts, near, hatches)
-  }
+  claim result or is_unlike_neighbors(hatch, parts, near, hatches)
 
   for earlier in near {
     if hatches[earlier] == hatch and fits.may_touch(parts[hatches.size], parts[earlier]) {

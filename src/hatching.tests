@@ -5,7 +5,7 @@ import ./samples
 import ./scene_file
 import ./swatches
 
-test "a part that touches six others, each in its own weave, gets a seventh hatching" {
+test "a part that touches six others chooses before them" {
   var text = ""
   for n in 0..6 {
     text.add("part p{n} brass\nadd block {2 * n},0,0 {2 * n + 1},1,1\n")
@@ -14,7 +14,12 @@ test "a part that touches six others, each in its own weave, gets a seventh hatc
   apart = scene_file.parse(text + "part bar steel\nadd block 0,1.001,0 11,2,1")
   touching = scene_file.parse(text + "part bar steel\nadd block 0,1,0 11,2,1")
   expect choose(apart.parts) == [0, 1, 2, 3, 4, 5, 0]
-  expect choose(touching.parts) == [0, 1, 2, 3, 4, 5, 6]
+  expect choose(touching.parts) == [1, 1, 2, 3, 4, 5, 0]
+}
+
+test "of parts that all touch each other, only those after the sixth get wider gaps" {
+  balls = List.filled_by(8, n => "part p{n} brass\nadd sphere {n},0,0 diameter 9\n")
+  expect choose(scene_file.parse(balls.join("")).parts) == [0, 1, 2, 3, 4, 5, 6, 7]
 }
 
 // Ways to pack parts closely, so that each touches just the one before it and the one after.
