@@ -216,3 +216,36 @@ test "in any order, parts that were each fitted to five or fewer others get othe
   for (a, b) in pairs { expect hatches[a] != hatches[b] }
   for (a, b) in pairs[first_fitted..] { expect hatches[a] % 6 != hatches[b] % 6 }
 }
+
+// Plugs that stand on a plate, well apart, though the shapes that they're cut from overlap.
+type Plug = dome | faced_dome | ridge | cup
+
+fn plug_steps(plug: Plug, n: Int, pitch: Int) -> Text {
+  x = pitch * n
+  below = "subtract block -9999,-9999,-9999 9999,9999,0\n"
+  match plug {
+    :dome => "add sphere {x},0,-999.95 diameter 2000\n" + below
+    :faced_dome => "add sphere {x},{x % 7},-499.9 diameter 1000\n"
+      + "subtract cylinder {x},0,0 {x},0,-1001 diameter 1100\n"
+    :ridge => "add cylinder {x},-9,-999.95 {x + 1},9,-999.95 diameter 2000\n" + below
+    :cup => "add sphere 0,0,30 diameter {4 * n + 8}\nsubtract sphere 0,0,30 diameter {4 * n + 6}\n"
+      + "subtract block -99,-99,-99 99,99,30\n"
+      + "add cylinder 0,0,0 0,0,30 diameter {4 * n + 8}\n"
+      + "subtract cylinder 0,0,-1 0,0,30 diameter {4 * n + 6}\n"
+  }
+}
+
+test "a body's weave is its own wherever it's listed, even if its plugs are cut from large shapes" (
+  seed: u64,
+) {
+  var rng = random.new(seed)
+  (plug, pitch) = (Plug.all[rng.below(Plug.all.size)], 21 + rng.below(20))
+  var parts =
+    List.filled_by(6 + rng.below(9), n => "part p{n} brass\n" + plug_steps(plug, n, pitch))
+  rng.shuffle(edit parts)
+  body = rng.below(parts.size + 1)
+  parts.insert(body, "part body brass\nadd block -99,-99,-9 999,99,0\n")
+  hatches = choose(scene_file.parse(parts.join("")).parts)
+  expect hatches.count(hatch => hatch % 6 == hatches[body] % 6) == 1
+  expect hatches.all(hatch => hatch < 6)
+}
