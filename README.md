@@ -40,7 +40,9 @@ tilted grid. Parts that touch get different weaves, in whatever order they're li
 
 **The limit** is a crowd: a group of parts in which every one touches six or more of the others. If
 the weaves run out there, they're used again with wider gaps, so two parts of a crowd may differ only
-in their gaps. A body with any number of plugs that touch only it isn't a crowd.
+in their gaps. A body with any number of plugs that touch only it isn't a crowd. Parts count as
+touching unless they're found to be apart, which can fail for a gap of a few thousandths of a
+millimetre, or a narrow one between curved or trimmed faces, as with one cup just inside another.
 
 ## Overlaps
     $ tmp/main examples/long-pin.scene -o pin.png
@@ -116,8 +118,8 @@ the wedge.
 - Two parts that have metal within 0.001 mm of each other get different hatching numbers. They
   get different weaves too, unless they're in a group in which each may touch six others (rule 4).
 - A part only gets wider gaps if each closer hatching is on a part that may touch it. That parts
-  which don't touch are usually found not to (src/contact.stet) is only tested. Some aren't, such as
-  nested cups with round bottoms.
+  which don't touch are usually found not to (src/contact.stet) is only tested, and so is that a
+  body and its plugs are never taken for a crowd.
 - A face gets a hatched brush exactly when it's flat and marked as cut, and the brush has its own
   part's number (rule 3). Painting with it is only tested.
 - Merging the cores' overlaps loses no pair, and makes none up. What's printed has one line for each

@@ -65,8 +65,13 @@ fn check_suspects(scene: Scene, edit rng: random.Rng) {
 fn may_touch_pin(steps: Str) -> Bool {
   pin = "part pin steel\nadd cylinder 0,0,0 0,0,9 diameter 4\n"
   parts = scene_file.parse("{pin}part other brass\nadd {steps}").parts
-  expect may_touch(parts[0], parts[1]) == may_touch(parts[1], parts[0])
-  may_touch(parts[0], parts[1])
+  answer = may_touch(parts[0], parts[1], :quick)
+  for look in Look.all {
+    expect may_touch(parts[0], parts[1], look) == answer
+    expect may_touch(parts[1], parts[0], look) == answer
+  }
+
+  answer
 }
 
 test may_touch_pin {
@@ -83,6 +88,22 @@ test may_touch_pin {
   "block -5,-5,-1 5,5,9\nsubtract cylinder 0,0,0 0,0,9 diameter 4.004" => true
 }
 
+// Each is 20 mm across, and trimmed from a 2 m sphere.
+fn may_domes_touch(distance: Str, look: Look) -> Bool {
+  var text = ""
+  for x in ["0", distance] {
+    text.add("part at{x} brass\nadd sphere {x},0,-999.95 diameter 2000\n")
+    text.add("subtract block -2000,-2000,-2000 2000,2000,0\n")
+  }
+
+  parts = scene_file.parse(text).parts
+  may_touch(parts[0], parts[1], look)
+}
+
+expect may_domes_touch("500", :quick)
+expect may_domes_touch("19.999", :close)
+expect not may_domes_touch("21", :close)
+
 test "parts of any size that are seen to overlap may touch, and distant ones can be compared" (
   seed: u64,
 ) {
@@ -92,6 +113,10 @@ test "parts of any size that are seen to overlap may touch, and distant ones can
   seen = picture.draw(scene, Camera(scene, samples.viewpoint(edit rng), 20, 20)).overlaps
   parts = scene.parts + samples.far_flung(edit rng).parts
   for i, a in parts {
-    for j, b in parts { expect may_touch(a, b) or not seen.has((u32(i), u32(j))) }
+    for j, b in parts {
+      for look in Look.all {
+        expect may_touch(a, b, look) or not seen.has((u32(i), u32(j)))
+      }
+    }
   }
 }

@@ -2,7 +2,7 @@
 part turns
 
 import ./camera { Side }
-import ./fits
+import ./fits { Look }
 import ./scene { Part, Shape, Triple }
 import ./space { Exact3, exact, is_in_part, is_inside, spot }
 
@@ -168,7 +168,7 @@ pub fn choose(parts: [Part]) -> List<Hatch> {
       if space.do_touch(parts[later], parts[earlier])
           and weave_of(result[later]) == weave_of(result[earlier]) {
         any group: Set<Size> {
-          is_crowd(group, parts) and group.has(later) and group.has(earlier)
+          is_crowd(group, parts, :close) and group.has(later) and group.has(earlier)
         }
       }
     }
@@ -196,7 +196,7 @@ spec fn is_no_wider_than_needed(at: Size, parts: [Part], hatches: [Hatch]) -> Bo
     and hatches.size == parts.size
     and (hatches[at] < weave_count or every closer in 0..hatches[at] {
       any other in 0..parts.size {
-        other != at and hatches[other] == closer and fits.may_touch(parts[at], parts[other])
+        other != at and hatches[other] == closer and fits.may_touch(parts[at], parts[other], :quick)
       }
     })
 }
@@ -283,7 +283,7 @@ fn is_on_neighbor(hatch: Hatch, parts: [Part], near: [Size], hatches: [Hatch]) -
   claim result or is_unlike_neighbors(hatch, parts, near, hatches)
 
   for earlier in near {
-    if hatches[earlier] == hatch and fits.may_touch(parts[hatches.size], parts[earlier]) {
+    if hatches[earlier] == hatch and fits.may_touch(parts[hatches.size], parts[earlier], :quick) {
       return true
     }
   }

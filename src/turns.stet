@@ -5,20 +5,20 @@
 part of hatching
 
 // Whether each part in a group may touch six or more of the others.
-spec fn is_crowd(group: Set<Size>, parts: [Part]) -> Bool {
+spec fn is_crowd(group: Set<Size>, parts: [Part], look: Look) -> Bool {
   every at in group {
     any others: List<Size> {
-      hem_in(others, at, parts) and every other in others { group.has(other) }
+      hem_in(others, at, parts, look) and every other in others { group.has(other) }
     }
   }
 }
 
-spec fn hem_in(others: [Size], at: Size, parts: [Part]) -> Bool {
+spec fn hem_in(others: [Size], at: Size, parts: [Part], look: Look) -> Bool {
   others.size >= 6
     and others.all_distinct(other => other)
     and at < parts.size
     and every other in others {
-      other < parts.size and other != at and fits.may_touch(parts[at], parts[other])
+      other < parts.size and other != at and fits.may_touch(parts[at], parts[other], look)
     }
 }
 
@@ -43,8 +43,9 @@ fn in_turns(parts: [Part], bounds: [Bounds]) -> List<Hatch> {
   claim every a in 0..parts.size {
     every b in 0..parts.size {
       if are_neighbors(parts, a, b) and weave_of(result[a]) == weave_of(result[b]) {
-        result[a] != result[b]
-          and any group: Set<Size> { is_crowd(group, parts) and group.has(a) and group.has(b) }
+        result[a] != result[b] and any group: Set<Size> {
+          is_crowd(group, parts, :close) and group.has(a) and group.has(b)
+        }
       }
     }
   }
@@ -52,7 +53,8 @@ fn in_turns(parts: [Part], bounds: [Bounds]) -> List<Hatch> {
   claim every at in 0..parts.size { is_no_wider_than_needed(at, parts, result) }
 
   var queue = Queue { left: Set.of(List.filled_by(parts.size, at => Size(at))) }
-  queue.set_aside_uncrowded(parts, bounds)
+  queue.set_aside_uncrowded(parts, bounds, :quick)
+  queue.set_aside_uncrowded(parts, bounds, :close)
   spec crowd = queue.left
   queue.set_aside_crowd(parts, bounds)
   hatches = queue.take_turns(parts)
@@ -99,7 +101,7 @@ spec fn Queue.is_right(self, parts: [Part]) -> Bool {
       turn.part < parts.size
         and not @had_gone(turn.part, at)
         and (every rival in turn.rivals { rival < parts.size and not @had_gone(rival, at + 1) })
-        and (turn.rivals.size < weave_count or hem_in(turn.rivals, turn.part, parts))
+        and (turn.rivals.size < weave_count or hem_in(turn.rivals, turn.part, parts, :quick))
         and every other in 0..parts.size {
           if are_neighbors(parts, turn.part, other) {
             turn.rivals.has(other) or @had_gone(other, at)
@@ -108,10 +110,10 @@ spec fn Queue.is_right(self, parts: [Part]) -> Bool {
     }
 }
 
-fn Queue.set_aside_uncrowded(edit self, parts: [Part], bounds: [Bounds]) {
+fn Queue.set_aside_uncrowded(edit self, parts: [Part], bounds: [Bounds], look: Look) {
   proved require find_neighbors(bounds, parts), @is_right(parts)
   proved require every turn in @turns { turn.rivals.size < weave_count }
-  claim @is_right(parts), is_crowd(@left, parts)
+  claim @is_right(parts), is_crowd(@left, parts, look)
   claim every turn in @turns { turn.rivals.size < weave_count }
 
   // Six others that each part was found to touch. It can't be set aside while they're all left.
@@ -119,13 +121,16 @@ fn Queue.set_aside_uncrowded(edit self, parts: [Part], bounds: [Bounds]) {
   loop {
     invariant @is_right(parts), every turn in @turns { turn.rivals.size < weave_count }
     invariant found.size == parts.size
-    invariant every part, others in found { others.is_empty() or hem_in(others, part, parts) }
+    invariant every part, others in found { others.is_empty() or hem_in(others, part, parts, look) }
 
     waiting = @left.keys()
     for at, part in reverse waiting {
       invariant @is_right(parts), every turn in @turns { turn.rivals.size < weave_count }
       invariant found.size == parts.size
-      invariant every each, others in found { others.is_empty() or hem_in(others, each, parts) }
+      invariant every each, others in found {
+        others.is_empty() or hem_in(others, each, parts, look)
+      }
+
       invariant @left.size <= waiting.size, every i in 0..at { @left.has(waiting[i]) }
       invariant every each in @left { waiting.has(each) }
       invariant @left.size < waiting.size or every i in at..waiting.size {
@@ -133,7 +138,7 @@ fn Queue.set_aside_uncrowded(edit self, parts: [Part], bounds: [Bounds]) {
       }
 
       if not found[part].is_empty() and found[part].all(other => @left.has(other)) { continue }
-      rivals = @rivals(part, parts, bounds, weave_count)
+      rivals = @rivals(part, parts, bounds, look, weave_count)
       if rivals.size < weave_count { @set_aside(part, rivals, parts) } else { found[part] = rivals }
     }
 
@@ -158,13 +163,15 @@ fn Queue.set_aside_crowd(edit self, parts: [Part], bounds: [Bounds]) {
         or ((old @left).has(turn.part) and every rival in turn.rivals { (old @left).has(rival) })
     }
 
-    if @left.has(part) { @set_aside(part, @rivals(part, parts, bounds, none), parts) }
+    if @left.has(part) {
+      @set_aside(part, @rivals(part, parts, bounds, :quick, none), parts)
+    }
   }
 }
 
-spec fn Queue.may_be_rivals(self, rivals: [Size], part: Size, parts: [Part]) -> Bool {
+spec fn Queue.may_be_rivals(self, rivals: [Size], part: Size, parts: [Part], look: Look) -> Bool {
   (every rival in rivals { @left.has(rival) and rival != part })
-    and (rivals.size < weave_count or hem_in(rivals, part, parts))
+    and (rivals.size < weave_count or hem_in(rivals, part, parts, look))
 }
 
 spec fn Queue.has_neighbors_in(self, rivals: [Size], part: Size, parts: [Part]) -> Bool {
@@ -176,7 +183,7 @@ spec fn Queue.has_neighbors_in(self, rivals: [Size], part: Size, parts: [Part]) 
 fn Queue.set_aside(edit self, part: Size, take rivals: List<Size>, parts: [Part]) {
   proved require @is_right(parts),
     @left.has(part),
-    @may_be_rivals(rivals, part, parts),
+    @may_be_rivals(rivals, part, parts, :quick),
     @has_neighbors_in(rivals, part, parts)
   claim @is_right(parts)
   claim @turns == old @turns + [Turn { part, rivals: old rivals }]
@@ -198,9 +205,16 @@ fn Queue.set_aside(edit self, part: Size, take rivals: List<Size>, parts: [Part]
 }
 
 // It stops looking once it has found `enough`.
-fn Queue.rivals(self, part: Size, parts: [Part], bounds: [Bounds], enough: Size?) -> List<Size> {
+fn Queue.rivals(
+  self,
+  part: Size,
+  parts: [Part],
+  bounds: [Bounds],
+  look: Look,
+  enough: Size?,
+) -> List<Size> {
   proved require find_neighbors(bounds, parts), @is_right(parts), part < parts.size
-  claim @may_be_rivals(result, part, parts)
+  claim @may_be_rivals(result, part, parts, look)
   claim result.size == enough or @has_neighbors_in(result, part, parts)
 
   own = bounds[part]
@@ -222,7 +236,7 @@ fn Queue.rivals(self, part: Size, parts: [Part], bounds: [Bounds], enough: Size?
     }
 
     if touching.size == enough { break }
-    if fits.may_touch(parts[part], parts[other]) { touching.push(other) }
+    if fits.may_touch(parts[part], parts[other], look) { touching.push(other) }
   }
 
   touching
