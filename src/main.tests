@@ -1,5 +1,6 @@
 // These tests run the real main on a simulated machine.
 import server/scenarios { CommandResult, read_file, read_file_bytes, run_command, write_file }
+import ./cases
 
 const valve: [u8] = embed "../examples/valve.scene"
 
@@ -87,5 +88,45 @@ test "the first mistake is reported, unless the file isn't text" with scenarios 
 
     expect run_command("binary -o a.png")
       == CommandResult { exit_code: 2, stderr: "cutaway: \"binary\": it isn't UTF-8 text\n" }
+  })
+}
+
+const no_overlaps = CommandResult { stdout: "no overlaps on any line of sight\n" }
+const from_the_front = "--azimuth -90 --elevation 0"
+
+fn run_on(text: Str, options: Str) -> CommandResult {
+  write_file("scene", text)
+  run_command("scene -o a.png {options}")
+}
+
+test "a pin that's too long is reported in a plate that's domed from a 2 m sphere" with scenarios {
+  set_time_limit(120s)
+  with_tool(() => {
+    expect run_on(cases.dome("3"), from_the_front) == no_overlaps
+    done = run_on(cases.dome("2.75"), from_the_front)
+    expect done.exit_code == 1 and done.stdout.starts_with("overlap: plate and pin, ")
+  })
+}
+
+test "shortening a bar a little, or to a stub and a shim, leaves the report as it was"
+    with scenarios {
+  line = "overlap: ball and seat, behind 362 pixels; "
+    + "longest 10.8006 mm, at pixel 29,47, around 10.835,2.434,1.390\n"
+  with_tool(() => {
+    for text in [cases.bar("95", "101"), cases.bar("20", "99.999")] {
+      expect run_on(text, "{from_the_front} --width 200 --height 100")
+        == CommandResult { exit_code: 1, stdout: line }
+    }
+  })
+}
+
+test "the workshop's other scenes have no overlaps" with scenarios {
+  set_time_limit(120s)
+  with_tool(() => {
+    for text in [cases.tubes(), cases.plugs()] {
+      expect run_on(text, from_the_front) == no_overlaps
+    }
+
+    for text in [cases.cap, cases.gone] { expect run_on(text, "") == no_overlaps }
   })
 }

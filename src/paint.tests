@@ -127,3 +127,19 @@ test "a body's lines run other ways than those of six plugs that are listed befo
     expect swatches.plainly_differ(body, plug)
   }
 }
+
+// The columns and the rows that aren't just paper, at 400 by 300 from the default view.
+fn drawn_on(text: Str) -> (List<Int>, List<Int>) {
+  scene = scene_file.parse(text)
+  picture = drawn.picture(scene, Camera(scene, camera.default_viewpoint(scene.wedge), 400, 300))
+  marked = List.filled_by(400 * 300, at => at).filter(at => picture.rgb[3 * at + 2] != 245)
+  (marked.map(at => at % 400).sorted(), marked.map(at => at / 400))
+}
+
+test "a cap that's trimmed from a large sphere fills the middle of the picture" {
+  ([left, .., right], [top, .., bottom]) = drawn_on(cases.cap) else panic("it's blank")
+  expect 320 <= right - left <= 360 and bottom - top <= 270
+  expect (left + right - 400).abs() <= 40 and (top + bottom - 300).abs() <= 30
+}
+
+expect drawn_on(cases.gone).0.is_empty()
