@@ -1,3 +1,6 @@
+import random
+import ./edges
+import ./samples
 import ./scene_file
 
 fn is_near(a: Vector, b: Vector) -> Bool { (a - b).length() < 1e-9 }
@@ -25,4 +28,75 @@ test "the default view looks into the wedge" (wedge: Wedge) {
   quarter = scene.half_turn / 2
   expect eye.dot(wedge.spoke(wedge.start + quarter)) > -1e-9
   expect eye.dot(wedge.spoke(wedge.start + wedge.opening - quarter)) > -1e-9
+}
+
+fn without_holes(scene: Scene) -> Scene {
+  parts = scene.parts.map(part => {
+    scene.Part { ..part, steps: part.steps.filter(step => step.operation is :add) }
+  })
+
+  Scene { ..scene, parts }
+}
+
+fn metal_points(scene: Scene, camera: Camera) -> List<Vector> {
+  directions = [camera.right, camera.right.scale(-1.0), camera.down, camera.down.scale(-1.0)]
+  scene.parts.flat_map(part => edges.points(part, directions))
+}
+
+// Where points are across and down the picture, from 0 at one edge to 1 at the other.
+fn Camera.shares(self, points: [Vector]) -> [Extent; 2] {
+  var xs = Extent { low: F64.infinity(), high: -F64.infinity() }, ys = xs
+  for point in points {
+    x = ((point.dot(@right) - @left) / @pitch + x_in_pixel) / F64(@width)
+    y = ((point.dot(@down) - @top) / @pitch + y_in_pixel) / F64(@height)
+    xs = Extent { low: min(xs.low, x), high: max(xs.high, x) }
+    ys = Extent { low: min(ys.low, y), high: max(ys.high, y) }
+  }
+
+  [xs, ys]
+}
+
+fn Camera.share_filled(self, points: [Vector]) -> F64 {
+  [xs, ys] = @shares(points)
+  max(xs.high - xs.low, ys.high - ys.low)
+}
+
+// The frame for a scene from any view and at any size, and the one that it would have with no
+// holes.
+fn frames(scene: Scene, edit rng: random.Rng) -> (Camera, Camera) {
+  viewpoint = samples.grazing_viewpoint(edit rng)
+  (width, height) = (1 + rng.below(2000), 1 + rng.below(2000))
+  (Camera(scene, viewpoint, width, height), Camera(without_holes(scene), viewpoint, width, height))
+}
+
+test "no metal is outside the frame, which holes never make looser" (seed: u64) {
+  set_time_limit(120s)
+  var rng = random.new(seed)
+  scene = match rng.below(3) {
+    0 => samples.scene(edit rng)
+    1 => samples.far_flung(edit rng)
+    else => samples.trimmed(edit rng)
+  }
+
+  (camera, whole) = frames(scene, edit rng)
+  expect camera.pitch <= whole.pitch
+  for shares in camera.shares(metal_points(scene, camera)) {
+    expect shares.low > 0.049 and shares.high < 0.951
+  }
+}
+
+test "what one block leaves of a shape fills the frame, which only moves if it must" (seed: u64) {
+  set_time_limit(120s)
+  var rng = random.new(seed)
+  scene = samples.trimmed(edit rng)
+  (camera, whole) = frames(scene, edit rng)
+  points = metal_points(scene, camera)
+  if points.is_empty() or whole.share_filled(points) >= 0.8 {
+    expect camera == whole
+  } else if camera == whole {
+    expect whole.share_filled(points) > 0.79  // The points can fall a hundredth short.
+  } else {
+    expect 0.8 <= camera.share_filled(points) <= 0.9
+    for shares in camera.shares(points) { expect (shares.low + shares.high - 1.0).abs() <= 0.1 }
+  }
 }

@@ -25,7 +25,7 @@ pub fn shape_holds(shape: Shape, p: Vector) -> Bool {
 }
 
 // The last step that reaches a point decides it.
-fn part_holds(part: Part, p: Vector) -> Bool {
+pub fn part_holds(part: Part, p: Vector) -> Bool {
   part.steps.last_where(step => shape_holds(step.shape, p)) is some(last) and last.operation is :add
 }
 

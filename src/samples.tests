@@ -143,6 +143,54 @@ fn vast_shape(spot: Point, drill: Int, edit rng: Rng) -> Shape {
   }
 }
 
+// From 1 to `most`, and as often small as large.
+fn any_size(most: Int, edit rng: Rng) -> Int { F64(most).pow(rng.float()).to_int_clamped(1, most) }
+
+// One shape of any size, less one block, which may be flush with it, leave a sliver or take it all.
+pub fn trimmed(edit rng: Rng) -> Scene {
+  size = 2 + any_size(2_000_000, edit rng)
+  start: Point = triple(_ => [0, 5_000_000, -rng.below(5_000_000)][rng.below(3)])
+  var end = start
+  for axis in 0..3 { end[axis] += 1 + rng.below(size) }
+  diameter = 2 * (1 + rng.below(size))
+  added: Shape = match rng.below(4) {
+    0 => :block(start, end)
+    1 => :sphere(start, diameter)
+    2 => :cylinder(start, end, diameter)
+    else => {
+      axis = rng.below(3)
+      :cylinder(
+        start,
+        triple(k => if k == axis { end[k] } else { start[k] + rng.below(2) }),
+        diameter,
+      )
+    }
+  }
+
+  // Usually it's at just one of the six ends that something is left.
+  var low = start, high = end, is_left = List.filled_by(6, _ => rng.chance(0.1))
+  is_left[rng.below(6)] = rng.chance(0.9)
+  for axis in 0..3 {
+    extent = added.extent(scene.vector(triple(k => Int(k == axis))))
+    first = extent.low.floor().to_int_clamped(-max_length, max_length)
+    last = extent.high.ceil().to_int_clamped(-max_length, max_length)
+    low[axis] = min(first + left_over(is_left[axis], last - first, edit rng), last - 1)
+    high[axis] = max(last - left_over(is_left[axis + 3], last - first, edit rng), low[axis] + 1)
+  }
+
+  steps = [
+    Step { operation: :add, shape: added },
+    Step { operation: :subtract, shape: :block(low, high) },
+  ]
+  Scene { parts: [Part { name: "trimmed", material: :brass, steps }], wedge: none }
+}
+
+// How much of a shape's length a block leaves at one end.
+fn left_over(is_left: Bool, length: Int, edit rng: Rng) -> Int {
+  choices = if is_left { [any_size(length, edit rng), rng.below(length)] } else { [0, -1000] }
+  choices[rng.below(2)]
+}
+
 fn nudged(original: Shape, edit rng: Rng) -> Shape {
   match original {
     :block(low, high) => :block(beside(low, edit rng), high)
