@@ -1,8 +1,7 @@
 # Notes
 
 ## Open questions
-- Should the picture be framed on just the metal that's left? Here a dome that's trimmed from a 2 m
-  sphere shrinks the assembly to a speck, and a square view can then miss a 0.25 mm overlap.
+There are none.
 
 ## Rules that must always hold
 1. A part is the metal that I added, less what I subtracted, in the order that I wrote.
@@ -14,6 +13,7 @@
 5. Every overlap on a pixel's line of sight is reported, even if it's hidden or cut away.
 6. Parts that fit exactly aren't reported as overlapping.
 7. Sorting shapes into tiles changes nothing that I see.
+8. All the metal that my holes leave is inside the frame.
 
 ## Other rules
 - Blocks are square to the axes, and needn't turn.
@@ -23,7 +23,7 @@
 - A face that a part already had isn't hatched, even if it lies exactly on the wedge's plane. Where
   two shapes of one part meet on that plane, the metal is solid, so the cut is hatched.
 - A scene needn't have a wedge, and can't have two. Without one, the whole assembly is drawn.
-- The picture is framed on all the added shapes, including what the wedge or a hole removes.
+- If the holes leave nothing, the picture is blank.
 - Where overlapping parts are both seen at one depth, the pixel shows the one whose metal began
   nearer the viewer, or else the one that's earlier in the file.
 - No hatching is upright or level. At the default size, each of the closest weaves inks an upright or

@@ -34,6 +34,18 @@ This is examples/long-pin.scene:
 A shape is `block CORNER CORNER`, `cylinder END END diameter D` or `sphere CENTER diameter D`.
 Lengths are in millimetres, to three decimal places, and up to 10,000. `#` begins a comment.
 
+## The frame
+The picture is framed so that the added shapes fill 90% of its width or its height. If the metal that
+the holes leave would then fill under 80% of both, the frame is centred on that metal, which fills
+85%. What the wedge cuts away counts as metal, and no metal is outside the frame, however thin.
+
+**The limit** is that each hole is measured against each shape by itself. That's exact, from any
+view, for a block, a cylinder or a sphere that's trimmed by one block. The frame can be looser, though
+never looser than the added shapes':
+- where it takes several holes together to trim a shape back
+- where a round hole trims a shape, unless it's clearly wide enough to go all the way around it
+- around a speck that's under 0.0001 mm across
+
 ## Hatching
 There are six weaves, whose lines run different ways: rising, falling, crossed, steep, shallow and a
 tilted grid. Parts that touch get different weaves, in whatever order they're listed.
@@ -122,6 +134,9 @@ the wedge.
   body and its plugs are never taken for a crowd.
 - A face gets a hatched brush exactly when it's flat and marked as cut, and the brush has its own
   part's number (rule 3). Painting with it is only tested.
+- In framing, whatever one hole leaves of one shape is beyond a flat side of the hole that's then
+  measured, or else that hole is ignored (rule 8, src/remains.stet). So no shim is too thin to count.
+  The measuring is in floats, and is only tested.
 - Merging the cores' overlaps loses no pair, and makes none up. What's printed has one line for each
   pair, with both names, or says "no overlaps" if there's none. Once it's printed, the exit code
   that's chosen is 1 or 0 to match.
@@ -146,6 +161,8 @@ fits that miss by 0.001 mm and faces that are seen all but edge-on.
 - Where a line of sight crosses a shape or the wedge, which is worked out in floats. Every pixel of
   scenes near the origin, and the overlaps of all sizes of scene, are compared with a slow model
   (src/plain.tests).
+- That the frame holds all the metal (rule 8), and fits what one block leaves of a shape. It's
+  compared with a slow search along the metal's edges (src/edges.tests).
 - That a region's bounds hold those crossings.
 - That exact fits get equal depths, and so aren't reported from any side, and that 0.001 mm more is,
   where a line of sight meets it.

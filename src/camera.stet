@@ -3,6 +3,7 @@
 // View space has x to the right, y down and z away from the viewer. It's in micrometres, and has
 // the scene's origin.
 import vectors { vec3 }
+import ./remains
 import ./scene { Extent, Scene, Vector, Wedge }
 import ./spans { lanes }
 
@@ -27,29 +28,44 @@ pub data Camera {
   pitch: F64,
 }
 
-// The share of the picture's width or height that the parts fill.
-const fill = 0.9
+// Shares of the picture's width or height. The added shapes fill the first. If what the holes leave
+// would then fill less than the second, it's framed by itself, and fills the third.
+const added_fill = 0.9
+const least_fill = 0.8
+const trimmed_fill = 0.85
 
 // Lines of sight are slightly off their pixels' centers. Otherwise the round numbers in a scene
 // would put some exactly along a face, where rounding would decide which side they're on.
 const x_in_pixel = 0.5031415
 const y_in_pixel = 0.4972817
 
-// Frames all the added metal, even what's cut away, so that no overlap is outside the picture.
+// Frames all the metal, even what the wedge cuts away, so that no overlap is outside the picture.
 pub fn Camera.new(scene: Scene, viewpoint: Viewpoint, width: Side, height: Side) -> Camera {
   (turn, tilt) = (viewpoint.azimuth.to_radians(), viewpoint.elevation.to_radians())
   forward = vec3(-turn.cos() * tilt.cos(), -turn.sin() * tilt.cos(), -tilt.sin())
   right = vec3(-turn.sin(), turn.cos(), 0.0)
   down = forward.cross(right)
 
-  (xs, ys) = (metal_extent(scene, right), metal_extent(scene, down))
-  pitch = max((xs.high - xs.low) / F64(width), (ys.high - ys.low) / F64(height)) / fill
+  var xs = added_extent(scene, right), ys = added_extent(scene, down)
+  var pitch = pitch_to_fit(xs, ys, width, height) / added_fill
+  if remains.extent(scene.parts, right) is some(metal_xs)
+      and remains.extent(scene.parts, down) is some(metal_ys) {
+    tightest = pitch_to_fit(metal_xs, metal_ys, width, height)
+    if tightest < least_fill * pitch {
+      (xs, ys, pitch) = (metal_xs, metal_ys, tightest / trimmed_fill)
+    }
+  }
+
   left = (xs.low + xs.high) / 2.0 + (x_in_pixel - F64(width) / 2.0) * pitch
   top = (ys.low + ys.high) / 2.0 + (y_in_pixel - F64(height) / 2.0) * pitch
   Camera { width, height, right, down, forward, left, top, pitch }
 }
 
-fn metal_extent(scene: Scene, direction: Vector) -> Extent {
+fn pitch_to_fit(xs: Extent, ys: Extent, width: Side, height: Side) -> F64 {
+  max((xs.high - xs.low) / F64(width), (ys.high - ys.low) / F64(height))
+}
+
+fn added_extent(scene: Scene, direction: Vector) -> Extent {
   var all = Extent { low: F64.infinity(), high: -F64.infinity() }
   for part in scene.parts {
     for step in part.steps {

@@ -79,7 +79,7 @@ test "no metal is outside the frame, which holes never make looser" (seed: u64) 
   }
 
   (camera, whole) = frames(scene, edit rng)
-  expect camera.pitch <= whole.pitch
+  expect 0.0 < camera.pitch <= whole.pitch
   for shares in camera.shares(metal_points(scene, camera)) {
     expect shares.low > 0.049 and shares.high < 0.951
   }
@@ -91,12 +91,37 @@ test "what one block leaves of a shape fills the frame, which only moves if it m
   scene = samples.trimmed(edit rng)
   (camera, whole) = frames(scene, edit rng)
   points = metal_points(scene, camera)
-  if points.is_empty() or whole.share_filled(points) >= 0.8 {
-    expect camera == whole
-  } else if camera == whole {
-    expect whole.share_filled(points) > 0.79  // The points can fall a hundredth short.
+  if camera == whole {
+    // The points can fall a hundredth short of the metal's edges.
+    expect points.is_empty() or whole.share_filled(points) > 0.79
   } else {
+    expect whole.share_filled(points) < 0.8
     expect 0.8 <= camera.share_filled(points) <= 0.9
     for shares in camera.shares(points) { expect (shares.low + shares.high - 1.0).abs() <= 0.1 }
   }
+}
+
+// How many micrometres a scene's frame takes in, from the front, if it's square.
+fn framed(steps: Str) -> Int {
+  scene = scene_file.parse("part a brass\n" + steps.replace("; ", "\n"))
+  camera = Camera(scene, Viewpoint { azimuth: -90.0, elevation: 0.0 }, 100, 100)
+  (100.0 * camera.pitch).round().to_int() else panic("a frame is finite")
+}
+
+test framed {
+  // Exactly 80% stays as it was.
+  "add block 0,0,0 90,1,1; subtract block 80,0,0 90,1,1"                                    => 100_000
+  "add block 0,0,0 90,1,1; subtract block 79.999,0,0 90,1,1"                                => 94_116
+  // A shim counts, and so does metal that's put back, or is in another part.
+  "add block 0,0,0 90,1,1; subtract block 17,0,0 89.999,1,1"                                => 100_000
+  "add block 0,0,0 90,1,1; subtract block 17,0,0 90,1,1; add block 89,0,0 90,1,1"           => 100_000
+  "add block 0,0,0 90,1,1; part b brass; add sphere 1,0,1 diameter 1; subtract block 17,0,0 90,1,1" => 100_000
+  // Two holes take it all.
+  "add block 0,0,0 90,1,1; subtract block 0,0,0 60,1,1; subtract block 30,0,0 90,1,1"       => 100_000
+  // A round hole counts if it's as wide as the shape.
+  "add cylinder 0,0,0 90,0,0 diameter 4; subtract cylinder 17,0,0 90,0,0 diameter 4"        => 20_000
+  "add cylinder 0,0,0 90,0,0 diameter 4; subtract cylinder 17,0,0 90,0,0 diameter 3.999"    => 100_000
+  "add block 0,0,0 17,1,1; add sphere 88,0,0 diameter 4; subtract sphere 88,0,0 diameter 4" => 20_000
+  // The slanted rod's rim just meets the block's side, at x = 62.002.
+  "add cylinder 30,0,0 60,0,40 diameter 5.005; subtract block 0,-9,-9 62.002,9,99; add block 0,0,0 17,1,1" => 20_000
 }

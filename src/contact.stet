@@ -99,7 +99,8 @@ fn Pair.misses_box(self, box: [Reach; 3]) -> Bool {
   var steps_left = steps_per_look
 
   // Like parts that are packed together touch in the middle, and that saves searching.
-  center = [(low[0] + high[0]) / 2, (low[1] + high[1]) / 2, (low[2] + high[2]) / 2]
+  var center = low
+  for axis in 0..3 { center[axis] = (low[axis] + high[axis]) / 2 }
   @misses_cell(center, center, edit steps_left) and @misses_cell(low, high, edit steps_left)
 }
 

@@ -51,6 +51,15 @@ test "tiny, vast and distant scenes match the reference, whole and in close-up" 
   check(scene, if side == 50 { whole } else { piece_of(whole, edit rng) })
 }
 
+test "what a block leaves of a far larger shape matches the reference" (seed: u64) {
+  set_time_limit(120s)
+  var rng = random.new(seed)
+  scene = samples.trimmed(edit rng)
+  side = [50, 50, 200, 8192][rng.below(4)]
+  whole = Camera(scene, samples.grazing_viewpoint(edit rng), side, side)
+  check(scene, if side == 50 { whole } else { piece_of(whole, edit rng) })
+}
+
 test "crowded scenes match the reference" (seed: u64) {
   set_time_limit(120s)
   var rng = random.new(seed)

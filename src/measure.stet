@@ -33,7 +33,7 @@ pub fn Reach.widened(self, direction: Triple) -> Reach {
 
 pub fn Reach.is_empty(self) -> Bool { @low >= @high }
 
-// It's exact for a face that's square to the direction, and otherwise rounded outward.
+// It's exact if that's a whole number, and otherwise rounded outward.
 pub fn reach(shape: Shape, direction: Triple) -> Reach {
   spec n = exact(direction)
   claim every p: Exact3 {
@@ -119,8 +119,8 @@ fn rim_of(diameter: Diameter, across: i128, along: i128) -> Int {
   claim result >= 0, diameter * diameter * across <= result * result * along
 
   // `across` is under 2^101, so there's only room for one of the diameters before dividing.
-  share = (across * diameter + along - 1) / along
-  rim = root_above(share * diameter)
+  (share, rest) = (across * diameter / along, across * diameter % along)
+  rim = root_above(share * diameter + (rest * diameter + along - 1) / along)
   rim
 }
 
