@@ -52,13 +52,19 @@ fn trimmed_reach(steps: [Step], direction: Vector) -> F64 {
   tip = furthest(shape, direction)
   var least = tip.dot(direction)
   for step in steps {
-    if step.operation is :add { continue }
+    if step.operation is :add or is_block_away_from(step.shape, tip) { continue }
     sides = sides_passed(shape, step.shape) else continue
     if sides.any(side => side.height(tip) >= 0.0) { continue }
     least = min(least, sides.map(side => side.reach(shape, direction)).max() else nowhere)
   }
 
   least
+}
+
+// This only saves time, where a part has many slots.
+fn is_block_away_from(hole: Shape, point: Vector) -> Bool {
+  :block(low, high) = hole else return false
+  (point.max(vector(low)).min(vector(high)) - point).length_squared() > 1.0
 }
 
 // The plane of one of a hole's flat sides.

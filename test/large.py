@@ -53,6 +53,17 @@ assert code == 1 and report.startswith("overlap: plate and pin-51/51, "), report
 assert report.count("\n") == 1, report
 assert draw(scene, cores="1") == (code, report, png)
 
+# Listed last, the plate has to choose its hatching first.
+code, report, _ = draw("\n".join(pins + plate))
+assert code == 1 and report.startswith("overlap: pin-51/51 and plate, "), report
+
+# The frame has to try each of 5,000 long studs against 5,000 slots, before the block that trims them.
+spots = [(x, y) for x in range(0, 200, 2) for y in range(0, 100, 2)]
+steps = [f"add cylinder {x},{y},0 {x},{y},900 diameter 1" for x, y in spots]
+steps += [f"subtract block {x},{y + 100},-1 {x + 1},{y + 101},31" for x, y in spots]
+steps += ["subtract block -9,-9,33 300,300,999"]
+assert draw("\n".join(["part studded brass", "add block -1,-1,0 200,200,30", *steps]))[0] == 0
+
 # The largest shapes fit each other exactly too, at the furthest corners.
 axis = "-10000,-10000,-10000 10000,9999.999,9999.998"
 scene = f"""
