@@ -99,7 +99,9 @@ These are for one picture, on four cores with AVX-512. With only AVX2 it takes a
 
 `python3 bench/manual.py tmp/main` times the last two from eight viewpoints, and compares builds if
 you name several. The compression is chosen for speed, and those files are about 1.2 MB each.
-Choosing the hatching compares every pair of parts, which takes 8 s for 100,000 of them.
+Choosing the hatching compares every pair of parts, which takes 8 s for 100,000 of them. It takes
+longer where the weaves are hard to share out: 4 s for 2,500 domes that are cut from overlapping
+spheres.
 Where a tile has more than 48 added shapes of one part, none of them is left out. At 7016 by 4961, a
 part with 48 wide fins takes 0.03 s, one with 49 takes 0.9 s, and one with 100 takes 3.5 s.
 

@@ -119,6 +119,8 @@ fn Pair.misses_cell(self, low: Point, high: Point, edit steps_left: Int) -> Bool
   var first_high = high, second_low = low
   first_high[axis] = at + 1
   second_low[axis] = at
+
+  // allow(slow-guard): Checking a point's three coordinates is nothing beside testing a cell.
   @misses_cell(low, first_high, edit steps_left) and @misses_cell(second_low, high, edit steps_left)
 }
 
