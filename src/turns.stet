@@ -29,7 +29,8 @@ spec fn are_neighbors(parts: [Part], a: Int, b: Int) -> Bool {
     and (space.do_touch(parts[a], parts[b]) or space.do_touch(parts[b], parts[a]))
 }
 
-spec fn find_neighbors(bounds: [Bounds], parts: [Part]) -> Bool {
+// Whether the bounds of any two parts that touch meet.
+spec fn show_neighbors(bounds: [Bounds], parts: [Part]) -> Bool {
   bounds.size == parts.size and every a in 0..parts.size {
     every b in 0..parts.size {
       if are_neighbors(parts, a, b) { share_a_point(bounds[a], bounds[b]) }
@@ -38,7 +39,7 @@ spec fn find_neighbors(bounds: [Bounds], parts: [Part]) -> Bool {
 }
 
 fn in_turns(parts: [Part], bounds: [Bounds]) -> List<Hatch> {
-  proved require find_neighbors(bounds, parts)
+  proved require show_neighbors(bounds, parts)
   claim result.size == parts.size
   claim every a in 0..parts.size {
     every b in 0..parts.size {
@@ -71,16 +72,12 @@ fn in_turns(parts: [Part], bounds: [Bounds]) -> List<Hatch> {
   hatches
 }
 
+// Whichever of two neighbors was set aside first has the other as a rival.
 proof fn one_is_rival(queue: Queue, parts: [Part], a: Size, b: Size) {
   require queue.is_right(parts), queue.left.is_empty(), are_neighbors(parts, a, b)
   claim any turn in queue.turns {
     (turn.part == a and turn.rivals.has(b)) or (turn.part == b and turn.rivals.has(a))
   }
-
-  first = queue.turns.find_where(turn => turn.part == a or turn.part == b) else 0
-  prove queue.had_gone(a, queue.turns.size)
-  prove not queue.had_gone(a, first) and not queue.had_gone(b, first)
-  prove are_neighbors(parts, b, a)
 }
 
 // A part's rivals choose before it. They include all of those that touch it.
@@ -94,6 +91,7 @@ spec fn Queue.had_gone(self, part: Int, count: Int) -> Bool {
   any at in 0..min(count, @turns.size) { @turns[at].part == part }
 }
 
+// Each part is left or has had one turn, and its rivals were all still left at that turn.
 spec fn Queue.is_right(self, parts: [Part]) -> Bool {
   (every part in @left { part < parts.size })
     and (every part in 0..parts.size { @left.has(part) != @had_gone(part, @turns.size) })
@@ -111,7 +109,7 @@ spec fn Queue.is_right(self, parts: [Part]) -> Bool {
 }
 
 fn Queue.set_aside_uncrowded(edit self, parts: [Part], bounds: [Bounds], look: Look) {
-  proved require find_neighbors(bounds, parts), @is_right(parts)
+  proved require show_neighbors(bounds, parts), @is_right(parts)
   proved require every turn in @turns { turn.rivals.size < weave_count }
   claim @is_right(parts), is_crowd(@left, parts, look)
   claim every turn in @turns { turn.rivals.size < weave_count }
@@ -148,7 +146,7 @@ fn Queue.set_aside_uncrowded(edit self, parts: [Part], bounds: [Bounds], look: L
 
 // A crowd's parts choose in the order that they're listed.
 fn Queue.set_aside_crowd(edit self, parts: [Part], bounds: [Bounds]) {
-  proved require find_neighbors(bounds, parts), @is_right(parts)
+  proved require show_neighbors(bounds, parts), @is_right(parts)
   proved require every turn in @turns { turn.rivals.size < weave_count }
   claim @is_right(parts), @left.is_empty()
   claim every turn in @turns {
@@ -213,7 +211,7 @@ fn Queue.rivals(
   look: Look,
   enough: Size?,
 ) -> List<Size> {
-  proved require find_neighbors(bounds, parts), @is_right(parts), part < parts.size
+  proved require show_neighbors(bounds, parts), @is_right(parts), part < parts.size
   claim @may_be_rivals(result, part, parts, look)
   claim result.size == enough or @has_neighbors_in(result, part, parts)
 
@@ -258,7 +256,7 @@ fn Queue.take_turns(self, parts: [Part]) -> List<Hatch> {
 
   var hatches = List.filled(parts.size, Hatch(0))
   for at, turn in reverse @turns {
-    invariant hatches.size == parts.size
+    // A choice stays good, since the part's rivals have all made theirs.
     invariant every done in at..@turns.size {
       @turns[done].suits(hatches[@turns[done].part], hatches)
     }
@@ -277,6 +275,7 @@ fn Turn.best_hatch(self, hatches: [Hatch]) -> Hatch {
   free = free_weave(@part, hatch => taken.any(other => other % weave_count == hatch))
   if free is some(hatch) { return hatch }
 
+  // It takes six rivals to have all six weaves.
   proof pigeonhole(
     range_list(0, weave_count),
     weave => weave,
