@@ -1,7 +1,10 @@
 # Notes
 
 ## Open questions
-There are none.
+- Do stoppers count toward the 400 mm cube? I took it that they don't, so a vast stopper never hides
+  a fine way through the parts. They only count for ways that are over 200 mm outside the parts' box.
+- Are two waters that leak from one chamber "mixed"? I took it that they aren't, as the report
+  doesn't say so. Each has a line in its own colour.
 
 ## Rules that must always hold
 1. A part is the metal that I added, less what I subtracted, in the order that I wrote.
@@ -14,6 +17,9 @@ There are none.
 6. Parts that fit exactly aren't reported as overlapping.
 7. Sorting shapes into tiles changes nothing that I see.
 8. All the metal that my holes leave is inside the frame.
+9. Water never passes through metal, a stopper or an exact fit.
+10. Within README.md's limit, water gets through every open way, even if it's hidden or cut away.
+11. What's reported of the water doesn't depend on the wedge, the view or the picture's size.
 
 ## Other rules
 - Blocks are square to the axes, and needn't turn.
@@ -34,3 +40,9 @@ There are none.
 - A fourth decimal place is refused and never rounded, since that could make or hide an overlap.
 - The picture is saved even if there are overlaps. It may replace any file but the scene.
 - If the picture goes to standard output's file or pipe, the report goes to standard error.
+- Two holes that meet end to end, or a hole that's flush with a face, are open to water. Two holes
+  that only graze each other aren't.
+- A dry face or a cut face is never tinted. A face that a stopper covers is dry.
+- A water may have the name of a part.
+- A water's colour goes by its place in the scene, even if earlier ones mix or leak.
+- A point that's in both a part and a stopper is refused in the part's name. No picture is saved.
