@@ -83,7 +83,7 @@ test "the first mistake is reported, unless the file isn't text" with scenarios 
     write_file("binary", concat(["drill\n", [0xff]]))
     expect run_command("twice -o a.png") == CommandResult {
       exit_code: 2,
-      stderr: "cutaway: twice:1: expected part, add, subtract or wedge\n",
+      stderr: "cutaway: twice:1: expected part, add, subtract, wedge, stopper or water\n",
     }
 
     expect run_command("binary -o a.png")

@@ -84,4 +84,13 @@ pub fn Wedge.spoke(self, angle: Int) -> Vector {
   }
 }
 
-pub data Scene { parts: List<Part>, wedge: Wedge? }
+// It fills all that it can reach from `source`, which should include each of `targets`.
+pub data Water { name: Text, source: Point, targets: List<Point>, line_number: Int }
+
+// Stoppers are only there for the water, and aren't drawn.
+pub data Scene {
+  parts: List<Part>,
+  wedge: Wedge?,
+  stoppers: List<Shape> = [],
+  waters: List<Water> = [],
+}

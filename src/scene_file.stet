@@ -1,11 +1,12 @@
 // Reads a scene from text. README.md describes the format.
 import ./scene {
-  Angle, Axis, Coordinate, Diameter, Material, Opening, Part, Point, Scene, Shape, Step, Wedge,
+  Angle, Axis, Coordinate, Diameter, Material, Opening, Part, Point, Scene, Shape, Step, Water,
+  Wedge,
 }
 import ./usual_lines
 
 pub table Problem | message: Str {
-  unknown_line    | "expected part, add, subtract or wedge"
+  unknown_line    | "expected part, add, subtract, wedge, stopper or water"
   bad_part        | "expected: part NAME MATERIAL"
   bad_name        | "a part's name can't have control characters"
   bad_material    | "the material must be brass, bronze, copper, steel, rubber or ptfe"
@@ -28,6 +29,9 @@ pub table Problem | message: Str {
   bad_angle       | "an angle must be from -360 to 360 degrees"
   bad_opening     | "the second angle must be above the first, by at most 180 degrees"
   second_wedge    | "there can only be one wedge"
+  bad_water       | "expected: water NAME from X,Y,Z, and then perhaps: to X,Y,Z X,Y,Z ..."
+  bad_water_name  | "a water's name can't have control characters"
+  repeated_water  | "another water has this name"
   no_parts        | "the scene has no parts"
 }
 
@@ -38,6 +42,7 @@ pub type Reader {
   scene: Scene = Scene { parts: [], wedge: none },
   // The line on which each part was named.
   part_lines: Map<Text, Int> = Map(),
+  water_names: Set<Text> = Set(),
   line_count: Size = 0,
   first_mistake: Mistake? = none,
 }
@@ -89,18 +94,37 @@ fn Reader.read_words(edit self, words: [Str], line_number: Int) {
       @scene.wedge = wedge(axis, through, start, end)
     }
     ["wedge", ..] => fail Problem.bad_wedge
+    ["stopper", ..] => @scene.stoppers.push(shape(words[1..]))
+    ["water", name, "from", source] => @add_water(name, source, [], line_number)
+    ["water", name, "from", source, "to", _, ..] =>
+      @add_water(name, source, words[5..], line_number)
+    ["water", ..] => fail Problem.bad_water
     else => fail Problem.unknown_line
   }
 }
 
 fn Reader.begin_part(edit self, name: Str, material_name: Str, line_number: Int) {
-  // The report prints names on a terminal.
-  if name.char_list().any(char => char.is_unsafe_to_print()) { fail Problem.bad_name }
+  if not is_printable(name) { fail Problem.bad_name }
   if @part_lines.has(name) { fail Problem.repeated_name }
   material = Material.from_name(material_name) else fail Problem.bad_material
   @part_lines[name] = line_number
   @scene.parts.push(Part { name, material, steps: [] })
 }
+
+fn Reader.add_water(edit self, name: Str, source: Str, targets: [Str], line_number: Int) {
+  if not is_printable(name) { fail Problem.bad_water_name }
+  if @water_names.has(name) { fail Problem.repeated_water }
+  @water_names.add(name)
+  @scene.waters.push(Water {
+    name,
+    source: point(source),
+    targets: targets.map(word => point(word)),
+    line_number,
+  })
+}
+
+// The report prints names on a terminal.
+fn is_printable(name: Str) -> Bool { not name.char_list().any(char => char.is_unsafe_to_print()) }
 
 fn Reader.push_step(edit self, step: Step) {
   if @scene.parts.is_empty() { fail Problem.outside_part }

@@ -25,6 +25,29 @@ test "every kind of line" {
   }
 }
 
+test "stoppers and waters can come anywhere, and don't end a part" {
+  text = """
+    water a from 1,2,3
+    stopper sphere 0,0,0 diameter 1
+    part a brass
+    stopper sphere 0,0,0 diameter 2
+      add sphere 0,0,0 diameter 4
+    water to from 0,0,0 to 0,0,2 0,0,1  # A comment
+      subtract sphere 0,0,0 diameter 3
+    """
+  found = parse(text)
+  expect found.parts.map(each => each.steps.size) == [2]
+  expect found.stoppers == [:sphere([0, 0, 0], 1000), :sphere([0, 0, 0], 2000)]
+  expect found.waters == [
+    Water { name: "a", source: [1000, 2000, 3000], targets: [], line_number: 1 },
+    Water { name: "to", source: [0, 0, 0], targets: [[0, 0, 2000], [0, 0, 1000]], line_number: 6 },
+  ]
+  expect parse("{text}\nwater a from 0,0,0") fails Mistake {
+    line_number: 8,
+    problem: :repeated_water,
+  }
+}
+
 test "a file from Windows" {
   expect parse("\u{feff}part a brass\r\n\tadd sphere 0,0,0 diameter 1\r\n").parts.size == 1
 }
@@ -60,6 +83,13 @@ test problem_on_line_3 {
   "wedge z through 0,0,0 from 350 to 361"   => :bad_angle
   "wedge z through 0,0,0 from 90 to 90"     => :bad_opening
   "wedge z through 0,0,0 from 0 to 180.001" => :bad_opening
+  "stopper"                                 => :unknown_shape
+  "stopper block 0,0,0 1,0,1"               => :flat_block
+  "water w"                                 => :bad_water
+  "water w from 0,0,0 to"                   => :bad_water
+  "water w from 0,0,0 1,1,1"                => :bad_water
+  "water w from 0,0,0 to 1,1,1 2,2"         => :bad_point
+  "water w\u{1b} from 0,0,0"                => :bad_water_name
 }
 
 test "lines that are out of place" {
