@@ -7,7 +7,7 @@ part contact
 
 import ./gaps
 import ./measure { Core, Reach, reach }
-import ./scene { Diameter, Part, Point, Shape, Step, Triple, offset }
+import ./scene { Diameter, Part, Point, Shape, Step, Triple, axes, offset }
 import ./space { Exact3, are_close, exact, is_inside, is_outside, leaves }
 import ./surfaces { lowest_terms }
 
@@ -15,8 +15,6 @@ import ./surfaces { lowest_terms }
 pub data Suspect { first: u32, second: u32 }
 
 data Metal { number: u32, part: Int, step: Int, box: [Reach; 3] }
-
-const axes: [Triple; 3] = [[1, 0, 0], [0, 1, 0], [0, 0, 1]]
 
 // For each step of the scene, this is how much comparing is worth doing.
 const boxes_per_step = 256

@@ -15,6 +15,8 @@ pub type Diameter = Int where 1 <= it <= max_length
 pub type Triple = [Int; 3]
 pub type Point = Triple where every length in it { -max_length <= length <= max_length }
 
+pub const axes: [Triple; 3] = [[1, 0, 0], [0, 1, 0], [0, 0, 1]]
+
 pub type Vector = vectors.Vec3<F64>
 
 pub fn vector(v: Triple) -> Vector { vec3(F64(v[0]), F64(v[1]), F64(v[2])) }
