@@ -42,6 +42,9 @@ fn Barrier.new(body: Size, shape: Shape, is_hole: Bool, edit faces: FaceNumbers)
   Barrier { body, is_hole, shape, bounds: cuboids.around(shape).grown(1.0), form }
 }
 
+// Each body's own barriers.
+pub fn Barriers.bodies(self) -> List<Choice> { @all.chunks_by(at => @list[at].body) }
+
 pub fn Barriers.crossings(self, among: Choice, leg: Leg) -> List<Crossing> {
   around = cuboids.between(leg.start, leg.end)
   var found = List<Crossing>()

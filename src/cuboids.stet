@@ -1,6 +1,6 @@
 // Boxes that are square to the axes, in micrometres.
 import vectors { vec3 }
-import ./scene { Shape, Vector, vector }
+import ./scene { Extent, Shape, Vector, vector }
 
 pub data Cuboid { low: Vector, high: Vector }
 
@@ -12,7 +12,10 @@ pub fn between(a: Vector, b: Vector) -> Cuboid { Cuboid { low: a.min(b), high: a
 
 pub fn around(shape: Shape) -> Cuboid {
   [x, y, z] = scene.axes
-  (xs, ys, zs) = (shape.extent(vector(x)), shape.extent(vector(y)), shape.extent(vector(z)))
+  of_extents(shape.extent(vector(x)), shape.extent(vector(y)), shape.extent(vector(z)))
+}
+
+pub fn of_extents(xs: Extent, ys: Extent, zs: Extent) -> Cuboid {
   Cuboid { low: vec3(xs.low, ys.low, zs.low), high: vec3(xs.high, ys.high, zs.high) }
 }
 
@@ -22,6 +25,22 @@ pub fn Cuboid.grown(self, length: F64) -> Cuboid {
 
 pub fn Cuboid.joined(self, other: Cuboid) -> Cuboid {
   Cuboid { low: @low.min(other.low), high: @high.max(other.high) }
+}
+
+pub fn Cuboid.common(self, other: Cuboid) -> Cuboid {
+  Cuboid { low: @low.max(other.low), high: @high.min(other.high) }
+}
+
+// The length of its longest side.
+pub fn Cuboid.size(self) -> F64 {
+  max(max(@high.x - @low.x, @high.y - @low.y), @high.z - @low.z)
+}
+
+// Each share is from 0 to 1.
+pub fn Cuboid.point_at(self, shares: Vector) -> Vector { @low + (@high - @low).times(shares) }
+
+pub fn Cuboid.holds(self, other: Cuboid) -> Bool {
+  is_below(@low, other.low) & is_below(other.high, @high)
 }
 
 pub inline fn Cuboid.meets(self, other: Cuboid) -> Bool {

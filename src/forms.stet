@@ -15,6 +15,8 @@ pub data Leg { start: Vector, end: Vector }
 // Places along a leg run from 0 to this.
 pub const whole_leg = 1 << 60
 
+pub fn Leg.point_at(self, at: Int) -> Vector { @start.mix(@end, F64(at) / F64(whole_leg)) }
+
 // The points whose dot products with `normal` are from `low` to `high`.
 data Slab { normal: Vector, low: F64, high: F64, low_face: Face, high_face: Face }
 

@@ -4,7 +4,9 @@ import random { Rng }
 import ./camera { Viewpoint }
 import ./reference/spans as reference
 import ./spans { Face, SpanRow }
-import ./scene { Axis, Material, Part, Point, Scene, Shape, Step, Triple, Wedge, max_length }
+import ./scene {
+  Axis, Material, Part, Point, Scene, Shape, Step, Triple, Wedge, max_length, triple,
+}
 
 fn point(edit rng: Rng) -> Point {
   [1000 * (rng.below(7) - 3), 1000 * (rng.below(7) - 3), 1000 * (rng.below(7) - 3)]
@@ -110,8 +112,6 @@ pub fn far_flung(edit rng: Rng) -> Scene {
   if edit built.wedge is some(wedge) { wedge.through = grid.point(wedge.through, edit rng) }
   if rng.chance(0.3) { built } else { fitted(built, edit rng) }
 }
-
-fn triple(along: fn(Int) -> Int) -> Triple { [along(0), along(1), along(2)] }
 
 // Where the millimetre grid is moved to. Each point strays from it by less than `play`, which
 // leaves axes that are all but parallel, and faces that all but coincide.

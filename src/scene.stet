@@ -15,6 +15,8 @@ pub type Diameter = Int where 1 <= it <= max_length
 pub type Triple = [Int; 3]
 pub type Point = Triple where every length in it { -max_length <= length <= max_length }
 
+pub inline fn triple(along: fn(Int) -> Int) -> Triple { [along(0), along(1), along(2)] }
+
 pub const axes: [Triple; 3] = [[1, 0, 0], [0, 1, 0], [0, 0, 1]]
 
 pub type Vector = vectors.Vec3<F64>
