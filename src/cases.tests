@@ -64,3 +64,12 @@ pub const gone = """
     add block 0,0,0 10,10,10
     subtract sphere 5,5,5 diameter 30
   """
+
+// The water's second point is in the housing's wall, where the wedge cuts it away.
+pub const buried = """
+  wedge z through 0,0,0 from -90 to 0
+  part housing brass
+    add block -10,-10,0 10,10,20
+    subtract sphere 0,0,10 diameter 10
+  water supply from 0,0,10 to 7,-7,10
+  """

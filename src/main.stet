@@ -6,6 +6,7 @@ import cli
 import io
 import system
 import unix { Stderr }
+import ./bench
 import ./camera { Camera, Side, Viewpoint }
 import ./draw
 import ./overlaps { Overlaps }
@@ -42,6 +43,12 @@ fn read_scene(path: Path, name: Str) -> Scene {
 fn read_lines(path: Path, edit reader: scene_file.Reader) {
   io.reader(path)
     .each_line(line => reader.add_line(line.utf8() else fail io.error(path, :not_utf8)))
+}
+
+fn fill(scene: Scene, name: Str) {
+  bench.run(scene.parts, scene.stoppers, scene.waters) catch point {
+    fail Failure { exit_code: 2, message: "{name}:{point.line_number}: {point.message}" }
+  }
 }
 
 fn unsaved(reason: io.Error) -> Failure {
@@ -99,6 +106,7 @@ fn run(options: Options) -> u8 {
   }
 
   stream = report_stream(options.out.path()) catch e { fail unsaved(e) }
+  fill(scene, options.scene.text())
   usual = camera.default_viewpoint(scene.wedge)
   viewpoint = Viewpoint {
     azimuth: options.azimuth else usual.azimuth,

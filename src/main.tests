@@ -130,3 +130,34 @@ test "the workshop's other scenes have no overlaps" with scenarios {
     for text in [cases.cap, cases.gone] { expect run_on(text, "") == no_overlaps }
   })
 }
+
+fn refusal(message: Str) -> CommandResult {
+  CommandResult { exit_code: 2, stderr: "cutaway: scene:{message}\n" }
+}
+
+test "a point in metal or a stopper is refused, even if it's cut away" with scenarios {
+  blocks = """
+    stopper block -5,0,0 1,9,9
+    part a brass
+      add block 0,0,0 4,9,9
+    part b steel
+      add block 4,0,0 9,9,9
+    """
+  with_tool(() => {
+    expect run_on(cases.buried, "")
+      == refusal("5: the point 7.000,-7.000,10.000 is in the part housing")
+    for (point, problem) in [
+      ("-0.010,5.000,5.000", "in a stopper"),
+      ("0.500,5.000,5.000", "in the part a"),
+      ("4.001,5.000,5.000", "in the part b"),
+      ("9.100,5.000,5.000", "within 0.125 mm of the part b"),
+    ] {
+      expect run_on("water w from {point}\n{blocks}", "")
+        == refusal("1: the point {point} is {problem}")
+    }
+
+    expect read_file_bytes("a.png") is none
+    expect run_on("water w from 9.125,5,5 to -5.125,5,5\n{blocks}", "--width 4 --height 4").stderr
+      == ""
+  })
+}
