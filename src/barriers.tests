@@ -5,18 +5,14 @@ import ./samples
 import ./scene { Vector }
 import ./scene_file
 
-fn point_in(bounds: Cuboid, edit rng: Rng) -> Vector {
-  bounds.low + (bounds.high - bounds.low).times(vec3(rng.float(), rng.float(), rng.float()))
-}
-
 test "a leg is blocked just where the slow model finds metal" (seed: u64) {
   var rng = random.new(seed)
   built = if rng.chance(0.5) { samples.far_flung(edit rng) } else { samples.assembly(edit rng) }
   barriers = Barriers(built.parts, [])
   for _ in 0..20 {
     leg = Leg {
-      start: point_in(barriers.bounds, edit rng),
-      end: point_in(barriers.bounds, edit rng),
+      start: samples.point_in(barriers.bounds, edit rng),
+      end: samples.point_in(barriers.bounds, edit rng),
     }
 
     (found, step) = (barriers.blockages(barriers.all, leg), leg.end - leg.start)

@@ -27,7 +27,7 @@ test "a ball in or near the assembly holds the node that's nearest its center" (
   lattice = Lattice(parts, Barriers(parts, [:sphere([0, 0, 0], 10_000_000)]))
   radius = 125.0 * max(metal.size() / 400_000.0, 1.0)
   for _ in 0..200 {
-    center = metal.grown(199_000.0).point_at(vec3(rng.float(), rng.float(), rng.float()))
+    center = samples.point_in(metal.grown(199_000.0), edit rng)
     expect (lattice.position(lattice.nearest(center)) - center).length() < radius
   }
 }

@@ -2,7 +2,7 @@
 // span lists or view space. It finds where the line meets every surface, and then asks which parts
 // hold a point in the middle of each piece.
 import vectors { vec3 }
-import ./scene { Part, Scene, Shape, Triple, Vector, Wedge }
+import ./scene { Part, Scene, Shape, Step, Triple, Vector, Wedge }
 
 // A piece of the line, in micrometres from its origin, and the parts that have metal there.
 pub data Piece { near: F64, far: F64, parts: List<Int>, is_in_wedge: Bool }
@@ -97,4 +97,20 @@ pub fn pieces(scene: Scene, origin: Vector, forward: Vector) -> List<Piece> {
   }
 
   found
+}
+
+// Whether there's no metal and no stopper between two points.
+pub fn is_open(scene: Scene, start: Vector, end: Vector) -> Bool {
+  stoppers = scene.stoppers.map(shape => {
+    Part { name: "", material: :rubber, steps: [Step { operation: :add, shape }] }
+  })
+
+  found = pieces(
+    Scene { parts: scene.parts + stoppers, wedge: none },
+    start,
+    (end - start).normalize_or_zero(),
+  )
+  found.all(
+    piece => piece.parts.is_empty() or piece.far <= 0.0 or piece.near >= (end - start).length()
+  )
 }

@@ -1,15 +1,21 @@
 // Random scenes for tests. Everything is on a coarse grid, so that faces often coincide, parts
 // often touch, and the wedge and the view often run exactly along a face.
 import random { Rng }
+import vectors { vec3 }
 import ./camera { Viewpoint }
+import ./cuboids { Cuboid }
 import ./reference/spans as reference
 import ./spans { Face, SpanRow }
 import ./scene {
-  Axis, Material, Part, Point, Scene, Shape, Step, Triple, Wedge, max_length, triple,
+  Axis, Material, Part, Point, Scene, Shape, Step, Triple, Vector, Wedge, max_length, triple,
 }
 
 fn point(edit rng: Rng) -> Point {
   [1000 * (rng.below(7) - 3), 1000 * (rng.below(7) - 3), 1000 * (rng.below(7) - 3)]
+}
+
+pub fn point_in(bounds: Cuboid, edit rng: Rng) -> Vector {
+  bounds.point_at(vec3(rng.float(), rng.float(), rng.float()))
 }
 
 pub fn shape(edit rng: Rng) -> Shape {
