@@ -1,7 +1,7 @@
 // All that stops water, and whether a straight leg is clear of it. The wedge plays no part.
 import ./cuboids { Cuboid }
 import ./forms { FaceNumbers, Form, Leg, whole_leg }
-import ./scene { Part, Shape }
+import ./scene { Part, Shape, Vector }
 import ./stretches { Crossing }
 
 // One shape of one body. The parts are the first bodies, and then each stopper is one.
@@ -100,4 +100,11 @@ fn blockages_of(crossings: [Crossing]) -> List<Blockage> {
 
 pub fn Barriers.is_clear(self, among: Choice, leg: Leg) -> Bool {
   @blockages(among, leg).is_empty()
+}
+
+// A clear leg that ends a little way beyond everything solid. `direction` must have a length of 1.
+pub fn Barriers.escape(self, start: Vector, direction: Vector) -> Leg? {
+  length = @bounds.distance_out(start, direction) + @bounds.size() / 20.0
+  leg = Leg { start, end: start + direction.scale(length) }
+  if @is_clear(@all, leg) { leg } else { none }
 }

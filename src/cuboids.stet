@@ -39,6 +39,18 @@ pub fn Cuboid.size(self) -> F64 {
 // Each share is from 0 to 1.
 pub fn Cuboid.point_at(self, shares: Vector) -> Vector { @low + (@high - @low).times(shares) }
 
+// How far a point has to go to leave it behind for good.
+pub fn Cuboid.distance_out(self, start: Vector, direction: Vector) -> F64 {
+  var least = F64.infinity()
+  for axis in 0..3 {
+    pace = direction.component(axis)
+    side = if pace > 0.0 { @high } else { @low }
+    if pace != 0.0 { least = min(least, (side - start).component(axis) / pace) }
+  }
+
+  max(least, 0.0)
+}
+
 pub fn Cuboid.holds(self, other: Cuboid) -> Bool {
   is_below(@low, other.low) & is_below(other.high, @high)
 }

@@ -16,6 +16,8 @@ pub fn Cell.low(self) -> Node { [@x, @y, @bottom] }
 
 pub fn Cell.high(self) -> Node { [@x + @side - 1, @y + @side - 1, @top] }
 
+pub fn Cell.middle(self) -> Node { triple(axis => (@low()[axis] + @high()[axis]) / 2) }
+
 // A place in the survey's list of cells.
 pub type CellNumber = u32
 
