@@ -1,13 +1,52 @@
-// The bench test: fills the assembly with each water, and words what's found. It's never given the
-// wedge or the camera.
+// The bench test: fills the assembly with each water in turn. It's never given the wedge or the
+// camera.
 import ./barriers { Barriers }
+import ./findings { Finding, Held }
+import ./flood { Floods, WaterNumber }
 import ./lattice { Lattice }
 import ./points
 import ./scene { Part, Shape, Water }
+import ./survey { Survey }
+import ./volume
 
-pub fn run(parts: [Part], stoppers: [Shape], waters: [Water]) {
-  if waters.is_empty() { return }
+// There's a finding for each water. Without any, there are no floods.
+pub data Bench { findings: List<Finding> = [], floods: Floods? = none }
+
+pub fn run(parts: [Part], stoppers: [Shape], waters: [Water]) -> Bench {
+  claim if succeeds {
+    result.findings.size == waters.size
+      and every i in 0..waters.size { result.findings[i].name == waters[i].name }
+  }
+
+  if waters.is_empty() { return Bench {} }
   barriers = Barriers(parts, stoppers)
   lattice = Lattice(parts, barriers)
   for water in waters { points.check(water, parts, barriers, lattice) }
+
+  var floods = Floods(Survey(barriers, lattice)), found = List<Finding>()
+  for water in waters {
+    found.push(Finding { name: water.name, outcome: pour(water, found, edit floods) })
+  }
+
+  Bench { findings: found, floods }
+}
+
+fn pour(water: Water, earlier: [Finding], edit floods: Floods) -> findings.Outcome {
+  own = WaterNumber(earlier.size)
+  start = floods.cell_for(points.position(water.source))
+    else return :held(Held { space: own, millilitres: 0.0, missed: water.targets })
+  space = floods.water_in(start) else own
+  millilitres = if earlier.get(space)?.outcome is some(:held(first)) {
+    first.millilitres
+  } else {
+    spread = floods.spread(start, own)
+    if spread.exit is not none { return :leaks }
+    volume.millilitres(floods, own, spread.trail)
+  }
+
+  missed = water.targets.filter(target => {
+    not (floods.cell_for(points.position(target)) is some(cell) and floods.water_in(cell) == space)
+  })
+
+  :held(Held { space, millilitres, missed })
 }

@@ -36,6 +36,8 @@ pub fn Cuboid.size(self) -> F64 {
   max(max(@high.x - @low.x, @high.y - @low.y), @high.z - @low.z)
 }
 
+pub fn Cuboid.volume(self) -> F64 { (@high.x - @low.x) * (@high.y - @low.y) * (@high.z - @low.z) }
+
 // Each share is from 0 to 1.
 pub fn Cuboid.point_at(self, shares: Vector) -> Vector { @low + (@high - @low).times(shares) }
 

@@ -3,7 +3,6 @@ import vectors { vec3 }
 import ./barriers { Barriers }
 import ./cuboids
 import ./lattice { Lattice }
-import ./plain
 import ./points
 import ./samples
 import ./scene { Operation, Part, Point, Shape, Step, Triple, triple }

@@ -46,7 +46,7 @@ fn read_lines(path: Path, edit reader: scene_file.Reader) {
 }
 
 fn fill(scene: Scene, name: Str) {
-  bench.run(scene.parts, scene.stoppers, scene.waters) catch point {
+  _ = bench.run(scene.parts, scene.stoppers, scene.waters) catch point {
     fail Failure { exit_code: 2, message: "{name}:{point.line_number}: {point.message}" }
   }
 }

@@ -1,0 +1,56 @@
+import math { pi }
+import random
+import ./scene { Point, Step, triple, vector }
+import ./scene_file
+
+fn outcomes(text: Str) -> List<findings.Outcome> {
+  built = scene_file.parse(text)
+  run(built.parts, built.stoppers, built.waters).findings.map(each => each.outcome)
+}
+
+fn expect_volume(outcome: findings.Outcome, cubic_mm: F64) {
+  expect outcome is :held(held) and (1000.0 * held.millilitres / cubic_mm - 1.0).abs() < 0.006
+}
+
+test "a 5 mm bore or chamber is measured to well within 1%, however it lies" (seed: u64) {
+  set_time_limit(120s)
+  var rng = random.new(seed)
+  center: Point = triple(_ => rng.below(1000))
+  var half = triple(_ => [0, 0, rng.below(40), rng.below(3000)][rng.below(4)])
+  half[rng.below(3)] += 2500
+  reach = triple(k => max(half[k], 2500))
+  holes: List<(Shape, F64)> = [
+    (:sphere(center, 5000), pi / 6.0 * 125.0),
+    (
+      :cylinder(triple(k => center[k] - half[k]), triple(k => center[k] + half[k]), 5000),
+      pi * 6.25 * vector(half).length() / 500.0,
+    ),
+    (
+      :block(triple(k => center[k] - reach[k]), triple(k => center[k] + reach[k])),
+      F64(reach[0] * reach[1] * reach[2]) * 8e-9,
+    ),
+  ]
+  (hole, cubic_mm) = holes[rng.below(3)]
+  steps: List<Step> = [
+    Step { operation: :add, shape: :sphere([0, 0, 0], 400_000) },
+    Step { operation: :subtract, shape: hole },
+  ]
+  water = Water { name: "w", source: center, targets: [], line_number: 1 }
+  expect_volume(
+    run([Part { name: "a", material: :brass, steps }], [], [water]).findings[0].outcome,
+    cubic_mm,
+  )
+}
+
+test "two waters that a foil keeps apart each have their own volume" {
+  found = outcomes("""
+    part tank brass
+      add block -1,-1,-1 31,21,11
+      subtract block 0,0,0 10,20,10
+      subtract block 10.001,0,0 30.001,20,10
+    water a from 5,5,5
+    water b from 15,5,5
+    """)
+  expect_volume(found[0], 2000.0)
+  expect_volume(found[1], 4000.0)
+}
