@@ -73,3 +73,62 @@ pub const buried = """
     subtract sphere 0,0,10 diameter 10
   water supply from 0,0,10 to 7,-7,10
   """
+
+const valve: [u8] = embed "../examples/valve.scene"
+
+// The valve's pipes are stopped, but its gauge tapping is open.
+pub fn tapping() -> Text {
+  valve.utf8_lossy() + """
+    stopper cylinder 44,0,9 48,0,9 diameter 6
+    stopper cylinder 0,-41,24 0,-45,24 diameter 6
+    water supply from 40,0,9 to 0,-38,24
+    """
+}
+
+pub fn open_valve() -> Text { "stopper block 13,-3,24 15,3,30\n" + tapping() }
+
+// The inlet is drilled 4 mm short.
+pub fn blind_valve() -> Text { open_valve().replace("31,0,9 0,0,9", "31,0,9 4,0,9") }
+
+// The ball is in its seat, with a water on each side.
+pub fn shut_valve() -> Text {
+  open_valve().replace("0,0,23.5", "0,0,21.5").replace("to 0,-38,24", "to 0,0,9")
+    + "\nwater wand from 0,-38,24 to 11,0,25.5"
+}
+
+// A slanted hole of 0.3 mm joins two bores.
+pub const jet = """
+  water steam from 30,6,6
+  water brew from 3,18,6
+  part manifold brass
+    add block 0,0,0 40,24,12
+    subtract cylinder -1,6,6 35.4,6,6 diameter 6
+    subtract cylinder -1,18,6 17.7,18,6 diameter 6
+    stopper block -2,0,0 0,24,12
+    subtract cylinder 5,6,5 14,18,7 diameter 0.3
+  """
+
+// Two bores meet end to end, and a foil of 0.001 mm shuts the upper one.
+pub const foil = """
+  wedge z through 0,0,0 from -180 to 0
+  part tube copper
+    add cylinder 0,0,0 0,0,30 diameter 10
+    subtract cylinder 0,0,0 0,0,10 diameter 6
+    subtract cylinder 0,0,30 0,0,10 diameter 6
+  part foil steel
+    add cylinder 0,0,17.7 0,0,17.701 diameter 6
+  stopper cylinder 0,0,-1 0,0,0 diameter 10
+  water boiler from 0,0,5 to 1,-1,25 0,0,17.5 0,0,17.9
+  """
+
+// A ball is pressed into a bore, which stands on a far larger stopper.
+pub const pressed = """
+  wedge z through 0,0,0 from -90 to 0
+  part body brass
+    add block -10,-10,0 10,10,20
+    subtract cylinder 0,0,-1 0,0,21 diameter 10
+  part ball steel
+    add sphere 0,0,11 diameter 10.2
+  stopper block -60,-60,-30 60,60,1
+  water supply from 0,0,3
+  """

@@ -1,14 +1,15 @@
 // cutaway SCENE -o PICTURE.png
 //
-// Exits with 0 if no parts overlap, 1 if some do, 2 if the scene or an option is wrong, and 3 if
-// output was lost.
+// Exits with 0 if all is well, 1 if parts overlap or a water goes wrong, 2 if the scene or an
+// option is wrong, and 3 if output was lost.
 import cli
 import io
 import system
 import unix { Stderr }
-import ./bench
+import ./bench { Bench }
 import ./camera { Camera, Side, Viewpoint }
 import ./draw
+import ./findings { Finding }
 import ./overlaps { Overlaps }
 import ./png
 import ./scene { Scene }
@@ -45,8 +46,8 @@ fn read_lines(path: Path, edit reader: scene_file.Reader) {
     .each_line(line => reader.add_line(line.utf8() else fail io.error(path, :not_utf8)))
 }
 
-fn fill(scene: Scene, name: Str) {
-  _ = bench.run(scene.parts, scene.stoppers, scene.waters) catch point {
+fn fill(scene: Scene, name: Str) -> Bench {
+  bench.run(scene.parts, scene.stoppers, scene.waters) catch point {
     fail Failure { exit_code: 2, message: "{name}:{point.line_number}: {point.message}" }
   }
 }
@@ -69,22 +70,28 @@ fn report_stream(picture: Path) -> Stream {
   if is_shared { :error } else { :output }
 }
 
-fn print_report(stream: Stream, overlaps: Overlaps, scene: Scene, camera: Camera) -> u8 {
+fn print_report(
+  stream: Stream,
+  overlaps: Overlaps,
+  waters: [Finding],
+  scene: Scene,
+  camera: Camera,
+) -> u8 {
   claim if succeeds and stream is :output {
-    io.printed() == overlaps.report(scene.parts, camera).bytes
+    io.printed() == overlaps.report(scene.parts, camera).bytes + findings.report(waters).bytes
   }
 
   claim if succeeds and stream is :error {
     io.printed() == "".bytes
       and Stderr.write.calls.flat_map(call => call.args.bytes)
-        == overlaps.report(scene.parts, camera).bytes
+        == overlaps.report(scene.parts, camera).bytes + findings.report(waters).bytes
   }
 
   claim if succeeds {
-    result == if overlaps.by_pair.is_empty() { 0 } else { 1 }
+    result == if overlaps.by_pair.is_empty() and findings.is_faultless(waters) { 0 } else { 1 }
   }
 
-  report = overlaps.report(scene.parts, camera)
+  report = overlaps.report(scene.parts, camera) + findings.report(waters)
   match stream {
     :output => io.write_stdout(report) catch e {
       fail Failure { exit_code: 3, message: "the report is incomplete: {e}" }
@@ -94,7 +101,7 @@ fn print_report(stream: Stream, overlaps: Overlaps, scene: Scene, camera: Camera
     }
   }
 
-  if overlaps.by_pair.is_empty() { 0 } else { 1 }
+  if overlaps.by_pair.is_empty() and not findings.has_fault(waters) { 0 } else { 1 }
 }
 
 fn run(options: Options) -> u8 {
@@ -106,7 +113,7 @@ fn run(options: Options) -> u8 {
   }
 
   stream = report_stream(options.out.path()) catch e { fail unsaved(e) }
-  fill(scene, options.scene.text())
+  filled = fill(scene, options.scene.text())
   usual = camera.default_viewpoint(scene.wedge)
   viewpoint = Viewpoint {
     azimuth: options.azimuth else usual.azimuth,
@@ -116,7 +123,7 @@ fn run(options: Options) -> u8 {
   view = Camera(scene, viewpoint, options.width, options.height)
   drawing = draw.draw(scene, view)
   save_picture(options.out.path(), view, drawing.pieces)
-  print_report(stream, drawing.overlaps, scene, view)
+  print_report(stream, drawing.overlaps, filled.findings, scene, view)
 }
 
 fn main() -> u8 {

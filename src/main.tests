@@ -161,3 +161,90 @@ test "a point in metal or a stopper is refused, even if it's cut away" with scen
       == ""
   })
 }
+
+fn water_report(exit_code: Int, lines: [Str]) -> CommandResult {
+  CommandResult {
+    exit_code,
+    stdout: no_overlaps.stdout + lines.map(line => "water {line}\n").join(""),
+  }
+}
+
+test "the workshop's bench tests, with any wedge, view or size of picture" with scenarios {
+  set_time_limit(120s)
+  tests: List<(Text, CommandResult)> = [
+    (cases.open_valve(), water_report(0, ["supply: holds 3.8 ml, no leak found"])),
+    (cases.tapping(), water_report(1, ["supply: leaks"])),
+    (
+      cases.blind_valve(),
+      water_report(1, [
+        "supply: holds 1.1 ml, no leak found",
+        "supply: doesn't reach 0.000,-38.000,24.000",
+      ]),
+    ),
+    (
+      cases.shut_valve(),
+      water_report(0, ["supply: holds 1.5 ml, no leak found", "wand: holds 2.3 ml, no leak found"]),
+    ),
+    (
+      cases.jet,
+      water_report(1, [
+        "steam: holds 1.5 ml, no leak found",
+        "brew: holds 1.5 ml, no leak found",
+        "brew: mixes with steam",
+      ]),
+    ),
+    (
+      cases.foil,
+      water_report(1, [
+        "boiler: holds 0.5 ml, no leak found",
+        "boiler: doesn't reach 1.000,-1.000,25.000",
+        "boiler: doesn't reach 0.000,0.000,17.900",
+      ]),
+    ),
+  ]
+  with_tool(() => {
+    for (text, expected) in tests {
+      expect run_on(text, "") == expected
+      expect run_on(text, "{from_the_front} --width 8 --height 8") == expected
+      expect run_on(text.replace("wedge z", "# z"), "--elevation 90 --width 1 --height 30")
+        == expected
+    }
+  })
+}
+
+test "a stopper isn't framed, and overlaps nothing" with scenarios {
+  stdout = "overlap: body and ball, behind 3,401 pixels; "
+    + "longest 1.3617 mm, at pixel 151,140, around -4.386,-2.512,11.048\n"
+    + "water supply: holds 0.5 ml, no leak found\n"
+  with_tool(() => {
+    expect run_on(cases.pressed, "--azimuth -60 --elevation 20 --width 400 --height 300")
+      == CommandResult { exit_code: 1, stdout }
+  })
+}
+
+test "a water mixes with each earlier one in its space, and leaks never mix" with scenarios {
+  text = """
+    part ball brass
+      add sphere 0,0,0 diameter 12
+      subtract sphere 0,0,0 diameter 10
+    water a from 0,0,1
+    water b from 9,0,0 to 0,0,0
+    water c from 0,0,2
+    water d from 9,0,0
+    water e from 0,0,3 to 9,0,-0.001 0,0,0 -10000,10000,10000
+    """
+  with_tool(() => {
+    expect run_on(text, "--width 8 --height 8") == water_report(1, [
+      "a: holds 0.5 ml, no leak found",
+      "b: leaks",
+      "c: holds 0.5 ml, no leak found",
+      "c: mixes with a",
+      "d: leaks",
+      "e: holds 0.5 ml, no leak found",
+      "e: doesn't reach 9.000,0.000,-0.001",
+      "e: doesn't reach -10000.000,10000.000,10000.000",
+      "e: mixes with a",
+      "e: mixes with c",
+    ])
+  })
+}

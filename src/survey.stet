@@ -178,7 +178,8 @@ pub inline fn Survey.cell_beside(
   point: Vector,
   is_wanted: fn(CellNumber) -> Bool,
 ) -> CellNumber? {
-  [x, y, z] = @lattice.nearest(point)
+  [x, y, height] = @lattice.nearest(point)
+  z = height.clamp(@floor, @ceiling)  // The columns stop where there's only open space beyond.
   var found: CellNumber? = none
   for across in [x, x - 1, x + 1] {
     for along in [y, y - 1, y + 1] {
