@@ -111,7 +111,9 @@ pub fn Camera.to_view(self, v: Vector) -> Vector {
 
 // Returns the point of the scene that's at a depth on a pixel's line of sight.
 pub fn Camera.point_at(self, column: Int, row: Int, ticks: F64) -> Vector {
-  @right.scale(@view_x(column))
-    + @down.scale(@view_y(row))
-    + @forward.scale(ticks / ticks_per_micrometre)
+  @from_view(@view_x(column), @view_y(row), ticks)
+}
+
+pub fn Camera.from_view(self, x: F64, y: F64, ticks: F64) -> Vector {
+  @right.scale(x) + @down.scale(y) + @forward.scale(ticks / ticks_per_micrometre)
 }

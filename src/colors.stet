@@ -53,6 +53,22 @@ pub fn section(finish: Finish, normal: Vector) -> Rgb {
   finish.color.mix(shading.white, 0.5) * (0.88 + 0.14 * F32(normal.dot(light)))
 }
 
+// Blue, green, violet and turquoise.
+const waters = [
+  rgb(0.08, 0.33, 1.0),
+  rgb(0.16, 0.72, 0.1),
+  rgb(0.68, 0.2, 0.95),
+  rgb(0.0, 0.82, 0.82),
+]
+
+pub fn water(number: Size) -> Rgb { waters[number % waters.size] }
+
+// The water's color is lit as the metal was, and a little of the metal shows through.
+pub fn wet(color: Rgb, finish: Finish, number: Size) -> Rgb {
+  brightness = (color.r + color.g + color.b) / (finish.color.r + finish.color.g + finish.color.b)
+  color.mix(water(number) * brightness, 0.8)
+}
+
 pub fn hatched(color: Rgb) -> Rgb { color.mix(ink, 0.6) }
 
 // `weight` has 2 for each side of a pixel that's on another face, and 1 for each corner. Grading

@@ -2,6 +2,7 @@
 // its core starts another, so the whole picture is never in memory.
 import cores
 import parallel
+import ./bench { Bench }
 import ./camera { Camera }
 import ./overlaps { Overlaps, Pair, Place }
 import ./paint { Canvas, Palette }
@@ -26,7 +27,7 @@ type Workspace {
 // The last of the bands that are `waiting` is drawn next.
 data Agenda { waiting: List<Int>, idle: List<Box<Workspace>> = [], pieces: List<Piece> }
 
-pub fn draw(scene: Scene, camera: Camera) -> Drawing {
+pub fn draw(scene: Scene, camera: Camera, filled: Bench) -> Drawing {
   (stage, palette) = (Stage(scene, camera), Palette(scene.parts, camera))
   count = camera.height.ceil_div(band_height)
   done = parallel.work_through(
@@ -34,7 +35,7 @@ pub fn draw(scene: Scene, camera: Camera) -> Drawing {
     at_once: cores.count(),
     next: (edit agenda) => agenda.next_job(camera),
     run: (take job) => {
-      piece = job.workspace.draw_band(stage, palette, job.number * band_height)
+      piece = job.workspace.draw_band(stage, palette, filled, job.number * band_height)
       (job, piece)
     },
     finish: (edit agenda, take result) => {
@@ -78,7 +79,13 @@ fn Agenda.next_job(edit self, camera: Camera) -> Job? {
   Job { number, workspace }
 }
 
-fn Workspace.draw_band(edit self, stage: Stage, palette: Palette, band_top: Int) -> Piece {
+fn Workspace.draw_band(
+  edit self,
+  stage: Stage,
+  palette: Palette,
+  filled: Bench,
+  band_top: Int,
+) -> Piece {
   require @encoder.rows == 0, @encoder.width == stage.camera.width
 
   // The piece has each of the band's rows that's in the picture.
@@ -98,7 +105,8 @@ fn Workspace.draw_band(edit self, stage: Stage, palette: Palette, band_top: Int)
         :single(single) => @canvas.paint_single(palette, @band.surfaces, single, top)
         :mixed(mixed) => {
           @tile.trace(stage, @band, top, mixed, edit @overlaps)
-          @canvas.paint_tile(palette, @band.surfaces, @tile, Place { row: top, column: mixed.left })
+          corner = Place { row: top, column: mixed.left }
+          @canvas.paint_tile(palette, @band.surfaces, @tile, corner, filled)
         }
       }
     }

@@ -121,7 +121,7 @@ fn run(options: Options) -> u8 {
   }
 
   view = Camera(scene, viewpoint, options.width, options.height)
-  drawing = draw.draw(scene, view)
+  drawing = draw.draw(scene, view, filled)
   save_picture(options.out.path(), view, drawing.pieces)
   print_report(stream, drawing.overlaps, filled.findings, scene, view)
 }

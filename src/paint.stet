@@ -1,9 +1,12 @@
-// Colors a strip of tiles: lit metal, hatched cut faces, outlines, and red where parts overlap.
+// Colors a strip of tiles: lit metal, hatched cut faces, water, outlines, and red where parts
+// overlap.
 import masks
 import shading { Rgb, rgb }
 import vectors { vec3 }
+import ./bench { Bench }
 import ./camera { Camera, ticks_per_micrometre }
 import ./colors { Finish }
+import ./flood { Floods }
 import ./hatching { Hatch, Pen }
 import ./overlaps { Place }
 import ./png { Change, Color, Encoder }
@@ -115,8 +118,10 @@ pub simd fn Canvas.paint_tile(
   surfaces: Surfaces,
   tile: Tile,
   corner: Place,
+  filled: Bench,
 ) {
   @paint_faces(palette, surfaces, tile, corner)
+  if filled.floods is some(floods) { @tint(palette, tile, floods) }
   for row in 0..painted_rows { @finish_row(tile, row) }
   if corner.row == 0 { @colors[0] = [paper; lanes] }
   own_columns = first_lanes(min(tile_width, palette.camera.width - corner.column))
@@ -157,6 +162,23 @@ inline fn Canvas.paint_faces(
         (xs, y, depths) = (tile.xs, tile.ys[row + 1], tile.seen[row + 1].depth)
         @undercoat[row].set(shown[row], k => curved.color(xs[k], y, F64(depths[k])))
       })
+    }
+  }
+}
+
+fn Canvas.tint(edit self, palette: Palette, tile: Tile, floods: Floods) {
+  for row in 0..painted_rows {
+    seen = tile.seen[row + 1]
+    edit coat = @undercoat[row]
+    for k in 0..lanes {
+      if seen.owner[k] == sight.nobody or sight.is_cut(seen.owner[k]) { continue }
+
+      // A depth is rounded, so it takes a whole tick to be sure of being in front of the face.
+      point = palette.camera.from_view(tile.xs[k], tile.ys[row + 1], F64(seen.depth[k] - 1))
+      water = floods.water_at(point) else continue
+      finish = palette.finishes[sight.part_of(seen.owner[k])]
+      color = colors.wet(rgb(coat.r[k], coat.g[k], coat.b[k]), finish, water)
+      (coat.r[k], coat.g[k], coat.b[k]) = (color.r, color.g, color.b)
     }
   }
 }

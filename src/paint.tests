@@ -1,7 +1,11 @@
+import random
 import ./camera { Viewpoint }
 import ./cases
 import ./drawn
+import ./plain
 import ./reference/picture { Picture }
+import ./samples
+import ./scene { Scene }
 import ./scene_file
 import ./swatches
 
@@ -143,3 +147,110 @@ test "a cap that's trimmed from a large sphere fills the middle of the picture" 
 }
 
 expect drawn_on(cases.gone).0.is_empty()
+
+// Compares each pixel with the dry scene's. `is_wet` is given the point in front of the face that
+// the slow model sees there, and returns none for a corner that may stay plain.
+fn expect_tinted(text: Str, viewpoint: Viewpoint, is_wet: fn(Vector) -> Bool?) {
+  built = scene_file.parse(text)
+  view = Camera(built, viewpoint, 100, 100)
+  wet = drawn.picture(built, view)
+  dry = drawn.picture(Scene { parts: built.parts, wedge: built.wedge }, view)
+  expect wet.overlaps == dry.overlaps
+  for row in 0..100 {
+    for column in 0..100 {
+      origin = view.point_at(column, row, 0.0)
+      seen = plain.pieces(built, origin, view.forward)
+        .filter(piece => not piece.is_in_wedge and not piece.parts.is_empty())
+      expected: Bool? = if seen is [first, ..] {
+        is_wet(origin + view.forward.scale(first.near - 0.1))
+      } else {
+        false
+      }
+
+      expect expected is none
+        or expected == (color_at(wet, column, row) != color_at(dry, column, row))
+    }
+  }
+}
+
+test "the tube's bore is tinted up to the foil, and nothing else is, from any side" (seed: u64) {
+  set_time_limit(120s)
+  var rng = random.new(seed)
+  expect_tinted(
+    cases.foil,
+    samples.viewpoint(edit rng),
+    p => p.xy().length() < 3000.0 and 0.0 < p.z < 17_700.0,
+  )
+}
+
+test "a face is dry under a stopper, or under a part that's cut away" (seed: u64) {
+  set_time_limit(120s)
+  var rng = random.new(seed)
+  text = """
+    wedge x through 0,0,0 from 0 to 180
+    part tank brass
+      add block -5,-5,-1 5,5,4
+      subtract block -4,-4,0 4,4,3
+    part shim steel
+      add block -4,-4,0 -1,4,0.001
+    stopper block 1,-4,0 4,4,0.001
+    water w from 0,0,1
+    """
+  viewpoint = Viewpoint { azimuth: 360.0 * rng.float(), elevation: 5.0 + 85.0 * rng.float() }
+  expect_tinted(text, viewpoint, p => {
+    if 990.0 < p.x.abs() < 1000.1 {
+      none
+    } else {
+      p.x.abs() < 1000.0 and p.y.abs() < 4000.0 and p.z > 0.0
+    }
+  })
+}
+
+// Five wells, side by side, seen from their open fronts.
+fn wells(material: Str, more: Str) -> Picture {
+  var text = "stopper block 0,-1,0 9,0,9\npart a {material}\nadd block 0,0,0 9,3,9\n"
+  for n in 0..5 {
+    text.add("subtract block {n}.1,0,1 {n}.9,1,8\nwater w{n} from {n}.5,0.5,4\n")
+  }
+
+  picture_of(text + more)
+}
+
+fn well_colors(picture: Picture) -> List<List<Int>> {
+  List.filled_by(5, n => color_at(picture, 10 * n + 10, 50))
+}
+
+test "the first water is blue, the next three differ, and none is red" {
+  found = well_colors(wells(each(scene.Material.all).name, ""))
+  expect found[0][2] > found[0][1] * 3 / 2 and found[0][2] > 2 * found[0][0]
+  expect found[4] == found[0]
+  hues = (found[..4] + [[237, 13, 51]]).map(
+    color => color.map(level => 100 * level / (color.max() else 1))
+  )
+  for at, hue in hues {
+    for other in hues[..at] {
+      expect any k in 0..3 { (hue[k] - other[k]).abs() >= 45 }
+    }
+  }
+}
+
+test "mixed waters take the earliest one's color" {
+  apart = well_colors(wells("brass", ""))
+  expect well_colors(wells("brass", "subtract block 1.5,0,1 2.5,1,2"))
+    == [apart[0], apart[1], apart[1], apart[3], apart[4]]
+}
+
+test "a wet face keeps its shading and its outline, and an overlap's red goes on top" {
+  bowl = """
+    wedge z through 0,0,0 from -180 to 0
+    part a brass
+      add sphere 0,0,0 diameter 9
+      subtract sphere 0,0,0 diameter 7
+    water w from 0,0,0
+    """
+  wet = picture_of(bowl)
+  expect brightness(wet, 65, 65) > brightness(wet, 30, 30) + 100
+  expect brightness(wet, 84, 50) < brightness(wet, 82, 50) - 30
+  marked = picture_of("{bowl}\npart b steel\nadd sphere 0,4,0 diameter 0.5")
+  expect color_at(marked, 50, 50)[0] > color_at(wet, 50, 50)[0] + 70
+}

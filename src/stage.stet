@@ -70,6 +70,9 @@ pub inline fn Stage.each_item_in(self, rows: Run, visit: fn(u32)) {
   }
 }
 
+// Water may mark any pixel, so then every tile is traced.
+pub inline fn Stage.has_water(self) -> Bool { not @scene.waters.is_empty() }
+
 pub fn Stage.shape(self, item: Item) -> read Shape {
   @scene.parts[item.part].steps[item.step].shape
 }

@@ -71,7 +71,7 @@ pub fn Band.fill(edit self, stage: Stage, top: Int) {
   whole = Region { left: 0, right: stage.camera.width.ceil_div(tile_width), top: 0, bottom: count }
   (_, rows) = @traced_pixels(whole, stage.camera)
   stage.each_item_in(rows, item => @stack.push(Entry { item, is_watched: false }))
-  if @stack.is_empty() { return }
+  if @stack.is_empty() and not stage.has_water() { return }
 
   @solid_numbers.grow_to(stage.items.size, 0)
   @wedge = stage.scene.wedge.map(wedge => Solid.of_wedge(wedge, stage.camera, edit @surfaces))
@@ -155,9 +155,10 @@ simd fn Band.sort(edit self, stage: Stage, region: Region, outer: Share) {
     }
   }
 
-  if @stack.size > own.first {
+  if @stack.size > own.first or stage.has_water() {
     // The picture's first row has no pixels above it, so its tiles are always traced.
-    if is_culled and @top + region.top > 0 and @culler.only_face() is some(label) {
+    must_trace = @top + region.top == 0 or stage.has_water()
+    if is_culled and not must_trace and @culler.only_face() is some(label) {
       @push_single(region, label, stage.camera)
     } else if region.is_one_tile() {
       @push_mixed(stage, region, own)
