@@ -8,6 +8,7 @@ import ./points
 import ./scene { Part, Shape, Water }
 import ./survey { Survey }
 import ./volume
+import ./way_out
 
 // There's a finding for each water. Without any, there are no floods.
 pub data Bench { findings: List<Finding> = [], floods: Floods? = none }
@@ -33,19 +34,24 @@ pub fn run(parts: [Part], stoppers: [Shape], waters: [Water]) -> Bench {
 
 fn pour(water: Water, earlier: [Finding], edit floods: Floods) -> findings.Outcome {
   own = WaterNumber(earlier.size)
-  start = floods.cell_for(points.position(water.source))
+  source = points.position(water.source)
+  start = floods.spot_for(source)
     else return :held(Held { space: own, millilitres: 0.0, missed: water.targets })
-  space = floods.water_in(start) else own
+  space = floods.water_in(start.cell) else own
   millilitres = if earlier.get(space)?.outcome is some(:held(first)) {
     first.millilitres
   } else {
-    spread = floods.spread(start, own)
-    if spread.exit is not none { return :leaks }
+    spread = floods.spread(start.cell, own)
+    if spread.exit is some(exit) {
+      return :leaks(way_out.corners(floods.survey, source, start.node, spread.trail, exit))
+    }
+
     volume.millilitres(floods, own, spread.trail)
   }
 
   missed = water.targets.filter(target => {
-    not (floods.cell_for(points.position(target)) is some(cell) and floods.water_in(cell) == space)
+    not (floods.spot_for(points.position(target)) is some(end)
+      and floods.water_in(end.cell) == space)
   })
 
   :held(Held { space, millilitres, missed })

@@ -57,5 +57,5 @@ test "two waters that a foil keeps apart each have their own volume" {
 
 test "a water that starts far outside the assembly leaks" {
   source = each("0,0,50", "0,0,-50", "50,0,0", "10000,-10000,10000")
-  expect outcomes("part a brass\nadd sphere 0,0,0 diameter 9\nwater w from {source}") is [:leaks]
+  expect outcomes("part a brass\nadd sphere 0,0,0 diameter 9\nwater w from {source}") is [:leaks(_)]
 }

@@ -89,4 +89,8 @@ pub inline fn packed(color: Rgb) -> Color {
   to_byte(color.r) | (to_byte(color.g) << 8) | (to_byte(color.b) << 16)
 }
 
+pub fn unpacked(color: Color) -> Rgb {
+  rgb(F32(color & 255), F32((color >> 8) & 255), F32(color >> 16)) / 255.0
+}
+
 inline fn to_byte(level: F32) -> u32 { u32((level * 255.0 + 0.5).to_int_clamped(0, 255)) }

@@ -1,11 +1,12 @@
 // What became of each water, and the report's words for it.
 import ./flood { WaterNumber }
 import ./points
-import ./scene { Point }
+import ./scene { Point, Vector }
 
 pub data Finding { name: Text, outcome: Outcome }
 
-pub type Outcome = leaks | held(Held)
+// A leak has the corners of one way out, from the water's source.
+pub type Outcome = leaks(List<Vector>) | held(Held)
 
 // `space` is the first water that filled the same space, which may be this one.
 pub data Held { space: WaterNumber, millilitres: F64, missed: List<Point> }

@@ -2,7 +2,7 @@
 import ./forms { Leg }
 import ./lattice { Node }
 import ./scene { Vector, vector }
-import ./survey { Cell, CellNumber, Survey }
+import ./survey { Cell, CellNumber, Spot, Survey }
 
 // A water's place in the scene's list.
 pub type WaterNumber = u32
@@ -42,7 +42,7 @@ pub fn Floods.spread(edit self, start: CellNumber, water: WaterNumber) -> Spread
 
     @cover(cell.low(), cell.high())
     @survey.each_neighbor(cell, next => {
-      if @marks[next] == dry and @survey.step_between(cell, @survey.cells[next]) is not none {
+      if @marks[next] == dry and @survey.are_joined(cell, @survey.cells[next]) {
         @marks[next] = water
         trail.push(Visit { cell: next, from: u32(done) })
       }
@@ -72,10 +72,10 @@ fn Floods.exit_from(self, cell: Cell) -> Leg? {
 }
 
 // It's only none where the ball wouldn't fit.
-pub fn Floods.cell_for(edit self, point: Vector) -> CellNumber? {
+pub fn Floods.spot_for(edit self, point: Vector) -> Spot? {
   node = @survey.lattice.nearest(point)
   @cover(node, node)
-  @survey.cell_beside(point, _ => true)
+  @survey.spot_beside(point, _ => true)
 }
 
 pub fn Floods.water_in(self, cell: CellNumber) -> WaterNumber? {
@@ -83,5 +83,6 @@ pub fn Floods.water_in(self, cell: CellNumber) -> WaterNumber? {
 }
 
 pub fn Floods.water_at(self, point: Vector) -> WaterNumber? {
-  @water_in(try @survey.cell_beside(point, cell => @marks[cell] != dry))
+  spot = try @survey.spot_beside(point, cell => @marks[cell] != dry)
+  @water_in(spot.cell)
 }

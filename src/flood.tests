@@ -13,7 +13,7 @@ fn floods_in(parts: [Part], stoppers: [Shape]) -> Floods {
 }
 
 fn Floods.pour(edit self, source: Vector) -> Spread {
-  @spread(@cell_for(source) else panic("the ball fits there"), 0)
+  @spread(@spot_for(source)?.cell else panic("the ball fits there"), 0)
 }
 
 fn drilled(added: Shape, holes: [Shape]) -> Part {

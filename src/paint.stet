@@ -6,6 +6,7 @@ import vectors { vec3 }
 import ./bench { Bench }
 import ./camera { Camera, ticks_per_micrometre }
 import ./colors { Finish }
+import ./findings { Finding }
 import ./flood { Floods }
 import ./hatching { Hatch, Pen }
 import ./overlaps { Place }
@@ -14,18 +15,26 @@ import ./room
 import ./scene { Part, Vector }
 import ./sight { Owner }
 import ./spans { Depth, Face, lanes }
+import ./strokes { Stroke }
 import ./surfaces { Round, Surfaces }
 import ./tiles { Single, columns_beside, tile_height, tile_width }
 import ./trace { Tile }
 
-pub data Palette { camera: Camera, finishes: List<Finish>, hatches: List<Hatch>, pen: Pen }
+pub data Palette {
+  camera: Camera,
+  finishes: List<Finish>,
+  hatches: List<Hatch>,
+  pen: Pen,
+  leaks: List<Stroke>,
+}
 
-pub fn Palette.new(parts: [Part], camera: Camera) -> Palette {
+pub fn Palette.new(parts: [Part], waters: [Finding], camera: Camera) -> Palette {
   Palette {
     camera,
     finishes: parts.map(part => colors.finish(part.material)),
     hatches: hatching.choose(parts),
     pen: hatching.pen(camera.width, camera.height),
+    leaks: strokes.of_leaks(waters, camera),
   }
 }
 
@@ -123,6 +132,7 @@ pub simd fn Canvas.paint_tile(
   @paint_faces(palette, surfaces, tile, corner)
   if filled.floods is some(floods) { @tint(palette, tile, floods) }
   for row in 0..painted_rows { @finish_row(tile, row) }
+  for stroke in palette.leaks { @draw_stroke(stroke, corner) }
   if corner.row == 0 { @colors[0] = [paper; lanes] }
   own_columns = first_lanes(min(tile_width, palette.camera.width - corner.column))
   @record(corner.column - columns_beside, own_columns << columns_beside)
@@ -207,6 +217,17 @@ inline fn Canvas.finish_row(edit self, tile: Tile, row: Int) {
   }
 
   @colors[row] = packed
+}
+
+fn Canvas.draw_stroke(edit self, stroke: Stroke, corner: Place) {
+  (left, top) = (corner.column - columns_beside, corner.row - 1)
+  if stroke.distance(left, top) > F64(lanes + painted_rows) { return }
+  for row in 0..painted_rows {
+    for k in 0..lanes {
+      under = colors.unpacked(@colors[row][k])
+      @colors[row][k] = colors.packed(stroke.drawn_over(under, left + k, top + row))
+    }
+  }
 }
 
 // Shapes that share a surface share its faces, so no line is drawn at a seam between them. The

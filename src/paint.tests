@@ -254,3 +254,23 @@ test "a wet face keeps its shading and its outline, and an overlap's red goes on
   marked = picture_of("{bowl}\npart b steel\nadd sphere 0,4,0 diameter 0.5")
   expect color_at(marked, 50, 50)[0] > color_at(wet, 50, 50)[0] + 70
 }
+
+test "a leak tints nothing, and is a thin line in front of metal, red and paper" {
+  dry = """
+    part a brass
+      add block 0,0,0 9,9,9
+      subtract cylinder 2,4,4.45 10,4,4.45 diameter 0.25
+    part b steel
+      add block 6,0,0 7,1,9
+    """
+  (before, after) = (picture_of(dry), picture_of("water w from 2.5,4,4.45\n{dry}"))
+  for column in 0..100 {
+    changed = List
+      .filled_by(100, row => row)
+      .filter(row => color_at(after, column, row) != color_at(before, column, row))
+    expect changed.size <= 3 and changed.all(row => 47 <= row <= 53 and column >= 28)
+    if column >= 30 {
+      expect changed.any(row => color_at(after, column, row) == [20, 84, 255])
+    }
+  }
+}

@@ -21,6 +21,8 @@ pub fn Cell.middle(self) -> Node { triple(axis => (@low()[axis] + @high()[axis])
 // A place in the survey's list of cells.
 pub type CellNumber = u32
 
+pub data Spot { cell: CellNumber, node: Node }
+
 data Plot {
   // The barriers within two columns of it.
   near: List<u32>,
@@ -154,15 +156,15 @@ pub inline fn Survey.each_neighbor(self, cell: Cell, visit: fn(CellNumber)) {
 }
 
 // A clear step from a cell to its neighbor. There may be a foil between them, with a hole at any
-// level. The middle one is tried first.
-pub fn Survey.step_between(self, from: Cell, to: Cell) -> Leg? {
+// level, so they're all tried, from `first_level` on.
+pub fn Survey.step_between(self, from: Cell, to: Cell, first_level: Int) -> Leg? {
   var end = triple(axis => from.low()[axis].clamp(to.low()[axis], to.high()[axis]))
   var start = triple(axis => end[axis].clamp(from.low()[axis], from.high()[axis]))
   near = @plots[plot_of(from.x, from.y)].near
   bottom = Int(max(from.bottom, to.bottom))
   count = min(from.top, to.top) + 1 - bottom
   for tried in 0..count {
-    start[2] = bottom + (count / 2 + tried) % count
+    start[2] = bottom + (first_level - bottom + tried).floor_mod(count)
     end[2] = start[2]
     step = @lattice.leg(start, end)
     if @barriers.is_clear(near, step) { return step }
@@ -171,21 +173,23 @@ pub fn Survey.step_between(self, from: Cell, to: Cell) -> Leg? {
   none
 }
 
+pub fn Survey.are_joined(self, from: Cell, to: Cell) -> Bool {
+  middle = (max(from.bottom, to.bottom) + min(from.top, to.top)) / 2
+  @step_between(from, to, middle) is not none
+}
+
 // The first wanted cell that a clear leg joins to a point, at its nearest node or at one of the 26
 // around that. Those include the nearest node of any ball that touches the point.
-pub inline fn Survey.cell_beside(
-  self,
-  point: Vector,
-  is_wanted: fn(CellNumber) -> Bool,
-) -> CellNumber? {
+pub inline fn Survey.spot_beside(self, point: Vector, is_wanted: fn(CellNumber) -> Bool) -> Spot? {
   [x, y, height] = @lattice.nearest(point)
   z = height.clamp(@floor, @ceiling)  // The columns stop where there's only open space beyond.
-  var found: CellNumber? = none
+  var found: Spot? = none
   for across in [x, x - 1, x + 1] {
     for along in [y, y - 1, y + 1] {
       for level in [z, z - 1, z + 1] {
-        @each_cell_at(across, along, level, level, number => {
-          if is_wanted(number) and @can_see(point, [across, along, level]) { found = number }
+        node = [across, along, level]
+        @each_cell_at(across, along, level, level, cell => {
+          if is_wanted(cell) and @can_see(point, node) { found = Spot { cell, node } }
         })
 
         if found is not none { return found }

@@ -41,7 +41,7 @@ test "two nodes are joined just if the slow model finds no metal between them" (
       var is_neighbor = false
       survey.each_neighbor(survey.cells[from], next => { is_neighbor = is_neighbor or next == to })
       expect is_neighbor
-      match survey.step_between(survey.cells[from], survey.cells[to]) {
+      match survey.step_between(survey.cells[from], survey.cells[to], rng.below(100)) {
         some(step) => expect plain.is_open(built, step.start, step.end)
         none => expect not is_open
       }
