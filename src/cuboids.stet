@@ -61,4 +61,8 @@ pub inline fn Cuboid.meets(self, other: Cuboid) -> Bool {
   is_below(@low, other.high) & is_below(other.low, @high)
 }
 
+pub fn Cuboid.meets_in_x(self, other: Cuboid) -> Bool {
+  @low.x <= other.high.x and other.low.x <= @high.x
+}
+
 inline fn is_below(a: Vector, b: Vector) -> Bool { (a.x <= b.x) & (a.y <= b.y) & (a.z <= b.z) }

@@ -31,12 +31,16 @@ const cells_per_look = 4096
 pub fn Floods.spread(edit self, start: CellNumber, water: WaterNumber) -> Spread {
   var trail: List<Visit> = [Visit { cell: start, from: 0 }], done = 0
   @marks[start] = water
-  while done < trail.size {
-    cell = @survey.cells[trail[done].cell]
+
+  // These are places in the trail. A plot is finished while it's in the cache, before the next.
+  var in_plot = Deque<u32>(), elsewhere = Deque<u32>()
+  in_plot.push_back(0)
+  while (in_plot.pop_front() else elsewhere.pop_front()) is some(from) {
+    cell = @survey.cells[trail[from].cell]
     should_look = @survey.is_unbounded(cell) or done % cells_per_look == 0
     if should_look and @exit_from(cell) is some(exit) {
       for visit in trail { @marks[visit.cell] = dry }
-      trail.truncate(done + 1)
+      trail.truncate(from + 1)
       return Spread { trail, exit }
     }
 
@@ -44,7 +48,9 @@ pub fn Floods.spread(edit self, start: CellNumber, water: WaterNumber) -> Spread
     @survey.each_neighbor(cell, next => {
       if @marks[next] == dry and @survey.are_joined(cell, @survey.cells[next]) {
         @marks[next] = water
-        trail.push(Visit { cell: next, from: u32(done) })
+        edit waiting = if cell.shares_plot(@survey.cells[next]) { in_plot } else { elsewhere }
+        waiting.push_back(u32(trail.size))
+        trail.push(Visit { cell: next, from })
       }
     })
 

@@ -139,5 +139,5 @@ test "water that's between two vast stoppers soon finds the way out" {
   cup = drilled(:sphere([0, 0, 0], 1800), [:cylinder([-300, -300, 0], [1000, 1000, 0], 600)])
   var floods = floods_in([cup], stoppers)
   spread = floods.pour(points.position([0, 0, 0]))
-  expect spread.exit is not none and spread.trail.size <= cells_per_look + 1
+  expect spread.exit is not none and spread.trail.size < 2 * cells_per_look
 }

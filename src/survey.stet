@@ -37,6 +37,8 @@ pub type Survey {
   // The levels of nodes that are just below and just above everything solid.
   floor: Int,
   ceiling: Int,
+  // For each row of plots along y, the barriers that are near it.
+  rows: Map<Int, List<u32>> = Map(),
   plots: Map<(Int, Int), Plot> = Map(),
   pub readonly cells: List<Cell> = [],
 }
@@ -54,6 +56,8 @@ pub fn Survey.is_unbounded(self, cell: Cell) -> Bool {
 
 fn plot_of(x: Int, y: Int) -> (Int, Int) { (x.floor_div(plot_side), y.floor_div(plot_side)) }
 
+pub fn Cell.shares_plot(self, other: Cell) -> Bool { plot_of(@x, @y) == plot_of(other.x, other.y) }
+
 // Surveys the columns from `low` to `high` and those next to them, unless that's been done.
 pub fn Survey.cover(edit self, low: Node, high: Node) {
   (first, last) = (plot_of(low[0] - 1, low[1] - 1), plot_of(high[0] + 1, high[1] + 1))
@@ -70,7 +74,11 @@ fn Survey.add_plot(edit self, left: Int, front: Int) {
     high: @lattice.position([left + plot_side + 1, front + plot_side + 1, @ceiling]),
   }
 
-  near = @barriers.all.filter(at => may_reach(@barriers.list[at], bounds))
+  near_row = @rows.get_or_insert_by(left, () => {
+    @barriers.all.filter(at => @barriers.list[at].bounds.meets_in_x(bounds))
+  })
+
+  near = near_row.filter(at => may_reach(@barriers.list[at], bounds))
   side = if near.all(at => is_level_across(@barriers.list[at], bounds)) { plot_side } else { 1 }
   var starts: List<CellNumber> = [CellNumber(@cells.size)]
   for y in front..front + plot_side by side {
