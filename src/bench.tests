@@ -59,3 +59,9 @@ test "a water that starts far outside the assembly leaks" {
   source = each("0,0,50", "0,0,-50", "50,0,0", "10000,-10000,10000")
   expect outcomes("part a brass\nadd sphere 0,0,0 diameter 9\nwater w from {source}") is [:leaks(_)]
 }
+
+test "a litre is measured to within 0.3 ml" {
+  tank = "part a brass\nadd block -1,-1,-1 101,101,101\nsubtract block 0,0,0 100,100,100"
+  expect outcomes("{tank}\nwater w from 5,5,5") is [:held(held)]
+    and (held.millilitres - 1000.0).abs() < 0.3
+}

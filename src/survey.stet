@@ -153,6 +153,12 @@ pub inline fn Survey.each_cell_at(
   }
 }
 
+pub fn Survey.cell_at(self, node: Node) -> CellNumber? {
+  var found: CellNumber? = none
+  @each_cell_at(node[0], node[1], node[2], node[2], cell => { found = cell })
+  found
+}
+
 // Visits the cells that are a step from one, along x or y. A wide one may come several times.
 pub inline fn Survey.each_neighbor(self, cell: Cell, visit: fn(CellNumber)) {
   Cell { x, y, side, bottom, top } = cell
@@ -191,16 +197,12 @@ pub fn Survey.are_joined(self, from: Cell, to: Cell) -> Bool {
 pub inline fn Survey.spot_beside(self, point: Vector, is_wanted: fn(CellNumber) -> Bool) -> Spot? {
   [x, y, height] = @lattice.nearest(point)
   z = height.clamp(@floor, @ceiling)  // The columns stop where there's only open space beyond.
-  var found: Spot? = none
   for across in [x, x - 1, x + 1] {
     for along in [y, y - 1, y + 1] {
       for level in [z, z - 1, z + 1] {
         node = [across, along, level]
-        @each_cell_at(across, along, level, level, cell => {
-          if is_wanted(cell) and @can_see(point, node) { found = Spot { cell, node } }
-        })
-
-        if found is not none { return found }
+        cell = @cell_at(node) else continue
+        if is_wanted(cell) and @can_see(point, node) { return Spot { cell, node } }
       }
     }
   }

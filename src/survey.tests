@@ -2,13 +2,6 @@ import random
 import ./plain
 import ./samples
 
-fn Survey.cell_at(self, node: Node) -> CellNumber? {
-  var all = List<CellNumber>()
-  @each_cell_at(node[0], node[1], node[2], node[2], number => all.push(number))
-  expect all.size <= 1
-  all.pop()
-}
-
 test "two nodes are joined just if the slow model finds no metal between them" (seed: u64) {
   set_time_limit(120s)
   var rng = random.new(seed)
