@@ -62,17 +62,22 @@ pub data Lattice { rulers: [Ruler; 3] }
 pub fn Lattice.new(parts: [Part], barriers: Barriers) -> Lattice {
   metal = metal_bounds(parts) else cuboids.between(Vector.zero(), Vector.zero())
   inner = metal.grown(surroundings)
-  fine = if metal.size() <= usual_size {
-    finest_pitch
+  var measured = if metal.size() <= usual_size {
+    metal
   } else {
-    pitch_for(found_metal(barriers, parts.size, metal))
+    found_metal(barriers, parts.size, metal)
+  }
+
+  fine = pitch_for(measured)
+  for barrier in barriers.list {
+    if barrier.body >= parts.size { measured = measured.joined(barrier.bounds) }
   }
 
   Lattice {
     rulers: arrays.map([0, 1, 2], axis => {
       origin = floor(inner.low.component(axis))
       count = (floor(inner.high.component(axis)) - origin).ceil_div(fine)
-      Ruler { origin, count, fine, coarse: pitch_for(barriers.bounds) }
+      Ruler { origin, count, fine, coarse: pitch_for(measured) }
     }),
   }
 }

@@ -2,9 +2,11 @@ import random
 import ./samples
 import ./scene_file
 
-fn pitch_of(lines: Str) -> Int {
+fn pitch_of(lines: Str) -> Int { ruler_of(lines).fine }
+
+fn ruler_of(lines: Str) -> Ruler {
   built = scene_file.parse("part a brass\n{lines}")
-  Lattice(built.parts, Barriers(built.parts, built.stoppers)).rulers[0].fine
+  Lattice(built.parts, Barriers(built.parts, built.stoppers)).rulers[0]
 }
 
 test "nodes are only spread out if the metal that's left is over 400 mm across" {
@@ -18,6 +20,7 @@ test "nodes are only spread out if the metal that's left is over 400 mm across" 
     subtract block 20,5,0 4000,10,10
     """
   expect pitch_of(trimmed) == 140
+  expect ruler_of("{trimmed}\nstopper block 0,0,0 1,400,1").coarse == 140
 }
 
 test "a ball in or near the assembly holds the node that's nearest its center" (seed: u64) {
