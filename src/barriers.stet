@@ -102,9 +102,9 @@ pub fn Barriers.is_clear(self, among: Choice, leg: Leg) -> Bool {
   @blockages(among, leg).is_empty()
 }
 
-// A clear leg that ends a little way beyond everything solid. `direction` must have a length of 1.
+// A clear leg that ends well beyond everything solid. `direction` must have a length of 1.
 pub fn Barriers.escape(self, start: Vector, direction: Vector) -> Leg? {
-  length = @bounds.distance_out(start, direction) + @bounds.size() / 20.0
+  length = @bounds.distance_out(start, direction) + @bounds.size() / 3.0
   leg = Leg { start, end: start + direction.scale(length) }
   if @is_clear(@all, leg) { leg } else { none }
 }
