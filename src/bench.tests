@@ -65,3 +65,37 @@ test "a litre is measured to within 0.3 ml" {
   expect outcomes("{tank}\nwater w from 5,5,5") is [:held(held)]
     and (held.millilitres - 1000.0).abs() < 0.3
 }
+
+// Whether water gets up a bore of 6 mm, and into a chamber of 14 mm.
+fn gets_past(valve: Str) -> Bool {
+  found = outcomes("""
+    part body brass
+      add block -9,-9,-9 9,9,13
+      subtract cylinder 0,0,-8 0,0,0 diameter 6
+      subtract cylinder 0,0,0 0,0,12 diameter 14
+    water w from 0,0,-7 to 0,0,11
+    part valve steel
+    {valve}
+    """)
+  found is [:held(held)] and held.missed.is_empty()
+}
+
+test "a ball on a sharp rim is shut, until it's lifted" {
+  expect not gets_past("add sphere 0,0,4 diameter 10")
+  expect gets_past("add sphere 0,0,4.31 diameter 10")
+}
+
+test "halves that meet leave no crack, and flush holes leave no skin" {
+  halves = "add block -4,-4,0 0,4,1\npart other steel\nadd block 0,-4,0 4,4,1\n"
+  expect not gets_past(halves)
+  expect gets_past(halves + "subtract cylinder 1,0,0 1,0,1 diameter 0.25")
+  expect gets_past("add sphere 0,0,0 diameter 8\nsubtract sphere 0,0,0 diameter 8")
+}
+
+test "a hole in one part lets no water through another, or through what's added after it" {
+  (lid, hole) = ("add block -4,-4,0 4,4,1\n", "subtract cylinder 0,0,-1 0,0,2 diameter 2\n")
+  expect gets_past(lid + hole)
+  expect not gets_past(lid + hole + lid)
+  expect not gets_past(lid + "part other steel\n" + lid + hole)
+  expect not gets_past(lid + "stopper block -4,-4,0 4,4,1\n" + hole)
+}
