@@ -106,7 +106,10 @@ fn Workspace.draw_band(
         :mixed(mixed) => {
           @tile.trace(stage, @band, top, mixed, edit @overlaps)
           corner = Place { row: top, column: mixed.left }
-          @canvas.paint_tile(palette, @band.surfaces, @tile, corner, filled)
+          match filled.floods {
+            none => @canvas.paint_tile(palette, @band.surfaces, @tile, corner)
+            some(floods) => @canvas.paint_wet_tile(palette, @band.surfaces, @tile, corner, floods)
+          }
         }
       }
     }

@@ -3,7 +3,6 @@
 import masks
 import shading { Rgb, rgb }
 import vectors { vec3 }
-import ./bench { Bench }
 import ./camera { Camera, ticks_per_micrometre }
 import ./colors { Finish }
 import ./findings { Finding }
@@ -127,12 +126,29 @@ pub simd fn Canvas.paint_tile(
   surfaces: Surfaces,
   tile: Tile,
   corner: Place,
-  filled: Bench,
 ) {
   @paint_faces(palette, surfaces, tile, corner)
-  if filled.floods is some(floods) { @tint(palette, tile, floods) }
+  for row in 0..painted_rows { @finish_row(tile, row) }
+  @record_tile(palette, corner)
+}
+
+// It's kept apart from `paint_tile`, which would otherwise be built with narrower vectors.
+pub simd fn Canvas.paint_wet_tile(
+  edit self,
+  palette: Palette,
+  surfaces: Surfaces,
+  tile: Tile,
+  corner: Place,
+  floods: Floods,
+) {
+  @paint_faces(palette, surfaces, tile, corner)
+  @tint(palette, tile, floods)
   for row in 0..painted_rows { @finish_row(tile, row) }
   for stroke in palette.leaks { @draw_stroke(stroke, corner) }
+  @record_tile(palette, corner)
+}
+
+inline fn Canvas.record_tile(edit self, palette: Palette, corner: Place) {
   if corner.row == 0 { @colors[0] = [paper; lanes] }
   own_columns = first_lanes(min(tile_width, palette.camera.width - corner.column))
   @record(corner.column - columns_beside, own_columns << columns_beside)
