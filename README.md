@@ -1,7 +1,7 @@
 # cutaway
 
 Draws drilled and assembled metal parts with a wedge cut away, as a shaded PNG with hatched cut
-faces, and reports where parts overlap.
+faces, and reports where parts overlap. It can fill the passages with water, and show where it goes.
 
     stet build
     tmp/main examples/valve.scene -o valve.png
@@ -30,6 +30,8 @@ This is examples/long-pin.scene:
 | `part NAME MATERIAL` | Begins a part, of brass, bronze, copper, steel, rubber or ptfe. |
 | `add SHAPE`, `subtract SHAPE` | Changes that part alone. Lines apply in order, so an `add` can fill an earlier hole. |
 | `wedge AXIS through X,Y,Z from A to B` | Cuts away the angles A to B, at most 180 degrees, around a line along x, y or z. Around z, 0 is +x and 90 is +y. Around x they're +y and +z, and around y, +z and +x. |
+| `stopper SHAPE` | A solid that stops water. It isn't drawn or framed, and never overlaps or touches a part. |
+| `water NAME from X,Y,Z` | Fills all the space that it can reach from there. It may go on with `to` and one or more points that it should reach. |
 
 A shape is `block CORNER CORNER`, `cylinder END END diameter D` or `sphere CENTER diameter D`.
 Lengths are in millimetres, to three decimal places, and up to 10,000. `#` begins a comment.
@@ -68,8 +70,47 @@ Parts that fit exactly don't overlap. Each pixel has one line of sight, measured
 0.0001 mm, so an overlap that falls between lines or steps is missed. That's likeliest in a square
 view, which sees a thin overlap edge-on, so check fits from a slanted one, such as the default.
 
-The exit code is 0 if there are no overlaps, 1 if there are, 2 for a wrong scene or option, and 3 if
-the picture or the report couldn't be written.
+The exit code is 0 if all is well, 1 for an overlap or for a water that leaks, misses a point or
+mixes, 2 for a wrong scene or option, and 3 if the picture or the report couldn't be written.
+
+## Water
+Stoppers and waters may come anywhere in a scene, and don't end a part. examples/wet-valve.scene is
+the valve with these lines added:
+
+    # The two pipes and the gauge tapping
+    stopper cylinder 44,0,9 48,0,9 diameter 6
+    stopper cylinder 0,-41,24 0,-45,24 diameter 6
+    stopper block 13,-3,24 15,3,30
+
+    water supply from 40,0,9 to 0,-38,24
+
+Its passages come out blue, from one stopper to the others:
+
+    $ tmp/main examples/wet-valve.scene -o wet.png
+    no overlaps on any line of sight
+    water supply: holds 3.8 ml, no leak found
+
+| The report may also say | When |
+|-|-|
+| `water supply: doesn't reach 0.000,-38.000,24.000` | For each point that it misses, as it would if the inlet were drilled 4 mm short. |
+| `water supply: mixes with steam` | For each earlier water that fills the same space. |
+| `water supply: leaks` | It can get away from all the parts and stoppers. This is then its only line. |
+
+The wedge lets nothing out, and the view and the picture's size make no difference. A point that's in
+metal or a stopper is refused as a wrong scene, and one that's within 0.125 mm of either may be.
+
+The faces that a water wets are tinted blue, green, violet or turquoise, in the scene's order, and
+then the colours repeat. Mixed waters take the earliest one's. A water that leaks tints nothing, and
+one way out is drawn as a line in its colour, in front of everything.
+
+**The limit.** Water never crosses metal, however thin, or an exact fit. It always gets wherever a
+ball 0.25 mm across could. A narrower way may count as shut, so "no leak found" doesn't rule out a
+finer leak, and corners that the ball can't get into may stay plain. Before it's rounded, a volume is
+within 1% for bores and chambers that are 5 mm or more across.
+- If the metal won't fit in a 400 mm cube that's square to the axes, those sizes grow in proportion:
+  at 800 mm, the ball is 0.5 mm. A water that starts where that ball won't fit may hold nothing.
+- The stoppers' size doesn't count, except for ways that are over 200 mm outside the box around the
+  metal. There, the ball goes by the size of the metal and the stoppers together.
 
 ## How it works
 The picture is drawn in bands of 60 rows, on all cores, and is never in memory uncompressed
@@ -88,6 +129,16 @@ The picture is drawn in bands of 60 rows, on all cores, and is never in memory u
 4. Only the pixels that differ from those above them go on to be compressed (src/paint.stet,
    src/png.stet).
 
+Water is poured before any of that (src/bench.stet).
+
+1. It moves between the nodes of a lattice, 0.14 mm apart, so that the ball always holds one
+   (src/lattice.stet). Each step is crossed with the shapes themselves, so there's no wall too thin
+   to stop it (src/barriers.stet).
+2. An upright run of open nodes is one cell. Cells are only found where water comes (src/survey.stet,
+   src/flood.stet).
+3. A point is wet if it has a clear line to a wet node beside it. That decides each pixel's tint, and
+   corrects the volume along the walls (src/volume.stet).
+
 ## Speed
 These are for one picture, on four cores with AVX-512. With only AVX2 it takes a quarter longer.
 
@@ -104,6 +155,16 @@ longer where the weaves are hard to share out: 4 s for 2,500 domes that are cut 
 spheres.
 Where a tile has more than 48 added shapes of one part, none of them is left out. At 7016 by 4961, a
 part with 48 wide fins takes 0.03 s, one with 49 takes 0.9 s, and one with 100 takes 3.5 s.
+
+Water spreads on one core. Its time and memory go mostly by the area of the curved and slanted faces
+that it wets. These are at 1600 by 1200, and 7016 by 4961 adds about a second.
+
+| With water | Time | Memory |
+|-|-|-|
+| The valve | 0.1 s | 13 MB |
+| Three brew groups, each in a box of stoppers | 2 s | 170 MB |
+| A round boiler, 400 mm across | 8 s | 600 MB |
+| A 400 mm tank with 100 rods across it, each 20 mm thick | 20 s | 2 GB |
 
 ## What's proved
 These are proved of the code that the command runs, for calls that return. The rules are NOTES.md's.
@@ -141,9 +202,16 @@ the wedge.
   The measuring is in floats, and is only tested.
 - Merging the cores' overlaps loses no pair, and makes none up. What's printed has one line for each
   pair, with both names, or says "no overlaps" if there's none. Once it's printed, the exit code
-  that's chosen is 1 or 0 to match.
+  that's chosen is 0 just if there's no overlap, and no water was found to leak, miss a point or mix.
 - Each band is compressed as the right number of rows, by an encoder of the picture's width. That
   those bytes unpack to as many pixels is only tested.
+
+**Along one straight step of a water** (rules 9 and 10, src/stretches.stet, src/barriers.stet). These
+start from where the step was found to cross each shape. That water takes all the clear steps, and no
+others, is only tested.
+- It's only blocked where it's in a stopper, or in what a part's own steps add and subtract, in order.
+- All of that blocks it, however thin, except for a stretch that begins and ends on the same face,
+  as where two holes meet end to end.
 
 src/reference has a plain version for one line of sight, with proofs of its own. Only tests run it.
 
@@ -171,5 +239,12 @@ fits that miss by 0.001 mm and faces that are seen all but edge-on.
 - That the usual fits are cleared, which only matters for speed.
 - That the weaves' lines run different ways and cross every row and column, that different hatching
   numbers look different, and where the hatching and the red are painted.
+- Where a water's step crosses a shape, which is in floats, with a margin on the side of the metal.
+  Steps, cells and ways out are compared with the slow model.
+- That water is stopped by foils and exact fits, and gets through 0.25 mm holes, in pipes that run
+  many ways, and that it's wherever a ball wanders in random assemblies (rules 9 and 10).
+- That its report is the same for any wedge, view or size (rule 11). The code isn't given them.
+- Volumes, which are sampled, and are within 0.6% in the tests. Which points are refused or missed,
+  which waters mix, the words for all that, and where the tint and the lines are painted.
 - Reading scenes, the shading, the report's order and numbers, which stream it goes to, and the PNG
   file.

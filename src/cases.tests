@@ -74,18 +74,12 @@ pub const buried = """
   water supply from 0,0,10 to 7,-7,10
   """
 
-const valve: [u8] = embed "../examples/valve.scene"
+const wet_valve: [u8] = embed "../examples/wet-valve.scene"
 
-// The valve's pipes are stopped, but its gauge tapping is open.
-pub fn tapping() -> Text {
-  valve.utf8_lossy() + """
-    stopper cylinder 44,0,9 48,0,9 diameter 6
-    stopper cylinder 0,-41,24 0,-45,24 diameter 6
-    water supply from 40,0,9 to 0,-38,24
-    """
-}
+pub fn open_valve() -> Text { wet_valve.utf8_lossy() }
 
-pub fn open_valve() -> Text { "stopper block 13,-3,24 15,3,30\n" + tapping() }
+// The gauge tapping isn't stopped.
+pub fn tapping() -> Text { open_valve().replace("stopper block", "# block") }
 
 // The inlet is drilled 4 mm short.
 pub fn blind_valve() -> Text { open_valve().replace("31,0,9 0,0,9", "31,0,9 4,0,9") }
