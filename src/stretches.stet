@@ -87,7 +87,6 @@ fn subtract(edit all: List<Stretch>, first: Size, hole: Stretch) {
 
   count = all.size
   for next in first..count {
-    invariant all.size >= count
     invariant every i in 0..count { first <= i < next or all[i] == (old all)[i] }
     invariant every at: Int {
       (covers(all, first, next, at) or covers(all, count, all.size, at))
