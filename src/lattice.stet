@@ -2,7 +2,6 @@
 //
 // A ball of 0.25 mm always holds the node that's nearest its center. As it rolls on, it holds both
 // that node and the next nearest, so the step between them is clear.
-import arrays
 import vectors { vec3 }
 import ./barriers { Barriers }
 import ./cuboids { Cuboid }
@@ -73,13 +72,13 @@ pub fn Lattice.new(parts: [Part], barriers: Barriers) -> Lattice {
     if barrier.body >= parts.size { measured = measured.joined(barrier.bounds) }
   }
 
-  Lattice {
-    rulers: arrays.map([0, 1, 2], axis => {
-      origin = floor(inner.low.component(axis))
-      count = (floor(inner.high.component(axis)) - origin).ceil_div(fine)
-      Ruler { origin, count, fine, coarse: pitch_for(measured) }
-    }),
+  var rulers = [Ruler { origin: 0, count: 0, fine, coarse: pitch_for(measured) }; 3]
+  for axis, edit ruler in rulers {
+    ruler.origin = floor(inner.low.component(axis))
+    ruler.count = (floor(inner.high.component(axis)) - ruler.origin).ceil_div(fine)
   }
+
+  Lattice { rulers }
 }
 
 fn pitch_for(bounds: Cuboid) -> Pitch {
