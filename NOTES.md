@@ -1,10 +1,10 @@
 # Notes
 
 ## Open questions
-- Do stoppers count toward the 400 mm cube? I took it that they don't, so a vast stopper never hides
-  a fine way through the parts. They only count for ways that are over 200 mm outside the parts' box.
-- Are two waters that leak from one chamber "mixed"? I took it that they aren't, as the report
-  doesn't say so. Each has a line in its own colour.
+- What should two touching parts get if `hatch` lines give both one weave, as with a brass plug in a
+  brass body? The ticket doesn't lift rule 4, so I kept it: the earlier part has the weave, and the
+  later gets another, with no warning. On paper, that part can then look like another material.
+  Would you rather it kept the weave, with wider gaps or with only the outline between them?
 
 ## Rules that must always hold
 1. A part is the metal that I added, less what I subtracted, in the order that I wrote.
@@ -20,6 +20,8 @@
 9. Water never passes through metal, a stopper or an exact fit.
 10. Within README.md's limit, water gets through every open way, even if it's hidden or cut away.
 11. What's reported of the water doesn't depend on the wedge, the view or the picture's size.
+12. A `hatch` line changes only the hatching on cut faces: never a colour, an outline, the frame, or
+    what's reported of overlaps and water.
 
 ## Other rules
 - Blocks are square to the axes, and needn't turn.
@@ -34,8 +36,11 @@
   nearer the viewer, or else the one that's earlier in the file.
 - No hatching is upright or level. At the default size, each of the closest weaves inks an upright or
   level wall at least once in every 40 pixels.
-- A part only gets wider gaps if parts that may touch it have all the closer hatchings. Parts that
-  are near each other, but plainly apart, can share a weave.
+- A part only gets wider gaps if each closer hatching is on a part that may touch it, or has the
+  weave that's named for such a part. Parts that are near each other, but plainly apart, can share a
+  weave.
+- A part has the weave that's named for its material, except where it has to give way for rule 4.
+- If no part's material has a `hatch` line, the materials make no difference to the hatching.
 - A part needs a name of its own, and must begin with an `add`.
 - A fourth decimal place is refused and never rounded, since that could make or hide an overlap.
 - The picture is saved even if there are overlaps. It may replace any file but the scene.
@@ -43,6 +48,7 @@
 - Two holes that meet end to end, or a hole that's flush with a face, are open to water. Two holes
   that only graze each other aren't.
 - A dry face or a cut face is never tinted. A face that a stopper covers is dry.
+- Two waters that leak from one chamber aren't mixed, and each keeps its colour.
 - A water may have the name of a part.
 - A water's colour goes by its place in the scene, even if earlier ones mix or leak.
 - A point that's in both a part and a stopper is refused in the part's name. No picture is saved.
