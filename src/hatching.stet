@@ -3,7 +3,7 @@ part turns
 
 import ./camera { Side }
 import ./fits { Look }
-import ./scene { Part, Shape, Triple }
+import ./scene { Part, Shape, Triple, Weave }
 import ./space { Exact3, exact, is_in_part, is_inside, spot }
 
 // Any two numbers give different patterns, so there are enough for any number of neighbors.
@@ -13,10 +13,6 @@ pub type Hatch = Size
 pub type Pen = Int where 1 <= it <= 11
 
 pub fn pen(width: Side, height: Side) -> Pen { min(width, height).ceil_div(800) }
-
-// Any two differ in the directions of their lines. None are upright or level, since a thin wall
-// could lie between two such lines, or along one.
-type Weave = rising | falling | crossed | steep | tilted_grid | shallow
 
 const weave_count = Weave.all.size
 
@@ -37,7 +33,7 @@ pub inline fn ink_bits(hatch: Hatch, column: Int, row: Int, pen: Pen, count: Int
     :falling => stripes(down, gap, pen, count)
     :crossed => stripes(up, 2 * gap, pen, count) | stripes(down, 2 * gap, pen, count)
     :steep => stripes(column + row.floor_div(slope), gap, pen, count)
-    :tilted_grid => stripes(column - row.floor_div(slope), gap, thin, count)
+    :grid => stripes(column - row.floor_div(slope), gap, thin, count)
       | stripes(column + slope * row, slope * gap, slope * thin, count)
     :shallow => stripes(column - slope * row, slope * gap, slope * pen, count)
   }

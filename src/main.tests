@@ -68,6 +68,29 @@ test "a wrong scene or option" with scenarios {
   })
 }
 
+test "a wrong hatch line is refused by its number" with scenarios {
+  body = "wedge z through 0,0,0 from -90 to 0\npart body brass\n  add block -10,-10,0 10,10,8\n"
+  mistakes: List<(Text, Text)> = [
+    (
+      "{body}hatch brass dotted\n",
+      "4: the weave must be rising, falling, crossed, steep, shallow or grid",
+    ),
+    (
+      "hatch iron rising\n{body}",
+      "1: the material must be brass, bronze, copper, steel, rubber or ptfe",
+    ),
+    ("hatch brass steep\n{body}hatch brass steep\n", "5: this material already has a hatch line"),
+    ("hatch steel steep\n{body}\nhatch brass\n", "6: expected: hatch MATERIAL WEAVE"),
+  ]
+  with_tool(() => {
+    for (text, message) in mistakes {
+      write_file("sheet", text)
+      expect run_command("sheet -o a.png")
+        == CommandResult { exit_code: 2, stderr: "cutaway: sheet:{message}\n" }
+    }
+  })
+}
+
 test "the picture never replaces the scene, and one that isn't saved is an error" with scenarios {
   with_tool(() => {
     expect run_command("pinned -o ./pinned")
@@ -83,7 +106,7 @@ test "the first mistake is reported, unless the file isn't text" with scenarios 
     write_file("binary", concat(["drill\n", [0xff]]))
     expect run_command("twice -o a.png") == CommandResult {
       exit_code: 2,
-      stderr: "cutaway: twice:1: expected part, add, subtract, wedge, stopper or water\n",
+      stderr: "cutaway: twice:1: expected part, add, subtract, wedge, stopper, water or hatch\n",
     }
 
     expect run_command("binary -o a.png")

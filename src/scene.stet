@@ -62,6 +62,10 @@ pub data Step { operation: Operation, shape: Shape }
 
 pub type Material = brass | bronze | copper | steel | rubber | ptfe
 
+// Any two differ in the directions of their lines. None are upright or level, since a thin wall
+// could lie between two such lines, or along one.
+pub type Weave = rising | falling | crossed | steep | grid | shallow
+
 // The steps apply in order, and only to this part.
 pub data Part { name: Text, material: Material, steps: List<Step> }
 
@@ -97,4 +101,6 @@ pub data Scene {
   wedge: Wedge?,
   stoppers: List<Shape> = [],
   waters: List<Water> = [],
+  // The weaves that `hatch` lines name.
+  weaves: Map<Material, Weave> = Map(),
 }

@@ -1,12 +1,12 @@
 // Reads a scene from text. README.md describes the format.
 import ./scene {
   Angle, Axis, Coordinate, Diameter, Material, Opening, Part, Point, Scene, Shape, Step, Water,
-  Wedge,
+  Weave, Wedge,
 }
 import ./usual_lines
 
 pub table Problem | message: Str {
-  unknown_line    | "expected part, add, subtract, wedge, stopper or water"
+  unknown_line    | "expected part, add, subtract, wedge, stopper, water or hatch"
   bad_part        | "expected: part NAME MATERIAL"
   bad_name        | "a part's name can't have control characters"
   bad_material    | "the material must be brass, bronze, copper, steel, rubber or ptfe"
@@ -32,6 +32,9 @@ pub table Problem | message: Str {
   bad_water       | "expected: water NAME from X,Y,Z, and then perhaps: to X,Y,Z X,Y,Z ..."
   bad_water_name  | "a water's name can't have control characters"
   repeated_water  | "another water has this name"
+  bad_hatch       | "expected: hatch MATERIAL WEAVE"
+  bad_weave       | "the weave must be rising, falling, crossed, steep, shallow or grid"
+  second_hatch    | "this material already has a hatch line"
   no_parts        | "the scene has no parts"
 }
 
@@ -99,6 +102,8 @@ fn Reader.read_words(edit self, words: [Str], line_number: Int) {
     ["water", name, "from", source, "to", _, ..] =>
       @add_water(name, source, words[5..], line_number)
     ["water", ..] => fail Problem.bad_water
+    ["hatch", material, weave] => @name_weave(material, weave)
+    ["hatch", ..] => fail Problem.bad_hatch
     else => fail Problem.unknown_line
   }
 }
@@ -121,6 +126,13 @@ fn Reader.add_water(edit self, name: Str, source: Str, targets: [Str], line_numb
     targets: targets.map(word => point(word)),
     line_number,
   })
+}
+
+fn Reader.name_weave(edit self, material_name: Str, weave_name: Str) {
+  material = Material.from_name(material_name) else fail Problem.bad_material
+  weave = Weave.from_name(weave_name) else fail Problem.bad_weave
+  if @scene.weaves.has(material) { fail Problem.second_hatch }
+  @scene.weaves[material] = weave
 }
 
 // The report prints names on a terminal.

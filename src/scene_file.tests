@@ -48,6 +48,23 @@ test "stoppers and waters can come anywhere, and don't end a part" {
   }
 }
 
+test "hatch lines can come anywhere, once for each material, and don't end a part" {
+  text = """
+    hatch rubber crossed
+    part a brass
+    hatch brass grid
+      add sphere 0,0,0 diameter 4
+    hatch steel grid  # A comment
+      subtract sphere 0,0,0 diameter 3
+    """
+  found = parse(text)
+  expect found.parts.map(each => each.steps.size) == [2]
+  expect found.weaves.map((material, weave) => (material, weave))
+    == [(:rubber, :crossed), (:brass, :grid), (:steel, :grid)]
+  again = each("brass grid", "brass steep", "rubber crossed")
+  expect parse("{text}\nhatch {again}") fails Mistake { line_number: 7, problem: :second_hatch }
+}
+
 test "a file from Windows" {
   expect parse("\u{feff}part a brass\r\n\tadd sphere 0,0,0 diameter 1\r\n").parts.size == 1
 }
@@ -90,7 +107,16 @@ test problem_on_line_3 {
   "water w from 0,0,0 1,1,1"                => :bad_water
   "water w from 0,0,0 to 1,1,1 2,2"         => :bad_point
   "water w\u{1b} from 0,0,0"                => :bad_water_name
+  "hatch"                                   => :bad_hatch
+  "hatch brass"                             => :bad_hatch
+  "hatch brass steep grid"                  => :bad_hatch
+  "hatch iron rising"                       => :bad_material
+  "hatch brass dotted"                      => :bad_weave
+  "hatch ptfe tilted_grid"                  => :bad_weave
 }
+
+expect Material.all.all(material => Problem.bad_material.message.contains(material.name))
+expect Weave.all.all(weave => Problem.bad_weave.message.contains(weave.name))
 
 test "lines that are out of place" {
   cut = "wedge z through 0,0,0 from 0 to 90\n"
