@@ -126,3 +126,41 @@ pub const pressed = """
   stopper block -60,-60,-30 60,60,1
   water supply from 0,0,3
   """
+
+// Three of the valve's six materials have a hatch line.
+pub fn sheet() -> Text {
+  "hatch rubber crossed\nhatch copper steep\n{open_valve()}hatch brass falling\n"
+}
+
+const valve: [u8] = embed "../examples/valve.scene"
+
+pub fn six_weaves() -> Text {
+  valve.utf8_lossy() + """
+    hatch brass shallow
+    hatch bronze grid
+    hatch copper rising
+    hatch steel falling
+    hatch rubber steep
+    hatch ptfe crossed  # the seat
+    """
+}
+
+// Two materials have one weave, and their parts don't touch.
+pub const apart = """
+  wedge x through 0,0,0 from 90 to 270
+  part left brass
+    add block 0,-10,-10 20,10,10
+    hatch brass grid
+    subtract block 5,-5,-5 15,5,5
+  hatch ptfe rising
+  hatch steel grid
+  part right steel
+    add block 30,-10,-10 50,10,10
+  water pocket from 10,0,0
+  """
+
+const long_pin: [u8] = embed "../examples/long-pin.scene"
+
+pub fn hatched_pin() -> Text {
+  "hatch steel shallow\n{long_pin.utf8_lossy()}hatch brass crossed\n"
+}

@@ -28,7 +28,7 @@ type Workspace {
 data Agenda { waiting: List<Int>, idle: List<Box<Workspace>> = [], pieces: List<Piece> }
 
 pub fn draw(scene: Scene, camera: Camera, filled: Bench) -> Drawing {
-  (stage, palette) = (Stage(scene, camera), Palette(scene.parts, filled.findings, camera))
+  (stage, palette) = (Stage(scene, camera), Palette(scene, filled.findings, camera))
   count = camera.height.ceil_div(band_height)
   done = parallel.work_through(
     Agenda { waiting: bands_by_work(stage, count), pieces: List.filled(count, Piece {}) },

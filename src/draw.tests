@@ -42,6 +42,17 @@ test "random scenes match the reference in close-up" (seed: u64) {
   check(scene, close_up(scene, edit rng))
 }
 
+test "hatch lines change just the hatching, as they do in the reference" (seed: u64) {
+  set_time_limit(120s)
+  var rng = random.new(seed)
+  bare = samples.assembly(edit rng)
+  scene = Scene { ..bare, weaves: samples.weaves(edit rng) }
+  viewpoint = camera.default_viewpoint(scene.wedge)
+  whole = Camera(scene, viewpoint, 50, 50)
+  expect whole == Camera(bare, viewpoint, 50, 50)
+  check(scene, if rng.chance(0.5) { whole } else { close_up(scene, edit rng) })
+}
+
 test "tiny, vast and distant scenes match the reference, whole and in close-up" (seed: u64) {
   set_time_limit(120s)
   var rng = random.new(seed)

@@ -1,9 +1,9 @@
 // Chooses each part's hatching, so that parts which touch never look like one piece.
-part turns
+part named, turns
 
 import ./camera { Side }
 import ./fits { Look }
-import ./scene { Part, Shape, Triple, Weave }
+import ./scene { Material, Part, Shape, Triple, Weave }
 import ./space { Exact3, exact, is_in_part, is_inside, spot }
 
 // Any two numbers give different patterns, so there are enough for any number of neighbors.
@@ -150,7 +150,7 @@ fn part_bounds(part: Part) -> Bounds {
   all
 }
 
-pub fn choose(parts: [Part]) -> List<Hatch> {
+pub fn choose(parts: [Part], weaves: Map<Material, Weave> = Map()) -> List<Hatch> {
   claim result.size == parts.size
   claim every later in 0..parts.size {
     every earlier in 0..later {
@@ -183,9 +183,15 @@ pub fn choose(parts: [Part]) -> List<Hatch> {
     bounds_meet(parts[a], parts[b], bounds[a], bounds[b])
   }
 
+  if parts.any(part => weaves.has(part.material)) {
+    return as_named(parts, bounds, parts.map(part => named_weave(part, weaves)))
+  }
+
   // The weaves usually last in the order that's listed, which takes far fewer comparisons.
   as_listed(parts, bounds) else in_turns(parts, bounds)
 }
+
+fn named_weave(part: Part, weaves: Map<Material, Weave>) -> Weave? { weaves.get(part.material) }
 
 spec fn is_no_wider_than_needed(at: Size, parts: [Part], hatches: [Hatch]) -> Bool {
   at < parts.size

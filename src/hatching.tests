@@ -1,4 +1,5 @@
 import random
+import ./cases
 import ./plain
 import ./reference/picture
 import ./samples
@@ -212,9 +213,12 @@ test "in any order, parts that were each fitted to five or fewer others get othe
     for _ in 0..most { pairs.push((order[rng.below(reach)], order[later])) }
   }
 
-  hatches = choose(joined(order.size, pairs))
-  for (a, b) in pairs { expect hatches[a] != hatches[b] }
-  for (a, b) in pairs[first_fitted..] { expect hatches[a] % 6 != hatches[b] % 6 }
+  var parts = joined(order.size, pairs)
+  for edit part in parts { part.material = Material.all[rng.below(6)] }
+  for hatches in [choose(parts), choose(parts, samples.weaves(edit rng))] {
+    for (a, b) in pairs { expect hatches[a] != hatches[b] }
+    for (a, b) in pairs[first_fitted..] { expect hatches[a] % 6 != hatches[b] % 6 }
+  }
 }
 
 // Plugs that stand on a plate, well apart, though the shapes that they're cut from overlap.
@@ -248,4 +252,88 @@ test "a body's weave is its own wherever it's listed, even if its plugs are cut 
   hatches = choose(scene_file.parse(parts.join("")).parts)
   expect hatches.count(hatch => hatch % 6 == hatches[body] % 6) == 1
   expect hatches.all(hatch => hatch < 6)
+}
+
+fn chosen_for(text: Str) -> List<Hatch> {
+  built = scene_file.parse(text)
+  choose(built.parts, built.weaves)
+}
+
+// Each part's weave, with a + for each time that its gaps were widened.
+fn names_for(text: Str) -> Text {
+  chosen_for(text).map(hatch => weave_of(hatch).name + "+".repeat(hatch / weave_count)).join(" ")
+}
+
+// Each touches the next.
+fn in_a_row(materials: Str) -> Text {
+  var text = ""
+  for n, material in materials.words().list() {
+    text.add("part p{n} {material}\nadd block {n},0,0 {n + 1},1,1\n")
+  }
+
+  text
+}
+
+// They all touch each other.
+fn in_a_heap(materials: Str) -> Text {
+  var text = ""
+  for n, material in materials.words().list() {
+    text.add("part p{n} {material}\nadd block 0,0,0 {n + 1},1,1\n")
+  }
+
+  text
+}
+
+test "the workshop's parts have the weaves that are named for their materials" {
+  // The valve has a body, a seat, a stem, a bonnet, a packing, a knob and two pipes.
+  expect names_for(cases.sheet()) == "falling grid shallow rising crossed crossed steep steep"
+  expect names_for(cases.six_weaves()) == "shallow crossed falling grid steep steep rising rising"
+  expect names_for(cases.apart) == "grid grid"
+  expect names_for(cases.hatched_pin()) == "crossed shallow"
+}
+
+test "a hatch line does nothing if no part has its material" {
+  text = each(in_a_row("brass steel brass"), in_a_heap("brass ".repeat(8)))
+  expect chosen_for("hatch ptfe {each(Weave.all).name}\n{text}") == chosen_for(text)
+}
+
+test "of two parts that touch and are named one weave, the later gives way" {
+  lines = "hatch brass steep\nhatch steel steep\n"
+  expect names_for(lines + in_a_row("brass brass brass steel")) == "steep falling steep grid"
+}
+
+test "parts with no hatch line leave the named weaves alone" {
+  expect names_for("hatch rubber rising\n" + in_a_row("steel brass rubber"))
+    == "falling crossed rising"
+}
+
+test "parts that are only near each other all have their named weave" {
+  plug = each(Plug.all)
+  plugs = List.filled_by(8, n => "part p{n} brass\n" + plug_steps(plug, n, 21)).join("")
+  text = "hatch brass grid\npart body steel\nadd block -99,-99,-9 999,99,0\n{plugs}"
+  expect names_for(text) == "rising" + " grid".repeat(8)
+}
+
+test "a crowd takes wider gaps, and leaves a named weave to its part" {
+  expect names_for("hatch steel rising\n" + in_a_heap("brass ".repeat(6) + "steel"))
+    == "falling crossed steep grid shallow falling+ rising"
+
+  plug = "hatch steel rising\npart plug steel\nadd block 7,0,0 8,1,1\n"
+  expect names_for(in_a_heap("brass ".repeat(7)) + plug)
+    == "falling crossed steep grid shallow rising falling+ rising"
+}
+
+// Part n is of material `kinds[n]`. The first `named_count` materials have the weaves in order.
+fn chosen_when_joined(kinds: [Int], named_count: Int, pairs: [(Int, Int)]) -> List<Hatch> {
+  var parts = joined(kinds.size, pairs)
+  for n, edit part in parts { part.material = Material.all[kinds[n]] }
+  choose(parts, Map.of_pairs(List.filled_by(named_count, n => (Material.all[n], Weave.all[n]))))
+}
+
+test "if five named weaves leave just one for two parts that touch, one plug gives way" {
+  kinds = [5, 5, 0, 1, 2, 3, 4, 0, 1, 2, 3, 4]
+  pairs = List.filled_by(10, n => (n / 5, n + 2)) + [(0, 1)]
+  hatches = chosen_when_joined(kinds, 5, pairs)
+  expect pairs.all(((a, b)) => hatches[a] != hatches[b]) and hatches.all(hatch => hatch < 6)
+  expect List.filled_by(10, n => n + 2).count(n => hatches[n] != kinds[n]) == 1
 }

@@ -271,3 +271,16 @@ test "a water mixes with each earlier one in its space, and leaks never mix" wit
     ])
   })
 }
+
+test "the workshop's scenes with hatch lines keep their reports" with scenarios {
+  set_time_limit(120s)
+  overlap = "overlap: plate and pin, behind 24,573 pixels; "
+    + "longest 0.6093 mm, at pixel 769,729, around -2.544,0.982,2.875\n"
+  small = "--width 160 --height 120"
+  with_tool(() => {
+    expect run_on(cases.sheet(), small) == water_report(0, ["supply: holds 3.8 ml, no leak found"])
+    expect run_on(cases.six_weaves(), "") == no_overlaps
+    expect run_on(cases.apart, small) == water_report(0, ["pocket: holds 1.0 ml, no leak found"])
+    expect run_on(cases.hatched_pin(), "") == CommandResult { exit_code: 1, stdout: overlap }
+  })
+}

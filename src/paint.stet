@@ -11,7 +11,7 @@ import ./hatching { Hatch, Pen }
 import ./overlaps { Place }
 import ./png { Change, Color, Encoder }
 import ./room
-import ./scene { Part, Vector }
+import ./scene { Scene, Vector }
 import ./sight { Owner }
 import ./spans { Depth, Face, lanes }
 import ./strokes { Stroke }
@@ -27,11 +27,11 @@ pub data Palette {
   leaks: List<Stroke>,
 }
 
-pub fn Palette.new(parts: [Part], waters: [Finding], camera: Camera) -> Palette {
+pub fn Palette.new(scene: Scene, waters: [Finding], camera: Camera) -> Palette {
   Palette {
     camera,
-    finishes: parts.map(part => colors.finish(part.material)),
-    hatches: hatching.choose(parts),
+    finishes: scene.parts.map(part => colors.finish(part.material)),
+    hatches: hatching.choose(scene.parts, scene.weaves),
     pen: hatching.pen(camera.width, camera.height),
     leaks: strokes.of_leaks(waters, camera),
   }

@@ -5,7 +5,6 @@ import ./drawn
 import ./plain
 import ./reference/picture { Picture }
 import ./samples
-import ./scene { Scene }
 import ./scene_file
 import ./swatches
 
@@ -130,6 +129,28 @@ test "a body's lines run other ways than those of six plugs that are listed befo
     plug = swatches.directions((x, y) => red_near(picture, camera, left, 19.0, x, y) < 170)
     expect swatches.plainly_differ(body, plug)
   }
+}
+
+// Which ways the lines run on a block's cut face, in degrees above level.
+fn slopes_of(weave: Str) -> List<Int> {
+  built = scene_file.parse(
+    "wedge z through 0,2,0 from 180 to 360\npart a brass\nadd block 0,0,0 9,4,9\nhatch brass {weave}"
+  )
+  view = Camera(built, Viewpoint { azimuth: -90.0, elevation: 0.0 }, 150, 150)
+  picture = drawn.picture(built, view)
+  swatches
+    .directions((x, y) => red_near(picture, view, 0.5, 8.5, x, y) < 170)
+    .map(angle => angle.round().to_int() else panic("an angle is finite"))
+    .sorted()
+}
+
+test slopes_of {
+  "rising"  => [45]
+  "falling" => [135]
+  "crossed" => [45, 135]
+  "steep"   => [72]
+  "shallow" => [162]
+  "grid"    => [18, 108]
 }
 
 // The columns and the rows that aren't just paper, at 400 by 300 from the default view.

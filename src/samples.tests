@@ -7,7 +7,7 @@ import ./cuboids { Cuboid }
 import ./reference/spans as reference
 import ./spans { Face, SpanRow }
 import ./scene {
-  Axis, Material, Part, Point, Scene, Shape, Step, Triple, Vector, Wedge, max_length, triple,
+  Axis, Material, Part, Point, Scene, Shape, Step, Triple, Vector, Weave, Wedge, max_length, triple,
 }
 
 fn point(edit rng: Rng) -> Point {
@@ -58,6 +58,13 @@ pub fn scene(edit rng: Rng) -> Scene {
   }
 
   Scene { parts, wedge: if rng.chance(0.9) { wedge } else { none } }
+}
+
+// What any number of hatch lines might name.
+pub fn weaves(edit rng: Rng) -> Map<Material, Weave> {
+  var named = Map<Material, Weave>()
+  for _ in 0..rng.below(20) { named[Material.all[rng.below(6)]] = Weave.all[rng.below(6)] }
+  named
 }
 
 // Most added shapes are drilled out of the parts before them, so they fit, or miss by a micrometre.

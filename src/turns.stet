@@ -53,11 +53,7 @@ fn in_turns(parts: [Part], bounds: [Bounds]) -> List<Hatch> {
 
   claim every at in 0..parts.size { is_no_wider_than_needed(at, parts, result) }
 
-  var queue = Queue { left: Set.of(List.filled_by(parts.size, at => Size(at))) }
-  queue.set_aside_uncrowded(parts, bounds, :quick)
-  queue.set_aside_uncrowded(parts, bounds, :close)
-  spec crowd = queue.left
-  queue.set_aside_crowd(parts, bounds)
+  (queue, crowd) = line_up(parts, bounds)
   hatches = queue.take_turns(parts)
   prove every a in 0..parts.size {
     every b in 0..parts.size {
@@ -70,6 +66,18 @@ fn in_turns(parts: [Part], bounds: [Bounds]) -> List<Hatch> {
   }
 
   hatches
+}
+
+// Gives each part a turn, and finds those that are in a crowd.
+fn line_up(parts: [Part], bounds: [Bounds]) -> (Queue, Set<Size>) {
+  proved require show_neighbors(bounds, parts)
+
+  var queue = Queue { left: Set.of(List.filled_by(parts.size, at => Size(at))) }
+  queue.set_aside_uncrowded(parts, bounds, :quick)
+  queue.set_aside_uncrowded(parts, bounds, :close)
+  crowd = queue.left
+  queue.set_aside_crowd(parts, bounds)
+  (queue, crowd)
 }
 
 // Whichever of two neighbors was set aside first has the other as a rival.
