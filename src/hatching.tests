@@ -337,3 +337,51 @@ test "if five named weaves leave just one for two parts that touch, one plug giv
   expect pairs.all(((a, b)) => hatches[a] != hatches[b]) and hatches.all(hatch => hatch < 6)
   expect List.filled_by(10, n => n + 2).count(n => hatches[n] != kinds[n]) == 1
 }
+
+test "in any order, a brass body with a plug of each material costs only the brass plug its weave" {
+  body = each(0..7)
+  var kinds: List<Int> = [0, 1, 2, 3, 4, 5]
+  kinds.insert(body, 0)
+  pairs = List.filled_by(7, n => (n, body)).filter(((plug, _)) => plug != body)
+  hatches = chosen_when_joined(kinds, 6, pairs)
+  expect List.filled_by(7, n => n).filter(n => hatches[n] != kinds[n]) == [Int(body == 0)]
+}
+
+// Tries every weave for each part that has no named one.
+fn can_all_differ(so_far: [Int], kinds: [Int], named_count: Int, pairs: [(Int, Int)]) -> Bool {
+  next = so_far.size
+  if pairs.any(((a, b)) => max(a, b) < next and so_far[a] == so_far[b]) { return false }
+  next == kinds.size or any weave in 0..6 {
+    (kinds[next] >= named_count or kinds[next] == weave)
+      and can_all_differ(so_far + [weave], kinds, named_count, pairs)
+  }
+}
+
+test "a part only gives way if there's no way for all to have their named weaves" (seed: u64) {
+  var rng = random.new(seed), pairs = List<(Int, Int)>()
+  (named_count, body_count) = (3 + rng.below(3), 2 + rng.below(6))
+
+  // Each body has plugs of most of the named materials, and touches up to three earlier bodies.
+  var kinds = List<Int>(), owners = List<Int>()
+  for body in 0..body_count {
+    for kind in 0..named_count {
+      if rng.chance(0.15) { continue }
+      kinds.push(kind)
+      owners.push(body)
+    }
+  }
+
+  plug_count = kinds.size
+  kinds.grow_by(body_count, 5)
+  for plug, body in owners { pairs.push((plug, plug_count + body)) }
+  for body in 1..body_count {
+    for _ in 0..3 {
+      pairs.push((plug_count + rng.below(body), plug_count + body))
+    }
+  }
+
+  hatches = chosen_when_joined(kinds, named_count, pairs)
+  expect pairs.all(((a, b)) => hatches[a] != hatches[b]) and hatches.all(hatch => hatch < 6)
+  expect (every plug in 0..plug_count { hatches[plug] == kinds[plug] })
+    == can_all_differ([], kinds, named_count, pairs)
+}
