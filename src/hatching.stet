@@ -170,8 +170,29 @@ pub fn choose(parts: [Part], weaves: Map<Material, Weave> = Map()) -> List<Hatch
     }
   }
 
-  // A part only gets wider gaps if each closer hatching is on a part that may touch it.
-  claim every at in 0..parts.size { is_no_wider_than_needed(at, parts, result) }
+  // A part only gets wider gaps if each closer hatching is on a part that may touch it, or has the
+  // weave that's named for such a part.
+  spec named = parts.map(part => named_weave(part, weaves))
+  claim every at in 0..parts.size {
+    if parts.any(part => weaves.has(part.material)) {
+      is_wide_for_cause(at, parts, named, result)
+    } else {
+      is_no_wider_than_needed(at, parts, result)
+    }
+  }
+
+  // A part has its material's weave, unless an earlier one that it may touch rightly has that.
+  claim if is_roomy(parts, named) {
+    every at, part in parts {
+      if weaves.get(part.material) is some(weave) {
+        result[at] == Int(weave) or any earlier in 0..at {
+          fits.may_touch(part, parts[earlier], :close)
+            and weaves.get(parts[earlier].material) == weave
+            and result[earlier] == Int(weave)
+        }
+      }
+    }
+  }
 
   // Parts that touch have bounds that meet, wherever they touch and whatever the view.
   bounds = parts.map(part => part_bounds(part))

@@ -18,14 +18,99 @@ data Plan {
   neighbors: Map<Size, Set<Size>> = Map(),
 }
 
-// How many times the search may move a part. It can be a very long one where there's no room.
+spec fn Plan.is_right(self) -> Bool {
+  show_neighbors(@bounds, @parts)
+    and @named.size == @parts.size
+    and @weaves.size == @parts.size
+    and differ_where_touching(@weaves, @parts)
+    and every part, found in @neighbors { are_neighbors_of(found, part, @parts) }
+}
+
+spec fn differ_where_touching(weaves: [Weave?], parts: [Part]) -> Bool {
+  every a in 0..weaves.size {
+    every b in 0..weaves.size {
+      if are_neighbors(parts, a, b) { weaves[a] is none or weaves[a] != weaves[b] }
+    }
+  }
+}
+
+spec fn may_be_neighbors(parts: [Part], a: Int, b: Int) -> Bool {
+  0 <= a < parts.size
+    and 0 <= b < parts.size
+    and a != b
+    and fits.may_touch(parts[a], parts[b], :close)
+}
+
+spec fn are_neighbors_of(found: Set<Size>, part: Size, parts: [Part]) -> Bool {
+  (every other in found { may_be_neighbors(parts, part, other) }) and every other in 0..parts.size {
+    if are_neighbors(parts, part, other) { found.has(other) }
+  }
+}
+
+spec fn may_touch_six(part: Size, parts: [Part]) -> Bool {
+  any found: Set<Size> { found.size >= 6 and are_neighbors_of(found, part, parts) }
+}
+
+// Whether a weave is named for a part, and for no earlier one that it may touch.
+spec fn has_first_call(part: Size, parts: [Part], named: [Weave?]) -> Bool {
+  part < named.size and named[part] is not none and every earlier in 0..part {
+    if may_be_neighbors(parts, part, earlier) { named[earlier] != named[part] }
+  }
+}
+
+// Whether the parts that may have to take what's left are sure to find something.
+spec fn is_roomy(parts: [Part], named: [Weave?]) -> Bool {
+  every part in 0..parts.size {
+    has_first_call(part, parts, named) or not may_touch_six(part, parts)
+  }
+}
+
+// Whether each part has the weave that's named for it, unless an earlier neighbor rightly has it.
+spec fn go_by_name(weaves: [Weave?], parts: [Part], named: [Weave?]) -> Bool {
+  weaves.size <= named.size and every part in 0..weaves.size {
+    named[part] is none or weaves[part] == named[part] or any earlier in 0..part {
+      may_be_neighbors(parts, part, earlier)
+        and named[earlier] == named[part]
+        and weaves[earlier] == named[part]
+    }
+  }
+}
+
+spec fn is_wide_for_cause(at: Size, parts: [Part], named: [Weave?], hatches: [Hatch]) -> Bool {
+  at < parts.size
+    and hatches.size == parts.size
+    and named.size == parts.size
+    and (hatches[at] < weave_count or every closer in 0..hatches[at] {
+      any other in 0..parts.size {
+        may_be_neighbors(parts, at, other)
+          and (hatches[other] == closer or named[other] == weave_of(closer))
+      }
+    })
+}
+
+// How many times the search may move a part. It could go on for years where there's no room.
 const moves_per_part = 2000
 const moves_per_scene = 20_000
 
 fn as_named(parts: [Part], bounds: [Bounds], named: [Weave?]) -> List<Hatch> {
+  proved require show_neighbors(bounds, parts), named.size == parts.size
+  claim only_match_in_crowds(result, parts)
+  claim every at in 0..parts.size { is_wide_for_cause(at, parts, named, result) }
+  claim if is_roomy(parts, named) {
+    (every hatch in result { hatch < weave_count })
+      and go_by_name(result.map(hatch => some(weave_of(hatch))), parts, named)
+  }
+
   spare = Weave.all.filter(weave => not named.has(weave))
   var plan = Plan { parts, bounds, named, weaves: first_come(parts, bounds, named), spare }
   for part in 0..parts.size {
+    invariant plan.is_right(), go_by_name(plan.weaves, parts, named)
+    invariant every each in 0..parts.size {
+      if has_first_call(each, parts, named) or (each < part and not may_touch_six(each, parts)) {
+        plan.weaves[each] is not none
+      }
+    }
+
     if plan.weaves[part] is none { plan.give_free_weave(part) }
   }
 
@@ -35,27 +120,65 @@ fn as_named(parts: [Part], bounds: [Bounds], named: [Weave?]) -> List<Hatch> {
 
 // Of two parts that touch and have one weave named for them, only the earlier gets it.
 fn first_come(parts: [Part], bounds: [Bounds], named: [Weave?]) -> List<Weave?> {
+  proved require show_neighbors(bounds, parts), named.size == parts.size
+  claim result.size == parts.size,
+    differ_where_touching(result, parts),
+    go_by_name(result, parts, named)
+  claim every part in 0..parts.size {
+    if has_first_call(part, parts, named) { result[part] is not none }
+  }
+
   var weaves = List<Weave?>()
   for part, weave in named {
-    is_taken = weave is not none
-      and meeting(bounds[part], bounds[..part])
-        .any(earlier => weaves[earlier] == weave and seem_to_touch(parts[part], parts[earlier]))
-    weaves.push(if is_taken { none } else { weave })
+    invariant weaves.size == part,
+      differ_where_touching(weaves, parts),
+      go_by_name(weaves, parts, named)
+    invariant every at, each in weaves { each is none or each == named[at] }
+
+    is_free = weave is some(own) and not is_on_earlier_neighbor(own, parts, bounds, weaves)
+    weaves.push(if is_free { weave } else { none })
   }
 
   weaves
 }
 
-// Nobody gives up a named weave without a close look.
-fn seem_to_touch(a: Part, b: Part) -> Bool {
-  fits.may_touch(a, b, :quick) and fits.may_touch(a, b, :close)
+// This is for the part after those that have `weaves`. It isn't denied one without a close look.
+fn is_on_earlier_neighbor(weave: Weave, parts: [Part], bounds: [Bounds], weaves: [Weave?]) -> Bool {
+  proved require show_neighbors(bounds, parts), weaves.size < parts.size
+  claim if result {
+    any earlier in 0..weaves.size {
+      weaves[earlier] == weave and may_be_neighbors(parts, weaves.size, earlier)
+    }
+  } else {
+    every earlier in 0..weaves.size {
+      weaves[earlier] != weave or not are_neighbors(parts, weaves.size, earlier)
+    }
+  }
+
+  part = weaves.size
+  for earlier in meeting(bounds[part], bounds[..part]) {
+    if weaves[earlier] == weave and fits.may_touch(parts[part], parts[earlier], :close) {
+      return true
+    }
+  }
+
+  false
 }
 
 fn Plan.neighbors_of(edit self, part: Size) -> Set<Size> {
+  proved require @is_right(), part < @parts.size
+  claim @is_right(), are_neighbors_of(result, part, @parts)
+
   if @neighbors.get(part) is some(known) { return known }
+  near = meeting(@bounds[part], @bounds)
   var found = Set<Size>()
-  for other in meeting(@bounds[part], @bounds) {
-    if other != part and seem_to_touch(@parts[part], @parts[other]) { found.add(other) }
+  for at, other in near {
+    invariant every each in found { may_be_neighbors(@parts, part, each) }
+    invariant every i in 0..at {
+      found.has(near[i]) or not are_neighbors(@parts, part, near[i])
+    }
+
+    if other != part and fits.may_touch(@parts[part], @parts[other], :close) { found.add(other) }
   }
 
   @neighbors[part] = found
@@ -63,6 +186,10 @@ fn Plan.neighbors_of(edit self, part: Size) -> Set<Size> {
 }
 
 fn Plan.give_free_weave(edit self, part: Size) {
+  proved require @is_right(), part < @parts.size
+  claim @is_right(), @weaves[part] is not none or may_touch_six(part, @parts)
+  claim every other in 0..@parts.size { other == part or @weaves[other] == (old @weaves)[other] }
+
   wishes = List
     .filled_by(weave_count, step => weave_of(part + step))
     .sorted_by(weave => not @spare.has(weave))
@@ -74,13 +201,40 @@ fn Plan.give_free_weave(edit self, part: Size) {
   )
   if choice is none {
     neighbors = @neighbors_of(part)
-    choice = wishes.first_where(weave => not neighbors.any(other => @weaves[other] == weave))
+    choice = first_free(wishes, neighbors.keys().map(other => @weaves[other]))
   }
 
-  @weaves[part] = choice
+  if choice is some(weave) { @give(part, weave) }
+}
+
+fn Plan.give(edit self, part: Size, weave: Weave) {
+  proved require @is_right(), part < @parts.size
+  proved require every other, held in @weaves {
+    held != weave or not are_neighbors(@parts, part, other)
+  }
+
+  claim @is_right()
+
+  @weaves[part] = weave
+}
+
+fn first_free(wishes: [Weave], taken: [Weave?]) -> Weave? {
+  proved require every weave: Weave { wishes.has(weave) }
+  claim if result is none { taken.size >= weave_count } else { not taken.has(result) }
+
+  for weave in wishes {
+    if not taken.has(weave) { return weave }
+  }
+
+  // It takes six neighbors to have all six weaves.
+  proof pigeonhole(Weave.all, weave => some(weave), taken)
+  none
 }
 
 fn Plan.search(edit self) {
+  proved require @is_right()
+  claim @is_right()
+
   var unspent = moves_per_scene
   for part in 0..@parts.size {
     if @weaves[part] is not none { continue }
@@ -91,10 +245,11 @@ fn Plan.search(edit self) {
   }
 
   // A part may have given way to one that has since moved.
-  for part, weave in @named {
-    if weave is none or @weaves[part] == weave { continue }
+  for part in 0..@parts.size {
+    weave = @named[part] else continue
+    if @weaves[part] == weave { continue }
     neighbors = @neighbors_of(part)
-    if not neighbors.any(other => @weaves[other] == weave) { @weaves[part] = weave }
+    if not neighbors.any(other => @weaves[other] == weave) { @give(part, weave) }
   }
 }
 
@@ -106,7 +261,12 @@ fn Plan.make_room(
   settled: [Size],
   edit moves_left: Int,
 ) -> Bool {
+  proved require @is_right(), every part in waiting { part < @parts.size }
+  claim @is_right()
+
   while waiting.pop() is some(part) {
+    invariant @is_right(), every each in waiting { each < @parts.size }
+
     if moves_left == 0 { return false }
     moves_left -= 1
     @give_free_weave(part)
@@ -116,11 +276,21 @@ fn Plan.make_room(
 
     // A part only loses its named weave to one with as good a right to it, and as a last resort.
     for weave in Weave.all.sorted_by(each => @named[part] == each) {
+      invariant @is_right(), @weaves == before
+
       holders = neighbors.keys().filter(other => @weaves[other] == weave)
       if holders.any(holder => settled.has(holder)) { continue }
       if @named[part] != weave and @keeper_count(weave, neighbors) > 0 { continue }
-      for holder in holders { @weaves[holder] = none }
-      @weaves[part] = weave
+      for at, holder in holders {
+        invariant @weaves.size == before.size
+        invariant every other in 0..before.size {
+          @weaves[other] == if holders[..at].has(other) { none } else { before[other] }
+        }
+
+        @weaves[holder] = none
+      }
+
+      @give(part, weave)
       if @make_room((copy waiting) + holders, settled + [part], edit moves_left) { return true }
       @weaves = before
     }
@@ -133,40 +303,121 @@ fn Plan.make_room(
 
 // Returns none if a part has no weave.
 fn Plan.hatches(self) -> List<Hatch>? {
+  claim (result is none) == @weaves.has(none)
+  claim if result is some(hatches) {
+    hatches.size == @weaves.size
+      and every part, hatch in hatches { hatch < weave_count and @weaves[part] == weave_of(hatch) }
+  }
+
   var hatches = List<Hatch>()
   for weave in @weaves { hatches.push(Int(try weave)) }
   hatches
 }
 
+// Whether a part's hatching is unlike its rivals', with gaps no wider than it has cause for.
+spec fn Turn.is_well_taken(
+  self,
+  hatch: Hatch,
+  hatches: [Hatch],
+  parts: [Part],
+  named: [Weave?],
+  is_crowded: Bool,
+) -> Bool {
+  hatches.size == parts.size
+    and named.size == parts.size
+    and (every rival in @rivals {
+      if are_neighbors(parts, @part, rival) {
+        hatches[rival] != hatch and (is_crowded or weave_of(hatches[rival]) != weave_of(hatch))
+      }
+    })
+    and (hatch < weave_count or every closer in 0..hatch {
+      any other in 0..parts.size {
+        may_be_neighbors(parts, @part, other)
+          and ((@rivals.has(other) and hatches[other] == closer)
+            or named[other] == weave_of(closer))
+      }
+    })
+}
+
 fn Plan.in_turns(edit self) -> List<Hatch> {
+  proved require @is_right()
+  claim only_match_in_crowds(result, @parts)
+  claim every at in 0..@parts.size { is_wide_for_cause(at, @parts, @named, result) }
+
   (queue, crowd) = line_up(@parts, @bounds)
-  var hatches = List.filled(@parts.size, Hatch(0))
-  for turn in reverse queue.turns {
-    neighbors = @neighbors_of(turn.part)
-    taken = turn.rivals.filter(rival => neighbors.has(rival)).map(rival => hatches[rival])
-    waiting = neighbors.difference(Set.of(turn.rivals))
-    wishes = @wishes(turn.part, waiting)
-
-    // In a crowd, a part can take wider gaps and leave a weave to those that it's named for.
-    avoided: List<Weave> = if crowd.has(turn.part) {
-      wishes[1..].filter(weave => @keeper_count(weave, waiting) > 0)
-    } else {
-      []
+  hatches = @take_turns(queue, crowd)
+  prove every a in 0..@parts.size {
+    every b in 0..@parts.size {
+      if are_neighbors(@parts, a, b) and weave_of(hatches[a]) == weave_of(hatches[b]) {
+        hatches[a] != hatches[b] and crowd.has(a) and crowd.has(b)
+      }
     }
-
-    hatches[turn.part] = closest_hatch(wishes, taken, avoided)
+  } by {
+    one_is_rival(queue, @parts, a, b)
   }
 
   hatches
 }
 
+fn Plan.take_turns(edit self, queue: Queue, crowd: Set<Size>) -> List<Hatch> {
+  proved require @is_right(), queue.is_right(@parts), queue.keeps_to(crowd)
+  claim result.size == @parts.size
+  claim every turn in queue.turns {
+    turn.is_well_taken(result[turn.part], result, @parts, @named, crowd.has(turn.part))
+  }
+
+  var hatches = List.filled(@parts.size, Hatch(0))
+  for at, turn in reverse queue.turns {
+    invariant @is_right()
+    invariant every i in at..queue.turns.size {
+      done = queue.turns[i]
+      done.is_well_taken(hatches[done.part], hatches, @parts, @named, crowd.has(done.part))
+    }
+
+    hatches[turn.part] = @best_hatch(turn, hatches, crowd.has(turn.part))
+  }
+
+  hatches
+}
+
+fn Plan.best_hatch(edit self, turn: Turn, hatches: [Hatch], is_crowded: Bool) -> Hatch {
+  proved require @is_right(), turn.part < @parts.size, hatches.size == @parts.size
+  proved require is_crowded or turn.rivals.size < weave_count
+  claim @is_right(), turn.is_well_taken(result, hatches, @parts, @named, is_crowded)
+
+  neighbors = @neighbors_of(turn.part)
+  taken = turn.rivals.filter(rival => neighbors.has(rival)).map(rival => hatches[rival])
+  waiting = neighbors.difference(Set.of(turn.rivals))
+  wishes = @wishes(turn.part, waiting)
+
+  // In a crowd, a part can take wider gaps and leave a weave to those that it's named for.
+  avoided = wishes[1..].filter(weave => is_crowded and @keeper_count(weave, waiting) > 0)
+  prove every hatch in taken {
+    any rival in turn.rivals {
+      may_be_neighbors(@parts, turn.part, rival) and hatches[rival] == hatch
+    }
+  }
+
+  prove every weave in avoided {
+    any other in 0..@parts.size {
+      may_be_neighbors(@parts, turn.part, other) and @named[other] == weave
+    }
+  }
+
+  closest_hatch(wishes, taken, avoided)
+}
+
 // How many have a weave that's named for them.
 fn Plan.keeper_count(self, weave: Weave, among: Set<Size>) -> Int {
+  claim result == 0 or any part in among { part < @named.size and @named[part] == weave }
+
   among.count(part => @weaves[part] == weave and @named[part] == weave)
 }
 
 // All the weaves, starting with those that least upset the neighbors that have yet to choose.
 fn Plan.wishes(self, part: Size, waiting: Set<Size>) -> List<Weave> {
+  claim every weave: Weave { result.has(weave) }
+
   Weave.all.sorted_by(weave => {
     keepers = @keeper_count(weave, waiting)
     holders = waiting.count(other => @weaves[other] == weave)
@@ -176,11 +427,24 @@ fn Plan.wishes(self, part: Size, waiting: Set<Size>) -> List<Weave> {
 
 fn closest_hatch(wishes: [Weave], taken: [Hatch], avoided: [Weave]) -> Hatch {
   require avoided.size < weave_count
+  proved require every weave: Weave { wishes.has(weave) }
+  claim not taken.has(result)
+  claim if avoided.is_empty() and taken.size < weave_count {
+    every other in taken { weave_of(other) != weave_of(result) }
+  }
+
+  claim result < weave_count
+    or every closer in 0..result { taken.has(closer) or avoided.has(weave_of(closer)) }
 
   for weave in wishes {
     if not avoided.has(weave) and not taken.any(other => weave_of(other) == weave) {
       return Int(weave)
     }
+  }
+
+  // It takes six rivals to have all six weaves.
+  prove if avoided.is_empty() { taken.size >= weave_count } by {
+    pigeonhole(Weave.all, weave => weave, taken.map(other => weave_of(other)))
   }
 
   used = Set.of(taken)

@@ -38,19 +38,21 @@ spec fn show_neighbors(bounds: [Bounds], parts: [Part]) -> Bool {
   }
 }
 
-fn in_turns(parts: [Part], bounds: [Bounds]) -> List<Hatch> {
-  proved require show_neighbors(bounds, parts)
-  claim result.size == parts.size
-  claim every a in 0..parts.size {
+spec fn only_match_in_crowds(hatches: [Hatch], parts: [Part]) -> Bool {
+  hatches.size == parts.size and every a in 0..parts.size {
     every b in 0..parts.size {
-      if are_neighbors(parts, a, b) and weave_of(result[a]) == weave_of(result[b]) {
-        result[a] != result[b] and any group: Set<Size> {
+      if are_neighbors(parts, a, b) and weave_of(hatches[a]) == weave_of(hatches[b]) {
+        hatches[a] != hatches[b] and any group: Set<Size> {
           is_crowd(group, parts, :close) and group.has(a) and group.has(b)
         }
       }
     }
   }
+}
 
+fn in_turns(parts: [Part], bounds: [Bounds]) -> List<Hatch> {
+  proved require show_neighbors(bounds, parts)
+  claim only_match_in_crowds(result, parts)
   claim every at in 0..parts.size { is_no_wider_than_needed(at, parts, result) }
 
   (queue, crowd) = line_up(parts, bounds)
@@ -68,9 +70,22 @@ fn in_turns(parts: [Part], bounds: [Bounds]) -> List<Hatch> {
   hatches
 }
 
+// Whether a crowd's parts only have each other as rivals, and the rest have fewer than six.
+spec fn Queue.keeps_to(self, crowd: Set<Size>) -> Bool {
+  every turn in @turns {
+    if crowd.has(turn.part) {
+      every rival in turn.rivals { crowd.has(rival) }
+    } else {
+      turn.rivals.size < weave_count
+    }
+  }
+}
+
 // Gives each part a turn, and finds those that are in a crowd.
 fn line_up(parts: [Part], bounds: [Bounds]) -> (Queue, Set<Size>) {
   proved require show_neighbors(bounds, parts)
+  claim result.0.is_right(parts), result.0.left.is_empty(), result.0.keeps_to(result.1)
+  claim is_crowd(result.1, parts, :close)
 
   var queue = Queue { left: Set.of(List.filled_by(parts.size, at => Size(at))) }
   queue.set_aside_uncrowded(parts, bounds, :quick)
@@ -157,17 +172,11 @@ fn Queue.set_aside_crowd(edit self, parts: [Part], bounds: [Bounds]) {
   proved require show_neighbors(bounds, parts), @is_right(parts)
   proved require every turn in @turns { turn.rivals.size < weave_count }
   claim @is_right(parts), @left.is_empty()
-  claim every turn in @turns {
-    turn.rivals.size < weave_count
-      or ((old @left).has(turn.part) and every rival in turn.rivals { (old @left).has(rival) })
-  }
+  claim @keeps_to(old @left)
 
   for part in reverse 0..parts.size {
     invariant @is_right(parts), every each in @left { each < part and (old @left).has(each) }
-    invariant every turn in @turns {
-      turn.rivals.size < weave_count
-        or ((old @left).has(turn.part) and every rival in turn.rivals { (old @left).has(rival) })
-    }
+    invariant @keeps_to(old @left)
 
     if @left.has(part) {
       @set_aside(part, @rivals(part, parts, bounds, :quick, none), parts)
