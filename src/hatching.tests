@@ -385,3 +385,29 @@ test "a part only gives way if there's no way for all to have their named weaves
   expect (every plug in 0..plug_count { hatches[plug] == kinds[plug] })
     == can_all_differ([], kinds, named_count, pairs)
 }
+
+fn expect_no_weave_unclaimed(seed: u64) {
+  var rng = random.new(seed), pairs = List<(Int, Int)>()
+  (count, most) = (2 + rng.below(20), 1 + rng.below(12))
+  for later in 1..count {
+    for _ in 0..=rng.below(most) { pairs.push((rng.below(later), later)) }
+  }
+
+  var parts = joined(count, pairs)
+  for edit part in parts { part.material = Material.all[rng.below(6)] }
+  weaves = samples.weaves(edit rng)
+  given = choose(parts, weaves).map(hatch => weave_of(hatch))
+  for n, part in parts {
+    weave = weaves.get(part.material) else continue
+    expect given[n] == weave
+      or pairs.any(((a, b)) => (a == n and given[b] == weave) or (b == n and given[a] == weave))
+  }
+}
+
+test "however parts touch, one only lacks its named weave if a neighbor has it" (seed: u64) {
+  expect_no_weave_unclaimed(seed)
+}
+
+test "a part doesn't give way to one that then loses the weave itself" {
+  expect_no_weave_unclaimed(10_717_756_989_163_919_883)
+}

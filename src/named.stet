@@ -345,7 +345,7 @@ fn Plan.in_turns(edit self) -> List<Hatch> {
   claim every at in 0..@parts.size { is_wide_for_cause(at, @parts, @named, result) }
 
   (queue, crowd) = line_up(@parts, @bounds)
-  hatches = @take_turns(queue, crowd)
+  hatches = @take_turns_until_settled(queue, crowd)
   prove every a in 0..@parts.size {
     every b in 0..@parts.size {
       if are_neighbors(@parts, a, b) and weave_of(hatches[a]) == weave_of(hatches[b]) {
@@ -357,6 +357,34 @@ fn Plan.in_turns(edit self) -> List<Hatch> {
   }
 
   hatches
+}
+
+// A part may leave a weave to a neighbor that then can't have it. So such neighbors are struck from
+// the plan, and they all choose again.
+fn Plan.take_turns_until_settled(edit self, queue: Queue, crowd: Set<Size>) -> List<Hatch> {
+  proved require @is_right(), queue.is_right(@parts), queue.keeps_to(crowd)
+  claim result.size == @parts.size
+  claim every turn in queue.turns {
+    turn.is_well_taken(result[turn.part], result, @parts, @named, crowd.has(turn.part))
+  }
+
+  loop {
+    invariant @is_right()
+
+    hatches = @take_turns(queue, crowd)
+    var is_settled = true
+    for part, hatch in hatches {
+      invariant @is_right()
+
+      weave = @named[part] else continue
+      if @weaves[part] == weave and weave_of(hatch) != weave {
+        @weaves[part] = none
+        is_settled = false
+      }
+    }
+
+    if is_settled { return hatches }
+  }
 }
 
 fn Plan.take_turns(edit self, queue: Queue, crowd: Set<Size>) -> List<Hatch> {

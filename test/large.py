@@ -57,6 +57,17 @@ assert draw(scene, cores="1") == (code, report, png)
 code, report, _ = draw("\n".join(pins + plate))
 assert code == 1 and report.startswith("overlap: pin-51/51 and plate, "), report
 
+# Hatch lines change the picture, and not the report.
+bare, named = draw(scene), draw(scene + "\nhatch steel grid\nhatch brass steep")
+assert named[:2] == bare[:2] and named[2] != bare[2]
+
+# Eight blocks meet at each corner, so the search for room has to give up.
+cube = [
+    f"part b{x}/{y}/{z} {['brass', 'steel', 'ptfe'][(x + y * z) % 3]}\nadd block {x},{y},{z} {x + 1},{y + 1},{z + 1}"
+    for x in range(20) for y in range(20) for z in range(20)
+]
+assert draw("\n".join(["hatch brass grid", "hatch steel steep", *cube]))[0] == 0
+
 # The frame has to try each of 5,000 long studs against 5,000 slots, before the block that trims them.
 spots = [(x, y) for x in range(0, 200, 2) for y in range(0, 100, 2)]
 steps = [f"add cylinder {x},{y},0 {x},{y},900 diameter 1" for x, y in spots]
