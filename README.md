@@ -32,6 +32,7 @@ This is examples/long-pin.scene:
 | `wedge AXIS through X,Y,Z from A to B` | Cuts away the angles A to B, at most 180 degrees, around a line along x, y or z. Around z, 0 is +x and 90 is +y. Around x they're +y and +z, and around y, +z and +x. |
 | `stopper SHAPE` | A solid that stops water. It isn't drawn or framed, and never overlaps or touches a part. |
 | `water NAME from X,Y,Z` | Fills all the space that it can reach from there. It may go on with `to` and one or more points that it should reach. |
+| `hatch MATERIAL WEAVE` | Gives that weave to the cut faces of that material's parts: `rising`, `falling`, `crossed`, `steep`, `shallow` or `grid`. |
 
 A shape is `block CORNER CORNER`, `cylinder END END diameter D` or `sphere CENTER diameter D`.
 Lengths are in millimetres, to three decimal places, and up to 10,000. `#` begins a comment.
@@ -57,6 +58,25 @@ the weaves run out there, they're used again with wider gaps, so two parts of a 
 in their gaps. A body with any number of plugs that touch only it isn't a crowd. Parts count as
 touching unless they're found to be apart, which can fail for a gap of a few thousandths of a
 millimetre, or a narrow one between curved or trimmed faces, as with one cup just inside another.
+
+### Choosing a material's weave
+    hatch rubber crossed
+    hatch copper steep
+
+With these lines, the valve's packing and knob are both crossed, and both its pipes are steep. They
+may come anywhere in a scene, and don't end a part. A material can have only one, and two materials
+may have the same weave. A line does nothing if no part has its material. The program chooses for the
+other materials, and prefers weaves that aren't named for any part.
+
+**Parts that touch still get different weaves,** so a part may have to give up the one that you named.
+Nothing is printed when it does.
+- If two parts that touch are named the same weave, as a brass plug in a brass body would be, the
+  earlier in the file has it, and the program chooses for the later. It can be the other way round if
+  the later touches six or more parts.
+- Your weaves may leave too few for the other parts, as when two bodies touch each other and each has
+  plugs in the same five weaves. The program searches for a way to keep all of yours, and a part gives
+  way if it finds none. The search is limited, so it can miss a way in a large tangle, or in a scene
+  with a crowd.
 
 ## Overlaps
     $ tmp/main examples/long-pin.scene -o pin.png
@@ -152,7 +172,8 @@ These are for one picture, on four cores with AVX-512. With only AVX2 it takes a
 you name several. The compression is chosen for speed, and those files are about 1.2 MB each.
 Choosing the hatching compares every pair of parts, which takes 8 s for 100,000 of them. It takes
 longer where the weaves are hard to share out: 4 s for 2,500 domes that are cut from overlapping
-spheres.
+spheres. With `hatch` lines, large scenes can take about three times as long. Parts that have to give
+way cost more: 3 s for 10,000 brass pins in a brass plate.
 Where a tile has more than 48 added shapes of one part, none of them is left out. At 7016 by 4961, a
 part with 48 wide fins takes 0.03 s, one with 49 takes 0.9 s, and one with 100 takes 3.5 s.
 
@@ -192,9 +213,14 @@ the wedge.
 **In the output.**
 - Two parts that have metal within 0.001 mm of each other get different hatching numbers. They
   get different weaves too, unless they're in a group in which each may touch six others (rule 4).
-- A part only gets wider gaps if each closer hatching is on a part that may touch it. That parts
-  which don't touch are usually found not to (src/contact.stet) is only tested, and so is that a
-  body and its plugs are never taken for a crowd.
+  That holds whatever the `hatch` lines say.
+- A part only gets wider gaps if each closer hatching is on a part that may touch it, or has the
+  weave that's named for such a part. That parts which don't touch are usually found not to
+  (src/contact.stet) is only tested, and so is that a body and its plugs are never taken for a crowd.
+- A part has its named weave, with the closest gaps, unless an earlier part that may touch it is
+  named that weave and has it (src/named.stet). This is proved of scenes in which each part that may
+  touch six others has a named weave, which isn't also named for an earlier one of those others.
+  Other scenes are only tested.
 - A face gets a hatched brush exactly when it's flat and marked as cut, and the brush has its own
   part's number (rule 3). Painting with it is only tested.
 - In framing, whatever one hole leaves of one shape is beyond a flat side of the hole that's then
@@ -239,6 +265,9 @@ fits that miss by 0.001 mm and faces that are seen all but edge-on.
 - That the usual fits are cleared, which only matters for speed.
 - That the weaves' lines run different ways and cross every row and column, that different hatching
   numbers look different, and where the hatching and the red are painted.
+- That in any scene, a part only lacks its named weave if a part that may touch it has that weave.
+  That the search keeps all the named weaves if it can, which is compared with trying every choice.
+  That `hatch` lines change nothing but the hatching (rule 12). Only the choice of hatching reads them.
 - Where a water's step crosses a shape, which is in floats, with a margin on the side of the metal.
   Steps, cells and ways out are compared with the slow model.
 - That water is stopped by foils and exact fits, and gets through 0.25 mm holes, in pipes that run
