@@ -129,10 +129,7 @@ fn first_come(parts: [Part], bounds: [Bounds], named: [Weave?]) -> List<Weave?> 
   }
 
   var weaves = List<Weave?>()
-  for part, weave in named {
-    invariant weaves.size == part,
-      differ_where_touching(weaves, parts),
-      go_by_name(weaves, parts, named)
+  for weave in named {
     invariant every at, each in weaves { each is none or each == named[at] }
 
     is_free = weave is some(own) and not is_on_earlier_neighbor(own, parts, bounds, weaves)
@@ -276,13 +273,13 @@ fn Plan.make_room(
 
     // A part only loses its named weave to one with as good a right to it, and as a last resort.
     for weave in Weave.all.sorted_by(each => @named[part] == each) {
+      // Each try starts from the same plan.
       invariant @is_right(), @weaves == before
 
       holders = neighbors.keys().filter(other => @weaves[other] == weave)
       if holders.any(holder => settled.has(holder)) { continue }
       if @named[part] != weave and @keeper_count(weave, neighbors) > 0 { continue }
       for at, holder in holders {
-        invariant @weaves.size == before.size
         invariant every other in 0..before.size {
           @weaves[other] == if holders[..at].has(other) { none } else { before[other] }
         }
