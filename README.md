@@ -71,8 +71,8 @@ other materials, and prefers weaves that aren't named for any part.
 **Parts that touch still get different weaves,** so a part may have to give up the one that you named.
 Nothing is printed when it does.
 - If two parts that touch are named the same weave, as a brass plug in a brass body would be, the
-  earlier in the file has it, and the program chooses for the later. It can be the other way round if
-  the later touches six or more parts.
+  earlier in the file has it, and the program chooses for the later. It can be the other way round
+  where a part touches six or more others.
 - Your weaves may leave too few for the other parts, as when two bodies touch each other and each has
   plugs in the same five weaves. The program searches for a way to keep all of yours, and a part gives
   way if it finds none. The search is limited, so it can miss a way in a large tangle, or in a scene
@@ -173,7 +173,7 @@ you name several. The compression is chosen for speed, and those files are about
 Choosing the hatching compares every pair of parts, which takes 8 s for 100,000 of them. It takes
 longer where the weaves are hard to share out: 4 s for 2,500 domes that are cut from overlapping
 spheres. With `hatch` lines, large scenes can take about three times as long. Parts that have to give
-way cost more: 3 s for 10,000 brass pins in a brass plate.
+way cost more: 4 s for 10,000 brass pins in a brass plate.
 Where a tile has more than 48 added shapes of one part, none of them is left out. At 7016 by 4961, a
 part with 48 wide fins takes 0.03 s, one with 49 takes 0.9 s, and one with 100 takes 3.5 s.
 
