@@ -188,56 +188,54 @@ that it wets. These are at 1600 by 1200, and 7016 by 4961 adds about a second.
 | A 400 mm tank with 100 rods across it, each 20 mm thick | 20 s | 2 GB |
 
 ## What's proved
-These are proved of the code that the command runs, for calls that return. The rules are NOTES.md's.
+These are proved of the code that the command runs, for calls that return. Each covers one stage, and
+no proof runs all the way from the scene to the picture or the report. The rules are NOTES.md's.
 
-**In a tile that's traced** (src/trace.stet). These start from the shapes that the tile was given,
-the rows that each was found to reach, and the depths and faces that were worked out for them and for
-the wedge.
-- A part's metal is what its own steps add and subtract, in order, with no seam inside it. No other
+**What a pixel shows** (src/trace.stet). Choosing a tile's shapes, and finding where a line of sight
+crosses them and the wedge, are only tested. So are tiles that are painted as a single face.
+- A part's metal is what its own lines add and subtract, in order, with no seam inside it. No other
   part's holes affect it (rules 1 and 2).
 - Each line of sight sees the nearest metal outside the wedge, as a part that has metal there. That's
-  a cut face, on the wedge's surface, exactly when the wedge took that part's metal from just in
-  front. Otherwise it's the face of one of the part's own shapes at that depth (rule 3).
-- If two parts that the tile watches share a depth behind one of its pixels, within the depths that
-  it watches, the pair is collected, even if it's hidden or cut away (rule 5). A pair is only
-  collected if its parts share a depth, and not if they just touch (rule 6).
+  a cut face exactly when the wedge took that part's metal from just in front. Otherwise it's a face
+  of one of the part's own shapes (rule 3).
+- Hatching is chosen for a flat face exactly when it's a cut face, and it's that part's own hatching
+  (rule 3, src/paint.stet). Painting it is only tested.
 
-**In choosing what to watch** (rule 5, and rule 7 as far as overlaps go).
-- Clearing fits never clears two shapes of different parts that both have a point inside them which
-  their later holes don't reach (src/fits.stet). That's in exact geometry, at every size and
-  position, for the points of a picometre grid (src/space.stet).
-- If a region's bounds allow a suspected pair to share a depth that the region around it watches,
-  then it watches both parts and that depth. It keeps each of their shapes that may reach the depth,
-  and isn't found to be a single face (src/culling.stet). The bounds themselves are only tested.
+**Overlaps** (rules 5 to 7). The program only looks for them where it can't rule them out.
+- Two shapes are never taken for a fit if their parts share metal there (src/fits.stet). That's in
+  exact geometry, on a grid of picometres, at every size and position.
+- A region of the picture only passes over a suspected overlap if the bounds on the shapes' depths
+  rule it out (src/culling.stet). Those bounds are only tested.
+- Wherever it looks, it finds any two parts that share a depth behind a pixel, even if that's hidden
+  or cut away. It never counts two that only touch. The depths are only tested, as above.
+- The report has one line for each pair that was found, with both names, or says "no overlaps" if
+  there's none. Once it's printed, the exit code that's chosen is 0 exactly when no overlap was found,
+  and no water was found to leak, miss a point or mix.
 
-**In the output.**
-- Two parts that have metal within 0.001 mm of each other get different hatching numbers. They
-  get different weaves too, unless they're in a group in which each may touch six others (rule 4).
-  That holds whatever the `hatch` lines say.
-- A part only gets wider gaps if each closer hatching is on a part that may touch it, or has the
-  weave that's named for such a part. That parts which don't touch are usually found not to
-  (src/contact.stet) is only tested, and so is that a body and its plugs are never taken for a crowd.
-- A part has its named weave, with the closest gaps, unless an earlier part that may touch it is
-  named that weave and has it (src/named.stet). This is proved of scenes in which each part that may
-  touch six others has a named weave, which isn't also named for an earlier one of those others.
-  Other scenes are only tested.
-- A face gets a hatched brush exactly when it's flat and marked as cut, and the brush has its own
-  part's number (rule 3). Painting with it is only tested.
-- In framing, whatever one hole leaves of one shape is beyond a flat side of the hole that's then
-  measured, or else that hole is ignored (rule 8, src/remains.stet). So no shim is too thin to count.
-  The measuring is in floats, and is only tested.
-- Merging the cores' overlaps loses no pair, and makes none up. What's printed has one line for each
-  pair, with both names, or says "no overlaps" if there's none. Once it's printed, the exit code
-  that's chosen is 0 just if there's no overlap, and no water was found to leak, miss a point or mix.
-- Each band is compressed as the right number of rows, by an encoder of the picture's width. That
-  those bytes unpack to as many pixels is only tested.
+**Which hatching a part gets** (src/hatching.stet). These speak of *neighbours*: parts that the program
+hasn't found to be apart. Parts that touch are proved to be neighbours. That other parts aren't is
+only tested, and it can fail for a dome with many holes, even 20 mm from anything (REVIEWS.md). So
+the proofs don't stop a part that touches nothing from losing its named weave, or a body and its
+plugs from being taken for a crowd.
+- Parts that touch get different weaves or different gaps, whatever the `hatch` lines say. They get
+  different weaves unless both are in a group where each is a neighbour of six others in it (rule 4).
+- A part only gets wider gaps if each closer hatching is on a neighbour, or has a weave that's named
+  for one.
+- A part has its named weave, with the closest gaps, unless an earlier neighbour is named that weave
+  and has it. For a scene where any part has six neighbours or more, this is only proved if each such
+  part has a named weave that none of its earlier neighbours is named.
 
-**Along one straight step of a water** (rules 9 and 10, src/stretches.stet, src/barriers.stet). These
-start from where the step was found to cross each shape. That water takes all the clear steps, and no
-others, is only tested.
-- It's only blocked where it's in a stopper, or in what a part's own steps add and subtract, in order.
-- All of that blocks it, however thin, except for a stretch that begins and ends on the same face,
-  as where two holes meet end to end.
+**One straight step of a water** (rules 9 and 10, src/barriers.stet). Finding where the step crosses
+each shape is only tested, and so is that water takes all the clear steps and no others.
+- Only a stopper, or what a part's own lines add and subtract, can block it.
+- All of that does block it, however thin, unless it's taken for a seam with no thickness, as where two
+  holes meet end to end. That real metal is never taken for a seam is only tested.
+
+**The frame and the file.**
+- In deciding which sides of a hole a shape sticks out of, no metal is overlooked, however thin
+  (rule 8, src/remains.stet). Measuring that metal and fitting the frame to it are only tested.
+- Each band of the PNG is compressed as the right number of rows, at the picture's width. That its
+  bytes unpack to those pixels is only tested.
 
 src/reference has a plain version for one line of sight, with proofs of its own. Only tests run it.
 
@@ -251,9 +249,8 @@ The random scenes include some from micrometres to metres across, anywhere out t
 fits that miss by 0.001 mm and faces that are seen all but edge-on.
 - That leaving out hidden shapes and the shortcuts in painting change no pixel (rule 7), and that
   each stage hands the next its shapes, its suspects and its overlaps (src/stage.stet,
-  src/tiles.stet, src/draw.stet). So no one proof runs from the scene to the report. The pixels and
-  overlaps of random scenes are compared with those of a plain program that has no tiles
-  (src/reference/picture.tests).
+  src/tiles.stet, src/draw.stet). The pixels and overlaps of random scenes are compared with those of
+  a plain program that has no tiles (src/reference/picture.tests).
 - Where a line of sight crosses a shape or the wedge, which is worked out in floats. Every pixel of
   scenes near the origin, and the overlaps of all sizes of scene, are compared with a slow model
   (src/plain.tests).
@@ -265,7 +262,7 @@ fits that miss by 0.001 mm and faces that are seen all but edge-on.
 - That the usual fits are cleared, which only matters for speed.
 - That the weaves' lines run different ways and cross every row and column, that different hatching
   numbers look different, and where the hatching and the red are painted.
-- That in any scene, a part only lacks its named weave if a part that may touch it has that weave.
+- That in any scene, a part only lacks its named weave if a neighbour has that weave.
   That the search keeps all the named weaves if it can, which is compared with trying every choice.
   That `hatch` lines change nothing but the hatching (rule 12). Only the choice of hatching reads them.
 - Where a water's step crosses a shape, which is in floats, with a margin on the side of the metal.
