@@ -164,3 +164,14 @@ const long_pin: [u8] = embed "../examples/long-pin.scene"
 pub fn hatched_pin() -> Text {
   "hatch steel shallow\n{long_pin.utf8_lossy()}hatch brass crossed\n"
 }
+
+// It's open at both ends.
+pub const capillary = """
+  part tube copper
+  add cylinder 0,0,0 2000,0,0 diameter 2
+  subtract cylinder -1,0,0 2001,0,0 diameter 0.6
+  water gauge from 5,0,0
+  """
+
+// It's 2 m long, and clear of the valve.
+pub const rail = "part rail steel\nadd block -1000,100,0 1000,110,10\n"

@@ -284,3 +284,19 @@ test "the workshop's scenes with hatch lines keep their reports" with scenarios 
     expect run_on(cases.hatched_pin(), "") == CommandResult { exit_code: 1, stdout: overlap }
   })
 }
+
+test "a water that starts in a 2 m capillary is refused" with scenarios {
+  with_tool(() => {
+    for more in ["", " to 5,0,0"] {
+      expect run_on(cases.capillary + more, "--width 8 --height 8")
+        == refusal("4: the point 5.000,0.000,0.000 is within 0.625 mm of the part tube")
+    }
+  })
+}
+
+test "beside a 2 m rail, the valve's report says how fine a leak it rules out" with scenarios {
+  with_tool(() => {
+    expect run_on(cases.open_valve() + cases.rail, "--width 8 --height 8")
+      == water_report(0, ["supply: holds 3.8 ml, no leak found down to 1.3 mm"])
+  })
+}
