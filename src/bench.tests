@@ -1,5 +1,6 @@
 import math { pi }
 import random
+import ./cuboids
 import ./scene { Point, Step, triple, vector }
 import ./scene_file
 
@@ -98,4 +99,84 @@ test "a hole in one part lets no water through another, or through what's added 
   expect not gets_past(lid + hole + lid)
   expect not gets_past(lid + "part other steel\n" + lid + hole)
   expect not gets_past(lid + "stopper block -4,-4,0 4,4,1\n" + hole)
+}
+
+fn part_of(added: Shape, holes: [Shape]) -> Part {
+  steps = [Step { operation: :add, shape: added }]
+    + holes.map(shape => Step { operation: :subtract, shape })
+  Part { name: "a", material: :brass, steps }
+}
+
+// README.md's ball, in micrometres.
+fn ball_around(shape: Shape) -> F64 { 250.0 * max(cuboids.around(shape).size() / 400_000.0, 1.0) }
+
+// From 100 mm to 16 m long, at any slant.
+fn any_axis(edit rng: random.Rng) -> (Point, Point) {
+  reach = (50_000.0 * 160.0.pow(rng.float())).to_int_clamped(50_000, 8_000_000)
+  var half = triple(_ => [0, reach, -reach, rng.between(-reach, reach)][rng.below(4)])
+  half[rng.below(3)] = reach
+  middle = triple(_ => rng.below(10_000))
+  (triple(k => middle[k] - half[k]), triple(k => middle[k] + half[k]))
+}
+
+// It should reach its own start.
+fn water_at(source: Point) -> Water {
+  Water { name: "w", source, targets: [source], line_number: 1 }
+}
+
+test "water in an open tube of any size leaks, or is refused for want of room" (seed: u64) {
+  set_time_limit(120s)
+  var rng = random.new(seed)
+  (start, end) = any_axis(edit rng)
+  outside = Shape.cylinder(start, end, 30_000)
+  bore = (ball_around(outside) * (0.1 + 1.2 * rng.float())).to_int_clamped(1, 20_000)
+  tube = part_of(outside, [:cylinder(start, end, bore)])
+  filled = run([tube], [], [water_at(triple(k => (start[k] + end[k]) / 2))]) catch refusal {
+    expect F64(bore) < ball_around(outside) + 1.0 and refusal.message.ends_with("the part a")
+    return
+  }
+
+  expect filled.findings[0].outcome is :leaks(_)
+}
+
+test "so does water in a slot between vast stoppers, far from the metal" (seed: u64) {
+  var rng = random.new(seed)
+  (floor, gap) = (500_000 + rng.below(100_000), 2 * (1 + rng.below(4000)))
+  slabs = [floor - 9000, floor + gap].map(
+    z => Shape.block([-4_000_000, -4_000_000, z], [4_000_000, 4_000_000, z + 9000])
+  )
+  speck = part_of(:sphere([0, 0, 0], 1000), [])
+  filled = run([speck], slabs, [water_at([0, 0, floor + gap / 2])]) catch refusal {
+    expect gap < 5001 and refusal.message.ends_with("a stopper")
+    return
+  }
+
+  expect filled.findings[0].outcome is :leaks(_)
+}
+
+test "a sealed water reaches its start, and has the ball's size just if that's grown" (seed: u64) {
+  set_time_limit(120s)
+  var rng = random.new(seed)
+  (start, end) = any_axis(edit rng)
+  outside = Shape.cylinder(start, end, 60_000)
+  ball = ball_around(outside)
+  width = (ball * (0.5 + 2.0 * rng.float())).to_int_clamped(1, 30_000)
+  center: Point = triple(k => (start[k] + end[k]) / 2)
+  parts = [
+    part_of(outside, [:cylinder(start, end, 59_000)]),
+    part_of(:sphere(center, 40_000), [:sphere(center, width)]),
+  ]
+  source: Point = triple(k => center[k] + rng.below(width / 4))
+  filled = run(parts, [], [water_at(source)]) catch _ {
+    expect F64(width) - 2.0 * (vector(source) - vector(center)).length() < ball + 1.0
+    return
+  }
+
+  // The metal is measured by probing it, which can fall a little short.
+  endings = [ball, 0.9999 * ball].map(size => {
+    if size > 250.0 { " down to {((size / 100.0).ceil() / 10.0).to_fixed(1)} mm\n" } else { "\n" }
+  })
+
+  report = findings.report(filled.findings)
+  expect endings.any(ending => report.ends_with(" ml, no leak found{ending}"))
 }
