@@ -1,10 +1,9 @@
 # Notes
 
 ## Open questions
-- What should two touching parts get if `hatch` lines give both one weave, as with a brass plug in a
-  brass body? The ticket doesn't lift rule 4, so I kept it: the earlier part has the weave, and the
-  later gets another, with no warning. On paper, that part can then look like another material.
-  Would you rather it kept the weave, with wider gaps or with only the outline between them?
+- Should "down to" also count vast stoppers? It gives the ball that the metal's size sets, as the
+  ticket says. Over 200 mm outside the metal, stoppers can grow the ball further (README.md), and the
+  report doesn't say so.
 
 ## Rules that must always hold
 1. A part is the metal that I added, less what I subtracted, in the order that I wrote.
@@ -22,6 +21,8 @@
 11. What's reported of the water doesn't depend on the wedge, the view or the picture's size.
 12. A `hatch` line changes only the hatching on cut faces: never a colour, an outline, the frame, or
     what's reported of overlaps and water.
+13. "No leak found" is never said of a water that had no room to start, and gives the ball's size
+    whenever the metal's size has grown it. A water that isn't refused reaches its own start.
 
 ## Other rules
 - Blocks are square to the axes, and needn't turn.
@@ -40,6 +41,7 @@
   weave that's named for such a part. Parts that are near each other, but plainly apart, can share a
   weave.
 - A part has the weave that's named for its material, except where it has to give way for rule 4.
+  Of two touching parts that are named one weave, the later gets another, with no warning.
 - If no part's material has a `hatch` line, the materials make no difference to the hatching.
 - A part needs a name of its own, and must begin with an `add`.
 - A fourth decimal place is refused and never rounded, since that could make or hide an overlap.

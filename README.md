@@ -112,12 +112,14 @@ Its passages come out blue, from one stopper to the others:
 
 | The report may also say | When |
 |-|-|
+| `water supply: holds 3.8 ml, no leak found down to 1.3 mm` | The metal is so large that the ball in the limit below has grown. This is its size, rounded up to 0.1 mm. |
 | `water supply: doesn't reach 0.000,-38.000,24.000` | For each point that it misses, as it would if the inlet were drilled 4 mm short. |
 | `water supply: mixes with steam` | For each earlier water that fills the same space. |
 | `water supply: leaks` | It can get away from all the parts and stoppers. This is then its only line. |
 
 The wedge lets nothing out, and the view and the picture's size make no difference. A point that's in
-metal or a stopper is refused as a wrong scene, and one that's within 0.125 mm of either may be.
+metal or a stopper is refused as a wrong scene. One that's within half the ball's width of either may
+be, which is usually 0.125 mm. A water that isn't refused always reaches its own start.
 
 The faces that a water wets are tinted blue, green, violet or turquoise, in the scene's order, and
 then the colours repeat. Mixed waters take the earliest one's. A water that leaks tints nothing, and
@@ -128,7 +130,7 @@ ball 0.25 mm across could. A narrower way may count as shut, so "no leak found" 
 finer leak, and corners that the ball can't get into may stay plain. Before it's rounded, a volume is
 within 1% for bores and chambers that are 5 mm or more across.
 - If the metal won't fit in a 400 mm cube that's square to the axes, those sizes grow in proportion:
-  at 800 mm, the ball is 0.5 mm. A water that starts where that ball won't fit may hold nothing.
+  at 800 mm, the ball is 0.5 mm. It may grow less where holes have trimmed the metal's furthest ends.
 - The stoppers' size doesn't count, except for ways that are over 200 mm outside the box around the
   metal. There, the ball goes by the size of the metal and the stoppers together.
 

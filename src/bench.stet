@@ -35,8 +35,7 @@ pub fn run(parts: [Part], stoppers: [Shape], waters: [Water]) -> Bench {
 fn pour(water: Water, earlier: [Finding], edit floods: Floods) -> findings.Outcome {
   own = WaterNumber(earlier.size)
   source = points.position(water.source)
-  start = floods.spot_for(source)
-    else return :held(Held { space: own, millilitres: 0.0, missed: water.targets })
+  start = floods.spot_for(source) else panic("a point that wasn't refused can see a node")
   space = floods.water_in(start.cell) else own
   millilitres = if earlier.get(space)?.outcome is some(:held(first)) {
     first.millilitres
@@ -54,5 +53,5 @@ fn pour(water: Water, earlier: [Finding], edit floods: Floods) -> findings.Outco
       and floods.water_in(end.cell) == space)
   })
 
-  :held(Held { space, millilitres, missed })
+  :held(Held { space, millilitres, missed, ball: floods.survey.lattice.fine_ball })
 }

@@ -180,3 +180,17 @@ test "a sealed water reaches its start, and has the ball's size just if that's g
   report = findings.report(filled.findings)
   expect endings.any(ending => report.ends_with(" ml, no leak found{ending}"))
 }
+
+fn verdict_in_bar(length: Str) -> Text {
+  bar = "part a brass\nadd block 0,0,0 {length},20,20\nsubtract block 1,1,1 11,11,11"
+  built = scene_file.parse("{bar}\nwater w from 6,6,6\nstopper block -9999,-9,-9 9999,0,0")
+  findings.report(run(built.parts, built.stoppers, built.waters).findings)
+}
+
+test verdict_in_bar {
+  "400"     => "water w: holds 1.0 ml, no leak found\n"
+  "400.001" => "water w: holds 1.0 ml, no leak found down to 0.3 mm\n"
+  "800"     => "water w: holds 1.0 ml, no leak found down to 0.5 mm\n"
+  "800.001" => "water w: holds 1.0 ml, no leak found down to 0.6 mm\n"
+  "1600"    => "water w: holds 1.0 ml, no leak found down to 1.0 mm\n"
+}

@@ -1,5 +1,6 @@
 // What became of each water, and the report's words for it.
 import ./flood { WaterNumber }
+import ./lattice
 import ./points
 import ./scene { Point, Vector }
 
@@ -8,8 +9,9 @@ pub data Finding { name: Text, outcome: Outcome }
 // A leak has the corners of one way out, from the water's source.
 pub type Outcome = leaks(List<Vector>) | held(Held)
 
-// `space` is the first water that filled the same space, which may be this one.
-pub data Held { space: WaterNumber, millilitres: F64, missed: List<Point> }
+// `space` is the first water that filled the same space, which may be this one. A leak that's
+// narrower than `ball`, in micrometres, may have been missed.
+pub data Held { space: WaterNumber, millilitres: F64, missed: List<Point>, ball: Int }
 
 spec fn are_mixed(a: Finding, b: Finding) -> Bool {
   a.outcome is :held(ours) and b.outcome is :held(theirs) and ours.space == theirs.space
@@ -56,11 +58,19 @@ pub fn report(all: [Finding]) -> Text {
 
 fn remarks(outcome: Outcome, earlier: [Finding]) -> List<Text> {
   :held(held) = outcome else return ["leaks"]
-  var all: List<Text> = ["holds {held.millilitres.to_fixed(1)} ml, no leak found"]
+  var all: List<Text> = [
+    "holds {held.millilitres.to_fixed(1)} ml, no leak found{caveat(held.ball)}",
+  ]
   for point in held.missed { all.push("doesn't reach {points.text(point)}") }
   for other in earlier {
     if other.fills(held.space) { all.push("mixes with {other.name}") }
   }
 
   all
+}
+
+fn caveat(ball: Int) -> Text {
+  if ball <= lattice.finest_ball { return "" }
+  tenths = ball.ceil_div(100)
+  " down to {tenths / 10}.{tenths % 10} mm"
 }

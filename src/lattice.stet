@@ -7,13 +7,14 @@ import ./barriers { Barriers }
 import ./cuboids { Cuboid }
 import ./forms { Leg }
 import ./remains
-import ./scene { Part, Triple, Vector, triple, vector }
+import ./scene { Part, Shape, Triple, Vector, triple, vector }
 
-// In micrometres. A cube of this side is 243 across its corners.
+// In micrometres. A cube whose side is the pitch is 243 across its corners.
+pub const finest_ball = 250
 const finest_pitch = 140
 
-// Nodes are that close for an assembly of up to this size, and further apart for a larger one.
-const usual_size = 400_000.0
+// They're that small for an assembly of up to this size, and grow with a larger one.
+const usual_size = 400_000
 
 // Further than this outside the parts' box, the stoppers' size counts too.
 const surroundings = 200_000.0
@@ -56,33 +57,44 @@ pub fn Ruler.below(self, position: Int) -> Int {
   }
 }
 
-pub data Lattice { rulers: [Ruler; 3] }
+// The ball is `fine_ball` micrometres across where nodes are `fine` apart, and else `coarse_ball`.
+pub data Lattice { rulers: [Ruler; 3], fine_ball: Int, coarse_ball: Int }
 
 pub fn Lattice.new(parts: [Part], barriers: Barriers) -> Lattice {
   metal = metal_bounds(parts) else cuboids.between(Vector.zero(), Vector.zero())
   inner = metal.grown(surroundings)
-  var measured = if metal.size() <= usual_size {
+  var measured = if metal.size() <= F64(usual_size) {
     metal
   } else {
     found_metal(barriers, parts.size, metal)
   }
 
-  fine = pitch_for(measured)
+  fine_ball = ball_for(measured)
   for barrier in barriers.list {
     if barrier.body >= parts.size { measured = measured.joined(barrier.bounds) }
   }
 
-  var rulers = [Ruler { origin: 0, count: 0, fine, coarse: pitch_for(measured) }; 3]
+  coarse_ball = ball_for(measured)
+  (fine, coarse) = (pitch_for(fine_ball), pitch_for(coarse_ball))
+  var rulers = [Ruler { origin: 0, count: 0, fine, coarse }; 3]
   for axis, edit ruler in rulers {
     ruler.origin = floor(inner.low.component(axis))
     ruler.count = (floor(inner.high.component(axis)) - ruler.origin).ceil_div(fine)
   }
 
-  Lattice { rulers }
+  Lattice { rulers, fine_ball, coarse_ball }
 }
 
-fn pitch_for(bounds: Cuboid) -> Pitch {
-  floor(F64(finest_pitch) * max(bounds.size() / usual_size, 1.0))
+// The size is rounded, so that the margins in measuring it don't grow the ball.
+fn ball_for(bounds: Cuboid) -> Int {
+  (finest_ball * floor(max(bounds.size(), F64(usual_size)) + 0.5)).ceil_div(usual_size)
+}
+
+fn pitch_for(ball: Int) -> Pitch {
+  // The ball holds a cube of this side, and so it holds a node.
+  claim 3 * result * result < ball * ball
+
+  ball * finest_pitch / finest_ball
 }
 
 fn floor(length: F64) -> Int { length.floor().to_int() else panic("a length is finite") }
@@ -105,7 +117,7 @@ fn found_metal(barriers: Barriers, part_count: Int, limit: Cuboid) -> Cuboid {
       searched = barriers.list[at].bounds.common(limit)
       if barriers.list[at].is_hole or found.holds(searched) { continue }
       near = own.filter(other => barriers.list[other].bounds.meets(searched))
-      for leg in legs_through(searched) {
+      for leg in legs_through(searched) + legs_between_tips(barriers.list[at].shape) {
         for blockage in barriers.blockages(near, leg) {
           found =
             found.joined(cuboids.between(leg.point_at(blockage.near), leg.point_at(blockage.far)))
@@ -130,6 +142,23 @@ fn legs_through(bounds: Cuboid) -> List<Leg> {
   }
 
   legs
+}
+
+// Each direction is tilted a little, so that a tube's tips are on its rims, and not in its bore.
+fn legs_between_tips(shape: Shape) -> List<Leg> {
+  scene.axes.map(axis => {
+    direction = vector(axis) + nudge.scale(1e-6)
+    Leg {
+      start: remains.furthest(shape, direction.scale(-1.0)) + nudge,
+      end: remains.furthest(shape, direction) + nudge,
+    }
+  })
+}
+
+pub fn Lattice.ball_at(self, point: Vector) -> Int {
+  node = @below(point)
+  is_fine = every axis in 0..3 { 0 <= node[axis] < @rulers[axis].count }
+  if is_fine { @fine_ball } else { @coarse_ball }
 }
 
 pub fn Lattice.position(self, node: Node) -> Vector {

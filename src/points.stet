@@ -2,41 +2,40 @@
 import ./barriers { Barriers }
 import ./forms { Leg }
 import ./lattice { Lattice }
-import ./scene { Part, Point, Vector, Water, micrometres_per_mm, vector }
+import ./scene { Part, Point, Triple, Vector, Water, micrometres_per_mm, vector }
 
-// In micrometres. With the nudge, it's just under 0.125 mm.
-const clearance = 124.0
+const diagonals: [Triple; 4] = [[1, 1, 1], [1, 1, -1], [1, -1, 1], [-1, 1, 1]]
 
 pub data Misplaced { line_number: Int, message: Text }
 
 // A point is nudged for the same reason as the nodes.
 pub fn position(point: Point) -> Vector { vector(point) + lattice.nudge }
 
-pub fn text(point: Point) -> Text {
-  point.map(length => (F64(length) / F64(micrometres_per_mm)).to_fixed(3)).join(",")
-}
+pub fn text(point: Point) -> Text { point.map(length => in_mm(length)).join(",") }
+
+fn in_mm(length: Int) -> Text { (F64(length) / F64(micrometres_per_mm)).to_fixed(3) }
 
 pub fn check(water: Water, parts: [Part], barriers: Barriers, nodes: Lattice) {
   for point in [water.source] + water.targets {
     start = position(point)
-    (where_it_is, body) = if first_met(barriers, [Leg { start, end: start }]) is some(holder) {
-      ("in", holder)
-    } else {
-      ("within 0.125 mm of", first_met(barriers, feelers(start, nodes)) else continue)
-    }
-
+    ball = nodes.ball_at(start)
+    holder = first_met(barriers, [Leg { start, end: start }])
+    body = holder else first_met(barriers, feelers(start, ball, nodes)) else continue
+    where_it_is = if holder is none { "within {in_mm(ball.ceil_div(2))} mm of" } else { "in" }
     name = if parts.get(body) is some(part) { "the part {part.name}" } else { "a stopper" }
     message = "the point {text(point)} is {where_it_is} {name}"
     fail Misplaced { line_number: water.line_number, message }
   }
 }
 
-// One leads to the nearest node, and the rest run along the axes.
-fn feelers(start: Vector, nodes: Lattice) -> List<Leg> {
+// They're all within the ball. One leads past the nearest node, so that water can start there. The
+// diagonals span a cube of nodes, so water gets all along a straight bore or slot that they fit in.
+fn feelers(start: Vector, ball: Int, nodes: Lattice) -> List<Leg> {
+  clearance = F64(ball) / 2.0 - 1.0  // The micrometre allows for the nudge.
   toward = (nodes.position(nodes.nearest(start)) - start).normalize_or_zero()
   var legs: List<Leg> = [Leg { start, end: start + toward.scale(clearance) }]
-  for axis in scene.axes {
-    reach = vector(axis).scale(clearance)
+  for direction in scene.axes[..] + diagonals {
+    reach = vector(direction).normalize_or_zero().scale(clearance)
     legs.push(Leg { start: start - reach, end: start + reach })
   }
 

@@ -160,7 +160,7 @@ fn Side.reach(self, shape: Shape, direction: Vector) -> F64 {
 }
 
 // One of the shape's points that are furthest in a direction, which can have any length.
-fn furthest(shape: Shape, direction: Vector) -> Vector {
+pub fn furthest(shape: Shape, direction: Vector) -> Vector {
   match shape {
     :block(low, high) => {
       var corner: Triple = low
