@@ -175,3 +175,41 @@ pub const capillary = """
 
 // It's 2 m long, and clear of the valve.
 pub const rail = "part rail steel\nadd block -1000,100,0 1000,110,10\n"
+
+// A domed shower screen with 100 holes. It's 20 mm clear of its cup.
+pub fn screen() -> Text {
+  var text = """
+    hatch steel crossed
+    wedge z through 0,0,0 from -180 to 0
+    part cup steel
+    add cylinder 0,0,-32 0,0,20 diameter 102
+    subtract cylinder 0,0,-30 0,0,21 diameter 98
+    part screen steel
+    add sphere 0,0,-40 diameter 98.8
+    subtract sphere 0,0,-40 diameter 92.8
+    subtract block -60,-60,-100 60,60,0
+    """
+  for x in -18..=18 by 4 {
+    for y in -18..=18 by 4 {
+      text.add("\nsubtract cylinder {x},{y},-1 {x},{y},12 diameter 1")
+    }
+  }
+
+  text
+}
+
+// Six domes, with 144 holes each, are 20 mm apart on a body.
+pub fn domes() -> Text {
+  var text = "wedge z through 0,0,0 from -180 to 0\n"
+  for (left, front) in [(60, 0), (30, 52), (-30, 52), (-60, 0), (-30, -52), (30, -52)] {
+    text.add("part dome{left},{front} steel\nadd sphere {left},{front},-132 diameter 267\n")
+    text.add("subtract block -400,-400,-500 400,400,0\n")
+    for x in left - 11..=left + 11 by 2 {
+      for y in front - 11..=front + 11 by 2 {
+        text.add("subtract cylinder {x},{y},-1 {x},{y},9 diameter 0.5\n")
+      }
+    }
+  }
+
+  text + "part body brass\nadd block -90,-90,-10 90,90,0\n"
+}

@@ -411,3 +411,12 @@ test "however parts touch, one only lacks its named weave if a neighbor has it" 
 test "a part doesn't give way to one that then loses the weave itself" {
   expect_no_weave_unclaimed(10_717_756_989_163_919_883)
 }
+
+test "a perforated screen that's clear of its cup has its named weave" {
+  expect names_for(cases.screen()) == "crossed crossed"
+}
+
+test "a body's weave differs from those of six perforated domes" {
+  hatches = chosen_for(cases.domes())
+  expect hatches[..6].all(dome => weave_of(dome) != weave_of(hatches[6]))
+}
