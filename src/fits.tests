@@ -2,7 +2,7 @@ import random
 import ./camera { Camera }
 import ./reference/picture
 import ./samples
-import ./scene { Scene }
+import ./scene { Scene, triple }
 import ./scene_file
 
 const valve: [u8] = embed "../examples/valve.scene"
@@ -118,5 +118,62 @@ test "parts of any size that are seen to overlap may touch, and distant ones can
         expect may_touch(a, b, look) or not seen.has((u32(i), u32(j)))
       }
     }
+  }
+}
+
+// Two parts that are `gap` mm apart or more, though the shapes that they're cut from overlap.
+fn trimmed_pair(gap: Int, edit rng: random.Rng) -> List<Part> {
+  below = [
+    "subtract block -400,-400,-500 400,400,0",
+    "subtract cylinder 0,0,0 0,0,-300 diameter 500",
+  ][rng.below(2)]
+  dome = "add sphere 0,0,-132 diameter 267\nsubtract sphere 0,0,-132 diameter 266\n{below}"
+  other = [
+    "add sphere {40 + gap},0,-132 diameter 267\n{below}",
+    "add block -90,-90,-90 90,90,-{gap}",
+    "add cylinder 0,0,-50 0,0,9 diameter 120\nsubtract cylinder 0,0,-{gap} 0,0,9 diameter {40 + 2 * gap}",
+    "add block -60,-60,-50 60,60,9\nsubtract block -{20 + gap},-50,-{gap} 50,{20 + gap},9",
+  ][rng.below(4)]
+  scene_file.parse("part a steel\n{dome}\npart b steel\n{other}").parts
+}
+
+// A drilled, punched or slotted hole, or a dimple.
+fn perforation(kind: Int, width: Int, edit rng: random.Rng) -> Shape {
+  [x, y, z] = triple(_ => rng.between(-25_000, 25_000))
+  match kind {
+    0 => :cylinder([x, y, -1000], [x, y, 9000], width)
+    1 => :cylinder([x, y, -900_000], [x, y, 900_000], width)
+    2 => :cylinder([0, 0, -132_000], [x, y, 9000], width)
+    3 => :block([x, y, -1000], [x + width, y + width, 9000])
+    4 => :block([x, -200_000, -300_000], [x + width / 10, 200_000, 9000])
+    else => :sphere([x, y, z / 10], width)
+  }
+}
+
+test "parts that are apart stay apart, however they're perforated" (seed: u64) {
+  set_time_limit(120s)
+  var rng = random.new(seed)
+  var parts = trimmed_pair(1 + rng.below(20), edit rng)
+  (kind, width) = (rng.below(6), 50 + rng.below(2000))
+  for edit each in parts {
+    for _ in 0..[0, 10, 100, 1000][rng.below(4)] {
+      hole = Step { operation: :subtract, shape: perforation(kind, width, edit rng) }
+      each.steps.insert(1 + rng.below(each.steps.size), hole)
+    }
+  }
+
+  expect not may_touch(parts[0], parts[1], :close) and not may_touch(parts[1], parts[0], :close)
+}
+
+test "no hole makes any two parts count as touching" (seed: u64) {
+  set_time_limit(120s)
+  var rng = random.new(seed)
+  [a, b, ..] = samples.scene(edit rng).parts else return
+  if may_touch(a, b, :close) { return }
+  var drilled = copy a
+  for _ in 0..10 {
+    hole = Step { operation: :subtract, shape: samples.shape(edit rng) }
+    drilled.steps.insert(1 + rng.below(drilled.steps.size), hole)
+    expect not may_touch(drilled, b, :close)
   }
 }
