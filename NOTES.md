@@ -23,6 +23,7 @@
     what's reported of overlaps and water.
 13. "No leak found" is never said of a water that had no room to start, and gives the ball's size
     whenever the metal's size has grown it. A water that isn't refused reaches its own start.
+14. Perforating a part never makes it count as touching one that's plainly clear of it.
 
 ## Other rules
 - Blocks are square to the axes, and needn't turn.

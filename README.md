@@ -58,6 +58,7 @@ the weaves run out there, they're used again with wider gaps, so two parts of a 
 in their gaps. A body with any number of plugs that touch only it isn't a crowd. Parts count as
 touching unless they're found to be apart, which can fail for a gap of a few thousandths of a
 millimetre, or a narrow one between curved or trimmed faces, as with one cup just inside another.
+Parts that are found to be apart still are, however many holes you add to them.
 
 ### Choosing a material's weave
     hatch rubber crossed
@@ -173,7 +174,7 @@ These are for one picture, on four cores with AVX-512. With only AVX2 it takes a
 `python3 bench/manual.py tmp/main` times the last two from eight viewpoints, and compares builds if
 you name several. The compression is chosen for speed, and those files are about 1.2 MB each.
 Choosing the hatching compares every pair of parts, which takes 8 s for 100,000 of them. It takes
-longer where the weaves are hard to share out: 4 s for 2,500 domes that are cut from overlapping
+longer where the weaves are hard to share out: 5 s for 2,500 domes that are cut from overlapping
 spheres. With `hatch` lines, large scenes can take about three times as long. Parts that have to give
 way cost more: 4 s for 10,000 brass pins in a brass plate.
 Where a tile has more than 48 added shapes of one part, none of them is left out. At 7016 by 4961, a
@@ -216,9 +217,8 @@ crosses them and the wedge, are only tested. So are tiles that are painted as a 
 
 **Which hatching a part gets** (src/hatching.stet). These speak of *neighbours*: parts that the program
 hasn't found to be apart. Parts that touch are proved to be neighbours. That other parts aren't is
-only tested, and it can fail for a dome with many holes, even 20 mm from anything (REVIEWS.md). So
-the proofs don't stop a part that touches nothing from losing its named weave, or a body and its
-plugs from being taken for a crowd.
+only tested, with up to 1,000 holes in each. So the proofs don't stop a part that touches nothing from
+losing its named weave, or a body and its plugs from being taken for a crowd.
 - Parts that touch get different weaves or different gaps, whatever the `hatch` lines say. They get
   different weaves unless both are in a group where each is a neighbour of six others in it (rule 4).
 - A part only gets wider gaps if each closer hatching is on a neighbour, or has a weave that's named

@@ -86,77 +86,186 @@ fn Pair.is_in_our_holes(self) -> Bool {
   @is_drilled_by(@ours, edit bores, edit holes_left)
 }
 
-// How many steps a close look at two shapes may go through, over all of its cells.
-const steps_per_look = 20_000
+// How many cells a close look at two shapes may try.
+const cells_per_look = 10_000
 
-// Divides a box into smaller and smaller cells, until one part or the other is clear of each.
+// A box that doesn't include its faces.
+data Cell { low: Point, high: Point }
+
+spec fn Cell.has(self, p: Exact3) -> Bool { is_inside(p, :block(@low, @high)) }
+
+// Halves a box into smaller and smaller cells, until one part or the other is clear of each. Holes
+// have no say in where the cells are, or in how many are allowed, so another can only help.
 fn Pair.misses_box(self, box: [Reach; 3]) -> Bool {
   claim every p: Exact3 { not (result and @has(p) and is_in_box(p, box)) }
 
   [x, y, z] = box
   low = Point.of([x.low.floor_div(2), y.low.floor_div(2), z.low.floor_div(2)]) else return false
   high = Point.of([x.high.ceil_div(2), y.high.ceil_div(2), z.high.ceil_div(2)]) else return false
-  var steps_left = steps_per_look
+  var cells_left = cells_per_look
 
   // Like parts that are packed together touch in the middle, and that saves searching.
   var center = low
   for axis in 0..3 { center[axis] = (low[axis] + high[axis]) / 2 }
-  @misses_cell(center, center, edit steps_left) and @misses_cell(low, high, edit steps_left)
+  (speck, whole) = (Cell { low: center, high: center }, Cell { low, high })
+  @misses_cell(speck, speck, edit cells_left) and @misses_cell(whole, whole, edit cells_left)
 }
 
-fn Pair.misses_cell(self, low: Point, high: Point, edit steps_left: Int) -> Bool {
-  claim every p: Exact3 { not (result and @has(p) and is_inside(p, :block(low, high))) }
+// `cell` is what's left of `frame` after trimming. It's the frame that's halved.
+fn Pair.misses_cell(self, cell: Cell, frame: Cell, edit cells_left: Int) -> Bool {
+  claim every p: Exact3 { not (result and @has(p) and cell.has(p)) }
 
-  steps_left -= @ours.size + @theirs.size
-  if steps_left < 0 { return false }
-  if is_clear_of(@ours, low, high) or is_clear_of(@theirs, low, high) { return true }
-  (axis, at) = hole_side(@ours, low, high)
-    else hole_side(@theirs, low, high)
-    else middle(low, high)
-    else return false
-
-  // A cell doesn't include its faces, so the two overlap by a micrometre.
-  var first_high = high, second_low = low
-  first_high[axis] = at + 1
-  second_low[axis] = at
-
-  // allow(slow-guard): Checking a point's three coordinates is nothing beside testing a cell.
-  @misses_cell(low, first_high, edit steps_left) and @misses_cell(second_low, high, edit steps_left)
-}
-
-// Whether no metal that the first step leaves is in a cell, or touches it.
-fn is_clear_of(steps: [Step], low: Point, high: Point) -> Bool {
-  claim every p: Exact3 {
-    every q: Exact3 {
-      not (result and leaves(steps, 0, p) and is_inside(q, :block(low, high)) and are_close(p, q))
+  cells_left -= 1
+  if cells_left < 0 { return false }
+  (ours, theirs) = (steps_near(@ours, cell), steps_near(@theirs, cell))
+  pair = Pair { ours, theirs, is_loose: @is_loose }
+  if pair.misses_plainly(cell) { return true }
+  rest = pair.trimmed(cell) else return true
+  var around = frame
+  loop {
+    (axis, at) = around.middle()
+    (lower, upper) = around.divided(axis, at) else return false
+    if rest.divided(axis, at) is some((first, second)) {
+      return pair.misses_cell(first, lower, edit cells_left)
+        and pair.misses_cell(second, upper, edit cells_left)
     }
+
+    around = if rest.low[axis] < at { lower } else { upper }
+  }
+}
+
+// The added shape, and those of its holes that may reach a cell.
+fn steps_near(steps: [Step], cell: Cell) -> List<Step> {
+  claim every p: Exact3 {
+    if leaves(steps, 0, p) { leaves(result, 0, p) }
   }
 
-  cell = [Step { operation: :add, shape: :block(low, high) }]
-  pair = Pair { ours: steps, theirs: cell, is_loose: true }
+  var near = room.list_for<Step>(steps.size)
+  near.push(steps[0])
+  for at in 1..steps.size {
+    invariant every p: Exact3 {
+      if leaves(steps, 0, p) { leaves(near, 0, p) }
+    }
+
+    if steps[at].operation is :subtract and cell.is_near(steps[at].shape) { near.push(steps[at]) }
+  }
+
+  near
+}
+
+inline fn Cell.is_near(self, shape: Shape) -> Bool {
+  (a, b, radius) = match shape {
+    :block(low, high) => (low, high, 0)
+    :cylinder(start, end, diameter) => (start, end, diameter / 2)
+    :sphere(center, diameter) => (center, center, diameter / 2)
+  }
+
+  every k in 0..3 {
+    min(a[k], b[k]) - radius <= @high[k] and @low[k] <= max(a[k], b[k]) + radius
+  }
+}
+
+// Halving alone would take thousands of cells to follow the flat side of a shallow dome. Returns
+// none if the pair misses what's left.
+fn Pair.trimmed(self, cell: Cell) -> Cell? {
+  claim every p: Exact3 {
+    if @has(p) and cell.has(p) { result is some(rest) and rest.has(p) }
+  }
+
+  var rest = cell
+  loop {
+    invariant every p: Exact3 {
+      if @has(p) and cell.has(p) { rest.has(p) }
+    }
+
+    smaller = rest.trimmed_by(@ours).trimmed_by(@theirs)
+    if smaller == rest { return rest }
+    if @misses_plainly(smaller) { return none }
+    rest = smaller
+  }
+}
+
+fn Pair.misses_plainly(self, cell: Cell) -> Bool {
+  claim every p: Exact3 { not (result and @has(p) and cell.has(p)) }
+
+  is_clear_of(@ours, cell) or is_clear_of(@theirs, cell)
+}
+
+// Whether metal that the first step leaves is at a point, or touches it.
+spec fn comes_to(steps: [Step], q: Exact3) -> Bool {
+  any p: Exact3 { leaves(steps, 0, p) and are_close(p, q) }
+}
+
+fn is_clear_of(steps: [Step], cell: Cell) -> Bool {
+  claim every q: Exact3 { not (result and cell.has(q) and comes_to(steps, q)) }
+
+  filled = [Step { operation: :add, shape: :block(cell.low, cell.high) }]
+  pair = Pair { ours: steps, theirs: filled, is_loose: true }
   pair.is_in_our_holes() or pair.has_gap()
 }
 
-// Where to divide a cell so that one piece is just inside a hole's box. Halving would take
-// thousands of cells to follow the flat side of a shallow dome.
-fn hole_side(steps: [Step], low: Point, high: Point) -> (Int, Int)? {
-  for step in steps {
-    if step.operation is :add { continue }
-    box = box_of(step.shape)
-    if any k in 0..3 { box[k].high <= 2 * low[k] or 2 * high[k] <= box[k].low } { continue }
-    for axis, sides in box {
-      for at in [sides.low.ceil_div(2) + 1, sides.high.floor_div(2) - 2] {
-        if low[axis] < at < high[axis] - 1 { return (axis, at) }
-      }
+// Cuts off each end that's inside one hole.
+fn Cell.trimmed_by(self, steps: [Step]) -> Cell {
+  claim every q: Exact3 {
+    if @has(q) and comes_to(steps, q) { result.has(q) }
+  }
+
+  var rest = self
+  for at in 1..steps.size {
+    invariant every q: Exact3 {
+      if @has(q) and comes_to(steps, q) { rest.has(q) }
+    }
+
+    rest = rest.trimmed_by_one([steps[0], steps[at]])
+  }
+
+  rest
+}
+
+// `steps` has the added shape and the hole.
+fn Cell.trimmed_by_one(self, steps: [Step]) -> Cell {
+  claim every q: Exact3 {
+    if @has(q) and comes_to(steps, q) { result.has(q) }
+  }
+
+  box = box_of(steps[1].shape)
+  for axis, sides in box {
+    // This only saves time. A cell can stand a little proud of a hole that's flush with its shape.
+    if any k in 0..3 {
+      k != axis and (box[k].low > 2 * @low[k] + 4 or box[k].high < 2 * @high[k] - 4)
+    } {
+      continue
+    }
+
+    if @divided(axis, sides.high.floor_div(2) - 2) is some((end, rest))
+        and is_clear_of(steps, end) {
+      return rest
+    }
+
+    if @divided(axis, sides.low.ceil_div(2) + 1) is some((rest, end)) and is_clear_of(steps, end) {
+      return rest
     }
   }
 
-  none
+  self
 }
 
-// Returns none if the cell is too small to divide.
-fn middle(low: Point, high: Point) -> (Int, Int)? {
-  sizes = offset(low, high)
+// The longest axis, and the place that's halfway along it.
+fn Cell.middle(self) -> (Int, Int) {
+  sizes = offset(@low, @high)
   axis = sizes.find_max_by(size => size) else panic("there are three axes")
-  if sizes[axis] < 3 { none } else { (axis, low[axis] + sizes[axis] / 2) }
+  (axis, @low[axis] + sizes[axis] / 2)
+}
+
+// The pieces overlap by a micrometre. Returns none unless both would be smaller.
+fn Cell.divided(self, axis: Int, at: Int) -> (Cell, Cell)? {
+  claim every p: Exact3 {
+    if result is some((first, second)) and @has(p) { first.has(p) or second.has(p) }
+  }
+
+  if not (@low[axis] < at < @high[axis] - 1) { return none }
+  var first = self, second = self
+  first.high[axis] = at + 1
+  second.low[axis] = at
+  (first, second)
 }

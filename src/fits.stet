@@ -7,6 +7,7 @@ part contact
 
 import ./gaps
 import ./measure { Core, Reach, reach }
+import ./room
 import ./scene { Diameter, Part, Point, Shape, Step, Triple, axes, offset }
 import ./space { Exact3, are_close, exact, is_inside, is_outside, leaves }
 import ./surfaces { lowest_terms }
