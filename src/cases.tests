@@ -213,3 +213,11 @@ pub fn domes() -> Text {
 
   text + "part body brass\nadd block -90,-90,-10 90,90,0\n"
 }
+
+// A steam wand at 45 degrees, with 1 mm walls.
+pub const wand = """
+  wedge z through 0,0,0 from -180 to 0
+  part wand copper
+  add cylinder 0,0,0 150,0,150 diameter 8
+  subtract cylinder 0,0,0 150,0,150 diameter 6
+  """

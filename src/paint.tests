@@ -118,6 +118,17 @@ test "both thin walls of each of six tubes are hatched all the way down" {
   }
 }
 
+test "both walls of a slanted wand are hatched all the way along" {
+  set_time_limit(120s)
+  scene = scene_file.parse(cases.wand)
+  camera = Camera(scene, Viewpoint { azimuth: -90.0, elevation: 0.0 }, 1600, 1200)
+  picture = drawn.picture(scene, camera)
+  for side in [-2.475, 2.475] {
+    wall = List.filled_by(1008, k => red_near(picture, camera, 1.0 + side, 1.0 - side, k, -k))
+    expect wall.chunks(14).all(reds => reds.min() != reds.max())
+  }
+}
+
 test "a body's lines run other ways than those of six plugs that are listed before it" {
   set_time_limit(120s)
   scene = scene_file.parse(cases.plugs())
