@@ -5,6 +5,7 @@ import ./drawn
 import ./plain
 import ./reference/picture { Picture }
 import ./samples
+import ./scene { Material, Part, Point, Shape, Step, Weave, Wedge, triple }
 import ./scene_file
 import ./swatches
 
@@ -303,6 +304,104 @@ test "a leak tints nothing, and is a thin line in front of metal, red and paper"
     expect changed.size <= 3 and changed.all(row => 47 <= row <= 53 and column >= 28)
     if column >= 30 {
       expect changed.any(row => color_at(after, column, row) == [20, 84, 255])
+    }
+  }
+}
+
+fn rounded(v: Vector) -> Point {
+  triple(k => v.component(k).round().to_int() else panic("a length is finite"))
+}
+
+fn hollow(material: Material, outside: Shape, bore: Shape) -> Part {
+  steps = [Step { operation: :add, shape: outside }, Step { operation: :subtract, shape: bore }]
+  Part { name: "", material, steps }
+}
+
+// The longest stretch, in pixels, in which a wall has no pixel that `is_wanted`. Each of its rows
+// or columns has `width` of them.
+fn longest_without(
+  heading: Vector,
+  width: Int,
+  start: F64,
+  is_wanted: fn(Int, Int) -> Bool,
+) -> F64 {
+  is_steep = heading.y.abs() > heading.x.abs()
+  slope = if is_steep { heading.x / heading.y } else { heading.y / heading.x }
+  var longest = 0, run = 0
+  for along in 0..500 {
+    first = (start + slope * F64(along)).to_int_clamped(0, 9999)
+    is_found = any across in first..first + width {
+      if is_steep { is_wanted(across, along) } else { is_wanted(along, across) }
+    }
+
+    run = if is_found { 0 } else { run + 1 }
+    longest = max(longest, run)
+  }
+
+  F64(longest + 1) * slope.hypot(1.0)
+}
+
+test "a tube that's cut along its axis is hatched along it, at any slant and from any view" (
+  seed: u64,
+) {
+  set_time_limit(120s)
+  var rng = random.new(seed)
+  wedge = Wedge {
+    axis: scene.Axis.all[rng.below(3)],
+    through: [0, 0, 0],
+    start: 15_000 * rng.between(-12, 12),
+    opening: [90_000, 180_000][rng.below(2)],
+  }
+
+  // It lies in one of the wedge's faces, clear of the other.
+  (angle, inward) = [(0, 90_000), (Int(wedge.opening), -90_000)][rng.below(2)]
+  (spoke, normal) = (wedge.spoke(wedge.start + angle), wedge.spoke(wedge.start + angle + inward))
+  slant = (180.0 * rng.float()).to_radians()
+  axis = spoke.scale(slant.sin()) + spoke.cross(normal).scale(slant.cos())
+  marks = List.filled_by(21, n => rounded(spoke.scale(9000.0) + axis.scale(7500.0 * F64(n))))
+  wall = 300 + rng.below(2500)
+
+  // It's listed anywhere among its collars, which may have named weaves.
+  var parts = List.filled_by(rng.below(10), n => {
+    (start, end) = (marks[2 * n + 1], marks[2 * n + 2 + rng.below(2)])
+    hollow(Material.all[1 + n % 5], :cylinder(start, end, 10_000), :cylinder(start, end, 7990))
+  })
+
+  tube = rng.below(parts.size + 1)
+  bore = Shape.cylinder(marks[0], marks[20], 8000 - 2 * wall)
+  parts.insert(tube, hollow(:brass, :cylinder(marks[19], marks[1], 8000), bore))
+  var built = Scene { parts, wedge }
+  for n in 0..rng.below(4) { built.weaves[Material.all[1 + n]] = Weave.all[rng.below(6)] }
+  for _ in 0..10 {
+    view = Camera(built, samples.viewpoint(edit rng), 1600, 1200)
+    heading = view.to_view(axis)
+    facing = -normal.dot(view.forward)
+    thickness = F64(wall) * facing / heading.xy().length() / view.pitch
+    if facing < 1e-6 or thickness < 2.0 { continue }
+
+    // The outlines take up to three pixels.
+    (width, start) = ((thickness - 3.0).to_int_clamped(1, 99), 600.0 + 99.0 * rng.float())
+    Palette { hatches, pen, .. } = Palette(built, [], view)
+    expect longest_without(
+      heading,
+      width,
+      start,
+      (x, y) => picture.has_ink(hatches[tube], x, y, pen),
+    ) <= 40.0
+
+    // A line that ran along the wall would only make it dark.
+    expect not built.weaves.is_empty()
+      or longest_without(
+        heading,
+        width,
+        start,
+        (x, y) => not picture.has_ink(hatches[tube], x, y, pen),
+      ) <= 40.0
+    expect hatches.count(hatch => hatch % 6 == hatches[tube] % 6) == 1
+    for at, hatch in hatching.choose(built.parts, built.weaves) {
+      if built.weaves.get(built.parts[at].material) == Weave.all[hatch] {
+        expect hatches[at] == hatch
+      }
     }
   }
 }
