@@ -4,6 +4,9 @@
 - Should "down to" also count vast stoppers? It gives the ball that the metal's size sets, as the
   ticket says. Over 200 mm outside the metal, stoppers can grow the ball further (README.md), and the
   report doesn't say so.
+- Should a slanted tube in a crowd be hatched at any cost? Where the weaves have run out, I took
+  "different weaves for touching parts come first" to apply. A tube that has wider gaps, or whose weave
+  is why a neighbour has them, keeps its weave, and so can be blank.
 
 ## Rules that must always hold
 1. A part is the metal that I added, less what I subtracted, in the order that I wrote.
@@ -24,6 +27,7 @@
 13. "No leak found" is never said of a water that had no room to start, and gives the ball's size
     whenever the metal's size has grown it. A water that isn't refused reaches its own start.
 14. Perforating a part never makes it count as touching one that's plainly clear of it.
+15. Within README.md's limit, a slanted cut wall shows hatching along its length.
 
 ## Other rules
 - Blocks are square to the axes, and needn't turn.

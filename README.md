@@ -60,6 +60,24 @@ touching unless they're found to be apart, which can fail for a gap of a few tho
 millimetre, or a narrow one between curved or trimmed faces, as with one cup just inside another.
 Parts that are found to be apart still are, however many holes you add to them.
 
+### Slanted walls
+Lines that run along a thin wall can miss it. So **the program doesn't choose a weave that has lines
+within 18 degrees of one of the part's thin walls,** as the picture shows them. If no other will do, it
+takes `crossed`, since half of those lines still cross. At the default size, such a wall is then inked
+at least once in every 40 pixels of its length, if there's a pixel between its outlines. A part with no
+`hatch` line may so get another weave from another view, or at another size.
+
+**The limit** is a straight wall between two parallel sides, each of which belongs to a block, or to a
+cylinder that the wedge cuts from end to end. That takes in any straight tube that's cut along its
+axis, round or square, at any slant and from any view. It's thin if it's under 40 pixels thick at the
+default size, and a thicker one has room for lines that run along it. A curved wall, or that of a tube
+that's cut across, can be blank where it runs with the lines.
+
+Named weaves, and different weaves for touching parts, come first. So a wall can still be blank if:
+- you named its weave
+- the parts that touch it have all the weaves that would do, and a limited search can't move them
+- it's in a crowd where the weaves have run out
+
 ### Choosing a material's weave
     hatch rubber crossed
     hatch copper steep
@@ -67,7 +85,8 @@ Parts that are found to be apart still are, however many holes you add to them.
 With these lines, the valve's packing and knob are both crossed, and both its pipes are steep. They
 may come anywhere in a scene, and don't end a part. A material can have only one, and two materials
 may have the same weave. A line does nothing if no part has its material. The program chooses for the
-other materials, and prefers weaves that aren't named for any part.
+other materials, and prefers weaves that aren't named for any part, if they
+suit its slanted walls.
 
 **Parts that touch still get different weaves,** so a part may have to give up the one that you named.
 Nothing is printed when it does.
@@ -264,6 +283,9 @@ fits that miss by 0.001 mm and faces that are seen all but edge-on.
 - That the usual fits are cleared, which only matters for speed.
 - That the weaves' lines run different ways and cross every row and column, that different hatching
   numbers look different, and where the hatching and the red are painted.
+- That slanted walls are found, and get weaves that cross them (rule 15). Moving parts for that is
+  checked on every call, and the proofs above cover what it leaves.
+- That holes never make parts count as touching (rule 14).
 - That in any scene, a part only lacks its named weave if a neighbour has that weave.
   That the search keeps all the named weaves if it can, which is compared with trying every choice.
   That `hatch` lines change nothing but the hatching (rule 12). Only the choice of hatching reads them.

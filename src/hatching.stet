@@ -1,10 +1,12 @@
 // Chooses each part's hatching, so that parts which touch never look like one piece.
-part named, turns
+part named, slants, turns
 
-import ./camera { Side }
+import vectors { vec2 }
+import ./camera { Camera, Side }
 import ./fits { Look }
-import ./scene { Material, Part, Shape, Triple, Weave }
+import ./scene { Material, Part, Scene, Shape, Triple, Weave }
 import ./space { Exact3, exact, is_in_part, is_inside, spot }
+import ./walls { Heading }
 
 // Any two numbers give different patterns, so there are enough for any number of neighbors.
 pub type Hatch = Size
@@ -150,7 +152,27 @@ fn part_bounds(part: Part) -> Bounds {
   all
 }
 
-pub fn choose(parts: [Part], weaves: Map<Material, Weave> = Map()) -> List<Hatch> {
+// In pens. Several lines fit along a wall that's thicker than this.
+const thin_wall = 20
+
+pub fn for_view(scene: Scene, camera: Camera) -> List<Hatch> {
+  var thin_walls = Map<Size, List<Heading>>()
+  if scene.wedge is some(wedge) {
+    thickest = F64(thin_wall * pen(camera.width, camera.height))
+    for at, part in scene.parts {
+      headings = walls.headings(part, wedge, camera, thickest)
+      if not headings.is_empty() { thin_walls[at] = headings }
+    }
+  }
+
+  choose(scene.parts, scene.weaves, thin_walls)
+}
+
+pub fn choose(
+  parts: [Part],
+  weaves: Map<Material, Weave> = Map(),
+  thin_walls: Map<Size, List<Heading>> = Map(),
+) -> List<Hatch> {
   claim result.size == parts.size
   claim every later in 0..parts.size {
     every earlier in 0..later {
@@ -204,12 +226,15 @@ pub fn choose(parts: [Part], weaves: Map<Material, Weave> = Map()) -> List<Hatch
     bounds_meet(parts[a], parts[b], bounds[a], bounds[b])
   }
 
-  if parts.any(part => weaves.has(part.material)) {
-    return as_named(parts, bounds, parts.map(part => named_weave(part, weaves)))
+  names = parts.map(part => named_weave(part, weaves))
+  (first, look) = if parts.any(part => weaves.has(part.material)) {
+    (as_named(parts, bounds, names), Look.close)
+  } else {
+    // The weaves usually last in the order that's listed, which takes far fewer comparisons.
+    (as_listed(parts, bounds) else in_turns(parts, bounds), Look.quick)
   }
 
-  // The weaves usually last in the order that's listed, which takes far fewer comparisons.
-  as_listed(parts, bounds) else in_turns(parts, bounds)
+  Sheet { parts, bounds, named: names, slants: slants_of(thin_walls), look }.across_walls(first)
 }
 
 fn named_weave(part: Part, weaves: Map<Material, Weave>) -> Weave? { weaves.get(part.material) }

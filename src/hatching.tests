@@ -1,4 +1,5 @@
 import random
+import vectors { vec3 }
 import ./cases
 import ./plain
 import ./reference/picture
@@ -396,11 +397,14 @@ fn expect_no_weave_unclaimed(seed: u64) {
   var parts = joined(count, pairs)
   for edit part in parts { part.material = Material.all[rng.below(6)] }
   weaves = samples.weaves(edit rng)
-  given = choose(parts, weaves).map(hatch => weave_of(hatch))
-  for n, part in parts {
-    weave = weaves.get(part.material) else continue
-    expect given[n] == weave
-      or pairs.any(((a, b)) => (a == n and given[b] == weave) or (b == n and given[a] == weave))
+  thin_walls = Map.of_pairs(List.filled_by(count, n => (Size(n), slanted(180.0 * rng.float()))))
+  for hatches in [choose(parts, weaves), choose(parts, weaves, thin_walls)] {
+    given = hatches.map(hatch => weave_of(hatch))
+    for n, part in parts {
+      weave = weaves.get(part.material) else continue
+      expect given[n] == weave
+        or pairs.any(((a, b)) => (a == n and given[b] == weave) or (b == n and given[a] == weave))
+    }
   }
 }
 
@@ -419,4 +423,61 @@ test "a perforated screen that's clear of its cup has its named weave" {
 test "a body's weave differs from those of six perforated domes" {
   hatches = chosen_for(cases.domes())
   expect hatches[..6].all(dome => weave_of(dome) != weave_of(hatches[6]))
+}
+
+// One wall, in degrees above level.
+fn slanted(degrees: F64) -> List<Heading> {
+  [vec2(degrees.to_radians().cos(), -degrees.to_radians().sin())]
+}
+
+test "at any slant, a weave that's let stay inks a wall of one pixel within every 40" {
+  set_time_limit(120s)
+  weave = each(Weave.all)
+  for step in 0..720 {
+    wall = slanted(F64(step) / 4.0)
+    if showing(weave, wall) is :blank { continue }
+    for shift in 0..36 {
+      blank = swatches.longest_without(
+        vec3(wall[0].x, wall[0].y, 0.0),
+        1,
+        600.0 + 1.03 * F64(shift),
+        (x, y) => { ink_bits(Int(weave), x, y, pen(1600, 1200), 1) == 1 },
+      )
+
+      expect (step, max(blank, 40.0)) == (step, 40.0)
+    }
+  }
+}
+
+test "no part moves for an upright or level wall" {
+  expect showing(each(Weave.all), slanted(each(0.0, 90.0))) is :hatched
+}
+
+fn weave_from_front(text: Str) -> Weave {
+  built = scene_file.parse(text)
+  view = Camera(built, camera.Viewpoint { azimuth: -90.0, elevation: 0.0 }, 1600, 1200)
+  weave_of(for_view(built, view)[0])
+}
+
+// Balls of these materials sit along the wand.
+fn beads(materials: Str) -> Text {
+  var text = ""
+  for n, material in materials.words().list() {
+    at = "{n / 10}.{n % 10}"
+    text.add("\npart p{n} {material}\nadd sphere {at},4,{at} diameter 0.1")
+  }
+
+  text
+}
+
+test "a slanted wand gives up its weave, unless it's named, and named weaves come first" {
+  set_time_limit(120s)
+  expect weave_from_front(cases.wand) == :falling
+  expect weave_from_front("hatch copper rising\n" + cases.wand) == :rising
+  expect weave_from_front(cases.wand + beads("steel ".repeat(1400))) == :falling
+
+  four = "hatch brass falling\nhatch bronze steep\nhatch steel shallow\nhatch rubber grid\n"
+  beaded = cases.wand + beads("brass bronze steel rubber ptfe")
+  expect weave_from_front(four + beaded) == :crossed
+  expect weave_from_front("{four}hatch ptfe crossed\n{beaded}") == :rising
 }

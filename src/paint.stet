@@ -31,7 +31,7 @@ pub fn Palette.new(scene: Scene, waters: [Finding], camera: Camera) -> Palette {
   Palette {
     camera,
     finishes: scene.parts.map(part => colors.finish(part.material)),
-    hatches: hatching.choose(scene.parts, scene.weaves),
+    hatches: hatching.for_view(scene, camera),
     pen: hatching.pen(camera.width, camera.height),
     leaks: strokes.of_leaks(waters, camera),
   }

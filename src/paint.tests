@@ -317,30 +317,6 @@ fn hollow(material: Material, outside: Shape, bore: Shape) -> Part {
   Part { name: "", material, steps }
 }
 
-// The longest stretch, in pixels, in which a wall has no pixel that `is_wanted`. Each of its rows
-// or columns has `width` of them.
-fn longest_without(
-  heading: Vector,
-  width: Int,
-  start: F64,
-  is_wanted: fn(Int, Int) -> Bool,
-) -> F64 {
-  is_steep = heading.y.abs() > heading.x.abs()
-  slope = if is_steep { heading.x / heading.y } else { heading.y / heading.x }
-  var longest = 0, run = 0
-  for along in 0..500 {
-    first = (start + slope * F64(along)).to_int_clamped(0, 9999)
-    is_found = any across in first..first + width {
-      if is_steep { is_wanted(across, along) } else { is_wanted(along, across) }
-    }
-
-    run = if is_found { 0 } else { run + 1 }
-    longest = max(longest, run)
-  }
-
-  F64(longest + 1) * slope.hypot(1.0)
-}
-
 test "a tube that's cut along its axis is hatched along it, at any slant and from any view" (
   seed: u64,
 ) {
@@ -382,7 +358,7 @@ test "a tube that's cut along its axis is hatched along it, at any slant and fro
     // The outlines take up to three pixels.
     (width, start) = ((thickness - 3.0).to_int_clamped(1, 99), 600.0 + 99.0 * rng.float())
     Palette { hatches, pen, .. } = Palette(built, [], view)
-    expect longest_without(
+    expect swatches.longest_without(
       heading,
       width,
       start,
@@ -391,7 +367,7 @@ test "a tube that's cut along its axis is hatched along it, at any slant and fro
 
     // A line that ran along the wall would only make it dark.
     expect not built.weaves.is_empty()
-      or longest_without(
+      or swatches.longest_without(
         heading,
         width,
         start,

@@ -1,4 +1,6 @@
-// Finds which ways the lines run in a square of hatching, from its pixels alone.
+// Measures hatching from its pixels alone: which ways its lines run, and how often they cross a
+// wall.
+import ./scene { Vector }
 
 pub const side = 110
 
@@ -29,4 +31,28 @@ pub fn plainly_differ(a: [F64], b: [F64]) -> Bool {
 
 fn stands_out(ours: [F64], theirs: [F64]) -> Bool {
   ours.any(own => theirs.all(other => 25.0 <= (own - other).abs() <= 155.0))
+}
+
+// The longest stretch, in pixels, in which a wall has no pixel that `is_wanted`. Each of its rows
+// or columns has `width` of them.
+pub fn longest_without(
+  heading: Vector,
+  width: Int,
+  start: F64,
+  is_wanted: fn(Int, Int) -> Bool,
+) -> F64 {
+  is_steep = heading.y.abs() > heading.x.abs()
+  slope = if is_steep { heading.x / heading.y } else { heading.y / heading.x }
+  var longest = 0, run = 0
+  for along in 0..500 {
+    first = (start + slope * F64(along)).to_int_clamped(0, 9999)
+    is_found = any across in first..first + width {
+      if is_steep { is_wanted(across, along) } else { is_wanted(along, across) }
+    }
+
+    run = if is_found { 0 } else { run + 1 }
+    longest = max(longest, run)
+  }
+
+  F64(longest + 1) * slope.hypot(1.0)
 }

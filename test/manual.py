@@ -12,12 +12,12 @@ Path("valve").write_text((PROJECT / "examples" / "valve.scene").read_text())
 Path("brew").write_bytes(subprocess.check_output([sys.executable, PROJECT / "bench" / "brew_groups.py"]))
 
 for scene, azimuth, elevation, exit_code, checksum in [
-    ("valve", -36, 24, 0, 0xC095E23C),
+    ("valve", -36, 24, 0, 0xDEB94571),
     ("valve", -90, 0, 0, 0x13B413AF),
-    ("valve", -50, -55, 0, 0xDD068BCA),
-    ("brew", -36, 24, 1, 0x296395EB),
+    ("valve", -50, -55, 0, 0x1EBFB01D),
+    ("brew", -36, 24, 1, 0xC5C1EED2),
     ("brew", -90, 0, 1, 0x3215B94E),
-    ("brew", -50, -55, 1, 0xA3D41432),
+    ("brew", -50, -55, 1, 0x3F7FA3BE),
 ]:
     options = f"{scene} -o out.png --width 7016 --height 4961 --azimuth {azimuth} --elevation {elevation}"
     done = subprocess.run([os.environ["PROGRAM"], *options.split()], capture_output=True, timeout=120)

@@ -52,7 +52,7 @@ pub fn draw(scene: Scene, camera: Camera) -> Picture {
     pixels.push(pixel(line, cut, clashes))
   }
 
-  hatches = hatching.choose(scene.parts, scene.weaves)
+  hatches = hatching.for_view(scene, camera)
   for at, each in pixels {
     (column, row) = (at % camera.width, at / camera.width)
     bare = color(scene, camera, table, hatches, each, column, row)
