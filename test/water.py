@@ -2,6 +2,7 @@
 # Fills large assemblies with the built program, $PROGRAM. It runs in an empty folder.
 import math
 import os
+import resource
 import subprocess
 import sys
 from pathlib import Path
@@ -20,6 +21,39 @@ def fill(scene):
 def holds(line, cubic_mm):
     return abs(1000 * float(line.split()[2]) / cubic_mm - 1) < 0.001
 
+
+def used():
+    return resource.getrusage(resource.RUSAGE_CHILDREN)
+
+
+def seconds_to_fill(scene, millilitres):
+    start = used().ru_utime
+    [line] = fill("wedge z through 0,0,0 from -90 to 0\nwater w from 0,0,100\n" + scene)
+    assert holds(line, 1000 * millilitres), line
+    return used().ru_utime - start
+
+
+# Level fins cost about what upright ones do, in a round boiler or under a round cover. This comes
+# first, since the memory is the most that any run so far has taken.
+level = "".join(f"part fin{z} copper\nadd block -170,-80,{z} 170,80,{z + 1}\n" for z in range(-75, 75, 3))
+upright = "".join(f"part fin{y} copper\nadd block -170,{y},-80 170,{y + 1},80\n" for y in range(-75, 75, 3))
+round_shell = """
+part shell steel
+add cylinder -190,0,0 190,0,0 diameter 250
+subtract cylinder -188,0,0 188,0,0 diameter 246
+"""
+covered_tank = """
+part shell steel
+add block -190,-125,-125 190,125,125
+subtract block -188,-123,-123 188,123,123
+part cover steel
+add cylinder -190,0,125 190,0,125 diameter 250
+subtract block -200,-130,-10 200,130,125
+"""
+usual = seconds_to_fill(round_shell + upright, 15_151)
+assert seconds_to_fill(round_shell + level, 15_151) < 4 * usual
+assert seconds_to_fill(covered_tank + level, 20_034) < 4 * usual
+assert used().ru_maxrss * (1 if sys.platform == "darwin" else 1024) < 10**9
 
 # Each group's ports and basket are stopped. Its water gets through the screen, and to no other group.
 waters = stoppers = ""
