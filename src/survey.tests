@@ -1,6 +1,7 @@
 import random
 import ./plain
 import ./samples
+import ./scene_file
 
 test "two nodes are joined just if the slow model finds no metal between them" (seed: u64) {
   set_time_limit(120s)
@@ -40,4 +41,37 @@ test "two nodes are joined just if the slow model finds no metal between them" (
       }
     }
   }
+}
+
+test "the gaps between level plates take few cells, whatever is curved above or below" (seed: u64) {
+  var rng = random.new(seed), text = ""
+  (x, y) = (rng.between(-20, 20), rng.between(-20, 20))
+  surroundings: List<Text> = [
+    "sphere {x},{y},0 diameter 300\nsubtract sphere {x},{y},0 diameter 299",
+    "cylinder -99,{y},{x} 99,0,0 diameter 250\nsubtract cylinder -99,{y},{x} 99,0,0 diameter 246",
+    "sphere {x},{y},90 diameter 160\nsubtract block -190,-190,-9 190,190,90",
+    "cylinder -150,0,-50 150,0,250 diameter 30",
+    "block -50,-50,-9 50,50,-8\nsubtract cylinder 0,0,-99 0,0,99 diameter 1",
+    "block 0,0,80 50,50,81",
+  ]
+  for n in 0..=rng.below(4) {
+    text.add("part p{n} steel\nadd {surroundings[rng.below(6)]}\n")
+  }
+
+  for z in 0..=50 {
+    plates: List<Text> = ["block -40,-40,{z} 40,40,{z}.2", "cylinder 0,0,{z} 0,0,{z}.2 diameter 80"]
+    text.add("{["add", "stopper"][rng.below(2)]} {plates[rng.below(2)]}\n")
+  }
+
+  built = scene_file.parse(text)
+  barriers = Barriers(built.parts, built.stoppers)
+  var survey = Survey(barriers, Lattice(built.parts, barriers))
+  for z in 0..50 {
+    node = survey.lattice.nearest(vector([0, 0, 1000 * z + 600]))
+    survey.cover(node, node)
+    expect survey.cell_at(node) is not none
+  }
+
+  // A column is beside up to four plots.
+  expect survey.cells.size <= 4 * 60
 }
