@@ -176,8 +176,9 @@ Water is poured before any of that (src/bench.stet).
 1. It moves between the nodes of a lattice, 0.14 mm apart, so that the ball always holds one
    (src/lattice.stet). Each step is crossed with the shapes themselves, so there's no wall too thin
    to stop it (src/barriers.stet).
-2. An upright run of open nodes is one cell. Cells are only found where water comes (src/survey.stet,
-   src/flood.stet).
+2. An upright run of open nodes is one cell. A run that's the same in a whole plot of 16 by 16 columns
+   is one cell for them all, whatever is above or below it. Cells are only found where water comes
+   (src/survey.stet, src/flood.stet).
 3. A point is wet if it has a clear line to a wet node beside it. That decides each pixel's tint, and
    corrects the volume along the walls (src/volume.stet).
 
@@ -200,12 +201,15 @@ Where a tile has more than 48 added shapes of one part, none of them is left out
 part with 48 wide fins takes 0.03 s, one with 49 takes 0.9 s, and one with 100 takes 3.5 s.
 
 Water spreads on one core. Its time and memory go mostly by the area of the curved and slanted faces
-that it wets. These are at 1600 by 1200, and 7016 by 4961 adds about a second.
+that it wets, and by the length of the level faces' edges. These are at 1600 by 1200, and 7016 by 4961
+adds about a second.
 
 | With water | Time | Memory |
 |-|-|-|
 | The valve | 0.1 s | 13 MB |
-| Three brew groups, each in a box of stoppers | 2 s | 170 MB |
+| Three brew groups, each in a box of stoppers | 1 s | 70 MB |
+| A square tank, 380 mm long, with 50 level fins and a dry round cover | 1.5 s | 220 MB |
+| The same fins in a round boiler on its side | 5 s | 750 MB |
 | A round boiler, 400 mm across | 8 s | 600 MB |
 | A 400 mm tank with 100 rods across it, each 20 mm thick | 20 s | 2 GB |
 

@@ -98,6 +98,38 @@ fn blockages_of(crossings: [Crossing]) -> List<Blockage> {
   all
 }
 
+pub type Share = any_leg | every_leg
+
+// This is for a bundle of legs, each of which is `middle` moved by up to `reach` along each axis.
+// For `any_leg` it has at least all that blocks one of them, and for `every_leg` only what blocks
+// all.
+pub fn Barriers.bundle_blockages(
+  self,
+  among: Choice,
+  middle: Leg,
+  reach: Vector,
+  share: Share,
+) -> List<Blockage> {
+  var found = List<Crossing>(), all = List<Blockage>()
+  for at in among {
+    barrier = @list[at]
+    sign = if barrier.is_hole == (share is :every_leg) { 1.0 } else { -1.0 }
+    if barrier.form.widened(reach, sign).cross(middle) is some(stretch) {
+      found.push(Crossing { body: barrier.body, is_hole: barrier.is_hole, stretch })
+    }
+  }
+
+  // A film that was widened could hide real metal.
+  for stretch in stretches.solid(found) {
+    (near, far) = (max(stretch.near.at, 0), min(stretch.far.at, whole_leg))
+    if near < far and not (stretch.is_film() and middle.is_hairline(stretch)) {
+      all.push(Blockage { near, far })
+    }
+  }
+
+  all
+}
+
 pub fn Barriers.is_clear(self, among: Choice, leg: Leg) -> Bool {
   @blockages(among, leg).is_empty()
 }

@@ -44,7 +44,7 @@ pub fn Floods.spread(edit self, start: CellNumber, water: WaterNumber) -> Spread
       return Spread { trail, exit }
     }
 
-    @cover(cell.low(), cell.high())
+    if cell.is_at_border() { @cover(cell.low(), cell.high()) }
     @survey.each_neighbor(cell, next => {
       if @marks[next] == dry and @survey.are_joined(cell, @survey.cells[next]) {
         @marks[next] = water

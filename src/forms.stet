@@ -68,6 +68,27 @@ fn slab(low: Point, high: Point, direction: Triple, growth: F64, edit faces: Fac
   }
 }
 
+// With a `sign` of 1, it holds every point that's within `reach` of the shape, along each axis.
+// With
+// -1, it holds only points that are that far inside.
+pub fn Form.widened(take self, reach: Vector, sign: F64) -> Form {
+  for edit each in @slabs {
+    growth = sign * each.normal.abs().dot(reach)
+    (each.low, each.high) = (each.low - growth, each.high + growth)
+  }
+
+  if edit @round is some(round) {
+    round.radius = max(round.radius + sign * reach.length(), 0.0)
+  }
+
+  self
+}
+
+// Whether a stretch is so thin that the margins could account for it.
+pub fn Leg.is_hairline(self, stretch: Stretch) -> Bool {
+  F64(stretch.far.at - stretch.near.at) / F64(whole_leg) * (@end - @start).length() < 5.0 * margin
+}
+
 // The stretch may reach past the leg's ends. It's none if the leg misses the shape.
 pub fn Form.cross(self, leg: Leg) -> Stretch? {
   var inside = Inside {}

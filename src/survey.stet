@@ -1,6 +1,6 @@
 // Finds the open nodes, a plot of upright columns at a time, and only where water comes.
 import vectors { vec3 }
-import ./barriers { Barrier, Barriers, Choice }
+import ./barriers { Barrier, Barriers, Blockage, Choice }
 import ./cuboids { Cuboid }
 import ./forms { Leg }
 import ./lattice { Lattice, Node }
@@ -10,11 +10,20 @@ import ./scene { Vector, triple, vector }
 const plot_side = 16
 
 // A box of nodes with nothing solid among them. It's one column across, or else a whole plot.
-pub data Cell { x: i32, y: i32, side: i32, bottom: i32, top: i32 }
+pub data Cell { x: i32, y: i32, bottom: i32, top: i32, storey: StoreyNumber }
+
+// A place in the survey's list of storeys. A cell that's a whole plot across has `no_storey`.
+pub type StoreyNumber = u32
+
+const no_storey = u32.max_value()
+
+fn Cell.side(self) -> Int {
+  if @storey == no_storey { plot_side } else { 1 }
+}
 
 pub fn Cell.low(self) -> Node { [@x, @y, @bottom] }
 
-pub fn Cell.high(self) -> Node { [@x + @side - 1, @y + @side - 1, @top] }
+pub fn Cell.high(self) -> Node { [@x + @side() - 1, @y + @side() - 1, @top] }
 
 pub fn Cell.middle(self) -> Node { triple(axis => (@low()[axis] + @high()[axis]) / 2) }
 
@@ -23,12 +32,29 @@ pub type CellNumber = u32
 
 pub data Spot { cell: CellNumber, node: Node }
 
+// The levels of nodes from one to another.
+data Run { bottom: Int, top: Int }
+
+fn Run.meets(self, other: Run) -> Bool { @bottom <= other.top and other.bottom <= @top }
+
+// Levels at which a plot's columns may differ. Every column is blocked just below and above them.
+data Storey {
+  levels: Run,
+  // Those at which there's nothing solid within two columns of the plot.
+  open: List<Run>,
+  // Those of the plot's barriers that reach these levels.
+  near: List<u32>,
+  // Where each column's cells begin, and where the last one's end. They rise. It's empty until the
+  // storey is surveyed.
+  starts: List<CellNumber> = [],
+}
+
 data Plot {
   // The barriers within two columns of it.
   near: List<u32>,
-  // Where each column's cells begin, and where the last one's end. They rise. If all the columns
-  // are alike, they count as one.
-  starts: List<CellNumber>,
+  // Where its wide cells and its storeys begin and end, in the survey's lists. Both rise.
+  wide: (Size, Size),
+  storeys: (Size, Size),
 }
 
 pub type Survey {
@@ -40,6 +66,7 @@ pub type Survey {
   // For each row of plots along y, the barriers that are near it.
   rows: Map<Int, List<u32>> = Map(),
   plots: Map<(Int, Int), Plot> = Map(),
+  storeys: List<Storey> = [],
   pub readonly cells: List<Cell> = [],
 }
 
@@ -58,16 +85,38 @@ fn plot_of(x: Int, y: Int) -> (Int, Int) { (x.floor_div(plot_side), y.floor_div(
 
 pub fn Cell.shares_plot(self, other: Cell) -> Bool { plot_of(@x, @y) == plot_of(other.x, other.y) }
 
-// Surveys the columns from `low` to `high` and those next to them, unless that's been done.
+// Surveys the nodes from `low` to `high` and those next to them, unless that's been done.
 pub fn Survey.cover(edit self, low: Node, high: Node) {
   (first, last) = (plot_of(low[0] - 1, low[1] - 1), plot_of(high[0] + 1, high[1] + 1))
+  levels = Run { bottom: min(low[2], @ceiling) - 1, top: max(high[2], @floor) + 1 }
   for x in first.0..=last.0 {
     for y in first.1..=last.1 {
       if not @plots.has((x, y)) { @add_plot(x * plot_side, y * plot_side) }
+      (start, end) = @storeys_at(@plots[(x, y)], levels)
+      for at in start..end {
+        if @storeys[at].starts.is_empty() {
+          @add_columns(x * plot_side, y * plot_side, StoreyNumber(at))
+        }
+      }
     }
   }
 }
 
+// Whether a cell has neighbors in other plots, which may not have been surveyed.
+pub fn Cell.is_at_border(self) -> Bool {
+  [@x, @y].any(place => not (0 < Int(place).floor_mod(plot_side) < plot_side - 1))
+}
+
+// Where those of a plot's storeys that have some levels begin and end.
+inline fn Survey.storeys_at(self, plot: Plot, levels: Run) -> (Int, Int) {
+  (first, last) = plot.storeys
+  start = first + @storeys[first..last].partition_point(storey => storey.levels.top < levels.bottom)
+  var end = start
+  while end < last and @storeys[end].levels.bottom <= levels.top { end += 1 }
+  (start, end)
+}
+
+// Finds its wide cells, and leaves its storeys for later.
 fn Survey.add_plot(edit self, left: Int, front: Int) {
   bounds = Cuboid {
     low: @lattice.position([left - 2, front - 2, @floor]),
@@ -79,16 +128,40 @@ fn Survey.add_plot(edit self, left: Int, front: Int) {
   })
 
   near = near_row.filter(at => may_reach(@barriers.list[at], bounds))
-  side = if near.all(at => is_level_across(@barriers.list[at], bounds)) { plot_side } else { 1 }
-  var starts: List<CellNumber> = [CellNumber(@cells.size)]
-  for y in front..front + plot_side by side {
-    for x in left..left + plot_side by side {
-      @add_column(x, y, side, near)
-      starts.push(CellNumber(@cells.size))
+  middle = Leg {
+    start: bounds.point_at(vec3(0.5, 0.5, 0.0)),
+    end: bounds.point_at(vec3(0.5, 0.5, 1.0)),
+  }
+
+  reach = middle.start - bounds.low
+  open_in_all = @open_runs(middle, @barriers.bundle_blockages(near, middle, reach, :any_leg))
+  (first_cell, first_storey) = (@cells.size, @storeys.size)
+  for levels in @open_runs(middle, @barriers.bundle_blockages(near, middle, reach, :every_leg)) {
+    open = open_in_all.filter(run => run.meets(levels))
+    if open == [levels] {
+      @cells.push(levels.cell(left, front, no_storey))
+    } else {
+      reaching = near.filter(at => @reaches(@barriers.list[at], levels))
+      @storeys.push(Storey { levels, open, near: reaching })
     }
   }
 
-  @plots[plot_of(left, front)] = Plot { near, starts }
+  @plots[plot_of(left, front)] = Plot {
+    near,
+    wide: (first_cell, @cells.size),
+    storeys: (first_storey, @storeys.size),
+  }
+}
+
+fn Survey.open_runs(self, leg: Leg, take blockages: List<Blockage>) -> List<Run> {
+  var runs = List<Run>()
+  each_run(@lattice, leg, blockages, Run { bottom: @floor, top: @ceiling }, run => runs.push(run))
+  runs
+}
+
+fn Survey.reaches(self, barrier: Barrier, levels: Run) -> Bool {
+  heights = @lattice.leg([0, 0, levels.bottom - 1], [0, 0, levels.top + 1])
+  barrier.bounds.low.z <= heights.end.z and heights.start.z <= barrier.bounds.high.z
 }
 
 // A slanted cylinder's box is mostly empty, so it's measured from its axis too, as seen from above.
@@ -100,34 +173,41 @@ inline fn may_reach(barrier: Barrier, plot: Cuboid) -> Bool {
   2.0 * distance <= F64(diameter) + (plot.high - plot.low).xy().length()
 }
 
-// Whether a shape has the same heights all over a plot.
-fn is_level_across(barrier: Barrier, plot: Cuboid) -> Bool {
-  (lower, upper) = match barrier.shape {
-    :block(low, high) => (low, high)
-    :cylinder(start, end, _) if start[..2] == end[..2] => (start, end)
-    else => return false
+fn Survey.add_columns(edit self, left: Int, front: Int, number: StoreyNumber) {
+  edit storey = @storeys[number]
+  storey.starts.reserve_exact(plot_side * plot_side + 1)
+  storey.starts.push(CellNumber(@cells.size))
+  for y in front..front + plot_side {
+    for x in left..left + plot_side {
+      leg = @lattice.leg([x, y, @floor], [x, y, @ceiling])
+      blockages = @barriers.blockages(storey.near, leg)
+      each_run(@lattice, leg, blockages, storey.levels, run => @cells.push(run.cell(x, y, number)))
+      storey.starts.push(CellNumber(@cells.size))
+    }
   }
-
-  [plot.low.x, plot.high.x].all(x => {
-    [plot.low.y, plot.high.y].all(y => {
-      corner = vec3(x, y, F64(lower[2] + upper[2]) / 2.0)
-      barrier.form.cross(Leg { start: corner, end: corner }) is not none
-    })
-  })
 }
 
-fn Survey.add_column(edit self, x: Int, y: Int, side: Int, near: Choice) {
-  leg = @lattice.leg([x, y, @floor], [x, y, @ceiling])
-  var blockages = @barriers.blockages(near, leg)
+// Visits what an upright leg's blockages leave of some levels, from the bottom up.
+inline fn each_run(
+  nodes: Lattice,
+  leg: Leg,
+  take blockages: List<Blockage>,
+  levels: Run,
+  visit: fn(Run),
+) {
   blockages.sort_by(blockage => blockage.near)
-  var rest = Cell { x: i32(x), y: i32(y), side: i32(side), bottom: i32(@floor), top: i32(@ceiling) }
+  var rest = levels
   for blockage in blockages {
-    top = i32(@lattice.below(leg.point_at(blockage.near))[2])
-    if rest.bottom <= top { @cells.push(Cell { ..rest, top }) }
-    rest.bottom = max(rest.bottom, i32(@lattice.below(leg.point_at(blockage.far))[2] + 1))
+    top = min(rest.top, nodes.below(leg.point_at(blockage.near))[2])
+    if rest.bottom <= top { visit(Run { ..rest, top }) }
+    rest.bottom = max(rest.bottom, nodes.below(leg.point_at(blockage.far))[2] + 1)
   }
 
-  @cells.push(rest)
+  if rest.bottom <= rest.top { visit(rest) }
+}
+
+fn Run.cell(self, x: Int, y: Int, storey: StoreyNumber) -> Cell {
+  Cell { x: i32(x), y: i32(y), bottom: i32(@bottom), top: i32(@top), storey }
 }
 
 // Visits the surveyed cells that have one of a column's nodes from `bottom` to `top`.
@@ -140,15 +220,28 @@ pub inline fn Survey.each_cell_at(
   visit: fn(CellNumber),
 ) {
   plot = @plots.get(plot_of(x, y)) else return
-  column = if plot.starts.size == 2 {
-    0
-  } else {
-    y.floor_mod(plot_side) * plot_side + x.floor_mod(plot_side)
-  }
+  levels = Run { bottom, top }
+  @each_cell_among(plot.wide.0, plot.wide.1, levels, visit)
+  (start, end) = @storeys_at(plot, levels)
+  for storey in @storeys[start..end] { @each_cell_in(storey, x, y, levels, visit) }
+}
 
-  (start, end) = (Int(plot.starts[column]), Int(plot.starts[column + 1]))
-  for number in start + @cells[start..end].partition_point(cell => cell.top < bottom)..end {
-    if @cells[number].bottom > top { break }
+inline fn Survey.each_cell_in(
+  self,
+  storey: Storey,
+  x: Int,
+  y: Int,
+  levels: Run,
+  visit: fn(CellNumber),
+) {
+  if storey.starts.is_empty() { return }
+  column = y.floor_mod(plot_side) * plot_side + x.floor_mod(plot_side)
+  @each_cell_among(storey.starts[column], storey.starts[column + 1], levels, visit)
+}
+
+inline fn Survey.each_cell_among(self, start: Int, end: Int, levels: Run, visit: fn(CellNumber)) {
+  for number in start + @cells[start..end].partition_point(cell => cell.top < levels.bottom)..end {
+    if @cells[number].bottom > levels.top { break }
     visit(CellNumber(number))
   }
 }
@@ -159,13 +252,33 @@ pub fn Survey.cell_at(self, node: Node) -> CellNumber? {
   found
 }
 
-// Visits the cells that are a step from one, along x or y. A wide one may come several times.
+// Visits the cells that are a step from one, along x or y.
 pub inline fn Survey.each_neighbor(self, cell: Cell, visit: fn(CellNumber)) {
-  Cell { x, y, side, bottom, top } = cell
-  for k in 0..side {
-    for (across, along) in [(side, k), (-1, k), (k, side), (k, -1)] {
-      @each_cell_at(x + across, y + along, bottom, top, visit)
+  (side, levels) = (cell.side(), Run { bottom: cell.bottom, top: cell.top })
+  for (across, along) in [(side, 0), (-1, 0), (0, side), (0, -1)] {
+    (x, y) = (cell.x + across, cell.y + along)
+    if plot_of(x, y) == plot_of(cell.x, cell.y) {
+      @each_cell_in(@storeys[cell.storey], x, y, levels, visit)
+      continue
     }
+
+    plot = @plots.get(plot_of(x, y)) else continue
+    @each_cell_among(plot.wide.0, plot.wide.1, levels, visit)
+    (start, end) = @storeys_at(plot, levels)
+    for storey in @storeys[start..end] {
+      for k in 0..side {
+        @each_cell_in(storey, x + k * Int(across == 0), y + k * Int(along == 0), levels, visit)
+      }
+    }
+  }
+}
+
+// They include all that a step from the cell may meet.
+inline fn Survey.barriers_near(self, cell: Cell) -> Choice {
+  if cell.storey == no_storey {
+    @plots[plot_of(cell.x, cell.y)].near
+  } else {
+    @storeys[cell.storey].near
   }
 }
 
@@ -174,7 +287,7 @@ pub inline fn Survey.each_neighbor(self, cell: Cell, visit: fn(CellNumber)) {
 pub fn Survey.step_between(self, from: Cell, to: Cell, first_level: Int) -> Leg? {
   var end = triple(axis => from.low()[axis].clamp(to.low()[axis], to.high()[axis]))
   var start = triple(axis => end[axis].clamp(from.low()[axis], from.high()[axis]))
-  near = @plots[plot_of(from.x, from.y)].near
+  near = @barriers_near(from)
   bottom = Int(max(from.bottom, to.bottom))
   count = min(from.top, to.top) + 1 - bottom
   for tried in 0..count {
@@ -187,9 +300,12 @@ pub fn Survey.step_between(self, from: Cell, to: Cell, first_level: Int) -> Leg?
   none
 }
 
+// This is for neighbors. No step needs to be tried at a level where the whole plot is open.
 pub fn Survey.are_joined(self, from: Cell, to: Cell) -> Bool {
-  middle = (max(from.bottom, to.bottom) + min(from.top, to.top)) / 2
-  @step_between(from, to, middle) is not none
+  both = Run { bottom: max(from.bottom, to.bottom), top: min(from.top, to.top) }
+  from.storey == no_storey
+    or @storeys[from.storey].open.any(run => run.meets(both))
+    or @step_between(from, to, (both.bottom + both.top) / 2) is not none
 }
 
 // The first wanted cell that a clear leg joins to a point, at its nearest node or at one of the 26

@@ -35,9 +35,34 @@ test "two nodes are joined just if the slow model finds no metal between them" (
       var is_neighbor = false
       survey.each_neighbor(survey.cells[from], next => { is_neighbor = is_neighbor or next == to })
       expect is_neighbor
-      match survey.step_between(survey.cells[from], survey.cells[to], rng.below(100)) {
+      found = survey.step_between(survey.cells[from], survey.cells[to], rng.below(100))
+      expect survey.are_joined(survey.cells[from], survey.cells[to]) == (found is not none)
+      match found {
         some(step) => expect plain.is_open(built, step.start, step.end)
         none => expect not is_open
+      }
+    }
+  }
+}
+
+test "levels that are taken to be open all over a plot have no metal" (seed: u64) {
+  set_time_limit(120s)
+  var rng = random.new(seed)
+  built = if rng.chance(0.7) { samples.far_flung(edit rng) } else { samples.assembly(edit rng) }
+  barriers = Barriers(built.parts, [])
+  for _ in 0..10 {
+    var survey = Survey(barriers, Lattice(built.parts, barriers))
+    [left, front, _] = survey.lattice.below(samples.point_in(barriers.bounds, edit rng))
+    survey.add_plot(left, front)
+    wide = survey.cells.map(cell => Run { bottom: cell.bottom, top: cell.top })
+    for run in wide + survey.storeys.flat_map(storey => storey.open) {
+      for z in [run.bottom, rng.between(run.bottom, run.top), run.top] {
+        (x, y) = (rng.below(2), rng.below(2))
+        diagonal = survey.lattice.leg(
+          [left - 1 + 17 * x, front - 1 + 17 * y, z],
+          [left + 16 - 17 * x, front + 16 - 17 * y, z],
+        )
+        expect plain.is_open(built, diagonal.start, diagonal.end)
       }
     }
   }
