@@ -300,3 +300,10 @@ test "beside a 2 m rail, the valve's report says how fine a leak it rules out" w
       == water_report(0, ["supply: holds 3.8 ml, no leak found down to 1.3 mm"])
   })
 }
+
+test "a 23-digit diameter is refused for its size" with scenarios {
+  with_tool(() => {
+    expect run_on("part ball steel\nadd sphere 0,0,0 diameter 99999999999999999999999\n", "")
+      == refusal("2: a diameter must be from 0.001 to 10000 mm")
+  })
+}
