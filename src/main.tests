@@ -307,3 +307,14 @@ test "a 23-digit diameter is refused for its size" with scenarios {
       == refusal("2: a diameter must be from 0.001 to 10000 mm")
   })
 }
+
+test "an option that's too large has one message, however many digits it has" with scenarios {
+  with_tool(() => {
+    for option in ["--width ", "--height=", "--width -", "--azimuth ", "--elevation=-"] {
+      usual = run_command("pinned -o a.png {option}99999")
+      for count in [19, 23, 400] {
+        expect run_command("pinned -o a.png {option}{"9".repeat(count)}") == usual
+      }
+    }
+  })
+}

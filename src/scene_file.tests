@@ -115,6 +115,27 @@ test problem_on_line_3 {
   "hatch ptfe tilted_grid"                  => :bad_weave
 }
 
+test "a number that's too large has one problem, however many digits it has" {
+  (line, problem) = each([
+    ("add sphere 0,0,0 diameter N", Problem.bad_diameter),
+    ("stopper cylinder 0,0,0 0,0,1 diameter N", Problem.bad_diameter),
+    ("subtract block 0,0,0 1,N,1", Problem.bad_coordinate),
+    ("water w from 0,0,0 to N,0,0", Problem.bad_coordinate),
+    ("wedge z through 0,0,0 from N to 0", Problem.bad_angle),
+    ("wedge z through 0,0,0 from 0 to N", Problem.bad_angle),
+  ])
+  for count in 5..400 {
+    digits = "9".repeat(count)
+    for number in [digits, "-{digits}", "+{digits}.125", "{digits}.0001", "1.5e{count}"] {
+      expect problem_on_line_3(line.replace("N", number)) == problem
+    }
+
+    for word in ["{digits}mm", "{digits}.1.1", "0.{digits}", "1e-{count}"] {
+      expect problem_on_line_3(line.replace("N", word)) == :bad_number
+    }
+  }
+}
+
 expect Material.all.all(material => Problem.bad_material.message.contains(material.name))
 expect Weave.all.all(weave => Problem.bad_weave.message.contains(weave.name))
 
