@@ -50,6 +50,7 @@
 - If no part's material has a `hatch` line, the materials make no difference to the hatching.
 - A part needs a name of its own, and must begin with an `add`.
 - A fourth decimal place is refused and never rounded, since that could make or hide an overlap.
+- A number that's too large is refused for its size, however many digits it has, in an option too.
 - The picture is saved even if there are overlaps. It may replace any file but the scene.
 - If the picture goes to standard output's file or pipe, the report goes to standard error.
 - Two holes that meet end to end, or a hole that's flush with a face, are open to water. Two holes

@@ -10,6 +10,7 @@ import ./bench { Bench }
 import ./camera { Camera, Side, Viewpoint }
 import ./draw
 import ./findings { Finding }
+import ./numbers
 import ./overlaps { Overlaps }
 import ./png
 import ./scene { Scene }
@@ -29,6 +30,19 @@ Options is cli.Cli { scene as "SCENE", out as "-o --out FILE" }
 
 type Azimuth = F64 where -360.0 <= it <= 360.0, "must be from -360 to 360"
 type Elevation = F64 where -90.0 <= it <= 90.0, "must be from -90 to 90"
+
+// std/cli doesn't give an option's range if the number is too large even for an Int or an F64.
+fn reworded(take mistake: cli.Error) -> cli.Error {
+  argument = Env.args()[mistake.position else return mistake]
+  (word, joined) = argument.cut('=')
+  if not numbers.is_beyond(joined else word, 8192) { return mistake }
+  match "{mistake.name}" {
+    "--width" | "--height" => cli.invalid("cutaway", "{mistake.name} must be 1 to 8192")
+    "--azimuth" => cli.invalid("cutaway", "--azimuth: must be from -360 to 360")
+    "--elevation" => cli.invalid("cutaway", "--elevation: must be from -90 to 90")
+    else => mistake
+  }
+}
 
 data Failure { exit_code: u8, message: Text }
 
@@ -127,7 +141,7 @@ fn run(options: Options) -> u8 {
 }
 
 fn main() -> u8 {
-  options = cli.read<Options>("cutaway") catch e { return cli.report(e) }
+  options = cli.read<Options>("cutaway") catch e { return cli.report(reworded(e)) }
   run(options) catch failure {
     io.report(failure.exit_code, "cutaway: {system.unquoted_line(failure.message)}")
   }

@@ -1,4 +1,5 @@
 // Reads a scene from text. README.md describes the format.
+import ./numbers
 import ./scene {
   Angle, Axis, Coordinate, Diameter, Material, Opening, Part, Point, Scene, Shape, Step, Water,
   Weave, Wedge,
@@ -187,15 +188,22 @@ fn point(word: Str) -> Point {
   [coordinate(x), coordinate(y), coordinate(z)]
 }
 
+const max_mm = scene.max_length / scene.micrometres_per_mm
+
 fn coordinate(word: Str) -> Coordinate {
-  Coordinate.of(thousandths(word)) else fail Problem.bad_coordinate
+  if numbers.is_beyond(word, max_mm) { fail Problem.bad_coordinate }
+  Coordinate(thousandths(word))
 }
 
 fn diameter(word: Str) -> Diameter {
+  if numbers.is_beyond(word, max_mm) { fail Problem.bad_diameter }
   Diameter.of(thousandths(word)) else fail Problem.bad_diameter
 }
 
-fn angle(word: Str) -> Angle { Angle.of(thousandths(word)) else fail Problem.bad_angle }
+fn angle(word: Str) -> Angle {
+  if numbers.is_beyond(word, 360) { fail Problem.bad_angle }
+  Angle(thousandths(word))
+}
 
 type Number = Decimal(3)
 
