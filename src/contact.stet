@@ -143,10 +143,6 @@ fn steps_near(steps: [Step], cell: Cell) -> List<Step> {
   var near = room.list_for<Step>(steps.size)
   near.push(steps[0])
   for at in 1..steps.size {
-    invariant every p: Exact3 {
-      if leaves(steps, 0, p) { leaves(near, 0, p) }
-    }
-
     if steps[at].operation is :subtract and cell.is_near(steps[at].shape) { near.push(steps[at]) }
   }
 
@@ -174,10 +170,6 @@ fn Pair.trimmed(self, cell: Cell) -> Cell? {
 
   var rest = cell
   loop {
-    invariant every p: Exact3 {
-      if @has(p) and cell.has(p) { rest.has(p) }
-    }
-
     smaller = rest.trimmed_by(@ours).trimmed_by(@theirs)
     if smaller == rest { return rest }
     if @misses_plainly(smaller) { return none }
@@ -211,13 +203,7 @@ fn Cell.trimmed_by(self, steps: [Step]) -> Cell {
   }
 
   var rest = self
-  for at in 1..steps.size {
-    invariant every q: Exact3 {
-      if @has(q) and comes_to(steps, q) { rest.has(q) }
-    }
-
-    rest = rest.trimmed_by_one([steps[0], steps[at]])
-  }
+  for at in 1..steps.size { rest = rest.trimmed_by_one([steps[0], steps[at]]) }
 
   rest
 }

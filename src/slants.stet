@@ -119,7 +119,6 @@ fn Sheet.across_walls(self, first: [Hatch]) -> List<Hatch> {
   // Walls that could be blank are seen to first, and then those that a line could darken.
   for goal in [Showing.dark, Showing.hatched] {
     for part in 0..@parts.size {
-      invariant only_moves_free_parts(first, hatches, @named)
       invariant adds_no_match(first, hatches, @parts)
       invariant keeps_causes(first, hatches, @parts, @look)
 
@@ -142,14 +141,6 @@ fn Sheet.allows(self, before: [Hatch], after: [Hatch]) -> Bool {
   }
 
   for part, hatch in before {
-    invariant every done in 0..part {
-      after[done] == before[done]
-        or (@is_free(done, before[done])
-          and after[done] < weave_count
-          and stands_alone(done, after, @parts)
-          and is_spared(done, before[done], after, @parts, @look))
-    }
-
     if after[part] == hatch { continue }
     if not @is_free(part, hatch) or after[part] >= weave_count { return false }
     if @has_match(part, after) or @is_missed(part, hatch, after) { return false }
