@@ -64,8 +64,8 @@ Parts that are found to be apart still are, however many holes you add to them.
 Lines that run along a thin wall can miss it. So **the program doesn't choose a weave that has lines
 within 18 degrees of one of the part's thin walls,** as the picture shows them. If no other will do, it
 takes `crossed`, since half of those lines still cross. At the default size, such a wall is then inked
-at least once in every 40 pixels of its length, if there's a pixel between its outlines. A part with no
-`hatch` line may so get another weave from another view, or at another size.
+at least once in every 40 pixels of its length, if there's a pixel between its outlines. So a part with no
+`hatch` line may get another weave from another view, or at another size.
 
 **The limit** is a straight wall between two parallel sides, each of which belongs to a block, or to a
 cylinder that the wedge cuts from end to end. That takes in any straight tube that's cut along its
@@ -287,8 +287,8 @@ fits that miss by 0.001 mm and faces that are seen all but edge-on.
 - That the usual fits are cleared, which only matters for speed.
 - That the weaves' lines run different ways and cross every row and column, that different hatching
   numbers look different, and where the hatching and the red are painted.
-- That slanted walls are found, and get weaves that cross them (rule 15). Moving parts for that is
-  checked on every call, and the proofs above cover what it leaves.
+- That slanted walls are found, and get weaves that cross them (rule 15). The proofs above still hold
+  after that: each change of weave is checked against them as it's made, and dropped if it fails.
 - That holes never make parts count as touching (rule 14).
 - That in any scene, a part only lacks its named weave if a neighbour has that weave.
   That the search keeps all the named weaves if it can, which is compared with trying every choice.
@@ -297,6 +297,9 @@ fits that miss by 0.001 mm and faces that are seen all but edge-on.
   Steps, cells and ways out are compared with the slow model.
 - That water is stopped by foils and exact fits, and gets through 0.25 mm holes, in pipes that run
   many ways, and that it's wherever a ball wanders in random assemblies (rules 9 and 10).
+- That water in an open tube or slot of any size leaks or is refused, that it reaches its own start,
+  and that the report gives the ball's size when that has grown (rule 13).
+- That a gap which is taken to be open all over a plot has no metal, and that level fins cost little.
 - That its report is the same for any wedge, view or size (rule 11). The code isn't given them.
 - Volumes, which are sampled, and are within 0.6% in the tests. Which points are refused or missed,
   which waters mix, the words for all that, and where the tint and the lines are painted.
