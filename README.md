@@ -196,7 +196,8 @@ you name several. The compression is chosen for speed, and those files are about
 Choosing the hatching compares every pair of parts, which takes 8 s for 100,000 of them. It takes
 longer where the weaves are hard to share out: 5 s for 2,500 domes that are cut from overlapping
 spheres. With `hatch` lines, large scenes can take about three times as long. Parts that have to give
-way cost more: 4 s for 10,000 brass pins in a brass plate.
+way cost more: 4 s for 10,000 brass pins in a brass plate. Finding thin walls compares the cut edges
+of each part, which takes 1 s for a part with 8,000 shapes that are all cut.
 Where a tile has more than 48 added shapes of one part, none of them is left out. At 7016 by 4961, a
 part with 48 wide fins takes 0.03 s, one with 49 takes 0.9 s, and one with 100 takes 3.5 s.
 
