@@ -152,7 +152,8 @@ within 1% for bores and chambers that are 5 mm or more across.
 - If the metal won't fit in a 400 mm cube that's square to the axes, those sizes grow in proportion:
   at 800 mm, the ball is 0.5 mm. It may grow less where holes have trimmed the metal's furthest ends.
 - The stoppers' size doesn't count, except for ways that are over 200 mm outside the box around the
-  metal. There, the ball goes by the size of the metal and the stoppers together.
+  metal. There, the ball goes by the size of the metal and the stoppers together. "Down to" gives
+  only the ball that the metal sets, so the report doesn't show this larger one.
 
 ## How it works
 The picture is drawn in bands of 60 rows, on all cores, and is never in memory uncompressed
@@ -221,14 +222,14 @@ no proof runs all the way from the scene to the picture or the report. The rules
 **What a pixel shows** (src/trace.stet). Choosing a tile's shapes, and finding where a line of sight
 crosses them and the wedge, are only tested. So are tiles that are painted as a single face.
 - A part's metal is what its own lines add and subtract, in order, with no seam inside it. No other
-  part's holes affect it (rules 1 and 2).
+  part's holes affect it (rule 1).
 - Each line of sight sees the nearest metal outside the wedge, as a part that has metal there. That's
   a cut face exactly when the wedge took that part's metal from just in front. Otherwise it's a face
-  of one of the part's own shapes (rule 3).
+  of one of the part's own shapes (rule 2).
 - Hatching is chosen for a flat face exactly when it's a cut face, and it's that part's own hatching
-  (rule 3, src/paint.stet). Painting it is only tested.
+  (rule 2, src/paint.stet). Painting it is only tested.
 
-**Overlaps** (rules 5 to 7). The program only looks for them where it can't rule them out.
+**Overlaps** (rules 4 to 6). The program only looks for them where it can't rule them out.
 - Two shapes are never taken for a fit if their parts share metal there (src/fits.stet). That's in
   exact geometry, on a grid of picometres, at every size and position.
 - A region of the picture only passes over a suspected overlap if the bounds on the shapes' depths
@@ -244,14 +245,14 @@ hasn't found to be apart. Parts that touch are proved to be neighbours. That oth
 only tested, with up to 1,000 holes in each. So the proofs don't stop a part that touches nothing from
 losing its named weave, or a body and its plugs from being taken for a crowd.
 - Parts that touch get different weaves or different gaps, whatever the `hatch` lines say. They get
-  different weaves unless both are in a group where each is a neighbour of six others in it (rule 4).
+  different weaves unless both are in a group where each is a neighbour of six others in it (rule 3).
 - A part only gets wider gaps if each closer hatching is on a neighbour, or has a weave that's named
   for one.
 - A part has its named weave, with the closest gaps, unless an earlier neighbour is named that weave
   and has it. For a scene where any part has six neighbours or more, this is only proved if each such
   part has a named weave that none of its earlier neighbours is named.
 
-**One straight step of a water** (rules 9 and 10, src/barriers.stet). Finding where the step crosses
+**One straight step of a water** (rules 8 and 9, src/barriers.stet). Finding where the step crosses
 each shape is only tested, and so is that water takes all the clear steps and no others.
 - Only a stopper, or what a part's own lines add and subtract, can block it.
 - All of that does block it, however thin, unless it's taken for a seam with no thickness, as where two
@@ -259,7 +260,7 @@ each shape is only tested, and so is that water takes all the clear steps and no
 
 **The frame and the file.**
 - In deciding which sides of a hole a shape sticks out of, no metal is overlooked, however thin
-  (rule 8, src/remains.stet). Measuring that metal and fitting the frame to it are only tested.
+  (rule 7, src/remains.stet). Measuring that metal and fitting the frame to it are only tested.
 - Each band of the PNG is compressed as the right number of rows, at the picture's width. That its
   bytes unpack to those pixels is only tested.
 
@@ -273,14 +274,14 @@ The command panics if one of these is false.
 ## What's only tested
 The random scenes include some from micrometres to metres across, anywhere out to 10,000 mm, with
 fits that miss by 0.001 mm and faces that are seen all but edge-on.
-- That leaving out hidden shapes and the shortcuts in painting change no pixel (rule 7), and that
+- That leaving out hidden shapes and the shortcuts in painting change no pixel (rule 6), and that
   each stage hands the next its shapes, its suspects and its overlaps (src/stage.stet,
   src/tiles.stet, src/draw.stet). The pixels and overlaps of random scenes are compared with those of
   a plain program that has no tiles (src/reference/picture.tests).
 - Where a line of sight crosses a shape or the wedge, which is worked out in floats. Every pixel of
   scenes near the origin, and the overlaps of all sizes of scene, are compared with a slow model
   (src/plain.tests).
-- That the frame holds all the metal (rule 8), and fits what one block leaves of a shape. It's
+- That the frame holds all the metal (rule 7), and fits what one block leaves of a shape. It's
   compared with a slow search along the metal's edges (src/edges.tests).
 - That a region's bounds hold those crossings.
 - That exact fits get equal depths, and so aren't reported from any side, and that 0.001 mm more is,
@@ -288,20 +289,20 @@ fits that miss by 0.001 mm and faces that are seen all but edge-on.
 - That the usual fits are cleared, which only matters for speed.
 - That the weaves' lines run different ways and cross every row and column, that different hatching
   numbers look different, and where the hatching and the red are painted.
-- That slanted walls are found, and get weaves that cross them (rule 15). The proofs above still hold
+- That slanted walls are found, and get weaves that cross them (rule 2). The proofs above still hold
   after that: each change of weave is checked against them as it's made, and dropped if it fails.
-- That holes never make parts count as touching (rule 14).
+- That holes never make parts count as touching (rule 13).
 - That in any scene, a part only lacks its named weave if a neighbour has that weave.
   That the search keeps all the named weaves if it can, which is compared with trying every choice.
-  That `hatch` lines change nothing but the hatching (rule 12). Only the choice of hatching reads them.
+  That `hatch` lines change nothing but the hatching (rule 11). Only the choice of hatching reads them.
 - Where a water's step crosses a shape, which is in floats, with a margin on the side of the metal.
   Steps, cells and ways out are compared with the slow model.
 - That water is stopped by foils and exact fits, and gets through 0.25 mm holes, in pipes that run
-  many ways, and that it's wherever a ball wanders in random assemblies (rules 9 and 10).
+  many ways, and that it's wherever a ball wanders in random assemblies (rules 8 and 9).
 - That water in an open tube or slot of any size leaks or is refused, that it reaches its own start,
-  and that the report gives the ball's size when that has grown (rule 13).
+  and that the report gives the ball's size when that has grown (rule 12).
 - That a gap which is taken to be open all over a plot has no metal, and that level fins cost little.
-- That its report is the same for any wedge, view or size (rule 11). The code isn't given them.
+- That its report is the same for any wedge, view or size (rule 10). The code isn't given them.
 - Volumes, which are sampled, and are within 0.6% in the tests. Which points are refused or missed,
   which waters mix, the words for all that, and where the tint and the lines are painted.
 - Reading scenes, the shading, the report's order and numbers, which stream it goes to, and the PNG
