@@ -1,7 +1,8 @@
 import math { pi }
 import random
 import ./cuboids
-import ./scene { Point, Step, triple, vector }
+import ./samples { drilled }
+import ./scene { Point, triple, vector }
 import ./scene_file
 
 fn outcomes(text: Str) -> List<findings.Outcome> {
@@ -32,15 +33,9 @@ test "a 5 mm bore or chamber is measured to well within 1%, however it lies" (se
     ),
   ]
   (hole, cubic_mm) = holes[rng.below(3)]
-  steps: List<Step> = [
-    Step { operation: :add, shape: :sphere([0, 0, 0], 400_000) },
-    Step { operation: :subtract, shape: hole },
-  ]
+  ball = drilled(:sphere([0, 0, 0], 400_000), [hole])
   water = Water { name: "w", source: center, targets: [], line_number: 1 }
-  expect_volume(
-    run([Part { name: "a", material: :brass, steps }], [], [water]).findings[0].outcome,
-    cubic_mm,
-  )
+  expect_volume(run([ball], [], [water]).findings[0].outcome, cubic_mm)
 }
 
 test "two waters that a foil keeps apart each have their own volume" {
@@ -101,12 +96,6 @@ test "a hole in one part lets no water through another, or through what's added 
   expect not gets_past(lid + "stopper block -4,-4,0 4,4,1\n" + hole)
 }
 
-fn part_of(added: Shape, holes: [Shape]) -> Part {
-  steps = [Step { operation: :add, shape: added }]
-    + holes.map(shape => Step { operation: :subtract, shape })
-  Part { name: "a", material: :brass, steps }
-}
-
 // README.md's ball, in micrometres.
 fn ball_around(shape: Shape) -> F64 { 250.0 * max(cuboids.around(shape).size() / 400_000.0, 1.0) }
 
@@ -130,7 +119,7 @@ test "water in an open tube of any size leaks, or is refused for want of room" (
   (start, end) = any_axis(edit rng)
   outside = Shape.cylinder(start, end, 30_000)
   bore = (ball_around(outside) * (0.1 + 1.2 * rng.float())).to_int_clamped(1, 20_000)
-  tube = part_of(outside, [:cylinder(start, end, bore)])
+  tube = drilled(outside, [:cylinder(start, end, bore)])
   filled = run([tube], [], [water_at(triple(k => (start[k] + end[k]) / 2))]) catch refusal {
     expect F64(bore) < ball_around(outside) + 1.0 and refusal.message.ends_with("the part a")
     return
@@ -145,7 +134,7 @@ test "so does water in a slot between vast stoppers, far from the metal" (seed: 
   slabs = [floor - 9000, floor + gap].map(
     z => Shape.block([-4_000_000, -4_000_000, z], [4_000_000, 4_000_000, z + 9000])
   )
-  speck = part_of(:sphere([0, 0, 0], 1000), [])
+  speck = drilled(:sphere([0, 0, 0], 1000), [])
   filled = run([speck], slabs, [water_at([0, 0, floor + gap / 2])]) catch refusal {
     expect gap < 5001 and refusal.message.ends_with("a stopper")
     return
@@ -163,8 +152,8 @@ test "a sealed water reaches its start, and has the ball's size just if that's g
   width = (ball * (0.5 + 2.0 * rng.float())).to_int_clamped(1, 30_000)
   center: Point = triple(k => (start[k] + end[k]) / 2)
   parts = [
-    part_of(outside, [:cylinder(start, end, 59_000)]),
-    part_of(:sphere(center, 40_000), [:sphere(center, width)]),
+    drilled(outside, [:cylinder(start, end, 59_000)]),
+    drilled(:sphere(center, 40_000), [:sphere(center, width)]),
   ]
   source: Point = triple(k => center[k] + rng.below(width / 4))
   filled = run(parts, [], [water_at(source)]) catch _ {

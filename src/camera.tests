@@ -7,7 +7,7 @@ fn is_near(a: Vector, b: Vector) -> Bool { (a - b).length() < 1e-9 }
 
 test "from the front, x is to the right and z is up" {
   cube = scene_file.parse("part a brass\nadd block 0,0,0 1,1,1")
-  camera = Camera(cube, Viewpoint { azimuth: -90.0, elevation: 0.0 }, 10, 10)
+  camera = Camera(cube, samples.front, 10, 10)
   expect is_near(camera.to_view(vec3(1.0, 2.0, 3.0)), vec3(1.0, -3.0, 2.0))
 }
 
@@ -17,7 +17,7 @@ test "the metal fills nine tenths of the picture, however long the drill is" {
     add cylinder 10,0,0 100,0,0 diameter 4
     subtract cylinder 50,0,-900 50,0,900 diameter 1
     """)
-  camera = Camera(bar, Viewpoint { azimuth: -90.0, elevation: 0.0 }, 100, 20)
+  camera = Camera(bar, samples.front, 100, 20)
   expect camera.pitch.is_near(1000.0, 1e-9)
   expect (camera.point_at(5, 10, 70.0) - vec3(10_500.0, 7.0, -500.0)).length() < 5.0
 }
@@ -104,7 +104,7 @@ test "what one block leaves of a shape fills the frame, which only moves if it m
 // How many micrometres a scene's frame takes in, from the front, if it's square.
 fn framed(steps: Str) -> Int {
   scene = scene_file.parse("part a brass\n" + steps.replace("; ", "\n"))
-  camera = Camera(scene, Viewpoint { azimuth: -90.0, elevation: 0.0 }, 100, 100)
+  camera = Camera(scene, samples.front, 100, 100)
   (100.0 * camera.pitch).round().to_int() else panic("a frame is finite")
 }
 

@@ -74,7 +74,10 @@ pub const buried = """
   water supply from 0,0,10 to 7,-7,10
   """
 
+const dry_valve: [u8] = embed "../examples/valve.scene"
 const wet_valve: [u8] = embed "../examples/wet-valve.scene"
+
+pub fn valve() -> Text { dry_valve.utf8_lossy() }
 
 pub fn open_valve() -> Text { wet_valve.utf8_lossy() }
 
@@ -132,10 +135,8 @@ pub fn sheet() -> Text {
   "hatch rubber crossed\nhatch copper steep\n{open_valve()}hatch brass falling\n"
 }
 
-const valve: [u8] = embed "../examples/valve.scene"
-
 pub fn six_weaves() -> Text {
-  valve.utf8_lossy() + """
+  valve() + """
     hatch brass shallow
     hatch bronze grid
     hatch copper rising

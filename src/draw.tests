@@ -1,11 +1,10 @@
 import random
 import ./camera { Viewpoint }
+import ./cases
 import ./drawn
 import ./reference/picture
 import ./samples
 import ./scene_file
-
-const valve: [u8] = embed "../examples/valve.scene"
 
 fn check(scene: Scene, camera: Camera) {
   (found, expected) = (drawn.picture(scene, camera), picture.draw(scene, camera))
@@ -89,13 +88,13 @@ test "crowded scenes match the reference" (seed: u64) {
 test "the valve matches the reference in close-up" (seed: u64) {
   set_time_limit(120s)
   var rng = random.new(seed)
-  scene = scene_file.parse(valve.utf8_lossy())
+  scene = scene_file.parse(cases.valve())
   check(scene, close_up(scene, edit rng))
 }
 
 test "the whole valve matches the reference" {
   set_time_limit(120s)
-  scene = scene_file.parse(valve.utf8_lossy())
+  scene = scene_file.parse(cases.valve())
   check(scene, Camera(scene, Viewpoint { azimuth: -36.0, elevation: 24.0 }, 400, 300))
 }
 

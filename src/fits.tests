@@ -1,14 +1,13 @@
 import random
 import ./camera { Camera }
+import ./cases
 import ./reference/picture
 import ./samples
 import ./scene { Scene, triple }
 import ./scene_file
 
-const valve: [u8] = embed "../examples/valve.scene"
-
 test "all the valve's fits are cleared" {
-  expect suspects(scene_file.parse(valve.utf8_lossy()).parts) == List<Suspect>()
+  expect suspects(scene_file.parse(cases.valve()).parts) == List<Suspect>()
 }
 
 fn is_pin_suspected(holes: Str) -> Bool {

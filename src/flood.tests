@@ -4,8 +4,8 @@ import ./barriers { Barriers }
 import ./cuboids
 import ./lattice { Lattice }
 import ./points
-import ./samples
-import ./scene { Operation, Part, Point, Shape, Step, Triple, triple }
+import ./samples { drilled }
+import ./scene { Part, Point, Shape, Triple, triple }
 
 fn floods_in(parts: [Part], stoppers: [Shape]) -> Floods {
   barriers = Barriers(parts, stoppers)
@@ -14,12 +14,6 @@ fn floods_in(parts: [Part], stoppers: [Shape]) -> Floods {
 
 fn Floods.pour(edit self, source: Vector) -> Spread {
   @spread(@spot_for(source)?.cell else panic("the ball fits there"), 0)
-}
-
-fn drilled(added: Shape, holes: [Shape]) -> Part {
-  var steps: List<Step> = [Step { operation: :add, shape: added }]
-  for shape in holes { steps.push(Step { operation: :subtract, shape }) }
-  Part { name: "a", material: :brass, steps }
 }
 
 // A pipe that's closed at both ends, and runs any way, anywhere that a scene allows.

@@ -455,7 +455,7 @@ test "no part moves for an upright or level wall" {
 
 fn weave_from_front(text: Str) -> Weave {
   built = scene_file.parse(text)
-  view = Camera(built, camera.Viewpoint { azimuth: -90.0, elevation: 0.0 }, 1600, 1200)
+  view = Camera(built, samples.front, 1600, 1200)
   weave_of(for_view(built, view)[0])
 }
 

@@ -2,8 +2,6 @@
 import server/scenarios { CommandResult, read_file, read_file_bytes, run_command, write_file }
 import ./cases
 
-const valve: [u8] = embed "../examples/valve.scene"
-
 // From the front, at 10 by 10, each pixel is a millimetre wide. The pin is 0.25 mm too long.
 const pinned = """
   part plate brass
@@ -14,18 +12,32 @@ const pinned = """
   """
 
 fn with_tool(scene: fn()) {
-  files: List<(Str, [u8])> = [
-    ("valve", valve),
-    ("pinned", pinned.bytes),
-    ("wrong", "part a brass\nadd cone\n".bytes),
-  ]
+  files: List<(Str, [u8])> = [("pinned", pinned.bytes)]
   scenarios.run(main, autostart: false, files: files, scene)
+}
+
+const no_overlaps = CommandResult { stdout: "no overlaps on any line of sight\n" }
+const from_the_front = "--azimuth -90 --elevation 0"
+
+fn run_on(text: Str, options: Str) -> CommandResult {
+  write_file("scene", text)
+  run_command("scene -o a.png {options}")
+}
+
+fn refusal(message: Str) -> CommandResult {
+  CommandResult { exit_code: 2, stderr: "cutaway: scene:{message}\n" }
+}
+
+fn water_report(exit_code: Int, lines: [Str]) -> CommandResult {
+  CommandResult {
+    exit_code,
+    stdout: no_overlaps.stdout + lines.map(line => "water {line}\n").join(""),
+  }
 }
 
 test "the example valve has no overlaps" with scenarios {
   with_tool(() => {
-    expect run_command("valve -o a.png --width 64 --height 48")
-      == CommandResult { stdout: "no overlaps on any line of sight\n" }
+    expect run_on(cases.valve(), "--width 64 --height 48") == no_overlaps
   })
 }
 
@@ -33,7 +45,7 @@ test "a hidden overlap is reported" with scenarios {
   line = "overlap: plate and pin, behind 4 pixels; "
     + "longest 0.2500 mm, at pixel 4,4, around -0.497,1.875,0.503\n"
   with_tool(() => {
-    expect run_command("pinned -o a.png --width 10 --height 10 --azimuth -90 --elevation 0")
+    expect run_on(pinned, "--width 10 --height 10 {from_the_front}")
       == CommandResult { exit_code: 1, stdout: line }
     expect read_file_bytes("a.png") is some(file) and file[1..4] == "PNG".bytes
   })
@@ -42,11 +54,8 @@ test "a hidden overlap is reported" with scenarios {
 test "each pair that overlaps has a line, in the order of the parts" with scenarios {
   with_tool(() => {
     balls = [("c", 9), ("b", 0), ("a", 6), ("d", 3)]
-    write_file(
-      "chain",
-      balls.map(((name, x)) => "part {name} brass\nadd sphere {x},0,0 diameter 5\n").join(""),
-    )
-    done = run_command("chain -o a.png --width 40 --height 40")
+    chain = balls.map(((name, x)) => "part {name} brass\nadd sphere {x},0,0 diameter 5\n")
+    done = run_on(chain.join(""), "--width 40 --height 40")
     expect done.exit_code == 1
     expect done.stdout.lines().map(line => line.cut(',').0)
       == ["overlap: c and a", "overlap: b and d", "overlap: a and d"]
@@ -55,15 +64,12 @@ test "each pair that overlaps has a line, in the order of the parts" with scenar
 
 test "a wrong scene or option" with scenarios {
   with_tool(() => {
-    expect run_command("wrong -o a.png") == CommandResult {
-      exit_code: 2,
-      stderr: "cutaway: wrong:2: expected block, cylinder or sphere\n",
-    }
-
+    expect run_on("part a brass\nadd cone\n", "")
+      == refusal("2: expected block, cylinder or sphere")
     expect run_command("x -o a.png")
       == CommandResult { exit_code: 2, stderr: "cutaway: \"x\": no such file or folder\n" }
     for option in ["--width 0", "--height 8193", "--elevation 91", "--azimuth nan"] {
-      expect run_command("pinned -o a.png {option}").exit_code == 2
+      expect run_on(pinned, "{option}").exit_code == 2
     }
   })
 }
@@ -83,11 +89,7 @@ test "a wrong hatch line is refused by its number" with scenarios {
     ("hatch steel steep\n{body}\nhatch brass\n", "6: expected: hatch MATERIAL WEAVE"),
   ]
   with_tool(() => {
-    for (text, message) in mistakes {
-      write_file("sheet", text)
-      expect run_command("sheet -o a.png")
-        == CommandResult { exit_code: 2, stderr: "cutaway: sheet:{message}\n" }
-    }
+    for (text, message) in mistakes { expect run_on(text, "") == refusal(message) }
   })
 }
 
@@ -102,24 +104,12 @@ test "the picture never replaces the scene, and one that isn't saved is an error
 
 test "the first mistake is reported, unless the file isn't text" with scenarios {
   with_tool(() => {
-    write_file("twice", "drill\npart a\n")
+    expect run_on("drill\npart a\n", "")
+      == refusal("1: expected part, add, subtract, wedge, stopper, water or hatch")
     write_file("binary", concat(["drill\n", [0xff]]))
-    expect run_command("twice -o a.png") == CommandResult {
-      exit_code: 2,
-      stderr: "cutaway: twice:1: expected part, add, subtract, wedge, stopper, water or hatch\n",
-    }
-
     expect run_command("binary -o a.png")
       == CommandResult { exit_code: 2, stderr: "cutaway: \"binary\": it isn't UTF-8 text\n" }
   })
-}
-
-const no_overlaps = CommandResult { stdout: "no overlaps on any line of sight\n" }
-const from_the_front = "--azimuth -90 --elevation 0"
-
-fn run_on(text: Str, options: Str) -> CommandResult {
-  write_file("scene", text)
-  run_command("scene -o a.png {options}")
 }
 
 test "a pin that's too long is reported in a plate that's domed from a 2 m sphere" with scenarios {
@@ -154,10 +144,6 @@ test "the workshop's other scenes have no overlaps" with scenarios {
   })
 }
 
-fn refusal(message: Str) -> CommandResult {
-  CommandResult { exit_code: 2, stderr: "cutaway: scene:{message}\n" }
-}
-
 test "a point in metal or a stopper is refused, even if it's cut away" with scenarios {
   blocks = """
     stopper block -5,0,0 1,9,9
@@ -183,13 +169,6 @@ test "a point in metal or a stopper is refused, even if it's cut away" with scen
     expect run_on("water w from 9.125,5,5 to -5.125,5,5\n{blocks}", "--width 4 --height 4").stderr
       == ""
   })
-}
-
-fn water_report(exit_code: Int, lines: [Str]) -> CommandResult {
-  CommandResult {
-    exit_code,
-    stdout: no_overlaps.stdout + lines.map(line => "water {line}\n").join(""),
-  }
 }
 
 test "the workshop's bench tests, with any wedge, view or size of picture" with scenarios {
@@ -311,9 +290,9 @@ test "a 23-digit diameter is refused for its size" with scenarios {
 test "an option that's too large has one message, however many digits it has" with scenarios {
   with_tool(() => {
     for option in ["--width ", "--height=", "--width -", "--azimuth ", "--elevation=-"] {
-      usual = run_command("pinned -o a.png {option}99999")
+      usual = run_on(pinned, "{option}99999")
       for count in [19, 23, 400] {
-        expect run_command("pinned -o a.png {option}{"9".repeat(count)}") == usual
+        expect run_on(pinned, "{option}{"9".repeat(count)}") == usual
       }
     }
   })

@@ -4,17 +4,19 @@ import ./cases
 import ./drawn
 import ./plain
 import ./reference/picture { Picture }
-import ./samples
-import ./scene { Material, Part, Point, Shape, Step, Weave, Wedge, triple }
+import ./samples { drilled }
+import ./scene { Material, Point, Shape, Weave, Wedge, triple }
 import ./scene_file
 import ./swatches
 
-// From the front, each scene here is 9 mm square, so that a pixel is a tenth of a millimetre.
-fn picture_of(text: Str) -> Picture {
+fn front_view(text: Str, width: Int, height: Int) -> (Picture, Camera) {
   scene = scene_file.parse(text)
-  camera = Camera(scene, Viewpoint { azimuth: -90.0, elevation: 0.0 }, 100, 100)
-  drawn.picture(scene, camera)
+  camera = Camera(scene, samples.front, width, height)
+  (drawn.picture(scene, camera), camera)
 }
+
+// From the front, each scene here is 9 mm square, so that a pixel is a tenth of a millimetre.
+fn picture_of(text: Str) -> Picture { front_view(text, 100, 100).0 }
 
 fn color_at(picture: Picture, column: Int, row: Int) -> List<Int> {
   picture.rgb[3 * (100 * row + column)..][..3].map(level => Int(level))
@@ -82,9 +84,7 @@ test "each rod of a slanted bundle has ink on its cut face" {
     text.add("add cylinder {x - 14},-60,{z - 14} {x + 14},60,{z + 14} diameter 3\n")
   }
 
-  scene = scene_file.parse(text)
-  camera = Camera(scene, Viewpoint { azimuth: -90.0, elevation: 0.0 }, 400, 400)
-  picture = drawn.picture(scene, camera)
+  (picture, camera) = front_view(text, 400, 400)
   blank_count = List.filled_by(64, n => n).count(n => {
     column = ((F64(4000 * (n % 8)) - camera.left) / camera.pitch).to_int_clamped(0, 399)
     row = ((F64(-4000 * (n / 8)) - camera.top) / camera.pitch).to_int_clamped(0, 399)
@@ -107,9 +107,7 @@ fn red_near(picture: Picture, camera: Camera, x: F64, z: F64, across: Int, down:
 
 test "both thin walls of each of six tubes are hatched all the way down" {
   set_time_limit(120s)
-  scene = scene_file.parse(cases.tubes())
-  camera = Camera(scene, Viewpoint { azimuth: -90.0, elevation: 0.0 }, 1600, 1200)
-  picture = drawn.picture(scene, camera)
+  (picture, camera) = front_view(cases.tubes(), 1600, 1200)
   for tube in 0..6 {
     for side in [-3.6, 3.6] {
       x = F64(30 * tube) + side
@@ -121,9 +119,7 @@ test "both thin walls of each of six tubes are hatched all the way down" {
 
 test "both walls of a slanted wand are hatched all the way along" {
   set_time_limit(120s)
-  scene = scene_file.parse(cases.wand)
-  camera = Camera(scene, Viewpoint { azimuth: -90.0, elevation: 0.0 }, 1600, 1200)
-  picture = drawn.picture(scene, camera)
+  (picture, camera) = front_view(cases.wand, 1600, 1200)
   for side in [-2.475, 2.475] {
     wall = List.filled_by(1008, k => red_near(picture, camera, 1.0 + side, 1.0 - side, k, -k))
     expect wall.chunks(14).all(reds => reds.min() != reds.max())
@@ -132,9 +128,7 @@ test "both walls of a slanted wand are hatched all the way along" {
 
 test "a body's lines run other ways than those of six plugs that are listed before it" {
   set_time_limit(120s)
-  scene = scene_file.parse(cases.plugs())
-  camera = Camera(scene, Viewpoint { azimuth: -90.0, elevation: 0.0 }, 1600, 1200)
-  picture = drawn.picture(scene, camera)
+  (picture, camera) = front_view(cases.plugs(), 1600, 1200)
   body = swatches.directions((x, y) => red_near(picture, camera, 1.0, 11.0, x, y) < 170)
   for n in 0..6 {
     left = F64(10 * n) + 2.5
@@ -145,11 +139,8 @@ test "a body's lines run other ways than those of six plugs that are listed befo
 
 // Which ways the lines run on a block's cut face, in degrees above level.
 fn slopes_of(weave: Str) -> List<Int> {
-  built = scene_file.parse(
-    "wedge z through 0,2,0 from 180 to 360\npart a brass\nadd block 0,0,0 9,4,9\nhatch brass {weave}"
-  )
-  view = Camera(built, Viewpoint { azimuth: -90.0, elevation: 0.0 }, 150, 150)
-  picture = drawn.picture(built, view)
+  block = "wedge z through 0,2,0 from 180 to 360\npart a brass\nadd block 0,0,0 9,4,9"
+  (picture, view) = front_view("{block}\nhatch brass {weave}", 150, 150)
   swatches
     .directions((x, y) => red_near(picture, view, 0.5, 8.5, x, y) < 170)
     .map(angle => angle.round().to_int() else panic("an angle is finite"))
@@ -312,11 +303,6 @@ fn rounded(v: Vector) -> Point {
   triple(k => v.component(k).round().to_int() else panic("a length is finite"))
 }
 
-fn hollow(material: Material, outside: Shape, bore: Shape) -> Part {
-  steps = [Step { operation: :add, shape: outside }, Step { operation: :subtract, shape: bore }]
-  Part { name: "", material, steps }
-}
-
 test "a tube that's cut along its axis is hatched along it, at any slant and from any view" (
   seed: u64,
 ) {
@@ -340,12 +326,12 @@ test "a tube that's cut along its axis is hatched along it, at any slant and fro
   // It's listed anywhere among its collars, which may have named weaves.
   var parts = List.filled_by(rng.below(10), n => {
     (start, end) = (marks[2 * n + 1], marks[2 * n + 2 + rng.below(2)])
-    hollow(Material.all[1 + n % 5], :cylinder(start, end, 10_000), :cylinder(start, end, 7990))
+    drilled(:cylinder(start, end, 10_000), [:cylinder(start, end, 7990)], Material.all[1 + n % 5])
   })
 
   tube = rng.below(parts.size + 1)
   bore = Shape.cylinder(marks[0], marks[20], 8000 - 2 * wall)
-  parts.insert(tube, hollow(:brass, :cylinder(marks[19], marks[1], 8000), bore))
+  parts.insert(tube, drilled(:cylinder(marks[19], marks[1], 8000), [bore]))
   var built = Scene { parts, wedge }
   for n in 0..rng.below(4) { built.weaves[Material.all[1 + n]] = Weave.all[rng.below(6)] }
   for _ in 0..10 {

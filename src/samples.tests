@@ -1,5 +1,5 @@
-// Random scenes for tests. Everything is on a coarse grid, so that faces often coincide, parts
-// often touch, and the wedge and the view often run exactly along a face.
+// Parts, scenes and views for tests. The random ones are on a coarse grid, so that faces often
+// coincide, parts often touch, and the wedge and the view often run exactly along a face.
 import random { Rng }
 import vectors { vec3 }
 import ./camera { Viewpoint }
@@ -33,6 +33,13 @@ pub fn shape(edit rng: Rng) -> Shape {
   }
 
   :cylinder(start, end, diameter)
+}
+
+// A part that's one shape, less its holes.
+pub fn drilled(added: Shape, holes: [Shape], material: Material = :brass) -> Part {
+  var steps: List<Step> = [Step { operation: :add, shape: added }]
+  for hole in holes { steps.push(Step { operation: :subtract, shape: hole }) }
+  Part { name: "a", material, steps }
 }
 
 fn part(edit rng: Rng, number: Int) -> Part {
@@ -191,11 +198,7 @@ pub fn trimmed(edit rng: Rng) -> Scene {
     high[axis] = max(last - left_over(is_left[axis + 3], last - first, edit rng), low[axis] + 1)
   }
 
-  steps = [
-    Step { operation: :add, shape: added },
-    Step { operation: :subtract, shape: :block(low, high) },
-  ]
-  Scene { parts: [Part { name: "trimmed", material: :brass, steps }], wedge: none }
+  Scene { parts: [drilled(added, [:block(low, high)])], wedge: none }
 }
 
 // How much of a shape's length a block leaves at one end.
@@ -218,6 +221,9 @@ fn beside(original: Point, edit rng: Rng) -> Point {
   moved[rng.below(3)] += rng.below(3) - 1
   moved
 }
+
+// From here, x is to the right and z is up.
+pub const front = Viewpoint { azimuth: -90.0, elevation: 0.0 }
 
 pub fn viewpoint(edit rng: Rng) -> Viewpoint {
   if rng.chance(0.5) {

@@ -1,11 +1,10 @@
-import ./camera { Viewpoint }
 import ./samples
 import ./scene_file
 
 // From the front, view space is (x, -z, y).
 fn front() -> Camera {
   cube = scene_file.parse("part a brass\nadd block 0,0,0 1,1,1")
-  Camera(cube, Viewpoint { azimuth: -90.0, elevation: 0.0 }, 10, 10)
+  Camera(cube, samples.front, 10, 10)
 }
 
 fn depths(solid: Solid, x: F64, z: F64) -> (Depth, Depth)? {

@@ -1,6 +1,6 @@
 import vectors { vec3 }
-import ./camera { Viewpoint }
 import ./reference/picture
+import ./samples
 import ./scene_file
 
 type Small = Int where -50 <= it <= 50
@@ -30,7 +30,7 @@ test "a plane is the same from any point on it, and from either side" {
 
 test "a surface keeps its face, and its normals point toward the viewer" {
   cube = scene_file.parse("part a brass\nadd block 0,0,0 1,1,1")
-  front = Camera(cube, Viewpoint { azimuth: -90.0, elevation: 0.0 }, 10, 10)
+  front = Camera(cube, samples.front, 10, 10)
   var surfaces = Surfaces()
   wall = surfaces.add(plane([0, 3, 0], [0, 1, 0]), front)
   bore = surfaces.add(tube([0, 0, 0], [0, 0, 1], 10), front)

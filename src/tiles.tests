@@ -1,7 +1,6 @@
 import random
-import ./camera { Viewpoint }
 import ./samples
-import ./scene { Part, Scene, Step }
+import ./scene { Scene }
 import ./scene_file
 
 fn band_of(stage: Stage, top: Int) -> Band {
@@ -22,8 +21,7 @@ test "a shape is in the tile of every pixel that it covers" (seed: u64) {
   camera = Camera(samples.scene(edit rng), samples.viewpoint(edit rng), 96, 70)
   shape = samples.shape(edit rng)
   solid = Solid.of_shape(shape, camera, edit table)
-  part = Part { name: "a", material: :brass, steps: [Step { operation: :add, shape }] }
-  alone = Scene { parts: [part], wedge: none }
+  alone = Scene { parts: [samples.drilled(shape, [])], wedge: none }
   bands = [0, band_height].map(top => band_of(Stage(alone, camera), top))
   for row in 0..70 {
     cells = bands[row / band_height].strips[row % band_height / tile_height]
@@ -40,15 +38,14 @@ test "a shape is in the tile of every pixel that it covers" (seed: u64) {
 
 test "a slanted rod is only in the tiles along it" {
   rod = scene_file.parse("part a brass\nadd cylinder 0,0,0 100,0,100 diameter 1")
-  camera = Camera(rod, Viewpoint { azimuth: -90.0, elevation: 0.0 }, 320, 320)
+  camera = Camera(rod, samples.front, 320, 320)
   expect band_of(Stage(rod, camera), 160).strips[0].size == 2
 }
 
 // The steps that are kept for a tile in the middle of a view from the front.
 fn kept_in_middle(text: Str) -> List<u32> {
   built = scene_file.parse("part a brass\nadd block -5,0,-5 5,9,5\n" + text)
-  band =
-    band_of(Stage(built, Camera(built, Viewpoint { azimuth: -90.0, elevation: 0.0 }, 98, 98)), 0)
+  band = band_of(Stage(built, Camera(built, samples.front, 98, 98)), 0)
   some(:mixed(cell)) =
     band.strips[3].first_where(it => it.has(42)) else panic("the dimple is there")
   band.entries[cell.start..cell.end].map(entry => entry.item)

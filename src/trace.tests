@@ -7,8 +7,6 @@ import ./scene { Scene }
 import ./surfaces { Surfaces }
 import ./scene_file
 
-const front = Viewpoint { azimuth: -90.0, elevation: 0.0 }
-
 // The pixels are in rows, from the top. Each band has its own surfaces.
 data View { camera: Camera, surfaces: List<Surfaces>, pixels: List<Pixel>, overlaps: Overlaps }
 
@@ -148,16 +146,17 @@ test "a hole goes through its own part and no other" {
     "part drilled brass\nadd block -5,0,-5 5,2,5\nsubtract cylinder 0,-9,0 0,9,0 diameter 4\n"
   behind = "part behind steel\nadd block -5,2,-5 5,4,5\n"
   for (text, expected) in [(drilled + behind, 1), (behind + drilled, 0)] {
-    center = view_of(text, front).center()
+    center = view_of(text, samples.front).center()
     expect center.kind == :own_face and center.part == expected and center.depth == 20_000
   }
 }
 
 test "a face that was already on the wedge's plane isn't a cut face, but a seam there is" {
   half = "wedge z through 0,0,0 from 180 to 360\npart a brass\nadd block -5,0,-5 5,2,5\n"
-  expect view_of(half, front).center().kind == :own_face
-  expect view_of(half + "add block -5,-2,-5 5,0,5", front).center().kind == :cut_face
-  expect view_of(half + "part b brass\nadd block -5,-2,-5 5,0,5", front).center().kind == :own_face
+  expect view_of(half, samples.front).center().kind == :own_face
+  expect view_of(half + "add block -5,-2,-5 5,0,5", samples.front).center().kind == :cut_face
+  expect view_of(half + "part b brass\nadd block -5,-2,-5 5,0,5", samples.front).center().kind
+    == :own_face
 }
 
 test "a line of sight can have any number of spans" {
@@ -167,7 +166,7 @@ test "a line of sight can have any number of spans" {
     comb.add("subtract block -6,{2 * slot},-6 6,{2 * slot + 1},6\n")
   }
 
-  expect view_of(comb, front, 3, 3).center().depth == 2_990_000
+  expect view_of(comb, samples.front, 3, 3).center().depth == 2_990_000
 }
 
 fn pairs_in(pieces: [Piece]) -> Set<overlaps.Pair> {
@@ -262,7 +261,7 @@ test "an overlap is found inside a third part, and inside the wedge" {
 
     """
   for text in [buried, buried + "wedge z through 0,1,0 from 180 to 360"] {
-    view = view_of(text, front)
+    view = view_of(text, samples.front)
     expect view.overlaps.by_pair.keys() == [(1, 2)]
     expect view.center().overlap == :hidden
   }
@@ -282,7 +281,7 @@ test "where the cut goes through an overlap, it shows the metal that began neare
     ("add block -5,0,-5 5,2,5", 1),
     ("add block -5,0,-5 5,1.999,5", 0),
   ] {
-    center = view_of(both + more, front).center()
+    center = view_of(both + more, samples.front).center()
     expect center.kind == :cut_face and center.overlap == :exposed and center.part == part
   }
 }
