@@ -11,12 +11,12 @@ const pinned = """
     add block -1,1.75,-1 1,6,1
   """
 
-fn with_tool(scene: fn()) {
-  files: List<(Str, [u8])> = [("pinned", pinned.bytes)]
-  scenarios.run(main, autostart: false, files: files, scene)
-}
+const ball = "part ball steel\n  add sphere 0,0,0 diameter 8\n"
+
+fn with_tool(scene: fn()) { scenarios.run(main, autostart: false, scene) }
 
 const no_overlaps = CommandResult { stdout: "no overlaps on any line of sight\n" }
+const tiny = "--width 8 --height 8"
 const from_the_front = "--azimuth -90 --elevation 0"
 
 fn run_on(text: Str, options: Str) -> CommandResult {
@@ -95,10 +95,14 @@ test "a wrong hatch line is refused by its number" with scenarios {
 
 test "the picture never replaces the scene, and one that isn't saved is an error" with scenarios {
   with_tool(() => {
-    expect run_command("pinned -o ./pinned")
+    write_file("own", ball)
+    expect run_command("own -o ./own")
       == CommandResult { exit_code: 2, stderr: "cutaway: the picture would replace the scene\n" }
-    expect read_file("pinned") == pinned
-    expect run_command("pinned -o nowhere/a.png --width 4 --height 4").exit_code == 3
+    expect read_file("own") == ball
+
+    lost = run_command("own -o nowhere/lost.png {tiny}")
+    expect lost.exit_code == 3 and lost.stdout == ""
+    expect lost.stderr.starts_with("cutaway: the picture wasn't saved")
   })
 }
 
@@ -207,7 +211,7 @@ test "the workshop's bench tests, with any wedge, view or size of picture" with 
   with_tool(() => {
     for (text, expected) in tests {
       expect run_on(text, "") == expected
-      expect run_on(text, "{from_the_front} --width 8 --height 8") == expected
+      expect run_on(text, "{from_the_front} {tiny}") == expected
       expect run_on(text.replace("wedge z", "# z"), "--elevation 90 --width 1 --height 30")
         == expected
     }
@@ -236,7 +240,7 @@ test "a water mixes with each earlier one in its space, and leaks never mix" wit
     water e from 0,0,3 to 9,0,-0.001 0,0,0 -10000,10000,10000
     """
   with_tool(() => {
-    expect run_on(text, "--width 8 --height 8") == water_report(1, [
+    expect run_on(text, tiny) == water_report(1, [
       "a: holds 0.5 ml, no leak found",
       "b: leaks",
       "c: holds 0.5 ml, no leak found",
@@ -267,7 +271,7 @@ test "the workshop's scenes with hatch lines keep their reports" with scenarios 
 test "a water that starts in a 2 m capillary is refused" with scenarios {
   with_tool(() => {
     for more in ["", " to 5,0,0"] {
-      expect run_on(cases.capillary + more, "--width 8 --height 8")
+      expect run_on(cases.capillary + more, tiny)
         == refusal("4: the point 5.000,0.000,0.000 is within 0.625 mm of the part tube")
     }
   })
@@ -275,7 +279,7 @@ test "a water that starts in a 2 m capillary is refused" with scenarios {
 
 test "beside a 2 m rail, the valve's report says how fine a leak it rules out" with scenarios {
   with_tool(() => {
-    expect run_on(cases.open_valve() + cases.rail, "--width 8 --height 8")
+    expect run_on(cases.open_valve() + cases.rail, tiny)
       == water_report(0, ["supply: holds 3.8 ml, no leak found down to 1.3 mm"])
   })
 }
@@ -295,5 +299,95 @@ test "an option that's too large has one message, however many digits it has" wi
         expect run_on(pinned, "{option}{"9".repeat(count)}") == usual
       }
     }
+  })
+}
+
+test "a baffle that's added back into a tank keeps two waters apart" with scenarios {
+  baffle = """
+    wedge y through 10,0,15 from 0 to 90
+    part tank brass
+      add block 0,0,0 30,30,30
+      subtract block 5,5,5 25,25,25
+      add block 10,5,5 15,25,25
+    water cold from 7,15,15
+    water hot from 20,15,15 to 24,24,24
+    """
+  with_tool(() => {
+    expect run_on(baffle, tiny)
+      == water_report(0, ["cold: holds 2.0 ml, no leak found", "hot: holds 4.0 ml, no leak found"])
+  })
+}
+
+test "overlaps that are behind each other are each counted and measured" with scenarios {
+  stack = """
+    part cap bronze
+      add block 10,19.998,10 40,25,30
+    part base brass
+      add block 0,0,0 90,10,90
+    part gasket rubber
+      add block 20,9.5,20 70,20,60
+    part dowel steel
+      add block 60,4,50 80,12,55
+    """
+  stdout = "overlap: cap and gasket, behind 200 pixels; "
+    + "longest 0.0020 mm, at pixel 25,65, around 20.503,19.999,29.503\n"
+    + "overlap: base and gasket, behind 2,000 pixels; "
+    + "longest 0.5000 mm, at pixel 25,35, around 20.503,9.750,59.503\n"
+    + "overlap: base and dowel, behind 100 pixels; "
+    + "longest 6.0000 mm, at pixel 65,40, around 60.503,7.000,54.503\n"
+    + "overlap: gasket and dowel, behind 50 pixels; "
+    + "longest 2.5000 mm, at pixel 65,40, around 60.503,10.750,54.503\n"
+  with_tool(() => {
+    expect run_on(stack, "{from_the_front} --width 100 --height 100")
+      == CommandResult { exit_code: 1, stdout }
+  })
+}
+
+test "a water may have a part's name, and its missed points come before its mixing" with scenarios {
+  five = """
+    part tank copper
+      add block 0,0,0 12,12,12
+      subtract block 1,1,1 11,11,11
+    water feed from 3,3,3
+    water drip from 20,6,6 to 6,6,6
+    water brew from 6,6,6
+    water spill from 20,6,6
+    water tank from 9,9,9 to -0.5,6,6
+    """
+  with_tool(() => {
+    expect run_on(five, tiny) == water_report(1, [
+      "feed: holds 1.0 ml, no leak found",
+      "drip: leaks",
+      "brew: holds 1.0 ml, no leak found",
+      "brew: mixes with feed",
+      "spill: leaks",
+      "tank: holds 1.0 ml, no leak found",
+      "tank: doesn't reach -0.500,6.000,6.000",
+      "tank: mixes with feed",
+      "tank: mixes with brew",
+    ])
+  })
+}
+
+test "a scene may have a byte-order mark, tabs and Windows line ends" with scenarios {
+  text = "\u{feff}part bar brass\r\n\tadd block 400.001,20,20 0,0,0\r\n"
+    + "\tsubtract block 1,1,1 11,11,11  # a pocket\r\n\r\nwater pocket from 6,6,6\r\n"
+  with_tool(() => {
+    expect run_on(text, tiny)
+      == water_report(0, ["pocket: holds 1.0 ml, no leak found down to 0.3 mm"])
+  })
+}
+
+test "a point in a stopper that's clear of the metal is refused" with scenarios {
+  with_tool(() => {
+    expect run_on("{ball}stopper block 10,0,0 20,10,10\nwater supply from 15,5,5\n", "")
+      == refusal("4: the point 15.000,5.000,5.000 is in a stopper")
+  })
+}
+
+test "a fourth decimal place is refused" with scenarios {
+  with_tool(() => {
+    expect run_on("part stem steel\n  add cylinder 0,0,0 0,0,30 diameter 4.7625\n", "")
+      == refusal("2: expected a number with at most three decimal places")
   })
 }
