@@ -387,7 +387,15 @@ test "a part only gives way if there's no way for all to have their named weaves
     == can_all_differ([], kinds, named_count, pairs)
 }
 
-fn expect_no_weave_unclaimed(seed: u64) {
+// Parts of any materials that touch in just these `pairs`. Each has a thin wall at some slant.
+data Tangle {
+  parts: List<Part>,
+  pairs: List<(Int, Int)>,
+  weaves: Map<Material, Weave>,
+  thin_walls: Map<Size, List<Heading>>,
+}
+
+fn tangle(seed: u64) -> Tangle {
   var rng = random.new(seed), pairs = List<(Int, Int)>()
   (count, most) = (2 + rng.below(20), 1 + rng.below(12))
   for later in 1..count {
@@ -398,6 +406,11 @@ fn expect_no_weave_unclaimed(seed: u64) {
   for edit part in parts { part.material = Material.all[rng.below(6)] }
   weaves = samples.weaves(edit rng)
   thin_walls = Map.of_pairs(List.filled_by(count, n => (Size(n), slanted(180.0 * rng.float()))))
+  Tangle { parts, pairs, weaves, thin_walls }
+}
+
+fn expect_no_weave_unclaimed(seed: u64) {
+  Tangle { parts, pairs, weaves, thin_walls } = tangle(seed)
   for hatches in [choose(parts, weaves), choose(parts, weaves, thin_walls)] {
     given = hatches.map(hatch => weave_of(hatch))
     for n, part in parts {
@@ -414,6 +427,22 @@ test "however parts touch, one only lacks its named weave if a neighbor has it" 
 
 test "a part doesn't give way to one that then loses the weave itself" {
   expect_no_weave_unclaimed(10_717_756_989_163_919_883)
+}
+
+// The rules allow many choices, but the workshop's pictures shouldn't change by accident.
+test "three hundred tangles keep the hatching that they've had" {
+  set_time_limit(120s)
+  var checksum = 0
+  for seed in 0..300 {
+    Tangle { parts, weaves, thin_walls, .. } = tangle(u64(seed))
+    for named in [Map<Material, Weave>(), weaves] {
+      for hatch in choose(parts, named) + choose(parts, named, thin_walls) {
+        checksum = (31 * checksum + hatch) % 1_000_000_007
+      }
+    }
+  }
+
+  expect checksum == 410_575_149
 }
 
 test "a perforated screen that's clear of its cup has its named weave" {
