@@ -1,59 +1,12 @@
 // Chooses each part's hatching, so that parts which touch never look like one piece.
 part named, slants, turns
 
-import vectors { vec2 }
-import ./camera { Camera, Side }
+import ./camera { Camera }
 import ./fits { Look }
+import ./ink { Hatch, weave_count, weave_of }
 import ./scene { Material, Part, Scene, Shape, Triple, Weave }
 import ./space { Exact3, exact, is_in_part, is_inside, spot }
 import ./walls { Heading }
-
-// Any two numbers give different patterns, so there are enough for any number of neighbors.
-pub type Hatch = Size
-
-// Hatching grows with the picture, so that it survives being printed or scaled down.
-pub type Pen = Int where 1 <= it <= 11
-
-pub fn pen(width: Side, height: Side) -> Pen { min(width, height).ceil_div(800) }
-
-const weave_count = Weave.all.size
-
-inline fn weave_of(hatch: Hatch) -> Weave { Weave.all[hatch % weave_count] }
-
-// Steep lines go this many rows for each column, and shallow ones this many columns for each row.
-const slope = 3
-
-// Has a bit for each of `count` pixels from `column`, which is set if a hatching puts ink there.
-pub inline fn ink_bits(hatch: Hatch, column: Int, row: Int, pen: Pen, count: Int) -> u64 {
-  require 1 <= count <= 64
-
-  // Once the weaves run out, they're used again with wider gaps.
-  gap = pen * (6 + 2 * (hatch / weave_count))
-  (up, down, thin) = (column + row, column - row, pen.ceil_div(2))
-  bits = match weave_of(hatch) {
-    :rising => stripes(up, gap, pen, count)
-    :falling => stripes(down, gap, pen, count)
-    :crossed => stripes(up, 2 * gap, pen, count) | stripes(down, 2 * gap, pen, count)
-    :steep => stripes(column + row.floor_div(slope), gap, pen, count)
-    :grid => stripes(column - row.floor_div(slope), gap, thin, count)
-      | stripes(column + slope * row, slope * gap, slope * thin, count)
-    :shallow => stripes(column - slope * row, slope * gap, slope * pen, count)
-  }
-
-  bits & (u64.max_value() >> (64 - count))
-}
-
-// Of the first `count` bits, bit k is set if `start + k` is among the first `width` of its period.
-inline fn stripes(start: Int, period: Int, width: Int, count: Int) -> u64 {
-  (stripe, phase) = ((u64(1) << width) - 1, start.floor_mod(period))
-  var bits = stripe >> min(phase, width), next = period - phase
-  while next < count {
-    bits |= stripe <<% next
-    next += period
-  }
-
-  bits
-}
 
 // A box that's square to the axes, and includes its faces.
 data Bounds { low: Triple, high: Triple }
@@ -158,7 +111,7 @@ const thin_wall = 20
 pub fn for_view(scene: Scene, camera: Camera) -> List<Hatch> {
   var thin_walls = Map<Size, List<Heading>>()
   if scene.wedge is some(wedge) {
-    thickest = F64(thin_wall * pen(camera.width, camera.height))
+    thickest = F64(thin_wall * ink.pen(camera.width, camera.height))
     for at, part in scene.parts {
       headings = walls.headings(part, wedge, camera, thickest)
       if not headings.is_empty() { thin_walls[at] = headings }

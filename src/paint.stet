@@ -7,7 +7,8 @@ import ./camera { Camera, ticks_per_micrometre }
 import ./colors { Finish }
 import ./findings { Finding }
 import ./flood { Floods }
-import ./hatching { Hatch, Pen }
+import ./hatching
+import ./ink { Hatch, Pen, ink_bits }
 import ./overlaps { Place }
 import ./png { Change, Color, Encoder }
 import ./room
@@ -32,7 +33,7 @@ pub fn Palette.new(scene: Scene, waters: [Finding], camera: Camera) -> Palette {
     camera,
     finishes: scene.parts.map(part => colors.finish(part.material)),
     hatches: hatching.for_view(scene, camera),
-    pen: hatching.pen(camera.width, camera.height),
+    pen: ink.pen(camera.width, camera.height),
     leaks: strokes.of_leaks(waters, camera),
   }
 }
@@ -180,7 +181,7 @@ inline fn Canvas.paint_faces(
       :even(color) => for row in 0..painted_rows { @undercoat[row].set(shown[row], _ => color) }
       :hatched(Hatched { plain, inked, hatch }) => each_bit(rows, row => {
         left = corner.column - columns_beside
-        ink = u16(hatching.ink_bits(hatch, left, corner.row - 1 + row, palette.pen, lanes))
+        ink = u16(ink_bits(hatch, left, corner.row - 1 + row, palette.pen, lanes))
         @undercoat[row].set(shown[row], _ => plain)
         @undercoat[row].set(shown[row] & ink, _ => inked)
       })
@@ -295,9 +296,9 @@ simd fn Canvas.paint_hatched(edit self, brush: Hatched, pen: Pen, cell: Single, 
   differences = [png.difference(plain, inked), png.difference(inked, plain)]
   for left in cell.left..cell.right by 64 {
     count = min(cell.right - left, 64)
-    var above = hatching.ink_bits(brush.hatch, left, top - 1, pen, count)
+    var above = ink_bits(brush.hatch, left, top - 1, pen, count)
     for row in 0..tile_height {
-      ink = hatching.ink_bits(brush.hatch, left, top + row, pen, count)
+      ink = ink_bits(brush.hatch, left, top + row, pen, count)
       edit changes = @rows[row]
       each_bit(ink ^ above, bit => {
         changes.push(Change {

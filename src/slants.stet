@@ -4,19 +4,6 @@
 // that it undoes none of that.
 part of hatching
 
-// The ways that a weave's lines run, across and down.
-fn lines_of(weave: Weave) -> List<Heading> {
-  steep = F64(slope)
-  match weave {
-    :rising => [vec2(1.0, -1.0)]
-    :falling => [vec2(1.0, 1.0)]
-    :crossed => [vec2(1.0, -1.0), vec2(1.0, 1.0)]
-    :steep => [vec2(1.0, -steep)]
-    :grid => [vec2(1.0, steep), vec2(steep, -1.0)]
-    :shallow => [vec2(steep, 1.0)]
-  }
-}
-
 // The sine of 18 degrees. At that angle the closest lines still cross a wall every 40 pixels, and
 // every weave is at a wider one to an upright or level wall.
 const least_sine = 0.309
@@ -25,7 +12,7 @@ const least_sine = 0.309
 type Showing = hatched | dark | blank
 
 fn showing(weave: Weave, headings: [Heading]) -> Showing {
-  runs_along = lines_of(weave).any(line => {
+  runs_along = ink.lines_of(weave).any(line => {
     headings.any(heading => line.cross(heading).abs() < least_sine * line.length())
   })
 

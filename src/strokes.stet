@@ -4,13 +4,13 @@ import vectors { Vec2, vec2 }
 import ./camera { Camera }
 import ./colors
 import ./findings { Finding }
-import ./hatching
+import ./ink
 import ./scene { Vector }
 
 pub data Stroke { start: Vec2<F64>, end: Vec2<F64>, radius: F64, color: Rgb }
 
 pub fn of_leaks(all: [Finding], camera: Camera) -> List<Stroke> {
-  radius = 0.5 + 0.5 * F64(hatching.pen(camera.width, camera.height))
+  radius = 0.5 + 0.5 * F64(ink.pen(camera.width, camera.height))
   var strokes = List<Stroke>()
   for number, finding in all {
     :leaks(corners) = finding.outcome else continue

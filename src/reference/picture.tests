@@ -4,7 +4,8 @@ import shading { Rgb, rgb }
 import vectors { vec3 }
 import ../camera { Camera, ticks_per_micrometre }
 import ../colors { Finish }
-import ../hatching { Hatch }
+import ../hatching
+import ../ink { Hatch }
 import ../overlaps { Pair, Place, Sample }
 import ../scene { Scene, Vector }
 import ../solids { Curve, Solid }
@@ -56,7 +57,8 @@ pub fn draw(scene: Scene, camera: Camera) -> Picture {
   for at, each in pixels {
     (column, row) = (at % camera.width, at / camera.width)
     bare = color(scene, camera, table, hatches, each, column, row)
-    done = bare.mix(ink, outline(pixels, camera, column, row)).mix(alarm, warning(each.overlap))
+    done =
+      bare.mix(ink_color, outline(pixels, camera, column, row)).mix(alarm, warning(each.overlap))
     picture.rgb.extend([to_byte(done.r), to_byte(done.g), to_byte(done.b)])
   }
 
@@ -111,7 +113,7 @@ fn pixel(line: Sight, cut: Span, clashes: [Clash]) -> Pixel {
 }
 
 const paper = rgb(0.98, 0.975, 0.96)
-const ink = rgb(0.13, 0.1, 0.08)
+const ink_color = rgb(0.13, 0.1, 0.08)
 const alarm = rgb(0.93, 0.05, 0.2)
 const light: Vector = vec3(-0.45, -0.6, -0.66).normalize_or_zero()
 const fill_light: Vector = vec3(0.8, 0.3, -0.5).normalize_or_zero()
@@ -133,7 +135,7 @@ fn color(
   if pixel.kind is :own_face { return lit(finish, facing) }
   plain = finish.color.mix(shading.white, 0.5) * (0.88 + 0.14 * F32(facing.dot(light)))
   pen = min(camera.width, camera.height).ceil_div(800)
-  if has_ink(hatches[pixel.part], column, row, pen) { plain.mix(ink, 0.6) } else { plain }
+  if has_ink(hatches[pixel.part], column, row, pen) { plain.mix(ink_color, 0.6) } else { plain }
 }
 
 // Returns the normal that points toward the viewer, at a point in view space that's on the face.
