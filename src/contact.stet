@@ -23,7 +23,7 @@ pub fn may_touch(a: Part, b: Part, look: Look) -> Bool {
   false
 }
 
-data Added { step: Size, box: [Reach; 3] }
+data Added { step: Size, box: TightBox }
 
 spec fn Added.is_right(self, steps: [Step]) -> Bool {
   every p: Exact3 {
@@ -39,7 +39,7 @@ fn added_shapes(steps: [Step]) -> List<Added> {
 
   var all = List<Added>()
   for step, Step { operation, shape } in steps {
-    if operation is :add { all.push(Added { step, box: box_of(shape) }) }
+    if operation is :add { all.push(Added { step, box: boxes.tight(shape) }) }
   }
 
   all
@@ -67,7 +67,7 @@ inline fn are_spaced(ours: [Step], a: Added, theirs: [Step], b: Added, look: Loo
   pair.has_gap()
     or pair.is_in_our_holes()
     or Pair { ours: pair.theirs, theirs: pair.ours, is_loose: true }.is_in_our_holes()
-    or (look is :close and pair.misses_box(common))
+    or (look is :close and pair.misses_closely(common))
 }
 
 fn Pair.has_gap(self) -> Bool {
@@ -86,56 +86,50 @@ fn Pair.is_in_our_holes(self) -> Bool {
   @is_drilled_by(@ours, edit bores, edit holes_left)
 }
 
-// How many cells a close look at two shapes may try.
-const cells_per_look = 10_000
+// How many boxes a close look at two shapes may try.
+const boxes_per_look = 10_000
 
-// A box that doesn't include its faces.
-data Cell { low: Point, high: Point }
+// Halves a box again and again, until one part or the other is clear of each piece. Holes have no
+// say in where it's halved, or in how many pieces are allowed, so another can only help.
+fn Pair.misses_closely(self, common: TightBox) -> Bool {
+  claim every p: Exact3 { not (result and @has(p) and is_in_box(p, common)) }
 
-spec fn Cell.has(self, p: Exact3) -> Bool { is_inside(p, :block(@low, @high)) }
-
-// Halves a box into smaller and smaller cells, until one part or the other is clear of each. Holes
-// have no say in where the cells are, or in how many are allowed, so another can only help.
-fn Pair.misses_box(self, box: [Reach; 3]) -> Bool {
-  claim every p: Exact3 { not (result and @has(p) and is_in_box(p, box)) }
-
-  [x, y, z] = box
-  low = Point.of([x.low.floor_div(2), y.low.floor_div(2), z.low.floor_div(2)]) else return false
-  high = Point.of([x.high.ceil_div(2), y.high.ceil_div(2), z.high.ceil_div(2)]) else return false
-  var cells_left = cells_per_look
+  // Each piece is tried as a block, so it has to be where a block could be.
+  whole = boxes.rounded_out(common)
+  if Point.of(whole.low) is none or Point.of(whole.high) is none { return false }
+  var boxes_left = boxes_per_look
 
   // Like parts that are packed together touch in the middle, and that saves searching.
-  var center = low
-  for axis in 0..3 { center[axis] = (low[axis] + high[axis]) / 2 }
-  (speck, whole) = (Cell { low: center, high: center }, Cell { low, high })
-  @misses_cell(speck, speck, edit cells_left) and @misses_cell(whole, whole, edit cells_left)
+  center = triple(axis => (whole.low[axis] + whole.high[axis]) / 2)
+  speck = WholeBox { low: center, high: center }
+  @misses_box(speck, speck, edit boxes_left) and @misses_box(whole, whole, edit boxes_left)
 }
 
-// `cell` is what's left of `frame` after trimming. It's the frame that's halved.
-fn Pair.misses_cell(self, cell: Cell, frame: Cell, edit cells_left: Int) -> Bool {
-  claim every p: Exact3 { not (result and @has(p) and cell.has(p)) }
+// `box` is what's left of `frame` after trimming. It's the frame that's halved.
+fn Pair.misses_box(self, box: WholeBox, frame: WholeBox, edit boxes_left: Int) -> Bool {
+  claim every p: Exact3 { not (result and @has(p) and box.holds(p)) }
 
-  cells_left -= 1
-  if cells_left < 0 { return false }
-  (ours, theirs) = (steps_near(@ours, cell), steps_near(@theirs, cell))
+  boxes_left -= 1
+  if boxes_left < 0 { return false }
+  (ours, theirs) = (steps_near(@ours, box), steps_near(@theirs, box))
   pair = Pair { ours, theirs, is_loose: @is_loose }
-  if pair.misses_plainly(cell) { return true }
-  rest = pair.trimmed(cell) else return true
+  if pair.misses_plainly(box) { return true }
+  rest = pair.trimmed(box) else return true
   var around = frame
   loop {
-    (axis, at) = around.middle()
-    (lower, upper) = around.divided(axis, at) else return false
-    if rest.divided(axis, at) is some((first, second)) {
-      return pair.misses_cell(first, lower, edit cells_left)
-        and pair.misses_cell(second, upper, edit cells_left)
+    (axis, at) = middle(around)
+    (lower, upper) = divided(around, axis, at) else return false
+    if divided(rest, axis, at) is some((first, second)) {
+      return pair.misses_box(first, lower, edit boxes_left)
+        and pair.misses_box(second, upper, edit boxes_left)
     }
 
     around = if rest.low[axis] < at { lower } else { upper }
   }
 }
 
-// The added shape, and those of its holes that may reach a cell.
-fn steps_near(steps: [Step], cell: Cell) -> List<Step> {
+// The added shape, and those of its holes that may reach a box.
+fn steps_near(steps: [Step], box: WholeBox) -> List<Step> {
   claim every p: Exact3 {
     if leaves(steps, 0, p) { leaves(result, 0, p) }
   }
@@ -143,13 +137,13 @@ fn steps_near(steps: [Step], cell: Cell) -> List<Step> {
   var near = room.list_for<Step>(steps.size)
   near.push(steps[0])
   for at in 1..steps.size {
-    if steps[at].operation is :subtract and cell.is_near(steps[at].shape) { near.push(steps[at]) }
+    if steps[at].operation is :subtract and is_near(steps[at].shape, box) { near.push(steps[at]) }
   }
 
   near
 }
 
-inline fn Cell.is_near(self, shape: Shape) -> Bool {
+inline fn is_near(shape: Shape, box: WholeBox) -> Bool {
   (a, b, radius) = match shape {
     :block(low, high) => (low, high, 0)
     :cylinder(start, end, diameter) => (start, end, diameter / 2)
@@ -157,30 +151,30 @@ inline fn Cell.is_near(self, shape: Shape) -> Bool {
   }
 
   every k in 0..3 {
-    min(a[k], b[k]) - radius <= @high[k] and @low[k] <= max(a[k], b[k]) + radius
+    min(a[k], b[k]) - radius <= box.high[k] and box.low[k] <= max(a[k], b[k]) + radius
   }
 }
 
-// Halving alone would take thousands of cells to follow the flat side of a shallow dome. Returns
+// Halving alone would take thousands of boxes to follow the flat side of a shallow dome. Returns
 // none if the pair misses what's left.
-fn Pair.trimmed(self, cell: Cell) -> Cell? {
+fn Pair.trimmed(self, box: WholeBox) -> WholeBox? {
   claim every p: Exact3 {
-    if @has(p) and cell.has(p) { result is some(rest) and rest.has(p) }
+    if @has(p) and box.holds(p) { result is some(rest) and rest.holds(p) }
   }
 
-  var rest = cell
+  var rest = box
   loop {
-    smaller = rest.trimmed_by(@ours).trimmed_by(@theirs)
+    smaller = trimmed_by(trimmed_by(rest, @ours), @theirs)
     if smaller == rest { return rest }
     if @misses_plainly(smaller) { return none }
     rest = smaller
   }
 }
 
-fn Pair.misses_plainly(self, cell: Cell) -> Bool {
-  claim every p: Exact3 { not (result and @has(p) and cell.has(p)) }
+fn Pair.misses_plainly(self, box: WholeBox) -> Bool {
+  claim every p: Exact3 { not (result and @has(p) and box.holds(p)) }
 
-  is_clear_of(@ours, cell) or is_clear_of(@theirs, cell)
+  is_clear_of(@ours, box) or is_clear_of(@theirs, box)
 }
 
 // Whether metal that the first step leaves is at a point, or touches it.
@@ -188,70 +182,81 @@ spec fn comes_to(steps: [Step], q: Exact3) -> Bool {
   any p: Exact3 { leaves(steps, 0, p) and are_close(p, q) }
 }
 
-fn is_clear_of(steps: [Step], cell: Cell) -> Bool {
-  claim every q: Exact3 { not (result and cell.has(q) and comes_to(steps, q)) }
+fn is_clear_of(steps: [Step], box: WholeBox) -> Bool {
+  claim every q: Exact3 { not (result and box.holds(q) and comes_to(steps, q)) }
 
-  filled = [Step { operation: :add, shape: :block(cell.low, cell.high) }]
+  filled = [Step { operation: :add, shape: :block(box.low, box.high) }]
   pair = Pair { ours: steps, theirs: filled, is_loose: true }
   pair.is_in_our_holes() or pair.has_gap()
 }
 
 // Cuts off each end that's inside one hole.
-fn Cell.trimmed_by(self, steps: [Step]) -> Cell {
+fn trimmed_by(box: WholeBox, steps: [Step]) -> WholeBox {
   claim every q: Exact3 {
-    if @has(q) and comes_to(steps, q) { result.has(q) }
+    if box.holds(q) and comes_to(steps, q) { result.holds(q) }
   }
 
-  var rest = self
-  for at in 1..steps.size { rest = rest.trimmed_by_one([steps[0], steps[at]]) }
+  var rest = box
+  for at in 1..steps.size { rest = trimmed_by_one(rest, [steps[0], steps[at]]) }
 
   rest
 }
 
+// In micrometres. Metal touches whatever is this near, so only what's this far inside a hole is
+// clear of the metal around it.
+const touching_distance = 1
+
+// A box can stand this proud of a hole that's flush with its shape, since it was widened by the
+// touching distance and then rounded out.
+const overhang = touching_distance + 1
+
+// A box doesn't hold the points on its faces, so its pieces have to overlap to hold all that it
+// did.
+const piece_overlap = 1
+
 // `steps` has the added shape and the hole.
-fn Cell.trimmed_by_one(self, steps: [Step]) -> Cell {
+fn trimmed_by_one(box: WholeBox, steps: [Step]) -> WholeBox {
   claim every q: Exact3 {
-    if @has(q) and comes_to(steps, q) { result.has(q) }
+    if box.holds(q) and comes_to(steps, q) { result.holds(q) }
   }
 
-  box = box_of(steps[1].shape)
-  for axis, sides in box {
-    // This only saves time. A cell can stand a little proud of a hole that's flush with its shape.
+  hole = boxes.rounded_in(boxes.tight(steps[1].shape))
+  for axis in 0..3 {
+    // This only saves time, by passing over a hole that's too narrow to take a whole end.
     if any k in 0..3 {
-      k != axis and (box[k].low > 2 * @low[k] + 4 or box[k].high < 2 * @high[k] - 4)
+      k != axis and (hole.low[k] > box.low[k] + overhang or hole.high[k] < box.high[k] - overhang)
     } {
       continue
     }
 
-    if @divided(axis, sides.high.floor_div(2) - 2) is some((end, rest))
-        and is_clear_of(steps, end) {
+    // The lower end is cut off up to `top`, or else the upper end down to `bottom`.
+    (bottom, top) = (hole.low[axis] + touching_distance, hole.high[axis] - touching_distance)
+    if divided(box, axis, top - piece_overlap) is some((end, rest)) and is_clear_of(steps, end) {
       return rest
     }
 
-    if @divided(axis, sides.low.ceil_div(2) + 1) is some((rest, end)) and is_clear_of(steps, end) {
-      return rest
-    }
+    if divided(box, axis, bottom) is some((rest, end)) and is_clear_of(steps, end) { return rest }
   }
 
-  self
+  box
 }
 
 // The longest axis, and the place that's halfway along it.
-fn Cell.middle(self) -> (Int, Int) {
-  sizes = offset(@low, @high)
+fn middle(box: WholeBox) -> (Int, Int) {
+  sizes = triple(k => box.high[k] - box.low[k])
   axis = sizes.find_max_by(size => size) else panic("there are three axes")
-  (axis, @low[axis] + sizes[axis] / 2)
+  (axis, box.low[axis] + sizes[axis] / 2)
 }
 
-// The pieces overlap by a micrometre. Returns none unless both would be smaller.
-fn Cell.divided(self, axis: Int, at: Int) -> (Cell, Cell)? {
+// The second piece begins at `at`. Returns none unless both would be smaller.
+fn divided(box: WholeBox, axis: Int, at: Int) -> (WholeBox, WholeBox)? {
   claim every p: Exact3 {
-    if result is some((first, second)) and @has(p) { first.has(p) or second.has(p) }
+    if result is some((first, second)) and box.holds(p) { first.holds(p) or second.holds(p) }
   }
 
-  if not (@low[axis] < at < @high[axis] - 1) { return none }
-  var first = self, second = self
-  first.high[axis] = at + 1
+  if not (box.low[axis] < at < box.high[axis] - piece_overlap) { return none }
+  var first = box, second = box
+  first.high[axis] = at + piece_overlap
   second.low[axis] = at
   (first, second)
 }

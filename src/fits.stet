@@ -5,17 +5,18 @@
 // that's suspected wrongly only costs time.
 part contact
 
+import ./boxes { TightBox, WholeBox, is_in_box }
 import ./gaps
 import ./measure { Core, Reach, reach }
 import ./room
-import ./scene { Diameter, Part, Point, Shape, Step, Triple, axes, offset }
+import ./scene { Diameter, Part, Point, Shape, Step, Triple, axes, offset, triple }
 import ./space { Exact3, are_close, exact, is_inside, is_outside, leaves }
 import ./surfaces { lowest_terms }
 
 // Added shapes of different parts, numbered through all the scene's steps. The first is the lower.
 pub data Suspect { first: u32, second: u32 }
 
-data Metal { number: u32, part: Int, step: Int, box: [Reach; 3] }
+data Metal { number: u32, part: Int, step: Int, box: TightBox }
 
 // For each step of the scene, this is how much comparing is worth doing.
 const boxes_per_step = 256
@@ -57,10 +58,6 @@ spec fn Metal.has(self, parts: [Part], p: Exact3) -> Bool {
   0 <= @part < parts.size and leaves(parts[@part].steps, @step, p)
 }
 
-spec fn is_in_box(p: Exact3, box: [Reach; 3]) -> Bool {
-  box[0].has(p, [1, 0, 0]) and box[1].has(p, [0, 1, 0]) and box[2].has(p, [0, 0, 1])
-}
-
 spec fn Metal.is_right(self, parts: [Part]) -> Bool {
   @number == number_of(parts, @part, @step) and every p: Exact3 {
     if @has(parts, p) { is_in_box(p, @box) }
@@ -90,7 +87,7 @@ fn sorted_metals(parts: [Part]) -> List<Metal> {
       invariant has_steps(metals, index, part.steps, step)
 
       if operation is :subtract { continue }
-      metal = Metal { number: u32(count + step), part: index, step, box: box_of(shape) }
+      metal = Metal { number: u32(count + step), part: index, step, box: boxes.tight(shape) }
       metals.push(metal)
     }
 
@@ -99,14 +96,6 @@ fn sorted_metals(parts: [Part]) -> List<Metal> {
 
   metals.sort_by_int(metal => metal.box[0].low)
   metals
-}
-
-fn box_of(shape: Shape) -> [Reach; 3] {
-  claim every p: Exact3 {
-    if is_inside(p, shape) { is_in_box(p, result) }
-  }
-
-  [reach(shape, axes[0]), reach(shape, axes[1]), reach(shape, axes[2])]
 }
 
 spec fn is_sorted(metals: [Metal]) -> Bool {

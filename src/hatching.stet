@@ -1,109 +1,13 @@
 // Chooses each part's hatching, so that parts which touch never look like one piece.
 part named, slants, turns
 
+import ./boxes { WholeBox, share_a_point }
 import ./camera { Camera }
 import ./fits { Look }
 import ./ink { Hatch, weave_count, weave_of }
-import ./scene { Material, Part, Scene, Shape, Triple, Weave }
-import ./space { Exact3, exact, is_in_part, is_inside, spot }
+import ./scene { Material, Part, Scene, Weave }
+import ./space
 import ./walls { Heading }
-
-// A box that's square to the axes, and includes its faces.
-data Bounds { low: Triple, high: Triple }
-
-spec fn Bounds.has(self, x: Int, y: Int, z: Int) -> Bool {
-  @low[0] <= x <= @high[0] and @low[1] <= y <= @high[1] and @low[2] <= z <= @high[2]
-}
-
-spec fn share_a_point(a: Bounds, b: Bounds) -> Bool {
-  any x: Int {
-    any y: Int {
-      any z: Int { a.has(x, y, z) and b.has(x, y, z) }
-    }
-  }
-}
-
-fn Bounds.meets(self, other: Bounds) -> Bool {
-  claim if share_a_point(self, other) { result }
-
-  every axis in 0..3 {
-    @low[axis] <= other.high[axis] and other.low[axis] <= @high[axis]
-  }
-}
-
-spec fn Bounds.holds(self, p: Exact3) -> Bool {
-  (low, high) = (spot(@low), spot(@high))
-  low.x < p.x < high.x and low.y < p.y < high.y and low.z < p.z < high.z
-}
-
-spec fn Bounds.holds_part(self, part: Part) -> Bool {
-  every p: Exact3 {
-    if is_in_part(p, part) { @holds(p) }
-  }
-}
-
-fn shape_bounds(shape: Shape) -> Bounds {
-  claim every p: Exact3 {
-    if is_inside(p, shape) { result.holds(p) }
-  } by {
-    if shape is :cylinder(start, end, diameter) {
-      space.stays_within_radius(
-        p.minus(spot(start)),
-        exact(end).minus(exact(start)),
-        space.radius(diameter),
-      )
-    }
-
-    if shape is :sphere(center, diameter) {
-      space.stays_within_radius(p.minus(spot(center)), exact([0, 0, 0]), space.radius(diameter))
-    }
-  }
-
-  match shape {
-    :block(low, high) => Bounds { low, high }
-    :cylinder(start, end, diameter) => around(start, end, diameter.ceil_div(2))
-    :sphere(center, diameter) => around(center, center, diameter.ceil_div(2))
-  }
-}
-
-// Holds everything that's within `radius` of the line from `a` to `b`.
-fn around(a: Triple, b: Triple, radius: Int) -> Bounds {
-  claim every axis in 0..3 {
-    result.low[axis] == min(a[axis], b[axis]) - radius
-      and result.high[axis] == max(a[axis], b[axis]) + radius
-  }
-
-  var bounds = Bounds { low: a, high: b }
-  for axis in 0..3 {
-    bounds.low[axis] = min(a[axis], b[axis]) - radius
-    bounds.high[axis] = max(a[axis], b[axis]) + radius
-  }
-
-  bounds
-}
-
-// Holes can only make a part smaller, so they're left out.
-fn part_bounds(part: Part) -> Bounds {
-  claim result.holds_part(part)
-
-  var all = Bounds { low: [Int.max_value(); 3], high: [Int.min_value(); 3] }
-  for at, step in part.steps {
-    invariant every i in 0..at {
-      every p: Exact3 {
-        if part.steps[i].operation is :add and is_inside(p, part.steps[i].shape) { all.holds(p) }
-      }
-    }
-
-    if step.operation is :subtract { continue }
-    Bounds { low, high } = shape_bounds(step.shape)
-    for axis in 0..3 {
-      all.low[axis] = min(all.low[axis], low[axis])
-      all.high[axis] = max(all.high[axis], high[axis])
-    }
-  }
-
-  all
-}
 
 // In pens. Several lines fit along a wall that's thicker than this.
 const thin_wall = 20
@@ -170,13 +74,13 @@ pub fn choose(
   }
 
   // Parts that touch have bounds that meet, wherever they touch and whatever the view.
-  bounds = parts.map(part => part_bounds(part))
+  bounds = parts.map(part => boxes.around_part(part))
   prove every a in 0..parts.size {
     every b in 0..parts.size {
       if space.do_touch(parts[a], parts[b]) { share_a_point(bounds[a], bounds[b]) }
     }
   } by {
-    bounds_meet(parts[a], parts[b], bounds[a], bounds[b])
+    boxes.meet_if_touching(parts[a], parts[b], bounds[a], bounds[b])
   }
 
   names = parts.map(part => named_weave(part, weaves))
@@ -202,16 +106,7 @@ spec fn is_no_wider_than_needed(at: Size, parts: [Part], hatches: [Hatch]) -> Bo
     })
 }
 
-proof fn bounds_meet(a: Part, b: Part, ours: Bounds, theirs: Bounds) {
-  require space.do_touch(a, b), ours.holds_part(a), theirs.holds_part(b)
-  claim share_a_point(ours, theirs)
-
-  (x, y) = (max(ours.low[0], theirs.low[0]), max(ours.low[1], theirs.low[1]))
-  z = max(ours.low[2], theirs.low[2])
-  prove ours.has(x, y, z) and theirs.has(x, y, z)
-}
-
-spec fn are_told_apart(parts: [Part], bounds: [Bounds], hatches: [Hatch]) -> Bool {
+spec fn are_told_apart(parts: [Part], bounds: [WholeBox], hatches: [Hatch]) -> Bool {
   hatches.size <= min(parts.size, bounds.size) and every later in 0..hatches.size {
     every earlier in 0..later {
       if share_a_point(bounds[later], bounds[earlier])
@@ -223,7 +118,7 @@ spec fn are_told_apart(parts: [Part], bounds: [Bounds], hatches: [Hatch]) -> Boo
 }
 
 // Returns none if the weaves run out.
-fn as_listed(parts: [Part], bounds: [Bounds]) -> List<Hatch>? {
+fn as_listed(parts: [Part], bounds: [WholeBox]) -> List<Hatch>? {
   proved require parts.size == bounds.size
   claim if result is some(hatches) {
     hatches.size == bounds.size
@@ -246,7 +141,7 @@ fn as_listed(parts: [Part], bounds: [Bounds]) -> List<Hatch>? {
   hatches
 }
 
-fn meeting(own: Bounds, bounds: [Bounds]) -> List<Size> {
+fn meeting(own: WholeBox, bounds: [WholeBox]) -> List<Size> {
   claim every at in result { at < bounds.size }
   claim every at in 0..bounds.size {
     if share_a_point(own, bounds[at]) { result.has(at) }

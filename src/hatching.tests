@@ -1,8 +1,8 @@
 import random
 import vectors { vec2, vec3 }
 import ./cases
-import ./plain
 import ./samples
+import ./scene { Shape, Triple }
 import ./scene_file
 import ./swatches
 
@@ -93,21 +93,6 @@ test "however closely parts are packed, those that touch few others keep close h
     expect (packing, hatches.count(hatch => hatch >= 6)) == (packing, 0)
     for i, a in numbers {
       for j, b in numbers { expect b != a + 1 or hatches[i] != hatches[j] }
-    }
-  }
-}
-
-test "a part's bounds hold all of its added shapes" (seed: u64) {
-  var rng = random.new(seed)
-  for part in samples.scene(edit rng).parts {
-    bounds = part_bounds(part)
-    for _ in 0..300 {
-      p = [rng.below(16_000) - 8000, rng.below(16_000) - 8000, rng.below(16_000) - 8000]
-      if part.steps.any(
-        step => step.operation is :add and plain.shape_holds(step.shape, scene.vector(p))
-      ) {
-        expect every axis in 0..3 { bounds.low[axis] <= p[axis] <= bounds.high[axis] }
-      }
     }
   }
 }

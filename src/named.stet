@@ -8,7 +8,7 @@ part of hatching
 
 data Plan {
   parts: [Part],
-  bounds: [Bounds],
+  bounds: [WholeBox],
   // For each part, the weave that's named for it, and the one that it has so far.
   named: [Weave?],
   weaves: List<Weave?>,
@@ -92,7 +92,7 @@ spec fn is_wide_for_cause(at: Size, parts: [Part], named: [Weave?], hatches: [Ha
 const moves_per_part = 2000
 const moves_per_scene = 20_000
 
-fn as_named(parts: [Part], bounds: [Bounds], named: [Weave?]) -> List<Hatch> {
+fn as_named(parts: [Part], bounds: [WholeBox], named: [Weave?]) -> List<Hatch> {
   proved require show_neighbors(bounds, parts), named.size == parts.size
   claim only_match_in_crowds(result, parts)
   claim every at in 0..parts.size { is_wide_for_cause(at, parts, named, result) }
@@ -119,7 +119,7 @@ fn as_named(parts: [Part], bounds: [Bounds], named: [Weave?]) -> List<Hatch> {
 }
 
 // Of two parts that touch and have one weave named for them, only the earlier gets it.
-fn first_come(parts: [Part], bounds: [Bounds], named: [Weave?]) -> List<Weave?> {
+fn first_come(parts: [Part], bounds: [WholeBox], named: [Weave?]) -> List<Weave?> {
   proved require show_neighbors(bounds, parts), named.size == parts.size
   claim result.size == parts.size,
     differ_where_touching(result, parts),
@@ -140,7 +140,12 @@ fn first_come(parts: [Part], bounds: [Bounds], named: [Weave?]) -> List<Weave?> 
 }
 
 // This is for the part after those that have `weaves`. It isn't denied one without a close look.
-fn is_on_earlier_neighbor(weave: Weave, parts: [Part], bounds: [Bounds], weaves: [Weave?]) -> Bool {
+fn is_on_earlier_neighbor(
+  weave: Weave,
+  parts: [Part],
+  bounds: [WholeBox],
+  weaves: [Weave?],
+) -> Bool {
   proved require show_neighbors(bounds, parts), weaves.size < parts.size
   claim if result {
     any earlier in 0..weaves.size {

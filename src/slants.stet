@@ -64,7 +64,7 @@ spec fn keeps_causes(before: [Hatch], after: [Hatch], parts: [Part], look: Look)
 
 data Sheet {
   parts: [Part],
-  bounds: [Bounds],
+  bounds: [WholeBox],
   named: [Weave?],
   // For each part that has thin walls, how each weave shows on them.
   slants: Map<Size, List<Showing>>,

@@ -30,7 +30,7 @@ spec fn are_neighbors(parts: [Part], a: Int, b: Int) -> Bool {
 }
 
 // Whether the bounds of any two parts that touch meet.
-spec fn show_neighbors(bounds: [Bounds], parts: [Part]) -> Bool {
+spec fn show_neighbors(bounds: [WholeBox], parts: [Part]) -> Bool {
   bounds.size == parts.size and every a in 0..parts.size {
     every b in 0..parts.size {
       if are_neighbors(parts, a, b) { share_a_point(bounds[a], bounds[b]) }
@@ -50,7 +50,7 @@ spec fn only_match_in_crowds(hatches: [Hatch], parts: [Part]) -> Bool {
   }
 }
 
-fn in_turns(parts: [Part], bounds: [Bounds]) -> List<Hatch> {
+fn in_turns(parts: [Part], bounds: [WholeBox]) -> List<Hatch> {
   proved require show_neighbors(bounds, parts)
   claim only_match_in_crowds(result, parts)
   claim every at in 0..parts.size { is_no_wider_than_needed(at, parts, result) }
@@ -82,7 +82,7 @@ spec fn Queue.keeps_to(self, crowd: Set<Size>) -> Bool {
 }
 
 // Gives each part a turn, and finds those that are in a crowd.
-fn line_up(parts: [Part], bounds: [Bounds]) -> (Queue, Set<Size>) {
+fn line_up(parts: [Part], bounds: [WholeBox]) -> (Queue, Set<Size>) {
   proved require show_neighbors(bounds, parts)
   claim result.0.is_right(parts), result.0.left.is_empty(), result.0.keeps_to(result.1)
   claim is_crowd(result.1, parts, :close)
@@ -131,7 +131,7 @@ spec fn Queue.is_right(self, parts: [Part]) -> Bool {
     }
 }
 
-fn Queue.set_aside_uncrowded(edit self, parts: [Part], bounds: [Bounds], look: Look) {
+fn Queue.set_aside_uncrowded(edit self, parts: [Part], bounds: [WholeBox], look: Look) {
   proved require show_neighbors(bounds, parts), @is_right(parts)
   proved require every turn in @turns { turn.rivals.size < weave_count }
   claim @is_right(parts), is_crowd(@left, parts, look)
@@ -168,7 +168,7 @@ fn Queue.set_aside_uncrowded(edit self, parts: [Part], bounds: [Bounds], look: L
 }
 
 // A crowd's parts choose in the order that they're listed.
-fn Queue.set_aside_crowd(edit self, parts: [Part], bounds: [Bounds]) {
+fn Queue.set_aside_crowd(edit self, parts: [Part], bounds: [WholeBox]) {
   proved require show_neighbors(bounds, parts), @is_right(parts)
   proved require every turn in @turns { turn.rivals.size < weave_count }
   claim @is_right(parts), @left.is_empty()
@@ -224,7 +224,7 @@ fn Queue.rivals(
   self,
   part: Size,
   parts: [Part],
-  bounds: [Bounds],
+  bounds: [WholeBox],
   look: Look,
   enough: Size?,
 ) -> List<Size> {
