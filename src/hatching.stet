@@ -1,5 +1,5 @@
 // Chooses each part's hatching, so that parts which touch never look like one piece.
-part named, slants, turns
+part hatching/named, hatching/slants, hatching/turns
 
 import ./boxes { WholeBox, share_a_point }
 import ./camera { Camera }

@@ -22,7 +22,7 @@ spec fn hem_in(others: [Size], at: Size, parts: [Part], look: Look) -> Bool {
     }
 }
 
-spec fn are_neighbors(parts: [Part], a: Int, b: Int) -> Bool {
+spec fn really_touch(parts: [Part], a: Int, b: Int) -> Bool {
   0 <= a < parts.size
     and 0 <= b < parts.size
     and a != b
@@ -30,10 +30,10 @@ spec fn are_neighbors(parts: [Part], a: Int, b: Int) -> Bool {
 }
 
 // Whether the bounds of any two parts that touch meet.
-spec fn show_neighbors(bounds: [WholeBox], parts: [Part]) -> Bool {
+spec fn meet_where_touching(bounds: [WholeBox], parts: [Part]) -> Bool {
   bounds.size == parts.size and every a in 0..parts.size {
     every b in 0..parts.size {
-      if are_neighbors(parts, a, b) { share_a_point(bounds[a], bounds[b]) }
+      if really_touch(parts, a, b) { share_a_point(bounds[a], bounds[b]) }
     }
   }
 }
@@ -41,7 +41,7 @@ spec fn show_neighbors(bounds: [WholeBox], parts: [Part]) -> Bool {
 spec fn only_match_in_crowds(hatches: [Hatch], parts: [Part]) -> Bool {
   hatches.size == parts.size and every a in 0..parts.size {
     every b in 0..parts.size {
-      if are_neighbors(parts, a, b) and weave_of(hatches[a]) == weave_of(hatches[b]) {
+      if really_touch(parts, a, b) and weave_of(hatches[a]) == weave_of(hatches[b]) {
         hatches[a] != hatches[b] and any group: Set<Size> {
           is_crowd(group, parts, :close) and group.has(a) and group.has(b)
         }
@@ -51,7 +51,7 @@ spec fn only_match_in_crowds(hatches: [Hatch], parts: [Part]) -> Bool {
 }
 
 fn in_turns(parts: [Part], bounds: [WholeBox]) -> List<Hatch> {
-  proved require show_neighbors(bounds, parts)
+  proved require meet_where_touching(bounds, parts)
   claim only_match_in_crowds(result, parts)
   claim every at in 0..parts.size { is_no_wider_than_needed(at, parts, result) }
 
@@ -59,7 +59,7 @@ fn in_turns(parts: [Part], bounds: [WholeBox]) -> List<Hatch> {
   hatches = queue.take_turns(parts)
   prove every a in 0..parts.size {
     every b in 0..parts.size {
-      if are_neighbors(parts, a, b) and weave_of(hatches[a]) == weave_of(hatches[b]) {
+      if really_touch(parts, a, b) and weave_of(hatches[a]) == weave_of(hatches[b]) {
         hatches[a] != hatches[b] and crowd.has(a) and crowd.has(b)
       }
     }
@@ -83,7 +83,7 @@ spec fn Queue.keeps_to(self, crowd: Set<Size>) -> Bool {
 
 // Gives each part a turn, and finds those that are in a crowd.
 fn line_up(parts: [Part], bounds: [WholeBox]) -> (Queue, Set<Size>) {
-  proved require show_neighbors(bounds, parts)
+  proved require meet_where_touching(bounds, parts)
   claim result.0.is_right(parts), result.0.left.is_empty(), result.0.keeps_to(result.1)
   claim is_crowd(result.1, parts, :close)
 
@@ -95,9 +95,9 @@ fn line_up(parts: [Part], bounds: [WholeBox]) -> (Queue, Set<Size>) {
   (queue, crowd)
 }
 
-// Whichever of two neighbors was set aside first has the other as a rival.
+// Whichever of two touching parts was set aside first has the other as a rival.
 proof fn one_is_rival(queue: Queue, parts: [Part], a: Size, b: Size) {
-  require queue.is_right(parts), queue.left.is_empty(), are_neighbors(parts, a, b)
+  require queue.is_right(parts), queue.left.is_empty(), really_touch(parts, a, b)
   claim any turn in queue.turns {
     (turn.part == a and turn.rivals.has(b)) or (turn.part == b and turn.rivals.has(a))
   }
@@ -124,7 +124,7 @@ spec fn Queue.is_right(self, parts: [Part]) -> Bool {
         and (every rival in turn.rivals { rival < parts.size and not @had_gone(rival, at + 1) })
         and (turn.rivals.size < weave_count or hem_in(turn.rivals, turn.part, parts, :quick))
         and every other in 0..parts.size {
-          if are_neighbors(parts, turn.part, other) {
+          if really_touch(parts, turn.part, other) {
             turn.rivals.has(other) or @had_gone(other, at)
           }
         }
@@ -132,7 +132,7 @@ spec fn Queue.is_right(self, parts: [Part]) -> Bool {
 }
 
 fn Queue.set_aside_uncrowded(edit self, parts: [Part], bounds: [WholeBox], look: Look) {
-  proved require show_neighbors(bounds, parts), @is_right(parts)
+  proved require meet_where_touching(bounds, parts), @is_right(parts)
   proved require every turn in @turns { turn.rivals.size < weave_count }
   claim @is_right(parts), is_crowd(@left, parts, look)
   claim every turn in @turns { turn.rivals.size < weave_count }
@@ -169,7 +169,7 @@ fn Queue.set_aside_uncrowded(edit self, parts: [Part], bounds: [WholeBox], look:
 
 // A crowd's parts choose in the order that they're listed.
 fn Queue.set_aside_crowd(edit self, parts: [Part], bounds: [WholeBox]) {
-  proved require show_neighbors(bounds, parts), @is_right(parts)
+  proved require meet_where_touching(bounds, parts), @is_right(parts)
   proved require every turn in @turns { turn.rivals.size < weave_count }
   claim @is_right(parts), @left.is_empty()
   claim @keeps_to(old @left)
@@ -189,9 +189,9 @@ spec fn Queue.may_be_rivals(self, rivals: [Size], part: Size, parts: [Part], loo
     and (rivals.size < weave_count or hem_in(rivals, part, parts, look))
 }
 
-spec fn Queue.has_neighbors_in(self, rivals: [Size], part: Size, parts: [Part]) -> Bool {
+spec fn Queue.has_touching_in(self, rivals: [Size], part: Size, parts: [Part]) -> Bool {
   every other in @left {
-    if are_neighbors(parts, part, other) { rivals.has(other) }
+    if really_touch(parts, part, other) { rivals.has(other) }
   }
 }
 
@@ -199,7 +199,7 @@ fn Queue.set_aside(edit self, part: Size, take rivals: List<Size>, parts: [Part]
   proved require @is_right(parts),
     @left.has(part),
     @may_be_rivals(rivals, part, parts, :quick),
-    @has_neighbors_in(rivals, part, parts)
+    @has_touching_in(rivals, part, parts)
   claim @is_right(parts)
   claim @turns == old @turns + [Turn { part, rivals: old rivals }]
   claim @left.size == old @left.size - Int((old @left).has(part))
@@ -228,9 +228,9 @@ fn Queue.rivals(
   look: Look,
   enough: Size?,
 ) -> List<Size> {
-  proved require show_neighbors(bounds, parts), @is_right(parts), part < parts.size
+  proved require meet_where_touching(bounds, parts), @is_right(parts), part < parts.size
   claim @may_be_rivals(result, part, parts, look)
-  claim result.size == enough or @has_neighbors_in(result, part, parts)
+  claim result.size == enough or @has_touching_in(result, part, parts)
 
   own = bounds[part]
   var near = List<Size>()
@@ -241,13 +241,13 @@ fn Queue.rivals(
     if own.meets(bounds[other]) and other != part { near.push(other) }
   }
 
-  prove @has_neighbors_in(near, part, parts)
+  prove @has_touching_in(near, part, parts)
   if near.size < weave_count { return near }
   var touching = List<Size>()
   for at, other in near {
     invariant touching.all_distinct(each => each), every each in touching { near[..at].has(each) }
     invariant every i in 0..at {
-      if are_neighbors(parts, part, near[i]) { touching.has(near[i]) }
+      if really_touch(parts, part, near[i]) { touching.has(near[i]) }
     }
 
     if touching.size == enough { break }

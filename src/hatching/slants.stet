@@ -33,7 +33,7 @@ spec fn only_moves_free_parts(before: [Hatch], after: [Hatch], named: [Weave?]) 
 spec fn adds_no_match(before: [Hatch], after: [Hatch], parts: [Part]) -> Bool {
   before.size == parts.size and after.size == parts.size and every a in 0..parts.size {
     every b in 0..parts.size {
-      if are_neighbors(parts, a, b) and weave_of(after[a]) == weave_of(after[b]) {
+      if really_touch(parts, a, b) and weave_of(after[a]) == weave_of(after[b]) {
         after[a] == before[a] and after[b] == before[b]
       }
     }
@@ -73,7 +73,9 @@ data Sheet {
 }
 
 spec fn Sheet.is_right(self, hatches: [Hatch]) -> Bool {
-  show_neighbors(@bounds, @parts) and @named.size == @parts.size and hatches.size == @parts.size
+  meet_where_touching(@bounds, @parts)
+    and @named.size == @parts.size
+    and hatches.size == @parts.size
 }
 
 fn slants_of(thin_walls: Map<Size, List<Heading>>) -> Map<Size, List<Showing>> {
@@ -142,7 +144,7 @@ fn Sheet.is_free(self, part: Size, hatch: Hatch) -> Bool {
 
 spec fn stands_alone(part: Int, hatches: [Hatch], parts: [Part]) -> Bool {
   hatches.size == parts.size and every other in 0..parts.size {
-    if are_neighbors(parts, part, other) { weave_of(hatches[other]) != weave_of(hatches[part]) }
+    if really_touch(parts, part, other) { weave_of(hatches[other]) != weave_of(hatches[part]) }
   }
 }
 

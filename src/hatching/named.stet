@@ -19,7 +19,7 @@ data Plan {
 }
 
 spec fn Plan.is_right(self) -> Bool {
-  show_neighbors(@bounds, @parts)
+  meet_where_touching(@bounds, @parts)
     and @named.size == @parts.size
     and @weaves.size == @parts.size
     and differ_where_touching(@weaves, @parts)
@@ -29,12 +29,12 @@ spec fn Plan.is_right(self) -> Bool {
 spec fn differ_where_touching(weaves: [Weave?], parts: [Part]) -> Bool {
   every a in 0..weaves.size {
     every b in 0..weaves.size {
-      if are_neighbors(parts, a, b) { weaves[a] is none or weaves[a] != weaves[b] }
+      if really_touch(parts, a, b) { weaves[a] is none or weaves[a] != weaves[b] }
     }
   }
 }
 
-spec fn may_be_neighbors(parts: [Part], a: Int, b: Int) -> Bool {
+spec fn are_neighbors(parts: [Part], a: Int, b: Int) -> Bool {
   0 <= a < parts.size
     and 0 <= b < parts.size
     and a != b
@@ -42,8 +42,8 @@ spec fn may_be_neighbors(parts: [Part], a: Int, b: Int) -> Bool {
 }
 
 spec fn are_neighbors_of(found: Set<Size>, part: Size, parts: [Part]) -> Bool {
-  (every other in found { may_be_neighbors(parts, part, other) }) and every other in 0..parts.size {
-    if are_neighbors(parts, part, other) { found.has(other) }
+  (every other in found { are_neighbors(parts, part, other) }) and every other in 0..parts.size {
+    if really_touch(parts, part, other) { found.has(other) }
   }
 }
 
@@ -54,7 +54,7 @@ spec fn may_touch_six(part: Size, parts: [Part]) -> Bool {
 // Whether a weave is named for a part, and for no earlier one that it may touch.
 spec fn has_first_call(part: Size, parts: [Part], named: [Weave?]) -> Bool {
   part < named.size and named[part] is not none and every earlier in 0..part {
-    if may_be_neighbors(parts, part, earlier) { named[earlier] != named[part] }
+    if are_neighbors(parts, part, earlier) { named[earlier] != named[part] }
   }
 }
 
@@ -69,7 +69,7 @@ spec fn is_roomy(parts: [Part], named: [Weave?]) -> Bool {
 spec fn go_by_name(weaves: [Weave?], parts: [Part], named: [Weave?]) -> Bool {
   weaves.size <= named.size and every part in 0..weaves.size {
     named[part] is none or weaves[part] == named[part] or any earlier in 0..part {
-      may_be_neighbors(parts, part, earlier)
+      are_neighbors(parts, part, earlier)
         and named[earlier] == named[part]
         and weaves[earlier] == named[part]
     }
@@ -82,7 +82,7 @@ spec fn is_wide_for_cause(at: Size, parts: [Part], named: [Weave?], hatches: [Ha
     and named.size == parts.size
     and (hatches[at] < weave_count or every closer in 0..hatches[at] {
       any other in 0..parts.size {
-        may_be_neighbors(parts, at, other)
+        are_neighbors(parts, at, other)
           and (hatches[other] == closer or named[other] == weave_of(closer))
       }
     })
@@ -93,7 +93,7 @@ const moves_per_part = 2000
 const moves_per_scene = 20_000
 
 fn as_named(parts: [Part], bounds: [WholeBox], named: [Weave?]) -> List<Hatch> {
-  proved require show_neighbors(bounds, parts), named.size == parts.size
+  proved require meet_where_touching(bounds, parts), named.size == parts.size
   claim only_match_in_crowds(result, parts)
   claim every at in 0..parts.size { is_wide_for_cause(at, parts, named, result) }
   claim if is_roomy(parts, named) {
@@ -120,7 +120,7 @@ fn as_named(parts: [Part], bounds: [WholeBox], named: [Weave?]) -> List<Hatch> {
 
 // Of two parts that touch and have one weave named for them, only the earlier gets it.
 fn first_come(parts: [Part], bounds: [WholeBox], named: [Weave?]) -> List<Weave?> {
-  proved require show_neighbors(bounds, parts), named.size == parts.size
+  proved require meet_where_touching(bounds, parts), named.size == parts.size
   claim result.size == parts.size,
     differ_where_touching(result, parts),
     go_by_name(result, parts, named)
@@ -146,14 +146,14 @@ fn is_on_earlier_neighbor(
   bounds: [WholeBox],
   weaves: [Weave?],
 ) -> Bool {
-  proved require show_neighbors(bounds, parts), weaves.size < parts.size
+  proved require meet_where_touching(bounds, parts), weaves.size < parts.size
   claim if result {
     any earlier in 0..weaves.size {
-      weaves[earlier] == weave and may_be_neighbors(parts, weaves.size, earlier)
+      weaves[earlier] == weave and are_neighbors(parts, weaves.size, earlier)
     }
   } else {
     every earlier in 0..weaves.size {
-      weaves[earlier] != weave or not are_neighbors(parts, weaves.size, earlier)
+      weaves[earlier] != weave or not really_touch(parts, weaves.size, earlier)
     }
   }
 
@@ -175,9 +175,9 @@ fn Plan.neighbors_of(edit self, part: Size) -> Set<Size> {
   near = meeting(@bounds[part], @bounds)
   var found = Set<Size>()
   for at, other in near {
-    invariant every each in found { may_be_neighbors(@parts, part, each) }
+    invariant every each in found { are_neighbors(@parts, part, each) }
     invariant every i in 0..at {
-      found.has(near[i]) or not are_neighbors(@parts, part, near[i])
+      found.has(near[i]) or not really_touch(@parts, part, near[i])
     }
 
     if other != part and fits.may_touch(@parts[part], @parts[other], :close) { found.add(other) }
@@ -212,7 +212,7 @@ fn Plan.give_free_weave(edit self, part: Size) {
 fn Plan.give(edit self, part: Size, weave: Weave) {
   proved require @is_right(), part < @parts.size
   proved require every other, held in @weaves {
-    held != weave or not are_neighbors(@parts, part, other)
+    held != weave or not really_touch(@parts, part, other)
   }
 
   claim @is_right()
@@ -328,13 +328,13 @@ spec fn Turn.is_well_taken(
   hatches.size == parts.size
     and named.size == parts.size
     and (every rival in @rivals {
-      if are_neighbors(parts, @part, rival) {
+      if really_touch(parts, @part, rival) {
         hatches[rival] != hatch and (is_crowded or weave_of(hatches[rival]) != weave_of(hatch))
       }
     })
     and (hatch < weave_count or every closer in 0..hatch {
       any other in 0..parts.size {
-        may_be_neighbors(parts, @part, other)
+        are_neighbors(parts, @part, other)
           and ((@rivals.has(other) and hatches[other] == closer)
             or named[other] == weave_of(closer))
       }
@@ -350,7 +350,7 @@ fn Plan.in_turns(edit self) -> List<Hatch> {
   hatches = @take_turns_until_settled(queue, crowd)
   prove every a in 0..@parts.size {
     every b in 0..@parts.size {
-      if are_neighbors(@parts, a, b) and weave_of(hatches[a]) == weave_of(hatches[b]) {
+      if really_touch(@parts, a, b) and weave_of(hatches[a]) == weave_of(hatches[b]) {
         hatches[a] != hatches[b] and crowd.has(a) and crowd.has(b)
       }
     }
@@ -424,13 +424,13 @@ fn Plan.best_hatch(edit self, turn: Turn, hatches: [Hatch], is_crowded: Bool) ->
   avoided = wishes[1..].filter(weave => is_crowded and @keeper_count(weave, waiting) > 0)
   prove every hatch in taken {
     any rival in turn.rivals {
-      may_be_neighbors(@parts, turn.part, rival) and hatches[rival] == hatch
+      are_neighbors(@parts, turn.part, rival) and hatches[rival] == hatch
     }
   }
 
   prove every weave in avoided {
     any other in 0..@parts.size {
-      may_be_neighbors(@parts, turn.part, other) and @named[other] == weave
+      are_neighbors(@parts, turn.part, other) and @named[other] == weave
     }
   }
 
