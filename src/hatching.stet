@@ -1,5 +1,5 @@
 // Chooses each part's hatching, so that parts which touch never look like one piece.
-part hatching/named, hatching/slants, hatching/turns
+part hatching/named, hatching/queue, hatching/slants, hatching/turns
 
 import ./boxes { WholeBox, share_a_point }
 import ./camera { Camera }
@@ -52,13 +52,13 @@ pub fn choose(
   // A part only gets wider gaps if each closer hatching is on a part that may touch it, or has the
   // weave that's named for such a part.
   spec named = parts.map(part => named_weave(part, weaves))
-  claim every at in 0..parts.size {
-    if parts.any(part => weaves.has(part.material)) {
-      is_wide_for_cause(at, parts, named, result)
-    } else {
-      is_no_wider_than_needed(at, parts, result)
-    }
+  spec wide_look = if parts.any(part => weaves.has(part.material)) {
+    Look.close
+  } else {
+    Look.quick
   }
+
+  claim every at in 0..parts.size { is_wide_for_cause(at, parts, named, wide_look, result) }
 
   // A part has its material's weave, unless an earlier one that it may touch rightly has that.
   claim if is_roomy(parts, named) {
@@ -88,23 +88,14 @@ pub fn choose(
     (as_named(parts, bounds, names), Look.close)
   } else {
     // The weaves usually last in the order that's listed, which takes far fewer comparisons.
-    (as_listed(parts, bounds) else in_turns(parts, bounds), Look.quick)
+    var plan = Plan { parts, bounds, named: names, weaves: names, spare: [], look: :quick }
+    (as_listed(parts, bounds) else plan.in_turns(), Look.quick)
   }
 
   Sheet { parts, bounds, named: names, slants: slants_of(thin_walls), look }.across_walls(first)
 }
 
 fn named_weave(part: Part, weaves: Map<Material, Weave>) -> Weave? { weaves.get(part.material) }
-
-spec fn is_no_wider_than_needed(at: Size, parts: [Part], hatches: [Hatch]) -> Bool {
-  at < parts.size
-    and hatches.size == parts.size
-    and (hatches[at] < weave_count or every closer in 0..hatches[at] {
-      any other in 0..parts.size {
-        other != at and hatches[other] == closer and fits.may_touch(parts[at], parts[other], :quick)
-      }
-    })
-}
 
 spec fn are_told_apart(parts: [Part], bounds: [WholeBox], hatches: [Hatch]) -> Bool {
   hatches.size <= min(parts.size, bounds.size) and every later in 0..hatches.size {
@@ -133,8 +124,9 @@ fn as_listed(parts: [Part], bounds: [WholeBox]) -> List<Hatch>? {
     near = meeting(own, bounds[..index])
 
     // Parts that are only near each other are told apart too, so long as the weaves last.
-    free = free_weave(index, hatch => near.any(earlier => hatches[earlier] == hatch))
-      else free_weave(index, hatch => is_on_neighbor(hatch, parts, near, hatches))
+    wishes = weaves_from(index).map(weave => ink.closest(weave))
+    free = wishes.first_where(hatch => not near.any(earlier => hatches[earlier] == hatch))
+      else wishes.first_where(hatch => not is_on_neighbor(hatch, parts, near, hatches))
     hatches.push(try free)
   }
 
@@ -156,13 +148,10 @@ fn meeting(own: WholeBox, bounds: [WholeBox]) -> List<Size> {
 }
 
 // Parts take the weaves in turn, so that even those which are only near each other seldom match.
-fn free_weave(part: Size, is_taken: fn(Hatch) -> Bool) -> Hatch? {
-  for step in 0..weave_count {
-    hatch = (part + step) % weave_count
-    if not is_taken(hatch) { return hatch }
-  }
+fn weaves_from(first: Size) -> List<Weave> {
+  claim every weave: Weave { result.has(weave) }
 
-  none
+  List.filled_by(weave_count, step => weave_of(first + step))
 }
 
 spec fn is_unlike_neighbors(hatch: Int, parts: [Part], near: [Size], hatches: [Hatch]) -> Bool {

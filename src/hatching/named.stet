@@ -14,6 +14,7 @@ data Plan {
   weaves: List<Weave?>,
   // These are named for no part, so they can't be taken for another material's.
   spare: List<Weave>,
+  look: Look = :close,
   // These are slow to find, so they're only found as they're needed.
   neighbors: Map<Size, Set<Size>> = Map(),
 }
@@ -34,11 +35,13 @@ spec fn differ_where_touching(weaves: [Weave?], parts: [Part]) -> Bool {
   }
 }
 
-spec fn are_neighbors(parts: [Part], a: Int, b: Int) -> Bool {
+spec fn are_neighbors(parts: [Part], a: Int, b: Int) -> Bool { may_touch(parts, a, b, :close) }
+
+spec fn may_touch(parts: [Part], a: Int, b: Int, look: Look) -> Bool {
   0 <= a < parts.size
     and 0 <= b < parts.size
     and a != b
-    and fits.may_touch(parts[a], parts[b], :close)
+    and fits.may_touch(parts[a], parts[b], look)
 }
 
 spec fn are_neighbors_of(found: Set<Size>, part: Size, parts: [Part]) -> Bool {
@@ -76,18 +79,6 @@ spec fn go_by_name(weaves: [Weave?], parts: [Part], named: [Weave?]) -> Bool {
   }
 }
 
-spec fn is_wide_for_cause(at: Size, parts: [Part], named: [Weave?], hatches: [Hatch]) -> Bool {
-  at < parts.size
-    and hatches.size == parts.size
-    and named.size == parts.size
-    and (hatches[at] < weave_count or every closer in 0..hatches[at] {
-      any other in 0..parts.size {
-        are_neighbors(parts, at, other)
-          and (hatches[other] == closer or named[other] == weave_of(closer))
-      }
-    })
-}
-
 // How many times the search may move a part. It could go on for years where there's no room.
 const moves_per_part = 2000
 const moves_per_scene = 20_000
@@ -95,7 +86,7 @@ const moves_per_scene = 20_000
 fn as_named(parts: [Part], bounds: [WholeBox], named: [Weave?]) -> List<Hatch> {
   proved require meet_where_touching(bounds, parts), named.size == parts.size
   claim only_match_in_crowds(result, parts)
-  claim every at in 0..parts.size { is_wide_for_cause(at, parts, named, result) }
+  claim every at in 0..parts.size { is_wide_for_cause(at, parts, named, :close, result) }
   claim if is_roomy(parts, named) {
     (every hatch in result { hatch < weave_count })
       and go_by_name(result.map(hatch => some(weave_of(hatch))), parts, named)
@@ -192,9 +183,7 @@ fn Plan.give_free_weave(edit self, part: Size) {
   claim @is_right(), @weaves[part] is not none or may_touch_six(part, @parts)
   claim every other in 0..@parts.size { other == part or @weaves[other] == (old @weaves)[other] }
 
-  wishes = List
-    .filled_by(weave_count, step => weave_of(part + step))
-    .sorted_by(weave => not @spare.has(weave))
+  wishes = weaves_from(part).sorted_by(weave => not @spare.has(weave))
 
   // Parts that are only near each other are told apart too, so long as the spare weaves last.
   near = meeting(@bounds[part], @bounds)
@@ -314,171 +303,4 @@ fn Plan.hatches(self) -> List<Hatch>? {
   var hatches = List<Hatch>()
   for weave in @weaves { hatches.push(Int(try weave)) }
   hatches
-}
-
-// Whether a part's hatching is unlike its rivals', with gaps no wider than it has cause for.
-spec fn Turn.is_well_taken(
-  self,
-  hatch: Hatch,
-  hatches: [Hatch],
-  parts: [Part],
-  named: [Weave?],
-  is_crowded: Bool,
-) -> Bool {
-  hatches.size == parts.size
-    and named.size == parts.size
-    and (every rival in @rivals {
-      if really_touch(parts, @part, rival) {
-        hatches[rival] != hatch and (is_crowded or weave_of(hatches[rival]) != weave_of(hatch))
-      }
-    })
-    and (hatch < weave_count or every closer in 0..hatch {
-      any other in 0..parts.size {
-        are_neighbors(parts, @part, other)
-          and ((@rivals.has(other) and hatches[other] == closer)
-            or named[other] == weave_of(closer))
-      }
-    })
-}
-
-fn Plan.in_turns(edit self) -> List<Hatch> {
-  proved require @is_right()
-  claim only_match_in_crowds(result, @parts)
-  claim every at in 0..@parts.size { is_wide_for_cause(at, @parts, @named, result) }
-
-  (queue, crowd) = line_up(@parts, @bounds)
-  hatches = @take_turns_until_settled(queue, crowd)
-  prove every a in 0..@parts.size {
-    every b in 0..@parts.size {
-      if really_touch(@parts, a, b) and weave_of(hatches[a]) == weave_of(hatches[b]) {
-        hatches[a] != hatches[b] and crowd.has(a) and crowd.has(b)
-      }
-    }
-  } by {
-    one_is_rival(queue, @parts, a, b)
-  }
-
-  hatches
-}
-
-// A part may leave a weave to a neighbor that then can't have it. So such neighbors are struck from
-// the plan, and they all choose again.
-fn Plan.take_turns_until_settled(edit self, queue: Queue, crowd: Set<Size>) -> List<Hatch> {
-  proved require @is_right(), queue.is_right(@parts), queue.keeps_to(crowd)
-  claim result.size == @parts.size
-  claim every turn in queue.turns {
-    turn.is_well_taken(result[turn.part], result, @parts, @named, crowd.has(turn.part))
-  }
-
-  loop {
-    invariant @is_right()
-
-    hatches = @take_turns(queue, crowd)
-    var is_settled = true
-    for part, hatch in hatches {
-      invariant @is_right()
-
-      weave = @named[part] else continue
-      if @weaves[part] == weave and weave_of(hatch) != weave {
-        @weaves[part] = none
-        is_settled = false
-      }
-    }
-
-    if is_settled { return hatches }
-  }
-}
-
-fn Plan.take_turns(edit self, queue: Queue, crowd: Set<Size>) -> List<Hatch> {
-  proved require @is_right(), queue.is_right(@parts), queue.keeps_to(crowd)
-  claim result.size == @parts.size
-  claim every turn in queue.turns {
-    turn.is_well_taken(result[turn.part], result, @parts, @named, crowd.has(turn.part))
-  }
-
-  var hatches = List.filled(@parts.size, Hatch(0))
-  for at, turn in reverse queue.turns {
-    invariant @is_right()
-    invariant every i in at..queue.turns.size {
-      done = queue.turns[i]
-      done.is_well_taken(hatches[done.part], hatches, @parts, @named, crowd.has(done.part))
-    }
-
-    hatches[turn.part] = @best_hatch(turn, hatches, crowd.has(turn.part))
-  }
-
-  hatches
-}
-
-fn Plan.best_hatch(edit self, turn: Turn, hatches: [Hatch], is_crowded: Bool) -> Hatch {
-  proved require @is_right(), turn.part < @parts.size, hatches.size == @parts.size
-  proved require is_crowded or turn.rivals.size < weave_count
-  claim @is_right(), turn.is_well_taken(result, hatches, @parts, @named, is_crowded)
-
-  neighbors = @neighbors_of(turn.part)
-  taken = turn.rivals.filter(rival => neighbors.has(rival)).map(rival => hatches[rival])
-  waiting = neighbors.difference(Set.of(turn.rivals))
-  wishes = @wishes(turn.part, waiting)
-
-  // In a crowd, a part can take wider gaps and leave a weave to those that it's named for.
-  avoided = wishes[1..].filter(weave => is_crowded and @keeper_count(weave, waiting) > 0)
-  prove every hatch in taken {
-    any rival in turn.rivals {
-      are_neighbors(@parts, turn.part, rival) and hatches[rival] == hatch
-    }
-  }
-
-  prove every weave in avoided {
-    any other in 0..@parts.size {
-      are_neighbors(@parts, turn.part, other) and @named[other] == weave
-    }
-  }
-
-  closest_hatch(wishes, taken, avoided)
-}
-
-// How many have a weave that's named for them.
-fn Plan.keeper_count(self, weave: Weave, among: Set<Size>) -> Int {
-  claim result == 0 or any part in among { part < @named.size and @named[part] == weave }
-
-  among.count(part => @weaves[part] == weave and @named[part] == weave)
-}
-
-// All the weaves, starting with those that least upset the neighbors that have yet to choose.
-fn Plan.wishes(self, part: Size, waiting: Set<Size>) -> List<Weave> {
-  claim every weave: Weave { result.has(weave) }
-
-  Weave.all.sorted_by(weave => {
-    keepers = @keeper_count(weave, waiting)
-    holders = waiting.count(other => @weaves[other] == weave)
-    (keepers > 0, @named[part] != weave, @weaves[part] != weave, keepers, holders)
-  })
-}
-
-fn closest_hatch(wishes: [Weave], taken: [Hatch], avoided: [Weave]) -> Hatch {
-  require avoided.size < weave_count
-  proved require every weave: Weave { wishes.has(weave) }
-  claim not taken.has(result)
-  claim if avoided.is_empty() and taken.size < weave_count {
-    every other in taken { weave_of(other) != weave_of(result) }
-  }
-
-  claim result < weave_count
-    or every closer in 0..result { taken.has(closer) or avoided.has(weave_of(closer)) }
-
-  for weave in wishes {
-    if not avoided.has(weave) and not taken.any(other => weave_of(other) == weave) {
-      return Int(weave)
-    }
-  }
-
-  // It takes six rivals to have all six weaves.
-  prove if avoided.is_empty() { taken.size >= weave_count } by {
-    pigeonhole(Weave.all, weave => weave, taken.map(other => weave_of(other)))
-  }
-
-  used = Set.of(taken)
-  var closest: Hatch = 0
-  while used.has(closest) or avoided.has(weave_of(closest)) { closest += 1 }
-  closest
 }

@@ -1,42 +1,6 @@
-// Has the parts choose their hatching in an order that makes the weaves last.
-//
-// A part that touches fewer of those left than there are weaves is set aside, to choose after them.
-// Whatever they take, there's a weave for it. Any that can't be set aside are a crowd.
+// Has each part take its turn in the queue, once simpler ways have left one with no weave. Only
+// here does a part get wider gaps.
 part of hatching
-
-// Whether each part in a group may touch six or more of the others.
-spec fn is_crowd(group: Set<Size>, parts: [Part], look: Look) -> Bool {
-  every at in group {
-    any others: List<Size> {
-      hem_in(others, at, parts, look) and every other in others { group.has(other) }
-    }
-  }
-}
-
-spec fn hem_in(others: [Size], at: Size, parts: [Part], look: Look) -> Bool {
-  others.size >= 6
-    and others.all_distinct(other => other)
-    and at < parts.size
-    and every other in others {
-      other < parts.size and other != at and fits.may_touch(parts[at], parts[other], look)
-    }
-}
-
-spec fn really_touch(parts: [Part], a: Int, b: Int) -> Bool {
-  0 <= a < parts.size
-    and 0 <= b < parts.size
-    and a != b
-    and (space.do_touch(parts[a], parts[b]) or space.do_touch(parts[b], parts[a]))
-}
-
-// Whether the bounds of any two parts that touch meet.
-spec fn meet_where_touching(bounds: [WholeBox], parts: [Part]) -> Bool {
-  bounds.size == parts.size and every a in 0..parts.size {
-    every b in 0..parts.size {
-      if really_touch(parts, a, b) { share_a_point(bounds[a], bounds[b]) }
-    }
-  }
-}
 
 spec fn only_match_in_crowds(hatches: [Hatch], parts: [Part]) -> Bool {
   hatches.size == parts.size and every a in 0..parts.size {
@@ -50,258 +14,196 @@ spec fn only_match_in_crowds(hatches: [Hatch], parts: [Part]) -> Bool {
   }
 }
 
-fn in_turns(parts: [Part], bounds: [WholeBox]) -> List<Hatch> {
-  proved require meet_where_touching(bounds, parts)
-  claim only_match_in_crowds(result, parts)
-  claim every at in 0..parts.size { is_no_wider_than_needed(at, parts, result) }
+// Whether a part has the closest gaps, or else each closer hatching is on a part that it may touch,
+// or has the weave that's named for one.
+spec fn is_wide_for_cause(
+  at: Size,
+  parts: [Part],
+  named: [Weave?],
+  look: Look,
+  hatches: [Hatch],
+) -> Bool {
+  at < parts.size
+    and hatches.size == parts.size
+    and named.size == parts.size
+    and (hatches[at] < weave_count or every closer in 0..hatches[at] {
+      any other in 0..parts.size {
+        may_touch(parts, at, other, look)
+          and (hatches[other] == closer or named[other] == weave_of(closer))
+      }
+    })
+}
 
-  (queue, crowd) = line_up(parts, bounds)
-  hatches = queue.take_turns(parts)
-  prove every a in 0..parts.size {
-    every b in 0..parts.size {
-      if really_touch(parts, a, b) and weave_of(hatches[a]) == weave_of(hatches[b]) {
+// Whether a part's hatching is unlike its rivals', with gaps no wider than it has cause for.
+spec fn Turn.is_well_taken(
+  self,
+  hatch: Hatch,
+  hatches: [Hatch],
+  parts: [Part],
+  named: [Weave?],
+  look: Look,
+  is_crowded: Bool,
+) -> Bool {
+  hatches.size == parts.size
+    and named.size == parts.size
+    and (every rival in @rivals {
+      if really_touch(parts, @part, rival) {
+        hatches[rival] != hatch and (is_crowded or weave_of(hatches[rival]) != weave_of(hatch))
+      }
+    })
+    and (hatch < weave_count or every closer in 0..hatch {
+      any other in 0..parts.size {
+        may_touch(parts, @part, other, look)
+          and ((@rivals.has(other) and hatches[other] == closer)
+            or named[other] == weave_of(closer))
+      }
+    })
+}
+
+fn Plan.in_turns(edit self) -> List<Hatch> {
+  proved require @is_right()
+  claim only_match_in_crowds(result, @parts)
+  claim every at in 0..@parts.size { is_wide_for_cause(at, @parts, @named, @look, result) }
+
+  (queue, crowd) = line_up(@parts, @bounds)
+  hatches = @take_turns_until_settled(queue, crowd)
+  prove every a in 0..@parts.size {
+    every b in 0..@parts.size {
+      if really_touch(@parts, a, b) and weave_of(hatches[a]) == weave_of(hatches[b]) {
         hatches[a] != hatches[b] and crowd.has(a) and crowd.has(b)
       }
     }
   } by {
-    one_is_rival(queue, parts, a, b)
+    one_is_rival(queue, @parts, a, b)
   }
 
   hatches
 }
 
-// Whether a crowd's parts only have each other as rivals, and the rest have fewer than six.
-spec fn Queue.keeps_to(self, crowd: Set<Size>) -> Bool {
-  every turn in @turns {
-    if crowd.has(turn.part) {
-      every rival in turn.rivals { crowd.has(rival) }
-    } else {
-      turn.rivals.size < weave_count
-    }
+// A part may leave a weave to a neighbor that then can't have it. So such neighbors are struck from
+// the plan, and they all choose again.
+fn Plan.take_turns_until_settled(edit self, queue: Queue, crowd: Set<Size>) -> List<Hatch> {
+  proved require @is_right(), queue.is_right(@parts), queue.keeps_to(crowd)
+  claim result.size == @parts.size
+  claim every turn in queue.turns {
+    turn.is_well_taken(result[turn.part], result, @parts, @named, @look, crowd.has(turn.part))
   }
-}
 
-// Gives each part a turn, and finds those that are in a crowd.
-fn line_up(parts: [Part], bounds: [WholeBox]) -> (Queue, Set<Size>) {
-  proved require meet_where_touching(bounds, parts)
-  claim result.0.is_right(parts), result.0.left.is_empty(), result.0.keeps_to(result.1)
-  claim is_crowd(result.1, parts, :close)
-
-  var queue = Queue { left: Set.of(List.filled_by(parts.size, at => Size(at))) }
-  queue.set_aside_uncrowded(parts, bounds, :quick)
-  queue.set_aside_uncrowded(parts, bounds, :close)
-  crowd = queue.left
-  queue.set_aside_crowd(parts, bounds)
-  (queue, crowd)
-}
-
-// Whichever of two touching parts was set aside first has the other as a rival.
-proof fn one_is_rival(queue: Queue, parts: [Part], a: Size, b: Size) {
-  require queue.is_right(parts), queue.left.is_empty(), really_touch(parts, a, b)
-  claim any turn in queue.turns {
-    (turn.part == a and turn.rivals.has(b)) or (turn.part == b and turn.rivals.has(a))
-  }
-}
-
-// A part's rivals choose before it. They include all of those that touch it.
-data Turn { part: Size, rivals: List<Size> }
-
-// The parts that are `left` choose first, and then those that have `turns`, from the last.
-data Queue { left: Set<Size>, turns: List<Turn> = [] }
-
-// Whether a part was set aside in one of the first `count` turns.
-spec fn Queue.had_gone(self, part: Int, count: Int) -> Bool {
-  any at in 0..min(count, @turns.size) { @turns[at].part == part }
-}
-
-// Each part is left or has had one turn, and its rivals were all still left at that turn.
-spec fn Queue.is_right(self, parts: [Part]) -> Bool {
-  (every part in @left { part < parts.size })
-    and (every part in 0..parts.size { @left.has(part) != @had_gone(part, @turns.size) })
-    and every at, turn in @turns {
-      turn.part < parts.size
-        and not @had_gone(turn.part, at)
-        and (every rival in turn.rivals { rival < parts.size and not @had_gone(rival, at + 1) })
-        and (turn.rivals.size < weave_count or hem_in(turn.rivals, turn.part, parts, :quick))
-        and every other in 0..parts.size {
-          if really_touch(parts, turn.part, other) {
-            turn.rivals.has(other) or @had_gone(other, at)
-          }
-        }
-    }
-}
-
-fn Queue.set_aside_uncrowded(edit self, parts: [Part], bounds: [WholeBox], look: Look) {
-  proved require meet_where_touching(bounds, parts), @is_right(parts)
-  proved require every turn in @turns { turn.rivals.size < weave_count }
-  claim @is_right(parts), is_crowd(@left, parts, look)
-  claim every turn in @turns { turn.rivals.size < weave_count }
-
-  // Six others that each part was found to touch. It can't be set aside while they're all left.
-  var found = List.filled(parts.size, List<Size>())
   loop {
-    invariant @is_right(parts), every turn in @turns { turn.rivals.size < weave_count }
-    invariant found.size == parts.size
-    invariant every part, others in found { others.is_empty() or hem_in(others, part, parts, look) }
+    invariant @is_right()
 
-    waiting = @left.keys()
-    for at, part in reverse waiting {
-      invariant @is_right(parts), every turn in @turns { turn.rivals.size < weave_count }
-      invariant found.size == parts.size
-      invariant every each, others in found {
-        others.is_empty() or hem_in(others, each, parts, look)
+    hatches = @take_turns(queue, crowd)
+    var is_settled = true
+    for part, hatch in hatches {
+      invariant @is_right()
+
+      weave = @named[part] else continue
+      if @weaves[part] == weave and weave_of(hatch) != weave {
+        @weaves[part] = none
+        is_settled = false
       }
-
-      invariant @left.size <= waiting.size, every i in 0..at { @left.has(waiting[i]) }
-      invariant every each in @left { waiting.has(each) }
-      invariant @left.size < waiting.size or every i in at..waiting.size {
-        not found[waiting[i]].is_empty() and every other in found[waiting[i]] { @left.has(other) }
-      }
-
-      if not found[part].is_empty() and found[part].all(other => @left.has(other)) { continue }
-      rivals = @rivals(part, parts, bounds, look, weave_count)
-      if rivals.size < weave_count { @set_aside(part, rivals, parts) } else { found[part] = rivals }
     }
 
-    if @left.size == waiting.size { return }
+    if is_settled { return hatches }
   }
 }
 
-// A crowd's parts choose in the order that they're listed.
-fn Queue.set_aside_crowd(edit self, parts: [Part], bounds: [WholeBox]) {
-  proved require meet_where_touching(bounds, parts), @is_right(parts)
-  proved require every turn in @turns { turn.rivals.size < weave_count }
-  claim @is_right(parts), @left.is_empty()
-  claim @keeps_to(old @left)
-
-  for part in reverse 0..parts.size {
-    invariant @is_right(parts), every each in @left { each < part and (old @left).has(each) }
-    invariant @keeps_to(old @left)
-
-    if @left.has(part) {
-      @set_aside(part, @rivals(part, parts, bounds, :quick, none), parts)
-    }
-  }
-}
-
-spec fn Queue.may_be_rivals(self, rivals: [Size], part: Size, parts: [Part], look: Look) -> Bool {
-  (every rival in rivals { @left.has(rival) and rival != part })
-    and (rivals.size < weave_count or hem_in(rivals, part, parts, look))
-}
-
-spec fn Queue.has_touching_in(self, rivals: [Size], part: Size, parts: [Part]) -> Bool {
-  every other in @left {
-    if really_touch(parts, part, other) { rivals.has(other) }
-  }
-}
-
-fn Queue.set_aside(edit self, part: Size, take rivals: List<Size>, parts: [Part]) {
-  proved require @is_right(parts),
-    @left.has(part),
-    @may_be_rivals(rivals, part, parts, :quick),
-    @has_touching_in(rivals, part, parts)
-  claim @is_right(parts)
-  claim @turns == old @turns + [Turn { part, rivals: old rivals }]
-  claim @left.size == old @left.size - Int((old @left).has(part))
-  claim every other: Size {
-    @left.has(other) == ((old @left).has(other) and other != part)
+fn Plan.take_turns(edit self, queue: Queue, crowd: Set<Size>) -> List<Hatch> {
+  proved require @is_right(), queue.is_right(@parts), queue.keeps_to(crowd)
+  claim result.size == @parts.size
+  claim every turn in queue.turns {
+    turn.is_well_taken(result[turn.part], result, @parts, @named, @look, crowd.has(turn.part))
   }
 
-  spec before = self
-  @left.swap_remove(part)
-  @turns.push(Turn { part, rivals })
-  prove every other: Int {
-    every count in 0..@turns.size { @had_gone(other, count) == before.had_gone(other, count) }
-  }
-
-  prove every other: Int {
-    @had_gone(other, @turns.size) == (before.had_gone(other, before.turns.size) or other == part)
-  }
-}
-
-// It stops looking once it has found `enough`.
-fn Queue.rivals(
-  self,
-  part: Size,
-  parts: [Part],
-  bounds: [WholeBox],
-  look: Look,
-  enough: Size?,
-) -> List<Size> {
-  proved require meet_where_touching(bounds, parts), @is_right(parts), part < parts.size
-  claim @may_be_rivals(result, part, parts, look)
-  claim result.size == enough or @has_touching_in(result, part, parts)
-
-  own = bounds[part]
-  var near = List<Size>()
-  for other in @left {
-    invariant near.all_distinct(each => each)
-    invariant every each in near { @left.has(each) and each != part and not _rest.has(each) }
-
-    if own.meets(bounds[other]) and other != part { near.push(other) }
-  }
-
-  prove @has_touching_in(near, part, parts)
-  if near.size < weave_count { return near }
-  var touching = List<Size>()
-  for at, other in near {
-    invariant touching.all_distinct(each => each), every each in touching { near[..at].has(each) }
-    invariant every i in 0..at {
-      if really_touch(parts, part, near[i]) { touching.has(near[i]) }
+  var hatches = List.filled(@parts.size, Hatch(0))
+  for at, turn in reverse queue.turns {
+    invariant @is_right()
+    invariant every i in at..queue.turns.size {
+      done = queue.turns[i]
+      done.is_well_taken(hatches[done.part], hatches, @parts, @named, @look, crowd.has(done.part))
     }
 
-    if touching.size == enough { break }
-    if fits.may_touch(parts[part], parts[other], look) { touching.push(other) }
-  }
-
-  touching
-}
-
-// Whether a hatching is as unlike the rivals' as it can be, with gaps no wider than that needs.
-spec fn Turn.suits(self, hatch: Hatch, hatches: [Hatch]) -> Bool {
-  (every rival in @rivals { rival < hatches.size and hatches[rival] != hatch })
-    and (@rivals.size >= weave_count
-      or (hatch < weave_count and every rival in @rivals { hatches[rival] % weave_count != hatch }))
-    and (hatch < weave_count or every closer in 0..hatch {
-      any rival in @rivals { hatches[rival] == closer }
-    })
-}
-
-fn Queue.take_turns(self, parts: [Part]) -> List<Hatch> {
-  proved require @is_right(parts)
-  claim result.size == parts.size, every turn in @turns { turn.suits(result[turn.part], result) }
-
-  var hatches = List.filled(parts.size, Hatch(0))
-  for at, turn in reverse @turns {
-    // A choice stays good, since the part's rivals have all made theirs.
-    invariant every done in at..@turns.size {
-      @turns[done].suits(hatches[@turns[done].part], hatches)
-    }
-
-    hatches[turn.part] = turn.best_hatch(hatches)
+    hatches[turn.part] = @best_hatch(turn, hatches, crowd.has(turn.part))
   }
 
   hatches
 }
 
-fn Turn.best_hatch(self, hatches: [Hatch]) -> Hatch {
-  proved require every rival in @rivals { rival < hatches.size }
-  claim @suits(result, hatches)
+fn Plan.best_hatch(edit self, turn: Turn, hatches: [Hatch], is_crowded: Bool) -> Hatch {
+  proved require @is_right(), turn.part < @parts.size, hatches.size == @parts.size
+  proved require turn.rivals.size < weave_count
+    or (is_crowded and hem_in(turn.rivals, turn.part, @parts, :quick))
+  claim @is_right(), turn.is_well_taken(result, hatches, @parts, @named, @look, is_crowded)
 
-  taken = @rivals.map(rival => hatches[rival])
-  free = free_weave(@part, hatch => taken.any(other => other % weave_count == hatch))
-  if free is some(hatch) { return hatch }
+  // With no named weave to lose, it's quicker to differ from all the rivals than to look closely.
+  if @look is :quick {
+    return closest_hatch(weaves_from(turn.part), turn.rivals.map(rival => hatches[rival]), [])
+  }
+
+  neighbors = @neighbors_of(turn.part)
+  taken = turn.rivals.filter(rival => neighbors.has(rival)).map(rival => hatches[rival])
+  waiting = neighbors.difference(Set.of(turn.rivals))
+  wishes = @wishes(turn.part, waiting)
+
+  // In a crowd, a part can take wider gaps and leave a weave to those that it's named for.
+  avoided = wishes[1..].filter(weave => is_crowded and @keeper_count(weave, waiting) > 0)
+  prove every hatch in taken {
+    any rival in turn.rivals {
+      may_touch(@parts, turn.part, rival, @look) and hatches[rival] == hatch
+    }
+  }
+
+  prove every weave in avoided {
+    any other in 0..@parts.size {
+      may_touch(@parts, turn.part, other, @look) and @named[other] == weave
+    }
+  }
+
+  closest_hatch(wishes, taken, avoided)
+}
+
+// How many have a weave that's named for them.
+fn Plan.keeper_count(self, weave: Weave, among: Set<Size>) -> Int {
+  claim result == 0 or any part in among { part < @named.size and @named[part] == weave }
+
+  among.count(part => @weaves[part] == weave and @named[part] == weave)
+}
+
+// All the weaves, starting with those that least upset the neighbors that have yet to choose.
+fn Plan.wishes(self, part: Size, waiting: Set<Size>) -> List<Weave> {
+  claim every weave: Weave { result.has(weave) }
+
+  Weave.all.sorted_by(weave => {
+    keepers = @keeper_count(weave, waiting)
+    holders = waiting.count(other => @weaves[other] == weave)
+    (keepers > 0, @named[part] != weave, @weaves[part] != weave, keepers, holders)
+  })
+}
+
+fn closest_hatch(wishes: [Weave], taken: [Hatch], avoided: [Weave]) -> Hatch {
+  require avoided.size < weave_count
+  proved require every weave: Weave { wishes.has(weave) }
+  claim not taken.has(result)
+  claim if avoided.is_empty() and taken.size < weave_count {
+    every other in taken { weave_of(other) != weave_of(result) }
+  }
+
+  claim result < weave_count
+    or every closer in 0..result { taken.has(closer) or avoided.has(weave_of(closer)) }
+
+  for weave in wishes {
+    if not avoided.has(weave) and not taken.any(other => weave_of(other) == weave) {
+      return ink.closest(weave)
+    }
+  }
 
   // It takes six rivals to have all six weaves.
-  proof pigeonhole(
-    range_list(0, weave_count),
-    weave => weave,
-    taken.map(other => other % weave_count),
-  )
+  prove if avoided.is_empty() { taken.size >= weave_count } by {
+    pigeonhole(Weave.all, weave => weave, taken.map(other => weave_of(other)))
+  }
 
-  // Wide gaps can leave a small cut face blank, so it gets the closest that's free.
   used = Set.of(taken)
   var closest: Hatch = 0
-  while used.has(closest) { closest += 1 }
+  while used.has(closest) or avoided.has(weave_of(closest)) { closest += 1 }
   closest
 }
