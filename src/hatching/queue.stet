@@ -22,22 +22,6 @@ spec fn hem_in(others: [Size], at: Size, parts: [Part], look: Look) -> Bool {
     }
 }
 
-spec fn really_touch(parts: [Part], a: Int, b: Int) -> Bool {
-  0 <= a < parts.size
-    and 0 <= b < parts.size
-    and a != b
-    and (space.do_touch(parts[a], parts[b]) or space.do_touch(parts[b], parts[a]))
-}
-
-// Whether the bounds of any two parts that touch meet.
-spec fn meet_where_touching(bounds: [WholeBox], parts: [Part]) -> Bool {
-  bounds.size == parts.size and every a in 0..parts.size {
-    every b in 0..parts.size {
-      if really_touch(parts, a, b) { share_a_point(bounds[a], bounds[b]) }
-    }
-  }
-}
-
 // Whether a crowd's parts only have each other as rivals, and the rest have fewer than six.
 spec fn Queue.keeps_to(self, crowd: Set<Size>) -> Bool {
   every turn in @turns {
@@ -50,16 +34,15 @@ spec fn Queue.keeps_to(self, crowd: Set<Size>) -> Bool {
 }
 
 // Gives each part a turn, and finds those that are in a crowd.
-fn line_up(parts: [Part], bounds: [WholeBox]) -> (Queue, Set<Size>) {
-  proved require meet_where_touching(bounds, parts)
-  claim result.0.is_right(parts), result.0.left.is_empty(), result.0.keeps_to(result.1)
-  claim is_crowd(result.1, parts, :close)
+fn line_up(assembly: Assembly) -> (Queue, Set<Size>) {
+  claim result.0.is_right(assembly.parts), result.0.left.is_empty(), result.0.keeps_to(result.1)
+  claim is_crowd(result.1, assembly.parts, :close)
 
-  var queue = Queue { left: Set.of(List.filled_by(parts.size, at => Size(at))) }
-  queue.set_aside_uncrowded(parts, bounds, :quick)
-  queue.set_aside_uncrowded(parts, bounds, :close)
+  var queue = Queue { left: Set.of(List.filled_by(assembly.parts.size, at => Size(at))) }
+  queue.set_aside_uncrowded(assembly, :quick)
+  queue.set_aside_uncrowded(assembly, :close)
   crowd = queue.left
-  queue.set_aside_crowd(parts, bounds)
+  queue.set_aside_crowd(assembly)
   (queue, crowd)
 }
 
@@ -99,25 +82,27 @@ spec fn Queue.is_right(self, parts: [Part]) -> Bool {
     }
 }
 
-fn Queue.set_aside_uncrowded(edit self, parts: [Part], bounds: [WholeBox], look: Look) {
-  proved require meet_where_touching(bounds, parts), @is_right(parts)
+fn Queue.set_aside_uncrowded(edit self, assembly: Assembly, look: Look) {
+  proved require @is_right(assembly.parts)
   proved require every turn in @turns { turn.rivals.size < weave_count }
-  claim @is_right(parts), is_crowd(@left, parts, look)
+  claim @is_right(assembly.parts), is_crowd(@left, assembly.parts, look)
   claim every turn in @turns { turn.rivals.size < weave_count }
 
   // Six others that each part was found to touch. It can't be set aside while they're all left.
-  var found = List.filled(parts.size, List<Size>())
+  var found = List.filled(assembly.parts.size, List<Size>())
   loop {
-    invariant @is_right(parts), every turn in @turns { turn.rivals.size < weave_count }
-    invariant found.size == parts.size
-    invariant every part, others in found { others.is_empty() or hem_in(others, part, parts, look) }
+    invariant @is_right(assembly.parts), every turn in @turns { turn.rivals.size < weave_count }
+    invariant found.size == assembly.parts.size
+    invariant every part, others in found {
+      others.is_empty() or hem_in(others, part, assembly.parts, look)
+    }
 
     waiting = @left.keys()
     for at, part in reverse waiting {
-      invariant @is_right(parts), every turn in @turns { turn.rivals.size < weave_count }
-      invariant found.size == parts.size
+      invariant @is_right(assembly.parts), every turn in @turns { turn.rivals.size < weave_count }
+      invariant found.size == assembly.parts.size
       invariant every each, others in found {
-        others.is_empty() or hem_in(others, each, parts, look)
+        others.is_empty() or hem_in(others, each, assembly.parts, look)
       }
 
       invariant @left.size <= waiting.size, every i in 0..at { @left.has(waiting[i]) }
@@ -127,8 +112,12 @@ fn Queue.set_aside_uncrowded(edit self, parts: [Part], bounds: [WholeBox], look:
       }
 
       if not found[part].is_empty() and found[part].all(other => @left.has(other)) { continue }
-      rivals = @rivals(part, parts, bounds, look, weave_count)
-      if rivals.size < weave_count { @set_aside(part, rivals, parts) } else { found[part] = rivals }
+      rivals = @rivals(part, assembly, look, weave_count)
+      if rivals.size < weave_count {
+        @set_aside(part, rivals, assembly.parts)
+      } else {
+        found[part] = rivals
+      }
     }
 
     if @left.size == waiting.size { return }
@@ -136,18 +125,19 @@ fn Queue.set_aside_uncrowded(edit self, parts: [Part], bounds: [WholeBox], look:
 }
 
 // A crowd's parts choose in the order that they're listed.
-fn Queue.set_aside_crowd(edit self, parts: [Part], bounds: [WholeBox]) {
-  proved require meet_where_touching(bounds, parts), @is_right(parts)
+fn Queue.set_aside_crowd(edit self, assembly: Assembly) {
+  proved require @is_right(assembly.parts)
   proved require every turn in @turns { turn.rivals.size < weave_count }
-  claim @is_right(parts), @left.is_empty()
+  claim @is_right(assembly.parts), @left.is_empty()
   claim @keeps_to(old @left)
 
-  for part in reverse 0..parts.size {
-    invariant @is_right(parts), every each in @left { each < part and (old @left).has(each) }
+  for part in reverse 0..assembly.parts.size {
+    invariant @is_right(assembly.parts),
+      every each in @left { each < part and (old @left).has(each) }
     invariant @keeps_to(old @left)
 
     if @left.has(part) {
-      @set_aside(part, @rivals(part, parts, bounds, :quick, none), parts)
+      @set_aside(part, @rivals(part, assembly, :quick, none), assembly.parts)
     }
   }
 }
@@ -188,38 +178,31 @@ fn Queue.set_aside(edit self, part: Size, take rivals: List<Size>, parts: [Part]
 }
 
 // It stops looking once it has found `enough`.
-fn Queue.rivals(
-  self,
-  part: Size,
-  parts: [Part],
-  bounds: [WholeBox],
-  look: Look,
-  enough: Size?,
-) -> List<Size> {
-  proved require meet_where_touching(bounds, parts), @is_right(parts), part < parts.size
-  claim @may_be_rivals(result, part, parts, look)
-  claim result.size == enough or @has_touching_in(result, part, parts)
+fn Queue.rivals(self, part: Size, assembly: Assembly, look: Look, enough: Size?) -> List<Size> {
+  proved require @is_right(assembly.parts), part < assembly.parts.size
+  claim @may_be_rivals(result, part, assembly.parts, look)
+  claim result.size == enough or @has_touching_in(result, part, assembly.parts)
 
-  own = bounds[part]
+  own = assembly.boxes[part]
   var near = List<Size>()
   for other in @left {
     invariant near.all_distinct(each => each)
     invariant every each in near { @left.has(each) and each != part and not _rest.has(each) }
 
-    if own.meets(bounds[other]) and other != part { near.push(other) }
+    if own.meets(assembly.boxes[other]) and other != part { near.push(other) }
   }
 
-  prove @has_touching_in(near, part, parts)
+  prove @has_touching_in(near, part, assembly.parts)
   if near.size < weave_count { return near }
   var touching = List<Size>()
   for at, other in near {
     invariant touching.all_distinct(each => each), every each in touching { near[..at].has(each) }
     invariant every i in 0..at {
-      if really_touch(parts, part, near[i]) { touching.has(near[i]) }
+      if really_touch(assembly.parts, part, near[i]) { touching.has(near[i]) }
     }
 
     if touching.size == enough { break }
-    if fits.may_touch(parts[part], parts[other], look) { touching.push(other) }
+    if assembly.may_touch(part, other, look) { touching.push(other) }
   }
 
   touching

@@ -25,7 +25,7 @@ fn showing(weave: Weave, headings: [Heading]) -> Showing {
 spec fn only_moves_free_parts(before: [Hatch], after: [Hatch], named: [Weave?]) -> Bool {
   after.size == before.size and named.size == before.size and every part, hatch in before {
     after[part] == hatch
-      or (hatch < weave_count and after[part] < weave_count and named[part] != weave_of(hatch))
+      or (not is_wide(hatch) and not is_wide(after[part]) and named[part] != weave_of(hatch))
   }
 }
 
@@ -42,16 +42,14 @@ spec fn adds_no_match(before: [Hatch], after: [Hatch], parts: [Part]) -> Bool {
 
 spec fn is_beside(hatch: Hatch, part: Int, hatches: [Hatch], parts: [Part], look: Look) -> Bool {
   0 <= part < parts.size and hatches.size == parts.size and any other in 0..parts.size {
-    other != part and hatches[other] == hatch and fits.may_touch(parts[part], parts[other], look)
+    hatches[other] == hatch and seem_to_touch(parts, part, other, look)
   }
 }
 
 // Whether the parts with wider gaps that may touch `mover` all have a hatching beside them.
 spec fn is_spared(mover: Int, hatch: Hatch, hatches: [Hatch], parts: [Part], look: Look) -> Bool {
   0 <= mover < parts.size and hatches.size == parts.size and every wide in 0..parts.size {
-    if hatches[wide] >= weave_count
-        and wide != mover
-        and fits.may_touch(parts[wide], parts[mover], look) {
+    if is_wide(hatches[wide]) and seem_to_touch(parts, wide, mover, look) {
       is_beside(hatch, wide, hatches, parts, look)
     }
   }
@@ -62,84 +60,65 @@ spec fn keeps_causes(before: [Hatch], after: [Hatch], parts: [Part], look: Look)
   every part, hatch in before { is_spared(part, hatch, after, parts, look) }
 }
 
-data Sheet {
-  parts: [Part],
-  bounds: [WholeBox],
-  named: [Weave?],
-  // For each part that has thin walls, how each weave shows on them.
-  slants: Map<Size, List<Showing>>,
-  // How closely a part looked at its neighbors before it took wider gaps.
-  look: Look,
-}
+// For each part that has thin walls, how each weave shows on them.
+data Slants { by_part: Map<Size, List<Showing>> }
 
-spec fn Sheet.is_right(self, hatches: [Hatch]) -> Bool {
-  meet_where_touching(@bounds, @parts)
-    and @named.size == @parts.size
-    and hatches.size == @parts.size
-}
-
-fn slants_of(thin_walls: Map<Size, List<Heading>>) -> Map<Size, List<Showing>> {
-  Map.of_pairs(
-    thin_walls.map((part, headings) => (part, Weave.all.map(weave => showing(weave, headings))))
-  )
+fn Slants.new(thin_walls: Map<Size, List<Heading>>) -> Slants {
+  all = thin_walls.map((part, headings) => (part, Weave.all.map(weave => showing(weave, headings))))
+  Slants { by_part: Map.of_pairs(all) }
 }
 
 // A place among the cases of `Showing`, so the lower, the better.
-fn Sheet.rank(self, part: Size, hatch: Hatch) -> Int {
-  if @slants.get(part) is some(each) {
-    Int(each[hatch % weave_count])
-  } else {
-    Int(Showing.hatched)
-  }
+fn Slants.rank(self, part: Size, weave: Weave) -> Int {
+  Int(if @by_part.get(part) is some(each) { each[Int(weave)] } else { Showing.hatched })
 }
 
 // How many times the search for one part may take a weave from others.
 const tries_per_part = 200
 
-fn Sheet.across_walls(self, first: [Hatch]) -> List<Hatch> {
-  proved require @is_right(first)
-  claim only_moves_free_parts(first, result, @named)
-  claim adds_no_match(first, result, @parts)
-  claim keeps_causes(first, result, @parts, @look)
+fn across_walls(edit assembly: Assembly, take slants: Slants, first: [Hatch]) -> List<Hatch> {
+  proved require first.size == assembly.parts.size
+  claim only_moves_free_parts(first, result, assembly.named)
+  claim adds_no_match(first, result, assembly.parts)
+  claim keeps_causes(first, result, assembly.parts, assembly.look())
 
-  spare = Weave.all.filter(weave => not @named.has(weave))
-  var hatches = copy first, search = Search { sheet: self, spare }
+  var hatches = copy first, search = Search { slants }
 
   // Walls that could be blank are seen to first, and then those that a line could darken.
   for goal in [Showing.dark, Showing.hatched] {
-    for part in 0..@parts.size {
-      invariant adds_no_match(first, hatches, @parts)
-      invariant keeps_causes(first, hatches, @parts, @look)
+    for part in 0..assembly.parts.size {
+      invariant adds_no_match(first, hatches, assembly.parts)
+      invariant keeps_causes(first, hatches, assembly.parts, assembly.look())
 
-      if @rank(part, hatches[part]) <= Int(goal) { continue }
-      proposed = search.propose(Quest { hatches, part, goal }) else continue
-      if @allows(hatches, proposed) { hatches = proposed }
+      if search.slants.rank(part, weave_of(hatches[part])) <= Int(goal) { continue }
+      proposed = search.propose(edit assembly, Quest { hatches, part, goal }) else continue
+      if is_allowed(assembly, hatches, proposed) { hatches = proposed }
     }
   }
 
   hatches
 }
 
-fn Sheet.allows(self, before: [Hatch], after: [Hatch]) -> Bool {
-  proved require @is_right(before)
+fn is_allowed(assembly: Assembly, before: [Hatch], after: [Hatch]) -> Bool {
+  proved require before.size == assembly.parts.size
   require after.size == before.size
   claim if result {
-    only_moves_free_parts(before, after, @named)
-      and adds_no_match(before, after, @parts)
-      and keeps_causes(before, after, @parts, @look)
+    only_moves_free_parts(before, after, assembly.named)
+      and adds_no_match(before, after, assembly.parts)
+      and keeps_causes(before, after, assembly.parts, assembly.look())
   }
 
   for part, hatch in before {
     if after[part] == hatch { continue }
-    if not @is_free(part, hatch) or after[part] >= weave_count { return false }
-    if @has_match(part, after) or @is_missed(part, hatch, after) { return false }
+    if not is_unpinned(assembly, part, hatch) or is_wide(after[part]) { return false }
+    if has_match(assembly, part, after) or is_missed(assembly, part, hatch, after) { return false }
   }
 
   true
 }
 
-fn Sheet.is_free(self, part: Size, hatch: Hatch) -> Bool {
-  hatch < weave_count and @named[part] != weave_of(hatch)
+fn is_unpinned(assembly: Assembly, part: Size, hatch: Hatch) -> Bool {
+  not is_wide(hatch) and assembly.named[part] != weave_of(hatch)
 }
 
 spec fn stands_alone(part: Int, hatches: [Hatch], parts: [Part]) -> Bool {
@@ -148,14 +127,13 @@ spec fn stands_alone(part: Int, hatches: [Hatch], parts: [Part]) -> Bool {
   }
 }
 
-fn Sheet.has_match(self, part: Size, hatches: [Hatch]) -> Bool {
-  proved require @is_right(hatches), part < @parts.size
-  claim result or stands_alone(part, hatches, @parts)
+fn has_match(assembly: Assembly, part: Size, hatches: [Hatch]) -> Bool {
+  proved require hatches.size == assembly.parts.size, part < assembly.parts.size
+  claim result or stands_alone(part, hatches, assembly.parts)
 
-  for other in meeting(@bounds[part], @bounds) {
-    if other != part
-        and weave_of(hatches[other]) == weave_of(hatches[part])
-        and fits.may_touch(@parts[part], @parts[other], :close) {
+  for other in assembly.near(part) {
+    if weave_of(hatches[other]) == weave_of(hatches[part])
+        and assembly.may_touch(part, other, :close) {
       return true
     }
   }
@@ -163,35 +141,33 @@ fn Sheet.has_match(self, part: Size, hatches: [Hatch]) -> Bool {
   false
 }
 
-fn Sheet.is_missed(self, mover: Size, hatch: Hatch, hatches: [Hatch]) -> Bool {
-  proved require @is_right(hatches), mover < @parts.size
-  claim result or is_spared(mover, hatch, hatches, @parts, @look)
+fn is_missed(assembly: Assembly, mover: Size, hatch: Hatch, hatches: [Hatch]) -> Bool {
+  proved require hatches.size == assembly.parts.size, mover < assembly.parts.size
+  claim result or is_spared(mover, hatch, hatches, assembly.parts, assembly.look())
 
-  for part in 0..@parts.size {
-    if @would_miss(part, mover, hatch, hatches) { return true }
+  for part in 0..assembly.parts.size {
+    if would_miss(assembly, part, mover, hatch, hatches) { return true }
   }
 
   false
 }
 
 // Whether `part` took wider gaps, or gave up its named weave, for a hatching that only `mover` had.
-fn Sheet.would_miss(self, part: Size, mover: Size, hatch: Hatch, hatches: [Hatch]) -> Bool {
-  require hatches.size == @parts.size, part < @parts.size, mover < @parts.size
-  claim if hatches[part] >= weave_count
-      and part != mover
-      and fits.may_touch(@parts[part], @parts[mover], @look) {
-    result or is_beside(hatch, part, hatches, @parts, @look)
+fn would_miss(assembly: Assembly, part: Size, mover: Size, hatch: Hatch, hatches: [Hatch]) -> Bool {
+  require hatches.size == assembly.parts.size,
+    part < assembly.parts.size,
+    mover < assembly.parts.size
+  claim if is_wide(hatches[part]) and seem_to_touch(assembly.parts, part, mover, assembly.look()) {
+    result or is_beside(hatch, part, hatches, assembly.parts, assembly.look())
   }
 
   gave_way =
-    hatches[part] >= weave_count or (@named[part] == weave_of(hatch) and hatches[part] != hatch)
-  if part == mover or not gave_way or not fits.may_touch(@parts[part], @parts[mover], @look) {
-    return false
-  }
+    is_wide(hatches[part]) or (assembly.named[part] == weave_of(hatch) and hatches[part] != hatch)
+  if not gave_way or not assembly.may_touch(part, mover, assembly.look()) { return false }
 
-  for other in meeting(@bounds[part], @bounds) {
-    if other == part or other == mover or hatches[other] != hatch { continue }
-    if fits.may_touch(@parts[part], @parts[other], @look) { return false }
+  for other in assembly.near(part) {
+    if other == mover or hatches[other] != hatch { continue }
+    if assembly.may_touch(part, other, assembly.look()) { return false }
   }
 
   true
@@ -201,35 +177,34 @@ fn Sheet.would_miss(self, part: Size, mover: Size, hatch: Hatch, hatches: [Hatch
 data Quest { hatches: [Hatch], part: Size, goal: Showing }
 
 data Search {
-  sheet: read Sheet,
-  // These are named for no part.
-  spare: List<Weave>,
+  slants: Slants,
   tries_left: Int = 0,
   // These are slow to find, so they're kept.
-  near: Map<Size, List<Size>> = Map(),
-  touching: Map<(Size, Size), Bool> = Map(),
   movable: Map<Size, Bool> = Map(),
 }
 
-fn Search.propose(edit self, quest: Quest) -> List<Hatch>? {
-  if not @can_move(quest.part, quest.hatches) { return none }
+fn Search.propose(edit self, edit assembly: Assembly, quest: Quest) -> List<Hatch>? {
+  if not @can_move(edit assembly, quest.part, quest.hatches) { return none }
   @tries_left = tries_per_part
-  @make_way(quest, copy quest.hatches, [quest.part])
+  @make_way(edit assembly, quest, copy quest.hatches, [quest.part])
 }
 
 // Gives each `waiting` part another weave. One that has none free takes one from its neighbors, who
 // then wait too. No part moves twice, so the search never goes in circles.
 fn Search.make_way(
   edit self,
+  edit assembly: Assembly,
   quest: Quest,
   take trial: List<Hatch>,
   take waiting: List<Size>,
 ) -> List<Hatch>? {
   while waiting.pop() is some(part) {
     if trial[part] != quest.hatches[part] { continue }
-    near = copy @near.get_or_insert_by(part, () => meeting(@sheet.bounds[part], @sheet.bounds))
-    wishes = @wishes(quest, part, near.map(other => trial[other]))
-    free = wishes.first_where(wish => not near.any(other => @holds(other, wish, part, trial)))
+    near = assembly.kept_near(part)
+    wishes = @wishes(assembly, quest, part, near.map(other => trial[other]))
+    free = wishes.first_where(
+      wish => not near.any(other => @holds(edit assembly, other, wish, part, trial))
+    )
     if free is some(wish) {
       trial[part] = wish
       continue
@@ -237,12 +212,14 @@ fn Search.make_way(
 
     for wish in wishes {
       if @tries_left == 0 { break }
-      holders = near.filter(other => @holds(other, wish, part, trial))
+      holders = near.filter(other => @holds(edit assembly, other, wish, part, trial))
       if holders.any(other => trial[other] != quest.hatches[other]) { continue }
-      if not holders.all(other => @can_move(other, quest.hatches)) { continue }
+      if not holders.all(other => @can_move(edit assembly, other, quest.hatches)) { continue }
       @tries_left -= 1
       trial[part] = wish
-      if @make_way(quest, copy trial, (copy waiting) + holders) is some(found) { return found }
+      if @make_way(edit assembly, quest, copy trial, (copy waiting) + holders) is some(found) {
+        return found
+      }
     }
 
     return none
@@ -253,32 +230,47 @@ fn Search.make_way(
 
 // The hatchings that a part could move to. Of those that show equally well, it prefers the spare
 // ones, and then those that aren't `nearby`.
-fn Search.wishes(self, quest: Quest, part: Size, nearby: [Hatch]) -> List<Hatch> {
+fn Search.wishes(
+  self,
+  assembly: Assembly,
+  quest: Quest,
+  part: Size,
+  nearby: [Hatch],
+) -> List<Hatch> {
   own = quest.hatches[part]
   worst = if part == quest.part {
     Int(quest.goal)
   } else {
-    max(Int(quest.goal), @sheet.rank(part, own))
+    max(Int(quest.goal), @slants.rank(part, weave_of(own)))
   }
 
   List
     .filled_by(weave_count - 1, step => Hatch((own + 1 + step) % weave_count))
-    .filter(wish => @sheet.rank(part, wish) <= worst)
-    .sorted_by(wish => (@sheet.rank(part, wish), not @spare.has(weave_of(wish)), nearby.has(wish)))
+    .filter(wish => @slants.rank(part, weave_of(wish)) <= worst)
+    .sorted_by(
+      wish => (
+        @slants.rank(part, weave_of(wish)),
+        not assembly.spare.has(weave_of(wish)),
+        nearby.has(wish),
+      )
+    )
 }
 
 // Whether `holder` has a weave, and may touch a part that wishes for it.
-fn Search.holds(edit self, holder: Size, wish: Hatch, part: Size, hatches: [Hatch]) -> Bool {
-  parts = @sheet.parts
-  weave_of(hatches[holder]) == weave_of(wish)
-    and @touching.get_or_insert_by((min(holder, part), max(holder, part)), () => {
-      fits.may_touch(parts[part], parts[holder], :close)
-    })
+fn Search.holds(
+  edit self,
+  edit assembly: Assembly,
+  holder: Size,
+  wish: Hatch,
+  part: Size,
+  hatches: [Hatch],
+) -> Bool {
+  weave_of(hatches[holder]) == weave_of(wish) and assembly.is_neighbor(part, holder)
 }
 
-fn Search.can_move(edit self, part: Size, hatches: [Hatch]) -> Bool {
-  @sheet.is_free(part, hatches[part]) and @movable.get_or_insert_by(part, () => {
-    near = meeting(@sheet.bounds[part], @sheet.bounds)
-    not near.any(other => @sheet.would_miss(other, part, hatches[part], hatches))
+fn Search.can_move(edit self, edit assembly: Assembly, part: Size, hatches: [Hatch]) -> Bool {
+  is_unpinned(assembly, part, hatches[part]) and @movable.get_or_insert_by(part, () => {
+    near = assembly.kept_near(part)
+    not near.any(other => would_miss(assembly, other, part, hatches[part], hatches))
   })
 }

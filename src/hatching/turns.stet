@@ -26,9 +26,9 @@ spec fn is_wide_for_cause(
   at < parts.size
     and hatches.size == parts.size
     and named.size == parts.size
-    and (hatches[at] < weave_count or every closer in 0..hatches[at] {
+    and (not is_wide(hatches[at]) or every closer in 0..hatches[at] {
       any other in 0..parts.size {
-        may_touch(parts, at, other, look)
+        seem_to_touch(parts, at, other, look)
           and (hatches[other] == closer or named[other] == weave_of(closer))
       }
     })
@@ -51,30 +51,32 @@ spec fn Turn.is_well_taken(
         hatches[rival] != hatch and (is_crowded or weave_of(hatches[rival]) != weave_of(hatch))
       }
     })
-    and (hatch < weave_count or every closer in 0..hatch {
+    and (not is_wide(hatch) or every closer in 0..hatch {
       any other in 0..parts.size {
-        may_touch(parts, @part, other, look)
+        seem_to_touch(parts, @part, other, look)
           and ((@rivals.has(other) and hatches[other] == closer)
             or named[other] == weave_of(closer))
       }
     })
 }
 
-fn Plan.in_turns(edit self) -> List<Hatch> {
-  proved require @is_right()
-  claim only_match_in_crowds(result, @parts)
-  claim every at in 0..@parts.size { is_wide_for_cause(at, @parts, @named, @look, result) }
+// They keep to `plan` where they can.
+fn in_turns(edit assembly: Assembly, take plan: Plan) -> List<Hatch> {
+  claim only_match_in_crowds(result, assembly.parts)
+  claim every at in 0..assembly.parts.size {
+    is_wide_for_cause(at, assembly.parts, assembly.named, assembly.look(), result)
+  }
 
-  (queue, crowd) = line_up(@parts, @bounds)
-  hatches = @take_turns_until_settled(queue, crowd)
-  prove every a in 0..@parts.size {
-    every b in 0..@parts.size {
-      if really_touch(@parts, a, b) and weave_of(hatches[a]) == weave_of(hatches[b]) {
+  (queue, crowd) = line_up(assembly)
+  hatches = take_turns_until_settled(edit assembly, plan, queue, crowd)
+  prove every a in 0..assembly.parts.size {
+    every b in 0..assembly.parts.size {
+      if really_touch(assembly.parts, a, b) and weave_of(hatches[a]) == weave_of(hatches[b]) {
         hatches[a] != hatches[b] and crowd.has(a) and crowd.has(b)
       }
     }
   } by {
-    one_is_rival(queue, @parts, a, b)
+    one_is_rival(queue, assembly.parts, a, b)
   }
 
   hatches
@@ -82,24 +84,32 @@ fn Plan.in_turns(edit self) -> List<Hatch> {
 
 // A part may leave a weave to a neighbor that then can't have it. So such neighbors are struck from
 // the plan, and they all choose again.
-fn Plan.take_turns_until_settled(edit self, queue: Queue, crowd: Set<Size>) -> List<Hatch> {
-  proved require @is_right(), queue.is_right(@parts), queue.keeps_to(crowd)
-  claim result.size == @parts.size
+fn take_turns_until_settled(
+  edit assembly: Assembly,
+  take plan: Plan,
+  queue: Queue,
+  crowd: Set<Size>,
+) -> List<Hatch> {
+  proved require queue.is_right(assembly.parts), queue.keeps_to(crowd)
+  claim result.size == assembly.parts.size
   claim every turn in queue.turns {
-    turn.is_well_taken(result[turn.part], result, @parts, @named, @look, crowd.has(turn.part))
+    turn.is_well_taken(
+      result[turn.part],
+      result,
+      assembly.parts,
+      assembly.named,
+      assembly.look(),
+      crowd.has(turn.part),
+    )
   }
 
   loop {
-    invariant @is_right()
-
-    hatches = @take_turns(queue, crowd)
+    hatches = take_turns(edit assembly, plan, queue, crowd)
     var is_settled = true
     for part, hatch in hatches {
-      invariant @is_right()
-
-      weave = @named[part] else continue
-      if @weaves[part] == weave and weave_of(hatch) != weave {
-        @weaves[part] = none
+      weave = assembly.named[part] else continue
+      if plan[part] == weave and weave_of(hatch) != weave {
+        plan[part] = none
         is_settled = false
       }
     }
@@ -108,54 +118,82 @@ fn Plan.take_turns_until_settled(edit self, queue: Queue, crowd: Set<Size>) -> L
   }
 }
 
-fn Plan.take_turns(edit self, queue: Queue, crowd: Set<Size>) -> List<Hatch> {
-  proved require @is_right(), queue.is_right(@parts), queue.keeps_to(crowd)
-  claim result.size == @parts.size
+fn take_turns(edit assembly: Assembly, plan: Plan, queue: Queue, crowd: Set<Size>) -> List<Hatch> {
+  proved require queue.is_right(assembly.parts), queue.keeps_to(crowd)
+  claim result.size == assembly.parts.size
   claim every turn in queue.turns {
-    turn.is_well_taken(result[turn.part], result, @parts, @named, @look, crowd.has(turn.part))
+    turn.is_well_taken(
+      result[turn.part],
+      result,
+      assembly.parts,
+      assembly.named,
+      assembly.look(),
+      crowd.has(turn.part),
+    )
   }
 
-  var hatches = List.filled(@parts.size, Hatch(0))
+  var hatches = List.filled(assembly.parts.size, Hatch(0))
   for at, turn in reverse queue.turns {
-    invariant @is_right()
     invariant every i in at..queue.turns.size {
       done = queue.turns[i]
-      done.is_well_taken(hatches[done.part], hatches, @parts, @named, @look, crowd.has(done.part))
+      done.is_well_taken(
+        hatches[done.part],
+        hatches,
+        assembly.parts,
+        assembly.named,
+        assembly.look(),
+        crowd.has(done.part),
+      )
     }
 
-    hatches[turn.part] = @best_hatch(turn, hatches, crowd.has(turn.part))
+    hatches[turn.part] = best_hatch(edit assembly, plan, turn, hatches, crowd.has(turn.part))
   }
 
   hatches
 }
 
-fn Plan.best_hatch(edit self, turn: Turn, hatches: [Hatch], is_crowded: Bool) -> Hatch {
-  proved require @is_right(), turn.part < @parts.size, hatches.size == @parts.size
+fn best_hatch(
+  edit assembly: Assembly,
+  plan: Plan,
+  turn: Turn,
+  hatches: [Hatch],
+  is_crowded: Bool,
+) -> Hatch {
+  proved require turn.part < assembly.parts.size, hatches.size == assembly.parts.size
   proved require turn.rivals.size < weave_count
-    or (is_crowded and hem_in(turn.rivals, turn.part, @parts, :quick))
-  claim @is_right(), turn.is_well_taken(result, hatches, @parts, @named, @look, is_crowded)
+    or (is_crowded and hem_in(turn.rivals, turn.part, assembly.parts, :quick))
+  claim turn.is_well_taken(
+    result,
+    hatches,
+    assembly.parts,
+    assembly.named,
+    assembly.look(),
+    is_crowded,
+  )
 
   // With no named weave to lose, it's quicker to differ from all the rivals than to look closely.
-  if @look is :quick {
+  if not assembly.has_named_weaves {
     return closest_hatch(weaves_from(turn.part), turn.rivals.map(rival => hatches[rival]), [])
   }
 
-  neighbors = @neighbors_of(turn.part)
+  neighbors = assembly.neighbors_of(turn.part)
   taken = turn.rivals.filter(rival => neighbors.has(rival)).map(rival => hatches[rival])
   waiting = neighbors.difference(Set.of(turn.rivals))
-  wishes = @wishes(turn.part, waiting)
+  wishes = wishes_in_turn(assembly, plan, turn.part, waiting)
 
   // In a crowd, a part can take wider gaps and leave a weave to those that it's named for.
-  avoided = wishes[1..].filter(weave => is_crowded and @keeper_count(weave, waiting) > 0)
+  avoided =
+    wishes[1..].filter(weave => is_crowded and keeper_count(assembly, plan, weave, waiting) > 0)
   prove every hatch in taken {
     any rival in turn.rivals {
-      may_touch(@parts, turn.part, rival, @look) and hatches[rival] == hatch
+      seem_to_touch(assembly.parts, turn.part, rival, assembly.look()) and hatches[rival] == hatch
     }
   }
 
   prove every weave in avoided {
-    any other in 0..@parts.size {
-      may_touch(@parts, turn.part, other, @look) and @named[other] == weave
+    any other in 0..assembly.parts.size {
+      seem_to_touch(assembly.parts, turn.part, other, assembly.look())
+        and assembly.named[other] == weave
     }
   }
 
@@ -163,20 +201,21 @@ fn Plan.best_hatch(edit self, turn: Turn, hatches: [Hatch], is_crowded: Bool) ->
 }
 
 // How many have a weave that's named for them.
-fn Plan.keeper_count(self, weave: Weave, among: Set<Size>) -> Int {
-  claim result == 0 or any part in among { part < @named.size and @named[part] == weave }
+fn keeper_count(assembly: Assembly, plan: Plan, weave: Weave, among: Set<Size>) -> Int {
+  claim result == 0
+    or any part in among { part < assembly.named.size and assembly.named[part] == weave }
 
-  among.count(part => @weaves[part] == weave and @named[part] == weave)
+  among.count(part => plan[part] == weave and assembly.named[part] == weave)
 }
 
 // All the weaves, starting with those that least upset the neighbors that have yet to choose.
-fn Plan.wishes(self, part: Size, waiting: Set<Size>) -> List<Weave> {
+fn wishes_in_turn(assembly: Assembly, plan: Plan, part: Size, waiting: Set<Size>) -> List<Weave> {
   claim every weave: Weave { result.has(weave) }
 
   Weave.all.sorted_by(weave => {
-    keepers = @keeper_count(weave, waiting)
-    holders = waiting.count(other => @weaves[other] == weave)
-    (keepers > 0, @named[part] != weave, @weaves[part] != weave, keepers, holders)
+    keepers = keeper_count(assembly, plan, weave, waiting)
+    holders = waiting.count(other => plan[other] == weave)
+    (keepers > 0, assembly.named[part] != weave, plan[part] != weave, keepers, holders)
   })
 }
 
@@ -188,7 +227,7 @@ fn closest_hatch(wishes: [Weave], taken: [Hatch], avoided: [Weave]) -> Hatch {
     every other in taken { weave_of(other) != weave_of(result) }
   }
 
-  claim result < weave_count
+  claim not is_wide(result)
     or every closer in 0..result { taken.has(closer) or avoided.has(weave_of(closer)) }
 
   for weave in wishes {
