@@ -1,10 +1,17 @@
 // Chooses each part's hatching, so that parts which touch never look like one piece.
-part hatching/listed, hatching/named, hatching/queue, hatching/slants, hatching/turns
+//
+// 1. The parts choose as they're listed (listed.stet), or by their materials if any has a named
+//    weave (named.stet).
+// 2. If that leaves one with no weave, they line up and choose again (queue.stet, turns.stet).
+// 3. Those whose weaves run along their thin walls are moved to others (slants.stet).
+part hatching/listed, hatching/named, hatching/queue
+part hatching/search, hatching/slants, hatching/turns
 
 import ./camera { Camera }
 import ./fits { Look }
 import ./hatching/assembly {
-  Assembly, are_neighbors, are_neighbors_of, named_weave, really_touch, seem_to_touch,
+  Assembly, are_neighbors, are_neighbors_of, has_all_touching, named_weave, really_touch,
+  seem_to_touch,
 }
 import ./ink { Hatch, is_wide, weave_count, weave_of }
 import ./scene { Material, Part, Scene, Weave }

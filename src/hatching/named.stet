@@ -6,21 +6,6 @@
 // plan where they can.
 part of hatching
 
-// The weave that each part has so far.
-type Plan = List<Weave?>
-
-spec fn differ_where_touching(plan: [Weave?], parts: [Part]) -> Bool {
-  every a in 0..plan.size {
-    every b in 0..plan.size {
-      if really_touch(parts, a, b) { plan[a] is none or plan[a] != plan[b] }
-    }
-  }
-}
-
-spec fn is_sound(plan: [Weave?], parts: [Part]) -> Bool {
-  plan.size == parts.size and differ_where_touching(plan, parts)
-}
-
 spec fn may_touch_six(part: Size, parts: [Part]) -> Bool {
   any found: Set<Size> { found.size >= 6 and are_neighbors_of(found, part, parts) }
 }
@@ -49,10 +34,6 @@ spec fn go_by_name(weaves: [Weave?], parts: [Part], named: [Weave?]) -> Bool {
     }
   }
 }
-
-// How many times the search may move a part. It could go on for years where there's no room.
-const moves_per_part = 2000
-const moves_per_scene = 20_000
 
 fn as_named(edit assembly: Assembly) -> List<Hatch> {
   spec parts = (old assembly).parts
@@ -117,10 +98,6 @@ fn is_on_earlier_neighbor(weave: Weave, assembly: Assembly, plan: Plan) -> Bool 
   false
 }
 
-spec fn is_free_for(part: Int, weave: Weave, plan: [Weave?], parts: [Part]) -> Bool {
-  every other, held in plan { held != weave or not really_touch(parts, part, other) }
-}
-
 fn free_weave(edit assembly: Assembly, plan: Plan, part: Size) -> Weave? {
   proved require plan.size == assembly.parts.size
   claim if result is some(weave) {
@@ -154,6 +131,10 @@ fn first_free(wishes: [Weave], taken: [Weave?]) -> Weave? {
   none
 }
 
+// How many times the search may move a part. It could go on for years where there's no room.
+const moves_per_part = 2000
+const moves_per_scene = 20_000
+
 // Moves other parts, for the sake of each that has no weave.
 fn make_room(edit assembly: Assembly, edit plan: Plan) {
   proved require is_sound(plan, assembly.parts)
@@ -164,10 +145,10 @@ fn make_room(edit assembly: Assembly, edit plan: Plan) {
     invariant is_sound(plan, assembly.parts)
 
     if plan[part] is not none { continue }
-    var moves_left = min(moves_per_part, unspent)
-    unspent -= moves_left
-    _ = settle(edit assembly, edit plan, [part], [], edit moves_left)
-    unspent += moves_left
+    var rules = RoomRules { moves_left: min(moves_per_part, unspent) }
+    unspent -= rules.moves_left
+    _ = search(edit rules, edit assembly, edit plan, [part])
+    unspent += rules.moves_left
   }
 
   // A part may have given way to one that has since moved.
@@ -181,50 +162,36 @@ fn make_room(edit assembly: Assembly, edit plan: Plan) {
   }
 }
 
-// Tries to give each `waiting` part a weave. One that has none free takes one from its neighbors,
-// who then wait too. It's `settled` from then on, so the search never goes in circles.
-fn settle(
-  edit assembly: Assembly,
-  edit plan: Plan,
-  take waiting: List<Size>,
-  settled: [Size],
-  edit moves_left: Int,
-) -> Bool {
-  proved require is_sound(plan, assembly.parts)
-  claim is_sound(plan, assembly.parts)
+// Any weave will do, and a part may be moved many times, so every move is counted.
+data RoomRules { moves_left: Int }
 
-  while waiting.pop() is some(part) {
-    invariant is_sound(plan, assembly.parts)
+RoomRules is SearchRules {
+  fn options(edit self, edit assembly: Assembly, plan: Plan, part: Size) -> Options {
+    if @moves_left == 0 { return :held([]) }
+    @moves_left -= 1
+    if free_weave(edit assembly, plan, part) is some(weave) { return :free(weave) }
 
-    if moves_left == 0 { return false }
-    moves_left -= 1
-    plan[part] = free_weave(edit assembly, plan, part)
-    if plan[part] is not none { continue }
-
-    (neighbors, before) = (assembly.neighbors_of(part), copy plan)
-
-    // A part only loses its named weave to one with as good a right to it, and as a last resort.
-    for weave in Weave.all.sorted_by(each => assembly.named[part] == each) {
-      // Each try starts from the same plan.
-      invariant plan == before
-
-      holders = neighbors.keys().filter(other => plan[other] == weave)
-      if holders.any(holder => settled.has(holder)) { continue }
-      if assembly.named[part] != weave and keeper_count(assembly, plan, weave, neighbors) > 0 {
-        continue
-      }
-
-      for holder in holders { plan[holder] = none }
-      plan[part] = weave
-      rest = (copy waiting) + holders
-      if settle(edit assembly, edit plan, rest, settled + [part], edit moves_left) { return true }
-      plan = before
-    }
-
-    return false
+    // Taking its own named weave may cost a neighbor theirs, so that's its last resort.
+    :held(Weave.all.sorted_by(weave => assembly.named[part] == weave))
   }
 
-  true
+  fn ousted(
+    edit self,
+    edit assembly: Assembly,
+    plan: Plan,
+    part: Size,
+    weave: Weave,
+    takers: [Size],
+  ) -> List<Size>? {
+    holders = assembly.neighbors_of(part).keys().filter(other => plan[other] == weave)
+
+    // A part only loses its named weave to one with as good a right to it.
+    is_refused = holders.any(holder => {
+      takers.has(holder) or (assembly.named[holder] == weave and assembly.named[part] != weave)
+    })
+
+    if is_refused { none } else { holders }
+  }
 }
 
 // Returns none if a part has no weave.

@@ -17,9 +17,7 @@ spec fn hem_in(others: [Size], at: Size, parts: [Part], look: Look) -> Bool {
   others.size >= 6
     and others.all_distinct(other => other)
     and at < parts.size
-    and every other in others {
-      other < parts.size and other != at and fits.may_touch(parts[at], parts[other], look)
-    }
+    and every other in others { seem_to_touch(parts, at, other, look) }
 }
 
 // Whether a crowd's parts only have each other as rivals, and the rest have fewer than six.

@@ -22,7 +22,7 @@ fn showing(weave: Weave, headings: [Heading]) -> Showing {
 }
 
 // Whether only parts with the closest gaps, and without their named weaves, were given others.
-spec fn only_moves_free_parts(before: [Hatch], after: [Hatch], named: [Weave?]) -> Bool {
+spec fn only_moves_unpinned(before: [Hatch], after: [Hatch], named: [Weave?]) -> Bool {
   after.size == before.size and named.size == before.size and every part, hatch in before {
     after[part] == hatch
       or (not is_wide(hatch) and not is_wide(after[part]) and named[part] != weave_of(hatch))
@@ -73,16 +73,13 @@ fn Slants.rank(self, part: Size, weave: Weave) -> Int {
   Int(if @by_part.get(part) is some(each) { each[Int(weave)] } else { Showing.hatched })
 }
 
-// How many times the search for one part may take a weave from others.
-const tries_per_part = 200
-
 fn across_walls(edit assembly: Assembly, take slants: Slants, first: [Hatch]) -> List<Hatch> {
   proved require first.size == assembly.parts.size
-  claim only_moves_free_parts(first, result, assembly.named)
+  claim only_moves_unpinned(first, result, assembly.named)
   claim adds_no_match(first, result, assembly.parts)
   claim keeps_causes(first, result, assembly.parts, assembly.look())
 
-  var hatches = copy first, search = Search { slants }
+  var hatches = copy first, rules = WallRules { slants }
 
   // Walls that could be blank are seen to first, and then those that a line could darken.
   for goal in [Showing.dark, Showing.hatched] {
@@ -90,8 +87,8 @@ fn across_walls(edit assembly: Assembly, take slants: Slants, first: [Hatch]) ->
       invariant adds_no_match(first, hatches, assembly.parts)
       invariant keeps_causes(first, hatches, assembly.parts, assembly.look())
 
-      if search.slants.rank(part, weave_of(hatches[part])) <= Int(goal) { continue }
-      proposed = search.propose(edit assembly, Quest { hatches, part, goal }) else continue
+      if rules.slants.rank(part, weave_of(hatches[part])) <= Int(goal) { continue }
+      proposed = rules.propose(edit assembly, hatches, part, goal) else continue
       if is_allowed(assembly, hatches, proposed) { hatches = proposed }
     }
   }
@@ -103,7 +100,7 @@ fn is_allowed(assembly: Assembly, before: [Hatch], after: [Hatch]) -> Bool {
   proved require before.size == assembly.parts.size
   require after.size == before.size
   claim if result {
-    only_moves_free_parts(before, after, assembly.named)
+    only_moves_unpinned(before, after, assembly.named)
       and adds_no_match(before, after, assembly.parts)
       and keeps_causes(before, after, assembly.parts, assembly.look())
   }
@@ -117,6 +114,7 @@ fn is_allowed(assembly: Assembly, before: [Hatch], after: [Hatch]) -> Bool {
   true
 }
 
+// A part is pinned if it has wider gaps, or its named weave.
 fn is_unpinned(assembly: Assembly, part: Size, hatch: Hatch) -> Bool {
   not is_wide(hatch) and assembly.named[part] != weave_of(hatch)
 }
@@ -173,103 +171,121 @@ fn would_miss(assembly: Assembly, part: Size, mover: Size, hatch: Hatch, hatches
   true
 }
 
-// To bring one part up to a goal. Others may move, if they then meet it too, or are no worse off.
-data Quest { hatches: [Hatch], part: Size, goal: Showing }
+// How many times the search for one part may take a weave from others.
+const tries_per_part = 200
 
-data Search {
+// These are for bringing the `seeker` up to a goal. Others may move, if they then meet it too, or
+// are no worse off. No part moves twice, so only the weaves that are taken from others are counted.
+data WallRules {
   slants: Slants,
-  tries_left: Int = 0,
-  // These are slow to find, so they're kept.
+  // This is slow to find, so it's kept from one search to the next.
   movable: Map<Size, Bool> = Map(),
+  // The rest are set for each search.
+  before: List<Hatch> = [],
+  seeker: Size = 0,
+  goal: Showing = :hatched,
+  tries_left: Int = 0,
 }
 
-fn Search.propose(edit self, edit assembly: Assembly, quest: Quest) -> List<Hatch>? {
-  if not @can_move(edit assembly, quest.part, quest.hatches) { return none }
-  @tries_left = tries_per_part
-  @make_way(edit assembly, quest, copy quest.hatches, [quest.part])
-}
-
-// Gives each `waiting` part another weave. One that has none free takes one from its neighbors, who
-// then wait too. No part moves twice, so the search never goes in circles.
-fn Search.make_way(
+fn WallRules.propose(
   edit self,
   edit assembly: Assembly,
-  quest: Quest,
-  take trial: List<Hatch>,
-  take waiting: List<Size>,
+  hatches: [Hatch],
+  seeker: Size,
+  goal: Showing,
 ) -> List<Hatch>? {
-  while waiting.pop() is some(part) {
-    if trial[part] != quest.hatches[part] { continue }
+  if not can_move(edit assembly, seeker, hatches, edit @movable) { return none }
+  (@before, @seeker, @goal, @tries_left) = (copy hatches, seeker, goal, tries_per_part)
+  var plan: Plan = hatches.map(hatch => some(weave_of(hatch)))
+  plan[seeker] = none
+  if not search(edit self, edit assembly, edit plan, [seeker]) { return none }
+  var after = copy hatches
+  for part, weave in plan {
+    if weave is some(new) and @has_moved(plan, part) { after[part] = ink.closest(new) }
+  }
+
+  after
+}
+
+WallRules is SearchRules {
+  fn options(edit self, edit assembly: Assembly, plan: Plan, part: Size) -> Options {
     near = assembly.kept_near(part)
-    wishes = @wishes(assembly, quest, part, near.map(other => trial[other]))
-    free = wishes.first_where(
-      wish => not near.any(other => @holds(edit assembly, other, wish, part, trial))
-    )
-    if free is some(wish) {
-      trial[part] = wish
-      continue
+    wishes = @wishes(assembly, plan, part, near)
+    for weave in wishes {
+      if @is_free(edit assembly, plan, part, weave, near) { return :free(weave) }
     }
 
-    for wish in wishes {
-      if @tries_left == 0 { break }
-      holders = near.filter(other => @holds(edit assembly, other, wish, part, trial))
-      if holders.any(other => trial[other] != quest.hatches[other]) { continue }
-      if not holders.all(other => @can_move(edit assembly, other, quest.hatches)) { continue }
-      @tries_left -= 1
-      trial[part] = wish
-      if @make_way(edit assembly, quest, copy trial, (copy waiting) + holders) is some(found) {
-        return found
-      }
-    }
-
-    return none
+    :held(wishes)
   }
 
-  trial
+  fn ousted(
+    edit self,
+    edit assembly: Assembly,
+    plan: Plan,
+    part: Size,
+    weave: Weave,
+    _takers: [Size],
+  ) -> List<Size>? {
+    if @tries_left == 0 { return none }
+    near = assembly.kept_near(part)
+    holders = near.filter(other => @holds(plan, other, weave) and assembly.is_neighbor(part, other))
+    if holders.any(holder => @has_moved(plan, holder)) { return none }
+    if not holders.all(holder => can_move(edit assembly, holder, @before, edit @movable)) {
+      return none
+    }
+
+    @tries_left -= 1
+    holders
+  }
 }
 
-// The hatchings that a part could move to. Of those that show equally well, it prefers the spare
-// ones, and then those that aren't `nearby`.
-fn Search.wishes(
+fn WallRules.is_free(
   self,
-  assembly: Assembly,
-  quest: Quest,
+  edit assembly: Assembly,
+  plan: Plan,
   part: Size,
-  nearby: [Hatch],
-) -> List<Hatch> {
-  own = quest.hatches[part]
-  worst = if part == quest.part {
-    Int(quest.goal)
-  } else {
-    max(Int(quest.goal), @slants.rank(part, weave_of(own)))
+  weave: Weave,
+  near: [Size],
+) -> Bool {
+  proved require has_all_touching(near, part, assembly.parts, plan.size)
+  claim if result { is_free_for(part, weave, plan, assembly.parts) }
+
+  for other in near {
+    if @holds(plan, other, weave) and assembly.is_neighbor(part, other) { return false }
   }
 
-  List
-    .filled_by(weave_count - 1, step => Hatch((own + 1 + step) % weave_count))
-    .filter(wish => @slants.rank(part, weave_of(wish)) <= worst)
-    .sorted_by(
-      wish => (
-        @slants.rank(part, weave_of(wish)),
-        not assembly.spare.has(weave_of(wish)),
-        nearby.has(wish),
-      )
-    )
+  true
 }
 
-// Whether `holder` has a weave, and may touch a part that wishes for it.
-fn Search.holds(
-  edit self,
+// A part that's waiting to move keeps others off its old weave until it has.
+inline fn WallRules.holds(self, plan: Plan, part: Size, weave: Weave) -> Bool {
+  (plan[part] else weave_of(@before[part])) == weave
+}
+
+inline fn WallRules.has_moved(self, plan: Plan, part: Size) -> Bool {
+  not @holds(plan, part, weave_of(@before[part]))
+}
+
+// The weaves that a part could move to. Of those that show equally well, it prefers the spare ones,
+// and then those that won't look just like a part that's `near`.
+fn WallRules.wishes(self, assembly: Assembly, plan: Plan, part: Size, near: [Size]) -> List<Weave> {
+  own = weave_of(@before[part])
+  worst = if part == @seeker { Int(@goal) } else { max(Int(@goal), @slants.rank(part, own)) }
+  weaves_from(ink.closest(own))[1..]
+    .filter(weave => @slants.rank(part, weave) <= worst)
+    .sorted_by(weave => {
+      is_nearby = near.any(other => @holds(plan, other, weave) and not is_wide(@before[other]))
+      (@slants.rank(part, weave), not assembly.spare.has(weave), is_nearby)
+    })
+}
+
+fn can_move(
   edit assembly: Assembly,
-  holder: Size,
-  wish: Hatch,
   part: Size,
   hatches: [Hatch],
+  edit known: Map<Size, Bool>,
 ) -> Bool {
-  weave_of(hatches[holder]) == weave_of(wish) and assembly.is_neighbor(part, holder)
-}
-
-fn Search.can_move(edit self, edit assembly: Assembly, part: Size, hatches: [Hatch]) -> Bool {
-  is_unpinned(assembly, part, hatches[part]) and @movable.get_or_insert_by(part, () => {
+  is_unpinned(assembly, part, hatches[part]) and known.get_or_insert_by(part, () => {
     near = assembly.kept_near(part)
     not near.any(other => would_miss(assembly, other, part, hatches[part], hatches))
   })

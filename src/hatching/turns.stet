@@ -34,30 +34,37 @@ spec fn is_wide_for_cause(
     })
 }
 
+spec fn Turn.is_denied(
+  self,
+  hatch: Hatch,
+  hatches: [Hatch],
+  assembly: Assembly,
+  look: Look,
+) -> Bool {
+  hatches.size == assembly.parts.size and any other in 0..assembly.parts.size {
+    seem_to_touch(assembly.parts, @part, other, look)
+      and ((@rivals.has(other) and hatches[other] == hatch)
+        or assembly.named[other] == weave_of(hatch))
+  }
+}
+
 // Whether a part's hatching is unlike its rivals', with gaps no wider than it has cause for.
 spec fn Turn.is_well_taken(
   self,
   hatch: Hatch,
   hatches: [Hatch],
-  parts: [Part],
-  named: [Weave?],
+  assembly: Assembly,
   look: Look,
   is_crowded: Bool,
 ) -> Bool {
-  hatches.size == parts.size
-    and named.size == parts.size
+  hatches.size == assembly.parts.size
     and (every rival in @rivals {
-      if really_touch(parts, @part, rival) {
+      if really_touch(assembly.parts, @part, rival) {
         hatches[rival] != hatch and (is_crowded or weave_of(hatches[rival]) != weave_of(hatch))
       }
     })
-    and (not is_wide(hatch) or every closer in 0..hatch {
-      any other in 0..parts.size {
-        seem_to_touch(parts, @part, other, look)
-          and ((@rivals.has(other) and hatches[other] == closer)
-            or named[other] == weave_of(closer))
-      }
-    })
+    and (not is_wide(hatch)
+      or every closer in 0..hatch { @is_denied(closer, hatches, assembly, look) })
 }
 
 // They keep to `plan` where they can.
@@ -93,14 +100,7 @@ fn take_turns_until_settled(
   proved require queue.is_right(assembly.parts), queue.keeps_to(crowd)
   claim result.size == assembly.parts.size
   claim every turn in queue.turns {
-    turn.is_well_taken(
-      result[turn.part],
-      result,
-      assembly.parts,
-      assembly.named,
-      assembly.look(),
-      crowd.has(turn.part),
-    )
+    turn.is_well_taken(result[turn.part], result, assembly, assembly.look(), crowd.has(turn.part))
   }
 
   loop {
@@ -122,14 +122,7 @@ fn take_turns(edit assembly: Assembly, plan: Plan, queue: Queue, crowd: Set<Size
   proved require queue.is_right(assembly.parts), queue.keeps_to(crowd)
   claim result.size == assembly.parts.size
   claim every turn in queue.turns {
-    turn.is_well_taken(
-      result[turn.part],
-      result,
-      assembly.parts,
-      assembly.named,
-      assembly.look(),
-      crowd.has(turn.part),
-    )
+    turn.is_well_taken(result[turn.part], result, assembly, assembly.look(), crowd.has(turn.part))
   }
 
   var hatches = List.filled(assembly.parts.size, Hatch(0))
@@ -139,8 +132,7 @@ fn take_turns(edit assembly: Assembly, plan: Plan, queue: Queue, crowd: Set<Size
       done.is_well_taken(
         hatches[done.part],
         hatches,
-        assembly.parts,
-        assembly.named,
+        assembly,
         assembly.look(),
         crowd.has(done.part),
       )
@@ -162,42 +154,68 @@ fn best_hatch(
   proved require turn.part < assembly.parts.size, hatches.size == assembly.parts.size
   proved require turn.rivals.size < weave_count
     or (is_crowded and hem_in(turn.rivals, turn.part, assembly.parts, :quick))
-  claim turn.is_well_taken(
-    result,
-    hatches,
-    assembly.parts,
-    assembly.named,
-    assembly.look(),
-    is_crowded,
-  )
+  claim turn.is_well_taken(result, hatches, assembly, assembly.look(), is_crowded)
 
-  // With no named weave to lose, it's quicker to differ from all the rivals than to look closely.
-  if not assembly.has_named_weaves {
-    return closest_hatch(weaves_from(turn.part), turn.rivals.map(rival => hatches[rival]), [])
+  if assembly.has_named_weaves {
+    neighbors = assembly.neighbors_of(turn.part)
+    return planned_hatch(assembly, plan, turn, neighbors, hatches, is_crowded)
   }
 
-  neighbors = assembly.neighbors_of(turn.part)
+  // With no named weave to lose, it's quicker to differ from all the rivals than to look closely.
+  closest_hatch(weaves_from(turn.part), turn.rivals.map(rival => hatches[rival]), [])
+}
+
+// It only has to differ from the rivals that are neighbors, and spares those yet to choose.
+fn planned_hatch(
+  assembly: Assembly,
+  plan: Plan,
+  turn: Turn,
+  neighbors: Set<Size>,
+  hatches: [Hatch],
+  is_crowded: Bool,
+) -> Hatch {
+  proved require turn.part < assembly.parts.size, hatches.size == assembly.parts.size
+  proved require is_crowded or turn.rivals.size < weave_count
+  proved require are_neighbors_of(neighbors, turn.part, assembly.parts)
+  claim turn.is_well_taken(result, hatches, assembly, :close, is_crowded)
+
   taken = turn.rivals.filter(rival => neighbors.has(rival)).map(rival => hatches[rival])
   waiting = neighbors.difference(Set.of(turn.rivals))
   wishes = wishes_in_turn(assembly, plan, turn.part, waiting)
 
   // In a crowd, a part can take wider gaps and leave a weave to those that it's named for.
-  avoided =
-    wishes[1..].filter(weave => is_crowded and keeper_count(assembly, plan, weave, waiting) > 0)
-  prove every hatch in taken {
-    any rival in turn.rivals {
-      seem_to_touch(assembly.parts, turn.part, rival, assembly.look()) and hatches[rival] == hatch
+  avoided = if is_crowded {
+    kept_weaves(assembly, plan, wishes[1..], waiting)
+  } else {
+    List<Weave>()
+  }
+
+  prove every hatch in taken { turn.is_denied(hatch, hatches, assembly, :close) }
+  prove every weave in avoided {
+    any other in 0..assembly.parts.size {
+      are_neighbors(assembly.parts, turn.part, other) and assembly.named[other] == weave
     }
   }
 
-  prove every weave in avoided {
-    any other in 0..assembly.parts.size {
-      seem_to_touch(assembly.parts, turn.part, other, assembly.look())
-        and assembly.named[other] == weave
-    }
+  prove every hatch: Hatch {
+    if avoided.has(weave_of(hatch)) { turn.is_denied(hatch, hatches, assembly, :close) }
   }
 
   closest_hatch(wishes, taken, avoided)
+}
+
+// Those of some weaves that have a keeper `among` some parts.
+fn kept_weaves(assembly: Assembly, plan: Plan, weaves: [Weave], among: Set<Size>) -> List<Weave> {
+  claim every weave in result {
+    any part in among { part < assembly.named.size and assembly.named[part] == weave }
+  }
+
+  var kept = List<Weave>()
+  for weave in weaves {
+    if keeper_count(assembly, plan, weave, among) > 0 { kept.push(weave) }
+  }
+
+  kept
 }
 
 // How many have a weave that's named for them.
