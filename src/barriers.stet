@@ -2,7 +2,7 @@
 import ./cuboids { Cuboid }
 import ./forms { FaceNumbers, Form, Leg, whole_leg }
 import ./scene { Part, Shape, Vector }
-import ./stretches { Crossing }
+import ./stretches { Crossing, Stretch }
 
 // One shape of one body. The parts are the first bodies, and then each stopper is one.
 pub data Barrier { body: Size, is_hole: Bool, shape: Shape, bounds: Cuboid, form: Form }
@@ -45,12 +45,15 @@ fn Barrier.new(body: Size, shape: Shape, is_hole: Bool, edit faces: FaceNumbers)
 // Each body's own barriers.
 pub fn Barriers.bodies(self) -> List<Choice> { @all.chunks_by(at => @list[at].body) }
 
-pub fn Barriers.crossings(self, among: Choice, leg: Leg) -> List<Crossing> {
-  around = cuboids.between(leg.start, leg.end)
+inline fn Barriers.crossings(
+  self,
+  among: Choice,
+  cross: fn(Barrier) -> Stretch?,
+) -> List<Crossing> {
   var found = List<Crossing>()
   for at in among {
     barrier = @list[at]
-    if barrier.bounds.meets(around) and barrier.form.cross(leg) is some(stretch) {
+    if cross(barrier) is some(stretch) {
       found.push(Crossing { body: barrier.body, is_hole: barrier.is_hole, stretch })
     }
   }
@@ -65,10 +68,16 @@ pub spec fn Blockage.has(self, at: Int) -> Bool { @near <= at < @far }
 
 // They're in no order, and may overlap.
 pub fn Barriers.blockages(self, among: Choice, leg: Leg) -> List<Blockage> {
-  blockages_of(@crossings(among, leg))
+  around = cuboids.between(leg.start, leg.end)
+  crossings = @crossings(among, barrier => {
+    if barrier.bounds.meets(around) { barrier.form.cross(leg) } else { none }
+  })
+
+  blockages_of(crossings, _ => true)
 }
 
-fn blockages_of(crossings: [Crossing]) -> List<Blockage> {
+// A film is left out if `is_seam` says that there's really nothing there.
+fn blockages_of(crossings: [Crossing], is_seam: fn(Stretch) -> Bool) -> List<Blockage> {
   // Only what's solid blocks a leg.
   claim every found in result {
     0 <= found.near < found.far <= whole_leg
@@ -92,42 +101,34 @@ fn blockages_of(crossings: [Crossing]) -> List<Blockage> {
     }
 
     (near, far) = (max(stretch.near.at, 0), min(stretch.far.at, whole_leg))
-    if near < far and not stretch.is_film() { all.push(Blockage { near, far }) }
-  }
-
-  all
-}
-
-pub type Share = any_leg | every_leg
-
-// This is for a bundle of legs, each of which is `middle` moved by up to `reach` along each axis.
-// For `any_leg` it has at least all that blocks one of them, and for `every_leg` only what blocks
-// all.
-pub fn Barriers.bundle_blockages(
-  self,
-  among: Choice,
-  middle: Leg,
-  reach: Vector,
-  share: Share,
-) -> List<Blockage> {
-  var found = List<Crossing>(), all = List<Blockage>()
-  for at in among {
-    barrier = @list[at]
-    sign = if barrier.is_hole == (share is :every_leg) { 1.0 } else { -1.0 }
-    if barrier.form.widened(reach, sign).cross(middle) is some(stretch) {
-      found.push(Crossing { body: barrier.body, is_hole: barrier.is_hole, stretch })
-    }
-  }
-
-  // A film that was widened could hide real metal.
-  for stretch in stretches.solid(found) {
-    (near, far) = (max(stretch.near.at, 0), min(stretch.far.at, whole_leg))
-    if near < far and not (stretch.is_film() and middle.is_hairline(stretch)) {
+    if near < far and not (stretch.is_film() and is_seam(stretch)) {
       all.push(Blockage { near, far })
     }
   }
 
   all
+}
+
+// All the legs that are `middle` moved by up to `reach` along each axis.
+pub data Bundle { middle: Leg, reach: Vector }
+
+pub type Blocking = any_leg | every_leg
+
+// For `any_leg` it has at least all that blocks one of the legs, since solids are widened and holes
+// are narrowed. For `every_leg` it's the other way round, so it has only what blocks them all.
+pub fn Barriers.bundle_blockages(
+  self,
+  among: Choice,
+  bundle: Bundle,
+  blocking: Blocking,
+) -> List<Blockage> {
+  crossings = @crossings(among, barrier => {
+    sign = if barrier.is_hole == (blocking is :every_leg) { 1.0 } else { -1.0 }
+    barrier.form.widened(bundle.reach, sign).cross(bundle.middle)
+  })
+
+  // A film that was widened could hide real metal.
+  blockages_of(crossings, film => bundle.middle.is_hairline(film))
 }
 
 pub fn Barriers.is_clear(self, among: Choice, leg: Leg) -> Bool {

@@ -69,8 +69,7 @@ fn slab(low: Point, high: Point, direction: Triple, growth: F64, edit faces: Fac
 }
 
 // With a `sign` of 1, it holds every point that's within `reach` of the shape, along each axis.
-// With
-// -1, it holds only points that are that far inside.
+// With -1, it holds only points that are that far inside.
 pub fn Form.widened(take self, reach: Vector, sign: F64) -> Form {
   for edit each in @slabs {
     growth = sign * each.normal.abs().dot(reach)

@@ -1,6 +1,6 @@
 // Finds the open nodes, a plot of upright columns at a time, and only where water comes.
 import vectors { vec3 }
-import ./barriers { Barrier, Barriers, Blockage, Choice }
+import ./barriers { Barrier, Barriers, Blockage, Blocking, Bundle, Choice }
 import ./cuboids { Cuboid }
 import ./forms { Leg }
 import ./lattice { Lattice, Node }
@@ -116,33 +116,21 @@ inline fn Survey.storeys_at(self, plot: Plot, levels: Run) -> (Int, Int) {
   (start, end)
 }
 
-// Finds its wide cells, and leaves its storeys for later.
+// Finds its wide cells, and leaves its storeys' columns for later.
 fn Survey.add_plot(edit self, left: Int, front: Int) {
   bounds = Cuboid {
     low: @lattice.position([left - 2, front - 2, @floor]),
     high: @lattice.position([left + plot_side + 1, front + plot_side + 1, @ceiling]),
   }
 
-  near_row = @rows.get_or_insert_by(left, () => {
-    @barriers.all.filter(at => @barriers.list[at].bounds.meets_in_x(bounds))
-  })
-
-  near = near_row.filter(at => may_reach(@barriers.list[at], bounds))
-  middle = Leg {
-    start: bounds.point_at(vec3(0.5, 0.5, 0.0)),
-    end: bounds.point_at(vec3(0.5, 0.5, 1.0)),
-  }
-
-  reach = middle.start - bounds.low
-  open_in_all = @open_runs(middle, @barriers.bundle_blockages(near, middle, reach, :any_leg))
+  near = @barriers_reaching(bounds, left)
   (first_cell, first_storey) = (@cells.size, @storeys.size)
-  for levels in @open_runs(middle, @barriers.bundle_blockages(near, middle, reach, :every_leg)) {
-    open = open_in_all.filter(run => run.meets(levels))
-    if open == [levels] {
-      @cells.push(levels.cell(left, front, no_storey))
+  for gap in take @gaps(bounds, near) {
+    if gap.is_alike_all_over() {
+      @cells.push(gap.levels.cell(left, front, no_storey))
     } else {
-      reaching = near.filter(at => @reaches(@barriers.list[at], levels))
-      @storeys.push(Storey { levels, open, near: reaching })
+      reaching = near.filter(at => @reaches(@barriers.list[at], gap.levels))
+      @storeys.push(Storey { levels: gap.levels, open: gap.open, near: reaching })
     }
   }
 
@@ -153,9 +141,43 @@ fn Survey.add_plot(edit self, left: Int, front: Int) {
   }
 }
 
-fn Survey.open_runs(self, leg: Leg, take blockages: List<Blockage>) -> List<Run> {
+// `left` is the plot's first column, which all its row shares.
+fn Survey.barriers_reaching(edit self, plot: Cuboid, left: Int) -> List<u32> {
+  near_row = @rows.get_or_insert_by(left, () => {
+    @barriers.all.filter(at => @barriers.list[at].bounds.meets_in_x(plot))
+  })
+
+  near_row.filter(at => may_reach(@barriers.list[at], plot))
+}
+
+// The levels between two blockages that each stop all of a plot's columns. Nothing stops any of
+// them at those that are `open`.
+data Gap { levels: Run, open: List<Run> }
+
+// Each column is open at least at the `open` levels, and at most at the gap's. So if those are the
+// same, all the columns are too, and there's nothing between them, since a bundle has those legs
+// too.
+fn Gap.is_alike_all_over(self) -> Bool { @open == [@levels] }
+
+// From the bottom up.
+fn Survey.gaps(self, plot: Cuboid, near: Choice) -> List<Gap> {
+  middle = Leg {
+    start: plot.point_at(vec3(0.5, 0.5, 0.0)),
+    end: plot.point_at(vec3(0.5, 0.5, 1.0)),
+  }
+
+  columns = Bundle { middle, reach: middle.start - plot.low }
+  open_in_all = @levels_left(near, columns, :any_leg)
+  @levels_left(near, columns, :every_leg)
+    .map(levels => Gap { levels, open: open_in_all.filter(open => open.meets(levels)) })
+}
+
+// What an upright bundle's blockages leave.
+fn Survey.levels_left(self, near: Choice, columns: Bundle, blocking: Blocking) -> List<Run> {
+  blockages = @barriers.bundle_blockages(near, columns, blocking)
+  all = Run { bottom: @floor, top: @ceiling }
   var runs = List<Run>()
-  each_run(@lattice, leg, blockages, Run { bottom: @floor, top: @ceiling }, run => runs.push(run))
+  each_run(@lattice, columns.middle, blockages, all, run => runs.push(run))
   runs
 }
 
