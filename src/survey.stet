@@ -9,16 +9,34 @@ import ./scene { Vector, triple, vector }
 // In columns.
 const plot_side = 16
 
-// A box of nodes with nothing solid among them. It's one column across, or else a whole plot.
-pub data Cell { x: i32, y: i32, bottom: i32, top: i32, storey: StoreyNumber }
+// A box of nodes with nothing solid among them.
+pub type Cell {
+  x: i32,
+  y: i32,
+  pub readonly bottom: i32,
+  pub readonly top: i32,
+  // There can be tens of millions of cells, and a plain Width would make each a fifth larger. Only
+  // `new` and `width` know how it's packed.
+  packed_width: u32,
+}
 
-// A place in the survey's list of storeys. A cell that's a whole plot across has `no_storey`.
-pub type StoreyNumber = u32
+// A cell is a whole plot across, or else it's in one column of a storey.
+type Width = plot | column(StoreyNumber)
 
-const no_storey = u32.max_value()
+// A place in the survey's list of storeys.
+type StoreyNumber = u32
+
+inline fn Cell.new(x: Int, y: Int, levels: Run, width: Width) -> Cell {
+  packed_width: u32 = if width is :column(storey) { storey + 1 } else { 0 }
+  Cell { x: i32(x), y: i32(y), bottom: i32(levels.bottom), top: i32(levels.top), packed_width }
+}
+
+inline fn Cell.width(self) -> Width {
+  if @packed_width == 0 { :plot } else { :column(@packed_width - 1) }
+}
 
 fn Cell.side(self) -> Int {
-  if @storey == no_storey { plot_side } else { 1 }
+  if @width() is :plot { plot_side } else { 1 }
 }
 
 pub fn Cell.low(self) -> Node { [@x, @y, @bottom] }
@@ -127,7 +145,7 @@ fn Survey.add_plot(edit self, left: Int, front: Int) {
   (first_cell, first_storey) = (@cells.size, @storeys.size)
   for gap in take @gaps(bounds, near) {
     if gap.is_alike_all_over() {
-      @cells.push(gap.levels.cell(left, front, no_storey))
+      @cells.push(Cell(left, front, gap.levels, :plot))
     } else {
       reaching = near.filter(at => @reaches(@barriers.list[at], gap.levels))
       @storeys.push(Storey { levels: gap.levels, open: gap.open, near: reaching })
@@ -203,7 +221,13 @@ fn Survey.add_columns(edit self, left: Int, front: Int, number: StoreyNumber) {
     for x in left..left + plot_side {
       leg = @lattice.leg([x, y, @floor], [x, y, @ceiling])
       blockages = @barriers.blockages(storey.near, leg)
-      each_run(@lattice, leg, blockages, storey.levels, run => @cells.push(run.cell(x, y, number)))
+      each_run(
+        @lattice,
+        leg,
+        blockages,
+        storey.levels,
+        run => @cells.push(Cell(x, y, run, :column(number))),
+      )
       storey.starts.push(CellNumber(@cells.size))
     }
   }
@@ -228,10 +252,6 @@ inline fn each_run(
   if rest.bottom <= rest.top { visit(rest) }
 }
 
-fn Run.cell(self, x: Int, y: Int, storey: StoreyNumber) -> Cell {
-  Cell { x: i32(x), y: i32(y), bottom: i32(@bottom), top: i32(@top), storey }
-}
-
 // Visits the surveyed cells that have one of a column's nodes from `bottom` to `top`.
 pub inline fn Survey.each_cell_at(
   self,
@@ -241,11 +261,23 @@ pub inline fn Survey.each_cell_at(
   top: Int,
   visit: fn(CellNumber),
 ) {
+  @each_cell_along(Columns { x, y }, Run { bottom, top }, visit)
+}
+
+// Columns that are side by side in one plot. They run from `x` and `y`, along y or else along x.
+data Columns { x: Int, y: Int, count: Int = 1, is_along_y: Bool = false }
+
+// A wide cell is visited once, however many of the columns it has.
+inline fn Survey.each_cell_along(self, columns: Columns, levels: Run, visit: fn(CellNumber)) {
+  Columns { x, y, count, is_along_y } = columns
   plot = @plots.get(plot_of(x, y)) else return
-  levels = Run { bottom, top }
   @each_cell_among(plot.wide.0, plot.wide.1, levels, visit)
   (start, end) = @storeys_at(plot, levels)
-  for storey in @storeys[start..end] { @each_cell_in(storey, x, y, levels, visit) }
+  for storey in @storeys[start..end] {
+    for k in 0..count {
+      @each_cell_in(storey, x + k * Int(not is_along_y), y + k * Int(is_along_y), levels, visit)
+    }
+  }
 }
 
 inline fn Survey.each_cell_in(
@@ -279,28 +311,19 @@ pub inline fn Survey.each_neighbor(self, cell: Cell, visit: fn(CellNumber)) {
   (side, levels) = (cell.side(), Run { bottom: cell.bottom, top: cell.top })
   for (across, along) in [(side, 0), (-1, 0), (0, side), (0, -1)] {
     (x, y) = (cell.x + across, cell.y + along)
-    if plot_of(x, y) == plot_of(cell.x, cell.y) {
-      @each_cell_in(@storeys[cell.storey], x, y, levels, visit)
-      continue
-    }
-
-    plot = @plots.get(plot_of(x, y)) else continue
-    @each_cell_among(plot.wide.0, plot.wide.1, levels, visit)
-    (start, end) = @storeys_at(plot, levels)
-    for storey in @storeys[start..end] {
-      for k in 0..side {
-        @each_cell_in(storey, x + k * Int(across == 0), y + k * Int(along == 0), levels, visit)
-      }
+    if cell.width() is :column(storey) and plot_of(x, y) == plot_of(cell.x, cell.y) {
+      @each_cell_in(@storeys[storey], x, y, levels, visit)  // This saves looking up the plot.
+    } else {
+      @each_cell_along(Columns { x, y, count: side, is_along_y: along == 0 }, levels, visit)
     }
   }
 }
 
 // They include all that a step from the cell may meet.
 inline fn Survey.barriers_near(self, cell: Cell) -> Choice {
-  if cell.storey == no_storey {
-    @plots[plot_of(cell.x, cell.y)].near
-  } else {
-    @storeys[cell.storey].near
+  match cell.width() {
+    :plot => @plots[plot_of(cell.x, cell.y)].near
+    :column(storey) => @storeys[storey].near
   }
 }
 
@@ -324,9 +347,9 @@ pub fn Survey.step_between(self, from: Cell, to: Cell, first_level: Int) -> Leg?
 
 // This is for neighbors. No step needs to be tried at a level where the whole plot is open.
 pub fn Survey.are_joined(self, from: Cell, to: Cell) -> Bool {
+  :column(storey) = from.width() else return true
   both = Run { bottom: max(from.bottom, to.bottom), top: min(from.top, to.top) }
-  from.storey == no_storey
-    or @storeys[from.storey].open.any(run => run.meets(both))
+  @storeys[storey].open.any(run => run.meets(both))
     or @step_between(from, to, (both.bottom + both.top) / 2) is not none
 }
 
