@@ -172,7 +172,7 @@ The picture is drawn in bands of 60 rows, on all cores, and is never in memory u
 4. Only the pixels that differ from those above them go on to be compressed (src/paint.stet,
    src/png.stet).
 
-Water is poured before any of that (src/bench.stet).
+Water is poured before any of that (src/filling.stet).
 
 1. It moves between the nodes of a lattice, 0.14 mm apart, so that the ball always holds one
    (src/lattice.stet). Each step is crossed with the shapes themselves, so there's no wall too thin

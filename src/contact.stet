@@ -63,14 +63,14 @@ inline fn are_spaced(ours: [Step], a: Added, theirs: [Step], b: Added, look: Loo
     if common[axis].is_empty() { return true }
   }
 
-  pair = Pair { ours: ours[a.step..], theirs: theirs[b.step..], is_loose: true }
+  pair = ShapePair { ours: ours[a.step..], theirs: theirs[b.step..], is_loose: true }
   pair.has_gap()
     or pair.is_in_our_holes()
-    or Pair { ours: pair.theirs, theirs: pair.ours, is_loose: true }.is_in_our_holes()
+    or ShapePair { ours: pair.theirs, theirs: pair.ours, is_loose: true }.is_in_our_holes()
     or (look is :close and pair.misses_closely(common))
 }
 
-fn Pair.has_gap(self) -> Bool {
+fn ShapePair.has_gap(self) -> Bool {
   claim if result { @is_empty() }
 
   (a, b) = (@ours[0].shape, @theirs[0].shape)
@@ -79,7 +79,7 @@ fn Pair.has_gap(self) -> Bool {
   direction != [0, 0, 0] and @reach(direction).is_empty()
 }
 
-fn Pair.is_in_our_holes(self) -> Bool {
+fn ShapePair.is_in_our_holes(self) -> Bool {
   claim if result { @is_empty() }
 
   var bores = List<Bore>(), holes_left = holes_per_step * @ours.size
@@ -91,7 +91,7 @@ const boxes_per_look = 10_000
 
 // Halves a box again and again, until one part or the other is clear of each piece. Holes have no
 // say in where it's halved, or in how many pieces are allowed, so another can only help.
-fn Pair.misses_closely(self, common: TightBox) -> Bool {
+fn ShapePair.misses_closely(self, common: TightBox) -> Bool {
   claim every p: Exact3 { not (result and @has(p) and is_in_box(p, common)) }
 
   // Each piece is tried as a block, so it has to be where a block could be.
@@ -106,13 +106,13 @@ fn Pair.misses_closely(self, common: TightBox) -> Bool {
 }
 
 // `box` is what's left of `frame` after trimming. It's the frame that's halved.
-fn Pair.misses_box(self, box: WholeBox, frame: WholeBox, edit boxes_left: Int) -> Bool {
+fn ShapePair.misses_box(self, box: WholeBox, frame: WholeBox, edit boxes_left: Int) -> Bool {
   claim every p: Exact3 { not (result and @has(p) and box.holds(p)) }
 
   boxes_left -= 1
   if boxes_left < 0 { return false }
   (ours, theirs) = (steps_near(@ours, box), steps_near(@theirs, box))
-  pair = Pair { ours, theirs, is_loose: @is_loose }
+  pair = ShapePair { ours, theirs, is_loose: @is_loose }
   if pair.misses_plainly(box) { return true }
   rest = pair.trimmed(box) else return true
   var around = frame
@@ -157,7 +157,7 @@ inline fn is_near(shape: Shape, box: WholeBox) -> Bool {
 
 // Halving alone would take thousands of boxes to follow the flat side of a shallow dome. Returns
 // none if the pair misses what's left.
-fn Pair.trimmed(self, box: WholeBox) -> WholeBox? {
+fn ShapePair.trimmed(self, box: WholeBox) -> WholeBox? {
   claim every p: Exact3 {
     if @has(p) and box.holds(p) { result is some(rest) and rest.holds(p) }
   }
@@ -171,7 +171,7 @@ fn Pair.trimmed(self, box: WholeBox) -> WholeBox? {
   }
 }
 
-fn Pair.misses_plainly(self, box: WholeBox) -> Bool {
+fn ShapePair.misses_plainly(self, box: WholeBox) -> Bool {
   claim every p: Exact3 { not (result and @has(p) and box.holds(p)) }
 
   is_clear_of(@ours, box) or is_clear_of(@theirs, box)
@@ -186,7 +186,7 @@ fn is_clear_of(steps: [Step], box: WholeBox) -> Bool {
   claim every q: Exact3 { not (result and box.holds(q) and comes_to(steps, q)) }
 
   filled = [Step { operation: :add, shape: :block(box.low, box.high) }]
-  pair = Pair { ours: steps, theirs: filled, is_loose: true }
+  pair = ShapePair { ours: steps, theirs: filled, is_loose: true }
   pair.is_in_our_holes() or pair.has_gap()
 }
 

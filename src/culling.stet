@@ -152,7 +152,7 @@ pub simd fn Culler.watch(edit self, suspect: Suspect, outer: Window) -> Bool {
   a = @find(suspect.first) else return false
   b = @find(suspect.second) else return false
   (ours, theirs) = (@group_of(a), @group_of(b))
-  pair = Pair { a, b, our_end: @groups[ours].end, their_end: @groups[theirs].end }
+  pair = CandidatePair { a, b, our_end: @groups[ours].end, their_end: @groups[theirs].end }
 
   shared = pair.window(@candidates, outer) else return false
   @window = Window { near: min(@window.near, shared.near), far: max(@window.far, shared.far) }
@@ -162,9 +162,9 @@ pub simd fn Culler.watch(edit self, suspect: Suspect, outer: Window) -> Bool {
 }
 
 // Where two added shapes are among the candidates, and where their parts end.
-data Pair { a: Size, b: Size, our_end: Size, their_end: Size }
+data CandidatePair { a: Size, b: Size, our_end: Size, their_end: Size }
 
-spec fn Pair.may_share(self, candidates: [Candidate], spot: Spot) -> Bool {
+spec fn CandidatePair.may_share(self, candidates: [Candidate], spot: Spot) -> Bool {
   @a < candidates.size
     and @b < candidates.size
     and candidates[@a].bounds.may_hold(spot)
@@ -173,7 +173,7 @@ spec fn Pair.may_share(self, candidates: [Candidate], spot: Spot) -> Bool {
     and may_miss_holes(spot, candidates, @b + 1, @their_end)
 }
 
-inline fn Pair.window(self, candidates: [Candidate], outer: Window) -> Window? {
+inline fn CandidatePair.window(self, candidates: [Candidate], outer: Window) -> Window? {
   claim every spot: Spot {
     if @may_share(candidates, spot) and outer.has(spot.depth) {
       result is some(shared) and shared.has(spot.depth)
@@ -190,7 +190,7 @@ inline fn Pair.window(self, candidates: [Candidate], outer: Window) -> Window? {
 
 // Follows both parts' holes from where one of the shapes begins. Returns none if they lead past
 // the end of either shape.
-inline fn Pair.first_tick(self, candidates: [Candidate], start: Size) -> Depth? {
+inline fn CandidatePair.first_tick(self, candidates: [Candidate], start: Size) -> Depth? {
   proved require start == @a or start == @b
   claim every spot: Spot {
     if @may_share(candidates, spot) { result is some(near) and near <= spot.depth }

@@ -2,9 +2,9 @@
 // its core starts another, so the whole picture is never in memory.
 import cores
 import parallel
-import ./bench { Bench }
+import ./filling { Filling }
 import ./camera { Camera }
-import ./overlaps { Overlaps, Pair, Place }
+import ./overlaps { Overlaps, PartPair, Place }
 import ./paint { Canvas, Palette }
 import ./png { Encoder, Piece }
 import ./scene { Scene }
@@ -27,7 +27,7 @@ type Workspace {
 // The last of the bands that are `waiting` is drawn next.
 data Agenda { waiting: List<Int>, idle: List<Box<Workspace>> = [], pieces: List<Piece> }
 
-pub fn draw(scene: Scene, camera: Camera, filled: Bench) -> Drawing {
+pub fn draw(scene: Scene, camera: Camera, filled: Filling) -> Drawing {
   (stage, palette) = (Stage(scene, camera), Palette(scene, filled.findings, camera))
   count = camera.height.ceil_div(band_height)
   done = parallel.work_through(
@@ -49,7 +49,7 @@ pub fn draw(scene: Scene, camera: Camera, filled: Bench) -> Drawing {
 }
 
 fn all_overlaps(workspaces: [Box<Workspace>]) -> Overlaps {
-  claim every pair: Pair {
+  claim every pair: PartPair {
     result.by_pair.has(pair) == any workspace in workspaces { workspace.overlaps.by_pair.has(pair) }
   }
 
@@ -83,7 +83,7 @@ fn Workspace.draw_band(
   edit self,
   stage: Stage,
   palette: Palette,
-  filled: Bench,
+  filled: Filling,
   band_top: Int,
 ) -> Piece {
   require @encoder.rows == 0, @encoder.width == stage.camera.width
@@ -96,12 +96,12 @@ fn Workspace.draw_band(
   claim every pair, _ in old @overlaps.by_pair { @overlaps.by_pair.has(pair) }
 
   @band.fill(stage, band_top)
-  for number, cells in @band.strips {
+  for number, segments in @band.strips {
     invariant @encoder.rows == min(stage.camera.height - band_top, number * tile_height)
 
     top = band_top + number * tile_height
-    for cell in cells {
-      match cell {
+    for segment in segments {
+      match segment {
         :single(single) => @canvas.paint_single(palette, @band.surfaces, single, top)
         :mixed(mixed) => {
           @tile.trace(stage, @band, top, mixed, edit @overlaps)

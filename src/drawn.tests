@@ -1,6 +1,6 @@
 // Draws a scene as the command does, and reads the PNG file back.
 import gzip
-import ./bench
+import ./filling
 import ./camera { Camera }
 import ./draw
 import ./png
@@ -8,7 +8,7 @@ import ./reference/picture { Picture }
 import ./scene { Scene }
 
 pub fn picture(scene: Scene, camera: Camera) -> Picture {
-  drawing = draw.draw(scene, camera, bench.run(scene.parts, scene.stoppers, scene.waters))
+  drawing = draw.draw(scene, camera, filling.run(scene.parts, scene.stoppers, scene.waters))
   var file = List<u8>(), rgb = List<u8>()
   png.write(camera.width, camera.height, drawing.pieces, bytes => file.extend(bytes))
   size = 3 * camera.width

@@ -151,7 +151,7 @@ inline fn is_clear(a: Metal, b: Metal, parts: [Part], edit holes_left: Int) -> B
   claim if result { are_apart(a, b, parts) }
 
   if a.box[1].common(b.box[1]).is_empty() or a.box[2].common(b.box[2]).is_empty() { return true }
-  pair = Pair { ours: parts[a.part].steps[a.step..], theirs: parts[b.part].steps[b.step..] }
+  pair = ShapePair { ours: parts[a.part].steps[a.step..], theirs: parts[b.part].steps[b.step..] }
 
   pair.is_end_to_end(pair.ours[0].shape)
     or pair.is_end_to_end(pair.theirs[0].shape)
@@ -160,9 +160,9 @@ inline fn is_clear(a: Metal, b: Metal, parts: [Part], edit holes_left: Int) -> B
 
 // Stands for the metal that two shapes share. Each list has an added shape, and then the later
 // steps of its part. A loose pair also has any of our metal that touches theirs.
-data Pair { ours: [Step], theirs: [Step], is_loose: Bool = false }
+data ShapePair { ours: [Step], theirs: [Step], is_loose: Bool = false }
 
-spec fn Pair.has(self, p: Exact3) -> Bool {
+spec fn ShapePair.has(self, p: Exact3) -> Bool {
   leaves(@ours, 0, p)
     and if @is_loose {
       any q: Exact3 { leaves(@theirs, 0, q) and are_close(p, q) }
@@ -171,18 +171,18 @@ spec fn Pair.has(self, p: Exact3) -> Bool {
     }
 }
 
-spec fn Pair.is_empty(self) -> Bool {
+spec fn ShapePair.is_empty(self) -> Bool {
   every p: Exact3 { not @has(p) }
 }
 
-spec fn Pair.avoids(self, hole: Shape) -> Bool {
+spec fn ShapePair.avoids(self, hole: Shape) -> Bool {
   every p: Exact3 {
     if @has(p) { is_outside(p, hole) }
   }
 }
 
 // Whether one shape stops before the other starts, along a cylinder's axis.
-fn Pair.is_end_to_end(self, shape: Shape) -> Bool {
+fn ShapePair.is_end_to_end(self, shape: Shape) -> Bool {
   claim if result { @is_empty() }
 
   :cylinder(start, end, _) = shape else return false
@@ -192,13 +192,13 @@ fn Pair.is_end_to_end(self, shape: Shape) -> Bool {
 // A hole that's wide enough for a pair, though it may take several to be long enough.
 data Bore { axis: Triple, length: Reach }
 
-spec fn Pair.misses(self, bore: Bore) -> Bool {
+spec fn ShapePair.misses(self, bore: Bore) -> Bool {
   every p: Exact3 {
     if @has(p) { not bore.length.touches(p, bore.axis) }
   }
 }
 
-fn Pair.is_drilled_out(self, edit holes_left: Int) -> Bool {
+fn ShapePair.is_drilled_out(self, edit holes_left: Int) -> Bool {
   proved require not @is_loose
   claim if result { @is_empty() }
 
@@ -208,7 +208,12 @@ fn Pair.is_drilled_out(self, edit holes_left: Int) -> Bool {
 }
 
 // `bores` has the earlier holes that may help, in order of where they begin.
-fn Pair.is_drilled_by(self, steps: [Step], edit bores: List<Bore>, edit holes_left: Int) -> Bool {
+fn ShapePair.is_drilled_by(
+  self,
+  steps: [Step],
+  edit bores: List<Bore>,
+  edit holes_left: Int,
+) -> Bool {
   proved require every p: Exact3 {
     if @has(p) { leaves(steps, 0, p) }
   }
@@ -226,7 +231,7 @@ fn Pair.is_drilled_by(self, steps: [Step], edit bores: List<Bore>, edit holes_le
   false
 }
 
-fn Pair.is_in_hole(self, hole: Shape, edit bores: List<Bore>) -> Bool {
+fn ShapePair.is_in_hole(self, hole: Shape, edit bores: List<Bore>) -> Bool {
   proved require @avoids(hole), every bore in bores { @misses(bore) }
   claim every bore in bores { @misses(bore) }
   claim if result { @is_empty() }
@@ -244,7 +249,7 @@ fn Pair.is_in_hole(self, hole: Shape, edit bores: List<Bore>) -> Bool {
   }
 }
 
-fn Pair.is_between(self, low: Point, high: Point, axis: Triple) -> Bool {
+fn ShapePair.is_between(self, low: Point, high: Point, axis: Triple) -> Bool {
   spec n = exact(axis)
   proved require n.square() > 0
   claim every p: Exact3 {
@@ -257,7 +262,7 @@ fn Pair.is_between(self, low: Point, high: Point, axis: Triple) -> Bool {
   2 * measure.dot(low, axis) <= inner.low and inner.high <= 2 * measure.dot(high, axis)
 }
 
-fn Pair.bore(self, start: Point, end: Point, diameter: Diameter) -> Bore? {
+fn ShapePair.bore(self, start: Point, end: Point, diameter: Diameter) -> Bore? {
   proved require @avoids(:cylinder(start, end, diameter))
   claim if result is some(bore) { @misses(bore) and exact(bore.axis).square() > 0 }
 
@@ -273,7 +278,7 @@ fn Pair.bore(self, start: Point, end: Point, diameter: Diameter) -> Bore? {
   Bore { axis, length }
 }
 
-fn Pair.is_in_bores(self, bores: [Bore], axis: Triple) -> Bool {
+fn ShapePair.is_in_bores(self, bores: [Bore], axis: Triple) -> Bool {
   proved require exact(axis).square() > 0, every bore in bores { @misses(bore) }
   claim if result { @is_empty() }
 
@@ -291,7 +296,7 @@ fn Pair.is_in_bores(self, bores: [Bore], axis: Triple) -> Bool {
   left.is_empty()
 }
 
-fn Pair.reach(self, direction: Triple) -> Reach {
+fn ShapePair.reach(self, direction: Triple) -> Reach {
   proved require exact(direction).square() > 0
   claim every p: Exact3 {
     if @has(p) { result.has(p, direction) }
@@ -302,7 +307,7 @@ fn Pair.reach(self, direction: Triple) -> Reach {
     .common(if @is_loose { theirs.widened(direction) } else { theirs })
 }
 
-fn Pair.is_within(self, core: Core, diameter: Diameter) -> Bool {
+fn ShapePair.is_within(self, core: Core, diameter: Diameter) -> Bool {
   claim every p: Exact3 {
     if result and @has(p) { core.reaches(p, diameter) }
   }

@@ -2,7 +2,7 @@
 import ./forms { Leg }
 import ./lattice { Node }
 import ./scene { Vector, vector }
-import ./survey { Cell, CellNumber, Spot, Survey }
+import ./survey { Cell, CellNumber, OpenNode, Survey }
 
 // A water's place in the scene's list.
 pub type WaterNumber = u32
@@ -78,10 +78,10 @@ fn Floods.exit_from(self, cell: Cell) -> Leg? {
 }
 
 // It's only none where the ball wouldn't fit.
-pub fn Floods.spot_for(edit self, point: Vector) -> Spot? {
+pub fn Floods.open_node_for(edit self, point: Vector) -> OpenNode? {
   node = @survey.lattice.nearest(point)
   @cover(node, node)
-  @survey.spot_beside(point, _ => true)
+  @survey.open_node_beside(point, _ => true)
 }
 
 pub fn Floods.water_in(self, cell: CellNumber) -> WaterNumber? {
@@ -89,6 +89,6 @@ pub fn Floods.water_in(self, cell: CellNumber) -> WaterNumber? {
 }
 
 pub fn Floods.water_at(self, point: Vector) -> WaterNumber? {
-  spot = try @survey.spot_beside(point, cell => @marks[cell] != dry)
-  @water_in(spot.cell)
+  beside = try @survey.open_node_beside(point, cell => @marks[cell] != dry)
+  @water_in(beside.cell)
 }

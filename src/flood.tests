@@ -13,7 +13,7 @@ fn floods_in(parts: [Part], stoppers: [Shape]) -> Floods {
 }
 
 fn Floods.pour(edit self, source: Vector) -> Spread {
-  @spread(@spot_for(source)?.cell else panic("the ball fits there"), 0)
+  @spread(@open_node_for(source)?.cell else panic("the ball fits there"), 0)
 }
 
 // A pipe that's closed at both ends, and runs any way, anywhere that a scene allows.

@@ -12,7 +12,7 @@ pub spec fn watches(parts: [Built], part: PartIndex, k: Lane, depth: Int) -> Boo
 }
 
 // Whether two different parts have metal at the same depth on some line.
-pub spec fn do_overlap(parts: [Built], pair: Pair) -> Bool {
+pub spec fn do_overlap(parts: [Built], pair: PartPair) -> Bool {
   pair.0 < pair.1 and any k in 0..lanes {
     any depth: Int {
       holds(parts, pair.0, k, depth) and holds(parts, pair.1, k, depth)
@@ -21,7 +21,7 @@ pub spec fn do_overlap(parts: [Built], pair: Pair) -> Bool {
 }
 
 // The same for one line, where both are watched and the depth is in the window.
-pub spec fn is_caught(parts: [Built], window: Window, pair: Pair, k: Lane) -> Bool {
+pub spec fn is_caught(parts: [Built], window: Window, pair: PartPair, k: Lane) -> Bool {
   pair.0 < pair.1 and any depth: Int {
     window.has(depth) and watches(parts, pair.0, k, depth) and watches(parts, pair.1, k, depth)
   }
@@ -29,7 +29,7 @@ pub spec fn is_caught(parts: [Built], window: Window, pair: Pair, k: Lane) -> Bo
 
 // No pair is lost, and parts that only touch aren't added.
 pub spec fn adds_only_overlaps(after: Overlaps, before: Overlaps, parts: [Built]) -> Bool {
-  every pair: Pair {
+  every pair: PartPair {
     if before.by_pair.has(pair) {
       after.by_pair.has(pair)
     } else {
@@ -125,7 +125,7 @@ pub data Marks { overlapped: u16 = 0, exposed: u16 = 0 }
 pub data Pixels { start: Place, own_lines: u16, depths: Depths }
 
 pub spec fn is_noted(
-  pair: Pair,
+  pair: PartPair,
   k: Lane,
   pixels: Pixels,
   marks: Marks,
@@ -137,7 +137,7 @@ pub spec fn is_noted(
 
 pub inline fn Lines.find_overlaps(edit self, pixels: Pixels, edit overlaps: Overlaps) -> Marks {
   // Two watched parts that share a depth in the window are noted, whatever is seen or cut away.
-  claim every pair: Pair {
+  claim every pair: PartPair {
     every k in 0..lanes {
       if is_caught(@parts, @window, pair, k) { is_noted(pair, k, pixels, result, overlaps) }
     }
@@ -149,7 +149,7 @@ pub inline fn Lines.find_overlaps(edit self, pixels: Pixels, edit overlaps: Over
   sight.arrange(edit @layers)
   proof any_order_will_do(old @layers, @layers, @parts, @window)
   marks = note_all(@layers, pixels, edit @found, edit overlaps, @parts)
-  prove every pair: Pair {
+  prove every pair: PartPair {
     every k in 0..lanes {
       every depth: Int {
         if pair.0 < pair.1
@@ -164,7 +164,7 @@ pub inline fn Lines.find_overlaps(edit self, pixels: Pixels, edit overlaps: Over
   marks
 }
 
-spec fn pair_of(a: Layer, b: Layer) -> Pair { (min(a.part, b.part), max(a.part, b.part)) }
+spec fn pair_of(a: Layer, b: Layer) -> PartPair { (min(a.part, b.part), max(a.part, b.part)) }
 
 // Whether the clashes of the first `count` layers are all noted.
 spec fn are_noted(
@@ -224,7 +224,7 @@ inline fn note(found: [Clashes], pixels: Pixels, edit marks: Marks, edit overlap
     if has_lane(old marks.overlapped, k) { has_lane(marks.overlapped, k) }
   }
 
-  claim every pair: Pair {
+  claim every pair: PartPair {
     if (old overlaps).by_pair.has(pair) {
       overlaps.by_pair.has(pair)
     } else {

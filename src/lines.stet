@@ -4,7 +4,7 @@ part layers, proofs/lines
 
 import masks
 import ./culling { Window }
-import ./overlaps { Overlaps, Pair, Place }
+import ./overlaps { Overlaps, PartPair, Place }
 import ./sight { Clashes, Layer, PartIndex, Seen, is_cut, is_part, part_of }
 import ./spans { Depths, Face, Lane, SpanRow, Spans, covers, has_lane, horizon, lanes }
 

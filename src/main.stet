@@ -6,7 +6,7 @@ import cli
 import io
 import system
 import unix { Stderr }
-import ./bench { Bench }
+import ./filling { Filling }
 import ./camera { Camera, Side, Viewpoint }
 import ./draw
 import ./findings { Finding }
@@ -60,8 +60,8 @@ fn read_lines(path: Path, edit reader: scene_file.Reader) {
     .each_line(line => reader.add_line(line.utf8() else fail io.error(path, :not_utf8)))
 }
 
-fn fill(scene: Scene, name: Str) -> Bench {
-  bench.run(scene.parts, scene.stoppers, scene.waters) catch point {
+fn fill(scene: Scene, name: Str) -> Filling {
+  filling.run(scene.parts, scene.stoppers, scene.waters) catch point {
     fail Failure { exit_code: 2, message: "{name}:{point.line_number}: {point.message}" }
   }
 }

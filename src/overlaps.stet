@@ -1,11 +1,11 @@
-// Collects the pixels' clashes into one finding for each pair of parts, and words the report.
+// Collects the pixels' clashes into one tally for each pair of parts, and words the report.
 import masks
 import ./camera { Camera, ticks_per_micrometre }
 import ./scene { Part, micrometres_per_mm }
 import ./sight { Clashes, PartIndex }
 import ./spans { Depth, lanes }
 
-pub type Pair = (PartIndex, PartIndex)
+pub type PartPair = (PartIndex, PartIndex)
 
 pub data Place { row: Int, column: Int }
 
@@ -14,9 +14,9 @@ pub data Sample { place: Place, near: Depth, far: Depth }
 
 // Two parts may clash several times behind one pixel. To count it only once, `counted` has the
 // lines that were counted in the `latest` row.
-pub data Finding { pixel_count: Int, latest: Place, counted: u16, longest: Sample }
+pub data Tally { pixel_count: Int, latest: Place, counted: u16, longest: Sample }
 
-pub type Overlaps { pub readonly by_pair: Map<Pair, Finding> = Map() }
+pub type Overlaps { pub readonly by_pair: Map<PartPair, Tally> = Map() }
 
 pub fn Overlaps.new() -> Overlaps { Overlaps {} }
 
@@ -25,20 +25,20 @@ pub simd fn Overlaps.add(edit self, start: Place, clashes: Clashes) {
   require clashes.lines != 0
 
   // No pair is lost, and none is made up.
-  claim every pair: Pair {
+  claim every pair: PartPair {
     @by_pair.has(pair) == ((old @by_pair).has(pair) or pair == (clashes.first, clashes.second))
   }
 
   lane = longest_lane(clashes)
   place = Place { ..start, column: start.column + lane }
   sample = Sample { place, near: clashes.near[lane], far: clashes.far[lane] }
-  first_time = Finding { pixel_count: 0, latest: start, counted: 0, longest: sample }
-  edit finding = @by_pair.get_or_insert((clashes.first, clashes.second), first_time)
-  counted = if finding.latest == start { finding.counted } else { 0 }
-  finding.pixel_count += (clashes.lines & ~counted).count_ones()
-  finding.counted = counted | clashes.lines
-  finding.latest = start
-  finding.longest = longer(finding.longest, sample)
+  first_time = Tally { pixel_count: 0, latest: start, counted: 0, longest: sample }
+  edit tally = @by_pair.get_or_insert((clashes.first, clashes.second), first_time)
+  counted = if tally.latest == start { tally.counted } else { 0 }
+  tally.pixel_count += (clashes.lines & ~counted).count_ones()
+  tally.counted = counted | clashes.lines
+  tally.latest = start
+  tally.longest = longer(tally.longest, sample)
 }
 
 inline fn longest_lane(clashes: Clashes) -> Int {
@@ -54,14 +54,14 @@ inline fn longest_lane(clashes: Clashes) -> Int {
 
 // `other` is from different pixels.
 pub fn Overlaps.merge(edit self, other: Overlaps) {
-  claim every pair: Pair {
+  claim every pair: PartPair {
     @by_pair.has(pair) == ((old @by_pair).has(pair) or other.by_pair.has(pair))
   }
 
   for pair, more in other.by_pair {
-    edit finding = @by_pair.get_or_insert(pair, Finding { ..more, pixel_count: 0 })
-    finding.pixel_count += more.pixel_count
-    finding.longest = longer(finding.longest, more.longest)
+    edit tally = @by_pair.get_or_insert(pair, Tally { ..more, pixel_count: 0 })
+    tally.pixel_count += more.pixel_count
+    tally.longest = longer(tally.longest, more.longest)
   }
 }
 
@@ -88,7 +88,7 @@ pub fn Overlaps.report(self, parts: [Part], camera: Camera) -> Text {
   if @by_pair.is_empty() { all_clear } else { @lines(parts, camera).join("") }
 }
 
-spec fn is_line_for(line: [u8], pair: Pair, parts: [Part]) -> Bool {
+spec fn is_line_for(line: [u8], pair: PartPair, parts: [Part]) -> Bool {
   parts.get(pair.0) is some(a)
     and parts.get(pair.1) is some(b)
     and "overlap: {a.name} and {b.name}, ".bytes.is_prefix_of(line)
@@ -104,13 +104,13 @@ fn Overlaps.lines(self, parts: [Part], camera: Camera) -> List<Text> {
   @by_pair.keys().sorted().map(pair => @line(pair, parts, camera))
 }
 
-fn Overlaps.line(self, pair: Pair, parts: [Part], camera: Camera) -> Text {
+fn Overlaps.line(self, pair: PartPair, parts: [Part], camera: Camera) -> Text {
   claim is_line_for(result, pair, parts)
 
   "overlap: {parts[pair.0].name} and {parts[pair.1].name}, {@by_pair[pair].describe(camera)}\n"
 }
 
-fn Finding.describe(self, camera: Camera) -> Text {
+fn Tally.describe(self, camera: Camera) -> Text {
   Place { row, column } = @longest.place
   length = millimetres(F64(@longest.ticks()) / ticks_per_micrometre, 4)
   middle = camera.point_at(column, row, F64(@longest.near) + F64(@longest.ticks()) / 2.0)

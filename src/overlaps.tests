@@ -10,7 +10,7 @@ test "a pixel counts once, and the longest clash is kept, or the first of equals
   upper.add(Place { row: 0, column: 15 }, clash(1, 5, 0b010))
   lower.add(Place { row: 16, column: 0 }, clash(0, 4))
   lower.merge(upper)
-  finding = lower.by_pair[(0, 1)]
-  expect finding.pixel_count == 4
-  expect finding.longest == Sample { place: Place { row: 0, column: 16 }, near: 1, far: 5 }
+  tally = lower.by_pair[(0, 1)]
+  expect tally.pixel_count == 4
+  expect tally.longest == Sample { place: Place { row: 0, column: 16 }, near: 1, far: 5 }
 }

@@ -279,23 +279,23 @@ pub fn Canvas.paint_single(
   edit self,
   palette: Palette,
   surfaces: Surfaces,
-  cell: Single,
+  single: Single,
   top: Int,
 ) {
-  match palette.brush(surfaces, cell.label.owner, cell.label.face) {
+  match palette.brush(surfaces, single.label.owner, single.label.face) {
     :even(_) => {}  // Every pixel is like the one above it.
-    :hatched(hatched) => @paint_hatched(hatched, palette.pen, cell, top)
+    :hatched(hatched) => @paint_hatched(hatched, palette.pen, single, top)
     :curved(curved) if curved.round.is_upright() =>
-      @paint_upright(curved, palette.camera, cell, top)
-    :curved(curved) => @paint_curved(curved, palette.camera, cell, top)
+      @paint_upright(curved, palette.camera, single, top)
+    :curved(curved) => @paint_curved(curved, palette.camera, single, top)
   }
 }
 
-simd fn Canvas.paint_hatched(edit self, brush: Hatched, pen: Pen, cell: Single, top: Int) {
+simd fn Canvas.paint_hatched(edit self, brush: Hatched, pen: Pen, single: Single, top: Int) {
   (plain, inked) = (colors.packed(brush.plain), colors.packed(brush.inked))
   differences = [png.difference(plain, inked), png.difference(inked, plain)]
-  for left in cell.left..cell.right by 64 {
-    count = min(cell.right - left, 64)
+  for left in single.left..single.right by 64 {
+    count = min(single.right - left, 64)
     var above = ink_bits(brush.hatch, left, top - 1, pen, count)
     for row in 0..tile_height {
       ink = ink_bits(brush.hatch, left, top + row, pen, count)
@@ -312,8 +312,8 @@ simd fn Canvas.paint_hatched(edit self, brush: Hatched, pen: Pen, cell: Single, 
   }
 }
 
-simd fn Canvas.paint_curved(edit self, brush: Curved, camera: Camera, cell: Single, top: Int) {
-  for left in cell.left..cell.right by lanes {
+simd fn Canvas.paint_curved(edit self, brush: Curved, camera: Camera, single: Single, top: Int) {
+  for left in single.left..single.right by lanes {
     xs = camera.view_xs(left)
     for row in 0..painted_rows {
       y = camera.view_y(top - 1 + row)
@@ -322,23 +322,23 @@ simd fn Canvas.paint_curved(edit self, brush: Curved, camera: Camera, cell: Sing
       @colors[row] = packed
     }
 
-    @record(left, first_lanes(cell.right - left))
+    @record(left, first_lanes(single.right - left))
   }
 }
 
 // Down a column of an upright tube, only the rounding of depths to ticks can change the color. So
 // just the few columns whose color is near a step are painted.
-simd fn Canvas.paint_upright(edit self, brush: Curved, camera: Camera, cell: Single, top: Int) {
+simd fn Canvas.paint_upright(edit self, brush: Curved, camera: Camera, single: Single, top: Int) {
   wobble = F32(0.51 / ticks_per_micrometre / brush.round.radius)
   y = camera.view_y(top)
-  for left in cell.left..cell.right by lanes {
+  for left in single.left..single.right by lanes {
     xs = camera.view_xs(left)
     steady = masks.bitmask_x16(k => {
       colors.is_steady(brush.finish, brush.normal(xs[k], y, brush.depth(xs[k], y)), wobble)
     })
 
     each_bit(
-      ~steady & first_lanes(cell.right - left),
+      ~steady & first_lanes(single.right - left),
       lane => @paint_column(brush, camera, left + lane, top),
     )
   }

@@ -68,14 +68,14 @@ fn is_block_away_from(hole: Shape, point: Vector) -> Bool {
 }
 
 // The plane of one of a hole's flat sides.
-data Side { through: Point, outward: Triple }
+data HoleSide { through: Point, outward: Triple }
 
-spec fn Side.is_passed_at(self, p: Exact3) -> Bool {
+spec fn HoleSide.is_passed_at(self, p: Exact3) -> Bool {
   p.dot(exact(@outward)) > spot(@through).dot(exact(@outward))
 }
 
 // Returns none if the shape may stick out through a curved side.
-fn sides_passed(shape: Shape, hole: Shape) -> List<Side>? {
+fn sides_passed(shape: Shape, hole: Shape) -> List<HoleSide>? {
   // All that the hole leaves of the shape, however thin, is beyond one of them.
   claim every p: Exact3 {
     if result is some(sides) and is_inside(p, shape) and is_outside(p, hole) {
@@ -83,7 +83,7 @@ fn sides_passed(shape: Shape, hole: Shape) -> List<Side>? {
     }
   }
 
-  sides: List<Side> = match hole {
+  sides: List<HoleSide> = match hole {
     :block(low, high) => block_sides(low, high)
     :cylinder(start, end, diameter) => {
       core = Core { through: start, axis: offset(start, end) }
@@ -98,7 +98,7 @@ fn sides_passed(shape: Shape, hole: Shape) -> List<Side>? {
   sides.filter(side => side.is_passed_by(shape))
 }
 
-fn block_sides(low: Point, high: Point) -> List<Side> {
+fn block_sides(low: Point, high: Point) -> List<HoleSide> {
   claim every p: Exact3 {
     if is_outside(p, :block(low, high)) {
       any side in result { side.is_passed_at(p) }
@@ -106,16 +106,16 @@ fn block_sides(low: Point, high: Point) -> List<Side> {
   }
 
   [
-    Side { through: low, outward: [-1, 0, 0] },
-    Side { through: low, outward: [0, -1, 0] },
-    Side { through: low, outward: [0, 0, -1] },
-    Side { through: high, outward: [1, 0, 0] },
-    Side { through: high, outward: [0, 1, 0] },
-    Side { through: high, outward: [0, 0, 1] },
+    HoleSide { through: low, outward: [-1, 0, 0] },
+    HoleSide { through: low, outward: [0, -1, 0] },
+    HoleSide { through: low, outward: [0, 0, -1] },
+    HoleSide { through: high, outward: [1, 0, 0] },
+    HoleSide { through: high, outward: [0, 1, 0] },
+    HoleSide { through: high, outward: [0, 0, 1] },
   ]
 }
 
-fn ends(start: Point, end: Point) -> List<Side> {
+fn ends(start: Point, end: Point) -> List<HoleSide> {
   spec axis = exact(end).minus(exact(start))
   claim every p: Exact3 {
     0 <= p.minus(spot(start)).dot(axis) <= space.fineness * axis.square()
@@ -123,12 +123,12 @@ fn ends(start: Point, end: Point) -> List<Side> {
   }
 
   [
-    Side { through: start, outward: offset(end, start) },
-    Side { through: end, outward: offset(start, end) },
+    HoleSide { through: start, outward: offset(end, start) },
+    HoleSide { through: end, outward: offset(start, end) },
   ]
 }
 
-fn Side.is_passed_by(self, shape: Shape) -> Bool {
+fn HoleSide.is_passed_by(self, shape: Shape) -> Bool {
   claim every p: Exact3 {
     if is_inside(p, shape) and @is_passed_at(p) { result }
   }
@@ -136,15 +136,15 @@ fn Side.is_passed_by(self, shape: Shape) -> Bool {
   measure.reach(shape, @outward).high > 2 * measure.dot(@through, @outward)
 }
 
-fn Side.normal(self) -> Vector { vector(@outward).normalize_or_zero() }
+fn HoleSide.normal(self) -> Vector { vector(@outward).normalize_or_zero() }
 
-fn Side.height(self, point: Vector) -> F64 {
+fn HoleSide.height(self, point: Vector) -> F64 {
   (point - vector(@through)).dot(@normal()) + side_margin
 }
 
 // The reach of what's beyond this side, for a shape whose tip isn't. As the direction swings toward
 // the side's normal, the tip crosses the plane, and that's the furthest point that's left.
-fn Side.reach(self, shape: Shape, direction: Vector) -> F64 {
+fn HoleSide.reach(self, shape: Shape, direction: Vector) -> F64 {
   normal = @normal()
   var beyond = furthest(shape, normal), short = furthest(shape, direction)
   var low = 0.0, high = 1.0

@@ -15,23 +15,23 @@ pub type Cell {
   y: i32,
   pub readonly bottom: i32,
   pub readonly top: i32,
-  // There can be tens of millions of cells, and a plain Width would make each a fifth larger. Only
-  // `new` and `width` know how it's packed.
+  // There can be tens of millions of cells, and a plain CellWidth would make each a fifth larger.
+  // Only `new` and `width` know how it's packed.
   packed_width: u32,
 }
 
 // A cell is a whole plot across, or else it's in one column of a storey.
-type Width = plot | column(StoreyNumber)
+type CellWidth = plot | column(StoreyNumber)
 
 // A place in the survey's list of storeys.
 type StoreyNumber = u32
 
-inline fn Cell.new(x: Int, y: Int, levels: Run, width: Width) -> Cell {
+inline fn Cell.new(x: Int, y: Int, levels: Levels, width: CellWidth) -> Cell {
   packed_width: u32 = if width is :column(storey) { storey + 1 } else { 0 }
   Cell { x: i32(x), y: i32(y), bottom: i32(levels.bottom), top: i32(levels.top), packed_width }
 }
 
-inline fn Cell.width(self) -> Width {
+inline fn Cell.width(self) -> CellWidth {
   if @packed_width == 0 { :plot } else { :column(@packed_width - 1) }
 }
 
@@ -48,18 +48,18 @@ pub fn Cell.middle(self) -> Node { triple(axis => (@low()[axis] + @high()[axis])
 // A place in the survey's list of cells.
 pub type CellNumber = u32
 
-pub data Spot { cell: CellNumber, node: Node }
+pub data OpenNode { cell: CellNumber, node: Node }
 
 // The levels of nodes from one to another.
-data Run { bottom: Int, top: Int }
+data Levels { bottom: Int, top: Int }
 
-fn Run.meets(self, other: Run) -> Bool { @bottom <= other.top and other.bottom <= @top }
+fn Levels.meets(self, other: Levels) -> Bool { @bottom <= other.top and other.bottom <= @top }
 
 // Levels at which a plot's columns may differ. Every column is blocked just below and above them.
 data Storey {
-  levels: Run,
+  levels: Levels,
   // Those at which there's nothing solid within two columns of the plot.
-  open: List<Run>,
+  open: List<Levels>,
   // Those of the plot's barriers that reach these levels.
   near: List<u32>,
   // Where each column's cells begin, and where the last one's end. They rise. It's empty until the
@@ -106,7 +106,7 @@ pub fn Cell.shares_plot(self, other: Cell) -> Bool { plot_of(@x, @y) == plot_of(
 // Surveys the nodes from `low` to `high` and those next to them, unless that's been done.
 pub fn Survey.cover(edit self, low: Node, high: Node) {
   (first, last) = (plot_of(low[0] - 1, low[1] - 1), plot_of(high[0] + 1, high[1] + 1))
-  levels = Run { bottom: min(low[2], @ceiling) - 1, top: max(high[2], @floor) + 1 }
+  levels = Levels { bottom: min(low[2], @ceiling) - 1, top: max(high[2], @floor) + 1 }
   for x in first.0..=last.0 {
     for y in first.1..=last.1 {
       if not @plots.has((x, y)) { @add_plot(x * plot_side, y * plot_side) }
@@ -126,7 +126,7 @@ pub fn Cell.is_at_border(self) -> Bool {
 }
 
 // Where those of a plot's storeys that have some levels begin and end.
-inline fn Survey.storeys_at(self, plot: Plot, levels: Run) -> (Int, Int) {
+inline fn Survey.storeys_at(self, plot: Plot, levels: Levels) -> (Int, Int) {
   (first, last) = plot.storeys
   start = first + @storeys[first..last].partition_point(storey => storey.levels.top < levels.bottom)
   var end = start
@@ -170,7 +170,7 @@ fn Survey.barriers_reaching(edit self, plot: Cuboid, left: Int) -> List<u32> {
 
 // The levels between two blockages that each stop all of a plot's columns. Nothing stops any of
 // them at those that are `open`.
-data Gap { levels: Run, open: List<Run> }
+data Gap { levels: Levels, open: List<Levels> }
 
 // Each column is open at least at the `open` levels, and at most at the gap's. So if those are the
 // same, all the columns are too, and there's nothing between them, since a bundle has those legs
@@ -191,15 +191,15 @@ fn Survey.gaps(self, plot: Cuboid, near: Choice) -> List<Gap> {
 }
 
 // What an upright bundle's blockages leave.
-fn Survey.levels_left(self, near: Choice, columns: Bundle, blocking: Blocking) -> List<Run> {
+fn Survey.levels_left(self, near: Choice, columns: Bundle, blocking: Blocking) -> List<Levels> {
   blockages = @barriers.bundle_blockages(near, columns, blocking)
-  all = Run { bottom: @floor, top: @ceiling }
-  var runs = List<Run>()
+  all = Levels { bottom: @floor, top: @ceiling }
+  var runs = List<Levels>()
   each_run(@lattice, columns.middle, blockages, all, run => runs.push(run))
   runs
 }
 
-fn Survey.reaches(self, barrier: Barrier, levels: Run) -> Bool {
+fn Survey.reaches(self, barrier: Barrier, levels: Levels) -> Bool {
   heights = @lattice.leg([0, 0, levels.bottom - 1], [0, 0, levels.top + 1])
   barrier.bounds.low.z <= heights.end.z and heights.start.z <= barrier.bounds.high.z
 }
@@ -238,14 +238,14 @@ inline fn each_run(
   nodes: Lattice,
   leg: Leg,
   take blockages: List<Blockage>,
-  levels: Run,
-  visit: fn(Run),
+  levels: Levels,
+  visit: fn(Levels),
 ) {
   blockages.sort_by(blockage => blockage.near)
   var rest = levels
   for blockage in blockages {
     top = min(rest.top, nodes.below(leg.point_at(blockage.near))[2])
-    if rest.bottom <= top { visit(Run { ..rest, top }) }
+    if rest.bottom <= top { visit(Levels { ..rest, top }) }
     rest.bottom = max(rest.bottom, nodes.below(leg.point_at(blockage.far))[2] + 1)
   }
 
@@ -261,14 +261,14 @@ pub inline fn Survey.each_cell_at(
   top: Int,
   visit: fn(CellNumber),
 ) {
-  @each_cell_along(Columns { x, y }, Run { bottom, top }, visit)
+  @each_cell_along(Columns { x, y }, Levels { bottom, top }, visit)
 }
 
 // Columns that are side by side in one plot. They run from `x` and `y`, along y or else along x.
 data Columns { x: Int, y: Int, count: Int = 1, is_along_y: Bool = false }
 
 // A wide cell is visited once, however many of the columns it has.
-inline fn Survey.each_cell_along(self, columns: Columns, levels: Run, visit: fn(CellNumber)) {
+inline fn Survey.each_cell_along(self, columns: Columns, levels: Levels, visit: fn(CellNumber)) {
   Columns { x, y, count, is_along_y } = columns
   plot = @plots.get(plot_of(x, y)) else return
   @each_cell_among(plot.wide.0, plot.wide.1, levels, visit)
@@ -285,7 +285,7 @@ inline fn Survey.each_cell_in(
   storey: Storey,
   x: Int,
   y: Int,
-  levels: Run,
+  levels: Levels,
   visit: fn(CellNumber),
 ) {
   if storey.starts.is_empty() { return }
@@ -293,7 +293,13 @@ inline fn Survey.each_cell_in(
   @each_cell_among(storey.starts[column], storey.starts[column + 1], levels, visit)
 }
 
-inline fn Survey.each_cell_among(self, start: Int, end: Int, levels: Run, visit: fn(CellNumber)) {
+inline fn Survey.each_cell_among(
+  self,
+  start: Int,
+  end: Int,
+  levels: Levels,
+  visit: fn(CellNumber),
+) {
   for number in start + @cells[start..end].partition_point(cell => cell.top < levels.bottom)..end {
     if @cells[number].bottom > levels.top { break }
     visit(CellNumber(number))
@@ -308,7 +314,7 @@ pub fn Survey.cell_at(self, node: Node) -> CellNumber? {
 
 // Visits the cells that are a step from one, along x or y.
 pub inline fn Survey.each_neighbor(self, cell: Cell, visit: fn(CellNumber)) {
-  (side, levels) = (cell.side(), Run { bottom: cell.bottom, top: cell.top })
+  (side, levels) = (cell.side(), Levels { bottom: cell.bottom, top: cell.top })
   for (across, along) in [(side, 0), (-1, 0), (0, side), (0, -1)] {
     (x, y) = (cell.x + across, cell.y + along)
     if cell.width() is :column(storey) and plot_of(x, y) == plot_of(cell.x, cell.y) {
@@ -348,14 +354,18 @@ pub fn Survey.step_between(self, from: Cell, to: Cell, first_level: Int) -> Leg?
 // This is for neighbors. No step needs to be tried at a level where the whole plot is open.
 pub fn Survey.are_joined(self, from: Cell, to: Cell) -> Bool {
   :column(storey) = from.width() else return true
-  both = Run { bottom: max(from.bottom, to.bottom), top: min(from.top, to.top) }
+  both = Levels { bottom: max(from.bottom, to.bottom), top: min(from.top, to.top) }
   @storeys[storey].open.any(run => run.meets(both))
     or @step_between(from, to, (both.bottom + both.top) / 2) is not none
 }
 
 // The first wanted cell that a clear leg joins to a point, at its nearest node or at one of the 26
 // around that. Those include the nearest node of any ball that touches the point.
-pub inline fn Survey.spot_beside(self, point: Vector, is_wanted: fn(CellNumber) -> Bool) -> Spot? {
+pub inline fn Survey.open_node_beside(
+  self,
+  point: Vector,
+  is_wanted: fn(CellNumber) -> Bool,
+) -> OpenNode? {
   [x, y, height] = @lattice.nearest(point)
   z = height.clamp(@floor, @ceiling)  // The columns stop where there's only open space beyond.
   for across in [x, x - 1, x + 1] {
@@ -363,7 +373,7 @@ pub inline fn Survey.spot_beside(self, point: Vector, is_wanted: fn(CellNumber) 
       for level in [z, z - 1, z + 1] {
         node = [across, along, level]
         cell = @cell_at(node) else continue
-        if is_wanted(cell) and @can_see(point, node) { return Spot { cell, node } }
+        if is_wanted(cell) and @can_see(point, node) { return OpenNode { cell, node } }
       }
     }
   }

@@ -54,7 +54,7 @@ test "levels that are taken to be open all over a plot have no metal" (seed: u64
     var survey = Survey(barriers, Lattice(built.parts, barriers))
     [left, front, _] = survey.lattice.below(samples.point_in(barriers.bounds, edit rng))
     survey.add_plot(left, front)
-    wide = survey.cells.map(cell => Run { bottom: cell.bottom, top: cell.top })
+    wide = survey.cells.map(cell => Levels { bottom: cell.bottom, top: cell.top })
     for run in wide + survey.storeys.flat_map(storey => storey.open) {
       for z in [run.bottom, rng.between(run.bottom, run.top), run.top] {
         (x, y) = (rng.below(2), rng.below(2))

@@ -25,7 +25,7 @@ const strips_per_band = 4
 pub const band_height = strips_per_band * tile_height
 
 // A stretch of a strip that isn't just paper.
-pub type Cell = mixed(Mixed) | single(Single)
+pub type Segment = mixed(Mixed) | single(Single)
 
 // A tile whose pixels have to be traced. Its shapes are the band's entries in `start..end`.
 pub data Mixed { left: Int, start: Size, end: Size, has_wedge: Bool, window: Window }
@@ -41,8 +41,8 @@ pub type Band {
   solids: List<Solid> = [],
   // For each of the stage's items, 0 or else one more than its place in `solids`.
   solid_numbers: List<u32> = [],
-  // Each strip's cells, from the left.
-  pub readonly strips: List<List<Cell>> = [],
+  // Each strip's segments, from the left.
+  pub readonly strips: List<List<Segment>> = [],
   pub readonly entries: List<Entry> = [],
   // The shapes and the suspects of each region that's being divided, from the largest.
   stack: List<Entry> = [],
@@ -51,7 +51,7 @@ pub type Band {
 }
 
 // What matters to a region. Its shapes and its suspects are the tops of their stacks.
-data Share { first: Size, first_suspect: Size, has_wedge: Bool, window: Window }
+data Contents { first: Size, first_suspect: Size, has_wedge: Bool, window: Window }
 
 // Over more tiles than this, bounds are too loose to be worth working out.
 const widest_culled = 16
@@ -83,15 +83,15 @@ pub fn Band.fill(edit self, stage: Stage, top: Int) {
     }
   }
 
-  share = Share { first: 0, first_suspect: 0, has_wedge: true, window: culling.every_depth }
-  @sort(stage, whole, share)
+  contents = Contents { first: 0, first_suspect: 0, has_wedge: true, window: culling.every_depth }
+  @sort(stage, whole, contents)
 }
 
 fn Band.clear(edit self, top: Int, strip_count: Int) {
   @top = top
   @strips.truncate(strip_count)
   @strips.grow_to(strip_count, [])
-  for edit cells in @strips { cells.clear() }
+  for edit segments in @strips { segments.clear() }
   @surfaces.clear()
   @solids.clear()
   @solid_numbers.clear()
@@ -134,11 +134,11 @@ inline fn patch_of(columns: Run, rows: Run, camera: Camera) -> Patch {
   Patch { xs: [left, right, left, right], ys: [top, top, bottom, bottom] }
 }
 
-simd fn Band.sort(edit self, stage: Stage, region: Region, outer: Share) {
+simd fn Band.sort(edit self, stage: Stage, region: Region, outer: Contents) {
   claim @strips.size == old @strips.size
 
   (columns, rows) = @traced_pixels(region, stage.camera)
-  var own = Share { ..outer, first: @stack.size }
+  var own = Contents { ..outer, first: @stack.size }
   suspect_count = @suspects.size
   is_culled = region.right - region.left <= widest_culled
   if not is_culled {
@@ -147,7 +147,7 @@ simd fn Band.sort(edit self, stage: Stage, region: Region, outer: Share) {
     }
   } else {
     @cull(stage, columns, rows, outer)
-    own = Share {
+    own = Contents {
       ..own,
       first_suspect: suspect_count,
       has_wedge: @culler.needs_wedge,
@@ -173,29 +173,29 @@ simd fn Band.sort(edit self, stage: Stage, region: Region, outer: Share) {
 
 inline fn Band.push_single(edit self, region: Region, label: Label, camera: Camera) {
   (left, right) = (region.left * tile_width, min(region.right * tile_width, camera.width))
-  for edit cells in @strips[region.top..region.bottom] {
-    if edit cells.last() is some(:single(last)) and last.right == left and last.label == label {
+  for edit segments in @strips[region.top..region.bottom] {
+    if edit segments.last() is some(:single(last)) and last.right == left and last.label == label {
       last.right = right
     } else {
-      cells.push(:single(Single { left, right, label }))
+      segments.push(:single(Single { left, right, label }))
     }
   }
 }
 
-inline fn Band.push_mixed(edit self, stage: Stage, region: Region, share: Share) {
+inline fn Band.push_mixed(edit self, stage: Stage, region: Region, contents: Contents) {
   start = @entries.size
-  for at in share.first..@stack.size {
+  for at in contents.first..@stack.size {
     @place(stage, @stack[at].item)
     @entries.push(@stack[at])
   }
 
-  Share { has_wedge, window, .. } = share
+  Contents { has_wedge, window, .. } = contents
   left = region.left * tile_width
   @strips[region.top].push(:mixed(Mixed { left, start, end: @entries.size, has_wedge, window }))
 }
 
 // Pushes those of the outer region's shapes and suspects that matter to these pixels.
-inline fn Band.cull(edit self, stage: Stage, columns: Run, rows: Run, outer: Share) {
+inline fn Band.cull(edit self, stage: Stage, columns: Run, rows: Run, outer: Contents) {
   patch = patch_of(columns, rows, stage.camera)
   @culler.begin(
     if outer.has_wedge and @wedge is some(wedge) { bounds.of_solid(wedge, patch) } else { none }

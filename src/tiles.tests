@@ -9,7 +9,7 @@ fn band_of(stage: Stage, top: Int) -> Band {
   band
 }
 
-fn Cell.has(self, column: Int) -> Bool {
+fn Segment.has(self, column: Int) -> Bool {
   match self {
     :mixed(mixed) => mixed.left <= column < mixed.left + tile_width
     :single(single) => single.left <= column < single.right
@@ -24,12 +24,12 @@ test "a shape is in the tile of every pixel that it covers" (seed: u64) {
   alone = Scene { parts: [samples.drilled(shape, [])], wedge: none }
   bands = [0, band_height].map(top => band_of(Stage(alone, camera), top))
   for row in 0..70 {
-    cells = bands[row / band_height].strips[row % band_height / tile_height]
+    segments = bands[row / band_height].strips[row % band_height / tile_height]
     for left in 0..96 by tile_width {
       var xs = [0.0; spans.lanes]
       for k in 0..spans.lanes { xs[k] = camera.view_x((left + k - 1).clamp(0, 95)) }
       is_covered = not solid.cross(xs, camera.view_y(row), false).is_empty()
-      expect not is_covered or cells.any(cell => cell.has(left))
+      expect not is_covered or segments.any(segment => segment.has(left))
       rows = Stage(alone, camera).items[0].rows
       expect not is_covered or rows.start <= row < rows.end
     }
@@ -46,9 +46,9 @@ test "a slanted rod is only in the tiles along it" {
 fn kept_in_middle(text: Str) -> List<u32> {
   built = scene_file.parse("part a brass\nadd block -5,0,-5 5,9,5\n" + text)
   band = band_of(Stage(built, Camera(built, samples.front, 98, 98)), 0)
-  some(:mixed(cell)) =
+  some(:mixed(segment)) =
     band.strips[3].first_where(it => it.has(42)) else panic("the dimple is there")
-  band.entries[cell.start..cell.end].map(entry => entry.item)
+  band.entries[segment.start..segment.end].map(entry => entry.item)
 }
 
 test "a tile does without hidden shapes, unless they may overlap" {

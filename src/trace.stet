@@ -2,7 +2,7 @@
 import ./camera { Camera }
 import ./culling { Entry }
 import ./lines { Built, Crossing, Lines, Pixels }
-import ./overlaps { Overlaps, Pair, Place }
+import ./overlaps { Overlaps, PartPair, Place }
 import ./sight { PartIndex, Seen }
 import ./solids { Solid }
 import ./spans { SpanRow, lanes }
@@ -76,18 +76,18 @@ spec fn Task.finished(self, row: Row, count: Int) -> [Built] {
 
 pub spec fn Task.parts(self, row: Row) -> [Built] { @finished(row, @steps.size) }
 
-// `top` is the first row of the cell's strip.
+// `top` is the first row of the tile's strip.
 pub simd fn Tile.trace(
   edit self,
   stage: Stage,
   band: Band,
   top: Int,
-  cell: Mixed,
+  mixed: Mixed,
   edit overlaps: Overlaps,
 ) {
-  require cell.start <= cell.end <= band.entries.size
+  require mixed.start <= mixed.end <= band.entries.size
 
-  spec steps = band.entries[cell.start..cell.end].map(entry => step_of(entry, stage, band, top))
+  spec steps = band.entries[mixed.start..mixed.end].map(entry => step_of(entry, stage, band, top))
 
   // Each pixel shows the nearest metal that the wedge leaves, where a part is made of its own
   // steps.
@@ -95,7 +95,7 @@ pub simd fn Tile.trace(
     lines.is_view_of(
       @seen[row],
       Task { steps, xs: @xs, ys: @ys }.parts(row),
-      cut_of(band, cell, @xs, @ys[row]),
+      cut_of(band, mixed, @xs, @ys[row]),
     )
   }
 
@@ -103,9 +103,9 @@ pub simd fn Tile.trace(
   claim every row in 0..traced_rows {
     parts = Task { steps, xs: @xs, ys: @ys }.parts(row)
     every k in 0..lanes {
-      every pair: Pair {
-        if is_own(stage.camera, top, cell.left, row, k)
-            and lines.is_caught(parts, cell.window, pair, k) {
+      every pair: PartPair {
+        if is_own(stage.camera, top, mixed.left, row, k)
+            and lines.is_caught(parts, mixed.window, pair, k) {
           overlaps.by_pair.has(pair)
         }
       }
@@ -113,7 +113,7 @@ pub simd fn Tile.trace(
   }
 
   // No pair is lost, and one is only added if it shares a depth on some line.
-  claim every pair: Pair {
+  claim every pair: PartPair {
     if (old overlaps).by_pair.has(pair) {
       overlaps.by_pair.has(pair)
     } else {
@@ -123,23 +123,23 @@ pub simd fn Tile.trace(
     }
   }
 
-  corner = Place { row: top, column: cell.left }
+  corner = Place { row: top, column: mixed.left }
   @aim(stage.camera, corner)
   for row in 0..traced_rows {
-    @rows[row].begin(cut_of(band, cell, @xs, @ys[row]), cell.window)
+    @rows[row].begin(cut_of(band, mixed, @xs, @ys[row]), mixed.window)
   }
 
   spec task = Task { steps, xs: @xs, ys: @ys }
-  @build(stage, band, top, band.entries[cell.start..cell.end], proof_only(task))
+  @build(stage, band, top, band.entries[mixed.start..mixed.end], proof_only(task))
   for row in 0..traced_rows { @seen[row] = @rows[row].seen() }
   (@overlapped, @exposed) = ([0; traced_rows], [0; traced_rows])
-  if not cell.window.is_empty() { @find_overlaps(stage.camera, corner, edit overlaps) }
+  if not mixed.window.is_empty() { @find_overlaps(stage.camera, corner, edit overlaps) }
 }
 
-inline fn cut_of(band: Band, cell: Mixed, xs: [F64; lanes], y: F64) -> SpanRow {
+inline fn cut_of(band: Band, mixed: Mixed, xs: [F64; lanes], y: F64) -> SpanRow {
   claim result.is_valid()
 
-  if cell.has_wedge and band.wedge is some(wedge) { wedge.cross(xs, y, true) } else { spans.empty }
+  if mixed.has_wedge and band.wedge is some(wedge) { wedge.cross(xs, y, true) } else { spans.empty }
 }
 
 spec fn Tile.is_aimed_like(self, other: Tile) -> Bool {
@@ -328,7 +328,7 @@ spec fn Tile.has_reported(
 ) -> Bool {
   every row in 0..min(count, traced_rows) {
     every k in 0..lanes {
-      every pair: Pair {
+      every pair: PartPair {
         if is_own(camera, corner.row, corner.column, row, k)
             and lines.is_caught(@rows[row].parts, @rows[row].window, pair, k) {
           overlaps.by_pair.has(pair)
@@ -339,7 +339,7 @@ spec fn Tile.has_reported(
 }
 
 spec fn Tile.explains(self, before: Overlaps, after: Overlaps) -> Bool {
-  every pair: Pair {
+  every pair: PartPair {
     if before.by_pair.has(pair) {
       after.by_pair.has(pair)
     } else {

@@ -18,9 +18,9 @@ fn trace(scene: Scene, camera: Camera) -> View {
   for top in 0..camera.height by tiles.band_height {
     band.fill(stage, top)
     view.surfaces.push(band.surfaces)
-    for number, cells in band.strips {
-      for cell in cells {
-        view.fill(stage, band, top + number * tile_height, cell, edit tile)
+    for number, segments in band.strips {
+      for segment in segments {
+        view.fill(stage, band, top + number * tile_height, segment, edit tile)
       }
     }
   }
@@ -28,8 +28,15 @@ fn trace(scene: Scene, camera: Camera) -> View {
   view
 }
 
-fn View.fill(edit self, stage: Stage, band: Band, top: Int, cell: tiles.Cell, edit tile: Tile) {
-  (left, right) = match cell {
+fn View.fill(
+  edit self,
+  stage: Stage,
+  band: Band,
+  top: Int,
+  segment: tiles.Segment,
+  edit tile: Tile,
+) {
+  (left, right) = match segment {
     :single(single) => (single.left, single.right)
     :mixed(mixed) => {
       tile.trace(stage, band, top, mixed, edit @overlaps)
@@ -39,7 +46,7 @@ fn View.fill(edit self, stage: Stage, band: Band, top: Int, cell: tiles.Cell, ed
 
   for row in top..min(top + tile_height, @camera.height) {
     for column in left..right {
-      @pixels[row * @camera.width + column] = match cell {
+      @pixels[row * @camera.width + column] = match segment {
         :mixed(_) => tile.pixel(row - top + rows_above, column - left + columns_beside)
         :single(single) =>
           pixel_on(band.surfaces, single.label, @camera.view_x(column), @camera.view_y(row))
@@ -169,8 +176,8 @@ test "a line of sight can have any number of spans" {
   expect view_of(comb, samples.front, 3, 3).center().depth == 2_990_000
 }
 
-fn pairs_in(pieces: [Piece]) -> Set<overlaps.Pair> {
-  var pairs = Set<overlaps.Pair>()
+fn pairs_in(pieces: [Piece]) -> Set<overlaps.PartPair> {
+  var pairs = Set<overlaps.PartPair>()
   for piece in pieces {
     for i, first in piece.parts {
       for second in piece.parts[i + 1..] { pairs.add((u32(first), u32(second))) }
@@ -206,7 +213,7 @@ fn check_overlaps(scene: Scene, viewpoint: Viewpoint) {
   camera = Camera(scene, viewpoint, 21, 35)
 
   // A piece that's shorter than a tick may be missed, so each count has a least and a most.
-  var least = Map<overlaps.Pair, Int>(), most = Map<overlaps.Pair, Int>()
+  var least = Map<overlaps.PartPair, Int>(), most = Map<overlaps.PartPair, Int>()
   for at in 0..21 * 35 {
     pieces = plain.pieces(scene, camera.point_at(at % 21, at / 21, 0.0), camera.forward)
     for pair in pairs_in(pieces) { most.increment(pair) }

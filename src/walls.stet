@@ -16,7 +16,10 @@ const parallel = 0.99
 // `thickest` is in pixels.
 pub fn headings(part: Part, wedge: Wedge, camera: Camera, thickest: F64) -> List<Heading> {
   var found = List<Heading>()
-  for face in [Face(wedge, wedge.start, 1), Face(wedge, wedge.start + wedge.opening, -1)] {
+  for face in [
+    WedgeFace(wedge, wedge.start, 1),
+    WedgeFace(wedge, wedge.start + wedge.opening, -1),
+  ] {
     facing = -face.normal.dot(camera.forward)
     if facing <= 0.0 { continue }
     edges = face.edges(part).filter(edge => edge.length > camera.pitch)
@@ -39,10 +42,10 @@ pub fn headings(part: Part, wedge: Wedge, camera: Camera, thickest: F64) -> List
 }
 
 // `spoke` leads away from the wedge's edge, and `normal` into the wedge.
-data Face { through: Vector, spoke: Vector, normal: Vector }
+data WedgeFace { through: Vector, spoke: Vector, normal: Vector }
 
-fn Face.new(wedge: Wedge, angle: Int, turn: Int) -> Face {
-  Face {
+fn WedgeFace.new(wedge: Wedge, angle: Int, turn: Int) -> WedgeFace {
+  WedgeFace {
     through: vector(wedge.through),
     spoke: wedge.spoke(angle),
     normal: wedge.spoke(angle + turn * half_turn / 2),
@@ -65,11 +68,11 @@ fn Edge.wall_to(self, other: Edge) -> F64? {
 }
 
 // A face is only half of its plane.
-fn Face.reaches(self, edge: Edge) -> Bool {
+fn WedgeFace.reaches(self, edge: Edge) -> Bool {
   [edge.start, edge.end()].any(end => (end - @through).dot(@spoke) > 0.0)
 }
 
-fn Face.edges(self, part: Part) -> List<Edge> {
+fn WedgeFace.edges(self, part: Part) -> List<Edge> {
   var all = List<Edge>()
   for step in part.steps {
     corners = @corners(step.shape) else continue
@@ -85,7 +88,7 @@ fn Face.edges(self, part: Part) -> List<Edge> {
 }
 
 // Where the plane cuts a shape. They go anticlockwise, as seen from inside the wedge.
-fn Face.corners(self, shape: Shape) -> [Vector; 4]? {
+fn WedgeFace.corners(self, shape: Shape) -> [Vector; 4]? {
   match shape {
     :block(low, high) => @block_corners(low, high)
     :cylinder(start, end, diameter) => {
@@ -100,14 +103,14 @@ fn Face.corners(self, shape: Shape) -> [Vector; 4]? {
 }
 
 // The middle of the line in which the plane cuts a cylinder's end, and half of its length.
-fn Face.chord(self, center: Point, diameter: Int) -> (Vector, F64)? {
+fn WedgeFace.chord(self, center: Point, diameter: Int) -> (Vector, F64)? {
   height = (vector(center) - @through).dot(@normal)
   square = F64(diameter * diameter) / 4.0 - height * height
   if square <= 0.0 { return none }
   (vector(center) - @normal.scale(height), square.sqrt())
 }
 
-fn Face.block_corners(self, low: Point, high: Point) -> [Vector; 4]? {
+fn WedgeFace.block_corners(self, low: Point, high: Point) -> [Vector; 4]? {
   (block, level) = (Shape.block(low, high), @through.dot(@normal))
   heights = block.extent(@normal)
   if not (heights.low < level < heights.high) { return none }

@@ -1,5 +1,5 @@
 import random
-import ./bench
+import ./filling
 import ./cases
 import ./cuboids
 import ./plain
@@ -21,13 +21,13 @@ test "a way out runs from the source, through open space, to the outside" (seed:
   built.stoppers = List.filled_by(rng.below(3), _ => samples.shape(edit rng))
   source = triple(_ => rng.between(-3000, 3000))
   built.waters = [Water { name: "w", source, targets: [], line_number: 1 }]
-  filled = bench.run(built.parts, built.stoppers, built.waters) catch _ { return }
+  filled = filling.run(built.parts, built.stoppers, built.waters) catch _ { return }
   if filled.findings[0].outcome is :leaks(way) { expect_a_way_out(built, way) }
 }
 
 test "the valve's water leaves by the gauge tapping, in a few legs" {
   built = scene_file.parse(cases.tapping())
-  filled = bench.run(built.parts, built.stoppers, built.waters)
+  filled = filling.run(built.parts, built.stoppers, built.waters)
   :leaks(way) = filled.findings[0].outcome else panic("it leaks")
   expect_a_way_out(built, way)
   expect way.size < 12

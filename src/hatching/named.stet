@@ -166,7 +166,7 @@ fn make_room(edit assembly: Assembly, edit plan: Plan) {
 data RoomRules { moves_left: Int }
 
 RoomRules is SearchRules {
-  fn options(edit self, edit assembly: Assembly, plan: Plan, part: Size) -> Options {
+  fn options(edit self, edit assembly: Assembly, plan: Plan, part: Size) -> WeaveOptions {
     if @moves_left == 0 { return :held([]) }
     @moves_left -= 1
     if free_weave(edit assembly, plan, part) is some(weave) { return :free(weave) }

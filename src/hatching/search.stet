@@ -27,10 +27,10 @@ spec fn is_free_for(part: Int, weave: Weave, plan: [Weave?], parts: [Part]) -> B
 }
 
 // A weave that a part can simply have, or else those that it may try to take, from the best.
-type Options = free(Weave) | held(List<Weave>)
+type WeaveOptions = free(Weave) | held(List<Weave>)
 
 trait SearchRules {
-  options(edit self, edit assembly: Assembly, plan: Plan, part: Size) -> Options
+  options(edit self, edit assembly: Assembly, plan: Plan, part: Size) -> WeaveOptions
     require plan.size == assembly.parts.size
     claim if result is :free(weave) { is_free_for(part, weave, plan, assembly.parts) }
 

@@ -208,7 +208,7 @@ fn WallRules.propose(
 }
 
 WallRules is SearchRules {
-  fn options(edit self, edit assembly: Assembly, plan: Plan, part: Size) -> Options {
+  fn options(edit self, edit assembly: Assembly, plan: Plan, part: Size) -> WeaveOptions {
     near = assembly.kept_near(part)
     wishes = @wishes(assembly, plan, part, near)
     for weave in wishes {

@@ -6,7 +6,7 @@ import ../camera { Camera, ticks_per_micrometre }
 import ../colors { Finish }
 import ../hatching
 import ../ink { Hatch }
-import ../overlaps { Pair, Place, Sample }
+import ../overlaps { PartPair, Place, Sample }
 import ../scene { Scene, Vector }
 import ../solids { Curve, Solid }
 import ../surfaces { Surfaces }
@@ -25,7 +25,7 @@ pub data Pixel {
 }
 
 // Three bytes for each pixel, in rows from the top, and each pair's pixel count and longest clash.
-pub data Picture { rgb: List<u8>, overlaps: Map<Pair, (Int, Sample)> }
+pub data Picture { rgb: List<u8>, overlaps: Map<PartPair, (Int, Sample)> }
 
 pub fn draw(scene: Scene, camera: Camera) -> Picture {
   var table = Surfaces(), picture = Picture { rgb: [], overlaps: Map() }, pixels = List<Pixel>()
@@ -90,7 +90,7 @@ fn to_tick(depth: F64) -> Depth {
   Depth(depth.round_half_even().to_int_clamped(-1_000_000_000, 1_000_000_000))
 }
 
-fn note(edit found: Map<Pair, (Int, Sample)>, place: Place, clashes: [Clash]) {
+fn note(edit found: Map<PartPair, (Int, Sample)>, place: Place, clashes: [Clash]) {
   for i, Clash { first, second, near, far } in clashes {
     sample = Sample { place, near, far }
     edit finding = found.get_or_insert((first, second), (0, sample))

@@ -1,5 +1,4 @@
-// The bench test: fills the assembly with each water in turn. It's never given the wedge or the
-// camera.
+// Fills the assembly with each water in turn. It's never given the wedge or the camera.
 import ./barriers { Barriers }
 import ./findings { Finding, Held }
 import ./flood { Floods, WaterNumber }
@@ -11,15 +10,15 @@ import ./volume
 import ./way_out
 
 // There's a finding for each water. Without any, there are no floods.
-pub data Bench { findings: List<Finding> = [], floods: Floods? = none }
+pub data Filling { findings: List<Finding> = [], floods: Floods? = none }
 
-pub fn run(parts: [Part], stoppers: [Shape], waters: [Water]) -> Bench {
+pub fn run(parts: [Part], stoppers: [Shape], waters: [Water]) -> Filling {
   claim if succeeds {
     result.findings.size == waters.size
       and every i in 0..waters.size { result.findings[i].name == waters[i].name }
   }
 
-  if waters.is_empty() { return Bench {} }
+  if waters.is_empty() { return Filling {} }
   barriers = Barriers(parts, stoppers)
   lattice = Lattice(parts, barriers)
   for water in waters { points.check(water, parts, barriers, lattice) }
@@ -29,13 +28,13 @@ pub fn run(parts: [Part], stoppers: [Shape], waters: [Water]) -> Bench {
     found.push(Finding { name: water.name, outcome: pour(water, found, edit floods) })
   }
 
-  Bench { findings: found, floods }
+  Filling { findings: found, floods }
 }
 
 fn pour(water: Water, earlier: [Finding], edit floods: Floods) -> findings.Outcome {
   own = WaterNumber(earlier.size)
   source = points.position(water.source)
-  start = floods.spot_for(source) else panic("a point that wasn't refused can see a node")
+  start = floods.open_node_for(source) else panic("a point that wasn't refused can see a node")
   space = floods.water_in(start.cell) else own
   millilitres = if earlier.get(space)?.outcome is some(:held(first)) {
     first.millilitres
@@ -49,7 +48,7 @@ fn pour(water: Water, earlier: [Finding], edit floods: Floods) -> findings.Outco
   }
 
   missed = water.targets.filter(target => {
-    not (floods.spot_for(points.position(target)) is some(end)
+    not (floods.open_node_for(points.position(target)) is some(end)
       and floods.water_in(end.cell) == space)
   })
 
