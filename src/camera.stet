@@ -10,8 +10,10 @@ import ./spans { lanes }
 // A depth is a whole number of ticks, each a tenth of the scene's smallest length.
 pub const ticks_per_micrometre = 10.0
 
+pub const max_side = 8192
+
 // A picture's width or height.
-pub type Side = Int where 1 <= it <= 8192
+pub type Side = Int where 1 <= it <= max_side
 
 // Where the viewer is, in degrees: around z from the x axis, and above the horizon.
 pub data Viewpoint { azimuth: F64, elevation: F64 }

@@ -1,6 +1,6 @@
 // Guesses the direction across the gap between two shapes. It's only a guess, in floats, so
 // contact.stet checks it in whole numbers.
-import ./scene { Shape, Triple, Vector, max_length, offset, vector }
+import ./scene { Shape, Triple, Vector, max_length, offset, rounded, vector }
 
 const rounds = 16
 
@@ -15,11 +15,8 @@ pub fn direction(a: Shape, b: Shape) -> Triple {
     (ours, theirs) = (next, nearest_on_spine(b, next))
   }
 
-  across = (theirs - ours).normalize_or_zero().scale(F64(max_length))
-  [whole(across.x), whole(across.y), whole(across.z)]
+  rounded((theirs - ours).normalize_or_zero().scale(F64(max_length)))
 }
-
-fn whole(length: F64) -> Int { length.round().to_int() else panic("a direction is finite") }
 
 // Where one cylinder's axis passes nearest to another's. Going back and forth would only creep
 // there, if they're nearly parallel.

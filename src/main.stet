@@ -7,7 +7,7 @@ import io
 import system
 import unix { Stderr }
 import ./filling { Filling }
-import ./camera { Camera, Side, Viewpoint }
+import ./camera { Camera, Side, Viewpoint, max_side }
 import ./draw
 import ./findings { Finding }
 import ./numbers
@@ -31,17 +31,23 @@ Options is cli.Cli { scene as "SCENE", out as "-o --out FILE" }
 type Azimuth = F64 where -360.0 <= it <= 360.0, "must be from -360 to 360"
 type Elevation = F64 where -90.0 <= it <= 90.0, "must be from -90 to 90"
 
-// std/cli doesn't give an option's range if the number is too large even for an Int or an F64.
+// The options that have ranges. `cli.parse` can't read Options itself, since that has files.
+data RangedOptions { width: Side?, height: Side?, azimuth: Azimuth?, elevation: Elevation? }
+
+RangedOptions is cli.Cli
+
+// std/cli doesn't give an option's range if the number is too large even for an Int or an F64. So
+// it's asked again, with one that's just past the widest range.
 fn reworded(take mistake: cli.Error) -> cli.Error {
   argument = Env.args()[mistake.position else return mistake]
   (word, joined) = argument.cut('=')
-  if not numbers.is_beyond(joined else word, 8192) { return mistake }
-  match "{mistake.name}" {
-    "--width" | "--height" => cli.invalid("cutaway", "{mistake.name} must be 1 to 8192")
-    "--azimuth" => cli.invalid("cutaway", "--azimuth: must be from -360 to 360")
-    "--elevation" => cli.invalid("cutaway", "--elevation: must be from -90 to 90")
-    else => mistake
+  if not numbers.is_beyond(joined else word, max_side) { return mistake }
+  retry = "{mistake.name}={max_side + 1}"
+  _ = cli.parse<RangedOptions>("cutaway", [retry]) catch refusal {
+    if refusal.reason is :invalid { return refusal }
   }
+
+  mistake
 }
 
 data Failure { exit_code: u8, message: Text }

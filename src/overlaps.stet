@@ -1,7 +1,8 @@
 // Collects the pixels' clashes into one tally for each pair of parts, and words the report.
 import masks
 import ./camera { Camera, ticks_per_micrometre }
-import ./scene { Part, micrometres_per_mm }
+import ./numbers
+import ./scene { Part }
 import ./sight { Clashes, PartIndex }
 import ./spans { Depth, lanes }
 
@@ -112,14 +113,9 @@ fn Overlaps.line(self, pair: PartPair, parts: [Part], camera: Camera) -> Text {
 
 fn Tally.describe(self, camera: Camera) -> Text {
   Place { row, column } = @longest.place
-  length = millimetres(F64(@longest.ticks()) / ticks_per_micrometre, 4)
+  length = numbers.in_mm(F64(@longest.ticks()) / ticks_per_micrometre, 4)
   middle = camera.point_at(column, row, F64(@longest.near) + F64(@longest.ticks()) / 2.0)
-  point = [middle.x, middle.y, middle.z].map(each => millimetres(each, 3)).join(",")
+  point = numbers.point_in_mm(middle)
   pixels = @pixel_count.with_noun("pixel", "pixels")
   "behind {pixels}; longest {length} mm, at pixel {column},{row}, around {point}"
-}
-
-fn millimetres(micrometres: F64, places: Int) -> Text {
-  // Adding zero turns -0 into 0.
-  ((micrometres / F64(micrometres_per_mm)).round_to(places) + 0.0).to_fixed(places)
 }

@@ -5,7 +5,7 @@ import ./drawn
 import ./plain
 import ./reference/picture { Picture }
 import ./samples { drilled }
-import ./scene { Material, Point, Shape, Weave, Wedge, triple }
+import ./scene { Material, Shape, Weave, Wedge, rounded }
 import ./scene_file
 import ./swatches
 
@@ -297,10 +297,6 @@ test "a leak tints nothing, and is a thin line in front of metal, red and paper"
       expect changed.any(row => color_at(after, column, row) == [20, 84, 255])
     }
   }
-}
-
-fn rounded(v: Vector) -> Point {
-  triple(k => v.component(k).round().to_int() else panic("a length is finite"))
 }
 
 test "a tube that's cut along its axis is hatched along it, at any slant and from any view" (

@@ -2,7 +2,8 @@
 import ./barriers { Barriers }
 import ./forms { Leg }
 import ./lattice { Lattice }
-import ./scene { Part, Point, Triple, Vector, Water, micrometres_per_mm, vector }
+import ./numbers { in_mm }
+import ./scene { Part, Point, Triple, Vector, Water, vector }
 
 const diagonals: [Triple; 4] = [[1, 1, 1], [1, 1, -1], [1, -1, 1], [-1, 1, 1]]
 
@@ -11,9 +12,7 @@ pub data Misplaced { line_number: Int, message: Text }
 // A point is nudged for the same reason as the nodes.
 pub fn position(point: Point) -> Vector { vector(point) + lattice.nudge }
 
-pub fn text(point: Point) -> Text { point.map(length => in_mm(length)).join(",") }
-
-fn in_mm(length: Int) -> Text { (F64(length) / F64(micrometres_per_mm)).to_fixed(3) }
+pub fn text(point: Point) -> Text { numbers.point_in_mm(vector(point)) }
 
 pub fn check(water: Water, parts: [Part], barriers: Barriers, nodes: Lattice) {
   for point in [water.source] + water.targets {
@@ -21,7 +20,7 @@ pub fn check(water: Water, parts: [Part], barriers: Barriers, nodes: Lattice) {
     ball = nodes.ball_at(start)
     holder = first_met(barriers, [Leg { start, end: start }])
     body = holder else first_met(barriers, feelers(start, ball, nodes)) else continue
-    where_it_is = if holder is none { "within {in_mm(ball.ceil_div(2))} mm of" } else { "in" }
+    where_it_is = if holder is none { "within {in_mm(F64(ball.ceil_div(2)))} mm of" } else { "in" }
     name = if parts.get(body) is some(part) { "the part {part.name}" } else { "a stopper" }
     message = "the point {text(point)} is {where_it_is} {name}"
     fail Misplaced { line_number: water.line_number, message }

@@ -23,6 +23,10 @@ pub type Vector = vectors.Vec3<F64>
 
 pub fn vector(v: Triple) -> Vector { vec3(F64(v[0]), F64(v[1]), F64(v[2])) }
 
+pub fn rounded(v: Vector) -> Triple {
+  triple(axis => v.component(axis).round().to_int() else panic("a vector is finite"))
+}
+
 pub fn offset(from: Point, to: Point) -> Triple {
   [to[0] - from[0], to[1] - from[1], to[2] - from[2]]
 }
@@ -76,14 +80,16 @@ pub type Axis = x | y | z
 // angles are in thousandths of a degree.
 pub data Wedge { axis: Axis, through: Point, start: Angle, opening: Opening }
 
-pub const half_turn = 180_000
+pub const degree = 1000
+pub const half_turn = 180 * degree
+pub const max_angle = 2 * half_turn
 
-pub type Angle = Int where -2 * half_turn <= it <= 2 * half_turn
+pub type Angle = Int where -max_angle <= it <= max_angle
 pub type Opening = Int where 0 < it <= half_turn
 
 // Returns the direction that's square to the wedge's edge, at an angle around it.
 pub fn Wedge.spoke(self, angle: Int) -> Vector {
-  radians = (F64(angle) / 1000.0).to_radians()
+  radians = (F64(angle) / F64(degree)).to_radians()
   (cos, sin) = (radians.cos(), radians.sin())
   match @axis {
     :x => vec3(0.0, cos, sin)

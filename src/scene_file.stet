@@ -189,6 +189,7 @@ fn point(word: Str) -> Point {
 }
 
 const max_mm = scene.max_length / scene.micrometres_per_mm
+const max_degrees = scene.max_angle / scene.degree
 
 fn coordinate(word: Str) -> Coordinate {
   if numbers.is_beyond(word, max_mm) { fail Problem.bad_coordinate }
@@ -201,7 +202,7 @@ fn diameter(word: Str) -> Diameter {
 }
 
 fn angle(word: Str) -> Angle {
-  if numbers.is_beyond(word, 360) { fail Problem.bad_angle }
+  if numbers.is_beyond(word, max_degrees) { fail Problem.bad_angle }
   Angle(thousandths(word))
 }
 

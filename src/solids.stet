@@ -3,7 +3,7 @@
 // They're all convex, so a line is inside from its last entry through any of their surfaces to its
 // first exit.
 import ./camera { Camera }
-import ./scene { Point, Shape, Triple, Vector, Wedge, half_turn, offset, vector }
+import ./scene { Point, Shape, Triple, Vector, Wedge, half_turn, offset, rounded, vector }
 import ./spans { Depth, Face, Faces, SpanRow, horizon, lanes }
 import ./surfaces { Ramp, Round, Surface, Surfaces }
 
@@ -40,19 +40,11 @@ pub fn Solid.of_wedge(wedge: Wedge, camera: Camera, edit table: Surfaces) -> Sol
   var solid = Solid {}
   for angle in [wedge.start + half_turn / 2, wedge.start + wedge.opening - half_turn / 2] {
     // In whole numbers, a cut at a right angle is exactly the plane of a face that lies there.
-    inward = wedge.spoke(angle).scale(1e9)
-    solid.add_wall(
-      wedge.through,
-      [whole(inward.x), whole(inward.y), whole(inward.z)],
-      camera,
-      edit table,
-    )
+    solid.add_wall(wedge.through, rounded(wedge.spoke(angle).scale(1e9)), camera, edit table)
   }
 
   solid
 }
-
-fn whole(number: F64) -> Int { number.round().to_int() else panic("a direction is finite") }
 
 fn Solid.add_wall(edit self, through: Point, inward: Triple, camera: Camera, edit table: Surfaces) {
   face = table.add(surfaces.plane(through, inward), camera)
