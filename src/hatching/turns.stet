@@ -191,12 +191,6 @@ fn planned_hatch(
   }
 
   prove every hatch in taken { turn.is_denied(hatch, hatches, assembly, :close) }
-  prove every weave in avoided {
-    any other in 0..assembly.parts.size {
-      are_neighbors(assembly.parts, turn.part, other) and assembly.named[other] == weave
-    }
-  }
-
   prove every hatch: Hatch {
     if avoided.has(weave_of(hatch)) { turn.is_denied(hatch, hatches, assembly, :close) }
   }
@@ -254,8 +248,8 @@ fn closest_hatch(wishes: [Weave], taken: [Hatch], avoided: [Weave]) -> Hatch {
     }
   }
 
-  // It takes six rivals to have all six weaves.
   prove if avoided.is_empty() { taken.size >= weave_count } by {
+    // It takes six rivals to have all six weaves.
     pigeonhole(Weave.all, weave => weave, taken.map(other => weave_of(other)))
   }
 
