@@ -10,7 +10,7 @@ import ./gaps
 import ./measure { Core, Reach, reach }
 import ./room
 import ./scene { Diameter, Part, Point, Shape, Step, Triple, axes, offset, triple }
-import ./space { Exact3, are_close, exact, is_inside, is_outside, leaves }
+import ./space { Exact3, are_close, exact, is_outside, leaves }
 import ./surfaces { lowest_terms }
 
 // Added shapes of different parts, numbered through all the scene's steps. The first is the lower.

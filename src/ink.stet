@@ -15,11 +15,19 @@ pub type Hatch = Size
 
 pub const weave_count = Weave.all.size
 
-pub inline fn closest(weave: Weave) -> Hatch { Int(weave) }
+pub inline fn closest(weave: Weave) -> Hatch {
+  claim weave_of(result) == weave, widening(result) == 0
+
+  Int(weave)
+}
 
 pub inline fn weave_of(hatch: Hatch) -> Weave { Weave.all[hatch % weave_count] }
 
-pub inline fn is_wide(hatch: Hatch) -> Bool { hatch >= weave_count }
+pub inline fn is_wide(hatch: Hatch) -> Bool {
+  claim result == (widening(hatch) > 0)
+
+  hatch >= weave_count
+}
 
 // How many times its gaps have been widened.
 pub inline fn widening(hatch: Hatch) -> Int { hatch / weave_count }
