@@ -99,7 +99,8 @@ one way out is drawn as a line in its colour, in front of everything.
 
 ## Hatching
 There are six weaves, whose lines run different ways: rising, falling, crossed, steep, shallow and a
-tilted grid. Parts that touch get different weaves, in whatever order they're listed.
+tilted grid. Parts that touch get different weaves, in whatever order they're listed, unless
+they're in a [crowd](#crowds-and-parts-that-count-as-touching).
 
 The program chooses the weaves, unless you name one for a material:
 
@@ -117,10 +118,10 @@ Nothing is printed when it does.
 
 ## Limits
 ### How fine a leak is found
-Water never crosses metal, however thin, or an exact fit. It always gets wherever a
-ball 0.25 mm across could. A narrower way may count as shut, so "no leak found" doesn't rule out a
-finer leak, and corners that the ball can't get into may stay plain. Before it's rounded, a volume is
-within 1% for bores and chambers that are 5 mm or more across.
+Water never crosses metal, however thin, or an exact fit. It always gets wherever a ball 0.25 mm across
+could. A narrower way may count as shut, so "no leak found" doesn't rule out a finer leak, and corners
+that the ball can't get into may stay plain. Before it's rounded, a volume is within 1% for bores and
+chambers that are 5 mm or more across.
 - If the metal won't fit in a 400 mm cube that's square to the axes, those sizes grow in proportion:
   at 800 mm, the ball is 0.5 mm. It may grow less where holes have trimmed the metal's furthest ends.
 - The stoppers' size doesn't count, except for ways that are over 200 mm outside the box around the
@@ -140,14 +141,15 @@ never looser than the added shapes':
 - around a speck that's under 0.0001 mm across
 
 ### Crowds, and parts that count as touching
-A crowd is a group of parts in which every one touches six or more of the others. If
-the weaves run out there, they're used again with wider gaps, so two parts of a crowd may differ only
-in their gaps. A body with any number of plugs that touch only it isn't a crowd. Parts count as
-touching unless they're found to be apart, which can fail for a gap of a few thousandths of a
-millimetre, or a narrow one between curved or trimmed faces, as with one cup just inside another.
-Parts that are found to be apart still are, however many holes you add to them.
+A crowd is a group of parts in which every one touches six or more of the others. If the weaves run out
+there, they're used again with wider gaps, so two parts of a crowd may differ only in their gaps. A
+body with any number of plugs that touch only it isn't a crowd. Parts count as touching unless they're
+found to be apart, which can fail for a gap of a few thousandths of a millimetre, or a narrow one
+between curved or trimmed faces, as with one cup just inside another. Parts that are found to be apart
+still are, however many holes you add to them.
 
 ### When a part gives up its named weave
+This can happen in two ways.
 - If two parts that touch are named the same weave, as a brass plug in a brass body would be, the
   earlier in the file has it, and the program chooses for the later. It can be the other way round
   where a part touches six or more others.
