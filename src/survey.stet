@@ -172,9 +172,9 @@ fn Survey.barriers_reaching(edit self, plot: Cuboid, left: Int) -> List<u32> {
 // them at those that are `open`.
 data Gap { levels: Levels, open: List<Levels> }
 
-// Each column is open at least at the `open` levels, and at most at the gap's. So if those are the
-// same, all the columns are too, and there's nothing between them, since a bundle has those legs
-// too.
+// Every upright leg through the plot is clear at the `open` levels, and blocked just beyond the
+// gap's. So if those levels are the same, each column has just that run of open nodes. There's no
+// foil between two columns either, since the legs there are in the bundle too.
 fn Gap.is_alike_all_over(self) -> Bool { @open == [@levels] }
 
 // From the bottom up.
